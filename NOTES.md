@@ -1,0 +1,18 @@
+# Notes
+
+## Open questions about the spec
+- **How much does a preference count?** SPEC.md says only that preferred endpoints are favored. Here
+  the fewest links come first, then avoiding a parallel link, and only then preference. So a less
+  preferred node is used where the favorite would mean a second link beside an existing one.
+- **Do two links between the same nodes protect each other?** Here they do, as two cables would. So
+  an undirected link that's listed once in each direction counts as two.
+
+## Rules that must always hold
+1. After I add the proposed one-way links, every node can reach every other.
+2. After I add the proposed two-way links, my network is connected, and stays so when any one link
+   is lost, whether old or new.
+3. No shorter list of links would do, and the count that I'm given equals the number proposed.
+4. If my graph already qualifies, I'm told to add nothing.
+5. Every proposed link joins two different nodes of my graph.
+6. A proposed link is flagged exactly when it repeats one of my links or an earlier proposal.
+7. No other repair that's as short, and as free of parallel links, has endpoints that I like more.
