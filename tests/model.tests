@@ -1,0 +1,62 @@
+// Slow, plain versions of the spec's words, for graphs of up to 62 nodes. They call nothing of the
+// package's. A set of nodes is a number with a bit for each.
+
+pub type Link = (Int, Int)
+
+// For each node, the set of nodes that it reaches.
+fn reach(node_count: Int, links: [Link]) -> List<Int> {
+  var reached = List.filled_by(node_count, node => 1 << node)
+  for (from, to) in links { reached[from] |= 1 << to }
+  for via in 0..node_count {
+    for node in 0..node_count {
+      if has(reached[node], via) { reached[node] |= reached[via] }
+    }
+  }
+
+  reached
+}
+
+fn has(set: Int, node: Int) -> Bool { (set >> node) & 1 == 1 }
+
+pub fn numbers(count: Int) -> List<Int> { List.filled_by(count, n => n) }
+
+pub fn all_reach_all(node_count: Int, links: [Link]) -> Bool {
+  reach(node_count, links).all(set => set == (1 << node_count) - 1)
+}
+
+// Groups the nodes by a relation. A single group is no obstacle, so it gives an empty list.
+fn split(node_count: Int, are_together: fn(Int, Int) -> Bool) -> List<List<Int>> {
+  var groups = List<List<Int>>()
+  for node in 0..node_count {
+    group = numbers(node_count).filter(other => are_together(node, other))
+    if group[0] == node and group.size < node_count { groups.push(group) }
+  }
+
+  groups
+}
+
+pub fn sinks(node_count: Int, links: [Link]) -> List<List<Int>> {
+  reached = reach(node_count, links)
+  pieces = split(node_count, (a, b) => has(reached[a], b) and has(reached[b], a))
+  pieces.filter(piece => not links.any(((from, to)) => piece.has(from) and not piece.has(to)))
+}
+
+pub fn sources(node_count: Int, links: [Link]) -> List<List<Int>> {
+  sinks(node_count, flipped(links))
+}
+
+pub fn flipped(links: [Link]) -> List<Link> { links.map(((from, to)) => (to, from)) }
+
+// Every link between two different nodes, from the lower to the higher.
+pub fn rising_links(node_count: Int) -> List<Link> {
+  numbers(node_count).flat_map(to => numbers(to).map(from => (from, to)))
+}
+
+pub fn one_way_links(node_count: Int) -> List<Link> {
+  rising_links(node_count) + flipped(rising_links(node_count))
+}
+
+// The links whose positions are in a set.
+pub fn subset(links: [Link], set: Int) -> List<Link> {
+  numbers(links.size).filter(at => has(set, at)).map(at => links[at])
+}
