@@ -4,6 +4,7 @@
 
 import graph { Graph }
 import ./pieces { Pieces, graph_of }
+import ./preferences { Preferences }
 
 pub data Plan {
   links: List<(Int, Int)> = [],
@@ -14,7 +15,7 @@ pub data Plan {
 // Two pieces, with a path from the first to the second. They're the same if it's isolated.
 data Pair { source: Int, sink: Int }
 
-pub fn plan(node_count: Size, links: [(Int, Int)]) -> Plan {
+pub fn plan(node_count: Size, links: [(Int, Int)], preferences: Preferences) -> Plan {
   pieces = Pieces(node_count, links)
   if pieces.count() <= 1 { return Plan {} }
 
@@ -22,15 +23,15 @@ pub fn plan(node_count: Size, links: [(Int, Int)]) -> Plan {
   backward = forward.reversed()
   sources = pieces.select(piece => backward.successors(piece).is_empty())
   sinks = pieces.select(piece => forward.successors(piece).is_empty())
-  ring = pair_up(forward, sources)
+  favorite = preferences.best(pieces.all_nodes())
+  ring = pair_up(forward, backward, sources, pieces.piece_of(favorite))
 
-  // New links run from tails to heads. The shorter list is made up with a node on the ring.
-  var tails = ring_first(ring.map(pair => pair.sink), sinks, pieces)
-  var heads = ring_first(ring.map(pair => pair.source), sources, pieces)
-  hub = pieces.endpoint(ring[0].source)
+  // New links run from tails to heads. The shorter list is made up with the favorite node.
+  var tails = ring_first(ring.map(pair => pair.sink), sinks, pieces, preferences)
+  var heads = ring_first(ring.map(pair => pair.source), sources, pieces, preferences)
   count = max(tails.size, heads.size)
-  tails.grow_to(count, hub)
-  heads.grow_to(count, hub)
+  tails.grow_to(count, favorite)
+  heads.grow_to(count, favorite)
 
   Plan {
     links: List.filled_by(count, at => {
@@ -41,10 +42,17 @@ pub fn plan(node_count: Size, links: [(Int, Int)]) -> Plan {
   }
 }
 
-// Pairs sources with sinks along paths that share no piece, until no such path is left.
-fn pair_up(forward: Graph, sources: [Int]) -> List<Pair> {
-  var is_visited = List.filled(forward.node_count, false), pairs = List<Pair>()
+// Pairs sources with sinks along paths that share no piece, until no such path is left. The first
+// path goes through `hub`, which puts that piece on the ring.
+fn pair_up(forward: Graph, backward: Graph, sources: [Int], hub: Int) -> List<Pair> {
+  var is_visited = List.filled(forward.node_count, false), first_source = hub
+  while backward.successors(first_source).first() is some(earlier) { first_source = earlier }
+  first_sink =
+    find_new_sink(forward, hub, edit is_visited) else panic("every piece leads to a sink")
+
+  var pairs: List<Pair> = [Pair { source: first_source, sink: first_sink }]
   for source in sources {
+    if source == first_source { continue }
     if find_new_sink(forward, source, edit is_visited) is some(sink) {
       pairs.push(Pair { source, sink })
     }
@@ -67,9 +75,10 @@ fn find_new_sink(forward: Graph, start: Int, edit is_visited: List<Bool>) -> Int
   none
 }
 
-// An endpoint for each piece of `all`, beginning with those on the ring, in the ring's order.
-fn ring_first(on_ring: [Int], all: [Int], pieces: Pieces) -> List<Int> {
+// The best node of each piece of `all`, beginning with those on the ring, in the ring's order.
+fn ring_first(on_ring: [Int], all: [Int], pieces: Pieces, preferences: Preferences) -> List<Int> {
   var is_on_ring = List.filled(pieces.count(), false)
   for piece in on_ring { is_on_ring[piece] = true }
-  (on_ring + all.filter(piece => not is_on_ring[piece])).map(piece => pieces.endpoint(piece))
+  in_order = on_ring + all.filter(piece => not is_on_ring[piece])
+  in_order.map(piece => preferences.best(pieces.members(piece)))
 }

@@ -3,6 +3,7 @@
 pub module
 
 import ./directed
+import ./preferences { Preferences }
 
 // The graph library holds 2^30 edges. This leaves room for a repair, and for both directions.
 pub const max_size = 1 << 29
@@ -11,12 +12,14 @@ pub const max_size = 1 << 29
 pub type Problem =
   | too_large                // The nodes and links together number more than `max_size`.
   | unknown_node(link: Int)  // The link at this index has an end that isn't a node.
+  | wrong_score_count        // There are scores, but not one for each node.
 
 Problem is Shown {
   fn text(self) -> Text {
     match self {
       :too_large => "the graph has more than {max_size} nodes and links"
       :unknown_node(link) => "the link at index {link} has an end that isn't a node"
+      :wrong_score_count => "there has to be one score for each node, or none at all"
     }
   }
 }
@@ -35,16 +38,22 @@ pub data DirectedRepair<Node> {
 pub fn DirectedRepair.lower_bound(self) -> Int { max(@sources.size, @sinks.size) }
 
 // Proposes the fewest one-way links that let every node reach every other. The nodes are
-// `0..node_count`, and each link is a `(from, to)` pair.
-pub fn repair_directed(node_count: Size, links: [(Int, Int)]) -> DirectedRepair<Int> fails Problem {
-  check_input(node_count, links)
-  plan = directed.plan(node_count, links)
+// `0..node_count`, and each link is a `(from, to)` pair. `scores` has a number for each node, and
+// no repair of the same size has a higher total score at its links' ends.
+pub fn repair_directed(
+  node_count: Size,
+  links: [(Int, Int)],
+  scores: [Int] = [],
+) -> DirectedRepair<Int> fails Problem {
+  check_input(node_count, links, scores)
+  plan = directed.plan(node_count, links, Preferences { scores })
   additions = plan.links.map(((from, to)) => NewLink { from, to })
   DirectedRepair { additions, sources: plan.sources, sinks: plan.sinks }
 }
 
-fn check_input(node_count: Size, links: [(Int, Int)]) fails Problem {
+fn check_input(node_count: Size, links: [(Int, Int)], scores: [Int]) fails Problem {
   if node_count + links.size > max_size { fail :too_large }
+  if not scores.is_empty() and scores.size != node_count { fail :wrong_score_count }
   for at, (from, to) in links {
     if not (0 <= from < node_count and 0 <= to < node_count) { fail :unknown_node(at) }
   }

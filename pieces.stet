@@ -12,10 +12,9 @@ pub fn Pieces.count(self) -> Size { @components.count }
 
 pub fn Pieces.piece_of(self, node: Int) -> Int { @components.labels[node] }
 
-// The node that stands for a piece in a new link.
-pub fn Pieces.endpoint(self, piece: Int) -> Int {
-  @components.members(piece).min() else panic("a piece has a node")
-}
+pub fn Pieces.members(self, piece: Int) -> [u32] { @components.members(piece) }
+
+pub fn Pieces.all_nodes(self) -> [u32] { @components.order }
 
 // The links that run between two pieces, as pairs of pieces.
 pub fn Pieces.condense(self, links: [(Int, Int)]) -> List<(Int, Int)> {
@@ -34,7 +33,7 @@ pub fn Pieces.select(self, is_wanted: fn(Int) -> Bool) -> List<Int> {
 
 // The nodes of each of these pieces. Both the nodes and the groups are in ascending order.
 pub fn Pieces.groups(self, pieces: [Int]) -> List<List<Int>> {
-  var groups = pieces.map(piece => @components.members(piece).map(node => Int(node)))
+  var groups = pieces.map(piece => @members(piece).map(node => Int(node)))
   for edit group in groups { group.sort() }
   groups.sort_by_int(group => group[0])
   groups

@@ -6,14 +6,30 @@ fn added(repair: DirectedRepair<Int>) -> List<Link> {
   repair.additions.map(link => (link.from, link.to))
 }
 
-fn check_repair(node_count: Int, links: [Link]) {
-  repair = repair_directed(node_count, links)
+fn check_repair(node_count: Int, links: [Link], scores: [Int] = []) {
+  repair = repair_directed(node_count, links, scores)
   expect model.all_reach_all(node_count, links + added(repair))
   expect repair.sources == model.sources(node_count, links)
   expect repair.sinks == model.sinks(node_count, links)
   expect repair.additions.size == max(repair.sources.size, repair.sinks.size)
   expect repair.lower_bound() == repair.additions.size
   expect added(repair).all(((from, to)) => from != to)
+}
+
+// Tries every list of links that's as short as the repair, or one shorter.
+fn check_against_search(node_count: Int, links: [Link], scores: [Int]) {
+  proposed = added(repair_directed(node_count, links, scores))
+  if proposed.is_empty() { return }
+  possible = model.one_way_links(node_count)
+  for other in model.choices(possible, proposed.size - 1) {
+    expect not model.all_reach_all(node_count, links + other)
+  }
+
+  for other in model.choices(possible, proposed.size) {
+    if model.total_score(other, scores) > model.total_score(proposed, scores) {
+      expect not model.all_reach_all(node_count, links + other)
+    }
+  }
 }
 
 test "a chain gets one link from its end to its start" {
@@ -36,6 +52,19 @@ test "a graph that already qualifies gets nothing" {
   expect repair_directed(3, [(0, 1), (1, 2), (2, 0)]) == nothing_to_add
 }
 
+test "the best node of a loop is its endpoint" {
+  expect added(repair_directed(4, [(0, 1), (1, 2), (2, 3), (3, 1)], [0, 1, 5, 2])) == [(2, 0)]
+}
+
+test "a spare end goes to the favorite node, wherever that is" {
+  links: List<Link> = [(0, 1), (0, 2), (2, 3), (0, 4)]
+  expect added(repair_directed(5, links, [0, 0, 9, 0, 0])).sorted() == [(1, 2), (3, 0), (4, 2)]
+}
+
+test "scores that don't match the nodes are refused" {
+  expect repair_directed(2, [], List.filled(each(1, 3), 0)) fails :wrong_score_count
+}
+
 test "a link to a node that doesn't exist is refused" {
   bad = each(-1, 2, Int.min_value(), Int.max_value())
   expect repair_directed(2, [(0, 1), each((0, bad), (bad, 0))]) fails :unknown_node(1)
@@ -54,7 +83,19 @@ test "every directed graph of up to four nodes is repaired" {
 
 test "every way for three sources to lead to four sinks is repaired" {
   possible = model.rising_links(7).filter(((from, to)) => from < 3 and to >= 3)
-  for set in 0..1 << possible.size { check_repair(7, model.subset(possible, set)) }
+  for set in 0..1 << possible.size {
+    check_repair(7, model.subset(possible, set), model.numbers(7).map(node => Int(node == set % 7)))
+  }
+}
+
+test "no other directed repair is shorter or scores higher" (seed: Int) {
+  var rng = random.new(seed)
+  node_count = 2 + rng.below(4)
+  possible = model.one_way_links(node_count)
+  links = List.filled_by(1 + rng.below(6), _ => possible[rng.below(possible.size)])
+  scores = List.filled_by(node_count, _ => rng.below(9) - 4)
+  check_repair(node_count, links, scores)
+  check_against_search(node_count, links, scores)
 }
 
 test "random directed graphs are repaired" (seed: Int) {
@@ -67,5 +108,5 @@ test "random directed graphs are repaired" (seed: Int) {
     if rng.below(4) == 0 { (a, b) } else { (min(a, b), max(a, b)) }
   })
 
-  check_repair(node_count, links)
+  check_repair(node_count, links, List.filled_by(node_count, _ => rng.below(9)))
 }

@@ -60,3 +60,18 @@ pub fn one_way_links(node_count: Int) -> List<Link> {
 pub fn subset(links: [Link], set: Int) -> List<Link> {
   numbers(links.size).filter(at => has(set, at)).map(at => links[at])
 }
+
+pub fn total_score(links: [Link], scores: [Int]) -> Int {
+  links.sum(((from, to)) => scores[from] + scores[to])
+}
+
+// Every way to choose `count` of the links.
+pub fn choices(links: [Link], count: Int) -> List<List<Link>> {
+  if count == 0 { return [[]] }
+  var all = List<List<Link>>()
+  for at, link in links {
+    for rest in choices(links[at + 1..], count - 1) { all.push(rest + [link]) }
+  }
+
+  all
+}
