@@ -45,6 +45,26 @@ pub fn sources(node_count: Int, links: [Link]) -> List<List<Int>> {
   sinks(node_count, flipped(links))
 }
 
+// What each node reaches over two-way links: with all of them, and then without each in turn.
+fn reach_after_losses(node_count: Int, links: [Link]) -> List<List<Int>> {
+  List.filled_by(links.size + 1, lost => {
+    left = numbers(links.size).filter(at => at + 1 != lost).map(at => links[at])
+    reach(node_count, left + flipped(left))
+  })
+}
+
+pub fn survives_any_loss(node_count: Int, links: [Link]) -> Bool {
+  everyone = (1 << node_count) - 1
+  reach_after_losses(node_count, links).all(reached => reached.all(set => set == everyone))
+}
+
+// The groups that no loss could part, and that have `count` links to the rest.
+pub fn pieces_with_bridges(node_count: Int, links: [Link], count: Int) -> List<List<Int>> {
+  cases = reach_after_losses(node_count, links)
+  pieces = split(node_count, (a, b) => cases.all(reached => has(reached[a], b)))
+  pieces.filter(piece => links.count(((a, b)) => piece.has(a) != piece.has(b)) == count)
+}
+
 pub fn flipped(links: [Link]) -> List<Link> { links.map(((from, to)) => (to, from)) }
 
 // Every link between two different nodes, from the lower to the higher.
