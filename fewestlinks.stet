@@ -1,9 +1,11 @@
-// Proposes the fewest new links that let every node reach every other.
+// Proposes the fewest new links that let every node reach every other, or that let an undirected
+// network survive the loss of any one link.
 
 pub module
 
 import ./directed
 import ./preferences { Preferences }
+import ./undirected
 
 // The graph library holds 2^30 edges. This leaves room for a repair, and for both directions.
 pub const max_size = 1 << 29
@@ -49,6 +51,33 @@ pub fn repair_directed(
   plan = directed.plan(node_count, links, Preferences { scores })
   additions = plan.links.map(((from, to)) => NewLink { from, to })
   DirectedRepair { additions, sources: plan.sources, sinks: plan.sinks }
+}
+
+// Here a piece is a largest group of nodes that stay connected whichever link is lost. A graph
+// that's all one piece has no leaves, and that piece doesn't count as isolated.
+pub data UndirectedRepair<Node> {
+  additions: List<NewLink<Node>>,
+  leaves: List<List<Node>>,    // The pieces that have just one link to the rest.
+  isolated: List<List<Node>>,  // The pieces that have none.
+}
+
+// Each leaf needs one end of a new link and each isolated piece needs two, and a link has two ends.
+pub fn UndirectedRepair.lower_bound(self) -> Int { @leaves.size.ceil_div(2) + @isolated.size }
+
+// Proposes the fewest two-way links that keep all the nodes connected whichever link is lost. The
+// nodes are `0..node_count`. List each link once, since a repeat counts as a second link.
+//
+// Unless there are just two nodes, no parallel link is proposed. `scores` has a number for each
+// node, and no such repair of the same size has a higher total score at its links' ends.
+pub fn repair_undirected(
+  node_count: Size,
+  links: [(Int, Int)],
+  scores: [Int] = [],
+) -> UndirectedRepair<Int> fails Problem {
+  check_input(node_count, links, scores)
+  plan = undirected.plan(node_count, links, Preferences { scores })
+  additions = plan.links.map(((from, to)) => NewLink { from, to })
+  UndirectedRepair { additions, leaves: plan.leaves, isolated: plan.isolated }
 }
 
 fn check_input(node_count: Size, links: [(Int, Int)], scores: [Int]) fails Problem {

@@ -1,8 +1,8 @@
 // Condenses an undirected graph to a forest. Its vertices are the pieces that survive the loss of
 // any one link, and its edges are the bridges: the fragile links, whose loss parts their ends.
 
-import graph { Network }
-import ./pieces { Pieces }
+import graph { Graph, Network }
+import ./pieces { Pieces, graph_of }
 
 pub data Forest { pieces: Pieces, bridges: List<(Int, Int)> }
 
@@ -21,6 +21,23 @@ pub fn Forest.with_bridge_count(self, count: Int) -> List<Int> {
   }
 
   @pieces.select(piece => counts[piece] == count)
+}
+
+// The forest as a graph of pieces, with an edge each way for each bridge.
+pub fn Forest.shape(self) -> Graph {
+  between = @pieces.condense(@bridges)
+  graph_of(@pieces.count(), between + between.map(((a, b)) => (b, a)))
+}
+
+// For each piece that has bridges, one of them. So for a leaf, it's the only one.
+pub fn Forest.one_bridge_per_piece(self) -> List<(Int, Int)?> {
+  var found = List<(Int, Int)?>.filled(@pieces.count(), none)
+  for (a, b) in @bridges {
+    found[@pieces.piece_of(a)] = (a, b)
+    found[@pieces.piece_of(b)] = (a, b)
+  }
+
+  found
 }
 
 // Points each link the way that a depth-first search first follows it. By Robbins' theorem, two

@@ -18,3 +18,14 @@ pub fn Preferences.best(self, nodes: [u32]) -> Int {
 
   best
 }
+
+// The best node, and then the next best if there is one.
+pub fn Preferences.best_two(self, nodes: [u32]) -> List<Int> {
+  best = @best(nodes)
+  others = nodes.filter(node => node != best)
+  if others.is_empty() { [best] } else { [best, @best(others)] }
+}
+
+pub fn Preferences.link_score(self, link: (Int, Int)) -> i128 {
+  i128(@score(link.0)) + @score(link.1)
+}

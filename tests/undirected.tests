@@ -1,0 +1,132 @@
+import fewestlinks { UndirectedRepair, repair_undirected }
+import random
+import ./model { Link }
+
+// The proposed links, each from its lower node, in ascending order.
+fn added(repair: UndirectedRepair<Int>) -> List<Link> {
+  repair.additions.map(link => (min(link.from, link.to), max(link.from, link.to))).sorted()
+}
+
+fn is_linked(links: [Link], a: Int, b: Int) -> Bool { links.has((a, b)) or links.has((b, a)) }
+
+fn check_repair(node_count: Int, links: [Link], scores: [Int] = []) {
+  repair = repair_undirected(node_count, links, scores)
+  proposed = added(repair)
+  expect model.survives_any_loss(node_count, links + proposed)
+  expect repair.leaves == model.pieces_with_bridges(node_count, links, 1)
+  expect repair.isolated == model.pieces_with_bridges(node_count, links, 0)
+  expect proposed.size == (repair.leaves.size + 1) / 2 + repair.isolated.size
+  expect repair.lower_bound() == proposed.size
+  for at, (a, b) in proposed {
+    expect a != b
+    expect node_count == 2 or not is_linked(links + proposed[..at], a, b)
+  }
+}
+
+// Tries every list of links that's as short as the repair, or one shorter.
+fn check_against_search(node_count: Int, links: [Link], scores: [Int]) {
+  proposed = added(repair_undirected(node_count, links, scores))
+  if proposed.is_empty() { return }
+  possible = model.rising_links(node_count)
+  for other in model.choices(possible, proposed.size - 1) {
+    expect not model.survives_any_loss(node_count, links + other)
+  }
+
+  unused = possible.filter(((a, b)) => not is_linked(links, a, b))
+  for other in model.choices(unused, proposed.size) {
+    if model.total_score(other, scores) > model.total_score(proposed, scores) {
+      expect not model.survives_any_loss(node_count, links + other)
+    }
+  }
+}
+
+test "a line of cables is closed into a ring" {
+  repair = repair_undirected(4, [(0, 1), (1, 2), (2, 3)])
+  expect added(repair) == [(0, 3)]
+  expect repair.leaves == [[0], [3]] and repair.isolated.is_empty()
+}
+
+test "leaves are paired across the middle, and not with their siblings" {
+  proposed = added(repair_undirected(6, [(0, 1), (0, 2), (0, 3), (1, 4), (1, 5)]))
+  expect proposed == [(2, 4), (3, 5)] or proposed == [(2, 5), (3, 4)]
+}
+
+test "a network that already qualifies gets nothing" {
+  nothing_to_add = UndirectedRepair<Int> { additions: [], leaves: [], isolated: [] }
+  expect repair_undirected(0, []) == nothing_to_add
+  expect repair_undirected(1, [(0, 0)]) == nothing_to_add
+  expect repair_undirected(2, [(0, 1), (1, 0)]) == nothing_to_add
+  expect repair_undirected(3, [(0, 1), (1, 2), (2, 0)]) == nothing_to_add
+}
+
+test "bad input is refused" {
+  expect repair_undirected(2, [(0, 1), (1, 2)]) fails :unknown_node(1)
+  expect repair_undirected(2, [], [1]) fails :wrong_score_count
+  expect repair_undirected(fewestlinks.max_size + 1, []) fails :too_large
+}
+
+test "the favorite is passed over where it would double a link" {
+  two_loops: List<Link> = [(0, 1), (1, 2), (2, 0), (2, 3), (3, 4), (4, 5), (5, 3)]
+  expect added(repair_undirected(6, two_loops, [0, 1, 9, 9, 5, 0])) == [(2, 4)]
+
+  star: List<Link> = [(0, 1), (0, 2), (0, 3)]
+  expect added(repair_undirected(4, star, [9, 0, 5, 0])) == [(1, 2), (2, 3)]
+}
+
+test "scores at the ends of Int's range are compared exactly" {
+  (low, high) = (Int.min_value(), Int.max_value())
+  links: List<Link> = [(0, 1), (0, 2), (0, 3), (3, 4)]
+  expect added(repair_undirected(5, links, [high, low, low, high - 1, low])) == [(0, 4), (1, 2)]
+}
+
+test "every undirected graph of up to five nodes is repaired" {
+  for node_count in 0..=5 {
+    possible = model.rising_links(node_count)
+    for set in 0..1 << possible.size { check_repair(node_count, model.subset(possible, set)) }
+  }
+}
+
+test "every forest of six nodes gets the best repair" {
+  scores = each([0, 1, 2, 3, 4, 5], [9, 7, 4, 3, 1, 0], [2, 9, 0, 4, 4, 1])
+
+  // Each node hangs from an earlier one, or from none if the choice is itself.
+  for code in 0..720 {
+    var links = List<Link>(), rest = code
+    for node in 1..6 {
+      if rest % (node + 1) < node { links.push((rest % (node + 1), node)) }
+      rest /= node + 1
+    }
+
+    check_repair(6, links, scores)
+    if links.size >= 4 { check_against_search(6, links, scores) }
+  }
+}
+
+// A forest with shuffled nodes, in which a few more links make loops, doubles or self-loops.
+fn random_network(edit rng: random.Rng, node_count: Int) -> List<Link> {
+  var nodes = model.numbers(node_count), links = List<Link>()
+  rng.shuffle(edit nodes)
+  for at in 1..node_count {
+    if rng.below(6) > 0 { links.push((nodes[at], nodes[rng.below(at)])) }
+  }
+
+  for _ in 0..rng.below(4) { links.push((rng.below(node_count), rng.below(node_count))) }
+  rng.shuffle(edit links)
+  links
+}
+
+test "no other undirected repair is shorter or scores higher" (seed: Int) {
+  var rng = random.new(seed)
+  node_count = 3 + rng.below(4)
+  links = random_network(edit rng, node_count)
+  scores = List.filled_by(node_count, _ => rng.below(9) - 4)
+  check_repair(node_count, links, scores)
+  check_against_search(node_count, links, scores)
+}
+
+test "random undirected graphs are repaired" (seed: Int) {
+  var rng = random.new(seed)
+  node_count = 1 + rng.below(24)
+  links = random_network(edit rng, node_count)
+  check_repair(node_count, links, List.filled_by(node_count, _ => rng.below(9)))
+}
