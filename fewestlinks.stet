@@ -3,6 +3,7 @@
 
 pub module
 
+import ./additions { are_flagged_exactly, flag_parallel }
 import ./directed
 import ./preferences { Preferences }
 import ./undirected
@@ -26,7 +27,8 @@ Problem is Shown {
   }
 }
 
-pub data NewLink<Node> { from: Node, to: Node }
+// A link to add. It has `from`, `to` and `is_parallel`.
+pub type NewLink<Node> = additions.NewLink<Node>
 
 // A piece is a largest group of nodes that can all reach each other. One that's cut off from the
 // rest is both a source and a sink, and a graph that's all one piece has neither.
@@ -47,10 +49,12 @@ pub fn repair_directed(
   links: [(Int, Int)],
   scores: [Int] = [],
 ) -> DirectedRepair<Int> fails Problem {
+  claim if succeeds { are_flagged_exactly(links, result.additions, :one_way) }
+
   check_input(node_count, links, scores)
   plan = directed.plan(node_count, links, Preferences { scores })
-  additions = plan.links.map(((from, to)) => NewLink { from, to })
-  DirectedRepair { additions, sources: plan.sources, sinks: plan.sinks }
+  flagged = flag_parallel(node_count, links, plan.links, :one_way)
+  DirectedRepair { additions: flagged, sources: plan.sources, sinks: plan.sinks }
 }
 
 // Here a piece is a largest group of nodes that stay connected whichever link is lost. A graph
@@ -74,10 +78,12 @@ pub fn repair_undirected(
   links: [(Int, Int)],
   scores: [Int] = [],
 ) -> UndirectedRepair<Int> fails Problem {
+  claim if succeeds { are_flagged_exactly(links, result.additions, :two_way) }
+
   check_input(node_count, links, scores)
   plan = undirected.plan(node_count, links, Preferences { scores })
-  additions = plan.links.map(((from, to)) => NewLink { from, to })
-  UndirectedRepair { additions, leaves: plan.leaves, isolated: plan.isolated }
+  flagged = flag_parallel(node_count, links, plan.links, :two_way)
+  UndirectedRepair { additions: flagged, leaves: plan.leaves, isolated: plan.isolated }
 }
 
 fn check_input(node_count: Size, links: [(Int, Int)], scores: [Int]) fails Problem {

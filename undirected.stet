@@ -50,6 +50,8 @@ fn cover_bridges(tree: Forest, preferences: Preferences) -> List<(Int, Int)> {
   }
 
   shape = tree.shape()
+
+  // allow(slow-guard): the list that is checked has one item
   var leaves = shape.postorder([0]).filter(piece => shape.successors(piece).size == 1)
   var links = List<(Int, Int)>()
   if leaves.size % 2 == 1 {

@@ -14,6 +14,7 @@ fn check_repair(node_count: Int, links: [Link], scores: [Int] = []) {
   expect repair.additions.size == max(repair.sources.size, repair.sinks.size)
   expect repair.lower_bound() == repair.additions.size
   expect added(repair).all(((from, to)) => from != to)
+  expect repair.additions.all(link => not link.is_parallel)
 }
 
 // Tries every list of links that's as short as the repair, or one shorter.

@@ -21,6 +21,8 @@ fn check_repair(node_count: Int, links: [Link], scores: [Int] = []) {
     expect a != b
     expect node_count == 2 or not is_linked(links + proposed[..at], a, b)
   }
+
+  expect node_count == 2 or repair.additions.all(link => not link.is_parallel)
 }
 
 // Tries every list of links that's as short as the repair, or one shorter.
@@ -57,6 +59,11 @@ test "a network that already qualifies gets nothing" {
   expect repair_undirected(1, [(0, 0)]) == nothing_to_add
   expect repair_undirected(2, [(0, 1), (1, 0)]) == nothing_to_add
   expect repair_undirected(3, [(0, 1), (1, 2), (2, 0)]) == nothing_to_add
+}
+
+test "two nodes need a parallel link, and it's flagged" {
+  expect repair_undirected(2, [(0, 1)]).additions.map(link => link.is_parallel) == [true]
+  expect repair_undirected(2, []).additions.map(link => link.is_parallel) == [false, true]
 }
 
 test "bad input is refused" {

@@ -1,0 +1,87 @@
+// Turns the links of a plan into the ones that the user is given.
+
+pub data NewLink<Node> {
+  from: Node,
+  to: Node,
+  is_parallel: Bool,  // It repeats one of the graph's links, or an earlier addition.
+}
+
+pub type Direction = one_way | two_way
+
+pub spec fn pairs(additions: [NewLink<Int>]) -> List<(Int, Int)> {
+  additions.map(link => (link.from, link.to))
+}
+
+// An addition is flagged exactly when the graph, with the additions before it, has that link.
+pub spec fn are_flagged_exactly(
+  links: [(Int, Int)],
+  additions: [NewLink<Int>],
+  direction: Direction,
+) -> Bool {
+  every at, link in additions {
+    link.is_parallel == has_link(links + pairs(additions)[..at], link.from, link.to, direction)
+  }
+}
+
+pub spec fn has_link(links: [(Int, Int)], from: Int, to: Int, direction: Direction) -> Bool {
+  links.has((from, to)) or (direction == :two_way and links.has((to, from)))
+}
+
+pub fn flag_parallel(
+  node_count: Size,
+  links: [(Int, Int)],
+  proposed: [(Int, Int)],
+  direction: Direction,
+) -> List<NewLink<Int>> {
+  claim pairs(result) == proposed
+  claim are_flagged_exactly(links, result, direction)
+
+  var present = links_among_ends(node_count, links, proposed), additions = List<NewLink<Int>>()
+  for at, (from, to) in proposed {
+    invariant additions.size == at
+    invariant every i, link in additions {
+      (link.from, link.to) == proposed[i]
+        and link.is_parallel == has_link(links + proposed[..i], link.from, link.to, direction)
+    }
+
+    invariant every (a, b) in proposed {
+      present.has((a, b)) == (links.has((a, b)) or proposed[..at].has((a, b)))
+        and present.has((b, a)) == (links.has((b, a)) or proposed[..at].has((b, a)))
+    }
+
+    is_parallel = present.has((from, to)) or (direction == :two_way and present.has((to, from)))
+    additions.push(NewLink { from, to, is_parallel })
+    present.add((from, to))
+  }
+
+  additions
+}
+
+// The only links that a proposal could repeat. A large graph's other links are never hashed.
+fn links_among_ends(
+  node_count: Size,
+  links: [(Int, Int)],
+  proposed: [(Int, Int)],
+) -> Set<(Int, Int)> {
+  claim every (a, b) in proposed {
+    result.has((a, b)) == links.has((a, b)) and result.has((b, a)) == links.has((b, a))
+  }
+
+  var is_end = List.filled(node_count, false), found = Set<(Int, Int)>()
+  for at, (a, b) in proposed {
+    invariant every (c, d) in proposed[..at] { is_end.get(c) == true and is_end.get(d) == true }
+
+    is_end[a] = true
+    is_end[b] = true
+  }
+
+  for at, (a, b) in links {
+    invariant every (c, d) in proposed {
+      found.has((c, d)) == links[..at].has((c, d)) and found.has((d, c)) == links[..at].has((d, c))
+    }
+
+    if is_end[a] and is_end[b] { found.add((a, b)) }
+  }
+
+  found
+}
