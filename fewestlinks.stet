@@ -3,8 +3,10 @@
 
 pub module
 
-import ./additions { are_flagged_exactly, flag_parallel }
+import ./additions { are_flagged_exactly, flag_parallel, pairs }
 import ./directed
+import ./enough
+import ./meaning { all_reach_all, join_real_nodes }
 import ./preferences { Preferences }
 import ./undirected
 
@@ -49,10 +51,17 @@ pub fn repair_directed(
   links: [(Int, Int)],
   scores: [Int] = [],
 ) -> DirectedRepair<Int> fails Problem {
+  claim if succeeds { all_reach_all(node_count, links + pairs(result.additions)) }
+  claim if succeeds { join_real_nodes(node_count, pairs(result.additions)) }
   claim if succeeds { are_flagged_exactly(links, result.additions, :one_way) }
 
   check_input(node_count, links, scores)
   plan = directed.plan(node_count, links, Preferences { scores })
+  if not enough.are_real_links(node_count, plan.links) { panic("a planned link has a bad end") }
+  if not enough.is_strongly_connected(node_count, links + plan.links) {
+    panic("the plan isn't enough")
+  }
+
   flagged = flag_parallel(node_count, links, plan.links, :one_way)
   DirectedRepair { additions: flagged, sources: plan.sources, sinks: plan.sinks }
 }

@@ -1,0 +1,67 @@
+// Lemmas about routes.
+
+import ./meaning { Route, flipped, reaches }
+
+pub proof fn reaches_itself(links: [(Int, Int)], node: Int) {
+  claim reaches(links, node, node)
+
+  prove Route { nodes: [node] }.leads(links, node, node)
+}
+
+pub proof fn follow_link(links: [(Int, Int)], start: Int, from: Int, to: Int) {
+  require reaches(links, start, from), links.has((from, to))
+  claim reaches(links, start, to)
+
+  prove every route: Route {
+    if route.leads(links, start, from) { reaches(links, start, to) }
+  } by {
+    prove Route { nodes: route.nodes + [to] }.leads(links, start, to)
+  }
+}
+
+// A route from inside a set of nodes to outside it uses a link that leaves the set.
+pub proof fn some_link_leaves(links: [(Int, Int)], is_inside: fn(Int) -> Bool, from: Int, to: Int) {
+  require reaches(links, from, to), is_inside(from), not is_inside(to)
+  claim any link in links { is_inside(link.0) and not is_inside(link.1) }
+
+  prove every route: Route {
+    if route.leads(links, from, to) {
+      any link in links { is_inside(link.0) and not is_inside(link.1) }
+    }
+  } by {
+    if route.nodes.find_where(node => not is_inside(node)) is some(at) {
+      prove is_inside(route.nodes[at - 1]) and links.has((route.nodes[at - 1], route.nodes[at]))
+    }
+  }
+}
+
+pub proof fn join_routes(links: [(Int, Int)], from: Int, via: Int, to: Int) {
+  require reaches(links, from, via), reaches(links, via, to)
+  claim reaches(links, from, to)
+
+  if not reaches(links, from, to) {
+    some_link_leaves(links, node => reaches(links, from, node), via, to)
+    prove every link in links {
+      if reaches(links, from, link.0) { reaches(links, from, link.1) }
+    } by {
+      follow_link(links, from, link.0, link.1)
+    }
+  }
+}
+
+pub proof fn reverse_route(links: [(Int, Int)], from: Int, to: Int) {
+  require reaches(flipped(links), to, from)
+  claim reaches(links, from, to)
+
+  reaches_itself(links, to)
+  if not reaches(links, from, to) {
+    some_link_leaves(flipped(links), node => reaches(links, node, to), to, from)
+    prove every link in flipped(links) {
+      if reaches(links, link.0, to) { reaches(links, link.1, to) }
+    } by {
+      reaches_itself(links, link.1)
+      follow_link(links, link.1, link.1, link.0)
+      join_routes(links, link.1, link.0, to)
+    }
+  }
+}
