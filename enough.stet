@@ -1,7 +1,8 @@
 // Checks that a repair is enough. A check is proved never to pass a graph that doesn't qualify.
 
 import graph { Network }
-import ./meaning { all_reach_all, flipped, join_real_nodes, reaches }
+import ./forest
+import ./meaning { all_reach_all, both_ways, flipped, join_real_nodes, reaches, survives_any_loss }
 import ./routes
 
 pub fn are_real_links(node_count: Size, links: [(Int, Int)]) -> Bool {
@@ -29,6 +30,77 @@ pub fn is_strongly_connected(node_count: Size, links: [(Int, Int)]) -> Bool {
   }
 
   true
+}
+
+// The links have to be between the graph's nodes. How they're oriented doesn't matter to the proof.
+pub fn is_two_edge_connected(node_count: Size, links: [(Int, Int)]) -> Bool {
+  claim if result { survives_any_loss(node_count, links) }
+
+  oriented = forest.orient(node_count, links)
+  if not (is_orientation(links, oriented) and is_strongly_connected(node_count, oriented)) {
+    return false
+  }
+
+  proof orientation_survives(node_count, links, oriented)
+  true
+}
+
+spec fn orients(links: [(Int, Int)], oriented: [(Int, Int)]) -> Bool {
+  oriented.size == links.size
+    and every at, (a, b) in links { oriented[at] == (a, b) or oriented[at] == (b, a) }
+}
+
+fn is_orientation(links: [(Int, Int)], oriented: [(Int, Int)]) -> Bool {
+  claim result == orients(links, oriented)
+
+  if oriented.size != links.size { return false }
+  for at, (a, b) in links {
+    if oriented[at] != (a, b) and oriented[at] != (b, a) { return false }
+  }
+
+  true
+}
+
+// The easy half of Robbins' theorem.
+proof fn orientation_survives(node_count: Int, links: [(Int, Int)], oriented: [(Int, Int)]) {
+  require orients(links, oriented), all_reach_all(node_count, oriented)
+  claim survives_any_loss(node_count, links)
+
+  others_are_enough(node_count, links, oriented, both_ways(links), -1)
+  prove every lost in 0..links.size {
+    all_reach_all(node_count, both_ways(links.without(lost)))
+  } by {
+    routes.others_remain(links, lost)
+    others_are_enough(node_count, links, oriented, both_ways(links.without(lost)), lost)
+  }
+}
+
+// One oriented link leaves what a node can still reach and another enters it, unless that's every
+// node. They can't both be the lost one.
+proof fn others_are_enough(
+  node_count: Int,
+  links: [(Int, Int)],
+  oriented: [(Int, Int)],
+  left: [(Int, Int)],
+  lost: Int,
+) {
+  require orients(links, oriented), all_reach_all(node_count, oriented)
+  require every at, (a, b) in links { at == lost or (left.has((a, b)) and left.has((b, a))) }
+  claim all_reach_all(node_count, left)
+
+  prove every from in 0..node_count {
+    every to in 0..node_count { reaches(left, from, to) }
+  } by {
+    routes.reaches_itself(left, from)
+    routes.some_link_leaves(oriented, node => reaches(left, from, node), from, to)
+    routes.some_link_leaves(oriented, node => not reaches(left, from, node), to, from)
+    prove every at, (a, b) in oriented {
+      at == lost or reaches(left, from, a) == reaches(left, from, b)
+    } by {
+      if reaches(left, from, a) { routes.follow_link(left, from, a, b) }
+      if reaches(left, from, b) { routes.follow_link(left, from, b, a) }
+    }
+  }
 }
 
 pub fn flip(links: [(Int, Int)]) -> List<(Int, Int)> {

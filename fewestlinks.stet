@@ -6,7 +6,7 @@ pub module
 import ./additions { are_flagged_exactly, flag_parallel, pairs }
 import ./directed
 import ./enough
-import ./meaning { all_reach_all, join_real_nodes }
+import ./meaning { all_reach_all, join_real_nodes, survives_any_loss }
 import ./preferences { Preferences }
 import ./undirected
 
@@ -87,10 +87,20 @@ pub fn repair_undirected(
   links: [(Int, Int)],
   scores: [Int] = [],
 ) -> UndirectedRepair<Int> fails Problem {
+  claim if succeeds {
+    survives_any_loss(node_count, links + pairs(result.additions))
+  }
+
+  claim if succeeds { join_real_nodes(node_count, pairs(result.additions)) }
   claim if succeeds { are_flagged_exactly(links, result.additions, :two_way) }
 
   check_input(node_count, links, scores)
   plan = undirected.plan(node_count, links, Preferences { scores })
+  if not enough.are_real_links(node_count, plan.links) { panic("a planned link has a bad end") }
+  if not enough.is_two_edge_connected(node_count, links + plan.links) {
+    panic("the plan isn't enough")
+  }
+
   flagged = flag_parallel(node_count, links, plan.links, :two_way)
   UndirectedRepair { additions: flagged, leaves: plan.leaves, isolated: plan.isolated }
 }

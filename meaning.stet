@@ -24,6 +24,14 @@ pub spec fn flipped(links: [(Int, Int)]) -> List<(Int, Int)> {
   links.map(((from, to)) => (to, from))
 }
 
+pub spec fn both_ways(links: [(Int, Int)]) -> List<(Int, Int)> { links + flipped(links) }
+
+// The two-way links connect all the nodes, and still do without any one of them.
+pub spec fn survives_any_loss(node_count: Int, links: [(Int, Int)]) -> Bool {
+  all_reach_all(node_count, both_ways(links))
+    and every lost in 0..links.size { all_reach_all(node_count, both_ways(links.without(lost))) }
+}
+
 // Each link joins two different nodes of the graph.
 pub spec fn join_real_nodes(node_count: Int, links: [(Int, Int)]) -> Bool {
   every (from, to) in links {
