@@ -6,7 +6,8 @@ pub module
 import ./additions { are_flagged_exactly, flag_parallel, pairs }
 import ./directed
 import ./enough
-import ./meaning { all_reach_all, join_real_nodes, survives_any_loss }
+import ./fewest
+import ./meaning { all_reach_all, join_real_nodes, needs_one_way, survives_any_loss }
 import ./preferences { Preferences }
 import ./undirected
 
@@ -52,6 +53,9 @@ pub fn repair_directed(
   scores: [Int] = [],
 ) -> DirectedRepair<Int> fails Problem {
   claim if succeeds { all_reach_all(node_count, links + pairs(result.additions)) }
+  claim if succeeds { needs_one_way(node_count, links, result.additions.size) }
+  claim if succeeds { result.additions.size == result.lower_bound() }
+  claim if succeeds and all_reach_all(node_count, links) { result.additions.is_empty() }
   claim if succeeds { join_real_nodes(node_count, pairs(result.additions)) }
   claim if succeeds { are_flagged_exactly(links, result.additions, :one_way) }
 
@@ -62,8 +66,20 @@ pub fn repair_directed(
     panic("the plan isn't enough")
   }
 
+  bound = fewest.one_way_bound(
+    node_count,
+    links,
+    if plan.sources.size > plan.sinks.size { plan.sources } else { plan.sinks },
+  )
   flagged = flag_parallel(node_count, links, plan.links, :one_way)
-  DirectedRepair { additions: flagged, sources: plan.sources, sinks: plan.sinks }
+  repair = DirectedRepair { additions: flagged, sources: plan.sources, sinks: plan.sinks }
+  if not repair.additions.size == repair.lower_bound() == bound {
+    panic("the plan isn't the shortest")
+  }
+
+  spec nothing_more: List<(Int, Int)> = []
+  prove links + nothing_more == links
+  repair
 }
 
 // Here a piece is a largest group of nodes that stay connected whichever link is lost. A graph

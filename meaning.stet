@@ -32,6 +32,13 @@ pub spec fn survives_any_loss(node_count: Int, links: [(Int, Int)]) -> Bool {
     and every lost in 0..links.size { all_reach_all(node_count, both_ways(links.without(lost))) }
 }
 
+// No list of fewer than `count` new one-way links lets every node reach every other.
+pub spec fn needs_one_way(node_count: Int, links: [(Int, Int)], count: Int) -> Bool {
+  every other: List<(Int, Int)> {
+    if all_reach_all(node_count, links + other) { other.size >= count }
+  }
+}
+
 // Each link joins two different nodes of the graph.
 pub spec fn join_real_nodes(node_count: Int, links: [(Int, Int)]) -> Bool {
   every (from, to) in links {

@@ -1,0 +1,54 @@
+// Checks that no repair is shorter. Whatever groups it's given, the number that a function here
+// returns is proved to be a lower bound. It's the exact one if they're the right groups.
+
+import ./enough { flip }
+import ./groups { Groups, exits_add_up }
+import ./meaning { all_reach_all, flipped, needs_one_way }
+import ./routes
+
+// Every group needs a link in and a link out.
+pub fn one_way_bound(node_count: Size, links: [(Int, Int)], members: [List<Int>]) -> Int {
+  claim needs_one_way(node_count, links, result)
+
+  ends = Groups.of(node_count, members) else return 0
+  bound = ends.count - min(ends.count_exits(links), ends.count_exits(flip(links)))
+  prove every other: List<(Int, Int)> {
+    if all_reach_all(node_count, links + other) { other.size >= bound }
+  } by {
+    each_has_a_way_in_and_out(node_count, links + other, ends)
+    prove flipped(links + other) == flipped(links) + flipped(other)
+  }
+
+  bound
+}
+
+proof fn each_has_a_way_in_and_out(node_count: Int, links: [(Int, Int)], ends: Groups) {
+  require ends.are_proper(node_count), all_reach_all(node_count, links)
+  claim ends.exits(links, ends.count) >= ends.count
+  claim ends.exits(flipped(links), ends.count) >= ends.count
+
+  prove every group in 0..ends.count {
+    links.count(link => ends.leaves(group, link)) >= 1
+      and flipped(links).count(link => ends.leaves(group, link)) >= 1
+  } by {
+    is_left_and_entered(node_count, links, ends, group)
+  }
+
+  exits_add_up(ends, links, ends.count, 1)
+  exits_add_up(ends, flipped(links), ends.count, 1)
+}
+
+proof fn is_left_and_entered(node_count: Int, links: [(Int, Int)], ends: Groups, group: Int) {
+  require ends.is_proper(node_count, group), all_reach_all(node_count, links)
+  claim any link in links { ends.leaves(group, link) }
+  claim any link in flipped(links) { ends.leaves(group, link) }
+
+  nodes = range_list(0, node_count)
+  prove every node in 0..node_count { nodes[node] == node and nodes.has(node) }
+  if nodes.find_where(node => ends.has(group, node)) is some(inside) {
+    if nodes.find_where(node => not ends.has(group, node)) is some(outside) {
+      routes.some_link_leaves(links, node => ends.has(group, node), inside, outside)
+      routes.some_link_leaves(links, node => not ends.has(group, node), outside, inside)
+    }
+  }
+}
