@@ -3,7 +3,9 @@
 
 import ./enough { flip }
 import ./groups { Groups, exits_add_up }
-import ./meaning { all_reach_all, flipped, needs_one_way }
+import ./meaning {
+  all_reach_all, both_ways, flipped, needs_one_way, needs_two_way, survives_any_loss,
+}
 import ./routes
 
 // Every group needs a link in and a link out.
@@ -20,6 +22,28 @@ pub fn one_way_bound(node_count: Size, links: [(Int, Int)], members: [List<Int>]
   }
 
   bound
+}
+
+// Every group needs two links to the rest, and a new link helps at most two groups.
+pub fn two_way_bound(node_count: Size, links: [(Int, Int)], members: [List<Int>]) -> Int {
+  claim needs_two_way(node_count, links, result)
+
+  ends = Groups.of(node_count, members) else return 0
+  missing = 2 * ends.count - ends.count_exits(links) - ends.count_exits(flip(links))
+  prove every other: List<(Int, Int)> {
+    if survives_any_loss(node_count, links + other) { 2 * other.size >= missing }
+  } by {
+    prove every group in 0..ends.count {
+      both_ways(links + other).count(link => ends.leaves(group, link)) >= 2
+    } by {
+      is_left_twice(node_count, links + other, ends, group)
+    }
+
+    exits_add_up(ends, both_ways(links + other), ends.count, 2)
+    prove flipped(links + other) == flipped(links) + flipped(other)
+  }
+
+  missing.ceil_div(2)
 }
 
 proof fn each_has_a_way_in_and_out(node_count: Int, links: [(Int, Int)], ends: Groups) {
@@ -51,4 +75,23 @@ proof fn is_left_and_entered(node_count: Int, links: [(Int, Int)], ends: Groups,
       routes.some_link_leaves(links, node => not ends.has(group, node), outside, inside)
     }
   }
+}
+
+// Some link joins the group to the rest, and another still does when that one is lost.
+proof fn is_left_twice(node_count: Int, links: [(Int, Int)], ends: Groups, group: Int) {
+  require ends.is_proper(node_count, group), survives_any_loss(node_count, links)
+  claim both_ways(links).count(link => ends.leaves(group, link)) >= 2
+
+  is_left_and_entered(node_count, both_ways(links), ends, group)
+  exits_are_crossings(links, ends, group)
+  if links.find_where(link => ends.has(group, link.0) != ends.has(group, link.1)) is some(lost) {
+    is_left_and_entered(node_count, both_ways(links.without(lost)), ends, group)
+    exits_are_crossings(links.without(lost), ends, group)
+    prove both_ways(links.without(lost)).count(link => ends.leaves(group, link)) >= 1
+  }
+}
+
+proof fn exits_are_crossings(links: [(Int, Int)], ends: Groups, group: Int) {
+  claim both_ways(links).count(link => ends.leaves(group, link))
+    == links.count(link => ends.has(group, link.0) != ends.has(group, link.1))
 }

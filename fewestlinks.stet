@@ -7,7 +7,7 @@ import ./additions { are_flagged_exactly, flag_parallel, pairs }
 import ./directed
 import ./enough
 import ./fewest
-import ./meaning { all_reach_all, join_real_nodes, needs_one_way, survives_any_loss }
+import ./meaning { all_reach_all, join_real_nodes, needs_one_way, needs_two_way, survives_any_loss }
 import ./preferences { Preferences }
 import ./undirected
 
@@ -66,11 +66,8 @@ pub fn repair_directed(
     panic("the plan isn't enough")
   }
 
-  bound = fewest.one_way_bound(
-    node_count,
-    links,
-    if plan.sources.size > plan.sinks.size { plan.sources } else { plan.sinks },
-  )
+  ends = if plan.sources.size > plan.sinks.size { plan.sources } else { plan.sinks }
+  bound = fewest.one_way_bound(node_count, links, ends)
   flagged = flag_parallel(node_count, links, plan.links, :one_way)
   repair = DirectedRepair { additions: flagged, sources: plan.sources, sinks: plan.sinks }
   if not repair.additions.size == repair.lower_bound() == bound {
@@ -107,6 +104,9 @@ pub fn repair_undirected(
     survives_any_loss(node_count, links + pairs(result.additions))
   }
 
+  claim if succeeds { needs_two_way(node_count, links, result.additions.size) }
+  claim if succeeds { result.additions.size == result.lower_bound() }
+  claim if succeeds and survives_any_loss(node_count, links) { result.additions.is_empty() }
   claim if succeeds { join_real_nodes(node_count, pairs(result.additions)) }
   claim if succeeds { are_flagged_exactly(links, result.additions, :two_way) }
 
@@ -117,8 +117,16 @@ pub fn repair_undirected(
     panic("the plan isn't enough")
   }
 
+  bound = fewest.two_way_bound(node_count, links, plan.leaves + plan.isolated)
   flagged = flag_parallel(node_count, links, plan.links, :two_way)
-  UndirectedRepair { additions: flagged, leaves: plan.leaves, isolated: plan.isolated }
+  repair = UndirectedRepair { additions: flagged, leaves: plan.leaves, isolated: plan.isolated }
+  if not repair.additions.size == repair.lower_bound() == bound {
+    panic("the plan isn't the shortest")
+  }
+
+  spec nothing_more: List<(Int, Int)> = []
+  prove links + nothing_more == links
+  repair
 }
 
 fn check_input(node_count: Size, links: [(Int, Int)], scores: [Int]) fails Problem {

@@ -39,6 +39,13 @@ pub spec fn needs_one_way(node_count: Int, links: [(Int, Int)], count: Int) -> B
   }
 }
 
+// No list of fewer than `count` new two-way links lets the network survive any one loss.
+pub spec fn needs_two_way(node_count: Int, links: [(Int, Int)], count: Int) -> Bool {
+  every other: List<(Int, Int)> {
+    if survives_any_loss(node_count, links + other) { other.size >= count }
+  }
+}
+
 // Each link joins two different nodes of the graph.
 pub spec fn join_real_nodes(node_count: Int, links: [(Int, Int)]) -> Bool {
   every (from, to) in links {
