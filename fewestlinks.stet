@@ -52,6 +52,7 @@ pub fn repair_directed(
   links: [(Int, Int)],
   scores: [Int] = [],
 ) -> DirectedRepair<Int> fails Problem {
+  claim succeeds == is_valid_input(node_count, links, scores)
   claim if succeeds { all_reach_all(node_count, links + pairs(result.additions)) }
   claim if succeeds { needs_one_way(node_count, links, result.additions.size) }
   claim if succeeds { result.additions.size == result.lower_bound() }
@@ -100,6 +101,7 @@ pub fn repair_undirected(
   links: [(Int, Int)],
   scores: [Int] = [],
 ) -> UndirectedRepair<Int> fails Problem {
+  claim succeeds == is_valid_input(node_count, links, scores)
   claim if succeeds {
     survives_any_loss(node_count, links + pairs(result.additions))
   }
@@ -127,6 +129,12 @@ pub fn repair_undirected(
   spec nothing_more: List<(Int, Int)> = []
   prove links + nothing_more == links
   repair
+}
+
+pub spec fn is_valid_input(node_count: Int, links: [(Int, Int)], scores: [Int]) -> Bool {
+  node_count + links.size <= 536_870_912
+    and (scores.size == 0 or scores.size == node_count)
+    and every (from, to) in links { 0 <= from < node_count and 0 <= to < node_count }
 }
 
 fn check_input(node_count: Size, links: [(Int, Int)], scores: [Int]) fails Problem {
