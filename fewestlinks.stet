@@ -16,9 +16,10 @@ pub const max_size = 1 << 29
 
 // Why a graph was refused.
 pub type Problem =
-  | too_large                // The nodes and links together number more than `max_size`.
-  | unknown_node(link: Int)  // The link at this index has an end that isn't a node.
-  | wrong_score_count        // There are scores, but not one for each node.
+  | too_large                 // The nodes and links together number more than `max_size`.
+  | unknown_node(link: Int)   // The link at this index has an end that isn't a node.
+  | wrong_score_count         // There are scores, but not one for each node.
+  | repeated_node(node: Int)  // The name at this index is also an earlier node's.
 
 Problem is Shown {
   fn text(self) -> Text {
@@ -26,6 +27,7 @@ Problem is Shown {
       :too_large => "the graph has more than {max_size} nodes and links"
       :unknown_node(link) => "the link at index {link} has an end that isn't a node"
       :wrong_score_count => "there has to be one score for each node, or none at all"
+      :repeated_node(node) => "the node at index {node} has the same name as an earlier one"
     }
   }
 }
@@ -129,6 +131,64 @@ pub fn repair_undirected(
   spec nothing_more: List<(Int, Int)> = []
   prove links + nothing_more == links
   repair
+}
+
+// Like `repair_directed`, for nodes that have names. `scores` is in the same order as `nodes`.
+pub fn repair_directed_named<Node: Key + Copy + Owned>(
+  nodes: [Node],
+  links: [(Node, Node)],
+  scores: [Int] = [],
+) -> DirectedRepair<Node> fails Problem {
+  repair = repair_directed(nodes.size, number_links(nodes, links), scores)
+  DirectedRepair {
+    additions: name_links(nodes, repair.additions),
+    sources: name_groups(nodes, repair.sources),
+    sinks: name_groups(nodes, repair.sinks),
+  }
+}
+
+// Like `repair_undirected`, for nodes that have names. `scores` is in the same order as `nodes`.
+pub fn repair_undirected_named<Node: Key + Copy + Owned>(
+  nodes: [Node],
+  links: [(Node, Node)],
+  scores: [Int] = [],
+) -> UndirectedRepair<Node> fails Problem {
+  repair = repair_undirected(nodes.size, number_links(nodes, links), scores)
+  UndirectedRepair {
+    additions: name_links(nodes, repair.additions),
+    leaves: name_groups(nodes, repair.leaves),
+    isolated: name_groups(nodes, repair.isolated),
+  }
+}
+
+// An unknown name is refused and not added, or a misspelling would look like a dead end to repair.
+fn number_links<Node: Key + Copy + Owned>(nodes: [Node], links: [(Node, Node)]) -> List<(Int, Int)>
+    fails Problem {
+  var numbers = Map<Node, Int>()
+  for number, node in nodes {
+    if numbers.get_or_insert(node, number) != number { fail :repeated_node(number) }
+  }
+
+  var numbered = List<(Int, Int)>()
+  for at, (from_name, to_name) in links {
+    from = numbers.get(from_name) else fail :unknown_node(at)
+    to = numbers.get(to_name) else fail :unknown_node(at)
+    numbered.push((from, to))
+  }
+
+  numbered
+}
+
+fn name_links<Node: Copy + Owned>(nodes: [Node], links: [NewLink<Int>]) -> List<NewLink<Node>> {
+  links.map(link => NewLink {
+    from: nodes[link.from],
+    to: nodes[link.to],
+    is_parallel: link.is_parallel,
+  })
+}
+
+fn name_groups<Node: Copy + Owned>(nodes: [Node], groups: [List<Int>]) -> List<List<Node>> {
+  groups.map(group => group.map(node => nodes[node]))
 }
 
 pub spec fn is_valid_input(node_count: Int, links: [(Int, Int)], scores: [Int]) -> Bool {
