@@ -70,7 +70,6 @@ proof fn orientation_survives(node_count: Int, links: [(Int, Int)], oriented: [(
   prove every lost in 0..links.size {
     all_reach_all(node_count, both_ways(links.without(lost)))
   } by {
-    routes.others_remain(links, lost)
     others_are_enough(node_count, links, oriented, both_ways(links.without(lost)), lost)
   }
 }
@@ -98,6 +97,8 @@ proof fn others_are_enough(
       at == lost or reaches(left, from, a) == reaches(left, from, b)
     } by {
       if reaches(left, from, a) { routes.follow_link(left, from, a, b) }
+
+      // A link that's left can be followed against its orientation too.
       if reaches(left, from, b) { routes.follow_link(left, from, b, a) }
     }
   }
@@ -121,18 +122,12 @@ fn first_reaches_all(node_count: Size, links: [(Int, Int)]) -> Bool {
   proof routes.reaches_itself(links, 0)
 
   while waiting.pop() is some(node) {
-    invariant is_reached.size == node_count
     invariant every other in 0..node_count {
       if is_reached[other] { reaches(links, 0, other) }
     }
 
     // The network only suggests which links to try, so the proof needs to know nothing about it.
     for link in network.out_edges(node) {
-      invariant is_reached.size == node_count
-      invariant every other in 0..node_count {
-        if is_reached[other] { reaches(links, 0, other) }
-      }
-
       (from, to) = links[link]
       if is_reached[from] and not is_reached[to] {
         proof routes.follow_link(links, 0, from, to)

@@ -18,7 +18,6 @@ pub fn one_way_bound(node_count: Size, links: [(Int, Int)], members: [List<Int>]
     if all_reach_all(node_count, links + other) { other.size >= bound }
   } by {
     each_has_a_way_in_and_out(node_count, links + other, ends)
-    prove flipped(links + other) == flipped(links) + flipped(other)
   }
 
   bound
@@ -40,7 +39,6 @@ pub fn two_way_bound(node_count: Size, links: [(Int, Int)], members: [List<Int>]
     }
 
     exits_add_up(ends, both_ways(links + other), ends.count, 2)
-    prove flipped(links + other) == flipped(links) + flipped(other)
   }
 
   missing.ceil_div(2)
@@ -68,7 +66,6 @@ proof fn is_left_and_entered(node_count: Int, links: [(Int, Int)], ends: Groups,
   claim any link in flipped(links) { ends.leaves(group, link) }
 
   nodes = range_list(0, node_count)
-  prove every node in 0..node_count { nodes[node] == node and nodes.has(node) }
   if nodes.find_where(node => ends.has(group, node)) is some(inside) {
     if nodes.find_where(node => not ends.has(group, node)) is some(outside) {
       routes.some_link_leaves(links, node => ends.has(group, node), inside, outside)
@@ -83,15 +80,8 @@ proof fn is_left_twice(node_count: Int, links: [(Int, Int)], ends: Groups, group
   claim both_ways(links).count(link => ends.leaves(group, link)) >= 2
 
   is_left_and_entered(node_count, both_ways(links), ends, group)
-  exits_are_crossings(links, ends, group)
   if links.find_where(link => ends.has(group, link.0) != ends.has(group, link.1)) is some(lost) {
     is_left_and_entered(node_count, both_ways(links.without(lost)), ends, group)
-    exits_are_crossings(links.without(lost), ends, group)
     prove both_ways(links.without(lost)).count(link => ends.leaves(group, link)) >= 1
   }
-}
-
-proof fn exits_are_crossings(links: [(Int, Int)], ends: Groups, group: Int) {
-  claim both_ways(links).count(link => ends.leaves(group, link))
-    == links.count(link => ends.has(group, link.0) != ends.has(group, link.1))
 }

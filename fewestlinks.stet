@@ -77,6 +77,7 @@ pub fn repair_directed(
     panic("the plan isn't the shortest")
   }
 
+  // If the graph already qualifies, the empty list is a repair, and none is shorter than ours.
   spec nothing_more: List<(Int, Int)> = []
   prove links + nothing_more == links
   repair
@@ -128,6 +129,7 @@ pub fn repair_undirected(
     panic("the plan isn't the shortest")
   }
 
+  // If the graph already qualifies, the empty list is a repair, and none is shorter than ours.
   spec nothing_more: List<(Int, Int)> = []
   prove links + nothing_more == links
   repair

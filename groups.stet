@@ -21,8 +21,6 @@ pub fn Groups.of(node_count: Size, members: [List<Int>]) -> Groups? {
   // A group can't have both of two nodes whose labels differ.
   differing = try groups.labels.find_where(label => label != groups.labels[0])
   for group, nodes in members {
-    invariant every earlier in 0..group { groups.is_proper(node_count, earlier) }
-
     member = try nodes.first()
     if groups.labels[member] != group { return none }
     prove groups.has(group, member) and not (groups.has(group, 0) and groups.has(group, differing))
@@ -69,9 +67,5 @@ pub proof fn exits_add_up(groups: Groups, links: [(Int, Int)], limit: Int, each_
   decreases limit
   claim groups.exits(links, limit) >= limit * each_needs
 
-  if limit > 0 {
-    exits_add_up(groups, links, limit - 1, each_needs)
-    prove groups.exits(links, limit)
-      == groups.exits(links, limit - 1) + links.count(link => groups.leaves(limit - 1, link))
-  }
+  if limit > 0 { exits_add_up(groups, links, limit - 1, each_needs) }
 }

@@ -1,6 +1,6 @@
 // Lemmas about routes.
 
-import ./meaning { Route, both_ways, flipped, reaches }
+import ./meaning { Route, flipped, reaches }
 
 pub proof fn reaches_itself(links: [(Int, Int)], node: Int) {
   claim reaches(links, node, node)
@@ -59,21 +59,8 @@ pub proof fn reverse_route(links: [(Int, Int)], from: Int, to: Int) {
     prove every link in flipped(links) {
       if reaches(links, link.0, to) { reaches(links, link.1, to) }
     } by {
-      reaches_itself(links, link.1)
       follow_link(links, link.1, link.1, link.0)
       join_routes(links, link.1, link.0, to)
     }
-  }
-}
-
-pub proof fn others_remain(links: [(Int, Int)], lost: Int) {
-  require 0 <= lost < links.size
-
-  spec left = both_ways(links.without(lost))
-  claim every at, (a, b) in links { at == lost or (left.has((a, b)) and left.has((b, a))) }
-
-  prove every at, (a, b) in links { at == lost or (left.has((a, b)) and left.has((b, a))) } by {
-    moved = if at < lost { at } else { at - 1 }
-    prove left[moved] == (a, b) and left[links.size - 1 + moved] == (b, a)
   }
 }
