@@ -80,6 +80,13 @@ test "the favorite is passed over where it would double a link" {
   expect added(repair_undirected(4, star, [9, 0, 5, 0])) == [(1, 2), (2, 3)]
 }
 
+test "a star gives up whichever costs less: its center, or a leaf's best node" {
+  links: List<Link> = [(0, 1), (0, 2), (0, 3), (3, 4), (4, 5), (5, 3)]
+  expect added(repair_undirected(6, links, [9, 0, 0, 5, 4, 0])) == [(0, 4), (1, 2)]
+  expect added(repair_undirected(6, links, [9, 0, 0, 8, 1, 0])) == [(1, 3), (2, 3)]
+  check_against_search(6, links, [9, each(0, 6), 0, each(1, 5, 10), each(0, 4, 8), 2])
+}
+
 test "scores at the ends of Int's range are compared exactly" {
   (low, high) = (Int.min_value(), Int.max_value())
   links: List<Link> = [(0, 1), (0, 2), (0, 3), (3, 4)]
