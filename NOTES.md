@@ -16,3 +16,11 @@
 5. Every proposed link joins two different nodes of my graph.
 6. A proposed link is flagged exactly when it repeats one of my links or an earlier proposal.
 7. No other repair that's as short, and as free of parallel links, has endpoints that I like more.
+
+## Other rules
+- A graph of no nodes or of one node already qualifies.
+- Self-loops and repeated links are accepted. A self-loop never helps.
+- Scores can be negative. Within a group of nodes, a tie goes to the node that's listed first.
+- Nothing limits how many new links meet at one node, so a favorite may get many.
+- The groups, and the nodes in each, are in the order of the graph's nodes. The additions are in no
+  promised order, but the same input always gives the same repair.
