@@ -7,7 +7,9 @@ import ./additions { are_flagged_exactly, flag_parallel, pairs }
 import ./directed
 import ./enough
 import ./fewest
-import ./meaning { all_reach_all, join_real_nodes, needs_one_way, needs_two_way, survives_any_loss }
+import ./meaning {
+  all_reach_all, are_within, join_real_nodes, needs_one_way, needs_two_way, survives_any_loss,
+}
 import ./preferences { Preferences }
 import ./undirected
 
@@ -55,6 +57,7 @@ pub fn repair_directed(
   scores: [Int] = [],
 ) -> DirectedRepair<Int> fails Problem {
   claim succeeds == is_valid_input(node_count, links, scores)
+  claim if fails Problem(problem) { problem.is_true_of(node_count, links, scores) }
   claim if succeeds { all_reach_all(node_count, links + pairs(result.additions)) }
   claim if succeeds { needs_one_way(node_count, links, result.additions.size) }
   claim if succeeds { result.additions.size == result.lower_bound() }
@@ -105,6 +108,7 @@ pub fn repair_undirected(
   scores: [Int] = [],
 ) -> UndirectedRepair<Int> fails Problem {
   claim succeeds == is_valid_input(node_count, links, scores)
+  claim if fails Problem(problem) { problem.is_true_of(node_count, links, scores) }
   claim if succeeds {
     survives_any_loss(node_count, links + pairs(result.additions))
   }
@@ -196,7 +200,19 @@ fn name_groups<Node: Copy + Owned>(nodes: [Node], groups: [List<Int>]) -> List<L
 pub spec fn is_valid_input(node_count: Int, links: [(Int, Int)], scores: [Int]) -> Bool {
   node_count + links.size <= 536_870_912
     and (scores.size == 0 or scores.size == node_count)
-    and every (from, to) in links { 0 <= from < node_count and 0 <= to < node_count }
+    and are_within(node_count, links)
+}
+
+// The input has the fault that's reported, and an index points at the first bad link.
+pub spec fn Problem.is_true_of(self, node_count: Int, links: [(Int, Int)], scores: [Int]) -> Bool {
+  match self {
+    :too_large => node_count + links.size > 536_870_912
+    :wrong_score_count => scores.size != 0 and scores.size != node_count
+    :unknown_node(at) => 0 <= at < links.size
+      and are_within(node_count, links[..at])
+      and not are_within(node_count, [links[at]])
+    :repeated_node(_) => false
+  }
 }
 
 fn check_input(node_count: Size, links: [(Int, Int)], scores: [Int]) fails Problem {

@@ -46,6 +46,11 @@ pub spec fn needs_two_way(node_count: Int, links: [(Int, Int)], count: Int) -> B
   }
 }
 
+// Both ends of each link are nodes of the graph.
+pub spec fn are_within(node_count: Int, links: [(Int, Int)]) -> Bool {
+  every (from, to) in links { 0 <= from < node_count and 0 <= to < node_count }
+}
+
 // Each link joins two different nodes of the graph.
 pub spec fn join_real_nodes(node_count: Int, links: [(Int, Int)]) -> Bool {
   every (from, to) in links {

@@ -71,6 +71,11 @@ test "a link to a node that doesn't exist is refused" {
   expect repair_directed(2, [(0, 1), each((0, bad), (bad, 0))]) fails :unknown_node(1)
 }
 
+test "the first of several bad links is the one that's reported" {
+  expect repair_directed(2, [(0, 1), (1, 0), (2, 0), (0, 1), (0, 3)]) fails :unknown_node(2)
+  expect repair_directed(0, [(0, 0), (0, 0)]) fails :unknown_node(0)
+}
+
 test "a graph that's too large is refused" {
   expect repair_directed(fewestlinks.max_size, [(0, 0)]) fails :too_large
 }
