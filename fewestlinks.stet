@@ -10,6 +10,9 @@ import ./fewest
 import ./meaning {
   all_reach_all, are_within, join_real_nodes, needs_one_way, needs_two_way, survives_any_loss,
 }
+import ./names {
+  are_distinct, are_same_groups, are_same_links, name_groups, name_links, number_of, numbered,
+}
 import ./preferences { Preferences }
 import ./undirected
 
@@ -145,6 +148,23 @@ pub fn repair_directed_named<Node: Key + Copy + Owned>(
   links: [(Node, Node)],
   scores: [Int] = [],
 ) -> DirectedRepair<Node> fails Problem {
+  claim succeeds == is_valid_named_input(nodes, links, scores)
+  claim if fails Problem(problem) { problem.is_true_of_named(nodes, links, scores) }
+
+  // It's the repair of the same graph in numbers, so it keeps all of that one's promises.
+  claim if succeeds {
+    spec in_numbers = repair_directed(nodes.size, numbered(nodes, links), scores)
+    are_same_links(nodes, result.additions, in_numbers.additions)
+      and are_same_groups(nodes, result.sources, in_numbers.sources)
+      and are_same_groups(nodes, result.sinks, in_numbers.sinks)
+  }
+
+  claim if succeeds {
+    every link in result.additions {
+      nodes.has(link.from) and nodes.has(link.to) and link.from != link.to
+    }
+  }
+
   repair = repair_directed(nodes.size, number_links(nodes, links), scores)
   DirectedRepair {
     additions: name_links(nodes, repair.additions),
@@ -159,6 +179,23 @@ pub fn repair_undirected_named<Node: Key + Copy + Owned>(
   links: [(Node, Node)],
   scores: [Int] = [],
 ) -> UndirectedRepair<Node> fails Problem {
+  claim succeeds == is_valid_named_input(nodes, links, scores)
+  claim if fails Problem(problem) { problem.is_true_of_named(nodes, links, scores) }
+
+  // It's the repair of the same graph in numbers, so it keeps all of that one's promises.
+  claim if succeeds {
+    spec in_numbers = repair_undirected(nodes.size, numbered(nodes, links), scores)
+    are_same_links(nodes, result.additions, in_numbers.additions)
+      and are_same_groups(nodes, result.leaves, in_numbers.leaves)
+      and are_same_groups(nodes, result.isolated, in_numbers.isolated)
+  }
+
+  claim if succeeds {
+    every link in result.additions {
+      nodes.has(link.from) and nodes.has(link.to) and link.from != link.to
+    }
+  }
+
   repair = repair_undirected(nodes.size, number_links(nodes, links), scores)
   UndirectedRepair {
     additions: name_links(nodes, repair.additions),
@@ -170,31 +207,31 @@ pub fn repair_undirected_named<Node: Key + Copy + Owned>(
 // An unknown name is refused and not added, or a misspelling would look like a dead end to repair.
 fn number_links<Node: Key + Copy + Owned>(nodes: [Node], links: [(Node, Node)]) -> List<(Int, Int)>
     fails Problem {
+  claim succeeds
+    == (are_distinct(nodes, nodes.size) and are_within(nodes.size, numbered(nodes, links)))
+  claim if fails Problem(problem) { problem.is_true_of_named(nodes, links, []) }
+  claim never fails :wrong_score_count
+  claim if succeeds { result == numbered(nodes, links) }
+
   var numbers = Map<Node, Int>()
   for number, node in nodes {
+    invariant are_distinct(nodes, number)
+    invariant every name, known in numbers { 0 <= known < number and nodes[known] == name }
+    invariant every at in 0..number { numbers.get(nodes[at]) == at }
+
     if numbers.get_or_insert(node, number) != number { fail :repeated_node(number) }
   }
 
-  var numbered = List<(Int, Int)>()
+  var found = List<(Int, Int)>()
   for at, (from_name, to_name) in links {
+    invariant found == numbered(nodes, links)[..at] and are_within(nodes.size, found)
+
     from = numbers.get(from_name) else fail :unknown_node(at)
     to = numbers.get(to_name) else fail :unknown_node(at)
-    numbered.push((from, to))
+    found.push((from, to))
   }
 
-  numbered
-}
-
-fn name_links<Node: Copy + Owned>(nodes: [Node], links: [NewLink<Int>]) -> List<NewLink<Node>> {
-  links.map(link => NewLink {
-    from: nodes[link.from],
-    to: nodes[link.to],
-    is_parallel: link.is_parallel,
-  })
-}
-
-fn name_groups<Node: Copy + Owned>(nodes: [Node], groups: [List<Int>]) -> List<List<Node>> {
-  groups.map(group => group.map(node => nodes[node]))
+  found
 }
 
 pub spec fn is_valid_input(node_count: Int, links: [(Int, Int)], scores: [Int]) -> Bool {
@@ -212,6 +249,28 @@ pub spec fn Problem.is_true_of(self, node_count: Int, links: [(Int, Int)], score
       and are_within(node_count, links[..at])
       and not are_within(node_count, [links[at]])
     :repeated_node(_) => false
+  }
+}
+
+pub spec fn is_valid_named_input<Node: Key + Copy + Owned>(
+  nodes: [Node],
+  links: [(Node, Node)],
+  scores: [Int],
+) -> Bool {
+  are_distinct(nodes, nodes.size) and is_valid_input(nodes.size, numbered(nodes, links), scores)
+}
+
+// The same, and the index of a repeated name is that of the first repeat.
+pub spec fn Problem.is_true_of_named<Node: Key + Copy + Owned>(
+  self,
+  nodes: [Node],
+  links: [(Node, Node)],
+  scores: [Int],
+) -> Bool {
+  if self is :repeated_node(at) {
+    0 <= at < nodes.size and are_distinct(nodes, at) and nodes[..at].has(nodes[at])
+  } else {
+    @is_true_of(nodes.size, numbered(nodes, links), scores)
   }
 }
 

@@ -1,4 +1,6 @@
 import fewestlinks { NewLink, Problem, repair_directed_named, repair_undirected_named }
+import random
+import ./model { Link }
 
 test "a site's dead ends are linked to its favorite page" {
   pages: List<Text> = ["shop", "home", "about", "thanks"]
@@ -27,6 +29,48 @@ test "an unknown or repeated name is refused" {
   expect repair_directed_named([7, 8], [(7, 8), each((7, 0), (0, 7))]) fails :unknown_node(1)
   expect repair_undirected_named([7, 8, 7], []) fails :repeated_node(2)
   expect repair_undirected_named([7, 8], [], [1]) fails :wrong_score_count
+}
+
+test "the first repeated name and the first unknown one are those reported" {
+  expect repair_directed_named([7, 8, 9, 8, 7], []) fails :repeated_node(3)
+  expect repair_undirected_named([7, 8], [(7, 8), (8, 7), (8, 1), (0, 7)]) fails :unknown_node(2)
+}
+
+test "a graph with shuffled names gets the same repair as it does with numbers" (seed: Int) {
+  var rng = random.new(seed)
+  count = 1 + rng.below(12)
+  links: List<Link> =
+    List.filled_by(rng.below(2 * count), _ => (rng.below(count), rng.below(count)))
+  scores = List.filled_by(count, _ => rng.below(9))
+  var names = model.numbers(count).map(number => "node {number}")
+  rng.shuffle(edit names)
+  named_links = links.map(((from, to)) => (names[from], names[to]))
+
+  one_way = fewestlinks.repair_directed(count, links, scores)
+  expect repair_directed_named(names, named_links, scores) == fewestlinks.DirectedRepair {
+    additions: links_by_name(names, one_way.additions),
+    sources: groups_by_name(names, one_way.sources),
+    sinks: groups_by_name(names, one_way.sinks),
+  }
+
+  two_way = fewestlinks.repair_undirected(count, links, scores)
+  expect repair_undirected_named(names, named_links, scores) == fewestlinks.UndirectedRepair {
+    additions: links_by_name(names, two_way.additions),
+    leaves: groups_by_name(names, two_way.leaves),
+    isolated: groups_by_name(names, two_way.isolated),
+  }
+}
+
+fn links_by_name(names: [Text], links: [NewLink<Int>]) -> List<NewLink<Text>> {
+  links.map(link => NewLink {
+    from: names[link.from],
+    to: names[link.to],
+    is_parallel: link.is_parallel,
+  })
+}
+
+fn groups_by_name(names: [Text], groups: [List<Int>]) -> List<List<Text>> {
+  groups.map(group => group.map(node => names[node]))
 }
 
 test "each problem says what's wrong" {

@@ -1,0 +1,57 @@
+// Translates between nodes' names and their numbers. A node's number is its place in the list.
+
+import ./additions { NewLink }
+
+// It's -1 for a name that isn't a node's.
+pub spec fn number_of<Node: Key + Copy + Owned>(nodes: [Node], name: Node) -> Int {
+  nodes.find_where(node => node == name) else -1
+}
+
+pub spec fn numbered<Node: Key + Copy + Owned>(
+  nodes: [Node],
+  links: [(Node, Node)],
+) -> List<(Int, Int)> {
+  links.map(((from, to)) => (number_of(nodes, from), number_of(nodes, to)))
+}
+
+// None of the first `count` names is an earlier node's too.
+pub spec fn are_distinct<Node: Key + Copy + Owned>(nodes: [Node], count: Int) -> Bool {
+  every at, name in nodes { at >= count or number_of(nodes, name) == at }
+}
+
+// The two lists have the same links with the same flags, in the same order.
+pub spec fn are_same_links<Node: Key + Copy + Owned>(
+  nodes: [Node],
+  named: [NewLink<Node>],
+  links: [NewLink<Int>],
+) -> Bool {
+  named.size == links.size and every at, link in links {
+    number_of(nodes, named[at].from) == link.from
+      and number_of(nodes, named[at].to) == link.to
+      and named[at].is_parallel == link.is_parallel
+  }
+}
+
+// The two lists have the same groups of nodes, in the same order.
+pub spec fn are_same_groups<Node: Key + Copy + Owned>(
+  nodes: [Node],
+  named: [List<Node>],
+  groups: [List<Int>],
+) -> Bool {
+  named.size == groups.size and every at, group in groups {
+    named[at].size == group.size
+      and every i, node in group { number_of(nodes, named[at][i]) == node }
+  }
+}
+
+pub fn name_links<Node: Copy + Owned>(nodes: [Node], links: [NewLink<Int>]) -> List<NewLink<Node>> {
+  links.map(link => NewLink {
+    from: nodes[link.from],
+    to: nodes[link.to],
+    is_parallel: link.is_parallel,
+  })
+}
+
+pub fn name_groups<Node: Copy + Owned>(nodes: [Node], groups: [List<Int>]) -> List<List<Node>> {
+  groups.map(group => group.map(node => nodes[node]))
+}
