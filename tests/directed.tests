@@ -116,3 +116,24 @@ test "random directed graphs are repaired" (seed: Int) {
 
   check_repair(node_count, links, List.filled_by(node_count, _ => rng.below(9)))
 }
+
+test "no repair of a larger graph with loops scores higher" (seed: Int) {
+  var rng = random.new(seed)
+  node_count = 7 + rng.below(6)
+
+  // The links of a tree point either way, and some point both ways, which makes larger pieces.
+  var links = List<Link>()
+  for node in 1..node_count {
+    (earlier, kind) = (rng.below(node), rng.below(8))
+    if kind <= 4 { links.push((earlier, node)) }
+    if kind >= 3 { links.push((node, earlier)) }
+  }
+
+  scores = List.filled_by(node_count, _ => rng.below(41) - 20)
+  check_repair(node_count, links, scores)
+  proposed = added(repair_directed(node_count, links, scores))
+  if proposed.size <= 3 {
+    best = model.best_one_way_score(node_count, links, scores, proposed.size)
+    expect best == model.total_score(proposed, scores)
+  }
+}

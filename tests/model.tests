@@ -95,3 +95,37 @@ pub fn choices(links: [Link], count: Int) -> List<List<Link>> {
 
   all
 }
+
+// The best total score of any repair that has `count` one-way links, none of them parallel. Some
+// new link has to leave the first sink, so this tries each that does and goes on from there.
+pub fn best_one_way_score(node_count: Int, links: [Link], scores: [Int], count: Int) -> Int? {
+  dead_ends = sinks(node_count, links)
+  if max(dead_ends.size, sources(node_count, links).size) > count { return none }
+  first = dead_ends.first() else return if count == 0 { 0 } else { none }
+  links_out_of(node_count, first)
+    .filter_map(link => {
+      rest = try best_one_way_score(node_count, links + [link], scores, count - 1)
+      rest + total_score([link], scores)
+    })
+    .max()
+}
+
+// The same for two-way links, one of which has to meet the first leaf or isolated piece.
+pub fn best_two_way_score(node_count: Int, links: [Link], scores: [Int], count: Int) -> Int? {
+  leaves = pieces_with_bridges(node_count, links, 1)
+  isolated = pieces_with_bridges(node_count, links, 0)
+  if leaves.size + 2 * isolated.size > 2 * count { return none }
+  needy = leaves + isolated
+  first = needy.first() else return if count == 0 { 0 } else { none }
+  links_out_of(node_count, first)
+    .filter(((a, b)) => not links.has((a, b)) and not links.has((b, a)))
+    .filter_map(link => {
+      rest = try best_two_way_score(node_count, links + [link], scores, count - 1)
+      rest + total_score([link], scores)
+    })
+    .max()
+}
+
+fn links_out_of(node_count: Int, group: [Int]) -> List<Link> {
+  one_way_links(node_count).filter(((from, to)) => group.has(from) and not group.has(to))
+}

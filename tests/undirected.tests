@@ -144,3 +144,48 @@ test "random undirected graphs are repaired" (seed: Int) {
   links = random_network(edit rng, node_count)
   check_repair(node_count, links, List.filled_by(node_count, _ => rng.below(9)))
 }
+
+fn check_best_score(node_count: Int, links: [Link], scores: [Int]) {
+  check_repair(node_count, links, scores)
+  proposed = added(repair_undirected(node_count, links, scores))
+  best = model.best_two_way_score(node_count, links, scores, proposed.size)
+  expect best == model.total_score(proposed, scores)
+}
+
+test "a tree with forks, long branches and loops at its leaves gets the best repair" {
+  // The forks are 0, 1 and 2. Two of the five leaves are loops.
+  trunk: List<Link> = [(0, 1), (1, 2), (0, 3), (1, 4), (2, 5)]
+  long_branch: List<Link> = [(0, 6), (6, 7), (7, 8), (8, 9), (9, 8)]
+  loop_at_leaf: List<Link> = [(2, 10), (10, 11), (11, 12), (12, 10)]
+  var scores: List<Int> = [3, 1, 4, 1, 5, 9, 2, 6, 5, 3, 5, 2, 1]
+  scores[each(0..13)] = 20
+  check_best_score(13, trunk + long_branch + loop_at_leaf, scores)
+}
+
+test "no repair of a larger network with loops scores higher" (seed: Int) {
+  var rng = random.new(seed)
+
+  // Arms of one or two links grow from the first few nodes, or are cut off. Some end in a loop.
+  var links = List<Link>(), node_count = 1
+  fork_limit = 1 + rng.below(3)
+  for _ in 0..2 + rng.below(4) {
+    if rng.below(12) > 0 {
+      links.push((rng.below(min(fork_limit, node_count)), node_count))
+    }
+
+    for copies in [rng.below(4) / 3, 2 * (rng.below(3) / 2)] {
+      if copies == 0 { continue }
+      links.grow_by(copies, (node_count, node_count + 1))
+      node_count += 1
+    }
+
+    node_count += 1
+  }
+
+  // The first node is often the favorite, since a favorite at the center is the hard case.
+  var names = model.numbers(node_count)
+  rng.shuffle(edit names)
+  rng.shuffle(edit links)
+  scores = List.filled_by(node_count, node => rng.below(20) + if node == names[0] { 12 } else { 0 })
+  check_best_score(node_count, links.map(((a, b)) => (names[a], names[b])), scores)
+}
