@@ -3,7 +3,8 @@
 // already reached from it, so each of them needs just one end of a new link.
 
 import graph { Graph }
-import ./pieces { Pieces, graph_of }
+import ./adjacency { graph_of }
+import ./pieces { Pieces }
 import ./preferences { Preferences }
 
 pub data Plan {
@@ -17,9 +18,9 @@ data Pair { source: Int, sink: Int }
 
 pub fn plan(node_count: Size, links: [(Int, Int)], preferences: Preferences) -> Plan {
   pieces = Pieces(node_count, links)
-  if pieces.count() <= 1 { return Plan {} }
+  if pieces.count <= 1 { return Plan {} }
 
-  forward = graph_of(pieces.count(), pieces.condense(links))
+  forward = graph_of(pieces.count, pieces.condense(links))
   backward = forward.reversed()
   sources = pieces.select(piece => backward.successors(piece).is_empty())
   sinks = pieces.select(piece => forward.successors(piece).is_empty())
@@ -77,7 +78,7 @@ fn find_new_sink(forward: Graph, start: Int, edit is_visited: List<Bool>) -> Int
 
 // The best node of each piece of `all`, beginning with those on the ring, in the ring's order.
 fn ring_first(on_ring: [Int], all: [Int], pieces: Pieces, preferences: Preferences) -> List<Int> {
-  var is_on_ring = List.filled(pieces.count(), false)
+  var is_on_ring = List.filled(pieces.count, false)
   for piece in on_ring { is_on_ring[piece] = true }
   in_order = on_ring + all.filter(piece => not is_on_ring[piece])
   in_order.map(piece => preferences.best(pieces.members(piece)))

@@ -12,8 +12,8 @@ test "the pieces of every graph of five nodes match the model's" {
   for set in 0..1 << possible.size {
     links = model.subset(possible, set)
     forest = Forest(5, links)
-    expect (forest.pieces.count() == 1) == model.survives_any_loss(5, links)
-    if forest.pieces.count() == 1 { continue }
+    expect (forest.pieces.count == 1) == model.survives_any_loss(5, links)
+    if forest.pieces.count == 1 { continue }
     for count in 0..=2 {
       expected = model.pieces_with_bridges(5, links, count)
       expect forest.pieces.groups(forest.with_bridge_count(count)) == expected

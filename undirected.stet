@@ -12,7 +12,7 @@ pub data Plan {
 
 pub fn plan(node_count: Size, links: [(Int, Int)], preferences: Preferences) -> Plan {
   var forest = Forest(node_count, links)
-  if forest.pieces.count() <= 1 { return Plan {} }
+  if forest.pieces.count <= 1 { return Plan {} }
 
   leaves = forest.pieces.groups(forest.with_bridge_count(1))
   isolated = forest.pieces.groups(forest.with_bridge_count(0))
