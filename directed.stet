@@ -4,7 +4,8 @@
 
 import graph { Graph }
 import ./adjacency { graph_of }
-import ./pieces { Pieces }
+import ./meaning { is_sink, is_source, lists_exactly, reach_each_other }
+import ./pieces { Pieces, labels_are_exact, members_are_pieces }
 import ./preferences { Preferences }
 
 pub data Plan {
@@ -17,15 +18,31 @@ pub data Plan {
 data Pair { source: Int, sink: Int }
 
 pub fn plan(node_count: Size, links: [(Int, Int)], preferences: Preferences) -> Plan {
+  claim lists_exactly(result.sources, group => is_source(node_count, links, group))
+  claim lists_exactly(result.sinks, group => is_sink(node_count, links, group))
+
   pieces = Pieces(node_count, links)
+  proof labels_are_exact(pieces, links)
+  proof members_are_pieces(pieces, (a, b) => reach_each_other(links, a, b))
   if pieces.count <= 1 { return Plan {} }
 
-  forward = graph_of(pieces.count, pieces.condense(links))
-  backward = forward.reversed()
-  sources = pieces.select(piece => backward.successors(piece).is_empty())
+  between = pieces.condense(links)
+  forward = graph_of(pieces.count, between)
+  earlier = predecessors(pieces.count, between)
+  sources = pieces.select(piece => earlier[piece] is none)
   sinks = pieces.select(piece => forward.successors(piece).is_empty())
+  prove every piece in 0..pieces.count { sources.has(piece) == not is_entered(between, piece) }
+  prove every piece in 0..pieces.count { sinks.has(piece) == not is_left(between, piece) }
+  prove every group: List<Int> {
+    is_source(node_count, links, group) == pieces.is_one_of(sources, group)
+  }
+
+  prove every group: List<Int> {
+    is_sink(node_count, links, group) == pieces.is_one_of(sinks, group)
+  }
+
   favorite = preferences.best(pieces.all_nodes())
-  ring = pair_up(forward, backward, sources, pieces.piece_of(favorite))
+  ring = pair_up(forward, earlier, sources, pieces.piece_of(favorite))
 
   // New links run from tails to heads. The shorter list is made up with the favorite node.
   var tails = ring_first(ring.map(pair => pair.sink), sinks, pieces, preferences)
@@ -43,11 +60,39 @@ pub fn plan(node_count: Size, links: [(Int, Int)], preferences: Preferences) -> 
   }
 }
 
+spec fn is_entered(links: [(Int, Int)], piece: Int) -> Bool {
+  any link in links { link.1 == piece }
+}
+
+spec fn is_left(links: [(Int, Int)], piece: Int) -> Bool {
+  any link in links { link.0 == piece }
+}
+
+// For each piece, the lowest one that has a link to it.
+fn predecessors(count: Size, between: [(Int, Int)]) -> List<Int?> {
+  claim result.size == count and are_predecessors(result, between)
+
+  var earlier = List<Int?>.filled(count, none)
+  for at, (from, to) in between {
+    invariant are_predecessors(earlier, between[..at])
+
+    earlier[to] = min(earlier[to] else from, from)
+  }
+
+  earlier
+}
+
+spec fn are_predecessors(earlier: [Int?], between: [(Int, Int)]) -> Bool {
+  every piece, found in earlier {
+    if found is some(from) { between.has((from, piece)) } else { not is_entered(between, piece) }
+  }
+}
+
 // Pairs sources with sinks along paths that share no piece, until no such path is left. The first
 // path goes through `hub`, which puts that piece on the ring.
-fn pair_up(forward: Graph, backward: Graph, sources: [Int], hub: Int) -> List<Pair> {
+fn pair_up(forward: Graph, earlier: [Int?], sources: [Int], hub: Int) -> List<Pair> {
   var is_visited = List.filled(forward.node_count, false), first_source = hub
-  while backward.successors(first_source).first() is some(earlier) { first_source = earlier }
+  while earlier[first_source] is some(piece) { first_source = piece }
   first_sink =
     find_new_sink(forward, hub, edit is_visited) else panic("every piece leads to a sink")
 

@@ -8,7 +8,8 @@ import ./directed
 import ./enough
 import ./fewest
 import ./meaning {
-  all_reach_all, are_within, join_real_nodes, needs_one_way, needs_two_way, survives_any_loss,
+  all_reach_all, are_within, is_sink, is_source, join_real_nodes, lists_exactly, needs_one_way,
+  needs_two_way, survives_any_loss,
 }
 import ./names {
   are_distinct, are_same_groups, are_same_links, name_groups, name_links, number_of, numbered,
@@ -67,6 +68,13 @@ pub fn repair_directed(
   claim if succeeds and all_reach_all(node_count, links) { result.additions.is_empty() }
   claim if succeeds { join_real_nodes(node_count, pairs(result.additions)) }
   claim if succeeds { are_flagged_exactly(links, result.additions, :one_way) }
+  claim if succeeds {
+    lists_exactly(result.sources, group => is_source(node_count, links, group))
+  }
+
+  claim if succeeds {
+    lists_exactly(result.sinks, group => is_sink(node_count, links, group))
+  }
 
   check_input(node_count, links, scores)
   plan = directed.plan(node_count, links, Preferences { scores })

@@ -57,3 +57,34 @@ pub spec fn join_real_nodes(node_count: Int, links: [(Int, Int)]) -> Bool {
     0 <= from < node_count and 0 <= to < node_count and from != to
   }
 }
+
+// The group is one of several pieces. It lists, in order, all the nodes that go with its first.
+pub spec fn is_piece(node_count: Int, group: [Int], go_together: fn(Int, Int) -> Bool) -> Bool {
+  group.size > 0
+    and (every j, node in group {
+      0 <= node < node_count and every i in 0..j { group[i] < node }
+    })
+    and (every node in 0..node_count { group.has(node) == go_together(group[0], node) })
+    and any node in 0..node_count { not group.has(node) }
+}
+
+pub spec fn reach_each_other(links: [(Int, Int)], a: Int, b: Int) -> Bool {
+  reaches(links, a, b) and reaches(links, b, a)
+}
+
+pub spec fn is_source(node_count: Int, links: [(Int, Int)], group: [Int]) -> Bool {
+  is_piece(node_count, group, (a, b) => reach_each_other(links, a, b))
+    and every (from, to) in links { group.has(from) or not group.has(to) }
+}
+
+pub spec fn is_sink(node_count: Int, links: [(Int, Int)], group: [Int]) -> Bool {
+  is_piece(node_count, group, (a, b) => reach_each_other(links, a, b))
+    and every (from, to) in links { group.has(to) or not group.has(from) }
+}
+
+// Every wanted group is listed and no other is. Each is there once, in order of their first nodes.
+pub spec fn lists_exactly(groups: [List<Int>], is_wanted: fn([Int]) -> Bool) -> Bool {
+  (every group: List<Int> { groups.has(group) == is_wanted(group) }) and every j, group in groups {
+    group.size > 0 and every i in 0..j { groups[i].size > 0 and groups[i][0] < group[0] }
+  }
+}

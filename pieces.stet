@@ -4,7 +4,7 @@ part loops
 
 import graph { Graph }
 import ./adjacency { graph_of, holds_links }
-import ./meaning { are_within, reaches }
+import ./meaning { are_within, is_piece, lists_exactly, reach_each_other, reaches }
 import ./routes
 
 // The pieces are numbered from 0, and `labels` has each node's.
@@ -45,25 +45,164 @@ pub fn Pieces.members(self, piece: Int) -> [u32] { @nodes.successors(piece) }
 
 pub fn Pieces.all_nodes(self) -> [u32] { @nodes.targets }
 
-// The links that run between two pieces, as pairs of pieces.
+// It's -1 for a number that isn't a node.
+pub spec fn Pieces.label(self, node: Int) -> Int {
+  if 0 <= node < @labels.size { @labels[node] } else { -1 }
+}
+
+// `between` has the links that run between two pieces, as pairs of pieces.
+pub spec fn Pieces.condenses(self, links: [(Int, Int)], between: [(Int, Int)]) -> Bool {
+  (every (from, to) in links {
+    @label(from) == @label(to) or between.has((@label(from), @label(to)))
+  })
+    and every (a, b) in between {
+      a != b and any (from, to) in links { @label(from) == a and @label(to) == b }
+    }
+}
+
 pub fn Pieces.condense(self, links: [(Int, Int)]) -> List<(Int, Int)> {
+  claim @condenses(links, result) and result.size <= links.size
+
   var between = List<(Int, Int)>()
-  for (from, to) in links {
+  for at, (from, to) in links {
+    invariant @condenses(links[..at], between) and between.size <= at
+
     if @piece_of(from) != @piece_of(to) { between.push((@piece_of(from), @piece_of(to))) }
   }
 
   between
 }
 
+// The list has pieces, and none twice.
+pub spec fn Pieces.are_distinct(self, pieces: [Int]) -> Bool {
+  pieces.all_distinct(piece => piece) and every piece in pieces { 0 <= piece < @count }
+}
+
 // The pieces that pass a test.
 pub fn Pieces.select(self, is_wanted: fn(Int) -> Bool) -> List<Int> {
-  List.filled_by(@count, piece => piece).filter(piece => is_wanted(piece))
+  claim @are_distinct(result)
+  claim every piece in 0..@count { result.has(piece) == is_wanted(piece) }
+
+  var selected = List<Int>()
+  for piece in 0..@count {
+    invariant @are_distinct(selected) and every earlier in selected { earlier < piece }
+    invariant every earlier in 0..piece { selected.has(earlier) == is_wanted(earlier) }
+
+    if is_wanted(piece) { selected.push(piece) }
+  }
+
+  selected
 }
+
+// The group has the nodes of a piece that are below `limit`, in order.
+pub spec fn Pieces.has_members(self, group: [Int], limit: Int) -> Bool {
+  group.size > 0
+    and (every j, node in group {
+      0 <= node < limit and every i in 0..j { group[i] < node }
+    })
+    and every node in 0..limit { group.has(node) == (@label(node) == @label(group[0])) }
+}
+
+// The group has all the nodes of one of these pieces, in order.
+pub spec fn Pieces.is_one_of(self, pieces: [Int], group: [Int]) -> Bool {
+  @has_members(group, @labels.size) and pieces.has(@label(group[0]))
+}
+
+const unwanted = -2
+const unmet = -1
 
 // The nodes of each of these pieces. Both the nodes and the groups are in ascending order.
 pub fn Pieces.groups(self, pieces: [Int]) -> List<List<Int>> {
-  var groups = pieces.map(piece => @members(piece).map(node => Int(node)))
-  for edit group in groups { group.sort() }
-  groups.sort_by_int(group => group[0])
+  proved require @are_distinct(pieces)
+  claim result.size == pieces.size
+  claim lists_exactly(result, group => @is_one_of(pieces, group))
+
+  // Each piece's place among the groups, once a node of it has been met.
+  var places = List.filled(@count, unwanted), groups = List<List<Int>>()
+  for at, piece in pieces {
+    invariant every other, place in places {
+      place == if pieces[..at].has(other) { unmet } else { unwanted }
+    }
+
+    invariant places.count(place => place == unmet) == at
+
+    places[piece] = unmet
+  }
+
+  for node, piece in @labels {
+    invariant groups.size + places.count(place => place == unmet) == pieces.size
+    invariant every other, place in places {
+      unwanted <= place < groups.size and pieces.has(other) == (place != unwanted)
+    }
+
+    invariant every at, group in groups {
+      @has_members(group, node) and places[@label(group[0])] == at
+    }
+
+    invariant every other, place in places {
+      if place >= 0 { @label(groups[place][0]) == other }
+    }
+
+    invariant every earlier in 0..node { places[@label(earlier)] != unmet }
+    invariant every j, group in groups {
+      every i in 0..j { groups[i][0] < group[0] }
+    }
+
+    if places[piece] == unmet {
+      places[piece] = groups.size
+      groups.push([node])
+    } else if places[piece] != unwanted {
+      groups[places[piece]].push(node)
+    }
+  }
+
+  prove every place in places { place != unmet }
+  prove every group: List<Int> {
+    if @is_one_of(pieces, group) { groups.has(group) }
+  } by {
+    listed = groups[places[@label(group[0])]]
+    prove @has_members(listed, @labels.size) and @label(listed[0]) == @label(group[0])
+    prove every node in group { listed.has(node) }
+    prove every node in listed { group.has(node) }
+    same_members_sorted(group, listed, (a, b) => a < b)
+  }
+
   groups
+}
+
+// Two nodes are in the same piece exactly when they reach each other.
+pub proof fn labels_are_exact(pieces: Pieces, links: [(Int, Int)]) {
+  require pieces.fits(links)
+  claim every a in 0..pieces.labels.size {
+    every b in 0..pieces.labels.size {
+      reach_each_other(links, a, b) == (pieces.label(a) == pieces.label(b))
+    }
+  } by {
+    if reach_each_other(links, a, b) {
+      if pieces.label(a) < pieces.label(b) {
+        routes.some_link_leaves(links, node => pieces.label(node) <= pieces.label(a), a, b)
+      }
+
+      if pieces.label(b) < pieces.label(a) {
+        routes.some_link_leaves(links, node => pieces.label(node) <= pieces.label(b), b, a)
+      }
+    }
+  }
+}
+
+// Where the labels say which nodes go together, the pieces here are those of `is_piece`.
+pub proof fn members_are_pieces(pieces: Pieces, go_together: fn(Int, Int) -> Bool) {
+  require every a in 0..pieces.labels.size {
+    every b in 0..pieces.labels.size { go_together(a, b) == (pieces.label(a) == pieces.label(b)) }
+  }
+
+  claim every group: List<Int> {
+    is_piece(pieces.labels.size, group, go_together)
+      == (pieces.count > 1 and pieces.has_members(group, pieces.labels.size))
+  } by {
+    if pieces.count > 1 {
+      prove any label in pieces.labels { label == 0 }
+      prove any label in pieces.labels { label == 1 }
+    }
+  }
 }
