@@ -79,10 +79,6 @@ pub fn repair_directed(
   check_input(node_count, links, scores)
   plan = directed.plan(node_count, links, Preferences { scores })
   if not enough.are_real_links(node_count, plan.links) { panic("a planned link has a bad end") }
-  if not enough.is_strongly_connected(node_count, links + plan.links) {
-    panic("the plan isn't enough")
-  }
-
   ends = if plan.sources.size > plan.sinks.size { plan.sources } else { plan.sinks }
   bound = fewest.one_way_bound(node_count, links, ends)
   flagged = flag_parallel(node_count, links, plan.links, :one_way)

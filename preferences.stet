@@ -1,5 +1,7 @@
 // How much the user would like each node to be an endpoint.
 
+import ./pieces { Pieces }
+
 // `scores` has a number for each node, or is empty if the user likes them all the same.
 pub data Preferences { scores: [Int] }
 
@@ -11,9 +13,30 @@ pub fn Preferences.score(self, node: Int) -> Int {
 pub fn Preferences.prefers(self, a: Int, b: Int) -> Bool { (@score(a), b) > (@score(b), a) }
 
 pub fn Preferences.best(self, nodes: [u32]) -> Int {
+  claim any node in nodes { node == result }
+
   var best = Int(nodes[0])
   for node in nodes {
+    invariant any other in nodes { other == best }
+
     if @prefers(node, best) { best = node }
+  }
+
+  best
+}
+
+// The best node of each piece.
+pub fn Preferences.best_of_each(self, pieces: Pieces) -> List<u32> {
+  claim result.size == pieces.count
+  claim every piece, node in result { pieces.label(node) == piece }
+
+  no_node = u32(pieces.labels.size)
+  var best = List.filled(pieces.count, no_node)
+  for node, piece in pieces.labels {
+    invariant every other, found in best { found == no_node or pieces.label(found) == other }
+    invariant every earlier in 0..node { best[pieces.labels[earlier]] != no_node }
+
+    if best[piece] == no_node or @prefers(node, best[piece]) { best[piece] = u32(node) }
   }
 
   best

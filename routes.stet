@@ -64,3 +64,31 @@ pub proof fn reverse_route(links: [(Int, Int)], from: Int, to: Int) {
     }
   }
 }
+
+// No link leaves the set.
+pub spec fn is_closed(links: [(Int, Int)], is_inside: fn(Int) -> Bool) -> Bool {
+  every (from, to) in links {
+    if is_inside(from) { is_inside(to) }
+  }
+}
+
+// What a node reaches includes itself, and no link leaves it.
+pub proof fn from_here(links: [(Int, Int)], start: Int) {
+  claim reaches(links, start, start) by { reaches_itself(links, start) }
+  claim every (from, to) in links {
+    if reaches(links, start, from) { reaches(links, start, to) }
+  } by {
+    follow_link(links, start, from, to)
+  }
+}
+
+pub proof fn stays_inside(links: [(Int, Int)], is_inside: fn(Int) -> Bool) {
+  require is_closed(links, is_inside)
+  claim every from: Int {
+    every to: Int {
+      if is_inside(from) and reaches(links, from, to) { is_inside(to) }
+    }
+  } by {
+    some_link_leaves(links, is_inside, from, to)
+  }
+}
