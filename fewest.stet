@@ -3,25 +3,8 @@
 
 import ./enough { flip }
 import ./groups { Groups, exits_add_up }
-import ./meaning {
-  all_reach_all, both_ways, flipped, needs_one_way, needs_two_way, survives_any_loss,
-}
+import ./meaning { all_reach_all, both_ways, flipped, needs_two_way, survives_any_loss }
 import ./routes
-
-// Every group needs a link in and a link out.
-pub fn one_way_bound(node_count: Size, links: [(Int, Int)], members: [List<Int>]) -> Int {
-  claim needs_one_way(node_count, links, result)
-
-  ends = Groups.of(node_count, members) else return 0
-  bound = ends.count - min(ends.count_exits(links), ends.count_exits(flip(links)))
-  prove every other: List<(Int, Int)> {
-    if all_reach_all(node_count, links + other) { other.size >= bound }
-  } by {
-    each_has_a_way_in_and_out(node_count, links + other, ends)
-  }
-
-  bound
-}
 
 // Every group needs two links to the rest, and a new link helps at most two groups.
 pub fn two_way_bound(node_count: Size, links: [(Int, Int)], members: [List<Int>]) -> Int {
@@ -42,22 +25,6 @@ pub fn two_way_bound(node_count: Size, links: [(Int, Int)], members: [List<Int>]
   }
 
   missing.ceil_div(2)
-}
-
-proof fn each_has_a_way_in_and_out(node_count: Int, links: [(Int, Int)], ends: Groups) {
-  require ends.are_proper(node_count), all_reach_all(node_count, links)
-  claim ends.exits(links, ends.count) >= ends.count
-  claim ends.exits(flipped(links), ends.count) >= ends.count
-
-  prove every group in 0..ends.count {
-    links.count(link => ends.leaves(group, link)) >= 1
-      and flipped(links).count(link => ends.leaves(group, link)) >= 1
-  } by {
-    is_left_and_entered(node_count, links, ends, group)
-  }
-
-  exits_add_up(ends, links, ends.count, 1)
-  exits_add_up(ends, flipped(links), ends.count, 1)
 }
 
 proof fn is_left_and_entered(node_count: Int, links: [(Int, Int)], ends: Groups, group: Int) {

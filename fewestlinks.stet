@@ -60,6 +60,7 @@ pub fn repair_directed(
   links: [(Int, Int)],
   scores: [Int] = [],
 ) -> DirectedRepair<Int> fails Problem {
+  claim terminates
   claim succeeds == is_valid_input(node_count, links, scores)
   claim if fails Problem(problem) { problem.is_true_of(node_count, links, scores) }
   claim if succeeds { all_reach_all(node_count, links + pairs(result.additions)) }
@@ -68,6 +69,10 @@ pub fn repair_directed(
   claim if succeeds and all_reach_all(node_count, links) { result.additions.is_empty() }
   claim if succeeds { join_real_nodes(node_count, pairs(result.additions)) }
   claim if succeeds { are_flagged_exactly(links, result.additions, :one_way) }
+  claim if succeeds {
+    every link in result.additions { not link.is_parallel }
+  }
+
   claim if succeeds {
     lists_exactly(result.sources, group => is_source(node_count, links, group))
   }
@@ -78,19 +83,13 @@ pub fn repair_directed(
 
   check_input(node_count, links, scores)
   plan = directed.plan(node_count, links, Preferences { scores })
-  if not enough.are_real_links(node_count, plan.links) { panic("a planned link has a bad end") }
-  ends = if plan.sources.size > plan.sinks.size { plan.sources } else { plan.sinks }
-  bound = fewest.one_way_bound(node_count, links, ends)
+  proof directed.shortest_wastes_nothing(node_count, links, plan.links)
   flagged = flag_parallel(node_count, links, plan.links, :one_way)
-  repair = DirectedRepair { additions: flagged, sources: plan.sources, sinks: plan.sinks }
-  if not repair.additions.size == repair.lower_bound() == bound {
-    panic("the plan isn't the shortest")
-  }
 
   // If the graph already qualifies, the empty list is a repair, and none is shorter than ours.
   spec nothing_more: List<(Int, Int)> = []
   prove links + nothing_more == links
-  repair
+  DirectedRepair { additions: flagged, sources: plan.sources, sinks: plan.sinks }
 }
 
 // Here a piece is a largest group of nodes that stay connected whichever link is lost. A graph
