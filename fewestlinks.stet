@@ -9,7 +9,7 @@ import ./enough
 import ./fewest
 import ./meaning {
   all_reach_all, are_within, is_sink, is_source, join_real_nodes, lists_exactly, needs_one_way,
-  needs_two_way, survives_any_loss,
+  needs_two_way, scores_best_one_way, survives_any_loss,
 }
 import ./names {
   are_distinct, are_same_groups, are_same_links, name_groups, name_links, number_of, numbered,
@@ -67,6 +67,10 @@ pub fn repair_directed(
   claim if succeeds { needs_one_way(node_count, links, result.additions.size) }
   claim if succeeds { result.additions.size == result.lower_bound() }
   claim if succeeds and all_reach_all(node_count, links) { result.additions.is_empty() }
+  claim if succeeds {
+    scores_best_one_way(node_count, links, scores, pairs(result.additions))
+  }
+
   claim if succeeds { join_real_nodes(node_count, pairs(result.additions)) }
   claim if succeeds { are_flagged_exactly(links, result.additions, :one_way) }
   claim if succeeds {

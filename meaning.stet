@@ -88,3 +88,26 @@ pub spec fn lists_exactly(groups: [List<Int>], is_wanted: fn([Int]) -> Bool) -> 
     group.size > 0 and every i in 0..j { groups[i].size > 0 and groups[i][0] < group[0] }
   }
 }
+
+// With no scores, every node's is 0.
+pub spec fn score_of(scores: [Int], node: Int) -> Int { scores.get(node) else 0 }
+
+pub spec fn total_score(scores: [Int], links: [(Int, Int)]) -> Int {
+  links.sum(link => score_of(scores, link.0)) + links.sum(link => score_of(scores, link.1))
+}
+
+// No list of as many one-way links lets every node reach every other, and scores higher.
+pub spec fn scores_best_one_way(
+  node_count: Int,
+  links: [(Int, Int)],
+  scores: [Int],
+  added: [(Int, Int)],
+) -> Bool {
+  every other: List<(Int, Int)> {
+    if other.size == added.size
+        and are_within(node_count, other)
+        and all_reach_all(node_count, links + other) {
+      total_score(scores, other) <= total_score(scores, added)
+    }
+  }
+}

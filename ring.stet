@@ -66,6 +66,13 @@ pub spec fn Acyclic.lists(self, pieces: [Int], is_wanted: fn(Int) -> Bool) -> Bo
     and every piece in 0..@count { pieces.has(piece) == is_wanted(piece) }
 }
 
+// Apart from `spare`, the ends are among the needed pieces, and none is there twice.
+pub spec fn are_needed(ends: [Int], needed: [Int], spare: Int) -> Bool {
+  every j, end in ends {
+    end == spare or (needed.has(end) and every i in 0..j { ends[i] != end })
+  }
+}
+
 // New links run from the sinks to the sources. The shorter list is made up with `hub`.
 pub fn Acyclic.repair(self, sources: [Int], sinks: [Int], hub: Int) -> List<(Int, Int)> {
   proved require 0 <= hub < @count
@@ -73,6 +80,8 @@ pub fn Acyclic.repair(self, sources: [Int], sinks: [Int], hub: Int) -> List<(Int
   proved require @lists(sinks, piece => not is_left(@links, piece))
   claim result.size == max(sources.size, sinks.size) and are_within(@count, result)
   claim all_reach_all(@count, @links + result)
+  claim are_needed(result.map(link => link.0), sinks, hub)
+  claim are_needed(result.map(link => link.1), sources, hub)
 
   ring = @pair_up(sources, hub)
   var tails = ring_first(@count, ring.map(pair => pair.sink), sinks)
