@@ -1,9 +1,9 @@
 // Checks that a repair is enough. A check is proved never to pass a graph that doesn't qualify.
 
 import graph { Network }
-import ./forest
 import ./meaning { all_reach_all, both_ways, flipped, join_real_nodes, reaches, survives_any_loss }
 import ./routes
+import ./walk { Walk, orients }
 
 pub fn are_real_links(node_count: Size, links: [(Int, Int)]) -> Bool {
   claim result == join_real_nodes(node_count, links)
@@ -32,32 +32,14 @@ pub fn is_strongly_connected(node_count: Size, links: [(Int, Int)]) -> Bool {
   true
 }
 
-// The links have to be between the graph's nodes. How they're oriented doesn't matter to the proof.
+// The links have to be between the graph's nodes.
 pub fn is_two_edge_connected(node_count: Size, links: [(Int, Int)]) -> Bool {
   claim if result { survives_any_loss(node_count, links) }
 
-  oriented = forest.orient(node_count, links)
-  if not (is_orientation(links, oriented) and is_strongly_connected(node_count, oriented)) {
-    return false
-  }
+  oriented = Walk(node_count, links).oriented
+  if not is_strongly_connected(node_count, oriented) { return false }
 
   proof orientation_survives(node_count, links, oriented)
-  true
-}
-
-spec fn orients(links: [(Int, Int)], oriented: [(Int, Int)]) -> Bool {
-  oriented.size == links.size
-    and every at, (a, b) in links { oriented[at] == (a, b) or oriented[at] == (b, a) }
-}
-
-fn is_orientation(links: [(Int, Int)], oriented: [(Int, Int)]) -> Bool {
-  claim result == orients(links, oriented)
-
-  if oriented.size != links.size { return false }
-  for at, (a, b) in links {
-    if oriented[at] != (a, b) and oriented[at] != (b, a) { return false }
-  }
-
   true
 }
 
