@@ -8,8 +8,8 @@ import ./directed
 import ./enough
 import ./fewest
 import ./meaning {
-  all_reach_all, are_within, is_sink, is_source, join_real_nodes, lists_exactly, needs_one_way,
-  needs_two_way, scores_best_one_way, survives_any_loss,
+  all_reach_all, are_within, hangs_by, is_sink, is_source, join_real_nodes, lists_exactly,
+  needs_one_way, needs_two_way, scores_best_one_way, survives_any_loss,
 }
 import ./names {
   are_distinct, are_same_groups, are_same_links, name_groups, name_links, number_of, numbered,
@@ -128,6 +128,13 @@ pub fn repair_undirected(
   claim if succeeds and survives_any_loss(node_count, links) { result.additions.is_empty() }
   claim if succeeds { join_real_nodes(node_count, pairs(result.additions)) }
   claim if succeeds { are_flagged_exactly(links, result.additions, :two_way) }
+  claim if succeeds {
+    lists_exactly(result.leaves, group => hangs_by(node_count, links, group, 1))
+  }
+
+  claim if succeeds {
+    lists_exactly(result.isolated, group => hangs_by(node_count, links, group, 0))
+  }
 
   check_input(node_count, links, scores)
   plan = undirected.plan(node_count, links, Preferences { scores })

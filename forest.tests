@@ -3,8 +3,8 @@ import ./tests/model
 test "a link between two loops is a bridge, and a doubled link isn't" {
   forest = Forest(6, [(0, 1), (1, 2), (2, 0), (2, 3), (3, 4), (3, 4), (5, 5)])
   expect forest.bridges == [(2, 3)]
-  expect forest.pieces.groups(forest.with_bridge_count(1)) == [[0, 1, 2], [3, 4]]
-  expect forest.pieces.groups(forest.with_bridge_count(0)) == [[5]]
+  expect forest.groups_with_bridges(1) == [[0, 1, 2], [3, 4]]
+  expect forest.groups_with_bridges(0) == [[5]]
 }
 
 test "the pieces of every graph of five nodes match the model's" {
@@ -16,7 +16,7 @@ test "the pieces of every graph of five nodes match the model's" {
     if forest.pieces.count == 1 { continue }
     for count in 0..=2 {
       expected = model.pieces_with_bridges(5, links, count)
-      expect forest.pieces.groups(forest.with_bridge_count(count)) == expected
+      expect forest.groups_with_bridges(count) == expected
     }
   }
 }

@@ -82,6 +82,18 @@ pub spec fn is_sink(node_count: Int, links: [(Int, Int)], group: [Int]) -> Bool 
     and every (from, to) in links { group.has(to) or not group.has(from) }
 }
 
+// The two-way links connect the two nodes, and still do without any one of them.
+pub spec fn stay_connected(links: [(Int, Int)], a: Int, b: Int) -> Bool {
+  reaches(both_ways(links), a, b)
+    and every lost in 0..links.size { reaches(both_ways(links.without(lost)), a, b) }
+}
+
+// The group is a piece that has just `count` two-way links to the rest.
+pub spec fn hangs_by(node_count: Int, links: [(Int, Int)], group: [Int], count: Int) -> Bool {
+  is_piece(node_count, group, (a, b) => stay_connected(links, a, b))
+    and links.count(link => group.has(link.0) != group.has(link.1)) == count
+}
+
 // Every wanted group is listed and no other is. Each is there once, in order of their first nodes.
 pub spec fn lists_exactly(groups: [List<Int>], is_wanted: fn([Int]) -> Bool) -> Bool {
   (every group: List<Int> { groups.has(group) == is_wanted(group) }) and every j, group in groups {

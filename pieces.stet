@@ -50,6 +50,11 @@ pub spec fn Pieces.label(self, node: Int) -> Int {
   if 0 <= node < @labels.size { @labels[node] } else { -1 }
 }
 
+// How many of the links have just one end in the piece.
+pub spec fn Pieces.degree(self, links: [(Int, Int)], piece: Int) -> Int {
+  links.count(link => (@label(link.0) == piece) != (@label(link.1) == piece))
+}
+
 // `between` has the links that run between two pieces, as pairs of pieces.
 pub spec fn Pieces.condenses(self, links: [(Int, Int)], between: [(Int, Int)]) -> Bool {
   (every (from, to) in links {
@@ -81,12 +86,15 @@ pub spec fn Pieces.are_distinct(self, pieces: [Int]) -> Bool {
 // The pieces that pass a test.
 pub fn Pieces.select(self, is_wanted: fn(Int) -> Bool) -> List<Int> {
   claim @are_distinct(result)
+    and result.size == range_list(0, @count).count(piece => is_wanted(piece))
   claim every piece in 0..@count { result.has(piece) == is_wanted(piece) }
 
   var selected = List<Int>()
   for piece in 0..@count {
     invariant @are_distinct(selected) and every earlier in selected { earlier < piece }
     invariant every earlier in 0..piece { selected.has(earlier) == is_wanted(earlier) }
+
+    invariant selected.size == range_list(0, piece).count(earlier => is_wanted(earlier))
 
     if is_wanted(piece) { selected.push(piece) }
   }

@@ -1,7 +1,8 @@
 // Joins the forest of bridges into one tree, and then pairs that tree's leaves across its middle.
 
 import graph { Graph }
-import ./forest { Forest }
+import ./forest { Forest, groups_are_exact }
+import ./meaning { hangs_by, lists_exactly }
 import ./preferences { Preferences }
 
 pub data Plan {
@@ -11,14 +12,19 @@ pub data Plan {
 }
 
 pub fn plan(node_count: Size, links: [(Int, Int)], preferences: Preferences) -> Plan {
-  var forest = Forest(node_count, links)
+  claim lists_exactly(result.leaves, group => hangs_by(node_count, links, group, 1))
+  claim lists_exactly(result.isolated, group => hangs_by(node_count, links, group, 0))
+
+  forest = Forest(node_count, links)
+  proof groups_are_exact(forest, 0)
+  proof groups_are_exact(forest, 1)
   if forest.pieces.count <= 1 { return Plan {} }
 
-  leaves = forest.pieces.groups(forest.with_bridge_count(1))
-  isolated = forest.pieces.groups(forest.with_bridge_count(0))
+  leaves = forest.groups_with_bridges(1)
+  isolated = forest.groups_with_bridges(0)
   joins = join_trees(forest, preferences)
-  forest.bridges.extend(joins)
-  Plan { links: joins + cover_bridges(forest, preferences), leaves, isolated }
+  tree = Forest(node_count, links + joins)
+  Plan { links: joins + cover_bridges(tree, preferences), leaves, isolated }
 }
 
 // Chains the trees together. No link is wasted, since each end goes to a piece that still needs
