@@ -46,7 +46,8 @@ pub fn plan(node_count: Size, links: [(Int, Int)], preferences: Preferences) -> 
   }
 
   best = preferences.best_of_each(pieces)
-  hub = pieces.piece_of(preferences.best(best))
+  favorite = preferences.best_where(node_count, _ => true) else panic("there are two pieces")
+  hub = pieces.piece_of(favorite)
   between = shape.repair(sources, sinks, hub)
   added = between.map(((from, to)) => (Int(best[from]), Int(best[to])))
   proof nodes_follow_pieces(pieces, links, shape.links, between, added)

@@ -3,8 +3,6 @@
 
 part forest_lemmas
 
-import graph { Graph }
-import ./adjacency { graph_of }
 import ./cuts {
   crosses, cut_of_one, cut_size, is_alone_in_cut, loss_leaves_thin_cut, needs_two_across,
   only_crosser, still_reaches,
@@ -146,19 +144,13 @@ pub fn Forest.groups_with_bridges(self, count: Int) -> List<List<Int>> {
   @pieces.groups(wanted)
 }
 
-// The forest as a graph of pieces, with an edge each way for each bridge.
-pub fn Forest.shape(self) -> Graph {
-  between = @pieces.condense(@bridges)
-  graph_of(@pieces.count, between + between.map(((a, b)) => (b, a)))
-}
-
-// For each piece that has bridges, one of them. So for a leaf, it's the only one.
-pub fn Forest.one_bridge_per_piece(self) -> List<(Int, Int)?> {
-  var found = List<(Int, Int)?>.filled(@pieces.count, none)
+// For each node, whether a bridge joins it to this one.
+pub fn Forest.bridged_to(self, node: Int) -> List<Bool> {
+  var is_neighbor = List.filled(@order.size, false)
   for (a, b) in @bridges {
-    found[@pieces.piece_of(a)] = (a, b)
-    found[@pieces.piece_of(b)] = (a, b)
+    if a == node { is_neighbor[b] = true }
+    if b == node { is_neighbor[a] = true }
   }
 
-  found
+  is_neighbor
 }

@@ -8,11 +8,7 @@ import ./meaning { are_within, is_piece, lists_exactly, reach_each_other, reache
 import ./routes
 
 // The pieces are numbered from 0, and `labels` has each node's.
-pub type Pieces {
-  pub readonly count: Size,
-  pub readonly labels: List<u32>,
-  nodes: Graph = Graph.new(),
-}
+pub type Pieces { pub readonly count: Size, pub readonly labels: List<u32> }
   claim @count <= @labels.size
   claim every label in @labels { label < @count }
   claim every piece in 0..@count {
@@ -33,17 +29,10 @@ pub spec fn Pieces.fits(self, links: [(Int, Int)]) -> Bool {
 pub fn Pieces.new(node_count: Size, links: [(Int, Int)]) -> Pieces {
   claim result.labels.size == node_count and result.fits(links)
 
-  var pieces = find_pieces(graph_of(node_count, links), proof_only(links))
-  pieces.nodes =
-    graph_of(node_count, List.filled_by(node_count, node => (pieces.piece_of(node), node)))
-  pieces
+  find_pieces(graph_of(node_count, links), proof_only(links))
 }
 
 pub fn Pieces.piece_of(self, node: Int) -> Int { @labels[node] }
-
-pub fn Pieces.members(self, piece: Int) -> [u32] { @nodes.successors(piece) }
-
-pub fn Pieces.all_nodes(self) -> [u32] { @nodes.targets }
 
 // It's -1 for a number that isn't a node.
 pub spec fn Pieces.label(self, node: Int) -> Int {

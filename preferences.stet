@@ -15,19 +15,30 @@ pub fn Preferences.score(self, node: Int) -> Int {
 // Whether node `a` should be chosen before `b`. A tie goes to the lower node.
 pub fn Preferences.prefers(self, a: Int, b: Int) -> Bool { (@score(a), b) > (@score(b), a) }
 
-pub fn Preferences.best(self, nodes: [u32]) -> Int {
-  claim any node in nodes { node == result }
-  claim every node in nodes { score_of(@scores, node) <= score_of(@scores, result) }
-
-  var best = Int(nodes[0])
-  for at, node in nodes {
-    invariant any other in nodes { other == best }
-    invariant every other in nodes[..at] { score_of(@scores, other) <= score_of(@scores, best) }
-
-    if @prefers(node, best) { best = node }
+// The best of the nodes that pass a test.
+pub fn Preferences.best_where(self, node_count: Size, is_allowed: fn(Int) -> Bool) -> Size? {
+  claim if result is some(best) { best < node_count and is_allowed(best) }
+  claim every node in 0..node_count {
+    if is_allowed(node) {
+      result is some(best) and score_of(@scores, node) <= score_of(@scores, best)
+    }
   }
 
-  best
+  var found: Size? = none
+  for node in 0..node_count {
+    invariant if found is some(best) { best < node and is_allowed(best) }
+    invariant every earlier in 0..node {
+      if is_allowed(earlier) {
+        found is some(best) and score_of(@scores, earlier) <= score_of(@scores, best)
+      }
+    }
+
+    if not is_allowed(node) { continue }
+    if found is some(best) and @prefers(best, node) { continue }
+    found = node
+  }
+
+  found
 }
 
 // `best` has a node of each piece, and no node of that piece scores higher.
@@ -57,13 +68,5 @@ pub fn Preferences.best_of_each(self, pieces: Pieces) -> List<u32> {
   best
 }
 
-// The best node, and then the next best if there is one.
-pub fn Preferences.best_two(self, nodes: [u32]) -> List<Int> {
-  best = @best(nodes)
-  others = nodes.filter(node => node != best)
-  if others.is_empty() { [best] } else { [best, @best(others)] }
-}
-
-pub fn Preferences.link_score(self, link: (Int, Int)) -> i128 {
-  i128(@score(link.0)) + @score(link.1)
-}
+// How much higher node `a` scores than `b`.
+pub fn Preferences.gap(self, a: Int, b: Int) -> i128 { i128(@score(a)) - @score(b) }

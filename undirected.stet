@@ -1,9 +1,9 @@
 // Joins the forest of bridges into one tree, and then pairs that tree's leaves across its middle.
 
-import graph { Graph }
 import ./forest { Forest, groups_are_exact }
 import ./meaning { hangs_by, lists_exactly }
 import ./preferences { Preferences }
+import ./tree { Tree }
 
 pub data Plan {
   links: List<(Int, Int)> = [],
@@ -15,116 +15,102 @@ pub fn plan(node_count: Size, links: [(Int, Int)], preferences: Preferences) -> 
   claim lists_exactly(result.leaves, group => hangs_by(node_count, links, group, 1))
   claim lists_exactly(result.isolated, group => hangs_by(node_count, links, group, 0))
 
-  forest = Forest(node_count, links)
+  // With the favorite first, only the first and last leaves can have it on their branch.
+  favorite = preferences.best_where(node_count, _ => true) else 0
+  forest = Forest(node_count, links, favorite)
   proof groups_are_exact(forest, 0)
   proof groups_are_exact(forest, 1)
   if forest.pieces.count <= 1 { return Plan {} }
 
   leaves = forest.groups_with_bridges(1)
   isolated = forest.groups_with_bridges(0)
-  joins = join_trees(forest, preferences)
-  tree = Forest(node_count, links + joins)
-  Plan { links: joins + cover_bridges(tree, preferences), leaves, isolated }
+  best = preferences.best_of_each(forest.pieces)
+  tree = Tree(forest, best)
+  Plan { links: cover_bridges(tree, favorite, preferences) + tree.joins, leaves, isolated }
 }
 
-// Chains the trees together. No link is wasted, since each end goes to a piece that still needs
-// one.
-fn join_trees(forest: Forest, preferences: Preferences) -> List<(Int, Int)> {
-  shape = forest.shape()
-  trees = shape.connected_components()
-
-  // The way into and out of each tree: two different leaves, or an isolated piece twice.
-  doors = List.filled_by(trees.count, tree => {
-    ends = trees.members(tree).filter(piece => shape.successors(piece).size <= 1)
-    (Int(ends[0]), Int(ends[ends.size - 1]))
-  })
-
-  List.filled_by(
-    trees.count - 1,
-    at => best_ends(forest, doors[at].1, doors[at + 1].0, preferences),
-  )
-}
-
-// Returns links that put each bridge of a single tree on a loop.
-fn cover_bridges(tree: Forest, preferences: Preferences) -> List<(Int, Int)> {
-  if tree.bridges is [bridge] {
-    ends = preferences.best_two(tree.pieces.members(0))
-    other_ends = preferences.best_two(tree.pieces.members(1))
-
-    // Only in a graph of two nodes is there no choice but to double the bridge.
-    return [best_link(ends, other_ends, bridge, preferences) else bridge]
+// Returns links that put each bridge and each join on a loop.
+fn cover_bridges(tree: Tree, favorite: Int, preferences: Preferences) -> List<(Int, Int)> {
+  if tree.leaves.size % 2 == 1 {
+    odd = choose_odd_leaf(tree, favorite, preferences)
+    var paired = copy tree.leaves
+    _ = paired.remove(odd.position)
+    return pair_across(paired) + [odd.link]
   }
 
-  shape = tree.shape()
-
-  // allow(slow-guard): the list that is checked has one item
-  var leaves = shape.postorder([0]).filter(piece => shape.successors(piece).size == 1)
-  var links = List<(Int, Int)>()
-  if leaves.size % 2 == 1 {
-    odd = choose_odd_leaf(tree, shape, leaves, preferences)
-    leaves.remove(odd.position)
-    links.push(odd.link)
-  }
-
-  // In depth-first order, the leaves beyond any bridge are a run. No run short of the whole list
-  // holds the partners of all its leaves, so some new link goes around that bridge.
-  half = leaves.size / 2
-  for at in 0..half {
-    links.push(best_ends(tree, leaves[at], leaves[at + half], preferences))
-  }
-
-  links
-}
-
-// A leaf that goes without a partner, its link, and what that adds to the repair's total score.
-data OddLeaf { position: Int, link: (Int, Int), gain: i128 }
-
-// The pairs cover every bridge but those on the odd leaf's own branch, so it can be linked to any
-// node that's off that branch. The second-best nodes are for when the best would double a bridge.
-fn choose_odd_leaf(tree: Forest, shape: Graph, leaves: [u32], preferences: Preferences) -> OddLeaf {
-  favorites = preferences.best_two(tree.pieces.all_nodes())
-  bridge_at = tree.one_bridge_per_piece()
-  var options = List<OddLeaf>()
-  for position, leaf in leaves {
-    own_branch = branch(shape, leaf)
-    ends = preferences.best_two(tree.pieces.members(leaf))
-    targets = favorites.filter(node => not own_branch.has(tree.pieces.piece_of(node)))
-    bridge = bridge_at[leaf] else panic("a leaf has a bridge")
-    if best_link(ends, targets, bridge, preferences) is some(link) {
-      gain = preferences.link_score(link) - preferences.score(ends[0])
-      options.push(OddLeaf { position, link, gain })
+  if tree.leaves is [a, b]
+      and (is_linked(tree.forest.bridges, a, b) or is_linked(tree.joins, a, b)) {
+    // Only in a graph of two nodes is there no choice but to double the link.
+    if best_stand_in(tree, preferences) is some(node) {
+      pieces = tree.forest.pieces
+      return [if pieces.piece_of(node) == pieces.piece_of(a) { (node, b) } else { (a, node) }]
     }
   }
 
-  // There are at least three leaves, and each of the two favorites is on at most one's branch.
-  options.max_by(option => option.gain) else panic("some leaf can be linked to a favorite")
+  pair_across(tree.leaves)
 }
 
-// The pieces from a leaf up to the nearest fork, which is left out. The tree has to have one.
-fn branch(shape: Graph, leaf: Int) -> List<Int> {
-  var pieces: List<Int> = [leaf], piece = Int(shape.successors(leaf)[0])
-  while shape.successors(piece) is [left, right] {
-    previous = pieces[pieces.size - 1]
-    pieces.push(piece)
-    piece = if left == previous { right } else { left }
+fn is_linked(links: [(Int, Int)], a: Int, b: Int) -> Bool { links.has((a, b)) or links.has((b, a)) }
+
+// In depth-first order, the leaves beyond any bridge are a run. No run short of the whole list
+// holds the partners of all its leaves, so some new link goes around that bridge.
+fn pair_across(leaves: [Int]) -> List<(Int, Int)> {
+  half = leaves.size / 2
+  List.filled_by(half, at => (leaves[at], leaves[at + half]))
+}
+
+// A leaf that goes without a partner, and its link.
+data OddLeaf { position: Int, link: (Int, Int) }
+
+// The pairs cover every bridge but those on the odd leaf's own branch, which runs up to the nearest
+// fork. So it can be linked to any node that's off that branch.
+fn choose_odd_leaf(tree: Tree, favorite: Int, preferences: Preferences) -> OddLeaf {
+  is_neighbor = tree.forest.bridged_to(favorite)
+  if not is_neighbor[tree.leaves[1]] {
+    return OddLeaf { position: 1, link: (tree.leaves[1], favorite) }
   }
 
-  pieces
+  // The favorite is the fork that this leaf hangs from, so it's on no branch.
+  if tree.leaves.find_where(leaf => not is_neighbor[leaf]) is some(position) {
+    return OddLeaf { position, link: (tree.leaves[position], favorite) }
+  }
+
+  choose_in_star(tree, favorite, preferences)
 }
 
-// The link between the best nodes of two pieces.
-fn best_ends(forest: Forest, a: Int, b: Int, preferences: Preferences) -> (Int, Int) {
-  (preferences.best(forest.pieces.members(a)), preferences.best(forest.pieces.members(b)))
+// Every leaf's best node is linked to the favorite already, so one of the two has to give way.
+fn choose_in_star(tree: Tree, favorite: Int, preferences: Preferences) -> OddLeaf {
+  pieces = tree.forest.pieces
+  second = preferences.best_where(pieces.labels.size, node => node != favorite)
+    else panic("a star has other nodes")
+  if best_stand_in(tree, preferences) is some(node)
+      and shortfall(tree, node, preferences) < preferences.gap(favorite, second) {
+    position = tree.leaves.find_where(leaf => pieces.piece_of(leaf) == pieces.piece_of(node))
+      else panic("a stand-in is in a leaf")
+    return OddLeaf { position, link: (node, favorite) }
+  }
+
+  position = if pieces.piece_of(tree.leaves[0]) == pieces.piece_of(second) { 1 } else { 0 }
+  OddLeaf { position, link: (tree.leaves[position], second) }
 }
 
-// The best link from one of `ends` to one of `targets` that doesn't run beside `bridge`.
-fn best_link(
-  ends: [Int],
-  targets: [Int],
-  bridge: (Int, Int),
-  preferences: Preferences,
-) -> (Int, Int)? {
-  links = ends.flat_map(end => targets.map(target => (end, target)))
-  distinct = links.filter(((a, b)) => (a, b) != bridge and (b, a) != bridge)
-  distinct.max_by(link => preferences.link_score(link))
+// Of the nodes that could take the place of a leaf's best one, the one that would cost least.
+fn best_stand_in(tree: Tree, preferences: Preferences) -> Int? {
+  var found: Int? = none
+  for node, piece in tree.forest.pieces.labels {
+    if tree.forest.bridge_counts[piece] > 1 or node == tree.best[piece] { continue }
+    if found is some(other)
+        and shortfall(tree, other, preferences) <= shortfall(tree, node, preferences) {
+      continue
+    }
+
+    found = node
+  }
+
+  found
+}
+
+// How far a node's score is below the best in its piece.
+fn shortfall(tree: Tree, node: Int, preferences: Preferences) -> i128 {
+  preferences.gap(tree.best[tree.forest.pieces.piece_of(node)], node)
 }

@@ -189,3 +189,13 @@ test "no repair of a larger network with loops scores higher" (seed: Int) {
   scores = List.filled_by(node_count, node => rng.below(20) + if node == names[0] { 12 } else { 0 })
   check_best_score(node_count, links.map(((a, b)) => (names[a], names[b])), scores)
 }
+
+test "a favorite on the branch of an odd leaf gets another leaf's link" {
+  // Node 0 is on the branch of 1, and the other leaves are 3 and 4.
+  links: List<Link> = [(0, 1), (0, 2), (2, 3), (2, 4)]
+  cut_off: List<Link> = [(5, 6), (6, 5)]
+  var scores = List.filled(7, 0)
+  scores[each(0..7)] = 9
+  check_best_score(7, cut_off + links, scores)
+  check_best_score(5, links, scores[..5])
+}
