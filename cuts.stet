@@ -1,7 +1,7 @@
 // A side is a set of nodes, and its cut is the links that have just one end in it. Nodes stay
 // connected whichever link is lost exactly when every cut between them has two links.
 
-import ./meaning { both_ways, reaches, stay_connected }
+import ./meaning { both_ways, reaches, stay_connected, survives_any_loss }
 import ./routes
 
 pub spec fn crosses(link: (Int, Int), side: fn(Int) -> Bool) -> Bool {
@@ -68,4 +68,28 @@ pub proof fn loss_leaves_thin_cut(links: [(Int, Int)], lost: Int, from: Int) {
   routes.from_here(left, from)
   prove every at, (a, b) in links { at == lost or (left.has((a, b)) and left.has((b, a))) }
   cut_of_one(links, node => still_reaches(links, lost, from, node), lost)
+}
+
+pub proof fn survives_if_all_still_reach(node_count: Int, links: [(Int, Int)]) {
+  require every lost in -1..links.size {
+    every from in 0..node_count {
+      every to in 0..node_count { still_reaches(links, lost, from, to) }
+    }
+  }
+
+  claim survives_any_loss(node_count, links)
+
+  prove every from in 0..node_count {
+    every to in 0..node_count { reaches(both_ways(links), from, to) }
+  } by {
+    prove still_reaches(links, -1, from, to)
+  }
+
+  prove every lost in 0..links.size {
+    every from in 0..node_count {
+      every to in 0..node_count { reaches(both_ways(links.without(lost)), from, to) }
+    }
+  } by {
+    prove still_reaches(links, lost, from, to)
+  }
 }

@@ -139,10 +139,6 @@ pub fn repair_undirected(
   check_input(node_count, links, scores)
   plan = undirected.plan(node_count, links, Preferences { scores })
   if not enough.are_real_links(node_count, plan.links) { panic("a planned link has a bad end") }
-  if not enough.is_two_edge_connected(node_count, links + plan.links) {
-    panic("the plan isn't enough")
-  }
-
   bound = fewest.two_way_bound(node_count, links, plan.leaves + plan.isolated)
   flagged = flag_parallel(node_count, links, plan.links, :two_way)
   repair = UndirectedRepair { additions: flagged, leaves: plan.leaves, isolated: plan.isolated }

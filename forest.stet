@@ -5,10 +5,11 @@ part forest_lemmas
 
 import ./cuts {
   crosses, cut_of_one, cut_size, is_alone_in_cut, loss_leaves_thin_cut, needs_two_across,
-  only_crosser, still_reaches,
+  only_crosser, still_reaches, survives_if_all_still_reach,
 }
 import ./meaning {
-  are_within, both_ways, hangs_by, lists_exactly, reach_each_other, reaches, stay_connected,
+  are_within, both_ways, hangs_by, has_either_way, lists_exactly, reach_each_other, reaches,
+  stay_connected, survives_any_loss,
 }
 import ./pieces { Pieces, labels_are_exact, members_are_pieces }
 import ./routes
@@ -146,8 +147,15 @@ pub fn Forest.groups_with_bridges(self, count: Int) -> List<List<Int>> {
 
 // For each node, whether a bridge joins it to this one.
 pub fn Forest.bridged_to(self, node: Int) -> List<Bool> {
+  claim result.size == @size()
+  claim every other, flag in result { flag == has_either_way(@bridges, other, node) }
+
   var is_neighbor = List.filled(@order.size, false)
-  for (a, b) in @bridges {
+  for at, (a, b) in @bridges {
+    invariant every other, flag in is_neighbor {
+      flag == has_either_way(@bridges[..at], other, node)
+    }
+
     if a == node { is_neighbor[b] = true }
     if b == node { is_neighbor[a] = true }
   }

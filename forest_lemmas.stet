@@ -154,3 +154,18 @@ pub proof fn groups_are_exact(forest: Forest, count: Int) {
     }
   }
 }
+
+pub proof fn one_piece_survives(forest: Forest) {
+  require forest.pieces.count <= 1
+  claim survives_any_loss(forest.size(), forest.links)
+
+  prove every lost in -1..forest.links.size {
+    every a in 0..forest.size() {
+      every b in 0..forest.size() { still_reaches(forest.links, lost, a, b) }
+    }
+  } by {
+    pieces_are_exact(forest, a, b)
+  }
+
+  survives_if_all_still_reach(forest.size(), forest.links)
+}

@@ -26,6 +26,10 @@ pub spec fn flipped(links: [(Int, Int)]) -> List<(Int, Int)> {
 
 pub spec fn both_ways(links: [(Int, Int)]) -> List<(Int, Int)> { links + flipped(links) }
 
+pub spec fn has_either_way(links: [(Int, Int)], a: Int, b: Int) -> Bool {
+  links.has((a, b)) or links.has((b, a))
+}
+
 // The two-way links connect all the nodes, and still do without any one of them.
 pub spec fn survives_any_loss(node_count: Int, links: [(Int, Int)]) -> Bool {
   all_reach_all(node_count, both_ways(links))

@@ -1,6 +1,6 @@
 // Lemmas about routes.
 
-import ./meaning { Route, flipped, reaches }
+import ./meaning { Route, reaches }
 
 pub proof fn reaches_itself(links: [(Int, Int)], node: Int) {
   claim reaches(links, node, node)
@@ -45,22 +45,6 @@ pub proof fn join_routes(links: [(Int, Int)], from: Int, via: Int, to: Int) {
       if reaches(links, from, link.0) { reaches(links, from, link.1) }
     } by {
       follow_link(links, from, link.0, link.1)
-    }
-  }
-}
-
-pub proof fn reverse_route(links: [(Int, Int)], from: Int, to: Int) {
-  require reaches(flipped(links), to, from)
-  claim reaches(links, from, to)
-
-  reaches_itself(links, to)
-  if not reaches(links, from, to) {
-    some_link_leaves(flipped(links), node => reaches(links, node, to), to, from)
-    prove every link in flipped(links) {
-      if reaches(links, link.0, to) { reaches(links, link.1, to) }
-    } by {
-      follow_link(links, link.1, link.1, link.0)
-      join_routes(links, link.1, link.0, to)
     }
   }
 }

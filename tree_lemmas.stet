@@ -299,3 +299,55 @@ pub proof fn side_is_run(tree: Tree, side: fn(Int) -> Bool) {
     }
   }
 }
+
+// Some link leaves each piece, since there's another piece.
+proof fn piece_is_linked(tree: Tree, piece: Int) {
+  require 0 <= piece < tree.forest.pieces.count
+  claim tree.forest.pieces.degree(tree.links(), piece) >= 1
+
+  pieces = tree.forest.pieces
+  prove any label in pieces.labels { label == piece }
+  prove any label in pieces.labels {
+    label == if piece == 0 { 1 } else { 0 }
+  }
+
+  if pieces.degree(tree.links(), piece) == 0 {
+    is_connected(tree, node => pieces.label(node) == piece)
+    prove every node, label in pieces.labels { (label == piece) == (pieces.label(node) == piece) }
+  }
+}
+
+// The leaves are two or more different pieces, and each has just one link.
+pub proof fn leaves_hang_by_one(tree: Tree) {
+  spec pieces = tree.forest.pieces
+  claim stand_for_pieces(tree.forest, tree.best, tree.leaves)
+  claim every leaf in tree.leaves {
+    pieces.degree(tree.links(), pieces.label(leaf)) == 1
+      and ends_in(pieces, tree.leaves, pieces.label(leaf)) == 1
+  } by {
+    piece_is_linked(tree, pieces.label(leaf))
+    prove ends_in(pieces, tree.leaves, pieces.label(leaf)) >= 1
+  }
+
+  claim every j, leaf in tree.leaves {
+    every i in 0..j { pieces.label(tree.leaves[i]) != pieces.label(leaf) }
+  } by {
+    piece_is_linked(tree, pieces.label(leaf))
+    prove ends_in(pieces, tree.leaves[..j], pieces.label(leaf)) >= 1
+      and ends_in(pieces, tree.leaves[j..], pieces.label(leaf)) >= 1
+    prove ends_in(pieces, tree.leaves, pieces.label(leaf)) >= 2
+  }
+
+  claim tree.leaves.size >= 2 by {
+    root_is_in_first_tree(tree)
+    first = pieces.label(tree.ends[0])
+    prove ends_in(pieces, tree.leaves, first) >= 1
+    prove any label in pieces.labels {
+      label == if first == 0 { 1 } else { 0 }
+    }
+
+    if pieces.labels.find_where(label => label != first) is some(other) {
+      side_has_leaf(tree, node => pieces.label(node) == first, other)
+    }
+  }
+}

@@ -1,9 +1,10 @@
 // Joins the forest of bridges into one tree, and then pairs that tree's leaves across its middle.
 
-import ./forest { Forest, groups_are_exact }
-import ./meaning { hangs_by, lists_exactly }
+import ./covers { cover_survives, is_odd_link, is_star, linked_leaves_are_all }
+import ./forest { Forest, groups_are_exact, one_piece_survives }
+import ./meaning { hangs_by, lists_exactly, survives_any_loss }
 import ./preferences { Preferences }
-import ./tree { Tree }
+import ./tree { Tree, leaves_hang_by_one }
 
 pub data Plan {
   links: List<(Int, Int)> = [],
@@ -12,6 +13,7 @@ pub data Plan {
 }
 
 pub fn plan(node_count: Size, links: [(Int, Int)], preferences: Preferences) -> Plan {
+  claim survives_any_loss(node_count, links + result.links)
   claim lists_exactly(result.leaves, group => hangs_by(node_count, links, group, 1))
   claim lists_exactly(result.isolated, group => hangs_by(node_count, links, group, 0))
 
@@ -20,7 +22,11 @@ pub fn plan(node_count: Size, links: [(Int, Int)], preferences: Preferences) -> 
   forest = Forest(node_count, links, favorite)
   proof groups_are_exact(forest, 0)
   proof groups_are_exact(forest, 1)
-  if forest.pieces.count <= 1 { return Plan {} }
+  if forest.pieces.count <= 1 {
+    proof one_piece_survives(forest)
+    prove links + List<(Int, Int)>() == links
+    return Plan {}
+  }
 
   leaves = forest.groups_with_bridges(1)
   isolated = forest.groups_with_bridges(0)
@@ -31,23 +37,46 @@ pub fn plan(node_count: Size, links: [(Int, Int)], preferences: Preferences) -> 
 
 // Returns links that put each bridge and each join on a loop.
 fn cover_bridges(tree: Tree, favorite: Int, preferences: Preferences) -> List<(Int, Int)> {
+  proved require favorite == tree.root()
+  claim survives_any_loss(tree.forest.size(), tree.forest.links + (result + tree.joins))
+
+  proof leaves_hang_by_one(tree)
   if tree.leaves.size % 2 == 1 {
     odd = choose_odd_leaf(tree, favorite, preferences)
     var paired = copy tree.leaves
     _ = paired.remove(odd.position)
-    return pair_across(paired) + [odd.link]
+    cover = pair_across(paired) + [odd.link]
+    proof cover_survives(tree, odd.position, cover)
+    return cover
   }
 
-  if tree.leaves is [a, b]
-      and (is_linked(tree.forest.bridges, a, b) or is_linked(tree.joins, a, b)) {
-    // Only in a graph of two nodes is there no choice but to double the link.
-    if best_stand_in(tree, preferences) is some(node) {
-      pieces = tree.forest.pieces
-      return [if pieces.piece_of(node) == pieces.piece_of(a) { (node, b) } else { (a, node) }]
-    }
+  cover = if tree.leaves is [a, b] {
+    [link_two_leaves(tree, a, b, preferences)]
+  } else {
+    pair_across(tree.leaves)
   }
 
-  pair_across(tree.leaves)
+  proof cover_survives(tree, -1, cover)
+  cover
+}
+
+// The leaves' best nodes are linked already only if there's nothing between the two.
+fn link_two_leaves(tree: Tree, a: Int, b: Int, preferences: Preferences) -> (Int, Int) {
+  spec pieces = tree.forest.pieces
+  proved require tree.leaves == [a, b]
+  claim pieces.label(result.0) == pieces.label(a) and pieces.label(result.1) == pieces.label(b)
+
+  proof leaves_hang_by_one(tree)
+  if not is_linked(tree.forest.bridges, a, b) and not is_linked(tree.joins, a, b) { return (a, b) }
+  proof linked_leaves_are_all(tree, 0, 1, (a, b))
+
+  // Only in a graph of two nodes is there no choice but to double the link.
+  node = best_stand_in(tree, preferences) else return (a, b)
+  if tree.forest.pieces.piece_of(node) == tree.forest.pieces.piece_of(a) {
+    (node, b)
+  } else {
+    (a, node)
+  }
 }
 
 fn is_linked(links: [(Int, Int)], a: Int, b: Int) -> Bool { links.has((a, b)) or links.has((b, a)) }
@@ -65,6 +94,10 @@ data OddLeaf { position: Int, link: (Int, Int) }
 // The pairs cover every bridge but those on the odd leaf's own branch, which runs up to the nearest
 // fork. So it can be linked to any node that's off that branch.
 fn choose_odd_leaf(tree: Tree, favorite: Int, preferences: Preferences) -> OddLeaf {
+  proved require favorite == tree.root() and tree.leaves.size >= 3
+  claim is_odd_link(tree, result.position, result.link)
+
+  proof leaves_hang_by_one(tree)
   is_neighbor = tree.forest.bridged_to(favorite)
   if not is_neighbor[tree.leaves[1]] {
     return OddLeaf { position: 1, link: (tree.leaves[1], favorite) }
@@ -80,6 +113,10 @@ fn choose_odd_leaf(tree: Tree, favorite: Int, preferences: Preferences) -> OddLe
 
 // Every leaf's best node is linked to the favorite already, so one of the two has to give way.
 fn choose_in_star(tree: Tree, favorite: Int, preferences: Preferences) -> OddLeaf {
+  proved require favorite == tree.root() and tree.leaves.size >= 3 and is_star(tree)
+  claim is_odd_link(tree, result.position, result.link)
+
+  proof leaves_hang_by_one(tree)
   pieces = tree.forest.pieces
   second = preferences.best_where(pieces.labels.size, node => node != favorite)
     else panic("a star has other nodes")
@@ -94,10 +131,19 @@ fn choose_in_star(tree: Tree, favorite: Int, preferences: Preferences) -> OddLea
   OddLeaf { position, link: (tree.leaves[position], second) }
 }
 
+spec fn is_stand_in(tree: Tree, node: Int) -> Bool {
+  piece = tree.forest.pieces.label(node)
+  0 <= piece < tree.best.size and tree.forest.bridge_counts[piece] <= 1 and node != tree.best[piece]
+}
+
 // Of the nodes that could take the place of a leaf's best one, the one that would cost least.
 fn best_stand_in(tree: Tree, preferences: Preferences) -> Int? {
+  claim if result is some(node) { is_stand_in(tree, node) }
+
   var found: Int? = none
   for node, piece in tree.forest.pieces.labels {
+    invariant if found is some(other) { is_stand_in(tree, other) }
+
     if tree.forest.bridge_counts[piece] > 1 or node == tree.best[piece] { continue }
     if found is some(other)
         and shortfall(tree, other, preferences) <= shortfall(tree, node, preferences) {
