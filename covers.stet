@@ -5,8 +5,10 @@ import ./cuts {
   survives_if_all_still_reach,
 }
 import ./forest { pieces_stay_whole }
-import ./meaning { are_within, has_either_way, survives_any_loss }
-import ./tree { Tree, is_connected, is_run, leaves_hang_by_one, side_has_leaf, side_is_run }
+import ./meaning { are_all_new, are_within, has_either_way, join_real_nodes, survives_any_loss }
+import ./tree {
+  Tree, is_connected, is_run, joins_are_new, leaves_hang_by_one, side_has_leaf, side_is_run,
+}
 
 // The leaves that get partners. If there's no odd leaf, `odd` is -1.
 pub spec fn paired(tree: Tree, odd: Int) -> List<Int> {
@@ -39,6 +41,16 @@ pub spec fn is_odd_link(tree: Tree, odd: Int, link: (Int, Int)) -> Bool {
         at != odd and has_either_way(tree.forest.bridges, leaf, link.1)
       })
       or (is_star(tree) and pieces.label(link.1) != pieces.label(link.0)))
+}
+
+// Either the link's two nodes have no bridge, or the leaf's only bridge is between other nodes.
+pub spec fn is_new_odd_link(tree: Tree, odd: Int, link: (Int, Int)) -> Bool {
+  is_odd_link(tree, odd, link)
+    and if link == (tree.leaves[odd], tree.root()) {
+      not has_either_way(tree.forest.bridges, link.0, link.1)
+    } else {
+      is_star(tree)
+    }
 }
 
 pub spec fn is_star(tree: Tree) -> Bool {
@@ -206,4 +218,82 @@ pub proof fn cover_survives(tree: Tree, odd: Int, cover: [(Int, Int)]) {
   }
 
   survives_if_all_still_reach(node_count, all)
+}
+
+// A leaf that has a link to `neighbor` has no other.
+pub proof fn leaf_has_no_other_link(tree: Tree, leaf: Int, neighbor: Int, link: (Int, Int)) {
+  spec pieces = tree.forest.pieces
+
+  require tree.leaves.has(leaf),
+    has_either_way(tree.links(), leaf, neighbor),
+    pieces.label(neighbor) != pieces.label(leaf)
+  require crosses(link, node => pieces.label(node) == pieces.label(leaf)),
+    link != (leaf, neighbor),
+    link != (neighbor, leaf)
+
+  claim not has_either_way(tree.links(), link.0, link.1)
+
+  leaves_hang_by_one(tree)
+  is_alone_in_cut(tree.links(), node => pieces.label(node) == pieces.label(leaf))
+}
+
+pub proof fn odd_link_is_new(tree: Tree, odd: Int, link: (Int, Int)) {
+  require is_new_odd_link(tree, odd, link)
+  claim link.0 != link.1 and not has_either_way(tree.links(), link.0, link.1)
+
+  (pieces, leaf) = (tree.forest.pieces, tree.leaves[odd])
+  leaves_hang_by_one(tree)
+  odd_link_crosses(tree, node => pieces.label(node) == pieces.label(leaf), odd, link)
+  if link != (leaf, tree.root()) {
+    prove has_either_way(tree.forest.bridges, leaf, tree.root())
+    leaf_has_no_other_link(tree, leaf, tree.root(), link)
+  } else if has_either_way(tree.joins, link.0, link.1) {
+    joins_are_new(tree)
+    if tree.leaves.find_where(other => other == tree.root()) is some(at) {
+      linked_leaves_are_all(tree, odd, at, link)
+    }
+  }
+}
+
+// Each leaf has just one end of the cover, and two leaves have no link unless they're all there is.
+pub proof fn cover_is_new(tree: Tree, odd: Int, cover: [(Int, Int)]) {
+  require is_cover(tree, odd, cover), odd == -1 or is_new_odd_link(tree, odd, cover[cover.size - 1])
+  claim join_real_nodes(tree.forest.size(), cover + tree.joins)
+  claim if tree.leaves.size > 2 or not has_either_way(tree.links(), cover[0].0, cover[0].1) {
+    are_all_new(tree.forest.links, cover + tree.joins)
+  }
+
+  (pieces, leaves) = (tree.forest.pieces, paired(tree, odd))
+  half = leaves.size / 2
+  leaves_hang_by_one(tree)
+  joins_are_new(tree)
+  if odd != -1 { odd_link_is_new(tree, odd, cover[half]) }
+  prove every at, leaf in leaves {
+    leaf == tree.leaves[if 0 <= odd <= at { at + 1 } else { at }]
+  }
+
+  prove every j, leaf in leaves {
+    every i in 0..j { pieces.label(leaves[i]) != pieces.label(leaf) }
+  }
+
+  prove every j, link in cover {
+    link.0 != link.1 and every i in 0..j { link.0 != cover[i].0 and link.0 != cover[i].1 }
+  }
+
+  prove every at in 0..half {
+    tree.leaves.size == 2 or not has_either_way(tree.links(), cover[at].0, cover[at].1)
+  } by {
+    linked_leaves_are_all(
+      tree,
+      if 0 <= odd <= at { at + 1 } else { at },
+      if 0 <= odd <= at + half { at + half + 1 } else { at + half },
+      cover[at],
+    )
+  }
+
+  if tree.leaves.size > 2 or not has_either_way(tree.links(), cover[0].0, cover[0].1) {
+    prove every (a, b) in cover {
+      not has_either_way(tree.forest.links, a, b) and not has_either_way(tree.joins, a, b)
+    }
+  }
 }

@@ -5,8 +5,6 @@ pub module
 
 import ./additions { are_flagged_exactly, flag_parallel, pairs }
 import ./directed
-import ./enough
-import ./fewest
 import ./meaning {
   all_reach_all, are_within, hangs_by, is_sink, is_source, join_real_nodes, lists_exactly,
   needs_one_way, needs_two_way, scores_best_one_way, survives_any_loss,
@@ -128,6 +126,10 @@ pub fn repair_undirected(
   claim if succeeds and survives_any_loss(node_count, links) { result.additions.is_empty() }
   claim if succeeds { join_real_nodes(node_count, pairs(result.additions)) }
   claim if succeeds { are_flagged_exactly(links, result.additions, :two_way) }
+  claim if succeeds and node_count != 2 {
+    every link in result.additions { not link.is_parallel }
+  }
+
   claim if succeeds {
     lists_exactly(result.leaves, group => hangs_by(node_count, links, group, 1))
   }
@@ -138,18 +140,12 @@ pub fn repair_undirected(
 
   check_input(node_count, links, scores)
   plan = undirected.plan(node_count, links, Preferences { scores })
-  if not enough.are_real_links(node_count, plan.links) { panic("a planned link has a bad end") }
-  bound = fewest.two_way_bound(node_count, links, plan.leaves + plan.isolated)
   flagged = flag_parallel(node_count, links, plan.links, :two_way)
-  repair = UndirectedRepair { additions: flagged, leaves: plan.leaves, isolated: plan.isolated }
-  if not repair.additions.size == repair.lower_bound() == bound {
-    panic("the plan isn't the shortest")
-  }
 
   // If the graph already qualifies, the empty list is a repair, and none is shorter than ours.
   spec nothing_more: List<(Int, Int)> = []
   prove links + nothing_more == links
-  repair
+  UndirectedRepair { additions: flagged, leaves: plan.leaves, isolated: plan.isolated }
 }
 
 // Like `repair_directed`, for nodes that have names. `scores` is in the same order as `nodes`.

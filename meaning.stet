@@ -62,6 +62,14 @@ pub spec fn join_real_nodes(node_count: Int, links: [(Int, Int)]) -> Bool {
   }
 }
 
+// No added two-way link runs beside an old one, or beside another that's added.
+pub spec fn are_all_new(links: [(Int, Int)], added: [(Int, Int)]) -> Bool {
+  every j, (a, b) in added {
+    not has_either_way(links, a, b)
+      and every i in 0..j { added[i] != (a, b) and added[i] != (b, a) }
+  }
+}
+
 // The group is one of several pieces. It lists, in order, all the nodes that go with its first.
 pub spec fn is_piece(node_count: Int, group: [Int], go_together: fn(Int, Int) -> Bool) -> Bool {
   group.size > 0

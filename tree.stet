@@ -5,6 +5,7 @@ part tree_lemmas
 
 import ./cuts { crosses, cut_of_one, cut_size, is_alone_in_cut, only_crosser }
 import ./forest { Forest, bridge_makes_thin_cut, pieces_stay_whole, tree_is_connected }
+import ./meaning { are_all_new, join_real_nodes }
 import ./pieces { Pieces }
 
 pub type Tree {
@@ -28,6 +29,13 @@ pub type Tree {
 pub spec fn Tree.links(self) -> List<(Int, Int)> { @forest.links + @joins }
 
 pub spec fn Tree.root(self) -> Int { @forest.order[0] }
+
+pub spec fn ends_of(links: [(Int, Int)]) -> List<Int> {
+  links.map(link => link.0) + links.map(link => link.1)
+}
+
+// The ends that the joins use, and those that are left for the leaves.
+pub spec fn Tree.needed_ends(self) -> List<Int> { ends_of(@joins) + @leaves }
 
 pub spec fn ends_in(pieces: Pieces, ends: [Int], piece: Int) -> Int {
   ends.count(end => pieces.label(end) == piece)

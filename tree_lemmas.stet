@@ -351,3 +351,29 @@ pub proof fn leaves_hang_by_one(tree: Tree) {
     }
   }
 }
+
+pub proof fn has_needed_ends(tree: Tree) {
+  spec pieces = tree.forest.pieces
+  claim every (a, b) in tree.joins { pieces.label(a) != pieces.label(b) } by {
+    pieces_stay_whole(tree.forest, node => tree.forest.tree(node) == tree.forest.tree(a))
+  }
+
+  claim stand_for_pieces(tree.forest, tree.best, tree.needed_ends())
+  claim every piece, count in tree.forest.bridge_counts {
+    ends_in(pieces, tree.needed_ends(), piece) == max(2 - count, 0)
+  } by {
+    prove pieces.degree(tree.joins, piece) == ends_in(pieces, ends_of(tree.joins), piece)
+  }
+}
+
+// Each join is between two trees that nothing else links.
+pub proof fn joins_are_new(tree: Tree) {
+  claim join_real_nodes(tree.forest.size(), tree.joins)
+    and are_all_new(tree.forest.links, tree.joins)
+  claim every (a, b) in tree.joins {
+    if a == tree.root() or b == tree.root() { tree.leaves.has(tree.root()) }
+  }
+
+  root_is_in_first_tree(tree)
+  prove every (a, b) in tree.joins { tree.forest.tree(a) > tree.forest.tree(b) }
+}

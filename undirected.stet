@@ -1,8 +1,15 @@
 // Joins the forest of bridges into one tree, and then pairs that tree's leaves across its middle.
 
-import ./covers { cover_survives, is_odd_link, is_star, linked_leaves_are_all }
+import ./covers {
+  cover_is_new, cover_survives, is_new_odd_link, is_star, leaf_has_no_other_link,
+  linked_leaves_are_all,
+}
 import ./forest { Forest, groups_are_exact, one_piece_survives }
-import ./meaning { hangs_by, lists_exactly, survives_any_loss }
+import ./meaning {
+  are_all_new, hangs_by, has_either_way, join_real_nodes, lists_exactly, needs_two_way,
+  survives_any_loss,
+}
+import ./needs { none_is_shorter }
 import ./preferences { Preferences }
 import ./tree { Tree, leaves_hang_by_one }
 
@@ -14,6 +21,10 @@ pub data Plan {
 
 pub fn plan(node_count: Size, links: [(Int, Int)], preferences: Preferences) -> Plan {
   claim survives_any_loss(node_count, links + result.links)
+  claim needs_two_way(node_count, links, result.links.size)
+  claim result.links.size == result.leaves.size.ceil_div(2) + result.isolated.size
+  claim join_real_nodes(node_count, result.links)
+  claim node_count == 2 or are_all_new(links, result.links)
   claim lists_exactly(result.leaves, group => hangs_by(node_count, links, group, 1))
   claim lists_exactly(result.isolated, group => hangs_by(node_count, links, group, 0))
 
@@ -32,6 +43,7 @@ pub fn plan(node_count: Size, links: [(Int, Int)], preferences: Preferences) -> 
   isolated = forest.groups_with_bridges(0)
   best = preferences.best_of_each(forest.pieces)
   tree = Tree(forest, best)
+  proof none_is_shorter(tree)
   Plan { links: cover_bridges(tree, favorite, preferences) + tree.joins, leaves, isolated }
 }
 
@@ -39,6 +51,9 @@ pub fn plan(node_count: Size, links: [(Int, Int)], preferences: Preferences) -> 
 fn cover_bridges(tree: Tree, favorite: Int, preferences: Preferences) -> List<(Int, Int)> {
   proved require favorite == tree.root()
   claim survives_any_loss(tree.forest.size(), tree.forest.links + (result + tree.joins))
+  claim result.size == tree.leaves.size.ceil_div(2)
+  claim join_real_nodes(tree.forest.size(), result + tree.joins)
+  claim tree.forest.size() == 2 or are_all_new(tree.forest.links, result + tree.joins)
 
   proof leaves_hang_by_one(tree)
   if tree.leaves.size % 2 == 1 {
@@ -47,6 +62,7 @@ fn cover_bridges(tree: Tree, favorite: Int, preferences: Preferences) -> List<(I
     _ = paired.remove(odd.position)
     cover = pair_across(paired) + [odd.link]
     proof cover_survives(tree, odd.position, cover)
+    proof cover_is_new(tree, odd.position, cover)
     return cover
   }
 
@@ -57,6 +73,7 @@ fn cover_bridges(tree: Tree, favorite: Int, preferences: Preferences) -> List<(I
   }
 
   proof cover_survives(tree, -1, cover)
+  proof cover_is_new(tree, -1, cover)
   cover
 }
 
@@ -65,18 +82,30 @@ fn link_two_leaves(tree: Tree, a: Int, b: Int, preferences: Preferences) -> (Int
   spec pieces = tree.forest.pieces
   proved require tree.leaves == [a, b]
   claim pieces.label(result.0) == pieces.label(a) and pieces.label(result.1) == pieces.label(b)
+  claim tree.forest.size() == 2 or not has_either_way(tree.links(), result.0, result.1)
 
   proof leaves_hang_by_one(tree)
   if not is_linked(tree.forest.bridges, a, b) and not is_linked(tree.joins, a, b) { return (a, b) }
   proof linked_leaves_are_all(tree, 0, 1, (a, b))
 
   // Only in a graph of two nodes is there no choice but to double the link.
-  node = best_stand_in(tree, preferences) else return (a, b)
-  if tree.forest.pieces.piece_of(node) == tree.forest.pieces.piece_of(a) {
+  node = best_stand_in(tree, preferences) else {
+    prove every other in 0..tree.forest.size() { other == a or other == b } by {
+      prove not is_stand_in(tree, other)
+    }
+
+    prove tree.forest.size() == 2 by { cases 0 == a or 0 == b, 1 == a or 1 == b, 2 == a or 2 == b }
+    return (a, b)
+  }
+
+  link = if tree.forest.pieces.piece_of(node) == tree.forest.pieces.piece_of(a) {
     (node, b)
   } else {
     (a, node)
   }
+
+  proof leaf_has_no_other_link(tree, a, b, link)
+  link
 }
 
 fn is_linked(links: [(Int, Int)], a: Int, b: Int) -> Bool { links.has((a, b)) or links.has((b, a)) }
@@ -95,7 +124,7 @@ data OddLeaf { position: Int, link: (Int, Int) }
 // fork. So it can be linked to any node that's off that branch.
 fn choose_odd_leaf(tree: Tree, favorite: Int, preferences: Preferences) -> OddLeaf {
   proved require favorite == tree.root() and tree.leaves.size >= 3
-  claim is_odd_link(tree, result.position, result.link)
+  claim is_new_odd_link(tree, result.position, result.link)
 
   proof leaves_hang_by_one(tree)
   is_neighbor = tree.forest.bridged_to(favorite)
@@ -114,7 +143,7 @@ fn choose_odd_leaf(tree: Tree, favorite: Int, preferences: Preferences) -> OddLe
 // Every leaf's best node is linked to the favorite already, so one of the two has to give way.
 fn choose_in_star(tree: Tree, favorite: Int, preferences: Preferences) -> OddLeaf {
   proved require favorite == tree.root() and tree.leaves.size >= 3 and is_star(tree)
-  claim is_odd_link(tree, result.position, result.link)
+  claim is_new_odd_link(tree, result.position, result.link)
 
   proof leaves_hang_by_one(tree)
   pieces = tree.forest.pieces
@@ -139,10 +168,16 @@ spec fn is_stand_in(tree: Tree, node: Int) -> Bool {
 // Of the nodes that could take the place of a leaf's best one, the one that would cost least.
 fn best_stand_in(tree: Tree, preferences: Preferences) -> Int? {
   claim if result is some(node) { is_stand_in(tree, node) }
+  claim every node in 0..tree.forest.size() {
+    if is_stand_in(tree, node) { result is not none }
+  }
 
   var found: Int? = none
   for node, piece in tree.forest.pieces.labels {
     invariant if found is some(other) { is_stand_in(tree, other) }
+    invariant every other in 0..node {
+      if is_stand_in(tree, other) { found is not none }
+    }
 
     if tree.forest.bridge_counts[piece] > 1 or node == tree.best[piece] { continue }
     if found is some(other)
