@@ -7,7 +7,7 @@ import ./additions { are_flagged_exactly, flag_parallel, pairs }
 import ./directed
 import ./meaning {
   all_reach_all, are_within, hangs_by, is_sink, is_source, join_real_nodes, lists_exactly,
-  needs_one_way, needs_two_way, scores_best_one_way, survives_any_loss,
+  needs_one_way, needs_two_way, scores_best_one_way, scores_best_two_way, survives_any_loss,
 }
 import ./names {
   are_distinct, are_same_groups, are_same_links, name_groups, name_links, number_of, numbered,
@@ -124,6 +124,10 @@ pub fn repair_undirected(
   claim if succeeds { needs_two_way(node_count, links, result.additions.size) }
   claim if succeeds { result.additions.size == result.lower_bound() }
   claim if succeeds and survives_any_loss(node_count, links) { result.additions.is_empty() }
+  claim if succeeds {
+    scores_best_two_way(node_count, links, scores, pairs(result.additions))
+  }
+
   claim if succeeds { join_real_nodes(node_count, pairs(result.additions)) }
   claim if succeeds { are_flagged_exactly(links, result.additions, :two_way) }
   claim if succeeds and node_count != 2 {

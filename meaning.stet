@@ -135,3 +135,21 @@ pub spec fn scores_best_one_way(
     }
   }
 }
+
+// No list of as many two-way links lets the network survive any one loss, and scores higher. Unless
+// there are just two nodes, the lists that have a parallel link don't count.
+pub spec fn scores_best_two_way(
+  node_count: Int,
+  links: [(Int, Int)],
+  scores: [Int],
+  added: [(Int, Int)],
+) -> Bool {
+  every other: List<(Int, Int)> {
+    if other.size == added.size
+        and are_within(node_count, other)
+        and survives_any_loss(node_count, links + other)
+        and (node_count == 2 or are_all_new(links, other)) {
+      total_score(scores, other) <= total_score(scores, added)
+    }
+  }
+}

@@ -377,3 +377,18 @@ pub proof fn joins_are_new(tree: Tree) {
   root_is_in_first_tree(tree)
   prove every (a, b) in tree.joins { tree.forest.tree(a) > tree.forest.tree(b) }
 }
+
+pub proof fn one_tree_has_no_joins(tree: Tree) {
+  require every leaf in tree.leaves { tree.forest.tree(leaf) == tree.forest.tree(tree.root()) }
+  claim tree.joins.is_empty()
+
+  root_is_in_first_tree(tree)
+  prove every end in tree.ends { tree.forest.tree(end) == tree.forest.tree(tree.root()) }
+  prove every join in tree.joins {
+    tree.forest.tree(join.0) != tree.forest.tree(join.1)
+      and tree.ends.has(join.0)
+      and tree.ends.has(join.1)
+  }
+
+  if tree.joins.size > 0 { prove tree.ends.has(tree.joins[0].0) }
+}

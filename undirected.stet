@@ -5,9 +5,13 @@ import ./covers {
   linked_leaves_are_all,
 }
 import ./forest { Forest, groups_are_exact, one_piece_survives }
+import ./limits {
+  follows_scores, ideal_is_limit, is_limit, is_stand_in, pairs_score, shortfall_of, star_limit,
+  sum_of, two_pieces_limit,
+}
 import ./meaning {
-  are_all_new, hangs_by, has_either_way, join_real_nodes, lists_exactly, needs_two_way,
-  survives_any_loss,
+  are_all_new, hangs_by, has_either_way, join_real_nodes, lists_exactly, needs_two_way, score_of,
+  scores_best_two_way, survives_any_loss, total_score,
 }
 import ./needs { none_is_shorter }
 import ./preferences { Preferences }
@@ -23,6 +27,7 @@ pub fn plan(node_count: Size, links: [(Int, Int)], preferences: Preferences) -> 
   claim survives_any_loss(node_count, links + result.links)
   claim needs_two_way(node_count, links, result.links.size)
   claim result.links.size == result.leaves.size.ceil_div(2) + result.isolated.size
+  claim scores_best_two_way(node_count, links, preferences.scores, result.links)
   claim join_real_nodes(node_count, result.links)
   claim node_count == 2 or are_all_new(links, result.links)
   claim lists_exactly(result.leaves, group => hangs_by(node_count, links, group, 1))
@@ -49,9 +54,10 @@ pub fn plan(node_count: Size, links: [(Int, Int)], preferences: Preferences) -> 
 
 // Returns links that put each bridge and each join on a loop.
 fn cover_bridges(tree: Tree, favorite: Int, preferences: Preferences) -> List<(Int, Int)> {
-  proved require favorite == tree.root()
+  proved require favorite == tree.root() and follows_scores(tree, preferences.scores)
   claim survives_any_loss(tree.forest.size(), tree.forest.links + (result + tree.joins))
   claim result.size == tree.leaves.size.ceil_div(2)
+  claim is_limit(tree, preferences.scores, total_score(preferences.scores, result))
   claim join_real_nodes(tree.forest.size(), result + tree.joins)
   claim tree.forest.size() == 2 or are_all_new(tree.forest.links, result + tree.joins)
 
@@ -63,6 +69,8 @@ fn cover_bridges(tree: Tree, favorite: Int, preferences: Preferences) -> List<(I
     cover = pair_across(paired) + [odd.link]
     proof cover_survives(tree, odd.position, cover)
     proof cover_is_new(tree, odd.position, cover)
+    proof pairs_score(preferences.scores, paired, cover[..cover.size - 1])
+    prove total_score(preferences.scores, cover) == odd.cover_score(tree, preferences.scores)
     return cover
   }
 
@@ -72,6 +80,8 @@ fn cover_bridges(tree: Tree, favorite: Int, preferences: Preferences) -> List<(I
     pair_across(tree.leaves)
   }
 
+  proof ideal_is_limit(tree, preferences.scores)
+  proof if tree.leaves.size != 2 { pairs_score(preferences.scores, tree.leaves, cover) }
   proof cover_survives(tree, -1, cover)
   proof cover_is_new(tree, -1, cover)
   cover
@@ -80,11 +90,13 @@ fn cover_bridges(tree: Tree, favorite: Int, preferences: Preferences) -> List<(I
 // The leaves' best nodes are linked already only if there's nothing between the two.
 fn link_two_leaves(tree: Tree, a: Int, b: Int, preferences: Preferences) -> (Int, Int) {
   spec pieces = tree.forest.pieces
-  proved require tree.leaves == [a, b]
+  proved require tree.leaves == [a, b] and follows_scores(tree, preferences.scores)
+  claim is_limit(tree, preferences.scores, total_score(preferences.scores, [result]))
   claim pieces.label(result.0) == pieces.label(a) and pieces.label(result.1) == pieces.label(b)
   claim tree.forest.size() == 2 or not has_either_way(tree.links(), result.0, result.1)
 
   proof leaves_hang_by_one(tree)
+  proof ideal_is_limit(tree, preferences.scores)
   if not is_linked(tree.forest.bridges, a, b) and not is_linked(tree.joins, a, b) { return (a, b) }
   proof linked_leaves_are_all(tree, 0, 1, (a, b))
 
@@ -105,6 +117,9 @@ fn link_two_leaves(tree: Tree, a: Int, b: Int, preferences: Preferences) -> (Int
   }
 
   proof leaf_has_no_other_link(tree, a, b, link)
+  proof two_pieces_limit(tree, preferences.scores, a, b, node)
+  prove total_score(preferences.scores, [link])
+    == sum_of(preferences.scores, tree.leaves) - shortfall_of(tree, preferences.scores, node)
   link
 }
 
@@ -113,20 +128,34 @@ fn is_linked(links: [(Int, Int)], a: Int, b: Int) -> Bool { links.has((a, b)) or
 // In depth-first order, the leaves beyond any bridge are a run. No run short of the whole list
 // holds the partners of all its leaves, so some new link goes around that bridge.
 fn pair_across(leaves: [Int]) -> List<(Int, Int)> {
-  half = leaves.size / 2
-  List.filled_by(half, at => (leaves[at], leaves[at + half]))
+  spec half = leaves.size / 2
+  claim result.size == half and every at, link in result { link == (leaves[at], leaves[at + half]) }
+
+  count = leaves.size / 2
+  List.filled_by(count, at => (leaves[at], leaves[at + count]))
 }
 
 // A leaf that goes without a partner, and its link.
 data OddLeaf { position: Int, link: (Int, Int) }
 
+// The total score of its link and the other leaves' pairs.
+spec fn OddLeaf.cover_score(self, tree: Tree, scores: [Int]) -> Int {
+  sum_of(scores, tree.leaves)
+    - score_of(scores, tree.leaves.get(@position) else -1)
+    + score_of(scores, @link.0)
+    + score_of(scores, @link.1)
+}
+
 // The pairs cover every bridge but those on the odd leaf's own branch, which runs up to the nearest
 // fork. So it can be linked to any node that's off that branch.
 fn choose_odd_leaf(tree: Tree, favorite: Int, preferences: Preferences) -> OddLeaf {
-  proved require favorite == tree.root() and tree.leaves.size >= 3
+  proved require favorite == tree.root()
+  proved require tree.leaves.size % 2 == 1 and follows_scores(tree, preferences.scores)
   claim is_new_odd_link(tree, result.position, result.link)
+  claim is_limit(tree, preferences.scores, result.cover_score(tree, preferences.scores))
 
   proof leaves_hang_by_one(tree)
+  proof ideal_is_limit(tree, preferences.scores)
   is_neighbor = tree.forest.bridged_to(favorite)
   if not is_neighbor[tree.leaves[1]] {
     return OddLeaf { position: 1, link: (tree.leaves[1], favorite) }
@@ -142,8 +171,10 @@ fn choose_odd_leaf(tree: Tree, favorite: Int, preferences: Preferences) -> OddLe
 
 // Every leaf's best node is linked to the favorite already, so one of the two has to give way.
 fn choose_in_star(tree: Tree, favorite: Int, preferences: Preferences) -> OddLeaf {
-  proved require favorite == tree.root() and tree.leaves.size >= 3 and is_star(tree)
+  proved require favorite == tree.root() and is_star(tree)
+  proved require tree.leaves.size % 2 == 1 and follows_scores(tree, preferences.scores)
   claim is_new_odd_link(tree, result.position, result.link)
+  claim is_limit(tree, preferences.scores, result.cover_score(tree, preferences.scores))
 
   proof leaves_hang_by_one(tree)
   pieces = tree.forest.pieces
@@ -153,30 +184,39 @@ fn choose_in_star(tree: Tree, favorite: Int, preferences: Preferences) -> OddLea
       and shortfall(tree, node, preferences) < preferences.gap(favorite, second) {
     position = tree.leaves.find_where(leaf => pieces.piece_of(leaf) == pieces.piece_of(node))
       else panic("a stand-in is in a leaf")
+    proof star_limit(tree, preferences.scores, shortfall_of(tree, preferences.scores, node))
     return OddLeaf { position, link: (node, favorite) }
   }
 
   position = if pieces.piece_of(tree.leaves[0]) == pieces.piece_of(second) { 1 } else { 0 }
+  proof star_limit(
+    tree,
+    preferences.scores,
+    score_of(preferences.scores, favorite) - score_of(preferences.scores, second),
+  )
   OddLeaf { position, link: (tree.leaves[position], second) }
-}
-
-spec fn is_stand_in(tree: Tree, node: Int) -> Bool {
-  piece = tree.forest.pieces.label(node)
-  0 <= piece < tree.best.size and tree.forest.bridge_counts[piece] <= 1 and node != tree.best[piece]
 }
 
 // Of the nodes that could take the place of a leaf's best one, the one that would cost least.
 fn best_stand_in(tree: Tree, preferences: Preferences) -> Int? {
   claim if result is some(node) { is_stand_in(tree, node) }
   claim every node in 0..tree.forest.size() {
-    if is_stand_in(tree, node) { result is not none }
+    if is_stand_in(tree, node) {
+      result is some(least)
+        and shortfall_of(tree, preferences.scores, least)
+          <= shortfall_of(tree, preferences.scores, node)
+    }
   }
 
   var found: Int? = none
   for node, piece in tree.forest.pieces.labels {
     invariant if found is some(other) { is_stand_in(tree, other) }
     invariant every other in 0..node {
-      if is_stand_in(tree, other) { found is not none }
+      if is_stand_in(tree, other) {
+        found is some(least)
+          and shortfall_of(tree, preferences.scores, least)
+            <= shortfall_of(tree, preferences.scores, other)
+      }
     }
 
     if tree.forest.bridge_counts[piece] > 1 or node == tree.best[piece] { continue }
@@ -193,5 +233,7 @@ fn best_stand_in(tree: Tree, preferences: Preferences) -> Int? {
 
 // How far a node's score is below the best in its piece.
 fn shortfall(tree: Tree, node: Int, preferences: Preferences) -> i128 {
+  claim result == shortfall_of(tree, preferences.scores, node)
+
   preferences.gap(tree.best[tree.forest.pieces.piece_of(node)], node)
 }
