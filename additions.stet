@@ -1,5 +1,7 @@
 // Turns the links of a plan into the ones that the user is given.
 
+import ./meaning { are_within }
+
 pub data NewLink<Node> {
   from: Node,
   to: Node,
@@ -33,6 +35,7 @@ pub fn flag_parallel(
   proposed: [(Int, Int)],
   direction: Direction,
 ) -> List<NewLink<Int>> {
+  proved require are_within(node_count, links) and are_within(node_count, proposed)
   claim pairs(result) == proposed
   claim are_flagged_exactly(links, result, direction)
 
@@ -63,6 +66,7 @@ fn links_among_ends(
   links: [(Int, Int)],
   proposed: [(Int, Int)],
 ) -> Set<(Int, Int)> {
+  proved require are_within(node_count, links) and are_within(node_count, proposed)
   claim every (a, b) in proposed {
     result.has((a, b)) == links.has((a, b)) and result.has((b, a)) == links.has((b, a))
   }

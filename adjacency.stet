@@ -3,6 +3,11 @@
 import graph { Graph }
 import ./meaning { are_within }
 
+// The graph library can hold it.
+pub spec fn is_graph(node_count: Int, links: [(Int, Int)]) -> Bool {
+  node_count + links.size <= 1 << 29 and are_within(node_count, links)
+}
+
 pub spec fn holds_links(graph: Graph, links: [(Int, Int)]) -> Bool {
   are_within(graph.node_count, links)
     and every (from, to) in links {
@@ -14,6 +19,7 @@ pub spec fn holds_links(graph: Graph, links: [(Int, Int)]) -> Bool {
 }
 
 pub fn graph_of(node_count: Size, links: [(Int, Int)]) -> Graph {
+  proved require is_graph(node_count, links)
   claim result.node_count == node_count and holds_links(result, links)
 
   Graph.from_edges(node_count, links) else panic("the links were checked as they came in")

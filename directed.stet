@@ -3,6 +3,7 @@
 
 part directed_lemmas
 
+import ./adjacency { is_graph }
 import ./costs { best_ends_score, cost_of, ends_score_at_most, needs_add_up }
 import ./meaning {
   all_reach_all, are_within, is_sink, is_source, lists_exactly, needs_one_way, reach_each_other,
@@ -20,6 +21,7 @@ pub data Plan {
 }
 
 pub fn plan(node_count: Size, links: [(Int, Int)], preferences: Preferences) -> Plan {
+  proved require is_graph(node_count, links) and preferences.covers(node_count)
   claim all_reach_all(node_count, links + result.links)
   claim needs_one_way(node_count, links, result.links.size)
   claim result.links.size == max(result.sources.size, result.sinks.size)
@@ -35,15 +37,9 @@ pub fn plan(node_count: Size, links: [(Int, Int)], preferences: Preferences) -> 
   if pieces.count <= 1 { return Plan {} }
 
   shape = Acyclic(pieces.count, pieces.condense(links))
-  sources = pieces.select(piece => shape.is_source(piece))
-  sinks = pieces.select(piece => shape.is_sink(piece))
-  prove every group: List<Int> {
-    is_source(node_count, links, group) == pieces.is_one_of(sources, group)
-  }
-
-  prove every group: List<Int> {
-    is_sink(node_count, links, group) == pieces.is_one_of(sinks, group)
-  }
+  sources = pieces.select(List.filled_by(pieces.count, piece => shape.is_source(piece)))
+  sinks = pieces.select(List.filled_by(pieces.count, piece => shape.is_sink(piece)))
+  proof ends_are_exact(pieces, links, shape, sources, sinks)
 
   best = preferences.best_of_each(pieces)
   favorite = preferences.best_where(node_count, _ => true) else panic("there are two pieces")

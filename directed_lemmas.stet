@@ -2,6 +2,33 @@
 
 part of directed
 
+// The sources and sinks among the pieces are those of the graph.
+proof fn ends_are_exact(
+  pieces: Pieces,
+  links: [(Int, Int)],
+  shape: Acyclic,
+  sources: [Int],
+  sinks: [Int],
+) {
+  require shape.count == pieces.count > 1, pieces.fits(links), pieces.condenses(links, shape.links)
+  require shape.lists(sources, piece => not is_entered(shape.links, piece))
+  require shape.lists(sinks, piece => not is_left(shape.links, piece))
+  claim every group: List<Int> {
+    is_source(pieces.labels.size, links, group) == pieces.is_one_of(sources, group)
+      and is_sink(pieces.labels.size, links, group) == pieces.is_one_of(sinks, group)
+  } by {
+    labels_are_exact(pieces, links)
+    members_are_pieces(pieces, (a, b) => reach_each_other(links, a, b))
+    if pieces.has_members(group, pieces.labels.size) {
+      piece = pieces.label(group[0])
+      prove is_entered(shape.links, piece)
+        == any (from, to) in links { group.has(to) and not group.has(from) }
+      prove is_left(shape.links, piece)
+        == any (from, to) in links { group.has(from) and not group.has(to) }
+    }
+  }
+}
+
 // If every piece reaches every other, so does every node, whichever nodes the new links join.
 proof fn nodes_follow_pieces(
   pieces: Pieces,

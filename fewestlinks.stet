@@ -58,6 +58,7 @@ pub fn repair_directed(
   links: [(Int, Int)],
   scores: [Int] = [],
 ) -> DirectedRepair<Int> fails Problem {
+  claim never panics
   claim terminates
   claim succeeds == is_valid_input(node_count, links, scores)
   claim if fails Problem(problem) { problem.is_true_of(node_count, links, scores) }
@@ -115,6 +116,8 @@ pub fn repair_undirected(
   links: [(Int, Int)],
   scores: [Int] = [],
 ) -> UndirectedRepair<Int> fails Problem {
+  claim never panics
+  claim terminates
   claim succeeds == is_valid_input(node_count, links, scores)
   claim if fails Problem(problem) { problem.is_true_of(node_count, links, scores) }
   claim if succeeds {
@@ -158,6 +161,8 @@ pub fn repair_directed_named<Node: Key + Copy + Owned>(
   links: [(Node, Node)],
   scores: [Int] = [],
 ) -> DirectedRepair<Node> fails Problem {
+  claim never panics
+  claim terminates
   claim succeeds == is_valid_named_input(nodes, links, scores)
   claim if fails Problem(problem) { problem.is_true_of_named(nodes, links, scores) }
 
@@ -189,6 +194,8 @@ pub fn repair_undirected_named<Node: Key + Copy + Owned>(
   links: [(Node, Node)],
   scores: [Int] = [],
 ) -> UndirectedRepair<Node> fails Problem {
+  claim never panics
+  claim terminates
   claim succeeds == is_valid_named_input(nodes, links, scores)
   claim if fails Problem(problem) { problem.is_true_of_named(nodes, links, scores) }
 

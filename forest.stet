@@ -3,6 +3,7 @@
 
 part forest_lemmas
 
+import ./adjacency { is_graph }
 import ./cuts {
   crosses, cut_of_one, cut_size, is_alone_in_cut, loss_leaves_thin_cut, needs_two_across,
   only_crosser, still_reaches, survives_if_all_still_reach,
@@ -82,6 +83,7 @@ pub spec fn Forest.keeps_pieces(self, side: fn(Int) -> Bool) -> Bool {
 
 // The order begins with the node `first`.
 pub fn Forest.new(node_count: Size, links: [(Int, Int)], first: Size = 0) -> Forest {
+  proved require is_graph(node_count, links)
   claim result.links == links and result.size() == node_count
   claim if first < node_count { result.rank(first) == 0 }
 
@@ -136,7 +138,7 @@ pub fn Forest.groups_with_bridges(self, count: Int) -> List<List<Int>> {
   claim lists_exactly(result, group => hangs_by(@size(), @links, group, count))
   claim result.size == @bridge_counts.count(found => found == count)
 
-  wanted = @pieces.select(piece => @bridge_counts[piece] == count)
+  wanted = @pieces.select(@bridge_counts.map(found => found == count))
   proof groups_are_exact(self, count)
   prove every group: List<Int> {
     hangs_by(@size(), @links, group, count) == @pieces.is_one_of(wanted, group)

@@ -3,13 +3,13 @@
 part loops
 
 import graph { Graph }
-import ./adjacency { graph_of, holds_links }
+import ./adjacency { graph_of, holds_links, is_graph }
 import ./meaning { are_within, is_piece, lists_exactly, reach_each_other, reaches }
 import ./routes
 
 // The pieces are numbered from 0, and `labels` has each node's.
 pub type Pieces { pub readonly count: Size, pub readonly labels: List<u32> }
-  claim @count <= @labels.size
+  claim @count <= @labels.size <= 1 << 30
   claim every label in @labels { label < @count }
   claim every piece in 0..@count {
     any label in @labels { label == piece }
@@ -27,12 +27,17 @@ pub spec fn Pieces.fits(self, links: [(Int, Int)]) -> Bool {
 }
 
 pub fn Pieces.new(node_count: Size, links: [(Int, Int)]) -> Pieces {
+  proved require is_graph(node_count, links)
   claim result.labels.size == node_count and result.fits(links)
 
   find_pieces(graph_of(node_count, links), proof_only(links))
 }
 
-pub fn Pieces.piece_of(self, node: Int) -> Int { @labels[node] }
+pub fn Pieces.piece_of(self, node: Int) -> Int {
+  require 0 <= node < @labels.size
+
+  @labels[node]
+}
 
 // It's -1 for a number that isn't a node.
 pub spec fn Pieces.label(self, node: Int) -> Int {
@@ -55,6 +60,7 @@ pub spec fn Pieces.condenses(self, links: [(Int, Int)], between: [(Int, Int)]) -
 }
 
 pub fn Pieces.condense(self, links: [(Int, Int)]) -> List<(Int, Int)> {
+  proved require are_within(@labels.size, links)
   claim @condenses(links, result) and result.size <= links.size
 
   var between = List<(Int, Int)>()
@@ -72,20 +78,19 @@ pub spec fn Pieces.are_distinct(self, pieces: [Int]) -> Bool {
   pieces.all_distinct(piece => piece) and every piece in pieces { 0 <= piece < @count }
 }
 
-// The pieces that pass a test.
-pub fn Pieces.select(self, is_wanted: fn(Int) -> Bool) -> List<Int> {
-  claim @are_distinct(result)
-    and result.size == range_list(0, @count).count(piece => is_wanted(piece))
-  claim every piece in 0..@count { result.has(piece) == is_wanted(piece) }
+// The pieces whose flags are set.
+pub fn Pieces.select(self, is_wanted: [Bool]) -> List<Int> {
+  proved require is_wanted.size == @count
+  claim @are_distinct(result) and result.size == is_wanted.count(flag => flag)
+  claim every piece in 0..@count { result.has(piece) == is_wanted[piece] }
 
   var selected = List<Int>()
   for piece in 0..@count {
     invariant @are_distinct(selected) and every earlier in selected { earlier < piece }
-    invariant every earlier in 0..piece { selected.has(earlier) == is_wanted(earlier) }
+    invariant every earlier in 0..piece { selected.has(earlier) == is_wanted[earlier] }
+    invariant selected.size == is_wanted[..piece].count(flag => flag)
 
-    invariant selected.size == range_list(0, piece).count(earlier => is_wanted(earlier))
-
-    if is_wanted(piece) { selected.push(piece) }
+    if is_wanted[piece] { selected.push(piece) }
   }
 
   selected

@@ -5,7 +5,7 @@
 part ring_lemmas
 
 import graph { Graph }
-import ./adjacency { graph_of, holds_links }
+import ./adjacency { graph_of, holds_links, is_graph }
 import ./meaning { all_reach_all, are_within, reaches }
 import ./routes
 
@@ -34,6 +34,7 @@ spec fn are_predecessors(earlier: [Int?], links: [(Int, Int)]) -> Bool {
 }
 
 pub fn Acyclic.new(count: Size, take links: List<(Int, Int)>) -> Acyclic {
+  proved require is_graph(count, links)
   proved require every (from, to) in links { count > from > to >= 0 }
   claim result.count == count and result.links == old links
 
@@ -48,12 +49,14 @@ pub fn Acyclic.new(count: Size, take links: List<(Int, Int)>) -> Acyclic {
 }
 
 pub fn Acyclic.is_source(self, piece: Int) -> Bool {
+  proved require 0 <= piece < @count
   claim result == not is_entered(@links, piece)
 
   @earlier[piece] is none
 }
 
 pub fn Acyclic.is_sink(self, piece: Int) -> Bool {
+  proved require 0 <= piece < @count
   claim result == not is_left(@links, piece)
 
   @graph.successors(piece).is_empty()

@@ -1,5 +1,6 @@
 // Joins the forest of bridges into one tree, and then pairs that tree's leaves across its middle.
 
+import ./adjacency { is_graph }
 import ./covers {
   cover_is_new, cover_survives, is_new_odd_link, is_star, leaf_has_no_other_link,
   linked_leaves_are_all,
@@ -7,7 +8,7 @@ import ./covers {
 import ./forest { Forest, groups_are_exact, one_piece_survives }
 import ./limits {
   follows_scores, ideal_is_limit, is_limit, is_stand_in, pairs_score, shortfall_of, star_limit,
-  sum_of, two_pieces_limit,
+  star_needs_only_leaves, sum_of, two_pieces_limit,
 }
 import ./meaning {
   are_all_new, hangs_by, has_either_way, join_real_nodes, lists_exactly, needs_two_way, score_of,
@@ -24,6 +25,7 @@ pub data Plan {
 }
 
 pub fn plan(node_count: Size, links: [(Int, Int)], preferences: Preferences) -> Plan {
+  proved require is_graph(node_count, links) and preferences.covers(node_count)
   claim survives_any_loss(node_count, links + result.links)
   claim needs_two_way(node_count, links, result.links.size)
   claim result.links.size == result.leaves.size.ceil_div(2) + result.isolated.size
@@ -54,6 +56,7 @@ pub fn plan(node_count: Size, links: [(Int, Int)], preferences: Preferences) -> 
 
 // Returns links that put each bridge and each join on a loop.
 fn cover_bridges(tree: Tree, favorite: Int, preferences: Preferences) -> List<(Int, Int)> {
+  proved require preferences.covers(tree.forest.size())
   proved require favorite == tree.root() and follows_scores(tree, preferences.scores)
   claim survives_any_loss(tree.forest.size(), tree.forest.links + (result + tree.joins))
   claim result.size == tree.leaves.size.ceil_div(2)
@@ -90,6 +93,7 @@ fn cover_bridges(tree: Tree, favorite: Int, preferences: Preferences) -> List<(I
 // The leaves' best nodes are linked already only if there's nothing between the two.
 fn link_two_leaves(tree: Tree, a: Int, b: Int, preferences: Preferences) -> (Int, Int) {
   spec pieces = tree.forest.pieces
+  proved require preferences.covers(tree.forest.size())
   proved require tree.leaves == [a, b] and follows_scores(tree, preferences.scores)
   claim is_limit(tree, preferences.scores, total_score(preferences.scores, [result]))
   claim pieces.label(result.0) == pieces.label(a) and pieces.label(result.1) == pieces.label(b)
@@ -149,6 +153,7 @@ spec fn OddLeaf.cover_score(self, tree: Tree, scores: [Int]) -> Int {
 // The pairs cover every bridge but those on the odd leaf's own branch, which runs up to the nearest
 // fork. So it can be linked to any node that's off that branch.
 fn choose_odd_leaf(tree: Tree, favorite: Int, preferences: Preferences) -> OddLeaf {
+  proved require preferences.covers(tree.forest.size())
   proved require favorite == tree.root()
   proved require tree.leaves.size % 2 == 1 and follows_scores(tree, preferences.scores)
   claim is_new_odd_link(tree, result.position, result.link)
@@ -171,12 +176,14 @@ fn choose_odd_leaf(tree: Tree, favorite: Int, preferences: Preferences) -> OddLe
 
 // Every leaf's best node is linked to the favorite already, so one of the two has to give way.
 fn choose_in_star(tree: Tree, favorite: Int, preferences: Preferences) -> OddLeaf {
+  proved require preferences.covers(tree.forest.size())
   proved require favorite == tree.root() and is_star(tree)
   proved require tree.leaves.size % 2 == 1 and follows_scores(tree, preferences.scores)
   claim is_new_odd_link(tree, result.position, result.link)
   claim is_limit(tree, preferences.scores, result.cover_score(tree, preferences.scores))
 
   proof leaves_hang_by_one(tree)
+  proof star_needs_only_leaves(tree)
   pieces = tree.forest.pieces
   second = preferences.best_where(pieces.labels.size, node => node != favorite)
     else panic("a star has other nodes")
@@ -199,6 +206,7 @@ fn choose_in_star(tree: Tree, favorite: Int, preferences: Preferences) -> OddLea
 
 // Of the nodes that could take the place of a leaf's best one, the one that would cost least.
 fn best_stand_in(tree: Tree, preferences: Preferences) -> Int? {
+  proved require preferences.covers(tree.forest.size())
   claim if result is some(node) { is_stand_in(tree, node) }
   claim every node in 0..tree.forest.size() {
     if is_stand_in(tree, node) {
@@ -233,6 +241,7 @@ fn best_stand_in(tree: Tree, preferences: Preferences) -> Int? {
 
 // How far a node's score is below the best in its piece.
 fn shortfall(tree: Tree, node: Int, preferences: Preferences) -> i128 {
+  proved require 0 <= node < tree.forest.size() and preferences.covers(tree.forest.size())
   claim result == shortfall_of(tree, preferences.scores, node)
 
   preferences.gap(tree.best[tree.forest.pieces.piece_of(node)], node)
