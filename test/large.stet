@@ -1,8 +1,9 @@
-// Repairs large graphs of awkward shapes, and prints how long each took. Every repair checks
-// itself, so this looks for a panic, a deep recursion or a slow case. The argument is the number of
-// nodes.
+// Repairs large graphs of awkward shapes, and prints how long each took. The proofs don't cover
+// time, memory or the build, so this looks for a slow case, and checks each repair in the built
+// program. The argument is the number of nodes.
 
-import fewestlinks { repair_directed, repair_undirected }
+import fewestlinks { NewLink, repair_directed, repair_undirected }
+import graph { Graph }
 import random
 
 type Shape = isolated | path | star | binary_tree | comb | random_tree | sparse | dense
@@ -32,6 +33,23 @@ fn expected_counts(shape: Shape, node_count: Int) -> (Int, Int)? {
   }
 }
 
+fn with_additions(links: [(Int, Int)], additions: [NewLink<Int>]) -> List<(Int, Int)> {
+  links + additions.map(link => (link.from, link.to))
+}
+
+// This asks the graph library, whose search the package doesn't use.
+fn is_strongly_connected(node_count: Int, links: [(Int, Int)]) -> Bool {
+  repaired = Graph.from_edges(node_count, links) else return false
+  repaired.strongly_connected_components().count == 1
+}
+
+fn has_same_counts_by_name(links: [(Int, Int)], scores: [Int], counts: (Int, Int)) -> Bool {
+  names = List.filled_by(scores.size, node => "node {node}")
+  named = links.map(((from, to)) => (names[from], names[to]))
+  fewestlinks.repair_directed_named(names, named, scores).additions.size == counts.0
+    and fewestlinks.repair_undirected_named(names, named, scores).additions.size == counts.1
+}
+
 fn main() -> u8 {
   node_count = match Env.args() {
     [count] => count.to_int() else panic("the argument is a number of nodes, from 3 up")
@@ -43,15 +61,27 @@ fn main() -> u8 {
   for shape in Shape.all {
     links = links_of(shape, node_count, edit rng)
     start = Clock.monotonic()
-    one_way = repair_directed(node_count, links, scores).additions.size
+    one_way = repair_directed(node_count, links, scores).additions
     middle = Clock.monotonic()
-    two_way = repair_undirected(node_count, links, scores).additions.size
+    two_way = repair_undirected(node_count, links, scores).additions
     (first_ms, second_ms) = ((middle - start).ms(), (Clock.monotonic() - middle).ms())
     Console.print(
-      "{shape}: {one_way} one-way in {first_ms} ms, {two_way} two-way in {second_ms} ms"
+      "{shape}: {one_way.size} one-way in {first_ms} ms, {two_way.size} two-way in {second_ms} ms"
     )
-    if expected_counts(shape, node_count) is some(counts) and counts != (one_way, two_way) {
+    found = (one_way.size, two_way.size)
+    if expected_counts(shape, node_count) is some(counts) and counts != found {
       Log.line("expected {counts.0} and {counts.1}")
+      return 1
+    }
+
+    if not is_strongly_connected(node_count, with_additions(links, one_way))
+        or repair_undirected(node_count, with_additions(links, two_way)).lower_bound() != 0 {
+      Log.line("a repair isn't enough")
+      return 1
+    }
+
+    if not has_same_counts_by_name(links, scores, found) {
+      Log.line("the named nodes got other counts")
       return 1
     }
   }
