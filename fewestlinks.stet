@@ -15,7 +15,7 @@ import ./names {
 import ./preferences { Preferences }
 import ./undirected
 
-// The graph library holds 2^30 edges. This leaves room for a repair, and for both directions.
+// The graph library holds 2^30 edges. This leaves room for both directions of each link.
 pub const max_size = 1 << 29
 
 // Why a graph was refused.
@@ -48,7 +48,11 @@ pub data DirectedRepair<Node> {
 }
 
 // Each source needs a new link in and each sink a new link out, and a link serves one of each.
-pub fn DirectedRepair.lower_bound(self) -> Int { max(@sources.size, @sinks.size) }
+pub fn DirectedRepair.lower_bound(self) -> Int {
+  claim never panics
+
+  max(@sources.size, @sinks.size)
+}
 
 // Proposes the fewest one-way links that let every node reach every other. The nodes are
 // `0..node_count`, and each link is a `(from, to)` pair. `scores` has a number for each node, and
@@ -65,6 +69,10 @@ pub fn repair_directed(
   claim if succeeds { all_reach_all(node_count, links + pairs(result.additions)) }
   claim if succeeds { needs_one_way(node_count, links, result.additions.size) }
   claim if succeeds { result.additions.size == result.lower_bound() }
+  claim if succeeds {
+    result.additions.size == max(result.sources.size, result.sinks.size)
+  }
+
   claim if succeeds and all_reach_all(node_count, links) { result.additions.is_empty() }
   claim if succeeds {
     scores_best_one_way(node_count, links, scores, pairs(result.additions))
@@ -104,7 +112,11 @@ pub data UndirectedRepair<Node> {
 }
 
 // Each leaf needs one end of a new link and each isolated piece needs two, and a link has two ends.
-pub fn UndirectedRepair.lower_bound(self) -> Int { @leaves.size.ceil_div(2) + @isolated.size }
+pub fn UndirectedRepair.lower_bound(self) -> Int {
+  claim never panics
+
+  @leaves.size.ceil_div(2) + @isolated.size
+}
 
 // Proposes the fewest two-way links that keep all the nodes connected whichever link is lost. The
 // nodes are `0..node_count`. List each link once, since a repeat counts as a second link.
@@ -126,6 +138,10 @@ pub fn repair_undirected(
 
   claim if succeeds { needs_two_way(node_count, links, result.additions.size) }
   claim if succeeds { result.additions.size == result.lower_bound() }
+  claim if succeeds {
+    result.additions.size == (result.leaves.size + 1) / 2 + result.isolated.size
+  }
+
   claim if succeeds and survives_any_loss(node_count, links) { result.additions.is_empty() }
   claim if succeeds {
     scores_best_two_way(node_count, links, scores, pairs(result.additions))
@@ -165,6 +181,7 @@ pub fn repair_directed_named<Node: Key + Copy + Owned>(
   claim terminates
   claim succeeds == is_valid_named_input(nodes, links, scores)
   claim if fails Problem(problem) { problem.is_true_of_named(nodes, links, scores) }
+  claim if succeeds { result.additions.size == result.lower_bound() }
 
   // It's the repair of the same graph in numbers, so it keeps all of that one's promises.
   claim if succeeds {
@@ -198,6 +215,7 @@ pub fn repair_undirected_named<Node: Key + Copy + Owned>(
   claim terminates
   claim succeeds == is_valid_named_input(nodes, links, scores)
   claim if fails Problem(problem) { problem.is_true_of_named(nodes, links, scores) }
+  claim if succeeds { result.additions.size == result.lower_bound() }
 
   // It's the repair of the same graph in numbers, so it keeps all of that one's promises.
   claim if succeeds {

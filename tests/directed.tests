@@ -57,6 +57,12 @@ test "the best node of a loop is its endpoint" {
   expect added(repair_directed(4, [(0, 1), (1, 2), (2, 3), (3, 1)], [0, 1, 5, 2])) == [(2, 0)]
 }
 
+test "a tie within a loop, or for the favorite, goes to the first node" {
+  scores = List.filled(each(0, 4), 7)
+  expect added(repair_directed(4, [(0, 3), (3, 2), (2, 1), (1, 3)], scores)) == [(1, 0)]
+  expect added(repair_directed(4, [(3, 0), (0, 1), (0, 2)], scores)).sorted() == [(1, 0), (2, 3)]
+}
+
 test "a spare end goes to the favorite node, wherever that is" {
   links: List<Link> = [(0, 1), (0, 2), (2, 3), (0, 4)]
   expect added(repair_directed(5, links, [0, 0, 9, 0, 0])).sorted() == [(1, 2), (3, 0), (4, 2)]

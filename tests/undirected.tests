@@ -80,6 +80,13 @@ test "the favorite is passed over where it would double a link" {
   expect added(repair_undirected(4, star, [9, 0, 5, 0])) == [(1, 2), (2, 3)]
 }
 
+test "a tie within a loop goes to the first node that doesn't double a link" {
+  scores = List.filled(each(0, 4), 7)
+  loop_links: List<Link> = [(3, 2), (2, 1), (1, 3)]
+  expect added(repair_undirected(4, loop_links + [(0, 3)], scores)) == [(0, 1)]
+  expect added(repair_undirected(4, loop_links + [(0, 1)], scores)) == [(0, 2)]
+}
+
 test "a star gives up whichever costs less: its center, or a leaf's best node" {
   links: List<Link> = [(0, 1), (0, 2), (0, 3), (3, 4), (4, 5), (5, 3)]
   expect added(repair_undirected(6, links, [9, 0, 0, 5, 4, 0])) == [(0, 4), (1, 2)]
