@@ -1,18 +1,18 @@
 // Condenses a directed graph's loops, repairs what's left, and gives each end of a new link to the
 // best node of its piece.
 
-part directed_lemmas
+part proofs/directed
 
 import ./adjacency { is_graph }
-import ./costs { best_ends_score, cost_of, ends_score_at_most, needs_add_up }
 import ./meaning {
   all_reach_all, are_within, is_sink, is_source, lists_exactly, needs_one_way, reach_each_other,
   reaches, score_of, scores_best_one_way, total_score,
 }
 import ./pieces { Pieces, labels_are_exact, members_are_pieces }
 import ./preferences { Preferences, are_best }
+import ./proofs/costs { best_ends_score, cost_of, ends_score_at_most, needs_add_up }
+import ./proofs/routes
 import ./ring { Acyclic, are_needed, is_entered, is_left }
-import ./routes
 
 pub data Plan {
   links: List<(Int, Int)> = [],

@@ -1,19 +1,19 @@
 // Condenses an undirected graph to a forest. Its vertices are the pieces that survive the loss of
 // any one link, and its edges are the bridges: the fragile links, whose loss parts their ends.
 
-part forest_lemmas
+part proofs/forest
 
 import ./adjacency { is_graph }
-import ./cuts {
-  crosses, cut_of_one, cut_size, is_alone_in_cut, loss_leaves_thin_cut, needs_two_across,
-  only_crosser, still_reaches, survives_if_all_still_reach,
-}
 import ./meaning {
   are_within, both_ways, hangs_by, has_either_way, lists_exactly, reach_each_other, reaches,
   stay_connected, survives_any_loss,
 }
 import ./pieces { Pieces, labels_are_exact, members_are_pieces }
-import ./routes
+import ./proofs/cuts {
+  crosses, cut_of_one, cut_size, is_alone_in_cut, loss_leaves_thin_cut, needs_two_across,
+  only_crosser, still_reaches, survives_if_all_still_reach,
+}
+import ./proofs/routes
 import ./walk {
   Walk, bridge_is_alone, is_below, links_stay_in_their_trees, orients, top_reaches_below,
 }

@@ -5,7 +5,7 @@ part loops
 import graph { Graph }
 import ./adjacency { graph_of, holds_links, is_graph }
 import ./meaning { are_within, is_piece, lists_exactly, reach_each_other, reaches }
-import ./routes
+import ./proofs/routes
 
 // The pieces are numbered from 0, and `labels` has each node's.
 pub type Pieces { pub readonly count: Size, pub readonly labels: List<u32> }

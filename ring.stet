@@ -2,12 +2,12 @@
 // are joined in a ring. Every other source already leads to the ring and every other sink is
 // already reached from it, so each of them needs just one end of a new link.
 
-part ring_lemmas
+part proofs/ring
 
 import graph { Graph }
 import ./adjacency { graph_of, holds_links, is_graph }
 import ./meaning { all_reach_all, are_within, reaches }
-import ./routes
+import ./proofs/routes
 
 // The links between a graph's pieces. Each leads to a lower piece, so there's no loop.
 pub type Acyclic {

@@ -1,12 +1,12 @@
 // Chains the trees of a forest together. No link is wasted, since each end goes to a piece that
 // still needs one.
 
-part tree_lemmas
+part proofs/tree
 
-import ./cuts { crosses, cut_of_one, cut_size, is_alone_in_cut, only_crosser }
 import ./forest { Forest, bridge_makes_thin_cut, pieces_stay_whole, tree_is_connected }
 import ./meaning { are_all_new, join_real_nodes }
 import ./pieces { Pieces }
+import ./proofs/cuts { crosses, cut_of_one, cut_size, is_alone_in_cut, only_crosser }
 
 pub type Tree {
   pub readonly forest: Forest,

@@ -1,21 +1,21 @@
 // Joins the forest of bridges into one tree, and then pairs that tree's leaves across its middle.
 
 import ./adjacency { is_graph }
-import ./covers {
-  cover_is_new, cover_survives, is_new_odd_link, is_star, leaf_has_no_other_link,
-  linked_leaves_are_all,
-}
 import ./forest { Forest, groups_are_exact, one_piece_survives }
-import ./limits {
-  follows_scores, ideal_is_limit, is_limit, is_stand_in, pairs_score, shortfall_of, star_limit,
-  star_needs_only_leaves, sum_of, two_pieces_limit,
-}
 import ./meaning {
   are_all_new, hangs_by, has_either_way, join_real_nodes, lists_exactly, needs_two_way, score_of,
   scores_best_two_way, survives_any_loss, total_score,
 }
-import ./needs { none_is_shorter }
 import ./preferences { Preferences }
+import ./proofs/covers {
+  cover_is_new, cover_survives, is_new_odd_link, is_star, leaf_has_no_other_link,
+  linked_leaves_are_all,
+}
+import ./proofs/limits {
+  follows_scores, ideal_is_limit, is_limit, is_stand_in, pairs_score, shortfall_of, star_limit,
+  star_needs_only_leaves, sum_of, two_pieces_limit,
+}
+import ./proofs/needs { none_is_shorter }
 import ./tree { Tree, leaves_hang_by_one }
 
 pub data Plan {

@@ -4,7 +4,7 @@
 import graph { Network }
 import ./adjacency { is_graph }
 import ./meaning { are_within, reaches }
-import ./routes
+import ./proofs/routes
 
 const unseen = -1
 const still_open = 1 << 31

@@ -1,15 +1,17 @@
 // The most that a shortest two-way repair can score. At best, each needed end is at its piece's
 // best node, and a spare end is at the favorite. Two shapes of graph fall short of that.
 
+import ../meaning {
+  are_all_new, are_within, has_either_way, score_of, survives_any_loss, total_score,
+}
+import ../preferences { are_best }
+import ../tree {
+  Tree, ends_in, ends_of, has_needed_ends, leaves_hang_by_one, one_tree_has_no_joins,
+}
 import ./costs { best_ends_score, cost_of, ends_score_at_most, needs_add_up }
 import ./covers { is_star }
 import ./cuts { cut_of_one }
-import ./meaning {
-  are_all_new, are_within, has_either_way, score_of, survives_any_loss, total_score,
-}
 import ./needs { any_repair_serves, labels_of, serves, serves_needed_ends }
-import ./preferences { are_best }
-import ./tree { Tree, ends_in, ends_of, has_needed_ends, leaves_hang_by_one, one_tree_has_no_joins }
 
 pub spec fn sum_of(scores: [Int], ends: [Int]) -> Int { ends.sum(end => score_of(scores, end)) }
 

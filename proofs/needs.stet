@@ -1,11 +1,11 @@
 // Why no two-way repair is shorter. Each piece needs two links to the rest, and the plan's ends go
 // only where one is lacking, but for a spare end if their number is odd.
 
+import ../meaning { needs_two_way, survives_any_loss }
+import ../pieces { Pieces }
+import ../tree { Tree, ends_in, ends_of, has_needed_ends }
 import ./costs { needs_add_up }
 import ./cuts { needs_two_across }
-import ./meaning { needs_two_way, survives_any_loss }
-import ./pieces { Pieces }
-import ./tree { Tree, ends_in, ends_of, has_needed_ends }
 
 // Each piece has at least the ends that it lacks.
 pub spec fn serves(tree: Tree, ends: [Int]) -> Bool {

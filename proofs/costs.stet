@@ -1,9 +1,9 @@
 // Bounds the total score of a repair. An end of a new link has a cost, which is how far the best
 // node of its piece falls short of some top score. Every repair has to pay for the ends it needs.
 
-import ./meaning { score_of }
-import ./pieces { Pieces }
-import ./preferences { are_best }
+import ../meaning { score_of }
+import ../pieces { Pieces }
+import ../preferences { are_best }
 
 pub spec fn cost_of(scores: [Int], best: [u32], top: Int, piece: Int) -> Int {
   if 0 <= piece < best.size { max(top - score_of(scores, best[piece]), 0) } else { 0 }

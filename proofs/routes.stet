@@ -1,6 +1,6 @@
 // Lemmas about routes.
 
-import ./meaning { Route, reaches }
+import ../meaning { Route, reaches }
 
 pub proof fn reaches_itself(links: [(Int, Int)], node: Int) {
   claim reaches(links, node, node)

@@ -1,13 +1,13 @@
 // Why pairing a tree's leaves across its middle puts each of its links on a loop.
 
+import ../forest { pieces_stay_whole }
+import ../meaning { are_all_new, are_within, has_either_way, join_real_nodes, survives_any_loss }
+import ../tree {
+  Tree, is_connected, is_run, joins_are_new, leaves_hang_by_one, side_has_leaf, side_is_run,
+}
 import ./cuts {
   crosses, cut_size, is_alone_in_cut, loss_leaves_thin_cut, still_reaches,
   survives_if_all_still_reach,
-}
-import ./forest { pieces_stay_whole }
-import ./meaning { are_all_new, are_within, has_either_way, join_real_nodes, survives_any_loss }
-import ./tree {
-  Tree, is_connected, is_run, joins_are_new, leaves_hang_by_one, side_has_leaf, side_is_run,
 }
 
 // The leaves that get partners. If there's no odd leaf, `odd` is -1.

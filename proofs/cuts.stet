@@ -1,7 +1,7 @@
 // A side is a set of nodes, and its cut is the links that have just one end in it. Nodes stay
 // connected whichever link is lost exactly when every cut between them has two links.
 
-import ./meaning { both_ways, reaches, stay_connected, survives_any_loss }
+import ../meaning { both_ways, reaches, stay_connected, survives_any_loss }
 import ./routes
 
 pub spec fn crosses(link: (Int, Int), side: fn(Int) -> Bool) -> Bool {
