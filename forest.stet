@@ -153,11 +153,7 @@ pub fn Forest.bridged_to(self, node: Int) -> List<Bool> {
   claim every other, flag in result { flag == has_either_way(@bridges, other, node) }
 
   var is_neighbor = List.filled(@order.size, false)
-  for at, (a, b) in @bridges {
-    invariant every other, flag in is_neighbor {
-      flag == has_either_way(@bridges[..at], other, node)
-    }
-
+  for (a, b) in @bridges {
     if a == node { is_neighbor[b] = true }
     if b == node { is_neighbor[a] = true }
   }

@@ -26,7 +26,6 @@ fn find_pieces(take graph: Graph, links: ProofOnly<List<(Int, Int)>>) -> Pieces 
     search.enter(root)
     while search.starts.last() is some(start) {
       invariant search.links == links and search.places.size == node_count
-      invariant every node in 0..=root { search.places[node] != unseen }
       decreases (search.links_left.sum(), search.path.size + search.starts.size)
 
       if search.path.last() is some(node) and search.places[node] >= start {
@@ -162,7 +161,6 @@ fn Search.merge_runs(edit self, to: Size) {
   place = @places[to]
   while @starts.last() is some(start) and start > place {
     invariant @starts.is_prefix_of(old @starts)
-    invariant every at in @starts.size..old @starts.size { (old @starts)[at] > place }
 
     _ = @starts.pop()
   }
@@ -172,10 +170,7 @@ fn Search.merge_runs(edit self, to: Size) {
       if not is_split(@starts, i, j) { reaches(@links, a, b) }
     }
   } by {
-    if is_split(old @starts, i, j) {
-      prove not is_split(old @starts, i, place)
-      routes.join_routes(@links, a, to, b)
-    }
+    if is_split(old @starts, i, j) { routes.join_routes(@links, a, to, b) }
   }
 }
 
@@ -203,11 +198,7 @@ fn Search.close_last_run(edit self) {
       }
     }
 
-    invariant @places.count(place => place == unseen)
-      == (old @places).count(place => place == unseen)
-
     prove @open[at] < @places.size and (old @places)[@open[at]] == at < closed
-    prove every node, place in old @places { (place == at) == (node == @open[at]) }
     @places[@open[at]] = closed
     @labels[@open[at]] = u32(@count)
   }

@@ -64,9 +64,7 @@ pub fn Pieces.condense(self, links: [(Int, Int)]) -> List<(Int, Int)> {
   claim @condenses(links, result) and result.size <= links.size
 
   var between = List<(Int, Int)>()
-  for at, (from, to) in links {
-    invariant @condenses(links[..at], between) and between.size <= at
-
+  for (from, to) in links {
     if @piece_of(from) != @piece_of(to) { between.push((@piece_of(from), @piece_of(to))) }
   }
 
@@ -87,8 +85,6 @@ pub fn Pieces.select(self, is_wanted: [Bool]) -> List<Int> {
   var selected = List<Int>()
   for piece in 0..@count {
     invariant @are_distinct(selected) and every earlier in selected { earlier < piece }
-    invariant every earlier in 0..piece { selected.has(earlier) == is_wanted[earlier] }
-    invariant selected.size == is_wanted[..piece].count(flag => flag)
 
     if is_wanted[piece] { selected.push(piece) }
   }
@@ -146,9 +142,6 @@ pub fn Pieces.groups(self, pieces: [Int]) -> List<List<Int>> {
     }
 
     invariant every earlier in 0..node { places[@label(earlier)] != unmet }
-    invariant every j, group in groups {
-      every i in 0..j { groups[i][0] < group[0] }
-    }
 
     if places[piece] == unmet {
       places[piece] = groups.size
@@ -158,7 +151,6 @@ pub fn Pieces.groups(self, pieces: [Int]) -> List<List<Int>> {
     }
   }
 
-  prove every place in places { place != unmet }
   prove every group: List<Int> {
     if @is_one_of(pieces, group) { groups.has(group) }
   } by {
@@ -201,10 +193,5 @@ pub proof fn members_are_pieces(pieces: Pieces, go_together: fn(Int, Int) -> Boo
   claim every group: List<Int> {
     is_piece(pieces.labels.size, group, go_together)
       == (pieces.count > 1 and pieces.has_members(group, pieces.labels.size))
-  } by {
-    if pieces.count > 1 {
-      prove any label in pieces.labels { label == 0 }
-      prove any label in pieces.labels { label == 1 }
-    }
   }
 }

@@ -36,13 +36,6 @@ pub fn Preferences.best_where(self, node_count: Size, is_allowed: fn(Int) -> Boo
 
   var found: Size? = none
   for node in 0..node_count {
-    invariant if found is some(best) { best < node and is_allowed(best) }
-    invariant every earlier in 0..node {
-      if is_allowed(earlier) {
-        found is some(best) and score_of(@scores, earlier) <= score_of(@scores, best)
-      }
-    }
-
     if not is_allowed(node) { continue }
     if found is some(best) and @prefers(best, node) { continue }
     found = node

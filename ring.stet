@@ -39,11 +39,7 @@ pub fn Acyclic.new(count: Size, take links: List<(Int, Int)>) -> Acyclic {
   claim result.count == count and result.links == old links
 
   var earlier = List<Int?>.filled(count, none)
-  for at, (from, to) in links {
-    invariant are_predecessors(earlier, links[..at])
-
-    earlier[to] = min(earlier[to] else from, from)
-  }
+  for (from, to) in links { earlier[to] = min(earlier[to] else from, from) }
 
   Acyclic { count, graph: graph_of(count, links), links, earlier }
 }
@@ -100,6 +96,7 @@ pub fn Acyclic.repair(self, sources: [Int], sinks: [Int], hub: Int) -> List<(Int
     ),
   )
 
+  // Each pair's sink is linked to the next pair's source, which makes the ring.
   prove every at, pair in ring {
     added[at] == (pair.sink, ring[if at + 1 == ring.size { 0 } else { at + 1 }].source)
   }
@@ -109,12 +106,8 @@ pub fn Acyclic.repair(self, sources: [Int], sinks: [Int], hub: Int) -> List<(Int
   }
 
   prove every at, tail in tails { added[at].0 == tail }
-  prove every piece in sinks { tails.has(piece) }
-  prove every piece in sources { heads.has(piece) }
   prove every piece in sinks { is_left(added, piece) }
   prove every piece in sources { is_entered(added, piece) }
-  prove every tail in tails { tail == hub or sinks.has(tail) }
-  prove every head in heads { head == hub or sources.has(head) }
   proof ring_connects(self, ring, hub, added)
   added
 }
@@ -169,13 +162,13 @@ fn Acyclic.pair_up(self, sources: [Int], hub: Int) -> List<Pair> {
 
   var pairs: List<Pair> = [Pair { source: first_source, sink: first_sink }]
   for at, source in sources {
-    invariant is_visited.size == @count and @leads_on(is_visited) and @are_pairs(pairs)
-    invariant pairs.size > 0 and pairs[0] == Pair { source: first_source, sink: first_sink }
     invariant every pair in pairs {
       is_visited[pair.sink] and (pair.source == first_source or sources[..at].has(pair.source))
     }
 
     invariant every done in sources[..at] { done == first_source or is_visited[done] }
+
+    // Every sink that a search has marked is paired.
     invariant every piece in 0..@count {
       if is_visited[piece] and not is_left(@links, piece) {
         any pair in pairs { pair.sink == piece }
@@ -188,10 +181,7 @@ fn Acyclic.pair_up(self, sources: [Int], hub: Int) -> List<Pair> {
     }
 
     if source == first_source { continue }
-    if @find_new_sink(source, edit is_visited) is some(sink) {
-      pairs.push(Pair { source, sink })
-      prove pairs[pairs.size - 1].source == source
-    }
+    if @find_new_sink(source, edit is_visited) is some(sink) { pairs.push(Pair { source, sink }) }
   }
 
   proof pairs_are_maximal(self, pairs, is_visited)
@@ -205,11 +195,9 @@ fn Acyclic.source_above(self, start: Int) -> Int {
   var piece = start
   proof routes.reaches_itself(@links, start)
   while @earlier[piece] is some(above) {
-    invariant 0 <= piece < @count and reaches(@links, piece, start)
     decreases @count - piece
 
     proof {
-      routes.reaches_itself(@links, above)
       routes.follow_link(@links, above, above, piece)
       routes.join_routes(@links, above, piece, start)
     }
@@ -258,9 +246,6 @@ fn Acyclic.find_new_sink(self, start: Int, edit is_visited: List<Bool>) -> Int? 
   while waiting.pop() is some(piece) {
     invariant is_visited.size == @count and (is_visited[start] or waiting == [start])
     invariant every next in waiting { 0 <= next < @count and reaches(@links, start, next) }
-    invariant every other in 0..@count {
-      if before[other] { is_visited[other] }
-    }
 
     invariant every other in 0..@count {
       if is_visited[other] and not before[other] {
@@ -292,13 +277,6 @@ fn Acyclic.find_new_sink(self, start: Int, edit is_visited: List<Bool>) -> Int? 
 
       waiting.push(next)
     }
-
-    prove every i in rest.size..waiting.size {
-      waiting[i] == successors[i - rest.size] and @links.has((piece, waiting[i]))
-    }
-
-    prove every next in successors { waiting.has(Int(next)) }
-    prove @links.has((piece, waiting[waiting.size - 1]))
   }
 
   none

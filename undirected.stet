@@ -42,7 +42,6 @@ pub fn plan(node_count: Size, links: [(Int, Int)], preferences: Preferences) -> 
   proof groups_are_exact(forest, 1)
   if forest.pieces.count <= 1 {
     proof one_piece_survives(forest)
-    prove links + List<(Int, Int)>() == links
     return Plan {}
   }
 
@@ -73,7 +72,6 @@ fn cover_bridges(tree: Tree, favorite: Int, preferences: Preferences) -> List<(I
     proof cover_survives(tree, odd.position, cover)
     proof cover_is_new(tree, odd.position, cover)
     proof pairs_score(preferences.scores, paired, cover[..cover.size - 1])
-    prove total_score(preferences.scores, cover) == odd.cover_score(tree, preferences.scores)
     return cover
   }
 
@@ -85,6 +83,8 @@ fn cover_bridges(tree: Tree, favorite: Int, preferences: Preferences) -> List<(I
 
   proof ideal_is_limit(tree, preferences.scores)
   proof if tree.leaves.size != 2 { pairs_score(preferences.scores, tree.leaves, cover) }
+
+  // With an even number of leaves, the pairs alone go around every bridge.
   proof cover_survives(tree, -1, cover)
   proof cover_is_new(tree, -1, cover)
   cover
@@ -218,7 +218,6 @@ fn best_stand_in(tree: Tree, preferences: Preferences) -> Int? {
 
   var found: Int? = none
   for node, piece in tree.forest.pieces.labels {
-    invariant if found is some(other) { is_stand_in(tree, other) }
     invariant every other in 0..node {
       if is_stand_in(tree, other) {
         found is some(least)

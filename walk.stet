@@ -150,8 +150,6 @@ pub fn Walk.new(node_count: Size, links: [(Int, Int)], first: Size = 0) -> Walk 
 
   if first < node_count { walk.explore(first) }
   for root in 0..node_count {
-    invariant walk.links == links and walk.trees.size == node_count and walk.path.is_empty()
-    invariant if first < node_count { walk.ranks[first] == 0 }
     invariant every node in 0..root { walk.ranks[node] != unseen }
 
     if walk.trees[root] == unseen { walk.explore(root) }
@@ -169,7 +167,6 @@ fn Walk.explore(edit self, root: Size) {
   @start_tree(root)
   while @path.last() is some(node) {
     invariant @trees.size == old @trees.size and @ranks[root] == old @order.size
-    invariant every other, rank in old @ranks { rank == unseen or @ranks[other] == rank }
     decreases (@links_left.sum(), @path.size)
 
     if @links_left[node] == 0 {
@@ -225,11 +222,6 @@ fn Walk.back_out(edit self) {
 
   node = @path.pop() else panic("the path has a node")
   @exits = proof_only(@exits.with_item_at(node, @order.size))
-  prove every a in 0..@trees.size {
-    every b in 0..@trees.size {
-      is_below(@ranks, @exits, a, b) == is_below(@ranks, old @exits, a, b)
-    }
-  }
 }
 
 pub proof fn top_reaches_below(walk: Walk, top: Int, node: Int) {
@@ -264,12 +256,10 @@ pub proof fn bridge_is_alone(walk: Walk, bridge: Int) {
   links_stay_in_their_trees(walk)
   routes.from_here(walk.oriented, top)
   if is_below(walk.ranks, walk.exits, top, parent) { top_reaches_below(walk, top, parent) }
-  prove walk.entries[top] == bridge
   prove every (a, b) in walk.oriented {
     if is_below(walk.ranks, walk.exits, top, a) { is_below(walk.ranks, walk.exits, top, b) }
   } by {
-    prove is_below(walk.ranks, walk.exits, b, a)
-    prove is_below(walk.ranks, walk.exits, b, top)
+    // A link out of the subtree would lead back up, and so close a loop through the bridge.
     top_reaches_below(walk, top, a)
     top_reaches_below(walk, b, parent)
     routes.join_routes(walk.oriented, top, b, parent)

@@ -22,14 +22,8 @@ pub proof fn needs_add_up(needed: [Int], given: [Int], cost: fn(Int) -> Int) {
   if needed.last() is some(last) {
     rest = needed[..needed.size - 1]
     if cost(last) != 0 and given.find_where(piece => piece == last) is some(at) {
-      prove every piece in rest {
-        given.without(at).count_of(piece) == given.count_of(piece) - Int(piece == last)
-      }
-
       needs_add_up(rest, given.without(at), cost)
-      sum_without(given, at, cost)
     } else {
-      prove cost(last) == 0
       needs_add_up(rest, given, cost)
     }
   }

@@ -147,15 +147,6 @@ proof fn some_pair_crosses(leaves: [Int], half: Int, side: fn(Int) -> Bool, root
   require any leaf in leaves { side(leaf) == side(root) }
   require any leaf in leaves { side(leaf) != side(root) }
   claim any at in 0..half { side(leaves[at]) != side(leaves[at + half]) }
-
-  if leaves.find_where(leaf => side(leaf) == side(root)) is some(found) {
-    if leaves.find_where(leaf => side(leaf) != side(root)) is some(other) {
-      near = if found < half { found } else { found - half }
-      far = if other < half { other } else { other - half }
-      prove side(leaves[near]) != side(leaves[near + half])
-        or side(leaves[far]) != side(leaves[far + half])
-    }
-  }
 }
 
 proof fn cover_crosses(
@@ -172,7 +163,6 @@ proof fn cover_crosses(
 
   leaves = paired(tree, odd)
   half = leaves.size / 2
-  leaves_hang_by_one(tree)
   pieces_stay_whole(tree.forest, side)
   side_has_leaf(tree, side, a)
   side_has_leaf(tree, side, b)
@@ -182,19 +172,14 @@ proof fn cover_crosses(
 
   if (any leaf in leaves { side(leaf) }) and (any leaf in leaves { not side(leaf) }) {
     side_is_run(tree, side)
-    prove every at, leaf in leaves {
-      leaf == tree.leaves[if 0 <= odd <= at { at + 1 } else { at }]
-    }
 
     some_pair_crosses(leaves, half, side, tree.root())
   } else {
-    prove odd != -1
     prove every at, leaf in tree.leaves {
       at == odd or leaf == leaves[if at < odd { at } else { at - 1 }]
     }
 
     odd_link_crosses(tree, side, odd, cover[half])
-    prove crosses(cover[half], side)
   }
 }
 
@@ -268,17 +253,6 @@ pub proof fn cover_is_new(tree: Tree, odd: Int, cover: [(Int, Int)]) {
   leaves_hang_by_one(tree)
   joins_are_new(tree)
   if odd != -1 { odd_link_is_new(tree, odd, cover[half]) }
-  prove every at, leaf in leaves {
-    leaf == tree.leaves[if 0 <= odd <= at { at + 1 } else { at }]
-  }
-
-  prove every j, leaf in leaves {
-    every i in 0..j { pieces.label(leaves[i]) != pieces.label(leaf) }
-  }
-
-  prove every j, link in cover {
-    link.0 != link.1 and every i in 0..j { link.0 != cover[i].0 and link.0 != cover[i].1 }
-  }
 
   prove every at in 0..half {
     tree.leaves.size == 2 or not has_either_way(tree.links(), cover[at].0, cover[at].1)
@@ -289,11 +263,5 @@ pub proof fn cover_is_new(tree: Tree, odd: Int, cover: [(Int, Int)]) {
       if 0 <= odd <= at + half { at + half + 1 } else { at + half },
       cover[at],
     )
-  }
-
-  if tree.leaves.size > 2 or not has_either_way(tree.links(), cover[0].0, cover[0].1) {
-    prove every (a, b) in cover {
-      not has_either_way(tree.forest.links, a, b) and not has_either_way(tree.joins, a, b)
-    }
   }
 }

@@ -20,8 +20,6 @@ pub spec fn only_crosser(links: [(Int, Int)], side: fn(Int) -> Bool, index: Int)
 pub proof fn cut_of_one(links: [(Int, Int)], side: fn(Int) -> Bool, index: Int) {
   require only_crosser(links, side, index)
   claim cut_size(links, side) <= 1
-
-  if 0 <= index < links.size { prove cut_size(links.without(index), side) == 0 }
 }
 
 pub proof fn is_alone_in_cut(links: [(Int, Int)], side: fn(Int) -> Bool) {
@@ -40,6 +38,7 @@ pub proof fn needs_two_across(links: [(Int, Int)], side: fn(Int) -> Bool, a: Int
   require stay_connected(links, a, b), side(a) != side(b)
   claim cut_size(links, side) >= 2
 
+  // Some link crosses, and another still does when that one is lost.
   route_crosses(links, side, a, b)
   if links.find_where(link => crosses(link, side)) is some(lost) {
     route_crosses(links.without(lost), side, a, b)
@@ -51,7 +50,6 @@ proof fn route_crosses(links: [(Int, Int)], side: fn(Int) -> Bool, a: Int, b: In
   claim cut_size(links, side) >= 1
 
   routes.some_link_leaves(both_ways(links), node => side(node) == side(a), a, b)
-  prove any link in links { crosses(link, side) }
 }
 
 // If `lost` is no link's index, all the links are left.
@@ -66,7 +64,6 @@ pub proof fn loss_leaves_thin_cut(links: [(Int, Int)], lost: Int, from: Int) {
 
   left = both_ways(if 0 <= lost < links.size { links.without(lost) } else { links })
   routes.from_here(left, from)
-  prove every at, (a, b) in links { at == lost or (left.has((a, b)) and left.has((b, a))) }
   cut_of_one(links, node => still_reaches(links, lost, from, node), lost)
 }
 
@@ -78,18 +75,4 @@ pub proof fn survives_if_all_still_reach(node_count: Int, links: [(Int, Int)]) {
   }
 
   claim survives_any_loss(node_count, links)
-
-  prove every from in 0..node_count {
-    every to in 0..node_count { reaches(both_ways(links), from, to) }
-  } by {
-    prove still_reaches(links, -1, from, to)
-  }
-
-  prove every lost in 0..links.size {
-    every from in 0..node_count {
-      every to in 0..node_count { reaches(both_ways(links.without(lost)), from, to) }
-    }
-  } by {
-    prove still_reaches(links, lost, from, to)
-  }
 }

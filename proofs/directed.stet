@@ -18,14 +18,6 @@ proof fn ends_are_exact(
       and is_sink(pieces.labels.size, links, group) == pieces.is_one_of(sinks, group)
   } by {
     labels_are_exact(pieces, links)
-    members_are_pieces(pieces, (a, b) => reach_each_other(links, a, b))
-    if pieces.has_members(group, pieces.labels.size) {
-      piece = pieces.label(group[0])
-      prove is_entered(shape.links, piece)
-        == any (from, to) in links { group.has(to) and not group.has(from) }
-      prove is_left(shape.links, piece)
-        == any (from, to) in links { group.has(from) and not group.has(to) }
-    }
   }
 }
 
@@ -57,10 +49,8 @@ proof fn nodes_follow_pieces(
       reaches(all, from, node) == reaches_piece(pieces, all, from, pieces.label(node))
     }
 
-    prove routes.is_closed(old_between, piece => reaches_piece(pieces, all, from, piece))
     prove routes.is_closed(new_between, piece => reaches_piece(pieces, all, from, piece))
     routes.stays_inside(old_between + new_between, piece => reaches_piece(pieces, all, from, piece))
-    prove reaches(old_between + new_between, pieces.label(from), pieces.label(to))
   }
 }
 
@@ -96,10 +86,6 @@ proof fn is_shortest_and_best(
 
   tails = between.map(link => link.0)
   heads = between.map(link => link.1)
-  prove added.sum(link => score_of(scores, link.0))
-    == tails.sum(piece => score_of(scores, best[piece]))
-  prove added.sum(link => score_of(scores, link.1))
-    == heads.sum(piece => score_of(scores, best[piece]))
   prove every other: List<(Int, Int)> {
     if all_reach_all(pieces.labels.size, links + other) {
       other.size >= added.size
@@ -143,23 +129,11 @@ proof fn needs_links(
   claim is_left(between, piece) or has_end_in(pieces, other.map(link => link.0), piece)
   claim is_entered(between, piece) or has_end_in(pieces, other.map(link => link.1), piece)
 
-  prove any label in pieces.labels {
-    label == if piece == 0 { 1 } else { 0 }
-  }
-
   if pieces.labels.find_where(label => label == piece) is some(inside) {
     if pieces.labels.find_where(label => label != piece) is some(outside) {
       routes.some_link_leaves(links + other, node => pieces.label(node) == piece, inside, outside)
       routes.some_link_leaves(links + other, node => pieces.label(node) != piece, outside, inside)
     }
-  }
-
-  if other.find_where(link => pieces.label(link.0) == piece) is some(at) {
-    prove other.map(link => link.0).map(end => pieces.label(end))[at] == piece
-  }
-
-  if other.find_where(link => pieces.label(link.1) == piece) is some(at) {
-    prove other.map(link => link.1).map(end => pieces.label(end))[at] == piece
   }
 }
 
@@ -183,9 +157,6 @@ proof fn needed_ends_are_best(
 
   top = score_of(scores, best[hub])
   given = ends.map(end => pieces.label(end))
-  prove every piece in chosen {
-    piece == hub or (chosen.count_of(piece) <= 1 and given.has(piece))
-  }
 
   needs_add_up(chosen, given, piece => cost_of(scores, best, top, piece))
   ends_score_at_most(scores, pieces, best, top, ends)
@@ -197,14 +168,11 @@ pub proof fn shortest_wastes_nothing(node_count: Int, links: [(Int, Int)], added
   require all_reach_all(node_count, links + added), needs_one_way(node_count, links, added.size)
   claim every at, link in added { link.0 != link.1 and not (links + added[..at]).has(link) } by {
     shorter = links + added.without(at)
-    prove every other in links + added { other.0 == other.1 or shorter.has(other) }
     prove every from in 0..node_count {
       every to in 0..node_count { reaches(shorter, from, to) }
     } by {
       routes.from_here(shorter, from)
       routes.some_link_leaves(links + added, node => reaches(shorter, from, node), from, to)
     }
-
-    prove all_reach_all(node_count, shorter)
   }
 }

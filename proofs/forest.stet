@@ -67,11 +67,6 @@ proof fn some_bridge_parts(forest: Forest, a: Int, b: Int) {
     if forest.links.find_where(other => other == link) is some(at) {
       if crosses(link, node => forest.pieces.label(node) == forest.pieces.label(a)) {
         bridge_makes_thin_cut(forest, at)
-        prove forest.is_beyond(at, a, link.0) or forest.is_beyond(at, a, link.1)
-      } else {
-        prove every bridge in 0..forest.links.size {
-          forest.is_beyond(bridge, a, link.0) == forest.is_beyond(bridge, a, link.1)
-        }
       }
     }
   }
@@ -97,7 +92,6 @@ pub proof fn bridge_makes_thin_cut(forest: Forest, bridge: Int) {
   claim cut_size(forest.links, node => forest.is_under(bridge, node)) <= 1
   claim forest.keeps_pieces(node => forest.is_under(bridge, node))
 
-  cut_of_one(forest.links, node => forest.is_under(bridge, node), bridge)
   pieces_stay_whole(forest, node => forest.is_under(bridge, node))
 }
 
@@ -112,20 +106,13 @@ pub proof fn pieces_are_exact(forest: Forest, a: Int, b: Int) {
       loss_leaves_thin_cut(links, lost, a)
       pieces_stay_whole(forest, node => still_reaches(links, lost, a, node))
     }
-
-    prove still_reaches(links, -1, a, b)
-    prove every lost in 0..links.size { reaches(both_ways(links.without(lost)), a, b) } by {
-      prove still_reaches(links, lost, a, b)
-    }
   } else if stay_connected(links, a, b) {
     if forest.tree(a) != forest.tree(b) {
       needs_two_across(links, node => forest.tree(node) == forest.tree(a), a, b)
     }
 
-    prove forest.tree(a) == forest.tree(b)
     some_bridge_parts(forest, a, b)
     prove every bridge in 0..links.size { not forest.is_beyond(bridge, a, b) } by {
-      bridge_makes_thin_cut(forest, bridge)
       needs_two_across(links, node => forest.is_under(bridge, node), a, b)
     }
   }
@@ -146,12 +133,6 @@ pub proof fn groups_are_exact(forest: Forest, count: Int) {
     } by {
       pieces_are_exact(forest, a, b)
     }
-
-    members_are_pieces(pieces, (a, b) => stay_connected(forest.links, a, b))
-    if pieces.has_members(group, forest.size()) {
-      prove forest.links.count(link => group.has(link.0) != group.has(link.1))
-        == pieces.degree(forest.links, pieces.label(group[0]))
-    }
   }
 }
 
@@ -166,6 +147,4 @@ pub proof fn one_piece_survives(forest: Forest) {
   } by {
     pieces_are_exact(forest, a, b)
   }
-
-  survives_if_all_still_reach(forest.size(), forest.links)
 }

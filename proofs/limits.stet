@@ -79,9 +79,6 @@ pub proof fn pairs_score(scores: [Int], leaves: [Int], pairs: [(Int, Int)]) {
   require leaves.size == 2 * pairs.size
   require every at, link in pairs { link == (leaves[at], leaves[at + pairs.size]) }
   claim total_score(scores, pairs) == sum_of(scores, leaves)
-
-  splits_up(scores, pairs)
-  prove ends_of(pairs) == leaves
 }
 
 pub proof fn ideal_is_limit(tree: Tree, scores: [Int]) {
@@ -90,7 +87,6 @@ pub proof fn ideal_is_limit(tree: Tree, scores: [Int]) {
   spec spare = if tree.leaves.size % 2 == 1 { score_of(scores, tree.root()) } else { 0 }
   claim is_limit(tree, scores, sum_of(scores, tree.leaves) + spare)
 
-  has_needed_ends(tree)
   splits_up(scores, tree.joins)
   prove every other: List<(Int, Int)> {
     if is_rival(tree, other) {
@@ -98,10 +94,8 @@ pub proof fn ideal_is_limit(tree: Tree, scores: [Int]) {
     }
   } by {
     any_repair_serves(tree, other)
-    splits_up(scores, other)
     prove ends_of(other).size - tree.needed_ends().size == tree.leaves.size % 2
     spare_ends_score_at_most(tree, scores, ends_of(other), score_of(scores, tree.root()))
-    cases tree.leaves.size % 2 == 1
   }
 }
 
@@ -120,11 +114,7 @@ proof fn no_end_is_spare(tree: Tree, scores: [Int], ends: [Int], at: Int) {
     <= sum_of(scores, tree.needed_ends()) - shortfall_of(tree, scores, ends[at])
 
   piece = tree.forest.pieces.label(ends[at])
-  has_needed_ends(tree)
-  if tree.forest.bridge_counts[piece] >= 2 {
-    spare_end_can_go(tree, ends, at)
-    serves_needed_ends(tree, ends.without(at))
-  }
+  if tree.forest.bridge_counts[piece] >= 2 { serves_needed_ends(tree, ends.without(at)) }
 
   spare_ends_score_at_most(
     tree,
@@ -152,7 +142,6 @@ pub proof fn two_pieces_limit(tree: Tree, scores: [Int], a: Int, b: Int, stand_i
   claim is_limit(tree, scores, sum_of(scores, tree.leaves) - loss)
 
   leaves_hang_by_one(tree)
-  has_needed_ends(tree)
   splits_up(scores, tree.joins)
   prove tree.forest.size() != 2 by { prove stand_in != a and stand_in != b and a != b }
   prove every other: List<(Int, Int)> {
@@ -161,15 +150,9 @@ pub proof fn two_pieces_limit(tree: Tree, scores: [Int], a: Int, b: Int, stand_i
     }
   } by {
     any_repair_serves(tree, other)
-    splits_up(scores, other)
     if ends_of(other).find_where(end => end != a and end != b) is some(at) {
       no_end_is_spare(tree, scores, ends_of(other), at)
-      prove is_stand_in(tree, ends_of(other)[at])
     } else {
-      prove every at, link in other {
-        link == (ends_of(other)[at], ends_of(other)[other.size + at])
-      }
-
       best_pair_is_not_enough(tree, a, b, other)
     }
   }

@@ -21,10 +21,6 @@ pub proof fn any_repair_serves(tree: Tree, other: [(Int, Int)]) {
   claim every piece, count in tree.forest.bridge_counts {
     pieces.degree(other, piece) >= 2 - count
   } by {
-    prove any label in pieces.labels {
-      label == if piece == 0 { 1 } else { 0 }
-    }
-
     if pieces.labels.find_where(label => label == piece) is some(inside) {
       if pieces.labels.find_where(label => label != piece) is some(outside) {
         needs_two_across(
@@ -73,7 +69,6 @@ pub proof fn none_is_shorter(tree: Tree) {
       + bridge_counts.count(found => found == 0)
   claim needs_two_way(tree.forest.size(), tree.forest.links, count)
 
-  has_needed_ends(tree)
   ends_add_up(tree, bridge_counts.size)
   prove tree.needed_ends().count(end => tree.forest.pieces.label(end) < bridge_counts.size)
     == tree.needed_ends().size

@@ -104,13 +104,11 @@ proof fn ring_connects(shape: Acyclic, ring: [Pair], hub: Int, added: [(Int, Int
     prove routes.is_closed(added, piece => reaches(all, from, piece))
     routes.stays_inside(shape.links, piece => reaches(all, from, piece))
     has_a_sink(shape, piece => reaches(all, from, piece), from)
-    prove any link in added { reaches(all, from, link.1) }
     prove any pair in ring { reaches(all, from, pair.sink) }
     if ring.find_where(pair => reaches(all, from, pair.sink)) is some(entry) {
       goes_around(ring, piece => reaches(all, from, piece), entry)
     }
 
-    prove every link in added { reaches(all, from, link.0) }
     sources_lead_everywhere(shape, piece => reaches(all, from, piece), to)
   }
 }
@@ -128,11 +126,6 @@ proof fn goes_around(ring: [Pair], is_inside: fn(Int) -> Bool, entry: Int) {
   }
 
   claim every pair in ring { is_inside(pair.source) }
-
-  if ring.find_last_where(pair => is_inside(pair.sink)) is some(last) {
-    prove last + 1 == ring.size
-    prove is_inside(ring[0].source)
-  }
 
   if ring.find_where(pair => not is_inside(pair.source)) is some(at) {
     prove at > 0 and is_inside(ring[at - 1].sink)

@@ -42,7 +42,6 @@ proof fn thin_side_has_end(forest: Forest, flags: [Bool], node: Int) {
     cut_of_one(links, other => is_set(beyond, other), bridge)
     thin_side_has_end(forest, beyond, far)
   } else {
-    prove every at in 0..links.size { range_list(0, links.size)[at] == at }
     cut_of_one(links, other => pieces.label(other) == pieces.label(near), way_in)
     prove flags[near] and pieces.degree(links, pieces.label(near)) <= 1
   }
@@ -92,9 +91,6 @@ proof fn tree_has_end(forest: Forest, ends: [Int], side: fn(Int) -> Bool, node: 
   require cut_size(forest.links, side) <= 1
   claim any end in ends { side(end) and forest.tree(end) == forest.tree(node) }
 
-  prove cut_size(forest.links, other => side(other) and forest.tree(other) == forest.tree(node))
-    <= cut_size(forest.links, side)
-
   side_has_end(forest, ends, other => side(other) and forest.tree(other) == forest.tree(node), node)
 }
 
@@ -106,25 +102,17 @@ proof fn end_has_neighbor(forest: Forest, ends: [Int], at: Int) {
 
   (pieces, end) = (forest.pieces, ends[at])
   piece = pieces.label(end)
-  prove cut_size(forest.links, node => forest.tree(node) == forest.tree(end)) == 0
   pieces_stay_whole(forest, node => forest.tree(node) == forest.tree(end))
   prove ends_in(pieces, ends, piece) >= 1
   if forest.links.first_where(
     link => (pieces.label(link.0) == piece) != (pieces.label(link.1) == piece)
   ) is some(link) {
     far = if pieces.label(link.0) == piece { link.1 } else { link.0 }
-    prove cut_size(forest.links, node => pieces.label(node) != piece)
-      == pieces.degree(forest.links, piece)
     tree_has_end(forest, ends, node => pieces.label(node) != piece, far)
     prove any i, other in ends { i != at and forest.tree(other) == forest.tree(end) }
   } else {
     prove ends_in(pieces, ends.without(at), piece) >= 1
-    prove any other in ends.without(at) { forest.tree(other) == forest.tree(end) }
     prove any i, other in ends { i != at and forest.tree(other) == forest.tree(end) }
-  }
-
-  prove every j, other in ends {
-    every i in 0..j { forest.tree(ends[i]) <= forest.tree(other) }
   }
 }
 
@@ -142,7 +130,6 @@ proof fn root_is_in_first_tree(tree: Tree) {
 
   tree_has_end(tree.forest, tree.ends, _ => true, tree.root())
   end_has_neighbor(tree.forest, tree.ends, 0)
-  end_has_neighbor(tree.forest, tree.ends, tree.ends.size - 1)
 }
 
 proof fn find_change(tree: Tree, side: fn(Int) -> Bool, low: Int, high: Int) {
@@ -306,14 +293,12 @@ proof fn piece_is_linked(tree: Tree, piece: Int) {
   claim tree.forest.pieces.degree(tree.links(), piece) >= 1
 
   pieces = tree.forest.pieces
-  prove any label in pieces.labels { label == piece }
   prove any label in pieces.labels {
     label == if piece == 0 { 1 } else { 0 }
   }
 
   if pieces.degree(tree.links(), piece) == 0 {
     is_connected(tree, node => pieces.label(node) == piece)
-    prove every node, label in pieces.labels { (label == piece) == (pieces.label(node) == piece) }
   }
 }
 
@@ -361,8 +346,6 @@ pub proof fn has_needed_ends(tree: Tree) {
   claim stand_for_pieces(tree.forest, tree.best, tree.needed_ends())
   claim every piece, count in tree.forest.bridge_counts {
     ends_in(pieces, tree.needed_ends(), piece) == max(2 - count, 0)
-  } by {
-    prove pieces.degree(tree.joins, piece) == ends_in(pieces, ends_of(tree.joins), piece)
   }
 }
 
@@ -384,11 +367,4 @@ pub proof fn one_tree_has_no_joins(tree: Tree) {
 
   root_is_in_first_tree(tree)
   prove every end in tree.ends { tree.forest.tree(end) == tree.forest.tree(tree.root()) }
-  prove every join in tree.joins {
-    tree.forest.tree(join.0) != tree.forest.tree(join.1)
-      and tree.ends.has(join.0)
-      and tree.ends.has(join.1)
-  }
-
-  if tree.joins.size > 0 { prove tree.ends.has(tree.joins[0].0) }
 }
