@@ -43,7 +43,8 @@ demo/main.stet is a longer program, which repairs a cable plan too.
 repairs that avoid parallel links, you get one whose links' ends have the highest total score.
 
 A call fails with a `Problem` if a link names an unknown node, a name is repeated, the scores don't
-match the nodes, or there are more than 2^29 nodes and links together.
+match the nodes, or there are more than 2^29 nodes and links together. Its index is that of the first
+bad link, or of the first name that's a repeat.
 
 ## What you get
 `additions` lists the new links, each with `from`, `to` and `is_parallel`. That flag marks a link
@@ -57,29 +58,42 @@ A graph that already qualifies has no such groups, and gets no additions.
 | Directed | `sources`, which no link enters, and `sinks`, which no link leaves. A group that's cut off is both | the larger of the two counts |
 | Undirected | `leaves`, which hang by one link, and `isolated` pieces, which have none | half the leaves, rounded up, plus the isolated pieces |
 
-Apart from sorting those groups, the work is linear. In test/large.stet, a million numbered nodes
-with up to four million links take from 0.1 to 3.5 seconds, checks included.
+The work is linear. In test/large.stet, a million numbered nodes with up to four million links take
+from 0.05 to 1.6 seconds.
 
 ## What's proved
-These cover `repair_directed` and `repair_undirected`. meaning.stet defines their terms.
+These hold for every input to `repair_directed` and `repair_undirected`. Nothing is left to a check
+at run time. The claims are in fewestlinks.stet, meaning.stet defines their terms, and the lemmas are
+in proofs/.
 
-**Checked on every call.** The planning isn't proved. Each plan is checked before it's returned, and
-one that failed would cause a panic. The checks are proved, so for any repair that you're given:
-- With the additions, every node reaches every other. If the links are two-way, that's still so after
-  the loss of any one, old or new.
-- No shorter list of links would do that, and the number of additions equals `lower_bound()`.
-- There are no additions if the graph already qualifies.
-- Each addition joins two different nodes of the graph.
+- **Every valid graph gets a repair.** Each call ends, and none panics.
+- **It's enough.** With the additions, every node reaches every other. If the links are two-way,
+  that's still so after the loss of any one, old or new.
+- **It's the shortest.** No shorter list of links would do, and the number of additions equals
+  `lower_bound()`, which is the count in the table above. A graph that qualifies gets none.
+- **The groups are right.** Each listed source, sink, leaf and isolated piece really is one, with all
+  of its nodes. None is missing or listed twice, and they're in the order of the graph's nodes.
+- **It scores best.** No repair of the same size has a higher total score. For two-way links among
+  three or more nodes, that's among the repairs that have no parallel link.
+- **Its links are new.** Each joins two different nodes of the graph, and is flagged exactly when it
+  repeats an old link or an earlier addition. Only a two-way network of two nodes gets such a link.
+- **A refusal is true.** A call fails exactly when its input is invalid. The input has the fault that
+  the `Problem` names, and an index points at the first bad link.
 
-**Proved outright.**
-- An addition is flagged exactly when it repeats an old link or an earlier addition.
-- A call fails with a `Problem` exactly when its input is invalid.
+The `_named` calls are proved to give that same repair, with each number replaced by its name. They
+too end without a panic, and refuse only invalid input, by a `Problem` that's true of it.
 
-**Only tested,** against a slow model on every simple graph of up to four nodes (five if undirected)
-and on larger random ones, and on small ones against a search of all other repairs:
-- Every call on valid input ends, and none panics.
-- The groups are the right ones.
-- No other repair scores higher, and parallel links are avoided.
+**Where the proofs stop.**
+- The `_named` calls are proved for names that are Texts or Ints (proved.stet). Other keys run the
+  same code, and only Chars are tested.
+- They assume that memory doesn't run out, and rely on the claims of std and of the graph library,
+  which stores each node's links.
+- `stet add` lists calls of `panic`, guards and loops. `never panics` and `terminates` cover those.
 
-The `_named` calls number the nodes, make the calls above, and put the names back. That translation
-is only tested, by examples.
+**Only tested.**
+- That a tie within a group goes to the node that's listed first, and the words of each `Problem`.
+- Speed, on large graphs of eight shapes. The largest graph that's allowed hasn't been run.
+
+The tests also compare repairs with a slow model that shares nothing with the claims: on every simple
+graph of up to four nodes (five if undirected), and on larger random ones. On graphs of up to 16
+nodes (12 if directed), a search of the other repairs checks the score.
