@@ -29,7 +29,7 @@ pub spec fn has_link(links: [(Int, Int)], from: Int, to: Int, direction: Directi
   links.has((from, to)) or (direction == :two_way and links.has((to, from)))
 }
 
-pub fn flag_parallel(
+internal fn flag_parallel(
   node_count: Size,
   links: [(Int, Int)],
   proposed: [(Int, Int)],

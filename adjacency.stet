@@ -18,7 +18,7 @@ pub spec fn holds_links(graph: Graph, links: [(Int, Int)]) -> Bool {
     }
 }
 
-pub fn graph_of(node_count: Size, links: [(Int, Int)]) -> Graph {
+internal fn graph_of(node_count: Size, links: [(Int, Int)]) -> Graph {
   proved require is_graph(node_count, links)
   claim result.node_count == node_count and holds_links(result, links)
 

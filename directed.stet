@@ -20,7 +20,7 @@ pub data Plan {
   sinks: List<List<Int>> = [],
 }
 
-pub fn plan(node_count: Size, links: [(Int, Int)], preferences: Preferences) -> Plan {
+internal fn plan(node_count: Size, links: [(Int, Int)], preferences: Preferences) -> Plan {
   proved require is_graph(node_count, links) and preferences.covers(node_count)
   claim all_reach_all(node_count, links + result.links)
   claim needs_one_way(node_count, links, result.links.size)

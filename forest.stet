@@ -82,7 +82,7 @@ pub spec fn Forest.keeps_pieces(self, side: fn(Int) -> Bool) -> Bool {
 }
 
 // The order begins with the node `first`.
-pub fn Forest.new(node_count: Size, links: [(Int, Int)], first: Size = 0) -> Forest {
+internal fn Forest.new(node_count: Size, links: [(Int, Int)], first: Size = 0) -> Forest {
   proved require is_graph(node_count, links)
   claim result.links == links and result.size() == node_count
   claim if first < node_count { result.rank(first) == 0 }
@@ -133,7 +133,7 @@ pub fn Forest.new(node_count: Size, links: [(Int, Int)], first: Size = 0) -> For
 }
 
 // The pieces that have just this many bridges. Leaves have one, and isolated pieces have none.
-pub fn Forest.groups_with_bridges(self, count: Int) -> List<List<Int>> {
+internal fn Forest.groups_with_bridges(self, count: Int) -> List<List<Int>> {
   proved require @pieces.count > 1
   claim lists_exactly(result, group => hangs_by(@size(), @links, group, count))
   claim result.size == @bridge_counts.count(found => found == count)

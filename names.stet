@@ -44,7 +44,10 @@ pub spec fn are_same_groups<Node: Key + Copy + Owned>(
   }
 }
 
-pub fn name_links<Node: Copy + Owned>(nodes: [Node], links: [NewLink<Int>]) -> List<NewLink<Node>> {
+internal fn name_links<Node: Copy + Owned>(
+  nodes: [Node],
+  links: [NewLink<Int>],
+) -> List<NewLink<Node>> {
   proved require every link in links { 0 <= link.from < nodes.size and 0 <= link.to < nodes.size }
 
   links.map(link => NewLink {
@@ -54,7 +57,10 @@ pub fn name_links<Node: Copy + Owned>(nodes: [Node], links: [NewLink<Int>]) -> L
   })
 }
 
-pub fn name_groups<Node: Copy + Owned>(nodes: [Node], groups: [List<Int>]) -> List<List<Node>> {
+internal fn name_groups<Node: Copy + Owned>(
+  nodes: [Node],
+  groups: [List<Int>],
+) -> List<List<Node>> {
   proved require every group in groups {
     every node in group { 0 <= node < nodes.size }
   }

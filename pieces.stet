@@ -26,7 +26,7 @@ pub spec fn Pieces.fits(self, links: [(Int, Int)]) -> Bool {
     }
 }
 
-pub fn Pieces.new(node_count: Size, links: [(Int, Int)]) -> Pieces {
+internal fn Pieces.new(node_count: Size, links: [(Int, Int)]) -> Pieces {
   proved require is_graph(node_count, links)
   claim result.labels.size == node_count and result.fits(links)
 
@@ -59,7 +59,7 @@ pub spec fn Pieces.condenses(self, links: [(Int, Int)], between: [(Int, Int)]) -
     }
 }
 
-pub fn Pieces.condense(self, links: [(Int, Int)]) -> List<(Int, Int)> {
+internal fn Pieces.condense(self, links: [(Int, Int)]) -> List<(Int, Int)> {
   proved require are_within(@labels.size, links)
   claim @condenses(links, result) and result.size <= links.size
 
@@ -77,7 +77,7 @@ pub spec fn Pieces.are_distinct(self, pieces: [Int]) -> Bool {
 }
 
 // The pieces whose flags are set.
-pub fn Pieces.select(self, is_wanted: [Bool]) -> List<Int> {
+internal fn Pieces.select(self, is_wanted: [Bool]) -> List<Int> {
   proved require is_wanted.size == @count
   claim @are_distinct(result) and result.size == is_wanted.count(flag => flag)
   claim every piece in 0..@count { result.has(piece) == is_wanted[piece] }
@@ -110,7 +110,7 @@ const unwanted = -2
 const unmet = -1
 
 // The nodes of each of these pieces. Both the nodes and the groups are in ascending order.
-pub fn Pieces.groups(self, pieces: [Int]) -> List<List<Int>> {
+internal fn Pieces.groups(self, pieces: [Int]) -> List<List<Int>> {
   proved require @are_distinct(pieces)
   claim result.size == pieces.size
   claim lists_exactly(result, group => @is_one_of(pieces, group))

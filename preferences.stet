@@ -10,7 +10,7 @@ pub spec fn Preferences.covers(self, node_count: Int) -> Bool {
   @scores.size == 0 or @scores.size >= node_count
 }
 
-pub fn Preferences.score(self, node: Int) -> Int {
+internal fn Preferences.score(self, node: Int) -> Int {
   proved require node >= 0 and @covers(node + 1)
   claim result == score_of(@scores, node)
 
@@ -18,14 +18,14 @@ pub fn Preferences.score(self, node: Int) -> Int {
 }
 
 // Whether node `a` should be chosen before `b`. A tie goes to the lower node.
-pub fn Preferences.prefers(self, a: Int, b: Int) -> Bool {
+internal fn Preferences.prefers(self, a: Int, b: Int) -> Bool {
   proved require a >= 0 and b >= 0 and @covers(max(a, b) + 1)
 
   (@score(a), b) > (@score(b), a)
 }
 
 // The best of the nodes that pass a test.
-pub fn Preferences.best_where(self, node_count: Size, is_allowed: fn(Int) -> Bool) -> Size? {
+internal fn Preferences.best_where(self, node_count: Size, is_allowed: fn(Int) -> Bool) -> Size? {
   proved require @covers(node_count)
   claim if result is some(best) { best < node_count and is_allowed(best) }
   claim every node in 0..node_count {
@@ -53,7 +53,7 @@ pub spec fn are_best(scores: [Int], pieces: Pieces, best: [u32]) -> Bool {
     }
 }
 
-pub fn Preferences.best_of_each(self, pieces: Pieces) -> List<u32> {
+internal fn Preferences.best_of_each(self, pieces: Pieces) -> List<u32> {
   proved require @covers(pieces.labels.size)
   claim are_best(@scores, pieces, result)
 
@@ -73,7 +73,7 @@ pub fn Preferences.best_of_each(self, pieces: Pieces) -> List<u32> {
 }
 
 // How much higher node `a` scores than `b`.
-pub fn Preferences.gap(self, a: Int, b: Int) -> i128 {
+internal fn Preferences.gap(self, a: Int, b: Int) -> i128 {
   proved require a >= 0 and b >= 0 and @covers(max(a, b) + 1)
 
   i128(@score(a)) - @score(b)

@@ -33,7 +33,7 @@ spec fn are_predecessors(earlier: [Int?], links: [(Int, Int)]) -> Bool {
   }
 }
 
-pub fn Acyclic.new(count: Size, take links: List<(Int, Int)>) -> Acyclic {
+internal fn Acyclic.new(count: Size, take links: List<(Int, Int)>) -> Acyclic {
   proved require is_graph(count, links)
   proved require every (from, to) in links { count > from > to >= 0 }
   claim result.count == count and result.links == old links
@@ -44,14 +44,14 @@ pub fn Acyclic.new(count: Size, take links: List<(Int, Int)>) -> Acyclic {
   Acyclic { count, graph: graph_of(count, links), links, earlier }
 }
 
-pub fn Acyclic.is_source(self, piece: Int) -> Bool {
+internal fn Acyclic.is_source(self, piece: Int) -> Bool {
   proved require 0 <= piece < @count
   claim result == not is_entered(@links, piece)
 
   @earlier[piece] is none
 }
 
-pub fn Acyclic.is_sink(self, piece: Int) -> Bool {
+internal fn Acyclic.is_sink(self, piece: Int) -> Bool {
   proved require 0 <= piece < @count
   claim result == not is_left(@links, piece)
 
@@ -73,7 +73,7 @@ pub spec fn are_needed(ends: [Int], needed: [Int], spare: Int) -> Bool {
 }
 
 // New links run from the sinks to the sources. The shorter list is made up with `hub`.
-pub fn Acyclic.repair(self, sources: [Int], sinks: [Int], hub: Int) -> List<(Int, Int)> {
+internal fn Acyclic.repair(self, sources: [Int], sinks: [Int], hub: Int) -> List<(Int, Int)> {
   proved require 0 <= hub < @count
   proved require @lists(sources, piece => not is_entered(@links, piece))
   proved require @lists(sinks, piece => not is_left(@links, piece))

@@ -92,7 +92,7 @@ spec fn are_joins(forest: Forest, ends: [Int], joins: [(Int, Int)], limit: Int) 
     }
 }
 
-pub fn Tree.new(take forest: Forest, take best: List<u32>) -> Tree {
+internal fn Tree.new(take forest: Forest, take best: List<u32>) -> Tree {
   proved require forest.pieces.count > 1 and stand_for_pieces(forest, best, [])
   claim identical(result.forest, old forest) and result.best == old best
 

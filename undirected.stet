@@ -24,7 +24,7 @@ pub data Plan {
   isolated: List<List<Int>> = [],
 }
 
-pub fn plan(node_count: Size, links: [(Int, Int)], preferences: Preferences) -> Plan {
+internal fn plan(node_count: Size, links: [(Int, Int)], preferences: Preferences) -> Plan {
   proved require is_graph(node_count, links) and preferences.covers(node_count)
   claim survives_any_loss(node_count, links + result.links)
   claim needs_two_way(node_count, links, result.links.size)

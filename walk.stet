@@ -128,7 +128,7 @@ pub spec fn Walk.is_done(self) -> Bool {
 }
 
 // The search starts from `first`, if there's such a node.
-pub fn Walk.new(node_count: Size, links: [(Int, Int)], first: Size = 0) -> Walk {
+internal fn Walk.new(node_count: Size, links: [(Int, Int)], first: Size = 0) -> Walk {
   proved require is_graph(node_count, links)
   claim result.links == links and result.trees.size == node_count and result.is_done()
   claim if first < node_count { result.ranks[first] == 0 }
