@@ -89,10 +89,13 @@ too end without a panic, and refuse only invalid input, by a `Problem` that's tr
 - They assume that memory doesn't run out, and rely on the claims of std and of the graph library,
   which stores each node's links.
 - `stet add` lists calls of `panic`, guards and loops. `never panics` and `terminates` cover those.
+- Your own release doesn't repeat the proofs. To rely on one, for your type of key too, put the claim
+  on your function that calls the package. `stet prove deps` proves them all again.
 
 **Only tested.**
 - That a tie within a group goes to the node that's listed first, and the words of each `Problem`.
 - Speed, on large graphs of eight shapes. The largest graph that's allowed hasn't been run.
+- That the example above releases in a project of its own (test/importer.sh).
 
 The tests also compare repairs with a slow model that shares nothing with the claims: on every simple
 graph of up to four nodes (five if undirected), and on larger random ones. On graphs of up to 16
