@@ -25,7 +25,7 @@ internal fn plan(node_count: Size, links: [(Int, Int)], preferences: Preferences
   claim all_reach_all(node_count, links + result.links)
   claim needs_one_way(node_count, links, result.links.size)
   claim result.links.size == max(result.sources.size, result.sinks.size)
-  claim are_within(node_count, result.links)
+  claim are_within(node_count, result.links) and result.links.size <= node_count
   claim scores_best_one_way(node_count, links, preferences.scores, result.links)
   claim lists_exactly(result.sources, group => is_source(node_count, links, group))
   claim lists_exactly(result.sinks, group => is_sink(node_count, links, group))

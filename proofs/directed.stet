@@ -166,6 +166,9 @@ proof fn needed_ends_are_best(
 // A self-loop or a parallel link could be left out, so a shortest repair has neither.
 pub proof fn shortest_wastes_nothing(node_count: Int, links: [(Int, Int)], added: [(Int, Int)]) {
   require all_reach_all(node_count, links + added), needs_one_way(node_count, links, added.size)
+
+  // `needs_one_way` only speaks of lists that a program could hold.
+  require is_graph(node_count, links), are_within(node_count, added), added.size <= node_count
   claim every at, link in added { link.0 != link.1 and not (links + added[..at]).has(link) } by {
     shorter = links + added.without(at)
     prove every from in 0..node_count {
