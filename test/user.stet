@@ -2,6 +2,8 @@
 // releases it.
 
 import fewestlinks { DirectedRepair, Problem, UndirectedRepair }
+import fewestlinks/additions { pairs }
+import fewestlinks/meaning
 
 // A type of name that proved.stet doesn't have.
 data Room { building: Text, number: Int }
@@ -22,6 +24,7 @@ fn two_way(count: Size, links: [(Int, Int)], scores: [Int]) -> UndirectedRepair<
   claim terminates
   claim succeeds == fewestlinks.is_valid_input(count, links, scores)
   claim if fails Problem(problem) { problem.is_true_of(count, links, scores) }
+  claim if succeeds { meaning.survives_any_loss(count, links + pairs(result.additions)) }
   claim if succeeds { result.additions.size == result.lower_bound() }
   claim if succeeds and count != 2 { result.additions.all(link => not link.is_parallel) }
 
