@@ -90,7 +90,9 @@ too end without a panic, and refuse only invalid input, by a `Problem` that's tr
   which stores each node's links.
 - `stet add` lists calls of `panic`, guards and loops. `never panics` and `terminates` cover those.
 - Your own release doesn't repeat the proofs. To rely on one, for your type of key too, put the claim
-  on your function that calls the package. `stet prove deps` proves them all again.
+  on your function that calls the package. Its terms are in `local/fewestlinks/meaning`, `/additions`
+  and `/names`, and test/user.stet states each promise that way. `stet prove deps` proves them all
+  again.
 
 **Only tested.**
 - That a tie within a group goes to the node that's listed first, and the words of each `Problem`.

@@ -1,5 +1,7 @@
 // Turns the links of a plan into the ones that the user is given.
 
+pub module
+
 import ./meaning { are_within }
 
 pub data NewLink<Node> {

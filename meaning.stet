@@ -1,5 +1,7 @@
 // What the package's promises mean. Claims are stated in these terms, and none of this is built.
 
+pub module
+
 pub spec data Route { nodes: List<Int> }
 
 pub spec fn Route.leads(self, links: [(Int, Int)], from: Int, to: Int) -> Bool {

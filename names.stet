@@ -1,5 +1,7 @@
 // Translates between nodes' names and their numbers. A node's number is its place in the list.
 
+pub module
+
 import ./additions { NewLink }
 
 // It's -1 for a name that isn't a node's.
