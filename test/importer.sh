@@ -14,3 +14,8 @@ stet release
 test "$(out/main)" = "links needed: 2
 add about -> home
 add thanks -> home"
+
+# A program that mustn't crash can use the package too.
+example=$(cat src/main.stet)
+printf 'must not panic\n\n%s\n' "$example" > src/main.stet
+stet release
