@@ -1,6 +1,9 @@
 // A program that relies on each of the package's promises in the way that README.md says to.
 // test/claims.sh releases it.
 
+must not panic
+must terminate
+
 import fewestlinks { DirectedRepair, Problem, UndirectedRepair }
 import fewestlinks/additions { are_flagged_exactly, pairs }
 import fewestlinks/meaning
