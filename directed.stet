@@ -42,13 +42,27 @@ internal fn plan(node_count: Size, links: [(Int, Int)], preferences: Preferences
   proof ends_are_exact(pieces, links, shape, sources, sinks)
 
   best = preferences.best_of_each(pieces)
-  favorite = preferences.best_where(node_count, _ => true) else panic("there are two pieces")
-  hub = pieces.piece_of(favorite)
+  hub = favorite_piece(pieces, preferences)
   between = shape.repair(sources, sinks, hub)
-  added = between.map(((from, to)) => (Int(best[from]), Int(best[to])))
+  added = at_best_nodes(between, best)
   proof nodes_follow_pieces(pieces, links, shape.links, between, added)
   proof is_shortest_and_best(
     preferences.scores, pieces, links, shape, sources, sinks, best, hub, between, added,
   )
   Plan { links: added, sources: pieces.groups(sources), sinks: pieces.groups(sinks) }
+}
+
+// The piece that has the best node of all.
+fn favorite_piece(pieces: Pieces, preferences: Preferences) -> Int {
+  proved require pieces.count > 0 and preferences.covers(pieces.labels.size)
+
+  favorite = preferences.best_where(pieces.labels.size, _ => true) else panic("there's a piece")
+  pieces.piece_of(favorite)
+}
+
+// Turns links between pieces into links between their best nodes.
+fn at_best_nodes(between: [(Int, Int)], best: [u32]) -> List<(Int, Int)> {
+  proved require are_within(best.size, between)
+
+  between.map(((from, to)) => (Int(best[from]), Int(best[to])))
 }

@@ -3,19 +3,19 @@
 
 part of pieces
 
-fn find_pieces(take graph: Graph, links: ProofOnly<List<(Int, Int)>>) -> Pieces {
-  proved require holds_links(graph, links)
-  claim result.labels.size == (old graph).node_count and result.fits(links)
+fn find_pieces(node_count: Size, links: [(Int, Int)]) -> Pieces {
+  proved require is_graph(node_count, links)
+  claim result.labels.size == node_count and result.fits(links)
   claim never panics
   claim terminates
 
-  node_count = graph.node_count
+  graph = graph_of(node_count, links)
   var search = Search {
     places: List.filled(node_count, i32(unseen)),
     links_left: List.filled_by(node_count, node => graph.successors(node).size),
     labels: List.filled(node_count, u32(0)),
     graph,
-    links,
+    links: proof_only(links),
   }
 
   for root in 0..node_count {

@@ -30,7 +30,7 @@ internal fn Pieces.new(node_count: Size, links: [(Int, Int)]) -> Pieces {
   proved require is_graph(node_count, links)
   claim result.labels.size == node_count and result.fits(links)
 
-  find_pieces(graph_of(node_count, links), proof_only(links))
+  find_pieces(node_count, links)
 }
 
 pub fn Pieces.piece_of(self, node: Int) -> Int {

@@ -154,5 +154,7 @@ fn needed_ends(forest: Forest, best: [u32]) -> List<Int> {
 }
 
 fn begins_tree(forest: Forest, ends: [Int], at: Int) -> Bool {
+  proved require every end in ends { 0 <= end < forest.size() }
+
   0 < at < ends.size and forest.trees[ends[at - 1]] != forest.trees[ends[at]]
 }
