@@ -3,7 +3,7 @@
 
 part of pieces
 
-fn find_pieces(node_count: Size, links: [(Int, Int)]) -> Pieces {
+internal fn Pieces.new(node_count: Size, links: [(Int, Int)]) -> Pieces {
   proved require is_graph(node_count, links)
   claim result.labels.size == node_count and result.fits(links)
   claim never panics

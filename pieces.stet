@@ -26,13 +26,6 @@ pub spec fn Pieces.fits(self, links: [(Int, Int)]) -> Bool {
     }
 }
 
-internal fn Pieces.new(node_count: Size, links: [(Int, Int)]) -> Pieces {
-  proved require is_graph(node_count, links)
-  claim result.labels.size == node_count and result.fits(links)
-
-  find_pieces(node_count, links)
-}
-
 pub fn Pieces.piece_of(self, node: Int) -> Int {
   require 0 <= node < @labels.size
 
