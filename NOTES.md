@@ -26,7 +26,8 @@
 ## Other rules
 - A graph of no nodes or of one node already qualifies.
 - Self-loops and repeated links are accepted. A self-loop never helps.
-- Scores can be negative. Within a group of nodes, a tie goes to the node that's listed first.
+- Scores can be negative. Within a group of nodes, a tie goes to the node that's listed first,
+  unless that would double a link.
 - Nothing limits how many new links meet at one node, so a favorite may get many.
 - If input has several kinds of fault, which of them is reported isn't promised.
 - The groups, and the nodes in each, are in the order of the graph's nodes. The additions are in no

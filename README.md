@@ -95,7 +95,8 @@ too end without a panic, and refuse only invalid input, by a `Problem` that's tr
   again.
 
 **Only tested.**
-- That a tie within a group goes to the node that's listed first, and the words of each `Problem`.
+- That a tie within a group goes to the first node that wouldn't double a link (tests/ties.tests).
+- The words of each `Problem`.
 - Speed, on large graphs of eight shapes. The largest graph that's allowed hasn't been run.
 - That the example above releases in a project of its own (test/importer.sh).
 

@@ -35,9 +35,13 @@ fn split(node_count: Int, are_together: fn(Int, Int) -> Bool) -> List<List<Int>>
   groups
 }
 
-pub fn sinks(node_count: Int, links: [Link]) -> List<List<Int>> {
+pub fn one_way_pieces(node_count: Int, links: [Link]) -> List<List<Int>> {
   reached = reach(node_count, links)
-  pieces = split(node_count, (a, b) => has(reached[a], b) and has(reached[b], a))
+  split(node_count, (a, b) => has(reached[a], b) and has(reached[b], a))
+}
+
+pub fn sinks(node_count: Int, links: [Link]) -> List<List<Int>> {
+  pieces = one_way_pieces(node_count, links)
   pieces.filter(piece => not links.any(((from, to)) => piece.has(from) and not piece.has(to)))
 }
 
@@ -58,10 +62,15 @@ pub fn survives_any_loss(node_count: Int, links: [Link]) -> Bool {
   reach_after_losses(node_count, links).all(reached => reached.all(set => set == everyone))
 }
 
-// The groups that no loss could part, and that have `count` links to the rest.
-pub fn pieces_with_bridges(node_count: Int, links: [Link], count: Int) -> List<List<Int>> {
+// The groups that no loss could part.
+pub fn two_way_pieces(node_count: Int, links: [Link]) -> List<List<Int>> {
   cases = reach_after_losses(node_count, links)
-  pieces = split(node_count, (a, b) => cases.all(reached => has(reached[a], b)))
+  split(node_count, (a, b) => cases.all(reached => has(reached[a], b)))
+}
+
+// The pieces that have `count` links to the rest.
+pub fn pieces_with_bridges(node_count: Int, links: [Link], count: Int) -> List<List<Int>> {
+  pieces = two_way_pieces(node_count, links)
   pieces.filter(piece => links.count(((a, b)) => piece.has(a) != piece.has(b)) == count)
 }
 
