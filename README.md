@@ -61,10 +61,14 @@ A graph that already qualifies has no such groups, and gets no additions.
 The work is linear. In test/large.stet, a million numbered nodes with up to four million links take
 from 0.05 to 1.6 seconds.
 
+Memory is likely to run out before the limit of 2^29: 16 million nodes with no links take up to 3 GB,
+and as many links between two nodes take about 1 GB. A `_named` repair also holds a copy of a name
+for each link that ends there, so a long name with many links is better passed as `Frozen<Text>`.
+
 ## What's proved
 These hold for every input to `repair_directed` and `repair_undirected`. Nothing is left to a check
-at run time. The claims are in fewestlinks.stet, meaning.stet defines their terms, and the lemmas are
-in proofs/.
+at run time. The claims are in fewestlinks.stet. Their terms are defined there and in meaning.stet,
+additions.stet and names.stet, and the lemmas are in proofs/.
 
 - **Every valid graph gets a repair.** Each call ends, and none panics.
 - **It's enough.** With the additions, every node reaches every other. If the links are two-way,
@@ -85,10 +89,11 @@ too end without a panic, and refuse only invalid input, by a `Problem` that's tr
 
 **Where the proofs stop.**
 - The `_named` calls are proved for names that are Texts or Ints (proved.stet). Other keys run the
-  same code, and only Chars are tested.
+  same code. Chars are tested, and test/user.stet proves the two-way call for a record.
 - They assume that memory doesn't run out, and rely on the claims of std and of the graph library,
   which stores each node's links.
-- `stet add` lists calls of `panic`, guards and loops. `never panics` and `terminates` cover those.
+- `stet add` lists calls of `panic`, guards and loops. `never panics` and `terminates` cover those,
+  and your program can say `must not panic` and `must terminate`.
 - Your own release doesn't repeat the proofs. To rely on one, for your type of key too, put the claim
   on your function that calls the package. Its terms are in `local/fewestlinks/meaning`, `/additions`
   and `/names`, and test/user.stet states each promise that way. `stet prove deps` proves them all
@@ -97,8 +102,10 @@ too end without a panic, and refuse only invalid input, by a `Problem` that's tr
 **Only tested.**
 - That a tie within a group goes to the first node that wouldn't double a link (tests/ties.tests).
 - The words of each `Problem`.
-- Speed, on large graphs of eight shapes. The largest graph that's allowed hasn't been run.
-- That the example above releases in a project of its own (test/importer.sh).
+- Speed, on large graphs of eight shapes. A graph at the limit has only been run by hand, with two
+  nodes and one-way self-loops.
+- That the example above releases in a project of its own (test/importer.sh), and so does a program
+  that claims each promise (test/claims.sh).
 
 The tests also compare repairs with a slow model that shares nothing with the claims: on every simple
 graph of up to four nodes (five if undirected), and on larger random ones. On graphs of up to 16
