@@ -31,9 +31,12 @@ internal fn plan(node_count: Size, links: [(Int, Int)], preferences: Preferences
   claim lists_exactly(result.sinks, group => is_sink(node_count, links, group))
 
   pieces = Pieces(node_count, links)
+
+  // The labels say just which nodes reach each other.
   proof labels_are_exact(pieces, links)
+
+  // So the groups that they make are the pieces that the claims speak of.
   proof members_are_pieces(pieces, (a, b) => reach_each_other(links, a, b))
-  prove links + List<(Int, Int)>() == links
   if pieces.count <= 1 { return Plan {} }
 
   shape = Acyclic(pieces.count, pieces.condense(links))

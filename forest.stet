@@ -8,7 +8,7 @@ import ./meaning {
   are_within, both_ways, hangs_by, has_either_way, lists_exactly, reach_each_other, reaches,
   stay_connected, survives_any_loss,
 }
-import ./pieces { Pieces, labels_are_exact, members_are_pieces }
+import ./pieces { Pieces, labels_are_exact }
 import ./proofs/cuts {
   crosses, cut_of_one, cut_size, is_alone_in_cut, loss_leaves_thin_cut, needs_two_across,
   only_crosser, still_reaches, survives_if_all_still_reach,

@@ -113,9 +113,6 @@ internal fn Tree.new(take forest: Forest, take best: List<u32>) -> Tree {
 
     proof end_has_neighbor(forest, ends, at)
     if begins_tree(forest, ends, at) {
-      proof pieces_stay_whole(forest, node => forest.tree(node) == forest.tree(end))
-      prove forest.pieces.label(end) != forest.pieces.label(ends[at - 1])
-      prove ends[..at + 1] == ends[..at - 1] + [ends[at - 1]] + [end]
       joins.push((end, ends[at - 1]))
     } else if not begins_tree(forest, ends, at + 1) {
       leaves.push(end)

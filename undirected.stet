@@ -218,14 +218,6 @@ fn best_stand_in(tree: Tree, preferences: Preferences) -> Int? {
 
   var found: Int? = none
   for node, piece in tree.forest.pieces.labels {
-    invariant every other in 0..node {
-      if is_stand_in(tree, other) {
-        found is some(least)
-          and shortfall_of(tree, preferences.scores, least)
-            <= shortfall_of(tree, preferences.scores, other)
-      }
-    }
-
     if tree.forest.bridge_counts[piece] > 1 or node == tree.best[piece] { continue }
     if found is some(other)
         and shortfall(tree, other, preferences) <= shortfall(tree, node, preferences) {

@@ -261,6 +261,8 @@ pub proof fn bridge_is_alone(walk: Walk, bridge: Int) {
   } by {
     // A link out of the subtree would lead back up, and so close a loop through the bridge.
     top_reaches_below(walk, top, a)
+
+    // The link's far end is above the bridge, so it reaches the bridge's near end.
     top_reaches_below(walk, b, parent)
     routes.join_routes(walk.oriented, top, b, parent)
   }

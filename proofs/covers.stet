@@ -175,10 +175,6 @@ proof fn cover_crosses(
 
     some_pair_crosses(leaves, half, side, tree.root())
   } else {
-    prove every at, leaf in tree.leaves {
-      at == odd or leaf == leaves[if at < odd { at } else { at - 1 }]
-    }
-
     odd_link_crosses(tree, side, odd, cover[half])
   }
 }

@@ -87,7 +87,6 @@ pub proof fn ideal_is_limit(tree: Tree, scores: [Int]) {
   spec spare = if tree.leaves.size % 2 == 1 { score_of(scores, tree.root()) } else { 0 }
   claim is_limit(tree, scores, sum_of(scores, tree.leaves) + spare)
 
-  splits_up(scores, tree.joins)
   prove every other: List<(Int, Int)> {
     if is_rival(tree, other) {
       total_score(scores, other) <= sum_of(scores, tree.needed_ends()) + spare

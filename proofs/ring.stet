@@ -104,7 +104,6 @@ proof fn ring_connects(shape: Acyclic, ring: [Pair], hub: Int, added: [(Int, Int
     prove routes.is_closed(added, piece => reaches(all, from, piece))
     routes.stays_inside(shape.links, piece => reaches(all, from, piece))
     has_a_sink(shape, piece => reaches(all, from, piece), from)
-    prove any pair in ring { reaches(all, from, pair.sink) }
     if ring.find_where(pair => reaches(all, from, pair.sink)) is some(entry) {
       goes_around(ring, piece => reaches(all, from, piece), entry)
     }

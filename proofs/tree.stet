@@ -111,7 +111,6 @@ proof fn end_has_neighbor(forest: Forest, ends: [Int], at: Int) {
     tree_has_end(forest, ends, node => pieces.label(node) != piece, far)
     prove any i, other in ends { i != at and forest.tree(other) == forest.tree(end) }
   } else {
-    prove ends_in(pieces, ends.without(at), piece) >= 1
     prove any i, other in ends { i != at and forest.tree(other) == forest.tree(end) }
   }
 }
@@ -339,9 +338,7 @@ pub proof fn leaves_hang_by_one(tree: Tree) {
 
 pub proof fn has_needed_ends(tree: Tree) {
   spec pieces = tree.forest.pieces
-  claim every (a, b) in tree.joins { pieces.label(a) != pieces.label(b) } by {
-    pieces_stay_whole(tree.forest, node => tree.forest.tree(node) == tree.forest.tree(a))
-  }
+  claim every (a, b) in tree.joins { pieces.label(a) != pieces.label(b) }
 
   claim stand_for_pieces(tree.forest, tree.best, tree.needed_ends())
   claim every piece, count in tree.forest.bridge_counts {
