@@ -10,6 +10,8 @@ pub data NewLink<Node> {
   is_parallel: Bool,  // It repeats one of the graph's links, or an earlier addition.
 }
 
+pub data PricedLink<Node> { from: Node, to: Node, is_parallel: Bool, price: u32 }
+
 pub type Direction = one_way | two_way
 
 pub spec fn pairs(additions: [NewLink<Int>]) -> List<(Int, Int)> {
@@ -60,6 +62,25 @@ internal fn flag_parallel(
   }
 
   additions
+}
+
+// A two-way price is only asked for with the earlier node first.
+internal fn ask_price(link: (Int, Int), direction: Direction, price: fn(Int, Int) -> u32) -> u32 {
+  (from, to) = link
+  if direction == :two_way and to < from { price(to, from) } else { price(from, to) }
+}
+
+internal fn with_prices(
+  additions: [NewLink<Int>],
+  direction: Direction,
+  price: fn(Int, Int) -> u32,
+) -> List<PricedLink<Int>> {
+  additions.map(link => PricedLink {
+    from: link.from,
+    to: link.to,
+    is_parallel: link.is_parallel,
+    price: ask_price((link.from, link.to), direction, price),
+  })
 }
 
 // The only links that a proposal could repeat. A large graph's other links are never hashed.

@@ -3,7 +3,8 @@
 
 pub module
 
-import ./additions { are_flagged_exactly, flag_parallel, pairs }
+import ./additions { are_flagged_exactly, flag_parallel, pairs, with_prices }
+import ./cheaper_directed
 import ./directed
 import ./meaning {
   all_reach_all, are_within, hangs_by, is_sink, is_source, join_real_nodes, lists_exactly,
@@ -236,6 +237,47 @@ pub fn repair_undirected_named<Node: Key + Copy + Owned>(
     additions: name_links(nodes, repair.additions),
     leaves: name_groups(nodes, repair.leaves),
     isolated: name_groups(nodes, repair.isolated),
+  }
+}
+
+// A link to add. It has `from`, `to`, `is_parallel` and `price`.
+pub type PricedLink<Node> = additions.PricedLink<Node>
+
+// A DirectedRepair, with prices.
+pub data PricedDirectedRepair<Node> {
+  additions: List<PricedLink<Node>>,
+  total_price: Int,
+  sources: List<List<Node>>,
+  sinks: List<List<Node>>,
+}
+
+pub fn PricedDirectedRepair.lower_bound(self) -> Int {
+  claim never panics
+
+  max(@sources.size, @sinks.size)
+}
+
+// Like `repair_directed`, but a low total price comes before the scores. `price(from, to)` is what
+// a new link would cost. It's only asked about two different nodes, and has to give the same answer
+// each time.
+//
+// A cheaper repair may exist, but not one that replaces a single link, or hands round the
+// destinations of two or three.
+pub fn repair_directed_priced(
+  node_count: Size,
+  links: [(Int, Int)],
+  price: fn(Int, Int) -> u32,
+  scores: [Int] = [],
+) -> PricedDirectedRepair<Int> fails Problem {
+  unpriced = repair_directed(node_count, links, scores)
+  start = unpriced.additions.map(link => (link.from, link.to))
+  added = cheaper_directed.settle(node_count, links, start, Preferences { scores }, price)
+  priced = with_prices(flag_parallel(node_count, links, added, :one_way), :one_way, price)
+  PricedDirectedRepair {
+    total_price: priced.sum(link => Int(link.price)),
+    additions: priced,
+    sources: unpriced.sources,
+    sinks: unpriced.sinks,
   }
 }
 

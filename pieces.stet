@@ -32,6 +32,17 @@ pub fn Pieces.piece_of(self, node: Int) -> Int {
   @labels[node]
 }
 
+// The nodes that are in the same piece as this one, in order.
+internal fn Pieces.nodes_with(self, node: Int) -> List<Int> {
+  piece = @piece_of(node)
+  var nodes = List<Int>()
+  for other, label in @labels {
+    if label == piece { nodes.push(other) }
+  }
+
+  nodes
+}
+
 // It's -1 for a number that isn't a node.
 pub spec fn Pieces.label(self, node: Int) -> Int {
   if 0 <= node < @labels.size { @labels[node] } else { -1 }

@@ -138,3 +138,18 @@ pub fn best_two_way_score(node_count: Int, links: [Link], scores: [Int], count: 
 fn links_out_of(node_count: Int, group: [Int]) -> List<Link> {
   one_way_links(node_count).filter(((from, to)) => group.has(from) and not group.has(to))
 }
+
+// `prices[from][to]` is the price of a link.
+pub fn total_price(links: [Link], prices: [List<u32>]) -> Int {
+  links.sum(((from, to)) => Int(prices[from][to]))
+}
+
+pub fn improves(other: [Link], repair: [Link], prices: [List<u32>], scores: [Int]) -> Bool {
+  saving = total_price(repair, prices) - total_price(other, prices)
+  saving > 0 or (saving == 0 and total_score(other, scores) > total_score(repair, scores))
+}
+
+// Every way to replace one of the links by one of the others.
+pub fn replacements(links: [Link], others: [Link]) -> List<List<Link>> {
+  numbers(links.size).flat_map(at => others.map(link => links[..at] + links[at + 1..] + [link]))
+}
