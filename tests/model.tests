@@ -151,5 +151,25 @@ pub fn improves(other: [Link], repair: [Link], prices: [List<u32>], scores: [Int
 
 // Every way to replace one of the links by one of the others.
 pub fn replacements(links: [Link], others: [Link]) -> List<List<Link>> {
-  numbers(links.size).flat_map(at => others.map(link => links[..at] + links[at + 1..] + [link]))
+  numbers(links.size).flat_map(at => others.map(link => all_but(links, [at]) + [link]))
+}
+
+// Every way to hand round the destinations of two or three of the links.
+pub fn handings_round(links: [Link]) -> List<List<Link>> {
+  var all = List<List<Link>>()
+  for (i, j) in one_way_links(links.size) {
+    (a, b) = (links[i], links[j])
+    all.push(all_but(links, [i, j]) + [(a.0, b.1), (b.0, a.1)])
+    for k, c in links {
+      if k != i and k != j {
+        all.push(all_but(links, [i, j, k]) + [(a.0, b.1), (b.0, c.1), (c.0, a.1)])
+      }
+    }
+  }
+
+  all
+}
+
+fn all_but(links: [Link], positions: [Int]) -> List<Link> {
+  numbers(links.size).filter(at => not positions.has(at)).map(at => links[at])
 }

@@ -29,7 +29,8 @@ fn check_repair(prices: [List<u32>], links: [Link], scores: [Int]) {
   expect repair.additions.all(link => link.price == prices[link.from][link.to])
   expect repair.total_price == model.total_price(proposed, prices)
   expect repair.total_price <= unpriced.additions.sum(link => Int(prices[link.from][link.to]))
-  for other in model.replacements(proposed, model.one_way_links(node_count)) {
+  replaced = model.replacements(proposed, model.one_way_links(node_count))
+  for other in replaced + model.handings_round(proposed) {
     if model.improves(other, proposed, prices, scores) {
       expect not model.all_reach_all(node_count, links + other)
     }
@@ -52,6 +53,20 @@ test "an orphan is linked from its own section, or from home if that costs the s
   expect added(near) == [(1, 3), (2, 4)] and near.total_price == 2
   flat = repair_by(table_of(5, 10), links, scores)
   expect added(flat) == [(0, 3), (0, 4)] and flat.total_price == 20
+}
+
+test "a ring of three runs whichever way is cheaper" {
+  ring: List<Link> = each([(0, 2), (1, 0), (2, 1)], [(0, 1), (1, 2), (2, 0)])
+  repair = repair_by(table_of(3, 5, ring.map(link => (link, u32(1)))), [])
+  expect added(repair) == ring and repair.total_price == 3
+}
+
+test "two dead ends trade destinations, unless that would cut one off" {
+  // Pages 1 and 2 are orphans, and 3 and 4 are dead ends.
+  cheap: List<Link> = each([(3, 1), (4, 2)], [(3, 2), (4, 1)])
+  prices = table_of(5, 5, cheap.map(link => (link, u32(1))))
+  expect added(repair_by(prices, [(1, 0), (2, 0), (0, 3), (0, 4)])) == cheap
+  expect added(repair_by(prices, [(1, 0), (0, 3), (2, 4)])) == [(3, 2), (4, 1)]
 }
 
 test "scores at the ends of Int's range decide exactly between links of the same price" {
