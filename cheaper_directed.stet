@@ -33,7 +33,7 @@ fn improve(
   price: fn(Int, Int) -> u32,
 ) -> List<(Int, Int)>? {
   pieces = Pieces(node_count, links + added[..at] + added[at + 1..])
-  link = better_link(pieces, added[at], preferences, :one_way, price)
+  link = better_link(pieces, added[at], [], preferences, :one_way, price)
     else return hand_round(node_count, links, pieces, added, at, price)
   var changed = copy added
   changed[at] = link

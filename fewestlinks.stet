@@ -5,6 +5,7 @@ pub module
 
 import ./additions { are_flagged_exactly, flag_parallel, pairs, with_prices }
 import ./cheaper_directed
+import ./cheaper_undirected
 import ./directed
 import ./meaning {
   all_reach_all, are_within, hangs_by, is_sink, is_source, join_real_nodes, lists_exactly,
@@ -278,6 +279,43 @@ pub fn repair_directed_priced(
     additions: priced,
     sources: unpriced.sources,
     sinks: unpriced.sinks,
+  }
+}
+
+// An UndirectedRepair, with prices.
+pub data PricedUndirectedRepair<Node> {
+  additions: List<PricedLink<Node>>,
+  total_price: Int,
+  leaves: List<List<Node>>,
+  isolated: List<List<Node>>,
+}
+
+pub fn PricedUndirectedRepair.lower_bound(self) -> Int {
+  claim never panics
+
+  @leaves.size.ceil_div(2) + @isolated.size
+}
+
+// Like `repair_undirected`, but a low total price comes before the scores. `price(a, b)` is what a
+// new link would cost. It's only asked with `a < b`, and has to give the same answer each time.
+//
+// A cheaper repair may exist, but not one that replaces a single link, or pairs up the ends of two
+// differently, unless that takes a parallel link.
+pub fn repair_undirected_priced(
+  node_count: Size,
+  links: [(Int, Int)],
+  price: fn(Int, Int) -> u32,
+  scores: [Int] = [],
+) -> PricedUndirectedRepair<Int> fails Problem {
+  unpriced = repair_undirected(node_count, links, scores)
+  start = unpriced.additions.map(link => (link.from, link.to))
+  added = cheaper_undirected.settle(node_count, links, start, Preferences { scores }, price)
+  priced = with_prices(flag_parallel(node_count, links, added, :two_way), :two_way, price)
+  PricedUndirectedRepair {
+    total_price: priced.sum(link => Int(link.price)),
+    additions: priced,
+    leaves: unpriced.leaves,
+    isolated: unpriced.isolated,
   }
 }
 

@@ -170,6 +170,28 @@ pub fn handings_round(links: [Link]) -> List<List<Link>> {
   all
 }
 
+// Every way to pair up the four ends of two of the links differently.
+pub fn pairings(links: [Link]) -> List<List<Link>> {
+  var all = List<List<Link>>()
+  for (i, j) in rising_links(links.size) {
+    (a, b) = (links[i], links[j])
+    all.push(all_but(links, [i, j]) + [(a.0, b.0), (a.1, b.1)])
+    all.push(all_but(links, [i, j]) + [(a.0, b.1), (a.1, b.0)])
+  }
+
+  all
+}
+
+// Each two-way link from its lower node, in ascending order.
+pub fn rising(links: [Link]) -> List<Link> {
+  links.map(((a, b)) => (min(a, b), max(a, b))).sorted()
+}
+
+// How many of the added two-way links repeat an old one, or one that's added before them.
+pub fn parallel_count(links: [Link], added: [Link]) -> Int {
+  numbers(added.size).count(at => rising(links + added[..at]).has(rising([added[at]])[0]))
+}
+
 fn all_but(links: [Link], positions: [Int]) -> List<Link> {
   numbers(links.size).filter(at => not positions.has(at)).map(at => links[at])
 }

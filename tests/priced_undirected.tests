@@ -1,0 +1,129 @@
+import fewestlinks { PricedUndirectedRepair, repair_undirected, repair_undirected_priced }
+import random
+import ./model { Link }
+import ./prices { random_table, table_of }
+
+fn repair_by(
+  prices: [List<u32>],
+  links: [Link],
+  scores: [Int] = [],
+) -> PricedUndirectedRepair<Int> {
+  repair_undirected_priced(
+    prices.size,
+    links,
+    (a, b) => if a < b { prices[a][b] } else { panic("asked without the earlier node first") },
+    scores,
+  )
+}
+
+fn added(repair: PricedUndirectedRepair<Int>) -> List<Link> {
+  model.rising(repair.additions.map(link => (link.from, link.to)))
+}
+
+fn check_repair(prices: [List<u32>], links: [Link], scores: [Int]) {
+  node_count = prices.size
+  repair = repair_by(prices, links, scores)
+  unpriced = repair_undirected(node_count, links, scores)
+  proposed = added(repair)
+  parallel_count = model.parallel_count(links, proposed)
+  expect model.survives_any_loss(node_count, links + proposed)
+  expect repair.leaves == unpriced.leaves and repair.isolated == unpriced.isolated
+  expect proposed.size == unpriced.lower_bound() and proposed.size == repair.lower_bound()
+  expect node_count == 2 or parallel_count == 0
+  expect repair.additions.count(link => link.is_parallel) == parallel_count
+  for link in repair.additions {
+    expect link.price == prices[min(link.from, link.to)][max(link.from, link.to)]
+  }
+
+  expect repair.total_price == model.total_price(proposed, prices)
+  start = model.rising(unpriced.additions.map(link => (link.from, link.to)))
+  expect repair.total_price <= model.total_price(start, prices)
+  replaced = model.replacements(proposed, model.rising_links(node_count))
+  for other in replaced + model.pairings(proposed) {
+    if model.improves(model.rising(other), proposed, prices, scores)
+        and model.parallel_count(links, other) <= parallel_count {
+      expect not model.survives_any_loss(node_count, links + other)
+    }
+  }
+}
+
+test "the cheapest pairs are passed over if they'd leave a link fragile" {
+  prices = table_of(6, 30, [((2, 3), 1), ((4, 5), 1), ((2, 5), 10), ((3, 4), 12)])
+  repair = repair_by(prices, [(0, 1), (0, 2), (0, 3), (1, 4), (1, 5)])
+  expect added(repair) == [(2, 5), (3, 4)] and repair.total_price == 22
+  expect repair.additions.map(link => (min(link.from, link.to), Int(link.price))).sorted()
+    == [(2, 10), (3, 12)]
+}
+
+test "a parallel link is passed over however cheap, and the scores decide a tie" {
+  links: List<Link> = [(0, 1), (1, 2), (0, 2), (3, 4), (4, 5), (3, 5), (2, 3)]
+  prices = table_of(6, 9, [((2, 3), 1), ((0, 4), 5), ((1, 5), 5)])
+  repair = repair_by(prices, links, [0, 3, 0, 0, 1, 0])
+  expect added(repair) == [(1, 5)] and repair.total_price == 5
+  expect not repair.additions[0].is_parallel
+}
+
+test "ends aren't paired differently if that doubles a link" {
+  prices = table_of(4, 9, [((0, 1), 0), ((2, 3), 0)])
+  expect repair_by(prices, [(0, 1), (2, 3)]).total_price == 18
+}
+
+test "two nodes get a parallel link at any price, and the total is exact" {
+  repair = repair_by(table_of(2, 4_000_000_000), [])
+  expect added(repair) == [(0, 1), (0, 1)] and repair.total_price == 8_000_000_000
+  expect repair.additions.map(link => link.is_parallel) == [false, true]
+}
+
+test "no two-way price is asked for if the graph qualifies or is refused" {
+  ring: List<Link> = [(0, 1), (1, 2), (2, 0)]
+  nothing = PricedUndirectedRepair<Int> { additions: [], total_price: 0, leaves: [], isolated: [] }
+  expect repair_undirected_priced(3, ring, (_, _) => panic("asked")) == nothing
+  expect repair_undirected_priced(each(0, 1), [], (_, _) => panic("asked")) == nothing
+  expect repair_undirected_priced(3, ring + [(2, 3)], (_, _) => panic("asked")) fails :unknown_node(
+    3
+  )
+  expect repair_undirected_priced(2, [], (_, _) => panic("asked"), [1]) fails :wrong_score_count
+}
+
+test "no small change improves the priced repair of any undirected graph of up to five nodes" {
+  var rng = random.new(1)
+  for node_count in 0..=5 {
+    possible = model.rising_links(node_count)
+    for set in 0..1 << possible.size {
+      scores = List.filled_by(node_count, _ => rng.below(3))
+      check_repair(random_table(edit rng, node_count), model.subset(possible, set), scores)
+    }
+  }
+}
+
+// A forest, in which a few more links make loops, doubles or self-loops.
+fn random_network(edit rng: random.Rng, node_count: Int) -> List<Link> {
+  var nodes = model.numbers(node_count), links = List<Link>()
+  rng.shuffle(edit nodes)
+  odds = 2 + rng.below(8)
+  for at in 1..node_count {
+    if rng.below(odds) > 0 { links.push((nodes[at], nodes[rng.below(at)])) }
+  }
+
+  for _ in 0..rng.below(4) { links.push((rng.below(node_count), rng.below(node_count))) }
+  links
+}
+
+test "no small change improves the priced repair of a random undirected graph" (seed: Int) {
+  var rng = random.new(seed)
+  node_count = 2 + rng.below(13)
+  links = random_network(edit rng, node_count)
+  scores = List.filled_by(node_count, _ => rng.below(9) - 4)
+  check_repair(random_table(edit rng, node_count), links, scores)
+}
+
+test "with equal two-way prices, the repair is the unpriced one" (seed: Int, price: u32) {
+  var rng = random.new(seed)
+  node_count = 1 + rng.below(30)
+  links = random_network(edit rng, node_count)
+  scores = List.filled_by(each(0, node_count), _ => rng.below(4))
+  priced = repair_by(table_of(node_count, price), links, scores)
+  unpriced = repair_undirected(node_count, links, scores)
+  expect priced.additions.map(link => (link.from, link.to, link.is_parallel))
+    == unpriced.additions.map(link => (link.from, link.to, link.is_parallel))
+}
