@@ -12,7 +12,8 @@ import ./meaning {
   needs_one_way, needs_two_way, scores_best_one_way, scores_best_two_way, survives_any_loss,
 }
 import ./names {
-  are_distinct, are_same_groups, are_same_links, name_groups, name_links, number_of, numbered,
+  are_distinct, are_same_groups, are_same_links, name_groups, name_links, name_priced_links,
+  number_of, numbered,
 }
 import ./preferences { Preferences }
 import ./undirected
@@ -316,6 +317,51 @@ pub fn repair_undirected_priced(
     additions: priced,
     leaves: unpriced.leaves,
     isolated: unpriced.isolated,
+  }
+}
+
+// Like `repair_directed_priced`, for nodes that have names. `price` is given the names.
+pub fn repair_directed_named_priced<Node: Key + Copy + Owned>(
+  nodes: [Node],
+  links: [(Node, Node)],
+  price: fn(Node, Node) -> u32,
+  scores: [Int] = [],
+) -> PricedDirectedRepair<Node> fails Problem {
+  repair = repair_directed_priced(
+    nodes.size,
+    number_links(nodes, links),
+    (from, to) => price(nodes[from], nodes[to]),
+    scores,
+  )
+
+  PricedDirectedRepair {
+    additions: name_priced_links(nodes, repair.additions),
+    total_price: repair.total_price,
+    sources: name_groups(nodes, repair.sources),
+    sinks: name_groups(nodes, repair.sinks),
+  }
+}
+
+// Like `repair_undirected_priced`, for nodes that have names. `price` is given the names, and the
+// one that comes earlier in `nodes` is first.
+pub fn repair_undirected_named_priced<Node: Key + Copy + Owned>(
+  nodes: [Node],
+  links: [(Node, Node)],
+  price: fn(Node, Node) -> u32,
+  scores: [Int] = [],
+) -> PricedUndirectedRepair<Node> fails Problem {
+  repair = repair_undirected_priced(
+    nodes.size,
+    number_links(nodes, links),
+    (from, to) => price(nodes[from], nodes[to]),
+    scores,
+  )
+
+  PricedUndirectedRepair {
+    additions: name_priced_links(nodes, repair.additions),
+    total_price: repair.total_price,
+    leaves: name_groups(nodes, repair.leaves),
+    isolated: name_groups(nodes, repair.isolated),
   }
 }
 

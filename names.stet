@@ -2,7 +2,7 @@
 
 pub module
 
-import ./additions { NewLink }
+import ./additions { NewLink, PricedLink }
 
 // It's -1 for a name that isn't a node's.
 pub spec fn number_of<Node: Key + Copy + Owned>(nodes: [Node], name: Node) -> Int {
@@ -56,6 +56,20 @@ internal fn name_links<Node: Copy + Owned>(
     from: nodes[link.from],
     to: nodes[link.to],
     is_parallel: link.is_parallel,
+  })
+}
+
+internal fn name_priced_links<Node: Copy + Owned>(
+  nodes: [Node],
+  links: [PricedLink<Int>],
+) -> List<PricedLink<Node>> {
+  proved require every link in links { 0 <= link.from < nodes.size and 0 <= link.to < nodes.size }
+
+  links.map(link => PricedLink {
+    from: nodes[link.from],
+    to: nodes[link.to],
+    is_parallel: link.is_parallel,
+    price: link.price,
   })
 }
 
