@@ -4,8 +4,7 @@
 pub module
 
 import ./additions { are_flagged_exactly, flag_parallel, pairs, with_prices }
-import ./cheaper_directed
-import ./cheaper_undirected
+import ./cheaper
 import ./directed
 import ./meaning {
   all_reach_all, are_within, hangs_by, is_sink, is_source, join_real_nodes, lists_exactly,
@@ -273,7 +272,7 @@ pub fn repair_directed_priced(
 ) -> PricedDirectedRepair<Int> fails Problem {
   unpriced = repair_directed(node_count, links, scores)
   start = unpriced.additions.map(link => (link.from, link.to))
-  added = cheaper_directed.settle(node_count, links, start, Preferences { scores }, price)
+  added = cheaper.settle(node_count, links, start, Preferences { scores }, :one_way, price)
   priced = with_prices(flag_parallel(node_count, links, added, :one_way), :one_way, price)
   PricedDirectedRepair {
     total_price: priced.sum(link => Int(link.price)),
@@ -310,7 +309,7 @@ pub fn repair_undirected_priced(
 ) -> PricedUndirectedRepair<Int> fails Problem {
   unpriced = repair_undirected(node_count, links, scores)
   start = unpriced.additions.map(link => (link.from, link.to))
-  added = cheaper_undirected.settle(node_count, links, start, Preferences { scores }, price)
+  added = cheaper.settle(node_count, links, start, Preferences { scores }, :two_way, price)
   priced = with_prices(flag_parallel(node_count, links, added, :two_way), :two_way, price)
   PricedUndirectedRepair {
     total_price: priced.sum(link => Int(link.price)),

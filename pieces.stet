@@ -75,6 +75,11 @@ internal fn Pieces.condense(self, links: [(Int, Int)]) -> List<(Int, Int)> {
   between
 }
 
+// `larger` has these pieces as its nodes. This gives each of our nodes its label there.
+internal fn Pieces.merged(self, larger: Pieces) -> Pieces {
+  Pieces { count: larger.count, labels: @labels.map(label => larger.labels[label]) }
+}
+
 // The list has pieces, and none twice.
 pub spec fn Pieces.are_distinct(self, pieces: [Int]) -> Bool {
   pieces.all_distinct(piece => piece) and every piece in pieces { 0 <= piece < @count }
