@@ -5,7 +5,8 @@ A Stet package that proposes the fewest new links to repair a graph:
 - **One-way links,** such as a site map with dead ends: afterward every node can reach every other.
 - **Two-way links,** such as a cable plan: afterward the network survives the loss of any one link.
 
-It uses the endpoints that you prefer, and returns the count that shows fewer links won't do.
+It uses the endpoints that you prefer, and returns the count that shows fewer links won't do. If you
+say what each link would cost, it looks for a cheap repair of that size.
 
 ## Using it
 Add it to your project with `stet add PATH_TO_THIS_FOLDER local/fewestlinks`.
@@ -28,7 +29,7 @@ links needed: 2
 add about -> home
 add thanks -> home
 ```
-demo/main.stet is a longer program, which repairs a cable plan too.
+demo/main.stet is a longer program, which repairs a cable plan too, and prices it by distance.
 
 | Call | Nodes | Links |
 |-|-|-|
@@ -64,6 +65,71 @@ from 0.05 to 1.6 seconds.
 Memory is likely to run out before the limit of 2^29: 16 million nodes with no links take up to 3 GB,
 and as many links between two nodes take about 1 GB. A `_named` repair also holds a copy of a name
 for each link that ends there, so a long name with many links is better passed as `Frozen<Text>`.
+
+## With prices
+Each of the four calls has a `_priced` form, such as `repair_directed_priced(node_count, links, price,
+scores)`. `price` is your function from a new link's two ends to what it would cost, as a `u32`.
+
+```stet
+import local/fewestlinks
+
+fn meters(a: (Int, Int), b: (Int, Int)) -> u32 {
+  u32(((a.0 - b.0).pow(2) + (a.1 - b.1).pow(2)).isqrt())
+}
+
+fn main() {
+  places: List<Text> = ["hub", "mill", "barn", "gate", "well"]
+  spots = Map.of_pairs([
+    ("hub", (0, 0)),
+    ("mill", (-80, 30)),
+    ("barn", (-80, -20)),
+    ("gate", (90, 40)),
+    ("well", (120, 0)),
+  ])
+
+  cables: List<(Text, Text)> = [("hub", "mill"), ("hub", "barn"), ("hub", "gate"), ("hub", "well")]
+
+  plan =
+    fewestlinks.repair_undirected_named_priced(places, cables, (a, b) => meters(spots[a], spots[b]))
+  for cable in plan.additions { Console.print("add {cable.from} - {cable.to}, {cable.price} m") }
+  Console.print("{plan.total_price} m in all")
+}
+```
+```
+add mill - barn, 50 m
+add gate - well, 50 m
+100 m in all
+```
+You get the same groups, count and refusals as without prices. Each addition also has its `price`,
+and `total_price` is their sum.
+
+The same ends must always have the same price, and it may be asked for many times. A one-way price
+may differ by direction, and a two-way price is only asked for with the earlier-listed node first.
+You're never asked the price from a node to itself, nor any price if the graph is refused or already
+qualifies.
+
+**What counts most.** The fewest links come first, then avoiding a parallel link, then a low total
+price, and only then the scores. The repair never costs more than the unpriced one, and if all prices
+are equal it is that one. None of these small changes gives a working repair, with no more parallel
+links, that costs less, or costs the same and scores higher:
+- Replacing one new link by any other. So a repair of one link is the cheapest there is.
+- Pairing up the four ends of two new two-way links differently.
+- Handing round the destinations of two or three new one-way links.
+
+**Limits.**
+- **A cheaper repair may exist,** which it would take a larger change to reach.
+- **A very high price discourages a link, but doesn't forbid it.** You still get that link if the
+  fewest links need it, or if no small change gets rid of it. So look at the prices that come back.
+
+**Time.** The search starts from the unpriced repair, and goes round its links until nothing changes.
+For n nodes and k new links, a round asks for up to about n² prices, or n² + k³ if the links are
+one-way. It also searches the graph once for each new link, and once more for each cheaper change
+that it tries. A site's loops are condensed first, so the links inside them are only searched once.
+The number of rounds depends on the prices, and has no useful bound. It's usually under 50, and most
+of those are short. Memory is linear.
+
+In test/priced.stet, a cable tree of 2,000 places that needs 220 links takes under half a second. A
+site of 3,000 pages with 300 orphans and 300 dead ends takes up to 2 seconds.
 
 ## What's proved
 These hold for every input to `repair_directed` and `repair_undirected`. Nothing is left to a check

@@ -1,4 +1,5 @@
-// Repairs a site map that has dead ends, and a cable plan that has single points of failure.
+// Repairs a site map that has dead ends, and a cable plan that has single points of failure. The
+// cables are priced by distance.
 
 import fewestlinks
 
@@ -34,20 +35,30 @@ fn repair_site_map() {
   for link in repair.additions { Console.print("  add {link.from} -> {link.to}") }
 }
 
-fn repair_cable_plan() {
-  rooms: List<Text> = ["office", "lab", "store", "gate", "shed"]
-  spare_ports = [8, 2, 4, 1, 1]
-  cables: List<(Text, Text)> = [
-    ("office", "lab"),
-    ("lab", "store"),
-    ("store", "office"),
-    ("lab", "gate"),
-  ]
+// A room is so many meters east and north of the site's corner.
+data Room { name: Text, east: u16, north: u16 }
 
-  repair = fewestlinks.repair_undirected_named(rooms, cables, spare_ports)
+fn meters_between(a: Room, b: Room) -> u32 {
+  (east, north) = (Int(a.east) - b.east, Int(a.north) - b.north)
+  u32((east * east + north * north).isqrt())
+}
+
+fn names_of(rooms: [Room]) -> Text { rooms.map(room => room.name).join(", ") }
+
+fn repair_cable_plan() {
+  office = Room { name: "office", east: 0, north: 0 }
+  lab = Room { name: "lab", east: 40, north: 0 }
+  store = Room { name: "store", east: 40, north: 30 }
+  gate = Room { name: "gate", east: 100, north: 0 }
+  shed = Room { name: "shed", east: 100, north: 40 }
+  rooms = [office, lab, store, gate, shed]
+  spare_ports = [8, 2, 4, 1, 1]
+  cables = [(office, lab), (lab, store), (store, office), (lab, gate)]
+
+  repair = fewestlinks.repair_undirected_named_priced(rooms, cables, meters_between, spare_ports)
   Console.print("The network needs {repair.lower_bound().with_noun("new cable", "new cables")}.")
-  for group in repair.leaves { Console.print("  one cable to {group.join(", ")}") }
-  for group in repair.isolated { Console.print("  no cable to {group.join(", ")}") }
+  for group in repair.leaves { Console.print("  one cable to {names_of(group)}") }
+  for group in repair.isolated { Console.print("  no cable to {names_of(group)}") }
   for cable in repair.additions {
     warning = if cable.is_parallel {
       " (beside another, so lay it by a different route)"
@@ -55,8 +66,10 @@ fn repair_cable_plan() {
       ""
     }
 
-    Console.print("  add {cable.from} - {cable.to}{warning}")
+    Console.print("  add {cable.from.name} - {cable.to.name}, {cable.price} m{warning}")
   }
+
+  Console.print("  {repair.total_price} m in all")
 }
 
 fn main() {

@@ -15,8 +15,9 @@ test "the demo repairs a site and a network" {
       one cable to office, lab, store
       one cable to gate
       no cable to shed
-      add office - shed
-      add shed - gate
+      add store - shed, 60 m
+      add shed - gate, 40 m
+      100 m in all
 
     """
 }
