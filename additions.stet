@@ -2,6 +2,7 @@
 
 pub module
 
+import ./changes { price_of, prices_of }
 import ./meaning { are_within }
 
 pub data NewLink<Node> {
@@ -15,6 +16,16 @@ pub data PricedLink<Node> { from: Node, to: Node, is_parallel: Bool, price: u32 
 pub type Direction = one_way | two_way
 
 pub spec fn pairs(additions: [NewLink<Int>]) -> List<(Int, Int)> {
+  additions.map(link => (link.from, link.to))
+}
+
+pub spec fn without_prices<Node: Copy + Owned>(
+  additions: [PricedLink<Node>],
+) -> List<NewLink<Node>> {
+  additions.map(link => NewLink { from: link.from, to: link.to, is_parallel: link.is_parallel })
+}
+
+pub spec fn priced_pairs(additions: [PricedLink<Int>]) -> List<(Int, Int)> {
   additions.map(link => (link.from, link.to))
 }
 
@@ -66,15 +77,31 @@ internal fn flag_parallel(
 
 // A two-way price is only asked for with the earlier node first.
 internal fn ask_price(link: (Int, Int), direction: Direction, price: fn(Int, Int) -> u32) -> u32 {
+  proved require are_within(1 << 29, [link])
+  claim result == price_of(link, direction, prices_of(price))
+
   (from, to) = link
-  if direction == :two_way and to < from { price(to, from) } else { price(from, to) }
+  if direction == :two_way and to < from {
+    call_price(price, to, from)
+  } else {
+    call_price(price, from, to)
+  }
 }
+
+// A claim can't speak of the calls of a parameter, but it can of this.
+internal fn call_price(price: fn(Int, Int) -> u32, from: Int, to: Int) -> u32 { price(from, to) }
 
 internal fn with_prices(
   additions: [NewLink<Int>],
   direction: Direction,
   price: fn(Int, Int) -> u32,
 ) -> List<PricedLink<Int>> {
+  proved require are_within(1 << 29, pairs(additions))
+  claim without_prices(result) == additions and priced_pairs(result) == pairs(additions)
+  claim every link in result {
+    link.price == price_of((link.from, link.to), direction, prices_of(price))
+  }
+
   additions.map(link => PricedLink {
     from: link.from,
     to: link.to,

@@ -1,10 +1,16 @@
 // Makes small changes to a shortest repair, until none of them improves it.
 
 import ./additions { Direction }
-import ./cheaper_directed
+import ./changes {
+  Prices, prices_of, improves, is_repair, is_settled, resists_handing_round, resists_pairing,
+  resists_replacing, total_price,
+}
+import ./cheaper_directed { leads_nowhere, one_link_saves_most }
 import ./cheaper_undirected
 import ./condensed { Condensed }
+import ./meaning { score_of, total_score }
 import ./preferences { Preferences }
+import ./proofs/shortest { needs }
 
 // A change often makes room for another to the same links, so a round tries just those that changed
 // in the round before. It takes a quiet round of all the links to end the search.
@@ -16,11 +22,36 @@ internal fn settle(
   direction: Direction,
   price: fn(Int, Int) -> u32,
 ) -> List<(Int, Int)> {
+  spec prices = prices_of(price)
+  spec scores = preferences.scores
+  proved require needs(node_count, links, start.size, direction) and preferences.covers(node_count)
+  proved require is_repair(node_count, links, start, direction)
+  claim result.size == start.size and is_repair(node_count, links, result, direction)
+  claim result == start or improves(result, start, scores, direction, prices)
+  claim is_settled(node_count, links, result, scores, direction, prices)
+
   condensed: Condensed? = if direction == :one_way { Condensed(node_count, links) } else { none }
   var added = copy start, is_due = List.filled(start.size, true)
   loop {
+    invariant added.size == is_due.size == start.size
+      and is_repair(node_count, links, added, direction)
+    invariant added == start or improves(added, start, scores, direction, prices)
+    decreases (
+      total_price(added, direction, prices),
+      added.size * (1 << 64) - total_score(scores, added),
+      if is_due.all(flag => flag) { 0 } else { 1 },
+    )
+
     before = copy added
     for at, flag in is_due {
+      invariant added.size == start.size and is_repair(node_count, links, added, direction)
+      invariant improves(added, before, scores, direction, prices)
+        or (added == before and every tried in 0..at {
+          if is_due[tried] {
+            was_tried(node_count, links, before, tried, scores, direction, prices)
+          }
+        })
+
       if not flag { continue }
       better = if condensed is some(graph) {
         cheaper_directed.improve(graph, added, at, preferences, price)
@@ -31,8 +62,68 @@ internal fn settle(
       added = better else continue
     }
 
+    proof totals_are_bounded(added, scores, direction, prices)
+    proof totals_are_bounded(before, scores, direction, prices)
     is_quiet = added == before
-    if is_quiet and is_due.all(flag => flag) { return added }
+    if is_quiet and is_due.all(flag => flag) {
+      proof all_were_tried(node_count, links, added, scores, direction, prices)
+      return added
+    }
+
     is_due = List.filled_by(start.size, at => is_quiet or added[at] != before[at])
+  }
+}
+
+proof fn totals_are_bounded(
+  added: [(Int, Int)],
+  scores: [Int],
+  direction: Direction,
+  prices: Prices,
+) {
+  require every score in scores { score < 1 << 63 }
+  claim total_price(added, direction, prices) >= 0
+    and total_score(scores, added) <= added.size * (1 << 64)
+
+  prove added.sum(link => score_of(scores, link.0)) <= added.size * (1 << 63)
+  prove added.sum(link => score_of(scores, link.1)) <= added.size * (1 << 63)
+}
+
+// No change that starts with the link at this index improves the repair.
+spec fn was_tried(
+  node_count: Int,
+  links: [(Int, Int)],
+  added: [(Int, Int)],
+  at: Int,
+  scores: [Int],
+  direction: Direction,
+  prices: Prices,
+) -> Bool {
+  resists_replacing(node_count, links, added, at, scores, direction, prices) and match direction {
+    :one_way => leads_nowhere(node_count, links, added, at, prices)
+    :two_way => resists_pairing(node_count, links, added, at, scores, prices)
+  }
+}
+
+proof fn all_were_tried(
+  node_count: Int,
+  links: [(Int, Int)],
+  added: [(Int, Int)],
+  scores: [Int],
+  direction: Direction,
+  prices: Prices,
+) {
+  require is_repair(node_count, links, added, direction)
+  require every at in 0..added.size {
+    was_tried(node_count, links, added, at, scores, direction, prices)
+  }
+
+  claim is_settled(node_count, links, added, scores, direction, prices)
+
+  if direction == :one_way {
+    prove every at in 0..added.size {
+      resists_handing_round(node_count, links, added, at, scores, prices)
+    } by {
+      one_link_saves_most(node_count, links, added, at, scores, prices)
+    }
   }
 }

@@ -1,9 +1,23 @@
 // Looks for a small change that improves a shortest one-way repair.
 
+part proofs/cheaper_directed
+
+import ./additions { ask_price }
+import ./changes {
+  Prices, prices_of, handed_round, is_better_repair, is_repair, price_of, resists_handing_round,
+  resists_replacing, total_price,
+}
 import ./condensed { Condensed }
+import ./meaning { all_reach_all, are_within, join_real_nodes, reaches, total_score }
 import ./pieces { Pieces }
 import ./preferences { Preferences }
-import ./replacement { better_link }
+import ./proofs/detours { one_piece_reaches_all, same_pieces_serve }
+import ./proofs/routes
+import ./proofs/shortest { needs }
+import ./replacement { better_link, one_link_decides, one_price_changes }
+
+// One price less another.
+type Saving = Int where -(1 << 32) < it < 1 << 32
 
 // The repair after a small change to the link at this index, if there's one that improves it.
 internal fn improve(
@@ -13,11 +27,46 @@ internal fn improve(
   preferences: Preferences,
   price: fn(Int, Int) -> u32,
 ) -> List<(Int, Int)>? {
+  spec prices = prices_of(price)
+  spec scores = preferences.scores
+  proved require at < added.size and preferences.covers(graph.size())
+  proved require needs(graph.size(), graph.links, added.size, :one_way)
+  proved require is_repair(graph.size(), graph.links, added, :one_way)
+  claim if result is some(better) {
+    better.size == added.size
+      and is_better_repair(graph.size(), graph.links, better, added, scores, :one_way, prices)
+  } else {
+    resists_replacing(graph.size(), graph.links, added, at, scores, :one_way, prices)
+      and leads_nowhere(graph.size(), graph.links, added, at, prices)
+  }
+
+  prove added[..at] + added[at + 1..] == added.without(at)
   pieces = graph.pieces_with(added[..at] + added[at + 1..])
-  link = better_link(pieces, added[at], [], preferences, :one_way, price)
-    else return hand_round(graph, pieces, added, at, price)
+  proof same_pieces_serve(graph.links, added, at, pieces)
+  link = better_link(pieces, added[at], [], preferences, :one_way, price) else {
+    prove every from in 0..graph.size() {
+      every to in 0..graph.size() {
+        not is_better_repair(
+          graph.size(),
+          graph.links,
+          added.with_item_at(at, (from, to)),
+          added,
+          scores,
+          :one_way,
+          prices,
+        )
+      }
+    } by {
+      one_link_decides(added, at, (from, to), scores, :one_way, prices)
+    }
+
+    return hand_round(graph, pieces, added, at, price)
+  }
+
   var changed = copy added
   changed[at] = link
+  prove changed == added.with_item_at(at, link)
+  proof one_link_decides(added, at, link, scores, :one_way, prices)
   changed
 }
 
@@ -33,25 +82,68 @@ fn hand_round(
   first: Size,
   price: fn(Int, Int) -> u32,
 ) -> List<(Int, Int)>? {
-  prices = added.map(((from, to)) => price(from, to))
-  seconds = best_first(added.size, at => saving(prices[first], added[first].0, added[at].1, price))
-  thirds = best_first(added.size, at => saving(prices[at], added[at].0, added[first].1, price))
-  for (second, most) in seconds {
+  spec prices = prices_of(price)
+  spec node_count = graph.size()
+  proved require first < added.size <= node_count <= 1 << 29 and join_real_nodes(node_count, added)
+  proved require pieces.labels.size == node_count
+    and pieces.fits(graph.links + added.without(first))
+  claim if result is some(better) {
+    better.size == added.size
+      and is_repair(node_count, graph.links, better, :one_way)
+      and total_price(better, :one_way, prices) < total_price(added, :one_way, prices)
+  } else {
+    leads_nowhere(node_count, graph.links, added, first, prices)
+  }
+
+  now = added.map(link => ask_price(link, :one_way, price))
+  seconds = best_first(added.map(link => saving(now[first], (added[first].0, link.1), price)))
+  thirds = best_first(
+    List.filled_by(added.size, at => saving(now[at], (added[at].0, added[first].1), price))
+  )
+  prove every at, cost in now { cost == price_of(added[at], :one_way, prices) }
+  prove lists_savings(
+    seconds,
+    added.size,
+    at => added[first].0 != added[at].1,
+    at => saving_of(added, first, at, prices),
+  )
+  prove lists_savings(
+    thirds,
+    added.size,
+    at => added[at].0 != added[first].1,
+    at => saving_of(added, at, first, prices),
+  )
+  for i, (second, most) in seconds {
+    invariant every (tried, _) in seconds[..i] {
+      every third in 0..added.size {
+        is_no_use(node_count, graph.links, added, first, tried, third, prices)
+      }
+    }
+
     if most <= 0 { break }
-    for (third, last) in thirds {
+    for j, (third, last) in thirds {
+      invariant every (tried, _) in thirds[..j] {
+        is_no_use(node_count, graph.links, added, first, second, tried, prices)
+      }
+
       if most + most + last <= 0 { break }
+      proof stranded_fails(graph.links, added, pieces, first, second, third)
       if last > most or third == first or is_stranded(pieces, added[second], added[third]) {
         continue
       }
 
-      middle = saving(prices[second], added[second].0, added[third].1, price) else continue
+      middle = saving(now[second], (added[second].0, added[third].1), price) else continue
       if middle > most or most + middle + last <= 0 { continue }
 
       var changed = copy added
       changed[second].1 = added[third].1
       changed[third].1 = added[first].1
       changed[first].1 = added[second].1
-      if graph.pieces_with(changed).count <= 1 { return changed }
+      prove changed == handed_round(added, first, second, third)
+      proof savings_add_up(node_count, added, first, second, third, prices)
+      joined = graph.pieces_with(changed)
+      proof one_piece_reaches_all(joined, graph.links + changed)
+      if joined.count <= 1 { return changed }
     }
   }
 
@@ -59,10 +151,23 @@ fn hand_round(
 }
 
 // Each index that has a saving, and that saving. The greatest comes first.
-fn best_first(count: Size, saving_at: fn(Int) -> Int?) -> List<(Int, Int)> {
-  var found = List<(Int, Int)>()
-  for at in 0..count {
-    if saving_at(at) is some(amount) { found.push((at, amount)) }
+fn best_first(savings: [Saving?]) -> List<(Int, Saving)> {
+  claim every (at, amount) in result { 0 <= at < savings.size and savings[at] == amount }
+  claim every at, saved in savings {
+    if saved is some(amount) { result.has((at, amount)) }
+  }
+
+  claim every j, later in result {
+    every i in 0..j { result[i].1 >= later.1 }
+  }
+
+  var found = List<(Int, Saving)>()
+  for at, saved in savings {
+    invariant every earlier in 0..at {
+      if savings[earlier] is some(amount) { found.has((earlier, amount)) }
+    }
+
+    if saved is some(amount) { found.push((at, amount)) }
   }
 
   found.sort_by_int(((_, amount)) => -amount)
@@ -70,14 +175,25 @@ fn best_first(count: Size, saving_at: fn(Int) -> Int?) -> List<(Int, Int)> {
 }
 
 // How much less than `now` this link would cost, or none if it's a self-loop.
-fn saving(now: u32, from: Int, to: Int, price: fn(Int, Int) -> u32) -> Int? {
-  if from == to { none } else { Int(now) - price(from, to) }
+fn saving(now: u32, link: (Int, Int), price: fn(Int, Int) -> u32) -> Saving? {
+  spec prices = prices_of(price)
+  proved require are_within(1 << 29, [link])
+  claim if result is some(amount) {
+    link.0 != link.1 and amount == now - price_of(link, :one_way, prices)
+  } else {
+    link.0 == link.1
+  }
+
+  if link.0 == link.1 { none } else { Int(now) - ask_price(link, :one_way, price) }
 }
 
 // Whether the first link's new destination plainly couldn't reach the third link, which is the only
 // way back to its old one. Apart from the links that change, none leads to a higher piece. This
 // spares a search of the graph for most of the changes that would split a ring.
 fn is_stranded(pieces: Pieces, second: (Int, Int), third: (Int, Int)) -> Bool {
+  proved require are_within(pieces.labels.size, [second, third])
+  claim result == strands(pieces, second, third)
+
   var highest = pieces.piece_of(second.1)
   if pieces.piece_of(second.0) <= highest { highest = max(highest, pieces.piece_of(third.1)) }
   pieces.piece_of(third.0) > highest

@@ -1,9 +1,18 @@
 // Looks for a small change that improves a shortest two-way repair.
 
-import ./additions { ask_price, flag_parallel }
-import ./forest { Forest }
+part proofs/cheaper_undirected
+
+import ./additions { NewLink, are_flagged_exactly, ask_price, flag_parallel, pairs }
+import ./changes {
+  Prices, prices_of, is_better_repair, is_repair, paired, price_of, resists_pairing,
+  resists_replacing, total_price,
+}
+import ./forest { Forest, one_piece_survives }
+import ./meaning { are_all_new, has_either_way, join_real_nodes, survives_any_loss, total_score }
 import ./preferences { Preferences }
-import ./replacement { better_link }
+import ./proofs/crossings { joins_same_pieces, one_piece_is_all, same_pieces_serve }
+import ./proofs/shortest { needs }
+import ./replacement { beats, better_link, can_replace, one_link_decides, one_price_changes }
 
 // The repair after a small change to the link at this index, if there's one that improves it.
 internal fn improve(
@@ -14,6 +23,20 @@ internal fn improve(
   preferences: Preferences,
   price: fn(Int, Int) -> u32,
 ) -> List<(Int, Int)>? {
+  spec prices = prices_of(price)
+  spec scores = preferences.scores
+  proved require at < added.size and preferences.covers(node_count)
+  proved require needs(node_count, links, added.size, :two_way)
+  proved require is_repair(node_count, links, added, :two_way)
+  claim if result is some(better) {
+    better.size == added.size
+      and is_better_repair(node_count, links, better, added, scores, :two_way, prices)
+  } else {
+    resists_replacing(node_count, links, added, at, scores, :two_way, prices)
+      and resists_pairing(node_count, links, added, at, scores, prices)
+  }
+
+  prove links + added[..at] + added[at + 1..] == links + added.without(at)
   forest = Forest(node_count, links + added[..at] + added[at + 1..])
 
   // A link between two pieces is a bridge, and at most one of those has an end in this piece.
@@ -22,10 +45,21 @@ internal fn improve(
     forest.pieces.piece_of(a) == piece or forest.pieces.piece_of(b) == piece
   })
 
-  link = better_link(forest.pieces, added[at], taken, preferences, :two_way, price)
-    else return pair_differently(node_count, links, added, at, price)
+  proof replacements_are_exact(forest, links, added, at, taken)
+  link = better_link(forest.pieces, added[at], taken, preferences, :two_way, price) else {
+    proof no_link_beats(forest, links, added, at, taken, scores, prices)
+    better = pair_differently(node_count, links, added, at, price)
+    proof if better is none {
+      no_trade_is_better(node_count, links, added, at, scores, prices)
+    }
+
+    return better
+  }
+
   var changed = copy added
   changed[at] = link
+  prove changed == added.with_item_at(at, link)
+  proof one_link_decides(added, at, link, scores, :two_way, prices)
   changed
 }
 
@@ -37,39 +71,109 @@ fn pair_differently(
   first: Size,
   price: fn(Int, Int) -> u32,
 ) -> List<(Int, Int)>? {
-  for trade in cheaper_trades(added, first, price) {
-    var changed = copy added
-    changed[first] = trade.links.0
-    changed[trade.second] = trade.links.1
-    if flag_parallel(node_count, links, changed, :two_way).any(link => link.is_parallel) {
-      continue
+  spec prices = prices_of(price)
+  proved require first < added.size and needs(node_count, links, added.size, :two_way)
+  proved require join_real_nodes(node_count, added)
+  claim if result is some(better) {
+    better.size == added.size
+      and is_repair(node_count, links, better, :two_way)
+      and total_price(better, :two_way, prices) < total_price(added, :two_way, prices)
+  } else {
+    every second in 0..added.size {
+      every is_crossed: Bool {
+        if is_cheaper(added, first, second, is_crossed, prices) {
+          not is_repair(node_count, links, paired(added, first, second, is_crossed), :two_way)
+        }
+      }
+    }
+  }
+
+  trades = cheaper_trades(added, first, price)
+  for at, trade in trades {
+    invariant every tried in trades[..at] {
+      not is_repair(
+        node_count,
+        links,
+        paired(added, first, tried.second, tried.is_crossed),
+        :two_way,
+      )
     }
 
-    if Forest(node_count, links + changed).pieces.count <= 1 { return changed }
+    var changed = copy added
+    (changed[first], changed[trade.second]) =
+      traded(added[first], added[trade.second], trade.is_crossed)
+    prove changed == paired(added, first, trade.second, trade.is_crossed)
+    proof only_two_prices_change(node_count, added, first, trade.second, trade.is_crossed, prices)
+    prove node_count != 2
+    flagged = flag_parallel(node_count, links, changed, :two_way)
+    proof unflagged_are_new(links, flagged)
+    if flagged.any(link => link.is_parallel) { continue }
+
+    forest = Forest(node_count, links + changed)
+    proof if forest.pieces.count <= 1 { one_piece_survives(forest) }
+    proof if survives_any_loss(node_count, links + changed) { one_piece_is_all(forest) }
+    if forest.pieces.count <= 1 { return changed }
   }
 
   none
 }
 
-// Two links to take the places of the first link and a second, and how much less they cost.
-data Trade { second: Size, links: ((Int, Int), (Int, Int)), saving: Int }
+// A way to pair the ends of the first link with those of a second, and how much less it costs.
+data Trade { second: Size, is_crossed: Bool, saving: Int }
 
 // The best comes first.
 fn cheaper_trades(added: [(Int, Int)], first: Size, price: fn(Int, Int) -> u32) -> List<Trade> {
-  (a, b) = added[first]
+  spec prices = prices_of(price)
+  proved require first < added.size and join_real_nodes(1 << 29, added)
+  claim every trade in result {
+    is_cheaper(added, first, trade.second, trade.is_crossed, prices)
+  }
+
+  claim lists_trades(result, added, first, added.size, prices)
+
   var trades = List<Trade>()
-  for second, link in added {
-    if second == first { continue }
-    before = Int(ask_price((a, b), :two_way, price)) + ask_price(link, :two_way, price)
-    for (c, d) in [link, (link.1, link.0)] {
-      if a == c or b == d { continue }
-      saving = before - ask_price((a, c), :two_way, price) - ask_price((b, d), :two_way, price)
-      if saving > 0 {
-        trades.push(Trade { second, links: ((a, c), (b, d)), saving })
-      }
+  for second in 0..added.size {
+    invariant every trade in trades {
+      trade.saving > 0 and is_cheaper(added, first, trade.second, trade.is_crossed, prices)
     }
+
+    invariant lists_trades(trades, added, first, second, prices)
+
+    if second == first { continue }
+    if trade_of(added, first, second, false, price) is some(trade) { trades.push(trade) }
+    if trade_of(added, first, second, true, price) is some(trade) { trades.push(trade) }
   }
 
   trades.sort_by(trade => -trade.saving)
   trades
+}
+
+// It's none if the trade would make a self-loop, or save nothing.
+fn trade_of(
+  added: [(Int, Int)],
+  first: Size,
+  second: Size,
+  is_crossed: Bool,
+  price: fn(Int, Int) -> u32,
+) -> Trade? {
+  spec prices = prices_of(price)
+  proved require first < added.size and second < added.size and first != second
+  proved require join_real_nodes(1 << 29, added)
+  claim (result is not none) == is_cheaper(added, first, second, is_crossed, prices)
+  claim if result is some(trade) {
+    trade.second == second and trade.is_crossed == is_crossed and trade.saving > 0
+  }
+
+  (one, other) = traded(added[first], added[second], is_crossed)
+  if one.0 == one.1 or other.0 == other.1 { return none }
+  saving = Int(ask_price(added[first], :two_way, price))
+    + ask_price(added[second], :two_way, price)
+    - ask_price(one, :two_way, price)
+    - ask_price(other, :two_way, price)
+  if saving > 0 { Trade { second, is_crossed, saving } } else { none }
+}
+
+fn traded(first: (Int, Int), second: (Int, Int), is_crossed: Bool) -> ((Int, Int), (Int, Int)) {
+  (c, d) = if is_crossed { (second.1, second.0) } else { second }
+  ((first.0, c), (first.1, d))
 }

@@ -8,7 +8,7 @@ import ./meaning {
   all_reach_all, are_within, is_sink, is_source, lists_exactly, needs_one_way, reach_each_other,
   reaches, score_of, scores_best_one_way, total_score,
 }
-import ./pieces { Pieces, labels_are_exact, members_are_pieces }
+import ./pieces { Pieces, labels_are_exact, members_are_pieces, reaches_piece }
 import ./preferences { Preferences, are_best }
 import ./proofs/costs { best_ends_score, cost_of, ends_score_at_most, needs_add_up }
 import ./proofs/routes

@@ -4,6 +4,7 @@
 pub module
 
 import ./additions { are_flagged_exactly, flag_parallel, pairs, with_prices }
+import ./changes { is_priced_repair, prices_of }
 import ./cheaper
 import ./directed
 import ./meaning {
@@ -12,7 +13,7 @@ import ./meaning {
 }
 import ./names {
   are_distinct, are_same_groups, are_same_links, name_groups, name_links, name_priced_links,
-  number_of, numbered,
+  number_of, numbered, numbered_additions,
 }
 import ./preferences { Preferences }
 import ./undirected
@@ -70,6 +71,7 @@ pub fn repair_directed(
   claim if fails Problem(problem) { problem.is_true_of(node_count, links, scores) }
   claim if succeeds { all_reach_all(node_count, links + pairs(result.additions)) }
   claim if succeeds { needs_one_way(node_count, links, result.additions.size) }
+  claim if succeeds { result.additions.size <= node_count }
   claim if succeeds { result.additions.size == result.lower_bound() }
   claim if succeeds {
     result.additions.size == max(result.sources.size, result.sinks.size)
@@ -139,6 +141,7 @@ pub fn repair_undirected(
   }
 
   claim if succeeds { needs_two_way(node_count, links, result.additions.size) }
+  claim if succeeds { result.additions.size <= node_count }
   claim if succeeds { result.additions.size == result.lower_bound() }
   claim if succeeds {
     result.additions.size == (result.leaves.size + 1) / 2 + result.isolated.size
@@ -270,9 +273,33 @@ pub fn repair_directed_priced(
   price: fn(Int, Int) -> u32,
   scores: [Int] = [],
 ) -> PricedDirectedRepair<Int> fails Problem {
+  claim succeeds == is_valid_input(node_count, links, scores)
+  claim if fails Problem(problem) { problem.is_true_of(node_count, links, scores) }
+  claim if succeeds { needs_one_way(node_count, links, result.additions.size) }
+  claim if succeeds { result.additions.size == result.lower_bound() }
+  claim if succeeds {
+    result.total_price == result.additions.sum(link => link.price)
+  }
+
+  claim if succeeds {
+    spec plain = repair_directed(node_count, links, scores)
+    result.sources == plain.sources
+      and result.sinks == plain.sinks
+      and is_priced_repair(
+        node_count,
+        links,
+        scores,
+        plain.additions,
+        result.additions,
+        :one_way,
+        prices_of(price),
+      )
+  }
+
   unpriced = repair_directed(node_count, links, scores)
   start = unpriced.additions.map(link => (link.from, link.to))
   added = cheaper.settle(node_count, links, start, Preferences { scores }, :one_way, price)
+  proof directed.shortest_wastes_nothing(node_count, links, added)
   priced = with_prices(flag_parallel(node_count, links, added, :one_way), :one_way, price)
   PricedDirectedRepair {
     total_price: priced.sum(link => Int(link.price)),
@@ -307,6 +334,29 @@ pub fn repair_undirected_priced(
   price: fn(Int, Int) -> u32,
   scores: [Int] = [],
 ) -> PricedUndirectedRepair<Int> fails Problem {
+  claim succeeds == is_valid_input(node_count, links, scores)
+  claim if fails Problem(problem) { problem.is_true_of(node_count, links, scores) }
+  claim if succeeds { needs_two_way(node_count, links, result.additions.size) }
+  claim if succeeds { result.additions.size == result.lower_bound() }
+  claim if succeeds {
+    result.total_price == result.additions.sum(link => link.price)
+  }
+
+  claim if succeeds {
+    spec plain = repair_undirected(node_count, links, scores)
+    result.leaves == plain.leaves
+      and result.isolated == plain.isolated
+      and is_priced_repair(
+        node_count,
+        links,
+        scores,
+        plain.additions,
+        result.additions,
+        :two_way,
+        prices_of(price),
+      )
+  }
+
   unpriced = repair_undirected(node_count, links, scores)
   start = unpriced.additions.map(link => (link.from, link.to))
   added = cheaper.settle(node_count, links, start, Preferences { scores }, :two_way, price)
@@ -326,6 +376,28 @@ pub fn repair_directed_named_priced<Node: Key + Copy + Owned>(
   price: fn(Node, Node) -> u32,
   scores: [Int] = [],
 ) -> PricedDirectedRepair<Node> fails Problem {
+  claim succeeds == is_valid_named_input(nodes, links, scores)
+  claim if fails Problem(problem) { problem.is_true_of_named(nodes, links, scores) }
+  claim if succeeds { result.additions.size == result.lower_bound() }
+  claim if succeeds {
+    result.total_price == result.additions.sum(link => link.price)
+  }
+
+  claim if succeeds {
+    spec plain = repair_directed(nodes.size, numbered(nodes, links), scores)
+    are_same_groups(nodes, result.sources, plain.sources)
+      and are_same_groups(nodes, result.sinks, plain.sinks)
+      and is_priced_repair(
+        nodes.size,
+        numbered(nodes, links),
+        scores,
+        plain.additions,
+        numbered_additions(nodes, result.additions),
+        :one_way,
+        prices_of((from, to) => price(nodes[from], nodes[to])),
+      )
+  }
+
   repair = repair_directed_priced(
     nodes.size,
     number_links(nodes, links),
@@ -333,8 +405,10 @@ pub fn repair_directed_named_priced<Node: Key + Copy + Owned>(
     scores,
   )
 
+  named = name_priced_links(nodes, repair.additions)
+  prove numbered_additions(nodes, named) == repair.additions
   PricedDirectedRepair {
-    additions: name_priced_links(nodes, repair.additions),
+    additions: named,
     total_price: repair.total_price,
     sources: name_groups(nodes, repair.sources),
     sinks: name_groups(nodes, repair.sinks),
@@ -349,6 +423,28 @@ pub fn repair_undirected_named_priced<Node: Key + Copy + Owned>(
   price: fn(Node, Node) -> u32,
   scores: [Int] = [],
 ) -> PricedUndirectedRepair<Node> fails Problem {
+  claim succeeds == is_valid_named_input(nodes, links, scores)
+  claim if fails Problem(problem) { problem.is_true_of_named(nodes, links, scores) }
+  claim if succeeds { result.additions.size == result.lower_bound() }
+  claim if succeeds {
+    result.total_price == result.additions.sum(link => link.price)
+  }
+
+  claim if succeeds {
+    spec plain = repair_undirected(nodes.size, numbered(nodes, links), scores)
+    are_same_groups(nodes, result.leaves, plain.leaves)
+      and are_same_groups(nodes, result.isolated, plain.isolated)
+      and is_priced_repair(
+        nodes.size,
+        numbered(nodes, links),
+        scores,
+        plain.additions,
+        numbered_additions(nodes, result.additions),
+        :two_way,
+        prices_of((from, to) => price(nodes[from], nodes[to])),
+      )
+  }
+
   repair = repair_undirected_priced(
     nodes.size,
     number_links(nodes, links),
@@ -356,8 +452,10 @@ pub fn repair_undirected_named_priced<Node: Key + Copy + Owned>(
     scores,
   )
 
+  named = name_priced_links(nodes, repair.additions)
+  prove numbered_additions(nodes, named) == repair.additions
   PricedUndirectedRepair {
-    additions: name_priced_links(nodes, repair.additions),
+    additions: named,
     total_price: repair.total_price,
     leaves: name_groups(nodes, repair.leaves),
     isolated: name_groups(nodes, repair.isolated),

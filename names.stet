@@ -16,6 +16,18 @@ pub spec fn numbered<Node: Key + Copy + Owned>(
   links.map(((from, to)) => (number_of(nodes, from), number_of(nodes, to)))
 }
 
+pub spec fn numbered_additions<Node: Key + Copy + Owned>(
+  nodes: [Node],
+  additions: [PricedLink<Node>],
+) -> List<PricedLink<Int>> {
+  additions.map(link => PricedLink {
+    from: number_of(nodes, link.from),
+    to: number_of(nodes, link.to),
+    is_parallel: link.is_parallel,
+    price: link.price,
+  })
+}
+
 // None of the first `count` names is an earlier node's too.
 pub spec fn are_distinct<Node: Key + Copy + Owned>(nodes: [Node], count: Int) -> Bool {
   every at, name in nodes { at >= count or number_of(nodes, name) == at }

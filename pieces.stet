@@ -34,6 +34,10 @@ pub fn Pieces.piece_of(self, node: Int) -> Int {
 
 // The nodes that are in the same piece as this one, in order.
 internal fn Pieces.nodes_with(self, node: Int) -> List<Int> {
+  proved require 0 <= node < @labels.size
+  claim every other in result { 0 <= other < @labels.size and @label(other) == @label(node) }
+  claim every other in 0..@labels.size { result.has(other) == (@label(other) == @label(node)) }
+
   piece = @piece_of(node)
   var nodes = List<Int>()
   for other, label in @labels {
@@ -46,6 +50,10 @@ internal fn Pieces.nodes_with(self, node: Int) -> List<Int> {
 // It's -1 for a number that isn't a node.
 pub spec fn Pieces.label(self, node: Int) -> Int {
   if 0 <= node < @labels.size { @labels[node] } else { -1 }
+}
+
+pub spec fn reaches_piece(pieces: Pieces, links: [(Int, Int)], from: Int, piece: Int) -> Bool {
+  any node in 0..pieces.labels.size { pieces.label(node) == piece and reaches(links, from, node) }
 }
 
 // How many of the links have just one end in the piece.
@@ -77,6 +85,10 @@ internal fn Pieces.condense(self, links: [(Int, Int)]) -> List<(Int, Int)> {
 
 // `larger` has these pieces as its nodes. This gives each of our nodes its label there.
 internal fn Pieces.merged(self, larger: Pieces) -> Pieces {
+  proved require larger.labels.size == @count
+  claim result.count == larger.count and result.labels.size == @labels.size
+  claim every node in 0..@labels.size { result.label(node) == larger.label(@label(node)) }
+
   Pieces { count: larger.count, labels: @labels.map(label => larger.labels[label]) }
 }
 

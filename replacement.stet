@@ -1,6 +1,8 @@
 // Finds the best link to take the place of one of a repair's.
 
 import ./additions { Direction, ask_price }
+import ./changes { Prices, prices_of, improves, price_of, total_price }
+import ./meaning { has_either_way, join_real_nodes, score_of, total_score }
 import ./pieces { Pieces }
 import ./preferences { Preferences }
 
@@ -15,10 +17,49 @@ internal fn better_link(
   direction: Direction,
   price: fn(Int, Int) -> u32,
 ) -> (Int, Int)? {
+  spec prices = prices_of(price)
+  spec node_count = pieces.labels.size
+  proved require join_real_nodes(node_count, [link]) and preferences.covers(node_count)
+  proved require node_count <= 1 << 29 and pieces.label(link.0) != pieces.label(link.1)
+  claim if result is some(other) {
+    can_replace(pieces, taken, other, link)
+      and beats(other, link, preferences.scores, direction, prices)
+  } else {
+    every from in 0..node_count {
+      every to in 0..node_count {
+        not (can_replace(pieces, taken, (from, to), link)
+          and beats((from, to), link, preferences.scores, direction, prices))
+      }
+    }
+  }
+
   heads = pieces.nodes_with(link.1)
   var best = link, lowest = ask_price(link, direction, price)
-  for from in pieces.nodes_with(link.0) {
-    for to in heads {
+  tails = pieces.nodes_with(link.0)
+  for i, from in tails {
+    invariant lowest == price_of(best, direction, prices)
+    invariant best == link
+      or (can_replace(pieces, taken, best, link)
+        and beats(best, link, preferences.scores, direction, prices))
+    invariant best != link or every a in tails[..i] {
+      every b in heads {
+        has_either_way(taken, a, b)
+          or not beats((a, b), link, preferences.scores, direction, prices)
+      }
+    }
+
+    spec was = best
+    for j, to in heads {
+      invariant lowest == price_of(best, direction, prices)
+      invariant best == link
+        or (can_replace(pieces, taken, best, link)
+          and beats(best, link, preferences.scores, direction, prices))
+      invariant best != link
+        or (was == link and every b in heads[..j] {
+          has_either_way(taken, from, b)
+            or not beats((from, b), link, preferences.scores, direction, prices)
+        })
+
       if taken.has((from, to)) or taken.has((to, from)) { continue }
       cost = ask_price((from, to), direction, price)
       if cost < lowest
@@ -30,4 +71,69 @@ internal fn better_link(
   }
 
   if best == link { none } else { best }
+}
+
+pub spec fn can_replace(
+  pieces: Pieces,
+  taken: [(Int, Int)],
+  other: (Int, Int),
+  link: (Int, Int),
+) -> Bool {
+  0 <= other.0 < pieces.labels.size
+    and 0 <= other.1 < pieces.labels.size
+    and pieces.label(other.0) == pieces.label(link.0)
+    and pieces.label(other.1) == pieces.label(link.1)
+    and not has_either_way(taken, other.0, other.1)
+}
+
+// `other` costs less than `link`, or costs the same and scores higher.
+pub spec fn beats(
+  other: (Int, Int),
+  link: (Int, Int),
+  scores: [Int],
+  direction: Direction,
+  prices: Prices,
+) -> Bool {
+  price_of(other, direction, prices) < price_of(link, direction, prices)
+    or (price_of(other, direction, prices) == price_of(link, direction, prices)
+      and score_of(scores, other.0) + score_of(scores, other.1)
+        > score_of(scores, link.0) + score_of(scores, link.1))
+}
+
+pub proof fn one_link_decides(
+  added: [(Int, Int)],
+  at: Int,
+  other: (Int, Int),
+  scores: [Int],
+  direction: Direction,
+  prices: Prices,
+) {
+  require 0 <= at < added.size
+  claim improves(added.with_item_at(at, other), added, scores, direction, prices)
+    == beats(other, added[at], scores, direction, prices)
+
+  one_price_changes(added, at, other, direction, prices)
+  one_score_changes(added, at, other, scores)
+}
+
+pub proof fn one_price_changes(
+  added: [(Int, Int)],
+  at: Int,
+  other: (Int, Int),
+  direction: Direction,
+  prices: Prices,
+) {
+  require 0 <= at < added.size
+  claim total_price(added.with_item_at(at, other), direction, prices)
+    == total_price(added, direction, prices)
+      - price_of(added[at], direction, prices)
+      + price_of(other, direction, prices)
+}
+
+proof fn one_score_changes(added: [(Int, Int)], at: Int, other: (Int, Int), scores: [Int]) {
+  require 0 <= at < added.size
+  claim total_score(scores, added.with_item_at(at, other))
+      - score_of(scores, other.0)
+      - score_of(scores, other.1)
+    == total_score(scores, added) - score_of(scores, added[at].0) - score_of(scores, added[at].1)
 }

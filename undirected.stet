@@ -29,6 +29,7 @@ internal fn plan(node_count: Size, links: [(Int, Int)], preferences: Preferences
   claim survives_any_loss(node_count, links + result.links)
   claim needs_two_way(node_count, links, result.links.size)
   claim result.links.size == result.leaves.size.ceil_div(2) + result.isolated.size
+  claim result.links.size <= node_count
   claim scores_best_two_way(node_count, links, preferences.scores, result.links)
   claim join_real_nodes(node_count, result.links)
   claim node_count == 2 or are_all_new(links, result.links)

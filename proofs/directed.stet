@@ -54,10 +54,6 @@ proof fn nodes_follow_pieces(
   }
 }
 
-spec fn reaches_piece(pieces: Pieces, links: [(Int, Int)], from: Int, piece: Int) -> Bool {
-  any node in 0..pieces.labels.size { pieces.label(node) == piece and reaches(links, from, node) }
-}
-
 // Any repair has a link out of each sink, and a link into each source.
 proof fn is_shortest_and_best(
   scores: [Int],

@@ -1,0 +1,205 @@
+// Why the search misses no way to hand destinations round.
+
+part of cheaper_directed
+
+// How much less the link at `at` would cost with another's destination.
+spec fn saving_of(added: [(Int, Int)], at: Int, other: Int, prices: Prices) -> Int {
+  require 0 <= at < added.size, 0 <= other < added.size
+
+  price_of(added[at], :one_way, prices) - price_of((added[at].0, added[other].1), :one_way, prices)
+}
+
+// The list has each possible index with its saving, and nothing else. The greatest comes first.
+spec fn lists_savings(
+  list: [(Int, Saving)],
+  count: Int,
+  is_possible: fn(Int) -> Bool,
+  saving_at: fn(Int) -> Int,
+) -> Bool {
+  (every (at, amount) in list {
+    0 <= at < count and is_possible(at) and amount == saving_at(at)
+  })
+    and every at in 0..count {
+      not is_possible(at) or any entry in list { entry.0 == at }
+    }
+}
+
+// This change makes no self-loop, it's cheaper, and no link saves more by it than the first.
+spec fn is_promising(
+  added: [(Int, Int)],
+  first: Int,
+  second: Int,
+  third: Int,
+  prices: Prices,
+) -> Bool {
+  0 <= first < added.size
+    and 0 <= second < added.size
+    and 0 <= third < added.size
+    and second != first
+    and third != first
+    and added[first].0 != added[second].1
+    and added[second].0 != added[third].1
+    and added[third].0 != added[first].1
+    and saving_of(added, second, third, prices) <= saving_of(added, first, second, prices)
+    and saving_of(added, third, first, prices) <= saving_of(added, first, second, prices)
+    and saving_of(added, first, second, prices)
+        + saving_of(added, second, third, prices)
+        + saving_of(added, third, first, prices)
+      > 0
+}
+
+spec fn is_no_use(
+  node_count: Int,
+  links: [(Int, Int)],
+  added: [(Int, Int)],
+  first: Int,
+  second: Int,
+  third: Int,
+  prices: Prices,
+) -> Bool {
+  not is_promising(added, first, second, third, prices)
+    or not all_reach_all(node_count, links + handed_round(added, first, second, third))
+}
+
+// No promising change that starts with this link works.
+pub spec fn leads_nowhere(
+  node_count: Int,
+  links: [(Int, Int)],
+  added: [(Int, Int)],
+  first: Int,
+  prices: Prices,
+) -> Bool {
+  opaque
+  every second in 0..added.size {
+    every third in 0..added.size {
+      is_no_use(node_count, links, added, first, second, third, prices)
+    }
+  }
+}
+
+spec fn highest_reached(pieces: Pieces, second: (Int, Int), third: (Int, Int)) -> Int {
+  if pieces.label(second.0) <= pieces.label(second.1) {
+    max(pieces.label(second.1), pieces.label(third.1))
+  } else {
+    pieces.label(second.1)
+  }
+}
+
+spec fn strands(pieces: Pieces, second: (Int, Int), third: (Int, Int)) -> Bool {
+  pieces.label(third.0) > highest_reached(pieces, second, third)
+}
+
+// No link would leave the pieces up to the highest that's reached.
+proof fn stranded_fails(
+  links: [(Int, Int)],
+  added: [(Int, Int)],
+  pieces: Pieces,
+  first: Int,
+  second: Int,
+  third: Int,
+) {
+  require 0 <= first < added.size, 0 <= second < added.size, 0 <= third < added.size
+  require pieces.fits(links + added.without(first)), are_within(pieces.labels.size, added)
+  claim if strands(pieces, added[second], added[third]) {
+    not all_reach_all(pieces.labels.size, links + handed_round(added, first, second, third))
+  } by {
+    highest = highest_reached(pieces, added[second], added[third])
+    changed = handed_round(added, first, second, third)
+    prove every at, link in added {
+      at == first or pieces.label(link.0) >= pieces.label(link.1)
+    } by {
+      if at != first {
+        prove link
+          == (links + added.without(first))[links.size + if at < first { at } else { at - 1 }]
+      }
+    }
+
+    prove routes.is_closed(links, node => pieces.label(node) <= highest)
+    prove routes.is_closed(changed, node => pieces.label(node) <= highest)
+    routes.stays_inside(links + changed, node => pieces.label(node) <= highest)
+    prove not reaches(links + changed, added[second].1, added[third].0)
+  }
+}
+
+// Handing round keeps the same ends, so only the price changes.
+proof fn savings_add_up(
+  node_count: Int,
+  added: [(Int, Int)],
+  first: Int,
+  second: Int,
+  third: Int,
+  prices: Prices,
+) {
+  require 0 <= first < added.size, 0 <= second < added.size, 0 <= third < added.size
+  require second != first, third != first, join_real_nodes(node_count, added)
+
+  spec changed = handed_round(added, first, second, third)
+  claim join_real_nodes(node_count, changed)
+    == (added[first].0 != added[second].1
+      and added[second].0 != added[third].1
+      and added[third].0 != added[first].1)
+  claim total_price(changed, :one_way, prices)
+    == total_price(added, :one_way, prices)
+      - saving_of(added, first, second, prices)
+      - saving_of(added, second, third, prices)
+      - saving_of(added, third, first, prices)
+
+  once = added.with_item_at(second, (added[second].0, added[third].1))
+  twice = once.with_item_at(third, (added[third].0, added[first].1))
+  one_price_changes(added, second, (added[second].0, added[third].1), :one_way, prices)
+  one_price_changes(once, third, (added[third].0, added[first].1), :one_way, prices)
+  one_price_changes(twice, first, (added[first].0, added[second].1), :one_way, prices)
+  prove changed[first] == (added[first].0, added[second].1)
+    and changed[third] == (added[third].0, added[first].1)
+  prove second == third or changed[second] == (added[second].0, added[third].1)
+}
+
+proof fn scores_stay(added: [(Int, Int)], first: Int, second: Int, third: Int, scores: [Int]) {
+  require 0 <= first < added.size, 0 <= second < added.size, 0 <= third < added.size
+  require second != first, third != first
+  claim total_score(scores, handed_round(added, first, second, third)) == total_score(scores, added)
+}
+
+// Any change that's cheaper is promising when it starts with the link that saves most.
+pub proof fn one_link_saves_most(
+  node_count: Int,
+  links: [(Int, Int)],
+  added: [(Int, Int)],
+  first: Int,
+  scores: [Int],
+  prices: Prices,
+) {
+  require 0 <= first < added.size, join_real_nodes(node_count, added)
+  require every at in 0..added.size { leads_nowhere(node_count, links, added, at, prices) }
+  claim resists_handing_round(node_count, links, added, first, scores, prices)
+
+  prove every second in 0..added.size {
+    every third in 0..added.size {
+      if second != first and third != first {
+        not is_better_repair(
+          node_count,
+          links,
+          handed_round(added, first, second, third),
+          added,
+          scores,
+          :one_way,
+          prices,
+        )
+      }
+    }
+  } by {
+    savings_add_up(node_count, added, first, second, third, prices)
+    scores_stay(added, first, second, third, scores)
+    changed = handed_round(added, first, second, third)
+    prove is_no_use(node_count, links, added, first, second, third, prices)
+    if second == third {
+      prove changed == handed_round(added, second, first, first)
+      prove is_no_use(node_count, links, added, second, first, first, prices)
+    } else {
+      prove changed == handed_round(added, second, third, first)
+      prove changed == handed_round(added, third, first, second)
+      prove is_no_use(node_count, links, added, second, third, first, prices)
+      prove is_no_use(node_count, links, added, third, first, second, prices)
+    }
+  }
+}

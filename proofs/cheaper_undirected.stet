@@ -1,0 +1,231 @@
+// Why the search misses no small change to a two-way repair.
+
+part of cheaper_undirected
+
+proof fn stays_new(links: [(Int, Int)], added: [(Int, Int)], at: Int, link: (Int, Int)) {
+  require 0 <= at < added.size, are_all_new(links, added)
+  claim are_all_new(links, added.with_item_at(at, link))
+    == not has_either_way(links + added.without(at), link.0, link.1)
+
+  rest = added.without(at)
+  changed = added.with_item_at(at, link)
+  prove changed[at] == link
+  prove every i in 0..at { changed[i] == rest[i] }
+  prove every i in at + 1..added.size { changed[i] == rest[i - 1] }
+  prove every i, other in rest {
+    other == changed[if i < at { i } else { i + 1 }]
+  }
+}
+
+// The replacements that `better_link` tries give repairs, and so do no others but their reverses.
+spec fn are_replacements(
+  forest: Forest,
+  links: [(Int, Int)],
+  added: [(Int, Int)],
+  at: Int,
+  taken: [(Int, Int)],
+) -> Bool {
+  0 <= at < added.size and every from in 0..forest.size() {
+    every to in 0..forest.size() {
+      spec is_tried = can_replace(forest.pieces, taken, (from, to), added[at])
+        or can_replace(forest.pieces, taken, (to, from), added[at])
+      if is_repair(forest.size(), links, added.with_item_at(at, (from, to)), :two_way) {
+        is_tried or (from, to) == added[at] or (to, from) == added[at]
+      } else {
+        not is_tried
+      }
+    }
+  }
+}
+
+proof fn replacements_are_exact(
+  forest: Forest,
+  links: [(Int, Int)],
+  added: [(Int, Int)],
+  at: Int,
+  taken: [(Int, Int)],
+) {
+  spec node_count = forest.size()
+  spec pieces = forest.pieces
+
+  require 0 <= at < added.size, needs(node_count, links, added.size, :two_way)
+  require is_repair(node_count, links, added, :two_way), forest.links == links + added.without(at)
+  require every link in taken { forest.bridges.has(link) }
+  require every (a, b) in forest.bridges {
+    if pieces.label(a) == pieces.label(added[at].0)
+        or pieces.label(b) == pieces.label(added[at].0) {
+      taken.has((a, b))
+    }
+  }
+
+  claim pieces.label(added[at].0) != pieces.label(added[at].1)
+  claim are_replacements(forest, links, added, at, taken)
+
+  same_pieces_serve(forest, links, added, at)
+  prove every from in 0..node_count {
+    every to in 0..node_count {
+      is_repair(node_count, links, added.with_item_at(at, (from, to)), :two_way)
+        == (joins_same_pieces(forest, (from, to), added[at])
+          and (node_count == 2 or not has_either_way(taken, from, to)))
+    }
+  } by {
+    if node_count != 2 { stays_new(links, added, at, (from, to)) }
+    if joins_same_pieces(forest, (from, to), added[at]) {
+      prove has_either_way(taken, from, to) == has_either_way(forest.links, from, to)
+      prove join_real_nodes(node_count, added.with_item_at(at, (from, to)))
+    }
+  }
+}
+
+proof fn no_link_beats(
+  forest: Forest,
+  links: [(Int, Int)],
+  added: [(Int, Int)],
+  at: Int,
+  taken: [(Int, Int)],
+  scores: [Int],
+  prices: Prices,
+) {
+  require are_replacements(forest, links, added, at, taken)
+  require every from in 0..forest.size() {
+    every to in 0..forest.size() {
+      not (can_replace(forest.pieces, taken, (from, to), added[at])
+        and beats((from, to), added[at], scores, :two_way, prices))
+    }
+  }
+
+  claim resists_replacing(forest.size(), links, added, at, scores, :two_way, prices)
+
+  prove every from in 0..forest.size() {
+    every to in 0..forest.size() {
+      not is_better_repair(
+        forest.size(),
+        links,
+        added.with_item_at(at, (from, to)),
+        added,
+        scores,
+        :two_way,
+        prices,
+      )
+    }
+  } by {
+    one_link_decides(added, at, (from, to), scores, :two_way, prices)
+    prove beats((from, to), added[at], scores, :two_way, prices)
+      == beats((to, from), added[at], scores, :two_way, prices)
+  }
+}
+
+// This pairing makes no self-loop, and its two links cost less than the old two.
+spec fn is_cheaper(
+  added: [(Int, Int)],
+  first: Int,
+  second: Int,
+  is_crossed: Bool,
+  prices: Prices,
+) -> Bool {
+  if not (0 <= first < added.size and 0 <= second < added.size and first != second) { return false }
+  (a, b) = added[first]
+  (c, d) = if is_crossed { (added[second].1, added[second].0) } else { added[second] }
+  a != c
+    and b != d
+    and price_of((a, c), :two_way, prices) + price_of((b, d), :two_way, prices)
+      < price_of(added[first], :two_way, prices) + price_of(added[second], :two_way, prices)
+}
+
+// The list has each cheaper pairing with a link before `limit`.
+spec fn lists_trades(
+  trades: [Trade],
+  added: [(Int, Int)],
+  first: Int,
+  limit: Int,
+  prices: Prices,
+) -> Bool {
+  every second in 0..limit {
+    every is_crossed: Bool {
+      if is_cheaper(added, first, second, is_crossed, prices) {
+        any trade in trades { trade.second == second and trade.is_crossed == is_crossed }
+      }
+    }
+  }
+}
+
+proof fn only_two_prices_change(
+  node_count: Int,
+  added: [(Int, Int)],
+  first: Int,
+  second: Int,
+  is_crossed: Bool,
+  prices: Prices,
+) {
+  require 0 <= first < added.size, 0 <= second < added.size, first != second
+  require join_real_nodes(node_count, added)
+
+  spec changed = paired(added, first, second, is_crossed)
+  claim is_cheaper(added, first, second, is_crossed, prices)
+    == (join_real_nodes(node_count, changed)
+      and total_price(changed, :two_way, prices) < total_price(added, :two_way, prices))
+
+  one_price_changes(added, first, changed[first], :two_way, prices)
+  one_price_changes(
+    added.with_item_at(first, changed[first]),
+    second,
+    changed[second],
+    :two_way,
+    prices,
+  )
+  prove changed[first].0 == added[first].0 and changed[second].0 == added[first].1
+}
+
+proof fn unflagged_are_new(links: [(Int, Int)], flagged: [NewLink<Int>]) {
+  require are_flagged_exactly(links, flagged, :two_way)
+  claim flagged.any(link => link.is_parallel) != are_all_new(links, pairs(flagged))
+
+  added = pairs(flagged)
+  prove every j, link in flagged {
+    link.is_parallel
+      == (has_either_way(links, link.from, link.to) or any i in 0..j {
+        added[i] == (link.from, link.to) or added[i] == (link.to, link.from)
+      })
+  }
+}
+
+// Pairing differently keeps the same ends, so it can only improve the price.
+proof fn no_trade_is_better(
+  node_count: Int,
+  links: [(Int, Int)],
+  added: [(Int, Int)],
+  first: Int,
+  scores: [Int],
+  prices: Prices,
+) {
+  require 0 <= first < added.size, join_real_nodes(node_count, added)
+  require every second in 0..added.size {
+    every is_crossed: Bool {
+      if is_cheaper(added, first, second, is_crossed, prices) {
+        not is_repair(node_count, links, paired(added, first, second, is_crossed), :two_way)
+      }
+    }
+  }
+
+  claim resists_pairing(node_count, links, added, first, scores, prices)
+
+  prove every second in 0..added.size {
+    every is_crossed: Bool {
+      if second != first {
+        not is_better_repair(
+          node_count,
+          links,
+          paired(added, first, second, is_crossed),
+          added,
+          scores,
+          :two_way,
+          prices,
+        )
+      }
+    }
+  } by {
+    only_two_prices_change(node_count, added, first, second, is_crossed, prices)
+    prove total_score(scores, paired(added, first, second, is_crossed))
+      == total_score(scores, added)
+  }
+}
