@@ -3,7 +3,7 @@
 pub module
 
 import ./changes { price_of, prices_of }
-import ./meaning { are_within }
+import ./meaning { are_within, join_real_nodes }
 
 pub data NewLink<Node> {
   from: Node,
@@ -75,39 +75,61 @@ internal fn flag_parallel(
   additions
 }
 
-// A two-way price is only asked for with the earlier node first.
-internal fn ask_price(link: (Int, Int), direction: Direction, price: fn(Int, Int) -> u32) -> u32 {
-  proved require are_within(1 << 29, [link])
-  claim result == price_of(link, direction, prices_of(price))
+// The user's function is given the ends' names, and a two-way link's earlier node comes first.
+internal fn ask_price<Node: Copy + Owned>(
+  link: (Int, Int),
+  direction: Direction,
+  nodes: [Node],
+  price: fn(Node, Node) -> u32,
+) -> u32 {
+  proved require join_real_nodes(nodes.size, [link])
+  claim result == price_of(link, direction, prices_of(nodes, price))
 
-  (from, to) = link
-  if direction == :two_way and to < from {
-    call_price(price, to, from)
-  } else {
-    call_price(price, from, to)
-  }
+  (from, to) = if direction == :two_way and link.1 < link.0 { (link.1, link.0) } else { link }
+  call_price(price, nodes[from], nodes[to])
 }
 
-// A claim can't speak of the calls of a parameter, but it can of this.
-internal fn call_price(price: fn(Int, Int) -> u32, from: Int, to: Int) -> u32 { price(from, to) }
+// A claim can't ask whether a parameter's call returns, but it can ask that of this.
+internal fn call_price<Node: Copy + Owned>(
+  price: fn(Node, Node) -> u32,
+  from: Node,
+  to: Node,
+) -> u32 {
+  price(from, to)
+}
 
-internal fn with_prices(
+internal fn with_prices<Node: Copy + Owned>(
   additions: [NewLink<Int>],
   direction: Direction,
-  price: fn(Int, Int) -> u32,
+  nodes: [Node],
+  price: fn(Node, Node) -> u32,
 ) -> List<PricedLink<Int>> {
-  proved require are_within(1 << 29, pairs(additions))
+  proved require join_real_nodes(nodes.size, pairs(additions))
   claim without_prices(result) == additions and priced_pairs(result) == pairs(additions)
   claim every link in result {
-    link.price == price_of((link.from, link.to), direction, prices_of(price))
+    link.price == price_of((link.from, link.to), direction, prices_of(nodes, price))
   }
 
   additions.map(link => PricedLink {
     from: link.from,
     to: link.to,
     is_parallel: link.is_parallel,
-    price: ask_price((link.from, link.to), direction, price),
+    price: ask_price((link.from, link.to), direction, nodes, price),
   })
+}
+
+internal fn sum_prices<Node: Copy + Owned>(additions: [PricedLink<Node>]) -> Int {
+  proved require additions.size <= 1 << 29
+  claim result == additions.sum(link => link.price)
+
+  var total = 0
+  for at, link in additions {
+    invariant total == additions[..at].sum(done => done.price) and 0 <= total <= at << 32
+
+    total += link.price
+  }
+
+  total
 }
 
 // The only links that a proposal could repeat. A large graph's other links are never hashed.

@@ -9,25 +9,22 @@ import ./additions {
 }
 import ./meaning { all_reach_all, are_all_new, join_real_nodes, survives_any_loss, total_score }
 
-// What the user's function says for each two numbers that could be nodes.
+// What the user's function says for each two nodes, by their numbers.
 pub spec data Prices { rows: List<List<u32>> }
 
-pub spec fn prices_of(price: fn(Int, Int) -> u32) -> Prices {
+pub spec fn prices_of<Node: Copy + Owned>(nodes: [Node], price: fn(Node, Node) -> u32) -> Prices {
   opaque
 
-  Prices {
-    rows: range_list(0, 1 << 29)
-      .map(from => range_list(0, 1 << 29).map(to => answer_of(price, from, to))),
-  }
+  Prices { rows: nodes.map(from => nodes.map(to => answer_of(price, from, to))) }
 }
 
 // The function may panic on ends that it's never asked about, and its answer then counts as 0.
-pub spec fn answer_of(price: fn(Int, Int) -> u32, from: Int, to: Int) -> u32 {
-  if 0 <= from < 1 << 29 and 0 <= to < 1 << 29 and call_price(price, from, to) returns _ {
-    call_price(price, from, to)
-  } else {
-    0
-  }
+pub spec fn answer_of<Node: Copy + Owned>(
+  price: fn(Node, Node) -> u32,
+  from: Node,
+  to: Node,
+) -> u32 {
+  if call_price(price, from, to) returns _ { call_price(price, from, to) } else { 0 }
 }
 
 pub spec fn Prices.get(self, from: Int, to: Int) -> Int {

@@ -1,40 +1,83 @@
 // Makes small changes to a shortest repair, until none of them improves it.
 
-import ./additions { Direction }
+import ./additions { Direction, NewLink, PricedLink, flag_parallel, pairs, with_prices }
 import ./changes {
-  Prices, prices_of, improves, is_repair, is_settled, resists_handing_round, resists_pairing,
-  resists_replacing, total_price,
+  Prices, prices_of, improves, is_priced_repair, is_repair, is_settled, resists_handing_round,
+  resists_pairing, resists_replacing, total_price,
 }
 import ./cheaper_directed { leads_nowhere, one_link_saves_most }
-import ./cheaper_undirected
+import ./cheaper_undirected { unflagged_are_new }
 import ./condensed { Condensed }
-import ./meaning { score_of, total_score }
+import ./directed { shortest_wastes_nothing }
+import ./meaning { score_of, scores_best_one_way, scores_best_two_way, total_score }
 import ./preferences { Preferences }
 import ./proofs/shortest { needs }
 
+// Starts from the unpriced repair's links. `nodes` has the names that `price` is given.
+internal fn priced_additions<Node: Copy + Owned>(
+  links: [(Int, Int)],
+  unpriced: [NewLink<Int>],
+  scores: [Int],
+  direction: Direction,
+  nodes: [Node],
+  price: fn(Node, Node) -> u32,
+) -> List<PricedLink<Int>> {
+  proved require needs(nodes.size, links, unpriced.size, direction)
+  proved require scores.size == 0 or scores.size == nodes.size
+  proved require is_repair(nodes.size, links, pairs(unpriced), direction)
+  proved require match direction {
+    :one_way => scores_best_one_way(nodes.size, links, scores, pairs(unpriced))
+    :two_way => scores_best_two_way(nodes.size, links, scores, pairs(unpriced))
+  }
+
+  claim is_priced_repair(
+    nodes.size,
+    links,
+    scores,
+    unpriced,
+    result,
+    direction,
+    prices_of(nodes, price),
+  )
+
+  start = unpriced.map(link => (link.from, link.to))
+  added = settle(links, start, Preferences { scores }, direction, nodes, price)
+  prove total_score(scores, added) <= total_score(scores, start)
+  flagged = flag_parallel(nodes.size, links, added, direction)
+  proof if direction == :one_way {
+    shortest_wastes_nothing(nodes.size, links, added)
+  } else {
+    unflagged_are_new(links, flagged)
+  }
+
+  prove (direction == :two_way and nodes.size == 2)
+    or every link in flagged { not link.is_parallel }
+  with_prices(flagged, direction, nodes, price)
+}
+
 // A change often makes room for another to the same links, so a round tries just those that changed
 // in the round before. It takes a quiet round of all the links to end the search.
-internal fn settle(
-  node_count: Size,
+fn settle<Node: Copy + Owned>(
   links: [(Int, Int)],
   start: [(Int, Int)],
   preferences: Preferences,
   direction: Direction,
-  price: fn(Int, Int) -> u32,
+  nodes: [Node],
+  price: fn(Node, Node) -> u32,
 ) -> List<(Int, Int)> {
-  spec prices = prices_of(price)
+  spec prices = prices_of(nodes, price)
   spec scores = preferences.scores
-  proved require needs(node_count, links, start.size, direction) and preferences.covers(node_count)
-  proved require is_repair(node_count, links, start, direction)
-  claim result.size == start.size and is_repair(node_count, links, result, direction)
+  proved require needs(nodes.size, links, start.size, direction) and preferences.covers(nodes.size)
+  proved require is_repair(nodes.size, links, start, direction)
+  claim result.size == start.size and is_repair(nodes.size, links, result, direction)
   claim result == start or improves(result, start, scores, direction, prices)
-  claim is_settled(node_count, links, result, scores, direction, prices)
+  claim is_settled(nodes.size, links, result, scores, direction, prices)
 
-  condensed: Condensed? = if direction == :one_way { Condensed(node_count, links) } else { none }
+  condensed: Condensed? = if direction == :one_way { Condensed(nodes.size, links) } else { none }
   var added = copy start, is_due = List.filled(start.size, true)
   loop {
     invariant added.size == is_due.size == start.size
-      and is_repair(node_count, links, added, direction)
+      and is_repair(nodes.size, links, added, direction)
     invariant added == start or improves(added, start, scores, direction, prices)
     decreases (
       total_price(added, direction, prices),
@@ -44,19 +87,19 @@ internal fn settle(
 
     before = copy added
     for at, flag in is_due {
-      invariant added.size == start.size and is_repair(node_count, links, added, direction)
+      invariant added.size == start.size and is_repair(nodes.size, links, added, direction)
       invariant improves(added, before, scores, direction, prices)
         or (added == before and every tried in 0..at {
           if is_due[tried] {
-            was_tried(node_count, links, before, tried, scores, direction, prices)
+            was_tried(nodes.size, links, before, tried, scores, direction, prices)
           }
         })
 
       if not flag { continue }
       better = if condensed is some(graph) {
-        cheaper_directed.improve(graph, added, at, preferences, price)
+        cheaper_directed.improve(graph, added, at, preferences, nodes, price)
       } else {
-        cheaper_undirected.improve(node_count, links, added, at, preferences, price)
+        cheaper_undirected.improve(links, added, at, preferences, nodes, price)
       }
 
       added = better else continue
@@ -66,7 +109,7 @@ internal fn settle(
     proof totals_are_bounded(before, scores, direction, prices)
     is_quiet = added == before
     if is_quiet and is_due.all(flag => flag) {
-      proof all_were_tried(node_count, links, added, scores, direction, prices)
+      proof all_were_tried(nodes.size, links, added, scores, direction, prices)
       return added
     }
 

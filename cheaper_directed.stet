@@ -20,16 +20,17 @@ import ./replacement { better_link, one_link_decides, one_price_changes }
 type Saving = Int where -(1 << 32) < it < 1 << 32
 
 // The repair after a small change to the link at this index, if there's one that improves it.
-internal fn improve(
+internal fn improve<Node: Copy + Owned>(
   graph: Condensed,
   added: [(Int, Int)],
   at: Size,
   preferences: Preferences,
-  price: fn(Int, Int) -> u32,
+  nodes: [Node],
+  price: fn(Node, Node) -> u32,
 ) -> List<(Int, Int)>? {
-  spec prices = prices_of(price)
+  spec prices = prices_of(nodes, price)
   spec scores = preferences.scores
-  proved require at < added.size and preferences.covers(graph.size())
+  proved require at < added.size and nodes.size == graph.size() and preferences.covers(nodes.size)
   proved require needs(graph.size(), graph.links, added.size, :one_way)
   proved require is_repair(graph.size(), graph.links, added, :one_way)
   claim if result is some(better) {
@@ -43,7 +44,7 @@ internal fn improve(
   prove added[..at] + added[at + 1..] == added.without(at)
   pieces = graph.pieces_with(added[..at] + added[at + 1..])
   proof same_pieces_serve(graph.links, added, at, pieces)
-  link = better_link(pieces, added[at], [], preferences, :one_way, price) else {
+  link = better_link(pieces, added[at], [], preferences, :one_way, nodes, price) else {
     prove every from in 0..graph.size() {
       every to in 0..graph.size() {
         not is_better_repair(
@@ -60,7 +61,7 @@ internal fn improve(
       one_link_decides(added, at, (from, to), scores, :one_way, prices)
     }
 
-    return hand_round(graph, pieces, added, at, price)
+    return hand_round(graph, pieces, added, at, nodes, price)
   }
 
   var changed = copy added
@@ -75,16 +76,18 @@ internal fn improve(
 // link, the two trade. `pieces` are those of the repaired graph without the first link.
 //
 // One of the links saves the most. Each has its turn to be first, so only that case is tried.
-fn hand_round(
+fn hand_round<Node: Copy + Owned>(
   graph: Condensed,
   pieces: Pieces,
   added: [(Int, Int)],
   first: Size,
-  price: fn(Int, Int) -> u32,
+  nodes: [Node],
+  price: fn(Node, Node) -> u32,
 ) -> List<(Int, Int)>? {
-  spec prices = prices_of(price)
+  spec prices = prices_of(nodes, price)
   spec node_count = graph.size()
-  proved require first < added.size <= node_count <= 1 << 29 and join_real_nodes(node_count, added)
+  proved require first < added.size <= node_count == nodes.size
+    and join_real_nodes(node_count, added)
   proved require pieces.labels.size == node_count
     and pieces.fits(graph.links + added.without(first))
   claim if result is some(better) {
@@ -95,10 +98,11 @@ fn hand_round(
     leads_nowhere(node_count, graph.links, added, first, prices)
   }
 
-  now = added.map(link => ask_price(link, :one_way, price))
-  seconds = best_first(added.map(link => saving(now[first], (added[first].0, link.1), price)))
+  now = added.map(link => ask_price(link, :one_way, nodes, price))
+  seconds =
+    best_first(added.map(link => saving(now[first], (added[first].0, link.1), nodes, price)))
   thirds = best_first(
-    List.filled_by(added.size, at => saving(now[at], (added[at].0, added[first].1), price))
+    List.filled_by(added.size, at => saving(now[at], (added[at].0, added[first].1), nodes, price))
   )
   prove every at, cost in now { cost == price_of(added[at], :one_way, prices) }
   prove lists_savings(
@@ -132,7 +136,7 @@ fn hand_round(
         continue
       }
 
-      middle = saving(now[second], (added[second].0, added[third].1), price) else continue
+      middle = saving(now[second], (added[second].0, added[third].1), nodes, price) else continue
       if middle > most or most + middle + last <= 0 { continue }
 
       var changed = copy added
@@ -175,16 +179,21 @@ fn best_first(savings: [Saving?]) -> List<(Int, Saving)> {
 }
 
 // How much less than `now` this link would cost, or none if it's a self-loop.
-fn saving(now: u32, link: (Int, Int), price: fn(Int, Int) -> u32) -> Saving? {
-  spec prices = prices_of(price)
-  proved require are_within(1 << 29, [link])
+fn saving<Node: Copy + Owned>(
+  now: u32,
+  link: (Int, Int),
+  nodes: [Node],
+  price: fn(Node, Node) -> u32,
+) -> Saving? {
+  spec prices = prices_of(nodes, price)
+  proved require are_within(nodes.size, [link])
   claim if result is some(amount) {
     link.0 != link.1 and amount == now - price_of(link, :one_way, prices)
   } else {
     link.0 == link.1
   }
 
-  if link.0 == link.1 { none } else { Int(now) - ask_price(link, :one_way, price) }
+  if link.0 == link.1 { none } else { Int(now) - ask_price(link, :one_way, nodes, price) }
 }
 
 // Whether the first link's new destination plainly couldn't reach the third link, which is the only

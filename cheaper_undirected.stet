@@ -15,29 +15,29 @@ import ./proofs/shortest { needs }
 import ./replacement { beats, better_link, can_replace, one_link_decides, one_price_changes }
 
 // The repair after a small change to the link at this index, if there's one that improves it.
-internal fn improve(
-  node_count: Size,
+internal fn improve<Node: Copy + Owned>(
   links: [(Int, Int)],
   added: [(Int, Int)],
   at: Size,
   preferences: Preferences,
-  price: fn(Int, Int) -> u32,
+  nodes: [Node],
+  price: fn(Node, Node) -> u32,
 ) -> List<(Int, Int)>? {
-  spec prices = prices_of(price)
+  spec prices = prices_of(nodes, price)
   spec scores = preferences.scores
-  proved require at < added.size and preferences.covers(node_count)
-  proved require needs(node_count, links, added.size, :two_way)
-  proved require is_repair(node_count, links, added, :two_way)
+  proved require at < added.size and preferences.covers(nodes.size)
+  proved require needs(nodes.size, links, added.size, :two_way)
+  proved require is_repair(nodes.size, links, added, :two_way)
   claim if result is some(better) {
     better.size == added.size
-      and is_better_repair(node_count, links, better, added, scores, :two_way, prices)
+      and is_better_repair(nodes.size, links, better, added, scores, :two_way, prices)
   } else {
-    resists_replacing(node_count, links, added, at, scores, :two_way, prices)
-      and resists_pairing(node_count, links, added, at, scores, prices)
+    resists_replacing(nodes.size, links, added, at, scores, :two_way, prices)
+      and resists_pairing(nodes.size, links, added, at, scores, prices)
   }
 
   prove links + added[..at] + added[at + 1..] == links + added.without(at)
-  forest = Forest(node_count, links + added[..at] + added[at + 1..])
+  forest = Forest(nodes.size, links + added[..at] + added[at + 1..])
 
   // A link between two pieces is a bridge, and at most one of those has an end in this piece.
   piece = forest.pieces.piece_of(added[at].0)
@@ -46,11 +46,11 @@ internal fn improve(
   })
 
   proof replacements_are_exact(forest, links, added, at, taken)
-  link = better_link(forest.pieces, added[at], taken, preferences, :two_way, price) else {
+  link = better_link(forest.pieces, added[at], taken, preferences, :two_way, nodes, price) else {
     proof no_link_beats(forest, links, added, at, taken, scores, prices)
-    better = pair_differently(node_count, links, added, at, price)
+    better = pair_differently(links, added, at, nodes, price)
     proof if better is none {
-      no_trade_is_better(node_count, links, added, at, scores, prices)
+      no_trade_is_better(nodes.size, links, added, at, scores, prices)
     }
 
     return better
@@ -64,35 +64,35 @@ internal fn improve(
 }
 
 // Looks for a cheaper repair in which the link `first` trades an end with another.
-fn pair_differently(
-  node_count: Size,
+fn pair_differently<Node: Copy + Owned>(
   links: [(Int, Int)],
   added: [(Int, Int)],
   first: Size,
-  price: fn(Int, Int) -> u32,
+  nodes: [Node],
+  price: fn(Node, Node) -> u32,
 ) -> List<(Int, Int)>? {
-  spec prices = prices_of(price)
-  proved require first < added.size and needs(node_count, links, added.size, :two_way)
-  proved require join_real_nodes(node_count, added)
+  spec prices = prices_of(nodes, price)
+  proved require first < added.size and needs(nodes.size, links, added.size, :two_way)
+  proved require join_real_nodes(nodes.size, added)
   claim if result is some(better) {
     better.size == added.size
-      and is_repair(node_count, links, better, :two_way)
+      and is_repair(nodes.size, links, better, :two_way)
       and total_price(better, :two_way, prices) < total_price(added, :two_way, prices)
   } else {
     every second in 0..added.size {
       every is_crossed: Bool {
         if is_cheaper(added, first, second, is_crossed, prices) {
-          not is_repair(node_count, links, paired(added, first, second, is_crossed), :two_way)
+          not is_repair(nodes.size, links, paired(added, first, second, is_crossed), :two_way)
         }
       }
     }
   }
 
-  trades = cheaper_trades(added, first, price)
+  trades = cheaper_trades(added, first, nodes, price)
   for at, trade in trades {
     invariant every tried in trades[..at] {
       not is_repair(
-        node_count,
+        nodes.size,
         links,
         paired(added, first, tried.second, tried.is_crossed),
         :two_way,
@@ -103,15 +103,15 @@ fn pair_differently(
     (changed[first], changed[trade.second]) =
       traded(added[first], added[trade.second], trade.is_crossed)
     prove changed == paired(added, first, trade.second, trade.is_crossed)
-    proof only_two_prices_change(node_count, added, first, trade.second, trade.is_crossed, prices)
-    prove node_count != 2
-    flagged = flag_parallel(node_count, links, changed, :two_way)
+    proof only_two_prices_change(nodes.size, added, first, trade.second, trade.is_crossed, prices)
+    prove nodes.size != 2
+    flagged = flag_parallel(nodes.size, links, changed, :two_way)
     proof unflagged_are_new(links, flagged)
     if flagged.any(link => link.is_parallel) { continue }
 
-    forest = Forest(node_count, links + changed)
+    forest = Forest(nodes.size, links + changed)
     proof if forest.pieces.count <= 1 { one_piece_survives(forest) }
-    proof if survives_any_loss(node_count, links + changed) { one_piece_is_all(forest) }
+    proof if survives_any_loss(nodes.size, links + changed) { one_piece_is_all(forest) }
     if forest.pieces.count <= 1 { return changed }
   }
 
@@ -122,9 +122,14 @@ fn pair_differently(
 data Trade { second: Size, is_crossed: Bool, saving: Int }
 
 // The best comes first.
-fn cheaper_trades(added: [(Int, Int)], first: Size, price: fn(Int, Int) -> u32) -> List<Trade> {
-  spec prices = prices_of(price)
-  proved require first < added.size and join_real_nodes(1 << 29, added)
+fn cheaper_trades<Node: Copy + Owned>(
+  added: [(Int, Int)],
+  first: Size,
+  nodes: [Node],
+  price: fn(Node, Node) -> u32,
+) -> List<Trade> {
+  spec prices = prices_of(nodes, price)
+  proved require first < added.size and join_real_nodes(nodes.size, added)
   claim every trade in result {
     is_cheaper(added, first, trade.second, trade.is_crossed, prices)
   }
@@ -140,8 +145,8 @@ fn cheaper_trades(added: [(Int, Int)], first: Size, price: fn(Int, Int) -> u32) 
     invariant lists_trades(trades, added, first, second, prices)
 
     if second == first { continue }
-    if trade_of(added, first, second, false, price) is some(trade) { trades.push(trade) }
-    if trade_of(added, first, second, true, price) is some(trade) { trades.push(trade) }
+    if trade_of(added, first, second, false, nodes, price) is some(trade) { trades.push(trade) }
+    if trade_of(added, first, second, true, nodes, price) is some(trade) { trades.push(trade) }
   }
 
   trades.sort_by(trade => -trade.saving)
@@ -149,16 +154,17 @@ fn cheaper_trades(added: [(Int, Int)], first: Size, price: fn(Int, Int) -> u32) 
 }
 
 // It's none if the trade would make a self-loop, or save nothing.
-fn trade_of(
+fn trade_of<Node: Copy + Owned>(
   added: [(Int, Int)],
   first: Size,
   second: Size,
   is_crossed: Bool,
-  price: fn(Int, Int) -> u32,
+  nodes: [Node],
+  price: fn(Node, Node) -> u32,
 ) -> Trade? {
-  spec prices = prices_of(price)
+  spec prices = prices_of(nodes, price)
   proved require first < added.size and second < added.size and first != second
-  proved require join_real_nodes(1 << 29, added)
+  proved require join_real_nodes(nodes.size, added)
   claim (result is not none) == is_cheaper(added, first, second, is_crossed, prices)
   claim if result is some(trade) {
     trade.second == second and trade.is_crossed == is_crossed and trade.saving > 0
@@ -166,10 +172,10 @@ fn trade_of(
 
   (one, other) = traded(added[first], added[second], is_crossed)
   if one.0 == one.1 or other.0 == other.1 { return none }
-  saving = Int(ask_price(added[first], :two_way, price))
-    + ask_price(added[second], :two_way, price)
-    - ask_price(one, :two_way, price)
-    - ask_price(other, :two_way, price)
+  saving = Int(ask_price(added[first], :two_way, nodes, price))
+    + ask_price(added[second], :two_way, nodes, price)
+    - ask_price(one, :two_way, nodes, price)
+    - ask_price(other, :two_way, nodes, price)
   if saving > 0 { Trade { second, is_crossed, saving } } else { none }
 }
 

@@ -3,7 +3,7 @@
 
 pub module
 
-import ./additions { are_flagged_exactly, flag_parallel, pairs, with_prices }
+import ./additions { are_flagged_exactly, flag_parallel, pairs, sum_prices }
 import ./changes { is_priced_repair, prices_of }
 import ./cheaper
 import ./directed
@@ -13,7 +13,7 @@ import ./meaning {
 }
 import ./names {
   are_distinct, are_same_groups, are_same_links, name_groups, name_links, name_priced_links,
-  number_of, numbered, numbered_additions,
+  number_of, numbered, numbered_additions, own_numbers,
 }
 import ./preferences { Preferences }
 import ./undirected
@@ -292,17 +292,15 @@ pub fn repair_directed_priced(
         plain.additions,
         result.additions,
         :one_way,
-        prices_of(price),
+        prices_of(own_numbers(node_count), price),
       )
   }
 
   unpriced = repair_directed(node_count, links, scores)
-  start = unpriced.additions.map(link => (link.from, link.to))
-  added = cheaper.settle(node_count, links, start, Preferences { scores }, :one_way, price)
-  proof directed.shortest_wastes_nothing(node_count, links, added)
-  priced = with_prices(flag_parallel(node_count, links, added, :one_way), :one_way, price)
+  nodes = own_numbers(node_count)
+  priced = cheaper.priced_additions(links, unpriced.additions, scores, :one_way, nodes, price)
   PricedDirectedRepair {
-    total_price: priced.sum(link => Int(link.price)),
+    total_price: sum_prices(priced),
     additions: priced,
     sources: unpriced.sources,
     sinks: unpriced.sinks,
@@ -353,16 +351,15 @@ pub fn repair_undirected_priced(
         plain.additions,
         result.additions,
         :two_way,
-        prices_of(price),
+        prices_of(own_numbers(node_count), price),
       )
   }
 
   unpriced = repair_undirected(node_count, links, scores)
-  start = unpriced.additions.map(link => (link.from, link.to))
-  added = cheaper.settle(node_count, links, start, Preferences { scores }, :two_way, price)
-  priced = with_prices(flag_parallel(node_count, links, added, :two_way), :two_way, price)
+  nodes = own_numbers(node_count)
+  priced = cheaper.priced_additions(links, unpriced.additions, scores, :two_way, nodes, price)
   PricedUndirectedRepair {
-    total_price: priced.sum(link => Int(link.price)),
+    total_price: sum_prices(priced),
     additions: priced,
     leaves: unpriced.leaves,
     isolated: unpriced.isolated,
@@ -394,24 +391,20 @@ pub fn repair_directed_named_priced<Node: Key + Copy + Owned>(
         plain.additions,
         numbered_additions(nodes, result.additions),
         :one_way,
-        prices_of((from, to) => price(nodes[from], nodes[to])),
+        prices_of(nodes, price),
       )
   }
 
-  repair = repair_directed_priced(
-    nodes.size,
-    number_links(nodes, links),
-    (from, to) => price(nodes[from], nodes[to]),
-    scores,
-  )
-
-  named = name_priced_links(nodes, repair.additions)
-  prove numbered_additions(nodes, named) == repair.additions
+  in_numbers = number_links(nodes, links)
+  unpriced = repair_directed(nodes.size, in_numbers, scores)
+  priced = cheaper.priced_additions(in_numbers, unpriced.additions, scores, :one_way, nodes, price)
+  named = name_priced_links(nodes, priced)
+  prove numbered_additions(nodes, named) == priced
   PricedDirectedRepair {
+    total_price: sum_prices(named),
     additions: named,
-    total_price: repair.total_price,
-    sources: name_groups(nodes, repair.sources),
-    sinks: name_groups(nodes, repair.sinks),
+    sources: name_groups(nodes, unpriced.sources),
+    sinks: name_groups(nodes, unpriced.sinks),
   }
 }
 
@@ -441,24 +434,20 @@ pub fn repair_undirected_named_priced<Node: Key + Copy + Owned>(
         plain.additions,
         numbered_additions(nodes, result.additions),
         :two_way,
-        prices_of((from, to) => price(nodes[from], nodes[to])),
+        prices_of(nodes, price),
       )
   }
 
-  repair = repair_undirected_priced(
-    nodes.size,
-    number_links(nodes, links),
-    (from, to) => price(nodes[from], nodes[to]),
-    scores,
-  )
-
-  named = name_priced_links(nodes, repair.additions)
-  prove numbered_additions(nodes, named) == repair.additions
+  in_numbers = number_links(nodes, links)
+  unpriced = repair_undirected(nodes.size, in_numbers, scores)
+  priced = cheaper.priced_additions(in_numbers, unpriced.additions, scores, :two_way, nodes, price)
+  named = name_priced_links(nodes, priced)
+  prove numbered_additions(nodes, named) == priced
   PricedUndirectedRepair {
+    total_price: sum_prices(named),
     additions: named,
-    total_price: repair.total_price,
-    leaves: name_groups(nodes, repair.leaves),
-    isolated: name_groups(nodes, repair.isolated),
+    leaves: name_groups(nodes, unpriced.leaves),
+    isolated: name_groups(nodes, unpriced.isolated),
   }
 }
 

@@ -28,6 +28,13 @@ pub spec fn numbered_additions<Node: Key + Copy + Owned>(
   })
 }
 
+// Numbered nodes have their numbers as their names.
+pub fn own_numbers(node_count: Size) -> List<Int> {
+  claim result.size == node_count and every at, name in result { name == at }
+
+  List.filled_by(node_count, node => node)
+}
+
 // None of the first `count` names is an earlier node's too.
 pub spec fn are_distinct<Node: Key + Copy + Owned>(nodes: [Node], count: Int) -> Bool {
   every at, name in nodes { at >= count or number_of(nodes, name) == at }

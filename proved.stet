@@ -21,6 +21,7 @@ pub fn repair_by_id(nodes: [Int], links: [(Int, Int)], scores: [Int]) {
 
 pub fn price_by_number(
   node_count: Size,
+  ids: [Int],
   links: [(Int, Int)],
   price: fn(Int, Int) -> u32,
   scores: [Int],
@@ -30,6 +31,8 @@ pub fn price_by_number(
 
   _ = repair_directed_priced(node_count, links, price, scores)
   _ = repair_undirected_priced(node_count, links, price, scores)
+  _ = repair_directed_named_priced(ids, links, price, scores)
+  _ = repair_undirected_named_priced(ids, links, price, scores)
 }
 
 pub fn price_by_text(

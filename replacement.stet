@@ -9,18 +9,19 @@ import ./preferences { Preferences }
 // `pieces` are those of the repaired graph without `link`. Another link can do its work just if it
 // joins the same two pieces. This returns the cheapest of those, and then the one that scores best,
 // or none if `link` is as good. It passes over those that are `taken`, either way round.
-internal fn better_link(
+internal fn better_link<Node: Copy + Owned>(
   pieces: Pieces,
   link: (Int, Int),
   taken: [(Int, Int)],
   preferences: Preferences,
   direction: Direction,
-  price: fn(Int, Int) -> u32,
+  nodes: [Node],
+  price: fn(Node, Node) -> u32,
 ) -> (Int, Int)? {
-  spec prices = prices_of(price)
+  spec prices = prices_of(nodes, price)
   spec node_count = pieces.labels.size
   proved require join_real_nodes(node_count, [link]) and preferences.covers(node_count)
-  proved require node_count <= 1 << 29 and pieces.label(link.0) != pieces.label(link.1)
+  proved require nodes.size == node_count and pieces.label(link.0) != pieces.label(link.1)
   claim if result is some(other) {
     can_replace(pieces, taken, other, link)
       and beats(other, link, preferences.scores, direction, prices)
@@ -34,7 +35,7 @@ internal fn better_link(
   }
 
   heads = pieces.nodes_with(link.1)
-  var best = link, lowest = ask_price(link, direction, price)
+  var best = link, lowest = ask_price(link, direction, nodes, price)
   tails = pieces.nodes_with(link.0)
   for i, from in tails {
     invariant lowest == price_of(best, direction, prices)
@@ -61,7 +62,7 @@ internal fn better_link(
         })
 
       if taken.has((from, to)) or taken.has((to, from)) { continue }
-      cost = ask_price((from, to), direction, price)
+      cost = ask_price((from, to), direction, nodes, price)
       if cost < lowest
           or (cost == lowest and preferences.gap(from, best.0) + preferences.gap(to, best.1) > 0) {
         best = (from, to)

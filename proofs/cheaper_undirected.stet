@@ -176,7 +176,7 @@ proof fn only_two_prices_change(
   prove changed[first].0 == added[first].0 and changed[second].0 == added[first].1
 }
 
-proof fn unflagged_are_new(links: [(Int, Int)], flagged: [NewLink<Int>]) {
+pub proof fn unflagged_are_new(links: [(Int, Int)], flagged: [NewLink<Int>]) {
   require are_flagged_exactly(links, flagged, :two_way)
   claim flagged.any(link => link.is_parallel) != are_all_new(links, pairs(flagged))
 
