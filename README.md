@@ -153,7 +153,18 @@ additions.stet and names.stet, and the lemmas are in proofs/.
 The `_named` calls are proved to give that same repair, with each number replaced by its name. They
 too end without a panic, and refuse only invalid input, by a `Problem` that's true of it.
 
+The four `_priced` calls are proved for any prices, in the terms of changes.stet:
+- **The repair works, and is the shortest.** It has the unpriced repair's groups, count and refusals.
+  Its flags are exact, and only a two-way network of two nodes gets a parallel link.
+- **No small change improves it.**
+- **It has the unpriced repair's links, or else costs less.** So it never costs more, and at equal
+  prices it is that repair.
+- **Each price is yours for that link,** and `total_price` is their sum.
+- **Each call ends without a panic,** if your price function always does (proved.stet).
+
 **Where the proofs stop.**
+- The priced proofs are for a price function that changes nothing and uses no ports. One that keeps
+  a cache is only tested.
 - The `_named` calls are proved for names that are Texts or Ints (proved.stet). Other keys run the
   same code. Chars are tested, and test/user.stet proves the two-way call for a record.
 - They assume that memory doesn't run out, and rely on the claims of std and of the graph library,
@@ -161,18 +172,22 @@ too end without a panic, and refuse only invalid input, by a `Problem` that's tr
 - `stet add` lists calls of `panic`, guards and loops. `never panics` and `terminates` cover those,
   and your program can say `must not panic` and `must terminate`.
 - Your own release doesn't repeat the proofs. To rely on one, for your type of key too, put the claim
-  on your function that calls the package. Its terms are in `local/fewestlinks/meaning`, `/additions`
-  and `/names`, and test/user.stet states each promise that way. `stet prove deps` proves them all
+  on your function that calls the package. Its terms are in `local/fewestlinks/meaning`, `/additions`,
+  `/names` and `/changes`, and test/user.stet states each promise that way. `stet prove deps` proves them all
   again.
 
 **Only tested.**
 - That a tie within a group goes to the first node that wouldn't double a link (tests/ties.tests).
 - The words of each `Problem`.
+- Which prices you're asked for, and that a `_named_priced` call picks the same links as the numbered
+  one would.
+- The speed of priced repairs, on nine shapes at seven kinds of price. Other prices may take longer.
 - Speed, on large graphs of eight shapes. A graph at the limit has only been run by hand, with two
   nodes and one-way self-loops.
-- That the example above releases in a project of its own (test/importer.sh), and so does a program
+- That the examples above release in a project of their own (test/importer.sh), and so does a program
   that claims each promise (test/claims.sh).
 
 The tests also compare repairs with a slow model that shares nothing with the claims: on every simple
 graph of up to four nodes (five if undirected), and on larger random ones. On graphs of up to 16
-nodes (12 if directed), a search of the other repairs checks the score.
+nodes (12 if directed), a search of the other repairs checks the score. For priced repairs, the model
+tries every small change, on those simple graphs and on random ones of up to 14 nodes.

@@ -2,7 +2,7 @@
 
 import ./additions { Direction, NewLink, PricedLink, flag_parallel, pairs, with_prices }
 import ./changes {
-  Prices, prices_of, improves, is_priced_repair, is_repair, is_settled, resists_handing_round,
+  Prices, improves, is_priced_repair, is_repair, is_settled, prices_of, resists_handing_round,
   resists_pairing, resists_replacing, total_price,
 }
 import ./cheaper_directed { leads_nowhere, one_link_saves_most }

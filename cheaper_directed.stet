@@ -4,7 +4,7 @@ part proofs/cheaper_directed
 
 import ./additions { ask_price }
 import ./changes {
-  Prices, prices_of, handed_round, is_better_repair, is_repair, price_of, resists_handing_round,
+  Prices, handed_round, is_better_repair, is_repair, price_of, prices_of, resists_handing_round,
   resists_replacing, total_price,
 }
 import ./condensed { Condensed }

@@ -4,7 +4,7 @@ part proofs/cheaper_undirected
 
 import ./additions { NewLink, are_flagged_exactly, ask_price, flag_parallel, pairs }
 import ./changes {
-  Prices, prices_of, is_better_repair, is_repair, paired, price_of, resists_pairing,
+  Prices, is_better_repair, is_repair, paired, price_of, prices_of, resists_pairing,
   resists_replacing, total_price,
 }
 import ./forest { Forest, one_piece_survives }

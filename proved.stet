@@ -1,5 +1,6 @@
 // A generic function is proved for the types that the package gives it, so this file gives the
-// `_named` calls the kinds of names that users are likeliest to have. Users can't import it.
+// `_named` calls the kinds of names that users are likeliest to have, and the `_priced` calls any
+// price function. Users can't import it.
 
 import ./fewestlinks {
   repair_directed_named, repair_directed_named_priced, repair_directed_priced,

@@ -1,7 +1,7 @@
 // Finds the best link to take the place of one of a repair's.
 
 import ./additions { Direction, ask_price }
-import ./changes { Prices, prices_of, improves, price_of, total_price }
+import ./changes { Prices, improves, price_of, prices_of, total_price }
 import ./meaning { has_either_way, join_real_nodes, score_of, total_score }
 import ./pieces { Pieces }
 import ./preferences { Preferences }
