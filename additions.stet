@@ -123,11 +123,7 @@ internal fn sum_prices<Node: Copy + Owned>(additions: [PricedLink<Node>]) -> Int
   claim result == additions.sum(link => link.price)
 
   var total = 0
-  for at, link in additions {
-    invariant total == additions[..at].sum(done => done.price) and 0 <= total <= at << 32
-
-    total += link.price
-  }
+  for link in additions { total += link.price }
 
   total
 }

@@ -106,7 +106,6 @@ fn settle<Node: Copy + Owned>(
     }
 
     proof totals_are_bounded(added, scores, direction, prices)
-    proof totals_are_bounded(before, scores, direction, prices)
     is_quiet = added == before
     if is_quiet and is_due.all(flag => flag) {
       proof all_were_tried(nodes.size, links, added, scores, direction, prices)

@@ -14,7 +14,7 @@ import ./preferences { Preferences }
 import ./proofs/detours { one_piece_reaches_all, same_pieces_serve }
 import ./proofs/routes
 import ./proofs/shortest { needs }
-import ./replacement { better_link, one_link_decides, one_price_changes }
+import ./replacement { better_link, one_link_decides }
 
 // One price less another.
 type Saving = Int where -(1 << 32) < it < 1 << 32
@@ -41,7 +41,6 @@ internal fn improve<Node: Copy + Owned>(
       and leads_nowhere(graph.size(), graph.links, added, at, prices)
   }
 
-  prove added[..at] + added[at + 1..] == added.without(at)
   pieces = graph.pieces_with(added[..at] + added[at + 1..])
   proof same_pieces_serve(graph.links, added, at, pieces)
   link = better_link(pieces, added[at], [], preferences, :one_way, nodes, price) else {
@@ -66,8 +65,6 @@ internal fn improve<Node: Copy + Owned>(
 
   var changed = copy added
   changed[at] = link
-  prove changed == added.with_item_at(at, link)
-  proof one_link_decides(added, at, link, scores, :one_way, prices)
   changed
 }
 
@@ -167,10 +164,6 @@ fn best_first(savings: [Saving?]) -> List<(Int, Saving)> {
 
   var found = List<(Int, Saving)>()
   for at, saved in savings {
-    invariant every earlier in 0..at {
-      if savings[earlier] is some(amount) { found.has((earlier, amount)) }
-    }
-
     if saved is some(amount) { found.push((at, amount)) }
   }
 

@@ -29,7 +29,6 @@ internal fn Condensed.pieces_with(self, added: [(Int, Int)]) -> Pieces {
   claim result.labels.size == @size() and result.fits(@links + added)
 
   between = @between + @pieces.condense(added)
-  prove @pieces.condenses(@links + added, between)
   larger = Pieces(@pieces.count, between)
   merged = @pieces.merged(larger)
   prove every a in 0..@size() {
@@ -37,7 +36,6 @@ internal fn Condensed.pieces_with(self, added: [(Int, Int)]) -> Pieces {
       if merged.labels[a] == merged.labels[b] { reaches(@links + added, a, b) }
     }
   } by {
-    prove larger.label(@pieces.label(a)) == larger.label(@pieces.label(b))
     nodes_reach_as_pieces_do(@pieces, @links, added, between, a, b)
   }
 
@@ -60,10 +58,6 @@ proof fn nodes_reach_as_pieces_do(
   all = links + added
   routes.from_here(all, from)
   routes.stays_inside(links, node => reaches(all, from, node))
-  prove every node in 0..pieces.labels.size {
-    reaches(all, from, node) == reaches_piece(pieces, all, from, pieces.label(node))
-  }
 
-  prove routes.is_closed(between, piece => reaches_piece(pieces, all, from, piece))
   routes.stays_inside(between, piece => reaches_piece(pieces, all, from, piece))
 }

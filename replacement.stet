@@ -39,9 +39,6 @@ internal fn better_link<Node: Copy + Owned>(
   tails = pieces.nodes_with(link.0)
   for i, from in tails {
     invariant lowest == price_of(best, direction, prices)
-    invariant best == link
-      or (can_replace(pieces, taken, best, link)
-        and beats(best, link, preferences.scores, direction, prices))
     invariant best != link or every a in tails[..i] {
       every b in heads {
         has_either_way(taken, a, b)
@@ -51,7 +48,6 @@ internal fn better_link<Node: Copy + Owned>(
 
     spec was = best
     for j, to in heads {
-      invariant lowest == price_of(best, direction, prices)
       invariant best == link
         or (can_replace(pieces, taken, best, link)
           and beats(best, link, preferences.scores, direction, prices))
@@ -112,29 +108,4 @@ pub proof fn one_link_decides(
   require 0 <= at < added.size
   claim improves(added.with_item_at(at, other), added, scores, direction, prices)
     == beats(other, added[at], scores, direction, prices)
-
-  one_price_changes(added, at, other, direction, prices)
-  one_score_changes(added, at, other, scores)
-}
-
-pub proof fn one_price_changes(
-  added: [(Int, Int)],
-  at: Int,
-  other: (Int, Int),
-  direction: Direction,
-  prices: Prices,
-) {
-  require 0 <= at < added.size
-  claim total_price(added.with_item_at(at, other), direction, prices)
-    == total_price(added, direction, prices)
-      - price_of(added[at], direction, prices)
-      + price_of(other, direction, prices)
-}
-
-proof fn one_score_changes(added: [(Int, Int)], at: Int, other: (Int, Int), scores: [Int]) {
-  require 0 <= at < added.size
-  claim total_score(scores, added.with_item_at(at, other))
-      - score_of(scores, other.0)
-      - score_of(scores, other.1)
-    == total_score(scores, added) - score_of(scores, added[at].0) - score_of(scores, added[at].1)
 }

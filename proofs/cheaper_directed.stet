@@ -89,7 +89,7 @@ spec fn strands(pieces: Pieces, second: (Int, Int), third: (Int, Int)) -> Bool {
   pieces.label(third.0) > highest_reached(pieces, second, third)
 }
 
-// No link would leave the pieces up to the highest that's reached.
+// The third link can't be reached from the pieces up to the highest that the first leads to.
 proof fn stranded_fails(
   links: [(Int, Int)],
   added: [(Int, Int)],
@@ -105,19 +105,11 @@ proof fn stranded_fails(
   } by {
     highest = highest_reached(pieces, added[second], added[third])
     changed = handed_round(added, first, second, third)
-    prove every at, link in added {
-      at == first or pieces.label(link.0) >= pieces.label(link.1)
-    } by {
-      if at != first {
-        prove link
-          == (links + added.without(first))[links.size + if at < first { at } else { at - 1 }]
-      }
-    }
 
+    // No link leaves those pieces, old or new.
     prove routes.is_closed(links, node => pieces.label(node) <= highest)
     prove routes.is_closed(changed, node => pieces.label(node) <= highest)
     routes.stays_inside(links + changed, node => pieces.label(node) <= highest)
-    prove not reaches(links + changed, added[second].1, added[third].0)
   }
 }
 
@@ -143,15 +135,6 @@ proof fn savings_add_up(
       - saving_of(added, first, second, prices)
       - saving_of(added, second, third, prices)
       - saving_of(added, third, first, prices)
-
-  once = added.with_item_at(second, (added[second].0, added[third].1))
-  twice = once.with_item_at(third, (added[third].0, added[first].1))
-  one_price_changes(added, second, (added[second].0, added[third].1), :one_way, prices)
-  one_price_changes(once, third, (added[third].0, added[first].1), :one_way, prices)
-  one_price_changes(twice, first, (added[first].0, added[second].1), :one_way, prices)
-  prove changed[first] == (added[first].0, added[second].1)
-    and changed[third] == (added[third].0, added[first].1)
-  prove second == third or changed[second] == (added[second].0, added[third].1)
 }
 
 proof fn scores_stay(added: [(Int, Int)], first: Int, second: Int, third: Int, scores: [Int]) {
@@ -188,16 +171,11 @@ pub proof fn one_link_saves_most(
       }
     }
   } by {
-    savings_add_up(node_count, added, first, second, third, prices)
     scores_stay(added, first, second, third, scores)
-    changed = handed_round(added, first, second, third)
     prove is_no_use(node_count, links, added, first, second, third, prices)
     if second == third {
-      prove changed == handed_round(added, second, first, first)
       prove is_no_use(node_count, links, added, second, first, first, prices)
     } else {
-      prove changed == handed_round(added, second, third, first)
-      prove changed == handed_round(added, third, first, second)
       prove is_no_use(node_count, links, added, second, third, first, prices)
       prove is_no_use(node_count, links, added, third, first, second, prices)
     }

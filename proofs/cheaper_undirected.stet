@@ -6,15 +6,6 @@ proof fn stays_new(links: [(Int, Int)], added: [(Int, Int)], at: Int, link: (Int
   require 0 <= at < added.size, are_all_new(links, added)
   claim are_all_new(links, added.with_item_at(at, link))
     == not has_either_way(links + added.without(at), link.0, link.1)
-
-  rest = added.without(at)
-  changed = added.with_item_at(at, link)
-  prove changed[at] == link
-  prove every i in 0..at { changed[i] == rest[i] }
-  prove every i in at + 1..added.size { changed[i] == rest[i - 1] }
-  prove every i, other in rest {
-    other == changed[if i < at { i } else { i + 1 }]
-  }
 }
 
 // The replacements that `better_link` tries give repairs, and so do no others but their reverses.
@@ -95,24 +86,6 @@ proof fn no_link_beats(
   }
 
   claim resists_replacing(forest.size(), links, added, at, scores, :two_way, prices)
-
-  prove every from in 0..forest.size() {
-    every to in 0..forest.size() {
-      not is_better_repair(
-        forest.size(),
-        links,
-        added.with_item_at(at, (from, to)),
-        added,
-        scores,
-        :two_way,
-        prices,
-      )
-    }
-  } by {
-    one_link_decides(added, at, (from, to), scores, :two_way, prices)
-    prove beats((from, to), added[at], scores, :two_way, prices)
-      == beats((to, from), added[at], scores, :two_way, prices)
-  }
 }
 
 // This pairing makes no self-loop, and its two links cost less than the old two.
@@ -164,29 +137,11 @@ proof fn only_two_prices_change(
   claim is_cheaper(added, first, second, is_crossed, prices)
     == (join_real_nodes(node_count, changed)
       and total_price(changed, :two_way, prices) < total_price(added, :two_way, prices))
-
-  one_price_changes(added, first, changed[first], :two_way, prices)
-  one_price_changes(
-    added.with_item_at(first, changed[first]),
-    second,
-    changed[second],
-    :two_way,
-    prices,
-  )
-  prove changed[first].0 == added[first].0 and changed[second].0 == added[first].1
 }
 
 pub proof fn unflagged_are_new(links: [(Int, Int)], flagged: [NewLink<Int>]) {
   require are_flagged_exactly(links, flagged, :two_way)
   claim flagged.any(link => link.is_parallel) != are_all_new(links, pairs(flagged))
-
-  added = pairs(flagged)
-  prove every j, link in flagged {
-    link.is_parallel
-      == (has_either_way(links, link.from, link.to) or any i in 0..j {
-        added[i] == (link.from, link.to) or added[i] == (link.to, link.from)
-      })
-  }
 }
 
 // Pairing differently keeps the same ends, so it can only improve the price.

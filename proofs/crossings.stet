@@ -16,11 +16,6 @@ pub proof fn one_piece_is_all(forest: Forest) {
   } by {
     pieces_are_exact(forest, a, b)
   }
-
-  if forest.pieces.count > 1 {
-    prove any label in forest.pieces.labels { label == 0 }
-    prove any label in forest.pieces.labels { label == 1 }
-  }
 }
 
 // The repair with `link` at this index works.
@@ -34,18 +29,6 @@ spec fn serves(
   0 <= at < added.size
     and are_within(node_count, [link])
     and survives_any_loss(node_count, links + added.with_item_at(at, link))
-}
-
-proof fn cut_gains_link(
-  links: [(Int, Int)],
-  added: [(Int, Int)],
-  at: Int,
-  link: (Int, Int),
-  side: fn(Int) -> Bool,
-) {
-  require 0 <= at < added.size
-  claim cut_size(links + added.with_item_at(at, link), side)
-    == cut_size(links + added.without(at), side) + if crosses(link, side) { 1 } else { 0 }
 }
 
 // A link that serves makes up for each cut that's thin without it.
@@ -64,7 +47,6 @@ proof fn crosses_thin_cut(
   claim crosses(link, side) or cut_size(links + added.without(at), side) >= 2
 
   needs_two_across(links + added.with_item_at(at, link), side, a, b)
-  cut_gains_link(links, added, at, link, side)
 }
 
 proof fn corners_are_thin(links: [(Int, Int)], one: fn(Int) -> Bool, other: fn(Int) -> Bool) {
@@ -121,16 +103,6 @@ proof fn shares_a_piece(
 
   prove (every lost in -1..rest.size { still_reaches(rest, lost, end, other.0) })
     or every lost in -1..rest.size { still_reaches(rest, lost, end, other.1) }
-  stays_if_still_reaches(rest, end, other.0)
-  stays_if_still_reaches(rest, end, other.1)
-}
-
-proof fn stays_if_still_reaches(links: [(Int, Int)], a: Int, b: Int) {
-  claim if every lost in -1..links.size { still_reaches(links, lost, a, b) } {
-    stay_connected(links, a, b)
-  } by {
-    prove still_reaches(links, -1, a, b)
-  }
 }
 
 proof fn no_two_thin_cuts(
@@ -230,8 +202,6 @@ proof fn twin_fills_cut(
   claim cut_size(links + added.with_item_at(at, other), side) >= 2
 
   needs_two_across(links + added.with_item_at(at, added[at]), side, a, b)
-  cut_gains_link(links, added, at, added[at], side)
-  cut_gains_link(links, added, at, other, side)
   if cut_size(forest.links, side) <= 1 { pieces_stay_whole(forest, side) }
 }
 
@@ -302,6 +272,5 @@ pub proof fn same_pieces_serve(forest: Forest, links: [(Int, Int)], added: [(Int
     }
   }
 
-  prove added.with_item_at(at, added[at]) == added
   ends_are_apart(forest, links, added, at)
 }

@@ -27,10 +27,6 @@ pub proof fn one_piece_reaches_all(pieces: Pieces, links: [(Int, Int)]) {
   claim all_reach_all(pieces.labels.size, links) == (pieces.count <= 1)
 
   labels_are_exact(pieces, links)
-  if pieces.count > 1 {
-    prove any label in pieces.labels { label == 0 }
-    prove any label in pieces.labels { label == 1 }
-  }
 }
 
 // If one more link joins up all the pieces, it leads from the lowest to the highest.
@@ -68,7 +64,6 @@ pub proof fn same_pieces_serve(links: [(Int, Int)], added: [(Int, Int)], at: Int
     }
   } by {
     changed = links + added.with_item_at(at, (from, to))
-    only_one_differs(links, added, at, (from, to))
     if pieces.label(from) == pieces.label(added[at].0)
         and pieces.label(to) == pieces.label(added[at].1) {
       detour_serves(pieces, links, added, at, (from, to))
@@ -77,10 +72,7 @@ pub proof fn same_pieces_serve(links: [(Int, Int)], added: [(Int, Int)], at: Int
     }
   }
 
-  only_one_differs(links, added, at, added[at])
-  prove added.with_item_at(at, added[at]) == added
   spans_pieces(pieces, links + added.without(at), added[at], links + added)
-  prove not all_reach_all(node_count, links + added.without(at))
 }
 
 proof fn detour_serves(
@@ -98,33 +90,12 @@ proof fn detour_serves(
   claim all_reach_all(pieces.labels.size, links + added.with_item_at(at, other))
 
   link = added[at]
-  before = links + added
   rest = links + added.without(at)
   after = links + added.with_item_at(at, other)
-  only_one_differs(links, added, at, link)
-  only_one_differs(links, added, at, other)
-  prove added.with_item_at(at, link) == added
+
+  // The way round goes through one piece to the new link, and on through the other.
   routes_remain(rest, after, link.0, other.0)
   routes_remain(rest, after, other.1, link.1)
   routes.follow_link(after, link.0, other.0, other.1)
   routes.join_routes(after, link.0, other.1, link.1)
-  prove every from in 0..pieces.labels.size {
-    every to in 0..pieces.labels.size { reaches(after, from, to) }
-  } by {
-    routes_remain(before, after, from, to)
-  }
-}
-
-proof fn only_one_differs(links: [(Int, Int)], added: [(Int, Int)], at: Int, link: (Int, Int)) {
-  require 0 <= at < added.size
-
-  spec rest = links + added.without(at)
-  spec changed = links + added.with_item_at(at, link)
-  claim changed.has(link)
-  claim every other in changed { other == link or rest.has(other) }
-  claim every other in rest { changed.has(other) }
-
-  prove every i in 0..at { changed[links.size + i] == rest[links.size + i] }
-  prove every i in at + 1..added.size { changed[links.size + i] == rest[links.size + i - 1] }
-  prove changed[links.size + at] == link
 }
