@@ -67,8 +67,15 @@ and as many links between two nodes take about 1 GB. A `_named` repair also hold
 for each link that ends there, so a long name with many links is better passed as `Frozen<Text>`.
 
 ## With prices
-Each of the four calls has a `_priced` form, such as `repair_directed_priced(node_count, links, price,
-scores)`. `price` is your function from a new link's two ends to what it would cost, as a `u32`.
+Each of the four calls has a `_priced` form, which takes a `price` before the optional scores. That's
+your function from a new link's two ends to what it would cost, as a `u32`.
+
+| Call | `price` is given |
+|-|-|
+| `repair_directed_priced(node_count, links, price, scores)` | numbers, `from` and then `to` |
+| `repair_undirected_priced(node_count, links, price, scores)` | numbers, the lower first |
+| `repair_directed_named_priced(nodes, links, price, scores)` | names, `from` and then `to` |
+| `repair_undirected_named_priced(nodes, links, price, scores)` | names, the earlier-listed first |
 
 ```stet
 import local/fewestlinks
@@ -125,11 +132,14 @@ links, that costs less, or costs the same and scores higher:
 For n nodes and k new links, a round asks for up to about n² prices, or n² + k³ if the links are
 one-way. It also searches the graph once for each new link, and once more for each cheaper change
 that it tries. A site's loops are condensed first, so the links inside them are only searched once.
-The number of rounds depends on the prices, and has no useful bound. It's usually under 50, and most
-of those are short. Memory is linear.
+The number of rounds depends on the prices, and has no useful bound. It was under 100 in our trials,
+and most of those rounds were short. Memory is linear.
 
 In test/priced.stet, a cable tree of 2,000 places that needs 220 links takes under half a second. A
-site of 3,000 pages with 300 orphans and 300 dead ends takes up to 2 seconds.
+site of 3,000 pages with 300 orphans and 300 dead ends takes under 2 seconds, even with 60 links a
+page. Links that are on no loop cost more: with 250,000 of those, such a site took 8 seconds when
+priced by distance. A site of 15,000 pages that needed 4,500 links took 12 seconds, and a tree of
+20,000 places that needed 5,000 took 100 seconds.
 
 ## What's proved
 These hold for every input to `repair_directed` and `repair_undirected`. Nothing is left to a check
@@ -173,17 +183,17 @@ The four `_priced` calls are proved for any prices, in the terms of changes.stet
   and your program can say `must not panic` and `must terminate`.
 - Your own release doesn't repeat the proofs. To rely on one, for your type of key too, put the claim
   on your function that calls the package. Its terms are in `local/fewestlinks/meaning`, `/additions`,
-  `/names` and `/changes`, and test/user.stet states each promise that way. `stet prove deps` proves them all
-  again.
+  `/names` and `/changes`, and test/user.stet states each promise that way. `stet prove deps`
+  proves them all again.
 
 **Only tested.**
 - That a tie within a group goes to the first node that wouldn't double a link (tests/ties.tests).
 - The words of each `Problem`.
 - Which prices you're asked for, and that a `_named_priced` call picks the same links as the numbered
   one would.
-- The speed of priced repairs, on nine shapes at seven kinds of price. Other prices may take longer.
 - Speed, on large graphs of eight shapes. A graph at the limit has only been run by hand, with two
   nodes and one-way self-loops.
+- The speed of priced repairs, on nine shapes at seven kinds of price. Other prices may take longer.
 - That the examples above release in a project of their own (test/importer.sh), and so does a program
   that claims each promise (test/claims.sh).
 
