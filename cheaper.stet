@@ -105,7 +105,9 @@ fn settle<Node: Copy + Owned>(
       added = better else continue
     }
 
+    // The search ends, since the price can't fall forever and nor can the score rise.
     proof totals_are_bounded(added, scores, direction, prices)
+    proof totals_are_bounded(before, scores, direction, prices)
     is_quiet = added == before
     if is_quiet and is_due.all(flag => flag) {
       proof all_were_tried(nodes.size, links, added, scores, direction, prices)

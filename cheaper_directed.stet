@@ -41,6 +41,8 @@ internal fn improve<Node: Copy + Owned>(
       and leads_nowhere(graph.size(), graph.links, added, at, prices)
   }
 
+  // The lemmas speak of the repair without this link.
+  prove added[..at] + added[at + 1..] == added.without(at)
   pieces = graph.pieces_with(added[..at] + added[at + 1..])
   proof same_pieces_serve(graph.links, added, at, pieces)
   link = better_link(pieces, added[at], [], preferences, :one_way, nodes, price) else {
@@ -65,6 +67,10 @@ internal fn improve<Node: Copy + Owned>(
 
   var changed = copy added
   changed[at] = link
+
+  // A better link makes a better repair.
+  prove changed == added.with_item_at(at, link)
+  proof one_link_decides(added, at, link, scores, :one_way, prices)
   changed
 }
 
@@ -164,6 +170,11 @@ fn best_first(savings: [Saving?]) -> List<(Int, Saving)> {
 
   var found = List<(Int, Saving)>()
   for at, saved in savings {
+    // No saving is left out.
+    invariant every earlier in 0..at {
+      if savings[earlier] is some(amount) { found.has((earlier, amount)) }
+    }
+
     if saved is some(amount) { found.push((at, amount)) }
   }
 

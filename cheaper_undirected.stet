@@ -12,7 +12,7 @@ import ./meaning { are_all_new, has_either_way, join_real_nodes, survives_any_lo
 import ./preferences { Preferences }
 import ./proofs/crossings { joins_same_pieces, one_piece_is_all, same_pieces_serve }
 import ./proofs/shortest { needs }
-import ./replacement { beats, better_link, can_replace }
+import ./replacement { beats, better_link, can_replace, one_link_decides }
 
 // The repair after a small change to the link at this index, if there's one that improves it.
 internal fn improve<Node: Copy + Owned>(
@@ -36,6 +36,8 @@ internal fn improve<Node: Copy + Owned>(
       and resists_pairing(nodes.size, links, added, at, scores, prices)
   }
 
+  // The lemmas speak of the repair without this link.
+  prove links + added[..at] + added[at + 1..] == links + added.without(at)
   forest = Forest(nodes.size, links + added[..at] + added[at + 1..])
 
   // A link between two pieces is a bridge, and at most one of those has an end in this piece.
@@ -57,6 +59,10 @@ internal fn improve<Node: Copy + Owned>(
 
   var changed = copy added
   changed[at] = link
+
+  // A better link makes a better repair.
+  prove changed == added.with_item_at(at, link)
+  proof one_link_decides(added, at, link, scores, :two_way, prices)
   changed
 }
 
@@ -99,6 +105,10 @@ fn pair_differently<Node: Copy + Owned>(
     var changed = copy added
     (changed[first], changed[trade.second]) =
       traded(added[first], added[trade.second], trade.is_crossed)
+
+    // The trade lowers the total, so there are more than two nodes and no link may be parallel.
+    prove changed == paired(added, first, trade.second, trade.is_crossed)
+    proof only_two_prices_change(nodes.size, added, first, trade.second, trade.is_crossed, prices)
     prove nodes.size != 2
     flagged = flag_parallel(nodes.size, links, changed, :two_way)
     proof unflagged_are_new(links, flagged)
@@ -133,6 +143,11 @@ fn cheaper_trades<Node: Copy + Owned>(
 
   var trades = List<Trade>()
   for second in 0..added.size {
+    // Each trade that's listed is cheaper, and none is left out.
+    invariant every trade in trades {
+      trade.saving > 0 and is_cheaper(added, first, trade.second, trade.is_crossed, prices)
+    }
+
     invariant lists_trades(trades, added, first, second, prices)
 
     if second == first { continue }

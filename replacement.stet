@@ -38,7 +38,11 @@ internal fn better_link<Node: Copy + Owned>(
   var best = link, lowest = ask_price(link, direction, nodes, price)
   tails = pieces.nodes_with(link.0)
   for i, from in tails {
+    // `best` only leaves `link` for one that beats it, and does so if there's any.
     invariant lowest == price_of(best, direction, prices)
+    invariant best == link
+      or (can_replace(pieces, taken, best, link)
+        and beats(best, link, preferences.scores, direction, prices))
     invariant best != link or every a in tails[..i] {
       every b in heads {
         has_either_way(taken, a, b)
@@ -48,6 +52,7 @@ internal fn better_link<Node: Copy + Owned>(
 
     spec was = best
     for j, to in heads {
+      invariant lowest == price_of(best, direction, prices)
       invariant best == link
         or (can_replace(pieces, taken, best, link)
           and beats(best, link, preferences.scores, direction, prices))

@@ -1,6 +1,7 @@
 #!/bin/sh
 # Releases test/user.stet in a project of its own. Such a release proves the package's claims
 # again, by stricter rules and without proofs/found/, so it can fail though `stet prove` passes here.
+# It needs some steps that `stet prove --prune` would remove, so run it after a prune.
 set -e
 package=$(pwd)
 scratch=$(mktemp -d)
