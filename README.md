@@ -183,8 +183,8 @@ The four `_priced` calls are proved for any prices, in the terms of changes.stet
   and your program can say `must not panic` and `must terminate`.
 - Your own release doesn't repeat the proofs. To rely on one, for your type of key too, put the claim
   on your function that calls the package. Its terms are in `local/fewestlinks/meaning`, `/additions`,
-  `/names` and `/changes`, and test/user.stet states each promise that way. `stet prove deps`
-  proves them all again.
+  `/names` and `/changes`, and test/user.stet and slow/user.stet state the promises that way.
+  `stet prove deps` proves them all again.
 
 **Only tested.**
 - That a tie within a group goes to the first node that wouldn't double a link (tests/ties.tests).
@@ -195,7 +195,7 @@ The four `_priced` calls are proved for any prices, in the terms of changes.stet
   nodes and one-way self-loops.
 - The speed of priced repairs, on nine shapes at seven kinds of price. Other prices may take longer.
 - That the examples above release in a project of their own (test/importer.sh), and so does a program
-  that claims each promise (test/claims.sh).
+  that claims each promise (test/claims.sh, and slow/claims.sh for the priced ones).
 
 The tests also compare repairs with a slow model that shares nothing with the claims: on every simple
 graph of up to four nodes (five if undirected), and on larger random ones. On graphs of up to 16

@@ -4,15 +4,10 @@
 must not panic
 must terminate
 
-import fewestlinks {
-  DirectedRepair, PricedDirectedRepair, PricedUndirectedRepair, Problem, UndirectedRepair,
-}
+import fewestlinks { DirectedRepair, Problem, UndirectedRepair }
 import fewestlinks/additions { are_flagged_exactly, pairs }
-import fewestlinks/changes { is_priced_repair, prices_of }
 import fewestlinks/meaning
-import fewestlinks/names {
-  are_same_groups, are_same_links, numbered, numbered_additions, own_numbers,
-}
+import fewestlinks/names { are_same_groups, are_same_links, numbered }
 
 // A type of name that proved.stet doesn't have.
 data Room { building: Text, number: Int }
@@ -103,65 +98,6 @@ fn two_way_named(rooms: [Room], links: [(Room, Room)]) -> UndirectedRepair<Room>
   fewestlinks.repair_undirected_named(rooms, links)
 }
 
-fn uphill(from: Int, to: Int) -> u32 {
-  if to > from { 5 } else { 1 }
-}
-
-fn one_way_priced(count: Size, links: [(Int, Int)], scores: [Int]) -> PricedDirectedRepair<Int>
-    fails Problem {
-  claim never panics
-  claim terminates
-  claim succeeds == fewestlinks.is_valid_input(count, links, scores)
-  claim if succeeds { meaning.needs_one_way(count, links, result.additions.size) }
-  claim if succeeds {
-    result.total_price == result.additions.sum(link => link.price)
-  }
-
-  claim if succeeds {
-    spec plain = fewestlinks.repair_directed(count, links, scores)
-    is_priced_repair(
-      count,
-      links,
-      scores,
-      plain.additions,
-      result.additions,
-      :one_way,
-      prices_of(own_numbers(count), uphill),
-    )
-  }
-
-  fewestlinks.repair_directed_priced(count, links, uphill, scores)
-}
-
-fn trench(a: Room, b: Room) -> u32 {
-  if a.building == b.building { 1 } else { 40 }
-}
-
-fn two_way_priced(rooms: [Room], links: [(Room, Room)]) -> PricedUndirectedRepair<Room>
-    fails Problem {
-  claim never panics
-  claim terminates
-  claim succeeds == fewestlinks.is_valid_named_input(rooms, links, [])
-  claim if succeeds {
-    result.total_price == result.additions.sum(link => link.price)
-  }
-
-  claim if succeeds {
-    spec plain = fewestlinks.repair_undirected(rooms.size, numbered(rooms, links))
-    is_priced_repair(
-      rooms.size,
-      numbered(rooms, links),
-      [],
-      plain.additions,
-      numbered_additions(rooms, result.additions),
-      :two_way,
-      prices_of(rooms, trench),
-    )
-  }
-
-  fewestlinks.repair_undirected_named_priced(rooms, links, trench)
-}
-
 fn main() -> u8 {
   star: List<(Int, Int)> = [(0, 1), (0, 2), (0, 3)]
   rooms = [Room { building: "east", number: 1 }, Room { building: "west", number: 1 }]
@@ -172,6 +108,5 @@ fn main() -> u8 {
     two_way_named(rooms, [(rooms[0], rooms[1])]).lower_bound(),
   ]
 
-  totals = [one_way_priced(4, star, []).total_price, two_way_priced(rooms, []).total_price]
-  if counts == [3, 2, 2, 1] and totals == [3, 80] { 0 } else { 1 }
+  if counts == [3, 2, 2, 1] { 0 } else { 1 }
 }
