@@ -1,7 +1,13 @@
 # Notes
 
 ## Open questions about the spec
-None.
+- **What if no shortest repair can keep off the closed nodes?** The ticket says to keep new links off
+  them, but a dead end whose pages are all closed can't be repaired that way. It names none of rules
+  1 to 3, 9 and 10, so those win: I still get a shortest repair, with as few ends at closed nodes as
+  there can be. A closed node is also used where the only other way is a parallel link. Would you
+  rather have a refusal, or the parallel link, or a flag on each link at a closed node?
+- **Which closed node gets an end that some closed node has to?** Here prices and scores choose, as
+  rules 7 and 13 ask. So "never wins a closed node a new link" is read as rule 17.
 
 ## Rules that must always hold
 All but rule 7 hold for priced repairs too, whatever my prices.
@@ -13,37 +19,43 @@ All but rule 7 hold for priced repairs too, whatever my prices.
 4. If my graph already qualifies, I'm told to add nothing.
 5. Every proposed link joins two different nodes of my graph.
 6. A proposed link is flagged exactly when it repeats one of my links or an earlier proposal.
-7. Without prices, no other repair that's as short, and as free of parallel links, has endpoints
-   that I like more.
+7. Without prices, no other repair that's as short, as free of parallel links, and with as few ends
+   at closed nodes, has endpoints that I like more.
 8. Every listed source, sink, leaf and isolated piece really is one, and none is left out.
 9. Only a two-way network of two nodes is given a parallel link.
 10. Every valid graph gets a repair, and no call panics or runs forever, unless my own way to work
     out a price does.
 11. If I'm refused, my input has the fault that I'm told of, and an index points at the first bad
-    link or the first repeated name.
+    link, the first repeated name or the first closed entry that isn't a node.
 12. With names, I get the same repair as I would by numbering my nodes in the order that I list them.
 13. No small change improves my priced repair. A change counts only if it leaves a working repair
-    with no more parallel links, and it improves one if it lowers the total price, or keeps that and
-    raises the total score. The small changes are to replace one new link by any other, to pair up
-    the ends of two new two-way links differently, and to hand round the destinations of two or
-    three new one-way links.
-14. My priced repair never costs more than the unpriced one. If all prices are equal, it is that one.
+    with no more parallel links and no more ends at closed nodes, and it improves one if it lowers
+    the total price, or keeps that and raises the total score. The small changes are to replace one
+    new link by any other, to pair up the ends of two new two-way links differently, and to hand
+    round the destinations of two or three new one-way links.
+14. My priced repair never costs more than the unpriced one with the same nodes closed. If all prices
+    are equal, it is that one.
 15. Each price that I'm shown is my price for that link, and the total is their sum.
 16. I'm never asked the price from a node to itself, nor a two-way price with the later-listed node
     first, nor any price when my graph is refused or already qualifies.
+17. Whatever my scores and prices, no other repair that's as short, and as free of parallel links,
+    has fewer ends at closed nodes. So if any such repair keeps off them, mine does.
+18. If I close no node, I get the answer that I got before nodes could be closed.
+19. The order of my closed list doesn't matter, and neither does a repeat. An entry that isn't a node
+    is refused, even if my graph already qualifies.
 
 ## Other rules
-- The fewest links come first, then avoiding a parallel link, then a low total price if I give
-  prices, and only then preference.
+- The fewest links come first, then avoiding a parallel link, then keeping off closed nodes, then a
+  low total price if I give prices, and only then preference.
 - Two links between the same nodes protect each other, as two cables would. So a two-way link that's
   listed once in each direction counts as two.
 - A graph of no nodes or of one node already qualifies.
 - Self-loops and repeated links are accepted. A self-loop never helps.
-- Scores can be negative. In an unpriced repair, a tie within a group of nodes goes to the node
-  that's listed first, unless that would double a link. Which of several equally good priced repairs
-  I get isn't promised.
-- I may be asked the same price many times, and the price of a link that isn't proposed or that my
-  graph has already.
+- Scores can be negative. In an unpriced repair, a tie among a group's open nodes, or among its
+  closed ones, goes to the node that's listed first, unless that would double a link. Which of
+  several equally good priced repairs I get isn't promised.
+- I may be asked the same price many times, and the price of a link that isn't proposed, that my
+  graph has already, or that ends at a closed node.
 - Nothing limits how many new links meet at one node, so a favorite may get many.
 - If input has several kinds of fault, which of them is reported isn't promised.
 - The groups, and the nodes in each, are in the order of the graph's nodes. The additions are in no
