@@ -1,0 +1,32 @@
+// The claims allow any of several equally good repairs, and users rely on getting the same one.
+
+import fewestlinks
+import random
+import ./model { Link }
+import ./prices { random_table }
+
+// All four kinds of repair of a random graph, as text.
+fn answers(seed: Int) -> Text {
+  var rng = random.new(seed)
+  count = 1 + rng.below(14)
+  links: List<Link> =
+    List.filled_by(rng.below(2 * count), _ => (rng.below(count), rng.below(count)))
+  levels = [0, 1, -1, 2, Int.min_value(), Int.max_value()]
+  scores = List.filled_by(if seed % 4 == 0 { 0 } else { count }, _ => levels[rng.below(6)])
+  prices = random_table(edit rng, count)
+  one_way = fewestlinks.repair_directed(count, links, scores)
+  two_way = fewestlinks.repair_undirected(count, links, scores)
+  one_way_priced = fewestlinks.repair_directed_priced(count, links, (a, b) => prices[a][b], scores)
+  two_way_priced =
+    fewestlinks.repair_undirected_priced(count, links, (a, b) => prices[a][b], scores)
+  "{one_way} {two_way} {one_way_priced} {two_way_priced}"
+}
+
+test "with no node closed, the answers are those from before nodes could be closed" {
+  var checksum = 0
+  for seed in 0..2000 {
+    for byte in answers(seed).bytes { checksum = (checksum * 257 + byte) % 1_000_000_007 }
+  }
+
+  expect checksum == 841_224_296
+}
