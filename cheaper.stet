@@ -41,7 +41,7 @@ internal fn priced_additions<Node: Copy + Owned>(
   )
 
   start = unpriced.map(link => (link.from, link.to))
-  added = settle(links, start, Preferences { scores }, direction, nodes, price)
+  added = settle(links, start, Preferences(nodes.size, scores, []), direction, nodes, price)
   prove total_score(scores, added) <= total_score(scores, start)
   flagged = flag_parallel(nodes.size, links, added, direction)
   proof if direction == :one_way {

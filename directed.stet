@@ -26,7 +26,7 @@ internal fn plan(node_count: Size, links: [(Int, Int)], preferences: Preferences
   claim needs_one_way(node_count, links, result.links.size)
   claim result.links.size == max(result.sources.size, result.sinks.size)
   claim are_within(node_count, result.links) and result.links.size <= node_count
-  claim scores_best_one_way(node_count, links, preferences.scores, result.links)
+  claim scores_best_one_way(node_count, links, preferences.weights(), result.links)
   claim lists_exactly(result.sources, group => is_source(node_count, links, group))
   claim lists_exactly(result.sinks, group => is_sink(node_count, links, group))
 
@@ -50,7 +50,16 @@ internal fn plan(node_count: Size, links: [(Int, Int)], preferences: Preferences
   added = at_best_nodes(between, best)
   proof nodes_follow_pieces(pieces, links, shape.links, between, added)
   proof is_shortest_and_best(
-    preferences.scores, pieces, links, shape, sources, sinks, best, hub, between, added,
+    preferences.weights(),
+    pieces,
+    links,
+    shape,
+    sources,
+    sinks,
+    best,
+    hub,
+    between,
+    added,
   )
   Plan { links: added, sources: pieces.groups(sources), sinks: pieces.groups(sinks) }
 }

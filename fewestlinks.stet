@@ -8,8 +8,9 @@ import ./changes { is_priced_repair, prices_of }
 import ./cheaper
 import ./directed
 import ./meaning {
-  all_reach_all, are_within, hangs_by, is_sink, is_source, join_real_nodes, lists_exactly,
-  needs_one_way, needs_two_way, scores_best_one_way, scores_best_two_way, survives_any_loss,
+  all_reach_all, are_nodes, are_within, hangs_by, has_best_ends_one_way, has_best_ends_two_way,
+  is_sink, is_source, join_real_nodes, lists_exactly, needs_one_way, needs_two_way,
+  scores_best_one_way, scores_best_two_way, survives_any_loss,
 }
 import ./names {
   are_distinct, are_same_groups, are_same_links, name_groups, name_links, name_priced_links,
@@ -23,10 +24,11 @@ pub const max_size = 1 << 29
 
 // Why a graph was refused.
 pub type Problem =
-  | too_large                 // The nodes and links together number more than `max_size`.
-  | unknown_node(link: Int)   // The link at this index has an end that isn't a node.
-  | wrong_score_count         // There are scores, but not one for each node.
-  | repeated_node(node: Int)  // The name at this index is also an earlier node's.
+  | too_large                        // The nodes and links together number more than `max_size`.
+  | unknown_node(link: Int)          // The link at this index has an end that isn't a node.
+  | wrong_score_count                // There are scores, but not one for each node.
+  | repeated_node(node: Int)         // The name at this index is also an earlier node's.
+  | unknown_closed_node(entry: Int)  // The closed list's entry at this index isn't a node.
 
 Problem is Shown {
   fn text(self) -> Text {
@@ -35,6 +37,7 @@ Problem is Shown {
       :unknown_node(link) => "the link at index {link} has an end that isn't a node"
       :wrong_score_count => "there has to be one score for each node, or none at all"
       :repeated_node(node) => "the node at index {node} has the same name as an earlier one"
+      :unknown_closed_node(entry) => "the entry at index {entry} of the closed list isn't a node"
     }
   }
 }
@@ -60,15 +63,22 @@ pub fn DirectedRepair.lower_bound(self) -> Int {
 // Proposes the fewest one-way links that let every node reach every other. The nodes are
 // `0..node_count`, and each link is a `(from, to)` pair. `scores` has a number for each node, and
 // no repair of the same size has a higher total score at its links' ends.
+//
+// Keeping off the `closed` nodes comes before the scores. They only get a link if some source or
+// sink has no open node, and then as few ends as there can be.
 pub fn repair_directed(
   node_count: Size,
   links: [(Int, Int)],
   scores: [Int] = [],
+  closed: [Int] = [],
 ) -> DirectedRepair<Int> fails Problem {
   claim never panics
   claim terminates
-  claim succeeds == is_valid_input(node_count, links, scores)
-  claim if fails Problem(problem) { problem.is_true_of(node_count, links, scores) }
+  claim succeeds == (is_valid_input(node_count, links, scores) and are_nodes(node_count, closed))
+  claim if fails Problem(problem) {
+    problem.is_true_of(node_count, links, scores) or problem.is_true_of_closed(node_count, closed)
+  }
+
   claim if succeeds { all_reach_all(node_count, links + pairs(result.additions)) }
   claim if succeeds { needs_one_way(node_count, links, result.additions.size) }
   claim if succeeds { result.additions.size <= node_count }
@@ -79,6 +89,10 @@ pub fn repair_directed(
 
   claim if succeeds and all_reach_all(node_count, links) { result.additions.is_empty() }
   claim if succeeds {
+    has_best_ends_one_way(node_count, links, scores, closed, pairs(result.additions))
+  }
+
+  claim if succeeds and closed.is_empty() {
     scores_best_one_way(node_count, links, scores, pairs(result.additions))
   }
 
@@ -96,8 +110,9 @@ pub fn repair_directed(
     lists_exactly(result.sinks, group => is_sink(node_count, links, group))
   }
 
-  check_input(node_count, links, scores)
-  plan = directed.plan(node_count, links, Preferences { scores })
+  check_input(node_count, links, scores, closed)
+  preferences = Preferences(node_count, scores, closed)
+  plan = directed.plan(node_count, links, preferences)
   proof directed.shortest_wastes_nothing(node_count, links, plan.links)
   flagged = flag_parallel(node_count, links, plan.links, :one_way)
 
@@ -127,15 +142,22 @@ pub fn UndirectedRepair.lower_bound(self) -> Int {
 //
 // Unless there are just two nodes, no parallel link is proposed. `scores` has a number for each
 // node, and no such repair of the same size has a higher total score at its links' ends.
+//
+// Keeping off the `closed` nodes comes before the scores. They only get a link if no such repair
+// keeps off them, and then as few ends as there can be.
 pub fn repair_undirected(
   node_count: Size,
   links: [(Int, Int)],
   scores: [Int] = [],
+  closed: [Int] = [],
 ) -> UndirectedRepair<Int> fails Problem {
   claim never panics
   claim terminates
-  claim succeeds == is_valid_input(node_count, links, scores)
-  claim if fails Problem(problem) { problem.is_true_of(node_count, links, scores) }
+  claim succeeds == (is_valid_input(node_count, links, scores) and are_nodes(node_count, closed))
+  claim if fails Problem(problem) {
+    problem.is_true_of(node_count, links, scores) or problem.is_true_of_closed(node_count, closed)
+  }
+
   claim if succeeds {
     survives_any_loss(node_count, links + pairs(result.additions))
   }
@@ -149,6 +171,10 @@ pub fn repair_undirected(
 
   claim if succeeds and survives_any_loss(node_count, links) { result.additions.is_empty() }
   claim if succeeds {
+    has_best_ends_two_way(node_count, links, scores, closed, pairs(result.additions))
+  }
+
+  claim if succeeds and closed.is_empty() {
     scores_best_two_way(node_count, links, scores, pairs(result.additions))
   }
 
@@ -166,8 +192,9 @@ pub fn repair_undirected(
     lists_exactly(result.isolated, group => hangs_by(node_count, links, group, 0))
   }
 
-  check_input(node_count, links, scores)
-  plan = undirected.plan(node_count, links, Preferences { scores })
+  check_input(node_count, links, scores, closed)
+  preferences = Preferences(node_count, scores, closed)
+  plan = undirected.plan(node_count, links, preferences)
   flagged = flag_parallel(node_count, links, plan.links, :two_way)
 
   // If the graph already qualifies, the empty list is a repair, and none is shorter than ours.
@@ -495,8 +522,16 @@ pub spec fn Problem.is_true_of(self, node_count: Int, links: [(Int, Int)], score
     :unknown_node(at) => 0 <= at < links.size
       and are_within(node_count, links[..at])
       and not are_within(node_count, [links[at]])
-    :repeated_node(_) => false
+    :repeated_node(_) | :unknown_closed_node(_) => false
   }
+}
+
+// The fault is in the closed list, and the index is that of the first entry that isn't a node.
+pub spec fn Problem.is_true_of_closed(self, node_count: Int, closed: [Int]) -> Bool {
+  self is :unknown_closed_node(at)
+    and 0 <= at < closed.size
+    and are_nodes(node_count, closed[..at])
+    and not (0 <= closed[at] < node_count)
 }
 
 pub spec fn is_valid_named_input<Node: Key + Copy + Owned>(
@@ -521,10 +556,14 @@ pub spec fn Problem.is_true_of_named<Node: Key + Copy + Owned>(
   }
 }
 
-fn check_input(node_count: Size, links: [(Int, Int)], scores: [Int]) fails Problem {
+fn check_input(node_count: Size, links: [(Int, Int)], scores: [Int], closed: [Int]) fails Problem {
   if node_count + links.size > max_size { fail :too_large }
   if not scores.is_empty() and scores.size != node_count { fail :wrong_score_count }
   for at, (from, to) in links {
     if not (0 <= from < node_count and 0 <= to < node_count) { fail :unknown_node(at) }
+  }
+
+  for at, node in closed {
+    if not (0 <= node < node_count) { fail :unknown_closed_node(at) }
   }
 }

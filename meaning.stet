@@ -57,6 +57,10 @@ pub spec fn are_within(node_count: Int, links: [(Int, Int)]) -> Bool {
   every (from, to) in links { 0 <= from < node_count and 0 <= to < node_count }
 }
 
+pub spec fn are_nodes(node_count: Int, entries: [Int]) -> Bool {
+  every node in entries { 0 <= node < node_count }
+}
+
 // Each link joins two different nodes of the graph.
 pub spec fn join_real_nodes(node_count: Int, links: [(Int, Int)]) -> Bool {
   every (from, to) in links {
@@ -152,6 +156,59 @@ pub spec fn scores_best_two_way(
         and survives_any_loss(node_count, links + other)
         and (node_count == 2 or are_all_new(links, other)) {
       total_score(scores, other) <= total_score(scores, added)
+    }
+  }
+}
+
+// How many of the links' ends are at closed nodes.
+pub spec fn closed_ends(closed: [Int], links: [(Int, Int)]) -> Int {
+  links.count(link => closed.has(link.0)) + links.count(link => closed.has(link.1))
+}
+
+// `other` has fewer ends at closed nodes than `added`, or has as many and scores higher.
+pub spec fn has_better_ends(
+  other: [(Int, Int)],
+  added: [(Int, Int)],
+  scores: [Int],
+  closed: [Int],
+) -> Bool {
+  closed_ends(closed, other) < closed_ends(closed, added)
+    or (closed_ends(closed, other) == closed_ends(closed, added)
+      and total_score(scores, other) > total_score(scores, added))
+}
+
+// No list of as many one-way links lets every node reach every other, and has better ends.
+pub spec fn has_best_ends_one_way(
+  node_count: Int,
+  links: [(Int, Int)],
+  scores: [Int],
+  closed: [Int],
+  added: [(Int, Int)],
+) -> Bool {
+  every other: List<(Int, Int)> {
+    if other.size == added.size
+        and are_within(node_count, other)
+        and all_reach_all(node_count, links + other) {
+      not has_better_ends(other, added, scores, closed)
+    }
+  }
+}
+
+// No list of as many two-way links lets the network survive any one loss, and has better ends.
+// Unless there are just two nodes, the lists that have a parallel link don't count.
+pub spec fn has_best_ends_two_way(
+  node_count: Int,
+  links: [(Int, Int)],
+  scores: [Int],
+  closed: [Int],
+  added: [(Int, Int)],
+) -> Bool {
+  every other: List<(Int, Int)> {
+    if other.size == added.size
+        and are_within(node_count, other)
+        and survives_any_loss(node_count, links + other)
+        and (node_count == 2 or are_all_new(links, other)) {
+      not has_better_ends(other, added, scores, closed)
     }
   }
 }

@@ -30,7 +30,7 @@ internal fn plan(node_count: Size, links: [(Int, Int)], preferences: Preferences
   claim needs_two_way(node_count, links, result.links.size)
   claim result.links.size == result.leaves.size.ceil_div(2) + result.isolated.size
   claim result.links.size <= node_count
-  claim scores_best_two_way(node_count, links, preferences.scores, result.links)
+  claim scores_best_two_way(node_count, links, preferences.weights(), result.links)
   claim join_real_nodes(node_count, result.links)
   claim node_count == 2 or are_all_new(links, result.links)
   claim lists_exactly(result.leaves, group => hangs_by(node_count, links, group, 1))
@@ -57,10 +57,10 @@ internal fn plan(node_count: Size, links: [(Int, Int)], preferences: Preferences
 // Returns links that put each bridge and each join on a loop.
 fn cover_bridges(tree: Tree, favorite: Int, preferences: Preferences) -> List<(Int, Int)> {
   proved require preferences.covers(tree.forest.size())
-  proved require favorite == tree.root() and follows_scores(tree, preferences.scores)
+  proved require favorite == tree.root() and follows_scores(tree, preferences.weights())
   claim survives_any_loss(tree.forest.size(), tree.forest.links + (result + tree.joins))
   claim result.size == tree.leaves.size.ceil_div(2)
-  claim is_limit(tree, preferences.scores, total_score(preferences.scores, result))
+  claim is_limit(tree, preferences.weights(), total_score(preferences.weights(), result))
   claim join_real_nodes(tree.forest.size(), result + tree.joins)
   claim tree.forest.size() == 2 or are_all_new(tree.forest.links, result + tree.joins)
 
@@ -72,7 +72,7 @@ fn cover_bridges(tree: Tree, favorite: Int, preferences: Preferences) -> List<(I
     cover = pair_across(paired) + [odd.link]
     proof cover_survives(tree, odd.position, cover)
     proof cover_is_new(tree, odd.position, cover)
-    proof pairs_score(preferences.scores, paired, cover[..cover.size - 1])
+    proof pairs_score(preferences.weights(), paired, cover[..cover.size - 1])
     return cover
   }
 
@@ -82,8 +82,8 @@ fn cover_bridges(tree: Tree, favorite: Int, preferences: Preferences) -> List<(I
     pair_across(tree.leaves)
   }
 
-  proof ideal_is_limit(tree, preferences.scores)
-  proof if tree.leaves.size != 2 { pairs_score(preferences.scores, tree.leaves, cover) }
+  proof ideal_is_limit(tree, preferences.weights())
+  proof if tree.leaves.size != 2 { pairs_score(preferences.weights(), tree.leaves, cover) }
 
   // With an even number of leaves, the pairs alone go around every bridge.
   proof cover_survives(tree, -1, cover)
@@ -95,13 +95,13 @@ fn cover_bridges(tree: Tree, favorite: Int, preferences: Preferences) -> List<(I
 fn link_two_leaves(tree: Tree, a: Int, b: Int, preferences: Preferences) -> (Int, Int) {
   spec pieces = tree.forest.pieces
   proved require preferences.covers(tree.forest.size())
-  proved require tree.leaves == [a, b] and follows_scores(tree, preferences.scores)
-  claim is_limit(tree, preferences.scores, total_score(preferences.scores, [result]))
+  proved require tree.leaves == [a, b] and follows_scores(tree, preferences.weights())
+  claim is_limit(tree, preferences.weights(), total_score(preferences.weights(), [result]))
   claim pieces.label(result.0) == pieces.label(a) and pieces.label(result.1) == pieces.label(b)
   claim tree.forest.size() == 2 or not has_either_way(tree.links(), result.0, result.1)
 
   proof leaves_hang_by_one(tree)
-  proof ideal_is_limit(tree, preferences.scores)
+  proof ideal_is_limit(tree, preferences.weights())
   if not is_linked(tree.forest.bridges, a, b) and not is_linked(tree.joins, a, b) { return (a, b) }
   proof linked_leaves_are_all(tree, 0, 1, (a, b))
 
@@ -122,9 +122,9 @@ fn link_two_leaves(tree: Tree, a: Int, b: Int, preferences: Preferences) -> (Int
   }
 
   proof leaf_has_no_other_link(tree, a, b, link)
-  proof two_pieces_limit(tree, preferences.scores, a, b, node)
-  prove total_score(preferences.scores, [link])
-    == sum_of(preferences.scores, tree.leaves) - shortfall_of(tree, preferences.scores, node)
+  proof two_pieces_limit(tree, preferences.weights(), a, b, node)
+  prove total_score(preferences.weights(), [link])
+    == sum_of(preferences.weights(), tree.leaves) - shortfall_of(tree, preferences.weights(), node)
   link
 }
 
@@ -156,12 +156,12 @@ spec fn OddLeaf.cover_score(self, tree: Tree, scores: [Int]) -> Int {
 fn choose_odd_leaf(tree: Tree, favorite: Int, preferences: Preferences) -> OddLeaf {
   proved require preferences.covers(tree.forest.size())
   proved require favorite == tree.root()
-  proved require tree.leaves.size % 2 == 1 and follows_scores(tree, preferences.scores)
+  proved require tree.leaves.size % 2 == 1 and follows_scores(tree, preferences.weights())
   claim is_new_odd_link(tree, result.position, result.link)
-  claim is_limit(tree, preferences.scores, result.cover_score(tree, preferences.scores))
+  claim is_limit(tree, preferences.weights(), result.cover_score(tree, preferences.weights()))
 
   proof leaves_hang_by_one(tree)
-  proof ideal_is_limit(tree, preferences.scores)
+  proof ideal_is_limit(tree, preferences.weights())
   is_neighbor = tree.forest.bridged_to(favorite)
   if not is_neighbor[tree.leaves[1]] {
     return OddLeaf { position: 1, link: (tree.leaves[1], favorite) }
@@ -179,9 +179,9 @@ fn choose_odd_leaf(tree: Tree, favorite: Int, preferences: Preferences) -> OddLe
 fn choose_in_star(tree: Tree, favorite: Int, preferences: Preferences) -> OddLeaf {
   proved require preferences.covers(tree.forest.size())
   proved require favorite == tree.root() and is_star(tree)
-  proved require tree.leaves.size % 2 == 1 and follows_scores(tree, preferences.scores)
+  proved require tree.leaves.size % 2 == 1 and follows_scores(tree, preferences.weights())
   claim is_new_odd_link(tree, result.position, result.link)
-  claim is_limit(tree, preferences.scores, result.cover_score(tree, preferences.scores))
+  claim is_limit(tree, preferences.weights(), result.cover_score(tree, preferences.weights()))
 
   proof leaves_hang_by_one(tree)
   proof star_needs_only_leaves(tree)
@@ -192,15 +192,15 @@ fn choose_in_star(tree: Tree, favorite: Int, preferences: Preferences) -> OddLea
       and shortfall(tree, node, preferences) < preferences.gap(favorite, second) {
     position = tree.leaves.find_where(leaf => pieces.piece_of(leaf) == pieces.piece_of(node))
       else panic("a stand-in is in a leaf")
-    proof star_limit(tree, preferences.scores, shortfall_of(tree, preferences.scores, node))
+    proof star_limit(tree, preferences.weights(), shortfall_of(tree, preferences.weights(), node))
     return OddLeaf { position, link: (node, favorite) }
   }
 
   position = if pieces.piece_of(tree.leaves[0]) == pieces.piece_of(second) { 1 } else { 0 }
   proof star_limit(
     tree,
-    preferences.scores,
-    score_of(preferences.scores, favorite) - score_of(preferences.scores, second),
+    preferences.weights(),
+    score_of(preferences.weights(), favorite) - score_of(preferences.weights(), second),
   )
   OddLeaf { position, link: (tree.leaves[position], second) }
 }
@@ -212,8 +212,8 @@ fn best_stand_in(tree: Tree, preferences: Preferences) -> Int? {
   claim every node in 0..tree.forest.size() {
     if is_stand_in(tree, node) {
       result is some(least)
-        and shortfall_of(tree, preferences.scores, least)
-          <= shortfall_of(tree, preferences.scores, node)
+        and shortfall_of(tree, preferences.weights(), least)
+          <= shortfall_of(tree, preferences.weights(), node)
     }
   }
 
@@ -234,7 +234,7 @@ fn best_stand_in(tree: Tree, preferences: Preferences) -> Int? {
 // How far a node's score is below the best in its piece.
 fn shortfall(tree: Tree, node: Int, preferences: Preferences) -> i128 {
   proved require 0 <= node < tree.forest.size() and preferences.covers(tree.forest.size())
-  claim result == shortfall_of(tree, preferences.scores, node)
+  claim result == shortfall_of(tree, preferences.weights(), node)
 
   preferences.gap(tree.best[tree.forest.pieces.piece_of(node)], node)
 }

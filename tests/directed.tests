@@ -6,8 +6,8 @@ fn added(repair: DirectedRepair<Int>) -> List<Link> {
   repair.additions.map(link => (link.from, link.to))
 }
 
-fn check_repair(node_count: Int, links: [Link], scores: [Int] = []) {
-  repair = repair_directed(node_count, links, scores)
+fn check_repair(node_count: Int, links: [Link], scores: [Int] = [], closed: [Int] = []) {
+  repair = repair_directed(node_count, links, scores, closed)
   expect model.all_reach_all(node_count, links + added(repair))
   expect repair.sources == model.sources(node_count, links)
   expect repair.sinks == model.sinks(node_count, links)
@@ -18,8 +18,8 @@ fn check_repair(node_count: Int, links: [Link], scores: [Int] = []) {
 }
 
 // Tries every list of links that's as short as the repair, or one shorter.
-fn check_against_search(node_count: Int, links: [Link], scores: [Int]) {
-  proposed = added(repair_directed(node_count, links, scores))
+fn check_against_search(node_count: Int, links: [Link], scores: [Int], closed: [Int] = []) {
+  proposed = added(repair_directed(node_count, links, scores, closed))
   if proposed.is_empty() { return }
   possible = model.one_way_links(node_count)
   for other in model.choices(possible, proposed.size - 1) {
@@ -27,7 +27,7 @@ fn check_against_search(node_count: Int, links: [Link], scores: [Int]) {
   }
 
   for other in model.choices(possible, proposed.size) {
-    if model.total_score(other, scores) > model.total_score(proposed, scores) {
+    if model.has_better_ends(other, proposed, scores, closed) {
       expect not model.all_reach_all(node_count, links + other)
     }
   }
@@ -141,5 +141,40 @@ test "no repair of a larger graph with loops scores higher" (seed: Int) {
   if proposed.size <= 3 {
     best = model.best_one_way_score(node_count, links, scores, proposed.size)
     expect best == model.total_score(proposed, scores)
+  }
+}
+
+test "a closed favorite gets no link, and is still listed in its group" {
+  links: List<Link> = [(0, 1), (1, 0), (0, 2), (1, 3)]
+  repair = repair_directed(4, links, [900, 400, 50, 30], [0])
+  expect added(repair).sorted() == [(2, 1), (3, 1)] and repair.sources == [[0, 1]]
+  expect added(repair_directed(4, links, closed: [0])).sorted() == [(2, 1), (3, 1)]
+}
+
+test "an open node with the lowest score beats a closed one with the highest" {
+  scores = [Int.max_value(), Int.min_value(), 0]
+  expect added(repair_directed(3, [(0, 1), (1, 0), (1, 2)], scores, [0])) == [(2, 1)]
+}
+
+test "a dead end that's all closed still gets its link, from its best node" {
+  links: List<Link> = [(0, 1), (1, 0), (1, 2), (2, 3), (3, 2)]
+  expect added(repair_directed(4, links, [9, 0, 1, 2], [0, 2, 3])) == [(3, 1)]
+}
+
+test "the first closed entry that isn't a node is refused, even if the site qualifies" {
+  bad = each(-1, 2, Int.min_value(), Int.max_value())
+  expect repair_directed(2, [(0, 1), (1, 0)], closed: [1, 1, bad, 5]) fails :unknown_closed_node(2)
+  expect repair_directed(0, [], closed: [0]) fails :unknown_closed_node(0)
+}
+
+test "whichever nodes are closed, no other directed repair has better ends" (seed: Int) {
+  var rng = random.new(seed)
+  node_count = 2 + rng.below(4)
+  possible = model.one_way_links(node_count)
+  links = List.filled_by(2 + rng.below(6), _ => possible[rng.below(possible.size)])
+  scores = List.filled_by(node_count, _ => rng.below(9) - 4)
+  for set in 0..1 << node_count {
+    check_repair(node_count, links, scores, model.members(node_count, set))
+    check_against_search(node_count, links, scores, model.members(node_count, set))
   }
 }

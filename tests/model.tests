@@ -85,6 +85,10 @@ pub fn one_way_links(node_count: Int) -> List<Link> {
   rising_links(node_count) + flipped(rising_links(node_count))
 }
 
+pub fn members(node_count: Int, set: Int) -> List<Int> {
+  numbers(node_count).filter(node => has(set, node))
+}
+
 // The links whose positions are in a set.
 pub fn subset(links: [Link], set: Int) -> List<Link> {
   numbers(links.size).filter(at => has(set, at)).map(at => links[at])
@@ -92,6 +96,16 @@ pub fn subset(links: [Link], set: Int) -> List<Link> {
 
 pub fn total_score(links: [Link], scores: [Int]) -> Int {
   links.sum(((from, to)) => scores[from] + scores[to])
+}
+
+pub fn closed_ends(links: [Link], closed: [Int]) -> Int {
+  links.sum(((from, to)) => Int(closed.has(from)) + Int(closed.has(to)))
+}
+
+// Keeping off the closed nodes comes before the scores.
+pub fn has_better_ends(other: [Link], repair: [Link], scores: [Int], closed: [Int]) -> Bool {
+  spared = closed_ends(repair, closed) - closed_ends(other, closed)
+  spared > 0 or (spared == 0 and total_score(other, scores) > total_score(repair, scores))
 }
 
 // Every way to choose `count` of the links.

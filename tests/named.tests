@@ -78,4 +78,6 @@ test "each problem says what's wrong" {
   expect "{Problem.unknown_node(3)}" == "the link at index 3 has an end that isn't a node"
   expect "{Problem.wrong_score_count}" == "there has to be one score for each node, or none at all"
   expect "{Problem.repeated_node(2)}" == "the node at index 2 has the same name as an earlier one"
+  expect "{Problem.unknown_closed_node(4)}"
+    == "the entry at index 4 of the closed list isn't a node"
 }

@@ -9,8 +9,8 @@ fn added(repair: UndirectedRepair<Int>) -> List<Link> {
 
 fn is_linked(links: [Link], a: Int, b: Int) -> Bool { links.has((a, b)) or links.has((b, a)) }
 
-fn check_repair(node_count: Int, links: [Link], scores: [Int] = []) {
-  repair = repair_undirected(node_count, links, scores)
+fn check_repair(node_count: Int, links: [Link], scores: [Int] = [], closed: [Int] = []) {
+  repair = repair_undirected(node_count, links, scores, closed)
   proposed = added(repair)
   expect model.survives_any_loss(node_count, links + proposed)
   expect repair.leaves == model.pieces_with_bridges(node_count, links, 1)
@@ -26,8 +26,8 @@ fn check_repair(node_count: Int, links: [Link], scores: [Int] = []) {
 }
 
 // Tries every list of links that's as short as the repair, or one shorter.
-fn check_against_search(node_count: Int, links: [Link], scores: [Int]) {
-  proposed = added(repair_undirected(node_count, links, scores))
+fn check_against_search(node_count: Int, links: [Link], scores: [Int], closed: [Int] = []) {
+  proposed = added(repair_undirected(node_count, links, scores, closed))
   if proposed.is_empty() { return }
   possible = model.rising_links(node_count)
   for other in model.choices(possible, proposed.size - 1) {
@@ -36,7 +36,7 @@ fn check_against_search(node_count: Int, links: [Link], scores: [Int]) {
 
   unused = possible.filter(((a, b)) => not is_linked(links, a, b))
   for other in model.choices(unused, proposed.size) {
-    if model.total_score(other, scores) > model.total_score(proposed, scores) {
+    if model.has_better_ends(other, proposed, scores, closed) {
       expect not model.survives_any_loss(node_count, links + other)
     }
   }
@@ -205,4 +205,42 @@ test "a favorite on the branch of an odd leaf gets another leaf's link" {
   scores[each(0..7)] = 9
   check_best_score(7, cut_off + links, scores)
   check_best_score(5, links, scores[..5])
+}
+
+test "closed nodes get no cable, whatever the list's order and repeats" {
+  links: List<Link> = [(0, 1), (1, 2), (0, 3), (0, 4)]
+  closed: List<Int> = each([1, 0, 1], [0, 1])
+  expect added(repair_undirected(5, links, [9, 5, 3, 2, 1], closed)) == [(2, 3), (2, 4)]
+  expect added(repair_undirected(5, links, [9, 5, 3, 2, 1], [])) == [(0, 2), (3, 4)]
+}
+
+test "a closed node is used if the only other way is a parallel link" {
+  two_loops: List<Link> = [(0, 1), (1, 2), (2, 0), (3, 4), (4, 5), (5, 3)]
+  (scores, closed) = ([1, 4, 0, 0, 2, 0], [0, 1, 4, 5])
+  expect added(repair_undirected(6, two_loops + [(2, 3)], scores, closed)) == [(1, 3)]
+  expect added(repair_undirected(6, two_loops, scores, closed)) == [(1, 3), (2, 3)]
+}
+
+test "a closed leaf gets the one end that it needs, and not the spare one" {
+  scores = [0, Int.max_value(), Int.max_value(), Int.min_value()]
+  expect added(repair_undirected(4, [(0, 1), (0, 2), (0, 3)], scores, [1, 2])) == [(1, 3), (2, 3)]
+}
+
+test "a network that qualifies may be all closed, but each entry has to be a node" {
+  ring: List<Link> = [(0, 1), (1, 2), (2, 0)]
+  expect repair_undirected(3, ring, closed: [0, 1, 2]).additions.is_empty()
+  expect repair_undirected(3, ring, closed: [0, 3]) fails :unknown_closed_node(1)
+  expect repair_undirected(3, ring, closed: [-1]) fails :unknown_closed_node(0)
+}
+
+test "whichever nodes are closed, no other undirected repair has better ends" (seed: Int) {
+  var rng = random.new(seed)
+  node_count = 2 + rng.below(5)
+  links = random_network(edit rng, node_count)
+  scores = List.filled_by(node_count, _ => rng.below(9) - 4)
+  for _ in 0..4 {
+    closed = model.members(node_count, rng.below(1 << node_count))
+    check_repair(node_count, links, scores, closed)
+    check_against_search(node_count, links, scores, closed)
+  }
 }
