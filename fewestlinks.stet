@@ -14,7 +14,7 @@ import ./meaning {
 }
 import ./names {
   are_distinct, are_same_groups, are_same_links, name_groups, name_links, name_priced_links,
-  number_of, numbered, numbered_additions, own_numbers,
+  number_of, numbered, numbered_additions, numbers_of, own_numbers,
 }
 import ./preferences { Preferences }
 import ./undirected
@@ -203,21 +203,30 @@ pub fn repair_undirected(
   UndirectedRepair { additions: flagged, leaves: plan.leaves, isolated: plan.isolated }
 }
 
-// Like `repair_directed`, for nodes that have names. `scores` is in the same order as `nodes`.
+// Like `repair_directed`, for nodes that have names. `scores` is in the same order as `nodes`,
+// and `closed` lists names.
 pub fn repair_directed_named<Node: Key + Copy + Owned>(
   nodes: [Node],
   links: [(Node, Node)],
   scores: [Int] = [],
+  closed: [Node] = [],
 ) -> DirectedRepair<Node> fails Problem {
   claim never panics
   claim terminates
-  claim succeeds == is_valid_named_input(nodes, links, scores)
-  claim if fails Problem(problem) { problem.is_true_of_named(nodes, links, scores) }
+  claim succeeds
+    == (is_valid_named_input(nodes, links, scores)
+      and are_nodes(nodes.size, numbers_of(nodes, closed)))
+  claim if fails Problem(problem) {
+    problem.is_true_of_named(nodes, links, scores)
+      or problem.is_true_of_closed(nodes.size, numbers_of(nodes, closed))
+  }
+
   claim if succeeds { result.additions.size == result.lower_bound() }
 
   // It's the repair of the same graph in numbers, so it keeps all of that one's promises.
   claim if succeeds {
-    spec in_numbers = repair_directed(nodes.size, numbered(nodes, links), scores)
+    spec in_numbers =
+      repair_directed(nodes.size, numbered(nodes, links), scores, numbers_of(nodes, closed))
     are_same_links(nodes, result.additions, in_numbers.additions)
       and are_same_groups(nodes, result.sources, in_numbers.sources)
       and are_same_groups(nodes, result.sinks, in_numbers.sinks)
@@ -229,7 +238,8 @@ pub fn repair_directed_named<Node: Key + Copy + Owned>(
     }
   }
 
-  repair = repair_directed(nodes.size, number_links(nodes, links), scores)
+  input = number_input(nodes, links, closed)
+  repair = repair_directed(nodes.size, input.links, scores, input.closed)
   DirectedRepair {
     additions: name_links(nodes, repair.additions),
     sources: name_groups(nodes, repair.sources),
@@ -237,21 +247,30 @@ pub fn repair_directed_named<Node: Key + Copy + Owned>(
   }
 }
 
-// Like `repair_undirected`, for nodes that have names. `scores` is in the same order as `nodes`.
+// Like `repair_undirected`, for nodes that have names. `scores` is in the same order as `nodes`,
+// and `closed` lists names.
 pub fn repair_undirected_named<Node: Key + Copy + Owned>(
   nodes: [Node],
   links: [(Node, Node)],
   scores: [Int] = [],
+  closed: [Node] = [],
 ) -> UndirectedRepair<Node> fails Problem {
   claim never panics
   claim terminates
-  claim succeeds == is_valid_named_input(nodes, links, scores)
-  claim if fails Problem(problem) { problem.is_true_of_named(nodes, links, scores) }
+  claim succeeds
+    == (is_valid_named_input(nodes, links, scores)
+      and are_nodes(nodes.size, numbers_of(nodes, closed)))
+  claim if fails Problem(problem) {
+    problem.is_true_of_named(nodes, links, scores)
+      or problem.is_true_of_closed(nodes.size, numbers_of(nodes, closed))
+  }
+
   claim if succeeds { result.additions.size == result.lower_bound() }
 
   // It's the repair of the same graph in numbers, so it keeps all of that one's promises.
   claim if succeeds {
-    spec in_numbers = repair_undirected(nodes.size, numbered(nodes, links), scores)
+    spec in_numbers =
+      repair_undirected(nodes.size, numbered(nodes, links), scores, numbers_of(nodes, closed))
     are_same_links(nodes, result.additions, in_numbers.additions)
       and are_same_groups(nodes, result.leaves, in_numbers.leaves)
       and are_same_groups(nodes, result.isolated, in_numbers.isolated)
@@ -263,7 +282,8 @@ pub fn repair_undirected_named<Node: Key + Copy + Owned>(
     }
   }
 
-  repair = repair_undirected(nodes.size, number_links(nodes, links), scores)
+  input = number_input(nodes, links, closed)
+  repair = repair_undirected(nodes.size, input.links, scores, input.closed)
   UndirectedRepair {
     additions: name_links(nodes, repair.additions),
     leaves: name_groups(nodes, repair.leaves),
@@ -422,9 +442,9 @@ pub fn repair_directed_named_priced<Node: Key + Copy + Owned>(
       )
   }
 
-  in_numbers = number_links(nodes, links)
-  unpriced = repair_directed(nodes.size, in_numbers, scores)
-  priced = cheaper.priced_additions(in_numbers, unpriced.additions, scores, :one_way, nodes, price)
+  input = number_input(nodes, links, [])
+  unpriced = repair_directed(nodes.size, input.links, scores)
+  priced = cheaper.priced_additions(input.links, unpriced.additions, scores, :one_way, nodes, price)
   named = name_priced_links(nodes, priced)
   prove numbered_additions(nodes, named) == priced
   PricedDirectedRepair {
@@ -465,9 +485,9 @@ pub fn repair_undirected_named_priced<Node: Key + Copy + Owned>(
       )
   }
 
-  in_numbers = number_links(nodes, links)
-  unpriced = repair_undirected(nodes.size, in_numbers, scores)
-  priced = cheaper.priced_additions(in_numbers, unpriced.additions, scores, :two_way, nodes, price)
+  input = number_input(nodes, links, [])
+  unpriced = repair_undirected(nodes.size, input.links, scores)
+  priced = cheaper.priced_additions(input.links, unpriced.additions, scores, :two_way, nodes, price)
   named = name_priced_links(nodes, priced)
   prove numbered_additions(nodes, named) == priced
   PricedUndirectedRepair {
@@ -478,14 +498,27 @@ pub fn repair_undirected_named_priced<Node: Key + Copy + Owned>(
   }
 }
 
+data NumberedInput { links: List<(Int, Int)>, closed: List<Int> }
+
 // An unknown name is refused and not added, or a misspelling would look like a dead end to repair.
-fn number_links<Node: Key + Copy + Owned>(nodes: [Node], links: [(Node, Node)]) -> List<(Int, Int)>
-    fails Problem {
+fn number_input<Node: Key + Copy + Owned>(
+  nodes: [Node],
+  links: [(Node, Node)],
+  closed: [Node],
+) -> NumberedInput fails Problem {
   claim succeeds
-    == (are_distinct(nodes, nodes.size) and are_within(nodes.size, numbered(nodes, links)))
-  claim if fails Problem(problem) { problem.is_true_of_named(nodes, links, []) }
+    == (are_distinct(nodes, nodes.size)
+      and are_within(nodes.size, numbered(nodes, links))
+      and are_nodes(nodes.size, numbers_of(nodes, closed)))
+  claim if fails Problem(problem) {
+    problem.is_true_of_named(nodes, links, [])
+      or problem.is_true_of_closed(nodes.size, numbers_of(nodes, closed))
+  }
+
   claim never fails :wrong_score_count
-  claim if succeeds { result == numbered(nodes, links) }
+  claim if succeeds {
+    result.links == numbered(nodes, links) and result.closed == numbers_of(nodes, closed)
+  }
 
   var numbers = Map<Node, Int>()
   for number, node in nodes {
@@ -505,7 +538,16 @@ fn number_links<Node: Key + Copy + Owned>(nodes: [Node], links: [(Node, Node)]) 
     found.push((from, to))
   }
 
-  found
+  var closed_numbers = List<Int>()
+  for at, name in closed {
+    invariant closed_numbers == numbers_of(nodes, closed)[..at]
+      and are_nodes(nodes.size, closed_numbers)
+
+    number = numbers.get(name) else fail :unknown_closed_node(at)
+    closed_numbers.push(number)
+  }
+
+  NumberedInput { links: found, closed: closed_numbers }
 }
 
 pub spec fn is_valid_input(node_count: Int, links: [(Int, Int)], scores: [Int]) -> Bool {

@@ -9,6 +9,10 @@ pub spec fn number_of<Node: Key + Copy + Owned>(nodes: [Node], name: Node) -> In
   nodes.find_where(node => node == name) else -1
 }
 
+pub spec fn numbers_of<Node: Key + Copy + Owned>(nodes: [Node], names: [Node]) -> List<Int> {
+  names.map(name => number_of(nodes, name))
+}
+
 pub spec fn numbered<Node: Key + Copy + Owned>(
   nodes: [Node],
   links: [(Node, Node)],

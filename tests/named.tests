@@ -36,6 +36,33 @@ test "the first repeated name and the first unknown one are those reported" {
   expect repair_undirected_named([7, 8], [(7, 8), (8, 7), (8, 1), (0, 7)]) fails :unknown_node(2)
 }
 
+test "a page is closed by its name" {
+  pages: List<Text> = ["home", "shop", "about", "thanks"]
+  links: List<(Text, Text)> = [
+    ("home", "shop"),
+    ("shop", "home"),
+    ("home", "about"),
+    ("shop", "thanks"),
+  ]
+  scores = [900, 400, 50, 30]
+  frozen = repair_directed_named(pages, links, scores, ["home"])
+  expect frozen.additions.map(link => "{link.from} {link.to}").sorted()
+    == ["about shop", "thanks shop"]
+  expect frozen.sources == [["home", "shop"]]
+  open = repair_directed_named(pages, links, scores, [])
+  expect open.additions.map(link => "{link.from} {link.to}").sorted()
+    == ["about home", "thanks home"]
+}
+
+test "the first closed name that isn't a node's is refused, even if the graph qualifies" {
+  nodes = ['a', 'b', 'c']
+  ring: List<(Char, Char)> = [('a', 'b'), ('b', 'c'), ('c', 'a')]
+  closed = ['b', 'b', 'q', 'r']
+  expect repair_undirected_named(nodes, ring, closed: nodes).additions.is_empty()
+  expect repair_undirected_named(nodes, ring, [], closed) fails :unknown_closed_node(2)
+  expect repair_directed_named(nodes, ring, [], closed) fails :unknown_closed_node(2)
+}
+
 test "a graph with shuffled names gets the same repair as it does with numbers" (seed: Int) {
   var rng = random.new(seed)
   count = 1 + rng.below(12)
@@ -46,19 +73,26 @@ test "a graph with shuffled names gets the same repair as it does with numbers" 
   rng.shuffle(edit names)
   named_links = links.map(((from, to)) => (names[from], names[to]))
 
-  one_way = fewestlinks.repair_directed(count, links, scores)
-  expect repair_directed_named(names, named_links, scores) == fewestlinks.DirectedRepair {
-    additions: links_by_name(names, one_way.additions),
-    sources: groups_by_name(names, one_way.sources),
-    sinks: groups_by_name(names, one_way.sinks),
-  }
+  // The closed names are in another order, and each is there twice.
+  closed = model.members(count, each(0, rng.below(1 << count)))
+  var closed_names = (closed + closed).map(node => names[node])
+  rng.shuffle(edit closed_names)
 
-  two_way = fewestlinks.repair_undirected(count, links, scores)
-  expect repair_undirected_named(names, named_links, scores) == fewestlinks.UndirectedRepair {
-    additions: links_by_name(names, two_way.additions),
-    leaves: groups_by_name(names, two_way.leaves),
-    isolated: groups_by_name(names, two_way.isolated),
-  }
+  one_way = fewestlinks.repair_directed(count, links, scores, closed)
+  expect repair_directed_named(names, named_links, scores, closed_names)
+    == fewestlinks.DirectedRepair {
+      additions: links_by_name(names, one_way.additions),
+      sources: groups_by_name(names, one_way.sources),
+      sinks: groups_by_name(names, one_way.sinks),
+    }
+
+  two_way = fewestlinks.repair_undirected(count, links, scores, closed)
+  expect repair_undirected_named(names, named_links, scores, closed_names)
+    == fewestlinks.UndirectedRepair {
+      additions: links_by_name(names, two_way.additions),
+      leaves: groups_by_name(names, two_way.leaves),
+      isolated: groups_by_name(names, two_way.isolated),
+    }
 }
 
 fn links_by_name(names: [Text], links: [NewLink<Int>]) -> List<NewLink<Text>> {
