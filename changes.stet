@@ -7,16 +7,21 @@ import ./additions {
   Direction, NewLink, PricedLink, are_flagged_exactly, call_price, pairs, priced_pairs,
   without_prices,
 }
-import ./meaning { all_reach_all, are_all_new, join_real_nodes, survives_any_loss, total_score }
+import ./meaning {
+  all_reach_all, are_all_new, closed_ends, join_real_nodes, survives_any_loss, total_score,
+}
 
-// What the user's function says for each two nodes, by their numbers.
-pub spec data Prices { rows: List<List<u32>> }
+// What the user's function says for each two nodes, by their numbers. No saving is worth another
+// end at one of the `closed` nodes.
+pub spec data Prices { rows: List<List<u32>>, closed: List<Int> = [] }
 
 pub spec fn prices_of<Node: Copy + Owned>(nodes: [Node], price: fn(Node, Node) -> u32) -> Prices {
   opaque
 
   Prices { rows: nodes.map(from => nodes.map(to => answer_of(price, from, to))) }
 }
+
+pub spec fn Prices.closing(self, closed: [Int]) -> Prices { Prices { rows: @rows, closed } }
 
 // The function may panic on ends that it's never asked about, and its answer then counts as 0.
 pub spec fn answer_of<Node: Copy + Owned>(
@@ -54,6 +59,7 @@ pub spec fn is_priced_repair(
     and (every link in additions {
       link.price == price_of((link.from, link.to), direction, prices)
     })
+    and closed_ends(prices.closed, added) == closed_ends(prices.closed, pairs(unpriced))
     and is_settled(node_count, links, added, scores, direction, prices)
     and (added == pairs(unpriced)
       or total_price(added, direction, prices) < total_price(pairs(unpriced), direction, prices))
@@ -85,7 +91,8 @@ pub spec fn is_repair(
   }
 }
 
-// `other` costs less than `added`, or costs the same and scores higher.
+// `other` has no more ends at closed nodes than `added`. It costs less, or costs the same and
+// scores higher.
 pub spec fn improves(
   other: [(Int, Int)],
   added: [(Int, Int)],
@@ -93,9 +100,10 @@ pub spec fn improves(
   direction: Direction,
   prices: Prices,
 ) -> Bool {
-  total_price(other, direction, prices) < total_price(added, direction, prices)
-    or (total_price(other, direction, prices) == total_price(added, direction, prices)
-      and total_score(scores, other) > total_score(scores, added))
+  closed_ends(prices.closed, other) <= closed_ends(prices.closed, added)
+    and (total_price(other, direction, prices) < total_price(added, direction, prices)
+      or (total_price(other, direction, prices) == total_price(added, direction, prices)
+        and total_score(scores, other) > total_score(scores, added)))
 }
 
 // Each of three links gets the next one's destination. If the last two are the same link, it trades

@@ -9,7 +9,10 @@ import ./cheaper_directed { leads_nowhere, one_link_saves_most }
 import ./cheaper_undirected { unflagged_are_new }
 import ./condensed { Condensed }
 import ./directed { shortest_wastes_nothing }
-import ./meaning { score_of, scores_best_one_way, scores_best_two_way, total_score }
+import ./meaning {
+  are_nodes, closed_ends, has_best_ends_one_way, has_best_ends_two_way, has_better_ends, score_of,
+  total_score,
+}
 import ./preferences { Preferences }
 import ./proofs/shortest { needs }
 
@@ -18,16 +21,18 @@ internal fn priced_additions<Node: Copy + Owned>(
   links: [(Int, Int)],
   unpriced: [NewLink<Int>],
   scores: [Int],
+  closed: [Int],
   direction: Direction,
   nodes: [Node],
   price: fn(Node, Node) -> u32,
 ) -> List<PricedLink<Int>> {
   proved require needs(nodes.size, links, unpriced.size, direction)
   proved require scores.size == 0 or scores.size == nodes.size
+  proved require are_nodes(nodes.size, closed)
   proved require is_repair(nodes.size, links, pairs(unpriced), direction)
   proved require match direction {
-    :one_way => scores_best_one_way(nodes.size, links, scores, pairs(unpriced))
-    :two_way => scores_best_two_way(nodes.size, links, scores, pairs(unpriced))
+    :one_way => has_best_ends_one_way(nodes.size, links, scores, closed, pairs(unpriced))
+    :two_way => has_best_ends_two_way(nodes.size, links, scores, closed, pairs(unpriced))
   }
 
   claim is_priced_repair(
@@ -37,12 +42,12 @@ internal fn priced_additions<Node: Copy + Owned>(
     unpriced,
     result,
     direction,
-    prices_of(nodes, price),
+    prices_of(nodes, price).closing(closed),
   )
 
   start = unpriced.map(link => (link.from, link.to))
-  added = settle(links, start, Preferences(nodes.size, scores, []), direction, nodes, price)
-  prove total_score(scores, added) <= total_score(scores, start)
+  added = settle(links, start, Preferences(nodes.size, scores, closed), direction, nodes, price)
+  prove not has_better_ends(added, start, scores, closed)
   flagged = flag_parallel(nodes.size, links, added, direction)
   proof if direction == :one_way {
     shortest_wastes_nothing(nodes.size, links, added)
@@ -65,7 +70,7 @@ fn settle<Node: Copy + Owned>(
   nodes: [Node],
   price: fn(Node, Node) -> u32,
 ) -> List<(Int, Int)> {
-  spec prices = prices_of(nodes, price)
+  spec prices = prices_of(nodes, price).closing(preferences.closed)
   spec scores = preferences.scores
   proved require needs(nodes.size, links, start.size, direction) and preferences.covers(nodes.size)
   proved require is_repair(nodes.size, links, start, direction)

@@ -28,7 +28,7 @@ internal fn improve<Node: Copy + Owned>(
   nodes: [Node],
   price: fn(Node, Node) -> u32,
 ) -> List<(Int, Int)>? {
-  spec prices = prices_of(nodes, price)
+  spec prices = prices_of(nodes, price).closing(preferences.closed)
   spec scores = preferences.scores
   proved require at < added.size and nodes.size == graph.size() and preferences.covers(nodes.size)
   proved require needs(graph.size(), graph.links, added.size, :one_way)

@@ -310,7 +310,7 @@ pub fn PricedDirectedRepair.lower_bound(self) -> Int {
 
 // Like `repair_directed`, but a low total price comes before the scores. `price(from, to)` is what
 // a new link would cost. It's only asked about two different nodes, and has to give the same answer
-// each time.
+// each time. No price gets the `closed` nodes more ends than they have without prices.
 //
 // A cheaper repair may exist, but not one that replaces a single link, or hands round the
 // destinations of two or three.
@@ -319,9 +319,13 @@ pub fn repair_directed_priced(
   links: [(Int, Int)],
   price: fn(Int, Int) -> u32,
   scores: [Int] = [],
+  closed: [Int] = [],
 ) -> PricedDirectedRepair<Int> fails Problem {
-  claim succeeds == is_valid_input(node_count, links, scores)
-  claim if fails Problem(problem) { problem.is_true_of(node_count, links, scores) }
+  claim succeeds == (is_valid_input(node_count, links, scores) and are_nodes(node_count, closed))
+  claim if fails Problem(problem) {
+    problem.is_true_of(node_count, links, scores) or problem.is_true_of_closed(node_count, closed)
+  }
+
   claim if succeeds { needs_one_way(node_count, links, result.additions.size) }
   claim if succeeds { result.additions.size == result.lower_bound() }
   claim if succeeds {
@@ -329,7 +333,7 @@ pub fn repair_directed_priced(
   }
 
   claim if succeeds {
-    spec plain = repair_directed(node_count, links, scores)
+    spec plain = repair_directed(node_count, links, scores, closed)
     result.sources == plain.sources
       and result.sinks == plain.sinks
       and is_priced_repair(
@@ -339,13 +343,14 @@ pub fn repair_directed_priced(
         plain.additions,
         result.additions,
         :one_way,
-        prices_of(own_numbers(node_count), price),
+        prices_of(own_numbers(node_count), price).closing(closed),
       )
   }
 
-  unpriced = repair_directed(node_count, links, scores)
+  unpriced = repair_directed(node_count, links, scores, closed)
   nodes = own_numbers(node_count)
-  priced = cheaper.priced_additions(links, unpriced.additions, scores, :one_way, nodes, price)
+  priced =
+    cheaper.priced_additions(links, unpriced.additions, scores, closed, :one_way, nodes, price)
   PricedDirectedRepair {
     total_price: sum_prices(priced),
     additions: priced,
@@ -369,7 +374,8 @@ pub fn PricedUndirectedRepair.lower_bound(self) -> Int {
 }
 
 // Like `repair_undirected`, but a low total price comes before the scores. `price(a, b)` is what a
-// new link would cost. It's only asked with `a < b`, and has to give the same answer each time.
+// new link would cost. It's only asked with `a < b`, and has to give the same answer each time. No
+// price gets the `closed` nodes more ends than they have without prices.
 //
 // A cheaper repair may exist, but not one that replaces a single link, or pairs up the ends of two
 // differently, unless that takes a parallel link.
@@ -378,9 +384,13 @@ pub fn repair_undirected_priced(
   links: [(Int, Int)],
   price: fn(Int, Int) -> u32,
   scores: [Int] = [],
+  closed: [Int] = [],
 ) -> PricedUndirectedRepair<Int> fails Problem {
-  claim succeeds == is_valid_input(node_count, links, scores)
-  claim if fails Problem(problem) { problem.is_true_of(node_count, links, scores) }
+  claim succeeds == (is_valid_input(node_count, links, scores) and are_nodes(node_count, closed))
+  claim if fails Problem(problem) {
+    problem.is_true_of(node_count, links, scores) or problem.is_true_of_closed(node_count, closed)
+  }
+
   claim if succeeds { needs_two_way(node_count, links, result.additions.size) }
   claim if succeeds { result.additions.size == result.lower_bound() }
   claim if succeeds {
@@ -388,7 +398,7 @@ pub fn repair_undirected_priced(
   }
 
   claim if succeeds {
-    spec plain = repair_undirected(node_count, links, scores)
+    spec plain = repair_undirected(node_count, links, scores, closed)
     result.leaves == plain.leaves
       and result.isolated == plain.isolated
       and is_priced_repair(
@@ -398,13 +408,14 @@ pub fn repair_undirected_priced(
         plain.additions,
         result.additions,
         :two_way,
-        prices_of(own_numbers(node_count), price),
+        prices_of(own_numbers(node_count), price).closing(closed),
       )
   }
 
-  unpriced = repair_undirected(node_count, links, scores)
+  unpriced = repair_undirected(node_count, links, scores, closed)
   nodes = own_numbers(node_count)
-  priced = cheaper.priced_additions(links, unpriced.additions, scores, :two_way, nodes, price)
+  priced =
+    cheaper.priced_additions(links, unpriced.additions, scores, closed, :two_way, nodes, price)
   PricedUndirectedRepair {
     total_price: sum_prices(priced),
     additions: priced,
@@ -419,16 +430,24 @@ pub fn repair_directed_named_priced<Node: Key + Copy + Owned>(
   links: [(Node, Node)],
   price: fn(Node, Node) -> u32,
   scores: [Int] = [],
+  closed: [Node] = [],
 ) -> PricedDirectedRepair<Node> fails Problem {
-  claim succeeds == is_valid_named_input(nodes, links, scores)
-  claim if fails Problem(problem) { problem.is_true_of_named(nodes, links, scores) }
+  claim succeeds
+    == (is_valid_named_input(nodes, links, scores)
+      and are_nodes(nodes.size, numbers_of(nodes, closed)))
+  claim if fails Problem(problem) {
+    problem.is_true_of_named(nodes, links, scores)
+      or problem.is_true_of_closed(nodes.size, numbers_of(nodes, closed))
+  }
+
   claim if succeeds { result.additions.size == result.lower_bound() }
   claim if succeeds {
     result.total_price == result.additions.sum(link => link.price)
   }
 
   claim if succeeds {
-    spec plain = repair_directed(nodes.size, numbered(nodes, links), scores)
+    spec plain =
+      repair_directed(nodes.size, numbered(nodes, links), scores, numbers_of(nodes, closed))
     are_same_groups(nodes, result.sources, plain.sources)
       and are_same_groups(nodes, result.sinks, plain.sinks)
       and is_priced_repair(
@@ -438,13 +457,15 @@ pub fn repair_directed_named_priced<Node: Key + Copy + Owned>(
         plain.additions,
         numbered_additions(nodes, result.additions),
         :one_way,
-        prices_of(nodes, price),
+        prices_of(nodes, price).closing(numbers_of(nodes, closed)),
       )
   }
 
-  input = number_input(nodes, links, [])
-  unpriced = repair_directed(nodes.size, input.links, scores)
-  priced = cheaper.priced_additions(input.links, unpriced.additions, scores, :one_way, nodes, price)
+  input = number_input(nodes, links, closed)
+  unpriced = repair_directed(nodes.size, input.links, scores, input.closed)
+  priced = cheaper.priced_additions(
+    input.links, unpriced.additions, scores, input.closed, :one_way, nodes, price,
+  )
   named = name_priced_links(nodes, priced)
   prove numbered_additions(nodes, named) == priced
   PricedDirectedRepair {
@@ -462,16 +483,24 @@ pub fn repair_undirected_named_priced<Node: Key + Copy + Owned>(
   links: [(Node, Node)],
   price: fn(Node, Node) -> u32,
   scores: [Int] = [],
+  closed: [Node] = [],
 ) -> PricedUndirectedRepair<Node> fails Problem {
-  claim succeeds == is_valid_named_input(nodes, links, scores)
-  claim if fails Problem(problem) { problem.is_true_of_named(nodes, links, scores) }
+  claim succeeds
+    == (is_valid_named_input(nodes, links, scores)
+      and are_nodes(nodes.size, numbers_of(nodes, closed)))
+  claim if fails Problem(problem) {
+    problem.is_true_of_named(nodes, links, scores)
+      or problem.is_true_of_closed(nodes.size, numbers_of(nodes, closed))
+  }
+
   claim if succeeds { result.additions.size == result.lower_bound() }
   claim if succeeds {
     result.total_price == result.additions.sum(link => link.price)
   }
 
   claim if succeeds {
-    spec plain = repair_undirected(nodes.size, numbered(nodes, links), scores)
+    spec plain =
+      repair_undirected(nodes.size, numbered(nodes, links), scores, numbers_of(nodes, closed))
     are_same_groups(nodes, result.leaves, plain.leaves)
       and are_same_groups(nodes, result.isolated, plain.isolated)
       and is_priced_repair(
@@ -481,13 +510,15 @@ pub fn repair_undirected_named_priced<Node: Key + Copy + Owned>(
         plain.additions,
         numbered_additions(nodes, result.additions),
         :two_way,
-        prices_of(nodes, price),
+        prices_of(nodes, price).closing(numbers_of(nodes, closed)),
       )
   }
 
-  input = number_input(nodes, links, [])
-  unpriced = repair_undirected(nodes.size, input.links, scores)
-  priced = cheaper.priced_additions(input.links, unpriced.additions, scores, :two_way, nodes, price)
+  input = number_input(nodes, links, closed)
+  unpriced = repair_undirected(nodes.size, input.links, scores, input.closed)
+  priced = cheaper.priced_additions(
+    input.links, unpriced.additions, scores, input.closed, :two_way, nodes, price,
+  )
   named = name_priced_links(nodes, priced)
   prove numbered_additions(nodes, named) == priced
   PricedUndirectedRepair {

@@ -2,7 +2,7 @@
 // penalty if it's closed. The plans and their lemmas take the weights as their scores, so they only
 // use a closed node where the fewest links leave no choice.
 
-import ./meaning { are_nodes, score_of }
+import ./meaning { are_nodes, closed_ends, score_of }
 import ./pieces { Pieces }
 
 // No scores can make up for this, since a repair has at most 2^30 ends, and a score has 64 bits.
@@ -128,4 +128,18 @@ internal fn Preferences.gap(self, a: Int, b: Int) -> i128 {
   proved require a >= 0 and b >= 0 and @covers(max(a, b) + 1)
 
   i128(@weight(a)) - @weight(b)
+}
+
+// The total score of a link's ends, whether they're closed or not.
+internal fn Preferences.link_score(self, link: (Int, Int)) -> i128 {
+  proved require link.0 >= 0 and link.1 >= 0 and @covers(max(link.0, link.1) + 1)
+
+  i128(@score(link.0)) + @score(link.1)
+}
+
+internal fn Preferences.closed_ends(self, link: (Int, Int)) -> Int {
+  proved require link.0 >= 0 and link.1 >= 0 and @covers(max(link.0, link.1) + 1)
+  claim result == closed_ends(@closed, [link])
+
+  Int(@is_closed(link.0)) + Int(@is_closed(link.1))
 }

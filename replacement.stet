@@ -2,13 +2,14 @@
 
 import ./additions { Direction, ask_price }
 import ./changes { Prices, improves, price_of, prices_of, total_price }
-import ./meaning { has_either_way, join_real_nodes, score_of, total_score }
+import ./meaning { closed_ends, has_either_way, join_real_nodes, score_of, total_score }
 import ./pieces { Pieces }
 import ./preferences { Preferences }
 
 // `pieces` are those of the repaired graph without `link`. Another link can do its work just if it
 // joins the same two pieces. This returns the cheapest of those, and then the one that scores best,
-// or none if `link` is as good. It passes over those that are `taken`, either way round.
+// or none if `link` is as good. It passes over those that are `taken`, either way round, and those
+// that have more ends at closed nodes.
 internal fn better_link<Node: Copy + Owned>(
   pieces: Pieces,
   link: (Int, Int),
@@ -18,7 +19,7 @@ internal fn better_link<Node: Copy + Owned>(
   nodes: [Node],
   price: fn(Node, Node) -> u32,
 ) -> (Int, Int)? {
-  spec prices = prices_of(nodes, price)
+  spec prices = prices_of(nodes, price).closing(preferences.closed)
   spec node_count = pieces.labels.size
   proved require join_real_nodes(node_count, [link]) and preferences.covers(node_count)
   proved require nodes.size == node_count and pieces.label(link.0) != pieces.label(link.1)
@@ -34,6 +35,7 @@ internal fn better_link<Node: Copy + Owned>(
     }
   }
 
+  most_closed = preferences.closed_ends(link)
   heads = pieces.nodes_with(link.1)
   var best = link, lowest = ask_price(link, direction, nodes, price)
   tails = pieces.nodes_with(link.0)
@@ -63,9 +65,11 @@ internal fn better_link<Node: Copy + Owned>(
         })
 
       if taken.has((from, to)) or taken.has((to, from)) { continue }
+      if preferences.closed_ends((from, to)) > most_closed { continue }
       cost = ask_price((from, to), direction, nodes, price)
       if cost < lowest
-          or (cost == lowest and preferences.gap(from, best.0) + preferences.gap(to, best.1) > 0) {
+          or (cost == lowest
+            and preferences.link_score((from, to)) > preferences.link_score(best)) {
         best = (from, to)
         lowest = cost
       }
@@ -88,7 +92,8 @@ pub spec fn can_replace(
     and not has_either_way(taken, other.0, other.1)
 }
 
-// `other` costs less than `link`, or costs the same and scores higher.
+// `other` has no more ends at closed nodes than `link`. It costs less, or costs the same and scores
+// higher.
 pub spec fn beats(
   other: (Int, Int),
   link: (Int, Int),
@@ -96,10 +101,11 @@ pub spec fn beats(
   direction: Direction,
   prices: Prices,
 ) -> Bool {
-  price_of(other, direction, prices) < price_of(link, direction, prices)
-    or (price_of(other, direction, prices) == price_of(link, direction, prices)
-      and score_of(scores, other.0) + score_of(scores, other.1)
-        > score_of(scores, link.0) + score_of(scores, link.1))
+  closed_ends(prices.closed, [other]) <= closed_ends(prices.closed, [link])
+    and (price_of(other, direction, prices) < price_of(link, direction, prices)
+      or (price_of(other, direction, prices) == price_of(link, direction, prices)
+        and score_of(scores, other.0) + score_of(scores, other.1)
+          > score_of(scores, link.0) + score_of(scores, link.1)))
 }
 
 pub proof fn one_link_decides(

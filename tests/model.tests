@@ -158,7 +158,14 @@ pub fn total_price(links: [Link], prices: [List<u32>]) -> Int {
   links.sum(((from, to)) => Int(prices[from][to]))
 }
 
-pub fn improves(other: [Link], repair: [Link], prices: [List<u32>], scores: [Int]) -> Bool {
+pub fn improves(
+  other: [Link],
+  repair: [Link],
+  prices: [List<u32>],
+  scores: [Int],
+  closed: [Int],
+) -> Bool {
+  if closed_ends(other, closed) > closed_ends(repair, closed) { return false }
   saving = total_price(repair, prices) - total_price(other, prices)
   saving > 0 or (saving == 0 and total_score(other, scores) > total_score(repair, scores))
 }

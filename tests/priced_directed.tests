@@ -1,14 +1,20 @@
 import fewestlinks { PricedDirectedRepair, repair_directed, repair_directed_priced }
 import random
 import ./model { Link }
-import ./prices { random_table, table_of }
+import ./prices { never_asked, random_table, table_of }
 
-fn repair_by(prices: [List<u32>], links: [Link], scores: [Int] = []) -> PricedDirectedRepair<Int> {
+fn repair_by(
+  prices: [List<u32>],
+  links: [Link],
+  scores: [Int] = [],
+  closed: [Int] = [],
+) -> PricedDirectedRepair<Int> {
   repair_directed_priced(
     prices.size,
     links,
     (from, to) => if from == to { panic("asked about a self-loop") } else { prices[from][to] },
     scores,
+    closed,
   )
 }
 
@@ -16,10 +22,10 @@ fn added(repair: PricedDirectedRepair<Int>) -> List<Link> {
   repair.additions.map(link => (link.from, link.to)).sorted()
 }
 
-fn check_repair(prices: [List<u32>], links: [Link], scores: [Int]) {
+fn check_repair(prices: [List<u32>], links: [Link], scores: [Int], closed: [Int] = []) {
   node_count = prices.size
-  repair = repair_by(prices, links, scores)
-  unpriced = repair_directed(node_count, links, scores)
+  repair = repair_by(prices, links, scores, closed)
+  unpriced = repair_directed(node_count, links, scores, closed)
   proposed = added(repair)
   expect model.all_reach_all(node_count, links + proposed)
   expect repair.sources == unpriced.sources and repair.sinks == unpriced.sinks
@@ -29,9 +35,11 @@ fn check_repair(prices: [List<u32>], links: [Link], scores: [Int]) {
   expect repair.additions.all(link => link.price == prices[link.from][link.to])
   expect repair.total_price == model.total_price(proposed, prices)
   expect repair.total_price <= unpriced.additions.sum(link => Int(prices[link.from][link.to]))
+  expect model.closed_ends(proposed, closed)
+    == model.closed_ends(unpriced.additions.map(link => (link.from, link.to)), closed)
   replaced = model.replacements(proposed, model.one_way_links(node_count))
   for other in replaced + model.handings_round(proposed) {
-    if model.improves(other, proposed, prices, scores) {
+    if model.improves(other, proposed, prices, scores, closed) {
       expect not model.all_reach_all(node_count, links + other)
     }
   }
@@ -119,7 +127,9 @@ test "no small change improves the priced repair of a random directed graph" (se
   node_count = 2 + rng.below(13)
   links = random_site(edit rng, node_count)
   scores = List.filled_by(node_count, _ => rng.below(9) - 4)
-  check_repair(random_table(edit rng, node_count), links, scores)
+  prices = random_table(edit rng, node_count)
+  check_repair(prices, links, scores)
+  check_repair(prices, links, scores, model.members(node_count, rng.below(1 << node_count)))
 }
 
 test "with equal one-way prices, the repair is the unpriced one" (seed: Int, price: u32) {
@@ -127,6 +137,28 @@ test "with equal one-way prices, the repair is the unpriced one" (seed: Int, pri
   node_count = 1 + rng.below(30)
   links = random_site(edit rng, node_count)
   scores = List.filled_by(each(0, node_count), _ => rng.below(4))
-  expect repair_by(table_of(node_count, price), links, scores).additions.map(l => (l.from, l.to))
-    == repair_directed(node_count, links, scores).additions.map(l => (l.from, l.to))
+  closed = model.members(node_count, each(0, rng.below(1 << node_count)))
+  expect repair_by(table_of(node_count, price), links, scores, closed).additions
+      .map(l => (l.from, l.to))
+    == repair_directed(node_count, links, scores, closed).additions.map(l => (l.from, l.to))
+}
+
+test "a link goes to the cheapest open nodes, or to the cheapest of a group that's all closed" {
+  links: List<Link> = [(0, 1), (1, 0), (1, 2), (2, 3), (3, 2)]
+  prices = table_of(4, 1, [((2, 0), 9), ((2, 1), 4), ((3, 0), 2), ((3, 1), 7)])
+  one_closed = repair_by(prices, links, closed: [0])
+  expect added(one_closed) == [(2, 1)] and one_closed.total_price == 4
+  two_closed = repair_by(prices, links, closed: [0, 2])
+  expect added(two_closed) == [(3, 1)] and two_closed.total_price == 7
+  expect added(repair_by(prices, links, [0, 0, 0, 9], [0, 2, 3])) == [(2, 1)]
+}
+
+test "the highest score and the lowest price together win a closed node nothing" {
+  prices = table_of(3, 4_294_967_295, [((2, 0), 0)])
+  repair = repair_by(prices, [(0, 1), (1, 0), (1, 2)], [Int.max_value(), Int.min_value(), 0], [0])
+  expect added(repair) == [(2, 1)] and repair.total_price == 4_294_967_295
+}
+
+test "no one-way price is asked for if a closed entry is refused" {
+  expect repair_directed_priced(3, [], never_asked, closed: [0, 3]) fails :unknown_closed_node(1)
 }

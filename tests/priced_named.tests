@@ -1,7 +1,7 @@
 import fewestlinks { PricedLink, repair_directed_named_priced, repair_undirected_named_priced }
 import random
 import ./model { Link }
-import ./prices { random_table }
+import ./prices { never_asked, random_table }
 
 test "a one-way price is given the names, in the link's direction" {
   pages: List<Text> = ["home", "shop", "blog", "item", "post"]
@@ -56,6 +56,28 @@ test "no price is asked for if a named graph qualifies or is refused" {
   )
 }
 
+test "no price is asked for if a closed name is refused" {
+  nodes = ['a', 'b', 'c']
+  ring: List<(Char, Char)> = [('a', 'b'), ('b', 'c'), ('c', 'a')]
+  expect repair_undirected_named_priced(nodes, ring, never_asked, closed: nodes).additions
+    .is_empty()
+  (links, closed) = (ring[..each(1, 3)], ['b', 'b', 'q', 'r'])
+  expect repair_undirected_named_priced(
+    nodes,
+    links,
+    never_asked,
+    [],
+    closed,
+  ) fails :unknown_closed_node(2)
+  expect repair_directed_named_priced(
+    nodes,
+    links,
+    never_asked,
+    [],
+    closed,
+  ) fails :unknown_closed_node(2)
+}
+
 test "a price can be worked out by code that keeps what it finds" {
   var known = Map<(Int, Int), u32>()
   repair = repair_directed_named_priced(
@@ -82,8 +104,16 @@ test "a graph with shuffled names gets the same priced repair as it does with nu
     by_name[(names[from], names[to])] = prices[from][to]
   }
 
-  one_way = fewestlinks.repair_directed_priced(count, links, (a, b) => prices[a][b], scores)
-  expect repair_directed_named_priced(names, named_links, (a, b) => by_name[(a, b)], scores)
+  closed = model.members(count, each(0, rng.below(1 << count)))
+  closed_names = (closed.reversed() + closed).map(node => names[node])
+  one_way = fewestlinks.repair_directed_priced(count, links, (a, b) => prices[a][b], scores, closed)
+  expect repair_directed_named_priced(
+    names,
+    named_links,
+    (a, b) => by_name[(a, b)],
+    scores,
+    closed_names,
+  )
     == fewestlinks.PricedDirectedRepair {
       additions: links_by_name(names, one_way.additions),
       total_price: one_way.total_price,
@@ -91,8 +121,15 @@ test "a graph with shuffled names gets the same priced repair as it does with nu
       sinks: one_way.sinks.map(group => group.map(node => names[node])),
     }
 
-  two_way = fewestlinks.repair_undirected_priced(count, links, (a, b) => prices[a][b], scores)
-  expect repair_undirected_named_priced(names, named_links, (a, b) => by_name[(a, b)], scores)
+  two_way =
+    fewestlinks.repair_undirected_priced(count, links, (a, b) => prices[a][b], scores, closed)
+  expect repair_undirected_named_priced(
+    names,
+    named_links,
+    (a, b) => by_name[(a, b)],
+    scores,
+    closed_names,
+  )
     == fewestlinks.PricedUndirectedRepair {
       additions: links_by_name(names, two_way.additions),
       total_price: two_way.total_price,

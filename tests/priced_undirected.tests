@@ -1,18 +1,20 @@
 import fewestlinks { PricedUndirectedRepair, repair_undirected, repair_undirected_priced }
 import random
 import ./model { Link }
-import ./prices { random_table, table_of }
+import ./prices { never_asked, random_table, table_of }
 
 fn repair_by(
   prices: [List<u32>],
   links: [Link],
   scores: [Int] = [],
+  closed: [Int] = [],
 ) -> PricedUndirectedRepair<Int> {
   repair_undirected_priced(
     prices.size,
     links,
     (a, b) => if a < b { prices[a][b] } else { panic("asked without the earlier node first") },
     scores,
+    closed,
   )
 }
 
@@ -20,10 +22,10 @@ fn added(repair: PricedUndirectedRepair<Int>) -> List<Link> {
   model.rising(repair.additions.map(link => (link.from, link.to)))
 }
 
-fn check_repair(prices: [List<u32>], links: [Link], scores: [Int]) {
+fn check_repair(prices: [List<u32>], links: [Link], scores: [Int], closed: [Int] = []) {
   node_count = prices.size
-  repair = repair_by(prices, links, scores)
-  unpriced = repair_undirected(node_count, links, scores)
+  repair = repair_by(prices, links, scores, closed)
+  unpriced = repair_undirected(node_count, links, scores, closed)
   proposed = added(repair)
   parallel_count = model.parallel_count(links, proposed)
   expect model.survives_any_loss(node_count, links + proposed)
@@ -38,9 +40,10 @@ fn check_repair(prices: [List<u32>], links: [Link], scores: [Int]) {
   expect repair.total_price == model.total_price(proposed, prices)
   start = model.rising(unpriced.additions.map(link => (link.from, link.to)))
   expect repair.total_price <= model.total_price(start, prices)
+  expect model.closed_ends(proposed, closed) == model.closed_ends(start, closed)
   replaced = model.replacements(proposed, model.rising_links(node_count))
   for other in replaced + model.pairings(proposed) {
-    if model.improves(model.rising(other), proposed, prices, scores)
+    if model.improves(model.rising(other), proposed, prices, scores, closed)
         and model.parallel_count(links, other) <= parallel_count {
       expect not model.survives_any_loss(node_count, links + other)
     }
@@ -114,7 +117,9 @@ test "no small change improves the priced repair of a random undirected graph" (
   node_count = 2 + rng.below(13)
   links = random_network(edit rng, node_count)
   scores = List.filled_by(node_count, _ => rng.below(9) - 4)
-  check_repair(random_table(edit rng, node_count), links, scores)
+  prices = random_table(edit rng, node_count)
+  check_repair(prices, links, scores)
+  check_repair(prices, links, scores, model.members(node_count, rng.below(1 << node_count)))
 }
 
 test "with equal two-way prices, the repair is the unpriced one" (seed: Int, price: u32) {
@@ -122,8 +127,45 @@ test "with equal two-way prices, the repair is the unpriced one" (seed: Int, pri
   node_count = 1 + rng.below(30)
   links = random_network(edit rng, node_count)
   scores = List.filled_by(each(0, node_count), _ => rng.below(4))
-  priced = repair_by(table_of(node_count, price), links, scores)
-  unpriced = repair_undirected(node_count, links, scores)
+  closed = model.members(node_count, each(0, rng.below(1 << node_count)))
+  priced = repair_by(table_of(node_count, price), links, scores, closed)
+  unpriced = repair_undirected(node_count, links, scores, closed)
   expect priced.additions.map(link => (link.from, link.to, link.is_parallel))
     == unpriced.additions.map(link => (link.from, link.to, link.is_parallel))
+}
+
+test "a cheap cable to a closed node is passed over" {
+  links: List<Link> = [(0, 1), (1, 2), (0, 2), (3, 4), (4, 5), (3, 5), (2, 3)]
+  scores = [1, 4, 0, 0, 2, 0]
+  near = repair_by(table_of(6, 9, [((1, 5), 1), ((2, 5), 5)]), links, scores, [1])
+  expect added(near) == [(2, 5)] and near.total_price == 5
+  flat = repair_by(table_of(6, 9), links, scores, [1])
+  expect added(flat) == [(0, 4)] and flat.total_price == 9
+  unpriced = repair_undirected(6, links, scores, [1])
+  expect model.rising(unpriced.additions.map(link => (link.from, link.to))) == [(0, 4)]
+}
+
+test "where one closed end avoids a parallel link, a low price doesn't win a second" {
+  links: List<Link> = [(0, 1), (1, 2), (0, 2), (3, 4), (4, 5), (3, 5), (2, 3)]
+  prices = table_of(6, 9, [((2, 3), 0), ((1, 5), 1), ((2, 5), 5)])
+  expect added(repair_by(prices, links, closed: [0, 1, 4, 5])) == [(2, 5)]
+}
+
+test "no two-way price is asked for if a closed entry is refused, or a closed network qualifies" {
+  ring: List<Link> = [(0, 1), (1, 2), (2, 0)]
+  expect repair_undirected_priced(3, ring, never_asked, closed: [0, 1, 2]).additions.is_empty()
+  links = ring[..each(1, 3)]
+  expect repair_undirected_priced(3, links, never_asked, [], [0, 3]) fails :unknown_closed_node(1)
+  expect repair_undirected_priced(3, links, never_asked, [], [-1]) fails :unknown_closed_node(0)
+}
+
+test "no small change improves the priced repair of four nodes, whichever are closed" {
+  var rng = random.new(1)
+  possible = model.rising_links(4)
+  for set in 0..1 << possible.size {
+    for closed in 0..16 {
+      (prices, scores) = (random_table(edit rng, 4), List.filled_by(4, _ => rng.below(3)))
+      check_repair(prices, model.subset(possible, set), scores, model.members(4, closed))
+    }
+  }
 }

@@ -16,3 +16,5 @@ pub fn random_table(edit rng: random.Rng, node_count: Int) -> List<List<u32>> {
   lowest = if rng.below(4) == 0 { (1 << 32) - spread } else { 0 }
   List.filled_by(node_count, _ => List.filled_by(node_count, _ => u32(lowest + rng.below(spread))))
 }
+
+pub fn never_asked<Node>(_from: Node, _to: Node) -> u32 { panic("asked for a price") }
