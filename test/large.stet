@@ -43,11 +43,46 @@ fn is_strongly_connected(node_count: Int, links: [(Int, Int)]) -> Bool {
   repaired.strongly_connected_components().count == 1
 }
 
+fn are_enough(
+  node_count: Int,
+  links: [(Int, Int)],
+  one_way: [NewLink<Int>],
+  two_way: [NewLink<Int>],
+) -> Bool {
+  is_strongly_connected(node_count, with_additions(links, one_way))
+    and repair_undirected(node_count, with_additions(links, two_way)).lower_bound() == 0
+}
+
 fn has_same_counts_by_name(links: [(Int, Int)], scores: [Int], counts: (Int, Int)) -> Bool {
   names = List.filled_by(scores.size, node => "node {node}")
   named = links.map(((from, to)) => (names[from], names[to]))
   fewestlinks.repair_directed_named(names, named, scores).additions.size == counts.0
     and fewestlinks.repair_undirected_named(names, named, scores).additions.size == counts.1
+}
+
+fn random_half(node_count: Int) -> List<Int> {
+  var rng = random.new(2), nodes = List.filled_by(node_count, node => node)
+  rng.shuffle(edit nodes)
+  nodes.truncate(node_count / 2)
+  nodes
+}
+
+// Closing nodes doesn't change the number of links, and shouldn't take much longer.
+fn passes_when_closed(
+  links: [(Int, Int)],
+  scores: [Int],
+  closed: [Int],
+  counts: (Int, Int),
+  usual_time: Duration,
+) -> Bool {
+  start = Clock.monotonic()
+  one_way = repair_directed(scores.size, links, scores, closed).additions
+  two_way = repair_undirected(scores.size, links, scores, closed).additions
+  took = Clock.monotonic() - start
+  Console.print("  both with half closed in {took.ms()} ms")
+  took < usual_time * 3 + 2s
+    and (one_way.size, two_way.size) == counts
+    and are_enough(scores.size, links, one_way, two_way)
 }
 
 fn main() -> u8 {
@@ -58,6 +93,7 @@ fn main() -> u8 {
 
   var rng = random.new(1)
   scores = List.filled_by(node_count, _ => rng.below(1000))
+  closed = random_half(node_count)
   for shape in Shape.all {
     links = links_of(shape, node_count, edit rng)
     start = Clock.monotonic()
@@ -74,14 +110,24 @@ fn main() -> u8 {
       return 1
     }
 
-    if not is_strongly_connected(node_count, with_additions(links, one_way))
-        or repair_undirected(node_count, with_additions(links, two_way)).lower_bound() != 0 {
+    if not are_enough(node_count, links, one_way, two_way) {
       Log.line("a repair isn't enough")
       return 1
     }
 
     if not has_same_counts_by_name(links, scores, found) {
       Log.line("the named nodes got other counts")
+      return 1
+    }
+
+    if not passes_when_closed(
+      links,
+      scores,
+      closed,
+      found,
+      Duration.from_ms(first_ms + second_ms),
+    ) {
+      Log.line("with closed nodes, a repair was too slow, had another count, or isn't enough")
       return 1
     }
   }

@@ -86,34 +86,40 @@ fn is_in_time(name: Str, total: Int, start: MonotonicTime) -> Bool {
   took < 10s
 }
 
-fn site_passes(site: Site, pricing: Pricing, edit rng: random.Rng) -> Bool {
+fn site_passes(site: Site, pricing: Pricing, closed: [Int], edit rng: random.Rng) -> Bool {
   links = site_links(site, edit rng)
   start = Clock.monotonic()
-  repair = repair_directed_priced(page_count, links, (from, to) => price(pricing, from, to))
-  is_in_time("{site}, {pricing}", repair.total_price, start)
+  repair =
+    repair_directed_priced(page_count, links, (from, to) => price(pricing, from, to), [], closed)
+  is_in_time("{site}, {pricing}, {closed.size} closed", repair.total_price, start)
     and repair.additions.size == page_count / 10
     and fewestlinks.repair_directed(page_count, links + pairs(repair.additions)).lower_bound() == 0
 }
 
-fn cables_pass(cables: Cables, pricing: Pricing, edit rng: random.Rng) -> Bool {
+fn cables_pass(cables: Cables, pricing: Pricing, closed: [Int], edit rng: random.Rng) -> Bool {
   links = cable_links(cables, edit rng)
   start = Clock.monotonic()
-  repair = repair_undirected_priced(place_count, links, (a, b) => price(pricing, a, b))
-  is_in_time("{cables}, {pricing}", repair.total_price, start)
+  repair = repair_undirected_priced(place_count, links, (a, b) => price(pricing, a, b), [], closed)
+  is_in_time("{cables}, {pricing}, {closed.size} closed", repair.total_price, start)
     and repair.additions.size == leaf_count / 2
     and fewestlinks.repair_undirected(place_count, links + pairs(repair.additions)).lower_bound()
       == 0
 }
 
-fn main() -> u8 {
+fn all_pass(pricings: [Pricing], closed: [Int]) -> Bool {
   var rng = random.new(1)
-  for pricing in Pricing.all {
-    if not Site.all.all(site => site_passes(site, pricing, edit rng))
-        or not Cables.all.all(cables => cables_pass(cables, pricing, edit rng)) {
+  for pricing in pricings {
+    if not Site.all.all(site => site_passes(site, pricing, closed, edit rng))
+        or not Cables.all.all(cables => cables_pass(cables, pricing, closed, edit rng)) {
       Log.line("that repair was too slow, had the wrong number of links, or isn't enough")
-      return 1
+      return false
     }
   }
 
-  0
+  true
+}
+
+fn main() -> u8 {
+  every_third = List.filled_by(place_count / 3, at => 3 * at)
+  if all_pass(Pricing.all, []) and all_pass([:distance], every_third) { 0 } else { 1 }
 }
