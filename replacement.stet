@@ -65,11 +65,12 @@ internal fn better_link<Node: Copy + Owned>(
         })
 
       if taken.has((from, to)) or taken.has((to, from)) { continue }
-      if preferences.closed_ends((from, to)) > most_closed { continue }
       cost = ask_price((from, to), direction, nodes, price)
       if cost < lowest
           or (cost == lowest
             and preferences.link_score((from, to)) > preferences.link_score(best)) {
+        // Few links get this far, so a repair with no closed nodes pays nothing for the test.
+        if preferences.closed_ends((from, to)) > most_closed { continue }
         best = (from, to)
         lowest = cost
       }
