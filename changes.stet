@@ -21,7 +21,13 @@ pub spec fn prices_of<Node: Copy + Owned>(nodes: [Node], price: fn(Node, Node) -
   Prices { rows: nodes.map(from => nodes.map(to => answer_of(price, from, to))) }
 }
 
-pub spec fn Prices.closing(self, closed: [Int]) -> Prices { Prices { rows: @rows, closed } }
+pub spec fn Prices.closing(self, closed: [Int]) -> Prices {
+  claim every from: Int {
+    every to: Int { result.get(from, to) == @get(from, to) }
+  }
+
+  Prices { rows: @rows, closed }
+}
 
 // The function may panic on ends that it's never asked about, and its answer then counts as 0.
 pub spec fn answer_of<Node: Copy + Owned>(

@@ -8,7 +8,7 @@ import ./changes {
   resists_replacing, total_price,
 }
 import ./condensed { Condensed }
-import ./meaning { all_reach_all, are_within, join_real_nodes, reaches, total_score }
+import ./meaning { all_reach_all, are_within, closed_ends, join_real_nodes, reaches, total_score }
 import ./pieces { Pieces }
 import ./preferences { Preferences }
 import ./proofs/detours { one_piece_reaches_all, same_pieces_serve }
@@ -62,7 +62,7 @@ internal fn improve<Node: Copy + Owned>(
       one_link_decides(added, at, (from, to), scores, :one_way, prices)
     }
 
-    return hand_round(graph, pieces, added, at, nodes, price)
+    return hand_round(graph, pieces, added, at, preferences.closed, nodes, price)
   }
 
   var changed = copy added
@@ -84,10 +84,11 @@ fn hand_round<Node: Copy + Owned>(
   pieces: Pieces,
   added: [(Int, Int)],
   first: Size,
+  closed: ProofOnly<List<Int>>,
   nodes: [Node],
   price: fn(Node, Node) -> u32,
 ) -> List<(Int, Int)>? {
-  spec prices = prices_of(nodes, price)
+  spec prices = prices_of(nodes, price).closing(closed)
   spec node_count = graph.size()
   proved require first < added.size <= node_count == nodes.size
     and join_real_nodes(node_count, added)
@@ -96,6 +97,7 @@ fn hand_round<Node: Copy + Owned>(
   claim if result is some(better) {
     better.size == added.size
       and is_repair(node_count, graph.links, better, :one_way)
+      and closed_ends(closed, better) == closed_ends(closed, added)
       and total_price(better, :one_way, prices) < total_price(added, :one_way, prices)
   } else {
     leads_nowhere(node_count, graph.links, added, first, prices)

@@ -8,7 +8,9 @@ import ./changes {
   resists_replacing, total_price,
 }
 import ./forest { Forest, one_piece_survives }
-import ./meaning { are_all_new, has_either_way, join_real_nodes, survives_any_loss, total_score }
+import ./meaning {
+  are_all_new, closed_ends, has_either_way, join_real_nodes, survives_any_loss, total_score,
+}
 import ./preferences { Preferences }
 import ./proofs/crossings { joins_same_pieces, one_piece_is_all, same_pieces_serve }
 import ./proofs/shortest { needs }
@@ -49,7 +51,7 @@ internal fn improve<Node: Copy + Owned>(
   proof replacements_are_exact(forest, links, added, at, taken)
   link = better_link(forest.pieces, added[at], taken, preferences, :two_way, nodes, price) else {
     proof no_link_beats(forest, links, added, at, taken, scores, prices)
-    better = pair_differently(links, added, at, nodes, price)
+    better = pair_differently(links, added, at, preferences.closed, nodes, price)
     proof if better is none {
       no_trade_is_better(nodes.size, links, added, at, scores, prices)
     }
@@ -71,15 +73,17 @@ fn pair_differently<Node: Copy + Owned>(
   links: [(Int, Int)],
   added: [(Int, Int)],
   first: Size,
+  closed: ProofOnly<List<Int>>,
   nodes: [Node],
   price: fn(Node, Node) -> u32,
 ) -> List<(Int, Int)>? {
-  spec prices = prices_of(nodes, price)
+  spec prices = prices_of(nodes, price).closing(closed)
   proved require first < added.size and needs(nodes.size, links, added.size, :two_way)
   proved require join_real_nodes(nodes.size, added)
   claim if result is some(better) {
     better.size == added.size
       and is_repair(nodes.size, links, better, :two_way)
+      and closed_ends(closed, better) == closed_ends(closed, added)
       and total_price(better, :two_way, prices) < total_price(added, :two_way, prices)
   } else {
     every second in 0..added.size {

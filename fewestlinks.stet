@@ -17,6 +17,7 @@ import ./names {
   number_of, numbered, numbered_additions, numbers_of, own_numbers,
 }
 import ./preferences { Preferences }
+import ./proofs/weights { heaviest_is_best_one_way, heaviest_is_best_two_way }
 import ./undirected
 
 // The graph library holds 2^30 edges. This leaves room for both directions of each link.
@@ -113,6 +114,7 @@ pub fn repair_directed(
   check_input(node_count, links, scores, closed)
   preferences = Preferences(node_count, scores, closed)
   plan = directed.plan(node_count, links, preferences)
+  proof heaviest_is_best_one_way(node_count, links, preferences, plan.links)
   proof directed.shortest_wastes_nothing(node_count, links, plan.links)
   flagged = flag_parallel(node_count, links, plan.links, :one_way)
 
@@ -195,6 +197,7 @@ pub fn repair_undirected(
   check_input(node_count, links, scores, closed)
   preferences = Preferences(node_count, scores, closed)
   plan = undirected.plan(node_count, links, preferences)
+  proof heaviest_is_best_two_way(node_count, links, preferences, plan.links)
   flagged = flag_parallel(node_count, links, plan.links, :two_way)
 
   // If the graph already qualifies, the empty list is a repair, and none is shorter than ours.

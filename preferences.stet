@@ -43,6 +43,8 @@ pub spec fn weight_of(scores: [Int], closed: [Int], node: Int) -> Int {
 pub spec fn Preferences.weights(self) -> List<Int> {
   opaque
 
+  claim every node: Int { score_of(result, node) == weight_of(@scores, @closed, node) }
+
   range_list(0, max(@scores.size, @closed_flags.size))
     .map(node => weight_of(@scores, @closed, node))
 }

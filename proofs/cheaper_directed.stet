@@ -126,6 +126,7 @@ proof fn savings_add_up(
   require second != first, third != first, join_real_nodes(node_count, added)
 
   spec changed = handed_round(added, first, second, third)
+  claim closed_ends(prices.closed, changed) == closed_ends(prices.closed, added)
   claim join_real_nodes(node_count, changed)
     == (added[first].0 != added[second].1
       and added[second].0 != added[third].1

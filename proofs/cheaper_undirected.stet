@@ -134,6 +134,7 @@ proof fn only_two_prices_change(
   require join_real_nodes(node_count, added)
 
   spec changed = paired(added, first, second, is_crossed)
+  claim closed_ends(prices.closed, changed) == closed_ends(prices.closed, added)
   claim is_cheaper(added, first, second, is_crossed, prices)
     == (join_real_nodes(node_count, changed)
       and total_price(changed, :two_way, prices) < total_price(added, :two_way, prices))
