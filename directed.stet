@@ -5,8 +5,8 @@ part proofs/directed
 
 import ./adjacency { is_graph }
 import ./meaning {
-  all_reach_all, are_within, is_sink, is_source, lists_exactly, needs_one_way, reach_each_other,
-  reaches, score_of, scores_best_one_way, total_score,
+  all_reach_all, are_within, have_open_nodes, is_sink, is_source, keep_off, lists_exactly,
+  needs_one_way, reach_each_other, reaches, score_of, scores_best_one_way, total_score,
 }
 import ./pieces { Pieces, labels_are_exact, members_are_pieces, reaches_piece }
 import ./preferences { Preferences, are_best }
@@ -29,6 +29,10 @@ internal fn plan(node_count: Size, links: [(Int, Int)], preferences: Preferences
   claim scores_best_one_way(node_count, links, preferences.weights(), result.links)
   claim lists_exactly(result.sources, group => is_source(node_count, links, group))
   claim lists_exactly(result.sinks, group => is_sink(node_count, links, group))
+  claim if have_open_nodes(preferences.closed, result.sources)
+      and have_open_nodes(preferences.closed, result.sinks) {
+    keep_off(preferences.closed, result.links)
+  }
 
   pieces = Pieces(node_count, links)
 
@@ -61,7 +65,10 @@ internal fn plan(node_count: Size, links: [(Int, Int)], preferences: Preferences
     between,
     added,
   )
-  Plan { links: added, sources: pieces.groups(sources), sinks: pieces.groups(sinks) }
+  found = Plan { links: added, sources: pieces.groups(sources), sinks: pieces.groups(sinks) }
+  proof best_are_open(preferences, pieces, best, hub, sources, found.sources)
+  proof best_are_open(preferences, pieces, best, hub, sinks, found.sinks)
+  found
 }
 
 // The piece that has the best node of all.

@@ -4,20 +4,22 @@
 pub module
 
 import ./additions { are_flagged_exactly, flag_parallel, pairs, sum_prices }
-import ./changes { is_priced_repair, prices_of }
+import ./changes { is_priced_repair, is_repair, prices_of }
 import ./cheaper
 import ./directed
 import ./meaning {
   all_reach_all, are_nodes, are_within, hangs_by, has_best_ends_one_way, has_best_ends_two_way,
-  is_sink, is_source, join_real_nodes, lists_exactly, needs_one_way, needs_two_way,
-  scores_best_one_way, scores_best_two_way, survives_any_loss,
+  have_open_nodes, is_sink, is_source, join_real_nodes, keep_off, lists_exactly, needs_one_way,
+  needs_two_way, scores_best_one_way, scores_best_two_way, survives_any_loss,
 }
 import ./names {
   are_distinct, are_same_groups, are_same_links, name_groups, name_links, name_priced_links,
   number_of, numbered, numbered_additions, numbers_of, own_numbers,
 }
 import ./preferences { Preferences }
-import ./proofs/weights { heaviest_is_best_one_way, heaviest_is_best_two_way }
+import ./proofs/weights {
+  heaviest_is_best_one_way, heaviest_is_best_two_way, keeping_off_counts_none,
+}
 import ./undirected
 
 // The graph library holds 2^30 edges. This leaves room for both directions of each link.
@@ -95,6 +97,13 @@ pub fn repair_directed(
 
   claim if succeeds and closed.is_empty() {
     scores_best_one_way(node_count, links, scores, pairs(result.additions))
+  }
+
+  // A frozen page is never touched, unless a source or a sink has no other kind.
+  claim if succeeds
+      and have_open_nodes(closed, result.sources)
+      and have_open_nodes(closed, result.sinks) {
+    keep_off(closed, pairs(result.additions))
   }
 
   claim if succeeds { join_real_nodes(node_count, pairs(result.additions)) }
@@ -180,6 +189,15 @@ pub fn repair_undirected(
     scores_best_two_way(node_count, links, scores, pairs(result.additions))
   }
 
+  // A full switch never gets a cable if as few cables, none of them parallel, could do without it.
+  claim if succeeds and not keep_off(closed, pairs(result.additions)) {
+    every other: List<(Int, Int)> {
+      if other.size == result.additions.size and is_repair(node_count, links, other, :two_way) {
+        not keep_off(closed, other)
+      }
+    }
+  }
+
   claim if succeeds { join_real_nodes(node_count, pairs(result.additions)) }
   claim if succeeds { are_flagged_exactly(links, result.additions, :two_way) }
   claim if succeeds and node_count != 2 {
@@ -198,6 +216,7 @@ pub fn repair_undirected(
   preferences = Preferences(node_count, scores, closed)
   plan = undirected.plan(node_count, links, preferences)
   proof heaviest_is_best_two_way(node_count, links, preferences, plan.links)
+  proof keeping_off_counts_none(closed)
   flagged = flag_parallel(node_count, links, plan.links, :two_way)
 
   // If the graph already qualifies, the empty list is a repair, and none is shorter than ours.

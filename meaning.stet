@@ -160,6 +160,17 @@ pub spec fn scores_best_two_way(
   }
 }
 
+pub spec fn keep_off(closed: [Int], links: [(Int, Int)]) -> Bool {
+  every (from, to) in links { not closed.has(from) and not closed.has(to) }
+}
+
+// No group is all closed.
+pub spec fn have_open_nodes(closed: [Int], groups: [List<Int>]) -> Bool {
+  every group in groups {
+    any node in group { not closed.has(node) }
+  }
+}
+
 // How many of the links' ends are at closed nodes.
 pub spec fn closed_ends(closed: [Int], links: [(Int, Int)]) -> Int {
   links.count(link => closed.has(link.0)) + links.count(link => closed.has(link.1))

@@ -135,6 +135,9 @@ internal fn Pieces.groups(self, pieces: [Int]) -> List<List<Int>> {
   proved require @are_distinct(pieces)
   claim result.size == pieces.size
   claim lists_exactly(result, group => @is_one_of(pieces, group))
+  claim every piece in pieces {
+    any group in result { @label(group[0]) == piece }
+  }
 
   // Each piece's place among the groups, once a node of it has been met.
   var places = List.filled(@count, unwanted), groups = List<List<Int>>()
@@ -180,6 +183,15 @@ internal fn Pieces.groups(self, pieces: [Int]) -> List<List<Int>> {
     prove every node in group { listed.has(node) }
     prove every node in listed { group.has(node) }
     same_members_sorted(group, listed, (a, b) => a < b)
+  }
+
+  prove every piece in pieces {
+    any group in groups { @label(group[0]) == piece }
+  } by {
+    if @labels.find_where(label => label == piece) is some(node) {
+      prove places[@label(node)] >= 0
+      prove @label(groups[places[piece]][0]) == piece
+    }
   }
 
   groups

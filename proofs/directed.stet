@@ -159,6 +159,40 @@ proof fn needed_ends_are_best(
   best_ends_score(scores, best, top, chosen)
 }
 
+// An open node outweighs every closed one, both in its own piece and as the favorite.
+proof fn best_are_open(
+  preferences: Preferences,
+  pieces: Pieces,
+  best: [u32],
+  hub: Int,
+  needed: [Int],
+  groups: [List<Int>],
+) {
+  spec weights = preferences.weights()
+
+  require are_best(weights, pieces, best), 0 <= hub < best.size, pieces.are_distinct(needed)
+  require every node in best { score_of(weights, node) <= score_of(weights, best[hub]) }
+  require every group in groups { pieces.has_members(group, pieces.labels.size) }
+  require every piece in needed {
+    any group in groups { pieces.label(group[0]) == piece }
+  }
+
+  claim every piece in needed {
+    if have_open_nodes(preferences.closed, groups) {
+      not preferences.closed.has(best[piece]) and not preferences.closed.has(best[hub])
+    }
+  } by {
+    if groups.first_where(group => pieces.label(group[0]) == piece) is some(members) {
+      if members.first_where(node => not preferences.closed.has(node)) is some(open) {
+        prove pieces.label(open) == piece
+        prove score_of(weights, open)
+          <= score_of(weights, best[piece])
+          <= score_of(weights, best[hub])
+      }
+    }
+  }
+}
+
 // A self-loop or a parallel link could be left out, so a shortest repair has neither.
 pub proof fn shortest_wastes_nothing(node_count: Int, links: [(Int, Int)], added: [(Int, Int)]) {
   require all_reach_all(node_count, links + added), needs_one_way(node_count, links, added.size)

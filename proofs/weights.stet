@@ -1,8 +1,8 @@
 // Why the repair that weighs most has the fewest ends at closed nodes, and then the best score.
 
 import ../meaning {
-  closed_ends, has_best_ends_one_way, has_best_ends_two_way, has_better_ends, scores_best_one_way,
-  scores_best_two_way, total_score,
+  closed_ends, has_best_ends_one_way, has_best_ends_two_way, has_better_ends, keep_off,
+  scores_best_one_way, scores_best_two_way, total_score,
 }
 import ../preferences { Preferences, closed_penalty }
 
@@ -44,7 +44,7 @@ pub proof fn heaviest_is_best_one_way(
   }
 
   better_ends_weigh_more(preferences, added)
-  if preferences.closed.size == 0 { none_is_closed(preferences.closed) }
+  keeping_off_counts_none(preferences.closed)
 }
 
 pub proof fn heaviest_is_best_two_way(
@@ -61,10 +61,11 @@ pub proof fn heaviest_is_best_two_way(
   }
 
   better_ends_weigh_more(preferences, added)
-  if preferences.closed.size == 0 { none_is_closed(preferences.closed) }
+  keeping_off_counts_none(preferences.closed)
 }
 
-proof fn none_is_closed(closed: [Int]) {
-  require closed.size == 0
-  claim every links: List<(Int, Int)> { closed_ends(closed, links) == 0 }
+pub proof fn keeping_off_counts_none(closed: [Int]) {
+  claim every links: List<(Int, Int)> {
+    keep_off(closed, links) == (closed_ends(closed, links) == 0)
+  }
 }

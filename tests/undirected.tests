@@ -244,3 +244,19 @@ test "whichever nodes are closed, no other undirected repair has better ends" (s
     check_against_search(node_count, links, scores, closed)
   }
 }
+
+test "one open node in each listed group is enough, unless it would double a link" (seed: Int) {
+  var rng = random.new(seed)
+  node_count = 3 + rng.below(22)
+  links = random_network(edit rng, node_count)
+  groups = [0, 1].flat_map(count => model.pieces_with_bridges(node_count, links, count))
+  open = groups.map(group => group[rng.below(group.size)])
+  closed = model.numbers(node_count).filter(node => not open.has(node))
+  scores = List.filled_by(node_count, node => if open.has(node) { -rng.below(9) } else { 9 })
+  check_repair(node_count, links, scores, closed)
+  is_doubled = model.two_way_pieces(node_count, links).size == 2
+    and (is_linked(links, open[0], open[1])
+      or groups == model.pieces_with_bridges(node_count, links, 0))
+  proposed = added(repair_undirected(node_count, links, scores, closed))
+  expect model.closed_ends(proposed, closed) == Int(is_doubled)
+}
