@@ -1,4 +1,6 @@
 #!/bin/sh
-# Does what test/claims.sh does, for the priced repairs. It takes over a minute without a cache.
+# Does what test/claims.sh does, for prices and closed nodes. It takes over a minute without a cache.
 # It needs some steps that the package's own proof doesn't, so run it after `stet prove --prune`.
-exec sh test/claims.sh slow/user.stet
+set -e
+sh test/claims.sh slow/user.stet
+sh test/claims.sh slow/closed.stet
