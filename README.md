@@ -6,7 +6,8 @@ A Stet package that proposes the fewest new links to repair a graph:
 - **Two-way links,** such as a cable plan: afterward the network survives the loss of any one link.
 
 It uses the endpoints that you prefer, and returns the count that shows fewer links won't do. If you
-say what each link would cost, it looks for a cheap repair of that size.
+say what each link would cost, it looks for a cheap repair of that size. You can also close nodes to
+new links.
 
 ## Using it
 Add it to your project with `stet add PATH_TO_THIS_FOLDER local/fewestlinks`.
@@ -33,19 +34,20 @@ demo/main.stet is a longer program, which repairs a cable plan too, and prices i
 
 | Call | Nodes | Links |
 |-|-|-|
-| `repair_directed(node_count, links, scores)` | `0..node_count` | one-way `(from, to)` pairs |
-| `repair_undirected(node_count, links, scores)` | `0..node_count` | two-way pairs |
-| `repair_directed_named(nodes, links, scores)` | a list of Texts or other keys | one-way pairs |
-| `repair_undirected_named(nodes, links, scores)` | a list of Texts or other keys | two-way pairs |
+| `repair_directed(node_count, links, scores, closed)` | `0..node_count` | one-way `(from, to)` pairs |
+| `repair_undirected(node_count, links, scores, closed)` | `0..node_count` | two-way pairs |
+| `repair_directed_named(nodes, links, scores, closed)` | a list of Texts or other keys | one-way pairs |
+| `repair_undirected_named(nodes, links, scores, closed)` | a list of Texts or other keys | two-way pairs |
 
 **List a two-way link once.** A repeat, in either direction, counts as a second cable.
 
-`scores` can be left out. It has a number for each node, and higher is better. Of the shortest
-repairs that avoid parallel links, you get one whose links' ends have the highest total score.
+`scores` and `closed` can be left out. `scores` has a number for each node, and higher is better. Of
+the shortest repairs that avoid parallel links, and then closed nodes, you get one whose links' ends
+have the highest total score.
 
 A call fails with a `Problem` if a link names an unknown node, a name is repeated, the scores don't
-match the nodes, or there are more than 2^29 nodes and links together. Its index is that of the first
-bad link, or of the first name that's a repeat.
+match the nodes, a closed entry isn't a node, or there are more than 2^29 nodes and links together.
+Its index is that of the first bad link or closed entry, or of the first name that's a repeat.
 
 ## What you get
 `additions` lists the new links, each with `from`, `to` and `is_parallel`. That flag marks a link
@@ -60,11 +62,47 @@ A graph that already qualifies has no such groups, and gets no additions.
 | Undirected | `leaves`, which hang by one link, and `isolated` pieces, which have none | half the leaves, rounded up, plus the isolated pieces |
 
 The work is linear. In test/large.stet, a million numbered nodes with up to four million links take
-from 0.05 to 1.6 seconds.
+from 0.05 to about 2 seconds, and about the same with half of them closed.
 
 Memory is likely to run out before the limit of 2^29: 16 million nodes with no links take up to 3 GB,
 and as many links between two nodes take about 1 GB. A `_named` repair also holds a copy of a name
 for each link that ends there, so a long name with many links is better passed as `Frozen<Text>`.
+
+## Closing a node
+Every call takes an optional `closed` list, for a page that's frozen or a switch with no port left.
+It has numbers, or names in a `_named` call. Its order doesn't matter, and neither does a repeat.
+
+```stet
+import local/fewestlinks
+
+fn main() {
+  pages: List<Text> = ["home", "shop", "thanks"]
+  links: List<(Text, Text)> = [("home", "shop"), ("shop", "home"), ("shop", "thanks")]
+  frozen: List<Text> = ["home"]
+
+  repair = fewestlinks.repair_directed_named(pages, links, [900, 400, 30], closed: frozen)
+  for link in repair.additions {
+    Console.print("add {link.from} -> {link.to}")
+    if frozen.has(link.from) or frozen.has(link.to) { Console.print("  (needs a frozen page)") }
+  }
+}
+```
+```
+add thanks -> shop
+```
+New links keep off the closed nodes at both ends, whatever the scores and prices. A closed node's old
+links still count, and it's still listed in its group. An entry that isn't a node is refused with
+`:unknown_closed_node(index)`, even if the graph needs no repair.
+
+**A closed node still gets a link if no shortest repair can keep off it,** so check the additions as
+the example does. Closing nodes never costs you the repair, an extra link or a parallel link. It
+happens in two cases:
+- All the nodes of a source, a sink, a leaf or an isolated piece are closed.
+- A two-way network is just two pieces, each has one open node, and a link between those would be
+  parallel.
+
+You then get as few ends at closed nodes as there can be, and prices and scores choose among such
+repairs.
 
 ## With prices
 Each of the four calls has a `_priced` form, which takes a `price` before the optional scores. That's
@@ -72,10 +110,10 @@ your function from a new link's two ends to what it would cost, as a `u32`.
 
 | Call | `price` is given |
 |-|-|
-| `repair_directed_priced(node_count, links, price, scores)` | numbers, `from` and then `to` |
-| `repair_undirected_priced(node_count, links, price, scores)` | numbers, the lower first |
-| `repair_directed_named_priced(nodes, links, price, scores)` | names, `from` and then `to` |
-| `repair_undirected_named_priced(nodes, links, price, scores)` | names, the earlier-listed first |
+| `repair_directed_priced(node_count, links, price, scores, closed)` | numbers, `from` and then `to` |
+| `repair_undirected_priced(node_count, links, price, scores, closed)` | numbers, the lower first |
+| `repair_directed_named_priced(nodes, links, price, scores, closed)` | names, `from` and then `to` |
+| `repair_undirected_named_priced(nodes, links, price, scores, closed)` | names, the earlier-listed first |
 
 ```stet
 import local/fewestlinks
@@ -115,11 +153,12 @@ may differ by direction, and a two-way price is only asked for with the earlier-
 You're never asked the price from a node to itself, nor any price if the graph is refused or already
 qualifies.
 
-**What counts most.** The fewest links come first, then avoiding a parallel link, then a low total
-price, and only then the scores. The repair never costs more than the unpriced one, and if all prices
-are equal it is that one. None of these small changes gives a working repair, with no more parallel
-links, that costs less, or costs the same and scores higher:
-- Replacing one new link by any other. So a repair of one link is the cheapest there is.
+**What counts most.** The fewest links come first, then avoiding a parallel link, then keeping off
+closed nodes, then a low total price, and only then the scores. The repair never costs more than the
+unpriced one with the same nodes closed, and if all prices are equal it is that one. None of these
+small changes gives a working repair, with no more parallel links or ends at closed nodes, that costs
+less, or costs the same and scores higher:
+- Replacing one new link by any other. So a repair of one link is the cheapest such repair.
 - Pairing up the four ends of two new two-way links differently.
 - Handing round the destinations of two or three new one-way links.
 
@@ -153,12 +192,14 @@ additions.stet and names.stet, and the lemmas are in proofs/.
   `lower_bound()`, which is the count in the table above. A graph that qualifies gets none.
 - **The groups are right.** Each listed source, sink, leaf and isolated piece really is one, with all
   of its nodes. None is missing or listed twice, and they're in the order of the graph's nodes.
-- **It scores best.** No repair of the same size has a higher total score. For two-way links among
-  three or more nodes, that's among the repairs that have no parallel link.
+- **It keeps off closed nodes, and then scores best.** No repair of the same size has fewer ends at
+  closed nodes, or as many and a higher total score. For two-way links among three or more nodes,
+  that's among the repairs that have no parallel link. A one-way repair touches no closed node if
+  each source and sink has an open one.
 - **Its links are new.** Each joins two different nodes of the graph, and is flagged exactly when it
   repeats an old link or an earlier addition. Only a two-way network of two nodes gets such a link.
 - **A refusal is true.** A call fails exactly when its input is invalid. The input has the fault that
-  the `Problem` names, and an index points at the first bad link.
+  the `Problem` names, and an index points at the first bad link or closed entry.
 
 The `_named` calls are proved to give that same repair, with each number replaced by its name. They
 too end without a panic, and refuse only invalid input, by a `Problem` that's true of it.
@@ -166,6 +207,7 @@ too end without a panic, and refuse only invalid input, by a `Problem` that's tr
 The four `_priced` calls are proved for any prices, in the terms of changes.stet:
 - **The repair works, and is the shortest.** It has the unpriced repair's groups, count and refusals.
   Its flags are exact, and only a two-way network of two nodes gets a parallel link.
+- **It has just as many ends at closed nodes** as the unpriced repair.
 - **No small change improves it.**
 - **It has the unpriced repair's links, or else costs less.** So it never costs more, and at equal
   prices it is that repair.
@@ -183,21 +225,27 @@ The four `_priced` calls are proved for any prices, in the terms of changes.stet
   and your program can say `must not panic` and `must terminate`.
 - Your own release doesn't repeat the proofs. To rely on one, for your type of key too, put the claim
   on your function that calls the package. Its terms are in `local/fewestlinks/meaning`, `/additions`,
-  `/names` and `/changes`, and test/user.stet and slow/user.stet state the promises that way.
-  `stet prove deps` proves them all again.
+  `/names` and `/changes`, and test/user.stet, slow/user.stet and slow/closed.stet state the
+  promises that way. `stet prove deps` proves them all again.
 
 **Only tested.**
 - That a tie within a group goes to the first node that wouldn't double a link (tests/ties.tests).
+- That with no node closed, you get the very links that you got before nodes could be closed
+  (tests/unchanged.tests), and that the closed list's order and repeats don't change them.
+- That a two-way repair needs a closed node only in the two cases above.
 - The words of each `Problem`.
 - Which prices you're asked for, and that a `_named_priced` call picks the same links as the numbered
   one would.
 - Speed, on large graphs of eight shapes. A graph at the limit has only been run by hand, with two
   nodes and one-way self-loops.
-- The speed of priced repairs, on nine shapes at seven kinds of price. Other prices may take longer.
+- The speed of priced repairs, on nine shapes at seven kinds of price, and at one with closed nodes.
+  Other prices may take longer.
 - That the examples above release in a project of their own (test/importer.sh), and so does a program
-  that claims each promise (test/claims.sh, and slow/claims.sh for the priced ones).
+  that claims each promise (test/claims.sh, and slow/claims.sh for prices and closed nodes).
 
 The tests also compare repairs with a slow model that shares nothing with the claims: on every simple
 graph of up to four nodes (five if undirected), and on larger random ones. On graphs of up to 16
 nodes (12 if directed), a search of the other repairs checks the score. For priced repairs, the model
-tries every small change, on those simple graphs and on random ones of up to 14 nodes.
+tries every small change, on those simple graphs and on random ones of up to 14 nodes. With closed
+nodes, unpriced repairs are compared with all the others on random graphs of up to six nodes (five if
+directed).

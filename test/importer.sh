@@ -25,8 +25,12 @@ printf 'must not panic\n\n%s\n' "$(example 1)" > src/main.stet
 stet release
 
 # This price function has guards of its own, which mustn't stop a release.
-example 2 > src/main.stet
+example 3 > src/main.stet
 stet release
 test "$(out/main)" = "add mill - barn, 50 m
 add gate - well, 50 m
 100 m in all"
+
+example 2 > src/main.stet
+stet release
+test "$(out/main)" = "add thanks -> shop"
