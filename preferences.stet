@@ -22,11 +22,7 @@ internal fn Preferences.new(node_count: Size, scores: [Int], closed: [Int]) -> P
   claim result.scores == scores and result.closed == closed and result.covers(node_count)
 
   var closed_flags = List.filled(if closed.is_empty() { 0 } else { node_count }, false)
-  for at, node in closed {
-    invariant every other, flag in closed_flags { flag == closed[..at].has(other) }
-
-    closed_flags[node] = true
-  }
+  for node in closed { closed_flags[node] = true }
 
   Preferences { scores, closed: proof_only(closed), closed_flags }
 }

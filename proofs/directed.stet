@@ -185,9 +185,6 @@ proof fn best_are_open(
     if groups.first_where(group => pieces.label(group[0]) == piece) is some(members) {
       if members.first_where(node => not preferences.closed.has(node)) is some(open) {
         prove pieces.label(open) == piece
-        prove score_of(weights, open)
-          <= score_of(weights, best[piece])
-          <= score_of(weights, best[hub])
       }
     }
   }
