@@ -92,7 +92,8 @@ add thanks -> shop
 ```
 New links keep off the closed nodes at both ends, whatever the scores and prices. A closed node's old
 links still count, and it's still listed in its group. An entry that isn't a node is refused with
-`:unknown_closed_node(index)`, even if the graph needs no repair.
+`:unknown_closed_node(index)`, even if the graph needs no repair. A `match` that names every `Problem`
+needs an arm for that.
 
 **A closed node still gets a link if no shortest repair can keep off it,** so check the additions as
 the example does. Closing nodes never costs you the repair, an extra link or a parallel link. It

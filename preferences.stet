@@ -125,7 +125,7 @@ internal fn Preferences.best_of_each(self, pieces: Pieces) -> List<u32> {
 internal fn Preferences.gap(self, a: Int, b: Int) -> i128 {
   proved require a >= 0 and b >= 0 and @covers(max(a, b) + 1)
 
-  i128(@weight(a)) - @weight(b)
+  @weight(a) - @weight(b)
 }
 
 // The total score of a link's ends, whether they're closed or not.
