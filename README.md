@@ -193,10 +193,11 @@ additions.stet and names.stet, and the lemmas are in proofs/.
   `lower_bound()`, which is the count in the table above. A graph that qualifies gets none.
 - **The groups are right.** Each listed source, sink, leaf and isolated piece really is one, with all
   of its nodes. None is missing or listed twice, and they're in the order of the graph's nodes.
-- **It keeps off closed nodes, and then scores best.** No repair of the same size has fewer ends at
-  closed nodes, or as many and a higher total score. For two-way links among three or more nodes,
-  that's among the repairs that have no parallel link. A one-way repair touches no closed node if
-  each source and sink has an open one.
+- **It uses closed nodes as little as it can, but may use some.** No repair of the same size has fewer
+  ends at closed nodes. A one-way repair has none if each source and sink has an open node.
+- **After that, it scores best.** No repair of the same size, with as few ends at closed nodes, has a
+  higher total score. In both of these rules, a two-way repair of three or more nodes is only
+  compared with those that have no parallel link.
 - **Its links are new.** Each joins two different nodes of the graph, and is flagged exactly when it
   repeats an old link or an earlier addition. Only a two-way network of two nodes gets such a link.
 - **A refusal is true.** A call fails exactly when its input is invalid. The input has the fault that
@@ -206,24 +207,29 @@ The `_named` calls are proved to give that same repair, with each number replace
 too end without a panic, and refuse only invalid input, by a `Problem` that's true of it.
 
 The four `_priced` calls are proved for any prices, in the terms of changes.stet:
-- **The repair works, and is the shortest.** It has the unpriced repair's groups, count and refusals.
-  Its flags are exact, and only a two-way network of two nodes gets a parallel link.
+- **The repair works, and is the shortest.** It has the unpriced repair's groups and count. Its flags
+  are exact, and only a two-way network of two nodes gets a parallel link.
+- **The same inputs are refused** as without prices, by a `Problem` that's true of them.
 - **It has just as many ends at closed nodes** as the unpriced repair.
-- **No small change improves it.**
+- **No small change improves it.** "With prices" lists those changes. A larger one still may.
 - **It has the unpriced repair's links, or else costs less.** So it never costs more, and at equal
   prices it is that repair.
 - **Each price is yours for that link,** and `total_price` is their sum.
-- **Each call ends without a panic,** if your price function always does (proved.stet).
+- **With no node closed, each call ends without a panic,** if your price function always does
+  (proved.stet).
 
 **Where the proofs stop.**
+- A priced call with closed nodes should end without a panic too, but the package only tests that.
+  Whatever repair it returns has the promises above. slow/closed.stet shows how your own program can
+  prove that such a call ends without a panic.
 - The priced proofs are for a price function that changes nothing and uses no ports. One that keeps
   a cache is only tested.
 - The `_named` calls are proved for names that are Texts or Ints (proved.stet). Other keys run the
   same code. Chars are tested, and test/user.stet proves the two-way call for a record.
-- They assume that memory doesn't run out, and rely on the claims of std and of the graph library,
-  which stores each node's links.
-- `stet add` lists calls of `panic`, guards and loops. `never panics` and `terminates` cover those,
-  and your program can say `must not panic` and `must terminate`.
+- All the proofs assume that memory doesn't run out, and rely on the claims of std and of the graph
+  library, which stores each node's links.
+- `stet add` warns of calls of `panic`, guards and loops. They do no harm in a call that's proved above
+  to end without a panic, and your program can say `must not panic` and `must terminate`.
 - Your own release doesn't repeat the proofs. To rely on one, for your type of key too, put the claim
   on your function that calls the package. Its terms are in `local/fewestlinks/meaning`, `/additions`,
   `/names` and `/changes`, and test/user.stet, slow/user.stet and slow/closed.stet state the
