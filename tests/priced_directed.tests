@@ -162,3 +162,9 @@ test "the highest score and the lowest price together win a closed node nothing"
 test "no one-way price is asked for if a closed entry is refused" {
   expect repair_directed_priced(3, [], never_asked, closed: [0, 3]) fails :unknown_closed_node(1)
 }
+
+test "a node can be closed many times over" {
+  prices = table_of(3, 5, [((2, 0), 1)])
+  repair = repair_by(prices, [(0, 1), (1, 0), (1, 2)], closed: List.filled(777, 0))
+  expect added(repair) == [(2, 1)] and repair.total_price == 5
+}
