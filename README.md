@@ -215,13 +215,10 @@ The four `_priced` calls are proved for any prices, in the terms of changes.stet
 - **It has the unpriced repair's links, or else costs less.** So it never costs more, and at equal
   prices it is that repair.
 - **Each price is yours for that link,** and `total_price` is their sum.
-- **With no node closed, each call ends without a panic,** if your price function always does
-  (proved.stet).
+- **Whatever nodes you close, each call ends without a panic,** if your price function always does,
+  and never wavers (proved.stet). slow/slips.sh checks that a panic planted in any of the four is caught.
 
 **Where the proofs stop.**
-- A priced call with closed nodes should end without a panic too, but the package only tests that.
-  Whatever repair it returns has the promises above. slow/closed.stet shows how your own program can
-  prove that such a call ends without a panic.
 - The priced proofs are for a price function that changes nothing and uses no ports. One that keeps
   a cache is only tested.
 - The `_named` calls are proved for names that are Texts or Ints (proved.stet). Other keys run the
