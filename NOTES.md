@@ -1,13 +1,7 @@
 # Notes
 
 ## Open questions about the spec
-- **What if no shortest repair can keep off the closed nodes?** The ticket says to keep new links off
-  them, but a dead end whose pages are all closed can't be repaired that way. It names none of rules
-  1 to 3, 9 and 10, so those win: I still get a shortest repair, with as few ends at closed nodes as
-  there can be. A closed node is also used where the only other way is a parallel link. Would you
-  rather have a refusal, or the parallel link, or a flag on each link at a closed node?
-- **Which closed node gets an end that some closed node has to?** Here prices and scores choose, as
-  rules 7 and 13 ask. So "never wins a closed node a new link" is read as rule 17.
+None.
 
 ## Rules that must always hold
 All but rule 7 hold for priced repairs too, whatever my prices.
@@ -23,8 +17,8 @@ All but rule 7 hold for priced repairs too, whatever my prices.
    at closed nodes, has endpoints that I like more.
 8. Every listed source, sink, leaf and isolated piece really is one, and none is left out.
 9. Only a two-way network of two nodes is given a parallel link.
-10. Every valid graph gets a repair, and no call panics or runs forever, unless my own way to work
-    out a price does.
+10. Every valid graph gets a repair, and no call panics or runs forever, whatever nodes I close,
+    unless my own way to work out a price does, or gives the same ends different prices.
 11. If I'm refused, my input has the fault that I'm told of, and an index points at the first bad
     link, the first repeated name or the first closed entry that isn't a node.
 12. With names, I get the same repair as I would by numbering my nodes in the order that I list them.
@@ -47,6 +41,8 @@ All but rule 7 hold for priced repairs too, whatever my prices.
 ## Other rules
 - The fewest links come first, then avoiding a parallel link, then keeping off closed nodes, then a
   low total price if I give prices, and only then preference.
+- Where no shortest repair that avoids parallel links keeps off the closed nodes, I get the fewest
+  ends at closed nodes, and no refusal or flag. Prices and scores choose among those repairs.
 - Two links between the same nodes protect each other, as two cables would. So a two-way link that's
   listed once in each direction counts as two.
 - A graph of no nodes or of one node already qualifies.
@@ -55,7 +51,8 @@ All but rule 7 hold for priced repairs too, whatever my prices.
   closed ones, goes to the node that's listed first, unless that would double a link. Which of
   several equally good priced repairs I get isn't promised.
 - I may be asked the same price many times, and the price of a link that isn't proposed, that my
-  graph has already, or that ends at a closed node.
+  graph has already, or that ends at a closed node. But no link that I'm asked about has more ends
+  at closed nodes than my whole repair.
 - Nothing limits how many new links meet at one node, so a favorite may get many.
 - If input has several kinds of fault, which of them is reported isn't promised.
 - The groups, and the nodes in each, are in the order of the graph's nodes. The additions are in no

@@ -52,7 +52,7 @@ fn Preferences.score(self, node: Int) -> Int {
   if @scores.is_empty() { 0 } else { @scores[node] }
 }
 
-fn Preferences.is_closed(self, node: Int) -> Bool {
+internal fn Preferences.is_closed(self, node: Int) -> Bool {
   proved require node >= 0 and @covers(node + 1)
   claim result == @closed.has(node)
 

@@ -9,7 +9,7 @@ import ./preferences { Preferences }
 // `pieces` are those of the repaired graph without `link`. Another link can do its work just if it
 // joins the same two pieces. This returns the cheapest of those, and then the one that scores best,
 // or none if `link` is as good. It passes over those that are `taken`, either way round, and those
-// that have more ends at closed nodes.
+// that have more ends at closed nodes, which take none of its time.
 internal fn better_link<Node: Copy + Owned>(
   pieces: Pieces,
   link: (Int, Int),
@@ -37,6 +37,7 @@ internal fn better_link<Node: Copy + Owned>(
 
   most_closed = preferences.closed_ends(link)
   heads = pieces.nodes_with(link.1)
+  open_heads = heads.filter(node => not preferences.is_closed(node))
   var best = link, lowest = ask_price(link, direction, nodes, price)
   tails = pieces.nodes_with(link.0)
   for i, from in tails {
@@ -52,14 +53,17 @@ internal fn better_link<Node: Copy + Owned>(
       }
     }
 
+    spare_ends = most_closed - Int(preferences.is_closed(from))
+    if spare_ends < 0 { continue }
+    allowed = if spare_ends == 0 { open_heads[..] } else { heads[..] }
     spec was = best
-    for j, to in heads {
+    for j, to in allowed {
       invariant lowest == price_of(best, direction, prices)
       invariant best == link
         or (can_replace(pieces, taken, best, link)
           and beats(best, link, preferences.scores, direction, prices))
       invariant best != link
-        or (was == link and every b in heads[..j] {
+        or (was == link and every b in allowed[..j] {
           has_either_way(taken, from, b)
             or not beats((from, b), link, preferences.scores, direction, prices)
         })
@@ -69,8 +73,6 @@ internal fn better_link<Node: Copy + Owned>(
       if cost < lowest
           or (cost == lowest
             and preferences.link_score((from, to)) > preferences.link_score(best)) {
-        // Few links get this far, so a repair with no closed nodes pays nothing for the test.
-        if preferences.closed_ends((from, to)) > most_closed { continue }
         best = (from, to)
         lowest = cost
       }
