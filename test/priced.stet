@@ -11,9 +11,31 @@ const page_count = 3000
 const place_count = 2000
 const leaf_count = 440
 
-type Site = web | dense_web | sections | some_sections | forked_sections | no_loops
+type Site =
+  | web
+  | dense_web
+  | sections
+  | some_sections
+  | forked_sections
+  | no_loops
+  | some_without_loops
+  | archive
+  | crossed_sections
+
 type Cables = spider | comb | random_tree
-type Pricing = distance | scattered | by_number | product | by_section | by_destination | uphill
+
+type Pricing =
+  | distance
+  | scattered
+  | by_number
+  | product
+  | by_section
+  | by_destination
+  | uphill
+  | newer_is_free
+  | sections_apart
+  | lower_number
+  | farther_is_cheaper
 
 fn is_inner(page: Int) -> Bool { page % 10 != 0 and page % 10 != 9 }
 
@@ -29,17 +51,26 @@ fn site_links(site: Site, edit rng: random.Rng) -> List<Link> {
     :dense_web => (page_count, 100)
     :some_sections => (page_count / 2, 10)
     :no_loops => (page_count, 10)
-    :sections | :forked_sections => (0, 0)
+    :some_without_loops => (page_count / 2, 3)
+    :sections | :forked_sections | :archive | :crossed_sections => (0, 0)
   }
 
+  has_loops = site != :no_loops and site != :some_without_loops
   for _ in 0..joined * each_page {
     (from, to) = (rng.below(joined), rng.below(joined))
-    if is_inner(from) and is_inner(to) and (from < to or site != :no_loops) {
-      links.push((from, to))
-    }
+    if is_inner(from) and is_inner(to) and (from < to or has_loops) { links.push((from, to)) }
   }
 
   if site == :forked_sections { links.extend([(1005, 1015), (2005, 2015)]) }
+  if site == :crossed_sections { links.extend([(405, 2515), (2205, 1305), (1705, 905)]) }
+  if site == :archive {
+    for page in 0..page_count {
+      for older in max(page - 30, 0)..page {
+        if is_inner(page) and is_inner(older) { links.push((older, page)) }
+      }
+    }
+  }
+
   links
 }
 
@@ -72,6 +103,10 @@ fn price(pricing: Pricing, from: Int, to: Int) -> u32 {
     :product => from * to
     :by_section => if from / 10 == to / 10 { 1 } else { 10_000 + distance(from, to) }
     :by_destination => scramble(to) + distance(from, to)
+    :newer_is_free => max(from - to, 0)
+    :sections_apart => (from / 10 - to / 10).abs()
+    :lower_number => min(from, to)
+    :farther_is_cheaper => page_count - (from - to).abs()
 
     // Most changes to a ring that runs in order would be cheaper, and would split it.
     :uphill => if to < from { 0 } else if to < from + 10 { 6 } else { 10 }
@@ -94,6 +129,19 @@ fn site_passes(site: Site, pricing: Pricing, closed: [Int], edit rng: random.Rng
   is_in_time("{site}, {pricing}, {closed.size} closed", repair.total_price, start)
     and repair.additions.size == page_count / 10
     and fewestlinks.repair_directed(page_count, links + pairs(repair.additions)).lower_bound() == 0
+}
+
+fn named_site_passes(site: Site, pricing: Pricing, edit rng: random.Rng) -> Bool {
+  pages: List<Text> = List.filled_by(page_count, at => "/site/section-{at / 10}/page-{at}.html")
+  numbers = Map.of_pairs(List.filled_by(page_count, at => (pages[at], at)))
+  links = site_links(site, edit rng).map(((from, to)) => (pages[from], pages[to]))
+  start = Clock.monotonic()
+  repair = fewestlinks.repair_directed_named_priced(pages, links, (from, to) => {
+    price(pricing, numbers[from], numbers[to])
+  })
+
+  is_in_time("{site}, {pricing}, by name", repair.total_price, start)
+    and repair.additions.size == page_count / 10
 }
 
 fn cables_pass(cables: Cables, pricing: Pricing, closed: [Int], edit rng: random.Rng) -> Bool {
@@ -119,7 +167,18 @@ fn all_pass(pricings: [Pricing], closed: [Int]) -> Bool {
   true
 }
 
+fn all_pass_by_name(pricings: [Pricing]) -> Bool {
+  var rng = random.new(2)
+  pricings.all(pricing => Site.all.all(site => named_site_passes(site, pricing, edit rng)))
+}
+
 fn main() -> u8 {
   every_third = List.filled_by(place_count / 3, at => 3 * at)
-  if all_pass(Pricing.all, []) and all_pass([:distance], every_third) { 0 } else { 1 }
+  if all_pass(Pricing.all, [])
+      and all_pass([:distance], every_third)
+      and all_pass_by_name([:product, :lower_number, :farther_is_cheaper]) {
+    0
+  } else {
+    1
+  }
 }

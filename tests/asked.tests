@@ -35,6 +35,24 @@ test "no price is asked of a link that has more closed ends than the whole repai
   for link in asked { expect model.closed_ends([link], closed) <= needed }
 }
 
+// Each section is a chain from an orphan to a dead end, and a few are joined in the middle. There
+// are only `count * count` links from a dead end to an orphan, however many ways there are to mix
+// them.
+test "a site's repair asks each price about once, whatever the prices" (seed: Int) {
+  var rng = random.new(seed)
+  count = 12 + rng.below(8)
+  var links = List<Link>()
+  for middle in 1..3 * count by 3 { links.extend([(middle - 1, middle), (middle, middle + 1)]) }
+  for _ in 0..rng.below(count) {
+    links.push((3 * rng.below(count) + 1, 3 * rng.below(count) + 1))
+  }
+
+  prices = random_table(edit rng, 3 * count)
+  var asked = List<Link>()
+  _ = repair_directed_priced(3 * count, links, (a, b) => noted(edit asked, prices, a, b))
+  expect asked.size <= 5 * count * count
+}
+
 fn noted(edit asked: List<Link>, prices: [List<u32>], from: Int, to: Int) -> u32 {
   asked.push((from, to))
   prices[from][to]
