@@ -11,7 +11,7 @@ import ./condensed { Condensed }
 import ./meaning { all_reach_all, are_within, closed_ends, join_real_nodes, reaches, total_score }
 import ./pieces { Pieces }
 import ./preferences { Preferences }
-import ./proofs/detours { one_piece_reaches_all, same_pieces_serve }
+import ./proofs/detours { one_piece_reaches_all, only_detours_serve }
 import ./proofs/routes
 import ./proofs/shortest { needs }
 import ./replacement { better_link, one_link_decides }
@@ -41,11 +41,13 @@ internal fn improve<Node: Copy + Owned>(
       and leads_nowhere(graph.size(), graph.links, added, at, prices)
   }
 
-  // The lemmas speak of the repair without this link.
-  prove added[..at] + added[at + 1..] == added.without(at)
-  pieces = graph.pieces_with(added[..at] + added[at + 1..])
-  proof same_pieces_serve(graph.links, added, at, pieces)
-  link = better_link(pieces, added[at], [], preferences, :one_way, nodes, price) else {
+  // Another link can do this one's work just if there's a detour by way of it.
+  rest = added[..at] + added[at + 1..]
+  tails = flagged(graph.reached_from(added[at].0, rest))
+  heads = flagged(graph.reaching(added[at].1, rest))
+  prove rest == added.without(at)
+  proof only_detours_serve(graph.size(), graph.links, added, at)
+  link = better_link(tails, heads, added[at], [], preferences, :one_way, nodes, price) else {
     prove every from in 0..graph.size() {
       every to in 0..graph.size() {
         not is_better_repair(
@@ -62,7 +64,7 @@ internal fn improve<Node: Copy + Owned>(
       one_link_decides(added, at, (from, to), scores, :one_way, prices)
     }
 
-    return hand_round(graph, pieces, added, at, preferences.closed, nodes, price)
+    return hand_round(graph, graph.pieces_with(rest), added, at, preferences.closed, nodes, price)
   }
 
   var changed = copy added
@@ -72,6 +74,18 @@ internal fn improve<Node: Copy + Owned>(
   prove changed == added.with_item_at(at, link)
   proof one_link_decides(added, at, link, scores, :one_way, prices)
   changed
+}
+
+// The nodes whose flags are set.
+fn flagged(flags: [Bool]) -> List<Int> {
+  claim every node: Int { result.has(node) == (0 <= node < flags.size and flags[node]) }
+
+  var found = List<Int>()
+  for node, flag in flags {
+    if flag { found.push(node) }
+  }
+
+  found
 }
 
 // Looks for a cheaper repair in which the link `first` gets the destination of a second link, that

@@ -11,10 +11,11 @@ import ./forest { Forest, one_piece_survives }
 import ./meaning {
   are_all_new, closed_ends, has_either_way, join_real_nodes, survives_any_loss, total_score,
 }
+import ./pieces { Pieces }
 import ./preferences { Preferences }
 import ./proofs/crossings { joins_same_pieces, one_piece_is_all, same_pieces_serve }
 import ./proofs/shortest { needs }
-import ./replacement { beats, better_link, can_replace, one_link_decides }
+import ./replacement { beats, better_link, one_link_decides }
 
 // The repair after a small change to the link at this index, if there's one that improves it.
 internal fn improve<Node: Copy + Owned>(
@@ -49,7 +50,8 @@ internal fn improve<Node: Copy + Owned>(
   })
 
   proof replacements_are_exact(forest, links, added, at, taken)
-  link = better_link(forest.pieces, added[at], taken, preferences, :two_way, nodes, price) else {
+  (tails, heads) = (forest.pieces.nodes_with(added[at].0), forest.pieces.nodes_with(added[at].1))
+  link = better_link(tails, heads, added[at], taken, preferences, :two_way, nodes, price) else {
     proof no_link_beats(forest, links, added, at, taken, scores, prices)
     better = pair_differently(links, added, at, preferences.closed, nodes, price)
     proof if better is none {

@@ -1,16 +1,23 @@
 // A directed graph whose loops are condensed once, so that many repairs of it can be tried without
 // going through all of its links each time.
 
-import ./meaning { are_within, reaches }
+import graph { Graph }
+import ./adjacency { graph_of, holds_links }
+import ./meaning { are_within, flipped, reaches }
 import ./pieces { Pieces, reaches_piece }
 import ./proofs/routes
+import ./reach { reached }
 
 pub type Condensed {
   pub readonly links: ProofOnly<List<(Int, Int)>>,
   pieces: Pieces,
   between: List<(Int, Int)>,  // The links between pieces, each just once.
+  forward: Graph,
+  backward: Graph,
 }
   claim @pieces.fits(@links) and @pieces.condenses(@links, @between)
+  claim @forward.node_count == @pieces.count and holds_links(@forward, @between)
+  claim @backward.node_count == @pieces.count and holds_links(@backward, flipped(@between))
   claim @pieces.labels.size + @between.size <= 1 << 29
 
 pub spec fn Condensed.size(self) -> Int { @pieces.labels.size }
@@ -20,7 +27,58 @@ internal fn Condensed.new(node_count: Size, links: [(Int, Int)]) -> Condensed {
   claim result.links == links and result.size() == node_count
 
   pieces = Pieces(node_count, links)
-  Condensed { links: proof_only(links), between: Set.of(pieces.condense(links)).keys(), pieces }
+  between = Set.of(pieces.condense(links)).keys()
+  forward = graph_of(pieces.count, between)
+  backward = graph_of(pieces.count, turn_round(between))
+  Condensed { links: proof_only(links), between, pieces, forward, backward }
+}
+
+// A flag for each node, which is set if `from` would reach it with these links added.
+internal fn Condensed.reached_from(self, from: Int, added: [(Int, Int)]) -> List<Bool> {
+  proved require 0 <= from < @size() and are_within(@size(), added) and added.size <= @size()
+  claim result.size == @size()
+  claim every to, flag in result { flag == reaches(@links + added, from, to) }
+
+  extra = @pieces.condense(added)
+  is_reached = reached(@forward, proof_only(@between), extra, @pieces.piece_of(from))
+  prove @pieces.condenses(@links + added, @between + extra)
+  prove every to in 0..@size() {
+    is_reached[@pieces.label(to)] == reaches(@links + added, from, to)
+  } by {
+    nodes_reach_as_pieces_do(@pieces, @links, added, @between + extra, from, to)
+  }
+
+  @pieces.labels.map(piece => is_reached[piece])
+}
+
+// A flag for each node, which is set if it would reach `to` with these links added.
+internal fn Condensed.reaching(self, to: Int, added: [(Int, Int)]) -> List<Bool> {
+  proved require 0 <= to < @size() and are_within(@size(), added) and added.size <= @size()
+  claim result.size == @size()
+  claim every from, flag in result { flag == reaches(@links + added, from, to) }
+
+  extra = @pieces.condense(added)
+  is_reached =
+    reached(@backward, proof_only(flipped(@between)), turn_round(extra), @pieces.piece_of(to))
+  spec all = @between + extra
+  spec turned = flipped(@between) + flipped(extra)
+  prove @pieces.condenses(@links + added, all)
+  prove turned == flipped(all)
+  prove every from in 0..@size() {
+    is_reached[@pieces.label(from)] == reaches(@links + added, from, to)
+  } by {
+    routes.run_backward(all, turned, @pieces.label(from), @pieces.label(to))
+    routes.run_backward(turned, all, @pieces.label(to), @pieces.label(from))
+    nodes_reach_as_pieces_do(@pieces, @links, added, all, from, to)
+  }
+
+  @pieces.labels.map(piece => is_reached[piece])
+}
+
+fn turn_round(links: [(Int, Int)]) -> List<(Int, Int)> {
+  claim result == flipped(links)
+
+  links.map(((from, to)) => (to, from))
 }
 
 // The pieces that the graph would have with these links added.
@@ -52,12 +110,13 @@ proof fn nodes_reach_as_pieces_do(
 ) {
   require pieces.fits(links), pieces.condenses(links + added, between)
   require are_within(pieces.labels.size, added + [(from, to)])
-  require reaches(between, pieces.label(from), pieces.label(to))
-  claim reaches(links + added, from, to)
+  claim reaches(links + added, from, to) == reaches(between, pieces.label(from), pieces.label(to))
 
   all = links + added
   routes.from_here(all, from)
   routes.stays_inside(links, node => reaches(all, from, node))
-
   routes.stays_inside(between, piece => reaches_piece(pieces, all, from, piece))
+
+  routes.from_here(between, pieces.label(from))
+  routes.stays_inside(all, node => reaches(between, pieces.label(from), pieces.label(node)))
 }

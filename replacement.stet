@@ -2,16 +2,16 @@
 
 import ./additions { Direction, ask_price }
 import ./changes { Prices, improves, price_of, prices_of, total_price }
-import ./meaning { closed_ends, has_either_way, join_real_nodes, score_of, total_score }
-import ./pieces { Pieces }
+import ./meaning { are_nodes, closed_ends, has_either_way, join_real_nodes, score_of, total_score }
 import ./preferences { Preferences }
 
-// `pieces` are those of the repaired graph without `link`. Another link can do its work just if it
-// joins the same two pieces. This returns the cheapest of those, and then the one that scores best,
-// or none if `link` is as good. It passes over those that are `taken`, either way round, and those
-// that have more ends at closed nodes, which take none of its time.
+// Another link can do the work of `link` just if it runs from one of `tails` to one of `heads`.
+// This returns the cheapest of those, and then the one that scores best, or none if `link` is as
+// good. It passes over those that are `taken`, either way round, and those that have more ends at
+// closed nodes, which take none of its time.
 internal fn better_link<Node: Copy + Owned>(
-  pieces: Pieces,
+  tails: [Int],
+  heads: [Int],
   link: (Int, Int),
   taken: [(Int, Int)],
   preferences: Preferences,
@@ -20,52 +20,62 @@ internal fn better_link<Node: Copy + Owned>(
   price: fn(Node, Node) -> u32,
 ) -> (Int, Int)? {
   spec prices = prices_of(nodes, price).closing(preferences.closed)
-  spec node_count = pieces.labels.size
-  proved require join_real_nodes(node_count, [link]) and preferences.covers(node_count)
-  proved require nodes.size == node_count and pieces.label(link.0) != pieces.label(link.1)
+  spec scores = preferences.scores
+  proved require join_real_nodes(nodes.size, [link]) and preferences.covers(nodes.size)
+  proved require are_nodes(nodes.size, tails) and are_nodes(nodes.size, heads)
+  proved require every node in tails { not heads.has(node) }
   claim if result is some(other) {
-    can_replace(pieces, taken, other, link)
-      and beats(other, link, preferences.scores, direction, prices)
+    tails.has(other.0)
+      and heads.has(other.1)
+      and is_rival(other, link, taken, scores, direction, prices)
   } else {
-    every from in 0..node_count {
-      every to in 0..node_count {
-        not (can_replace(pieces, taken, (from, to), link)
-          and beats((from, to), link, preferences.scores, direction, prices))
+    every from in tails {
+      every to in heads {
+        not is_rival((from, to), link, taken, scores, direction, prices)
       }
     }
   }
 
-  most_closed = preferences.closed_ends(link)
-  heads = pieces.nodes_with(link.1)
   open_heads = heads.filter(node => not preferences.is_closed(node))
   var best = link, lowest = ask_price(link, direction, nodes, price)
-  tails = pieces.nodes_with(link.0)
   for i, from in tails {
     // `best` only leaves `link` for one that beats it, and does so if there's any.
     invariant lowest == price_of(best, direction, prices)
     invariant best == link
-      or (can_replace(pieces, taken, best, link)
-        and beats(best, link, preferences.scores, direction, prices))
+      or (tails.has(best.0)
+        and heads.has(best.1)
+        and is_rival(best, link, taken, scores, direction, prices))
     invariant best != link or every a in tails[..i] {
-      every b in heads {
-        has_either_way(taken, a, b)
-          or not beats((a, b), link, preferences.scores, direction, prices)
-      }
+      every b in heads { not is_rival((a, b), link, taken, scores, direction, prices) }
     }
 
-    spare_ends = most_closed - Int(preferences.is_closed(from))
-    if spare_ends < 0 { continue }
-    allowed = if spare_ends == 0 { open_heads[..] } else { heads[..] }
+    spare_ends = preferences.closed_ends(link) - Int(preferences.is_closed(from))
+    allowed = if spare_ends > 0 {
+      heads
+    } else if spare_ends == 0 {
+      open_heads[..]
+    } else {
+      heads[..0]
+    }
+
+    prove every b in allowed {
+      heads.has(b) and closed_ends(prices.closed, [(from, b)]) <= closed_ends(prices.closed, [link])
+    }
+
+    prove every b in heads {
+      allowed.has(b) or not is_rival((from, b), link, taken, scores, direction, prices)
+    }
+
     spec was = best
     for j, to in allowed {
       invariant lowest == price_of(best, direction, prices)
       invariant best == link
-        or (can_replace(pieces, taken, best, link)
-          and beats(best, link, preferences.scores, direction, prices))
+        or (tails.has(best.0)
+          and heads.has(best.1)
+          and is_rival(best, link, taken, scores, direction, prices))
       invariant best != link
         or (was == link and every b in allowed[..j] {
-          has_either_way(taken, from, b)
-            or not beats((from, b), link, preferences.scores, direction, prices)
+          not is_rival((from, b), link, taken, scores, direction, prices)
         })
 
       if taken.has((from, to)) or taken.has((to, from)) { continue }
@@ -82,17 +92,15 @@ internal fn better_link<Node: Copy + Owned>(
   if best == link { none } else { best }
 }
 
-pub spec fn can_replace(
-  pieces: Pieces,
-  taken: [(Int, Int)],
+pub spec fn is_rival(
   other: (Int, Int),
   link: (Int, Int),
+  taken: [(Int, Int)],
+  scores: [Int],
+  direction: Direction,
+  prices: Prices,
 ) -> Bool {
-  0 <= other.0 < pieces.labels.size
-    and 0 <= other.1 < pieces.labels.size
-    and pieces.label(other.0) == pieces.label(link.0)
-    and pieces.label(other.1) == pieces.label(link.1)
-    and not has_either_way(taken, other.0, other.1)
+  not has_either_way(taken, other.0, other.1) and beats(other, link, scores, direction, prices)
 }
 
 // `other` has no more ends at closed nodes than `link`. It costs less, or costs the same and scores

@@ -8,6 +8,19 @@ proof fn stays_new(links: [(Int, Int)], added: [(Int, Int)], at: Int, link: (Int
     == not has_either_way(links + added.without(at), link.0, link.1)
 }
 
+spec fn can_replace(
+  pieces: Pieces,
+  taken: [(Int, Int)],
+  other: (Int, Int),
+  link: (Int, Int),
+) -> Bool {
+  0 <= other.0 < pieces.labels.size
+    and 0 <= other.1 < pieces.labels.size
+    and pieces.label(other.0) == pieces.label(link.0)
+    and pieces.label(other.1) == pieces.label(link.1)
+    and not has_either_way(taken, other.0, other.1)
+}
+
 // The replacements that `better_link` tries give repairs, and so do no others but their reverses.
 spec fn are_replacements(
   forest: Forest,

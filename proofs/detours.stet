@@ -29,73 +29,94 @@ pub proof fn one_piece_reaches_all(pieces: Pieces, links: [(Int, Int)]) {
   labels_are_exact(pieces, links)
 }
 
-// If one more link joins up all the pieces, it leads from the lowest to the highest.
-proof fn spans_pieces(pieces: Pieces, rest: [(Int, Int)], link: (Int, Int), all: [(Int, Int)]) {
-  require pieces.fits(rest), are_within(pieces.labels.size, [link])
-  require all_reach_all(pieces.labels.size, all),
-    every other in all { other == link or rest.has(other) }
-  claim every node in 0..pieces.labels.size {
-    pieces.label(link.0) <= pieces.label(node) <= pieces.label(link.1)
-  } by {
-    if pieces.label(node) < pieces.label(link.0) {
-      routes.some_link_leaves(all, other => pieces.label(other) <= pieces.label(node), node, link.0)
-    }
-
-    if pieces.label(link.1) < pieces.label(node) {
-      routes.some_link_leaves(all, other => pieces.label(other) < pieces.label(node), link.1, node)
-    }
-  }
-}
-
-// Another link can take the place of one just if it joins the same two pieces.
-pub proof fn same_pieces_serve(links: [(Int, Int)], added: [(Int, Int)], at: Int, pieces: Pieces) {
-  spec node_count = pieces.labels.size
-
-  require 0 <= at < added.size <= node_count, are_within(node_count, added)
-  require pieces.fits(links + added.without(at))
+// Another link can take the place of one just if the rest lead from the old one's start to its
+// start, and from its end to the old one's end.
+pub proof fn only_detours_serve(
+  node_count: Int,
+  links: [(Int, Int)],
+  added: [(Int, Int)],
+  at: Int,
+) {
+  require 0 <= at < added.size, are_within(node_count, added)
   require all_reach_all(node_count, links + added), needs_one_way(node_count, links, added.size)
 
-  claim pieces.label(added[at].0) != pieces.label(added[at].1)
+  spec rest = links + added.without(at)
+  claim every node: Int {
+    not (reaches(rest, added[at].0, node) and reaches(rest, node, added[at].1))
+  } by {
+    if reaches(rest, added[at].0, node) and reaches(rest, node, added[at].1) {
+      routes.join_routes(rest, added[at].0, node, added[at].1)
+    }
+  }
+
   claim every from in 0..node_count {
     every to in 0..node_count {
       all_reach_all(node_count, links + added.with_item_at(at, (from, to)))
-        == (pieces.label(from) == pieces.label(added[at].0)
-          and pieces.label(to) == pieces.label(added[at].1))
+        == (reaches(rest, added[at].0, from) and reaches(rest, to, added[at].1))
     }
   } by {
     changed = links + added.with_item_at(at, (from, to))
-    if pieces.label(from) == pieces.label(added[at].0)
-        and pieces.label(to) == pieces.label(added[at].1) {
-      detour_serves(pieces, links, added, at, (from, to))
+    if reaches(rest, added[at].0, from) and reaches(rest, to, added[at].1) {
+      detour_serves(node_count, links, added, at, (from, to))
     } else if all_reach_all(node_count, changed) {
-      spans_pieces(pieces, links + added.without(at), (from, to), changed)
+      new_route_uses(rest, (from, to), changed, added[at].0, added[at].1)
     }
   }
 
-  spans_pieces(pieces, links + added.without(at), added[at], links + added)
+  // If the rest led from the link's start to its end, they'd be a shorter repair.
+  prove not reaches(rest, added[at].0, added[at].1) by {
+    if reaches(rest, added[at].0, added[at].1) {
+      all_routes_remain(node_count, links + added, rest)
+    }
+  }
+}
+
+pub proof fn all_routes_remain(node_count: Int, before: [(Int, Int)], after: [(Int, Int)]) {
+  require all_reach_all(node_count, before)
+  require every (a, b) in before { after.has((a, b)) or reaches(after, a, b) }
+  claim every from in 0..node_count {
+    every to in 0..node_count { reaches(after, from, to) }
+  } by {
+    routes_remain(before, after, from, to)
+  }
+}
+
+// A route that takes one more link runs to that link, and on from it.
+proof fn new_route_uses(
+  rest: [(Int, Int)],
+  link: (Int, Int),
+  all: [(Int, Int)],
+  from: Int,
+  to: Int,
+) {
+  require every other in all { other == link or rest.has(other) }
+  require reaches(all, from, to), not reaches(rest, from, to)
+  claim reaches(rest, from, link.0) and reaches(rest, link.1, to)
+
+  routes.from_here(rest, from)
+  routes.from_here(rest, link.1)
+  routes.some_link_leaves(all, node => reaches(rest, from, node), from, to)
+  routes.stays_inside(all, node => reaches(rest, from, node) or reaches(rest, link.1, node))
 }
 
 proof fn detour_serves(
-  pieces: Pieces,
+  node_count: Int,
   links: [(Int, Int)],
   added: [(Int, Int)],
   at: Int,
   other: (Int, Int),
 ) {
-  require 0 <= at < added.size, pieces.fits(links + added.without(at))
-  require are_within(pieces.labels.size, added), are_within(pieces.labels.size, [other])
-  require pieces.label(added[at].0) == pieces.label(other.0),
-    pieces.label(added[at].1) == pieces.label(other.1)
-  require all_reach_all(pieces.labels.size, links + added)
-  claim all_reach_all(pieces.labels.size, links + added.with_item_at(at, other))
+  require 0 <= at < added.size, all_reach_all(node_count, links + added)
+  require reaches(links + added.without(at), added[at].0, other.0)
+  require reaches(links + added.without(at), other.1, added[at].1)
+  claim all_reach_all(node_count, links + added.with_item_at(at, other))
 
   link = added[at]
   rest = links + added.without(at)
   after = links + added.with_item_at(at, other)
-
-  // The way round goes through one piece to the new link, and on through the other.
   routes_remain(rest, after, link.0, other.0)
   routes_remain(rest, after, other.1, link.1)
   routes.follow_link(after, link.0, other.0, other.1)
   routes.join_routes(after, link.0, other.1, link.1)
+  all_routes_remain(node_count, links + added, after)
 }

@@ -76,3 +76,19 @@ pub proof fn stays_inside(links: [(Int, Int)], is_inside: fn(Int) -> Bool) {
     some_link_leaves(links, is_inside, from, to)
   }
 }
+
+// If each link is turned round, so is each route.
+pub proof fn run_backward(links: [(Int, Int)], turned: [(Int, Int)], from: Int, to: Int) {
+  require every (a, b) in links { turned.has((b, a)) }
+  claim if reaches(links, from, to) { reaches(turned, to, from) }
+
+  reaches_itself(turned, from)
+  prove every (a, b) in links {
+    if reaches(turned, a, from) { reaches(turned, b, from) }
+  } by {
+    from_here(turned, b)
+    join_routes(turned, b, a, from)
+  }
+
+  stays_inside(links, node => reaches(turned, node, from))
+}
