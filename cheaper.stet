@@ -13,6 +13,7 @@ import ./meaning {
   are_nodes, closed_ends, has_best_ends_one_way, has_best_ends_two_way, has_better_ends, score_of,
   total_score,
 }
+import ./onward { Onward }
 import ./preferences { Preferences }
 import ./proofs/shortest { needs }
 
@@ -79,6 +80,7 @@ fn settle<Node: Copy + Owned>(
   claim is_settled(nodes.size, links, result, scores, direction, prices)
 
   condensed: Condensed? = if direction == :one_way { Condensed(nodes.size, links) } else { none }
+  var onward = condensed.map(graph => Onward(graph, start))
   var added = copy start, is_due = List.filled(start.size, true)
   loop {
     invariant added.size == is_due.size == start.size
@@ -101,8 +103,8 @@ fn settle<Node: Copy + Owned>(
         })
 
       if not flag { continue }
-      better = if condensed is some(graph) {
-        cheaper_directed.improve(graph, added, at, preferences, nodes, price)
+      better = if condensed is some(graph) and edit onward is some(next) {
+        cheaper_directed.improve(graph, edit next, added, at, preferences, nodes, price)
       } else {
         cheaper_undirected.improve(links, added, at, preferences, nodes, price)
       }

@@ -2,6 +2,7 @@
 
 part proofs/cheaper_directed
 
+import bitset { BitSet }
 import ./additions { ask_price }
 import ./changes {
   Prices, handed_round, is_better_repair, is_repair, price_of, prices_of, resists_handing_round,
@@ -9,10 +10,9 @@ import ./changes {
 }
 import ./condensed { Condensed }
 import ./meaning { all_reach_all, are_within, closed_ends, join_real_nodes, reaches, total_score }
-import ./pieces { Pieces }
+import ./onward { Onward }
 import ./preferences { Preferences }
-import ./proofs/detours { one_piece_reaches_all, only_detours_serve }
-import ./proofs/routes
+import ./proofs/detours { only_detours_serve }
 import ./proofs/shortest { needs }
 import ./replacement { better_link, one_link_decides }
 
@@ -22,6 +22,7 @@ type Saving = Int where -(1 << 32) < it < 1 << 32
 // The repair after a small change to the link at this index, if there's one that improves it.
 internal fn improve<Node: Copy + Owned>(
   graph: Condensed,
+  edit onward: Onward,
   added: [(Int, Int)],
   at: Size,
   preferences: Preferences,
@@ -33,6 +34,8 @@ internal fn improve<Node: Copy + Owned>(
   proved require at < added.size and nodes.size == graph.size() and preferences.covers(nodes.size)
   proved require needs(graph.size(), graph.links, added.size, :one_way)
   proved require is_repair(graph.size(), graph.links, added, :one_way)
+  proved require onward.links == graph.links and onward.added == added
+  claim onward.links == graph.links and onward.added == (result else added)
   claim if result is some(better) {
     better.size == added.size
       and is_better_repair(graph.size(), graph.links, better, added, scores, :one_way, prices)
@@ -64,7 +67,7 @@ internal fn improve<Node: Copy + Owned>(
       one_link_decides(added, at, (from, to), scores, :one_way, prices)
     }
 
-    return hand_round(graph, graph.pieces_with(rest), added, at, preferences.closed, nodes, price)
+    return hand_round(edit onward, added, at, preferences.closed, nodes, price)
   }
 
   var changed = copy added
@@ -73,6 +76,7 @@ internal fn improve<Node: Copy + Owned>(
   // A better link makes a better repair.
   prove changed == added.with_item_at(at, link)
   proof one_link_decides(added, at, link, scores, :one_way, prices)
+  onward.replace(graph, changed, at)
   changed
 }
 
@@ -90,12 +94,11 @@ fn flagged(flags: [Bool]) -> List<Int> {
 
 // Looks for a cheaper repair in which the link `first` gets the destination of a second link, that
 // gets the destination of a third, and that gets the first's. If the second and third are the same
-// link, the two trade. `pieces` are those of the repaired graph without the first link.
+// link, the two trade.
 //
 // One of the links saves the most. Each has its turn to be first, so only that case is tried.
 fn hand_round<Node: Copy + Owned>(
-  graph: Condensed,
-  pieces: Pieces,
+  edit onward: Onward,
   added: [(Int, Int)],
   first: Size,
   closed: ProofOnly<List<Int>>,
@@ -103,18 +106,17 @@ fn hand_round<Node: Copy + Owned>(
   price: fn(Node, Node) -> u32,
 ) -> List<(Int, Int)>? {
   spec prices = prices_of(nodes, price).closing(closed)
-  spec node_count = graph.size()
-  proved require first < added.size <= node_count == nodes.size
-    and join_real_nodes(node_count, added)
-  proved require pieces.labels.size == node_count
-    and pieces.fits(graph.links + added.without(first))
+  spec node_count = nodes.size
+  proved require first < added.size and onward.added == added
+  proved require is_repair(node_count, onward.links, added, :one_way)
+  claim onward.links == old onward.links and onward.added == (result else added)
   claim if result is some(better) {
     better.size == added.size
-      and is_repair(node_count, graph.links, better, :one_way)
+      and is_repair(node_count, onward.links, better, :one_way)
       and closed_ends(closed, better) == closed_ends(closed, added)
       and total_price(better, :one_way, prices) < total_price(added, :one_way, prices)
   } else {
-    leads_nowhere(node_count, graph.links, added, first, prices)
+    leads_nowhere(node_count, onward.links, added, first, prices)
   }
 
   now = added.map(link => ask_price(link, :one_way, nodes, price))
@@ -136,27 +138,25 @@ fn hand_round<Node: Copy + Owned>(
     at => added[at].0 != added[first].1,
     at => saving_of(added, at, first, prices),
   )
+  var traps = List.filled(added.size, BitSet())
   for i, (second, most) in seconds {
     invariant every (tried, _) in seconds[..i] {
       every third in 0..added.size {
-        is_no_use(node_count, graph.links, added, first, tried, third, prices)
+        is_no_use(node_count, onward.links, added, first, tried, third, prices)
       }
     }
 
     if most <= 0 { break }
     for j, (third, last) in thirds {
       invariant every (tried, _) in thirds[..j] {
-        is_no_use(node_count, graph.links, added, first, second, tried, prices)
+        is_no_use(node_count, onward.links, added, first, second, tried, prices)
       }
 
       if most + most + last <= 0 { break }
-      proof stranded_fails(graph.links, added, pieces, first, second, third)
-      if last > most or third == first or is_stranded(pieces, added[second], added[third]) {
-        continue
-      }
-
+      if last > most or third == first { continue }
       middle = saving(now[second], (added[second].0, added[third].1), nodes, price) else continue
       if middle > most or most + middle + last <= 0 { continue }
+      if not onward.allows(first, second, third, edit traps, proof_only(node_count)) { continue }
 
       var changed = copy added
       changed[second].1 = added[third].1
@@ -164,9 +164,8 @@ fn hand_round<Node: Copy + Owned>(
       changed[first].1 = added[second].1
       prove changed == handed_round(added, first, second, third)
       proof savings_add_up(node_count, added, first, second, third, prices)
-      joined = graph.pieces_with(changed)
-      proof one_piece_reaches_all(joined, graph.links + changed)
-      if joined.count <= 1 { return changed }
+      onward.hand_round(first, second, third)
+      return changed
     }
   }
 
@@ -214,16 +213,4 @@ fn saving<Node: Copy + Owned>(
   }
 
   if link.0 == link.1 { none } else { Int(now) - ask_price(link, :one_way, nodes, price) }
-}
-
-// Whether the first link's new destination plainly couldn't reach the third link, which is the only
-// way back to its old one. Apart from the links that change, none leads to a higher piece. This
-// spares a search of the graph for most of the changes that would split a ring.
-fn is_stranded(pieces: Pieces, second: (Int, Int), third: (Int, Int)) -> Bool {
-  proved require are_within(pieces.labels.size, [second, third])
-  claim result == strands(pieces, second, third)
-
-  var highest = pieces.piece_of(second.1)
-  if pieces.piece_of(second.0) <= highest { highest = max(highest, pieces.piece_of(third.1)) }
-  pieces.piece_of(third.0) > highest
 }

@@ -1,7 +1,6 @@
 // Which small changes to a shortest one-way repair leave it working.
 
 import ../meaning { all_reach_all, are_within, needs_one_way, reaches }
-import ../pieces { Pieces, labels_are_exact }
 import ./routes
 
 // If there's a way from the start of each old link to its end, then no route is lost.
@@ -22,13 +21,6 @@ pub proof fn routes_remain(before: [(Int, Int)], after: [(Int, Int)], from: Int,
   }
 }
 
-pub proof fn one_piece_reaches_all(pieces: Pieces, links: [(Int, Int)]) {
-  require pieces.fits(links)
-  claim all_reach_all(pieces.labels.size, links) == (pieces.count <= 1)
-
-  labels_are_exact(pieces, links)
-}
-
 // Another link can take the place of one just if the rest lead from the old one's start to its
 // start, and from its end to the old one's end.
 pub proof fn only_detours_serve(
@@ -37,7 +29,7 @@ pub proof fn only_detours_serve(
   added: [(Int, Int)],
   at: Int,
 ) {
-  require 0 <= at < added.size, are_within(node_count, added)
+  require 0 <= at < added.size <= node_count <= 1 << 29, are_within(node_count, added)
   require all_reach_all(node_count, links + added), needs_one_way(node_count, links, added.size)
 
   spec rest = links + added.without(at)

@@ -1,0 +1,210 @@
+// Which of a one-way repair's new links lead on to which, by old links alone. That's all it takes
+// to tell whether they can hand their destinations round, however large the graph is.
+
+part proofs/onward
+
+import bitset { BitSet }
+import ./changes { handed_round }
+import ./condensed { Condensed }
+import ./meaning { all_reach_all, are_within, reaches }
+import ./proofs/detours { all_routes_remain, routes_remain }
+import ./proofs/routes
+
+pub type Onward {
+  pub readonly links: ProofOnly<List<(Int, Int)>>,
+  pub readonly added: ProofOnly<List<(Int, Int)>>,
+  next: List<BitSet>,  // For each new link, those that start where its destination reaches.
+}
+  claim @next.size == @added.size
+  claim every at, set in @next { are_next(@links, @added, @added[at].1, set) }
+
+internal fn Onward.new(graph: Condensed, added: [(Int, Int)]) -> Onward {
+  proved require are_within(graph.size(), added)
+  claim result.links == graph.links and result.added == added
+
+  next = added.map(link => links_after(graph, added, link.1))
+  Onward { links: proof_only(graph.links), added: proof_only(added), next }
+}
+
+fn links_after(graph: Condensed, added: [(Int, Int)], node: Int) -> BitSet {
+  proved require are_within(graph.size(), added) and 0 <= node < graph.size()
+  claim are_next(graph.links, added, node, result)
+
+  nothing_more: List<(Int, Int)> = []
+  prove graph.links + nothing_more == graph.links
+  is_reached = graph.reached_from(node, nothing_more)
+  var found = BitSet()
+  for at, link in added {
+    invariant every other: Int {
+      found.has(other) == (0 <= other < at and is_reached[added[other].0])
+    }
+
+    if is_reached[link.0] { found.add(at) }
+  }
+
+  found
+}
+
+// Only the link at this index has changed.
+internal fn Onward.replace(edit self, graph: Condensed, changed: [(Int, Int)], at: Size) {
+  proved require graph.links == @links and are_within(graph.size(), changed)
+  proved require at < changed.size == @added.size
+    and changed == @added.with_item_at(at, changed[at])
+  claim @links == old @links and @added == changed
+
+  nothing_more: List<(Int, Int)> = []
+  prove graph.links + nothing_more == graph.links
+  leads_here = graph.reaching(changed[at].0, nothing_more)
+  for i, link in changed {
+    invariant @next.size == changed.size
+    invariant every j, set in @next {
+      if j == at {
+        true
+      } else if j < i {
+        are_next(@links, changed, changed[j].1, set)
+      } else {
+        are_next(@links, @added, changed[j].1, set)
+      }
+    }
+
+    if leads_here[link.1] { @next[i].add(at) } else { @next[i].remove(at) }
+  }
+
+  @next[at] = links_after(graph, changed, changed[at].1)
+  @added = proof_only(changed)
+}
+
+internal fn Onward.hand_round(edit self, first: Size, second: Size, third: Size) {
+  proved require can_rotate(@added.size, first, second, third)
+  claim @links == old @links and @added == handed_round(old @added, first, second, third)
+
+  @next.swap(first, second)
+  @next.swap(second, third)
+  @added = proof_only(handed_round(@added, first, second, third))
+}
+
+// Whether the repair would still work if each of these links got the next one's destination.
+//
+// A link's trap is a set of links whose only way out is by that link. A change fails just if it
+// turns a link back into a trap, and gives that no other way out. Most of the changes that fail do
+// so for the same few reasons, so `traps` keeps the last that was found for each link. They start
+// empty.
+internal fn Onward.allows(
+  self,
+  first: Size,
+  second: Size,
+  third: Size,
+  edit traps: List<BitSet>,
+  node_count: ProofOnly<Int>,
+) -> Bool {
+  proved require can_rotate(@added.size, first, second, third) and @are_traps(traps)
+  proved require are_within(node_count, @added) and all_reach_all(node_count, @links + @added)
+  claim @are_traps(traps)
+  claim result == all_reach_all(node_count, @links + handed_round(@added, first, second, third))
+
+  // It's the same change, whichever link is named first.
+  is_trade = second == third
+  after_second = if is_trade { first } else { third }
+  proof turns_agree(@added, first, second, third)
+  if @falls_into(traps[first], first, second, third, node_count)
+      or @falls_into(traps[second], second, after_second, first, node_count)
+      or (not is_trade and @falls_into(traps[third], third, first, second, node_count)) {
+    return false
+  }
+
+  works = @gets_back(first, second, third, edit traps, node_count)
+    and @gets_back(second, after_second, first, edit traps, node_count)
+    and (is_trade or @gets_back(third, first, second, edit traps, node_count))
+  proof if works {
+    all_routes_remain(
+      node_count,
+      @links + @added,
+      @links + handed_round(@added, first, second, third),
+    )
+  }
+
+  works
+}
+
+// Whether the change leaves no way out of this trap of the first link.
+fn Onward.falls_into(
+  self,
+  trap: BitSet,
+  first: Size,
+  second: Size,
+  third: Size,
+  node_count: ProofOnly<Int>,
+) -> Bool {
+  proved require can_rotate(@added.size, first, second, third) and @is_trap(trap, first)
+  proved require are_within(node_count, @added)
+  claim if result {
+    not all_reach_all(node_count, @links + handed_round(@added, first, second, third))
+  }
+
+  is_shut = trap.has(first)
+    and not trap.has(third)
+    and trap.has_all(@next[if trap.has(second) { third } else { second }])
+  proof if is_shut {
+    shut_trap_fails(self, node_count, trap, first, second, third)
+  }
+
+  is_shut
+}
+
+// Whether the first link would lead to the third, which gets its old destination. If not, the links
+// that it would lead to become its trap.
+fn Onward.gets_back(
+  self,
+  first: Size,
+  second: Size,
+  third: Size,
+  edit traps: List<BitSet>,
+  node_count: ProofOnly<Int>,
+) -> Bool {
+  proved require can_rotate(@added.size, first, second, third) and @are_traps(traps)
+  proved require are_within(node_count, @added)
+  spec all = @links + handed_round(@added, first, second, third)
+  claim @are_traps(traps)
+  claim if result {
+    reaches(all, @added[first].0, @added[first].1)
+  } else {
+    not all_reach_all(node_count, all)
+  }
+
+  var seen = BitSet(), todo = BitSet()
+  todo.add(first)
+  proof routes.reaches_itself(all, @added[first].0)
+  while todo.first_from(0) is some(at) {
+    invariant not seen.has(third) and (seen.has(first) or todo.has(first))
+    invariant every i: Int { not (seen.has(i) and todo.has(i)) }
+    invariant every i: Int {
+      if seen.has(i) or todo.has(i) {
+        0 <= i < @added.size and reaches(all, @added[first].0, @added[i].0)
+      }
+    }
+
+    invariant every i in 0..@next.size {
+      every j: Int {
+        if seen.has(i) and @next[giver(i, first, second, third)].has(j) {
+          seen.has(j) or todo.has(j)
+        }
+      }
+    }
+
+    decreases range_list(0, @next.size).count(i => not seen.has(i))
+
+    if todo.has(third) {
+      proof leads_on(self, first, second, third, third)
+      return true
+    }
+
+    proof leads_on(self, first, second, third, at)
+    seen.add(at)
+    todo.add_all(@next[if at == first { second } else if at == second { third } else { at }])
+    todo.remove_all(seen)
+  }
+
+  proof shut_trap_fails(self, node_count, seen, first, second, third)
+  traps[first] = seen
+  false
+}
