@@ -5,15 +5,13 @@ import ./changes {
   Prices, improves, is_priced_repair, is_repair, is_settled, prices_of, resists_handing_round,
   resists_pairing, resists_replacing, total_price,
 }
-import ./cheaper_directed { leads_nowhere, one_link_saves_most }
+import ./cheaper_directed { Survey, leads_nowhere, one_link_saves_most }
 import ./cheaper_undirected { unflagged_are_new }
-import ./condensed { Condensed }
 import ./directed { shortest_wastes_nothing }
 import ./meaning {
   are_nodes, closed_ends, has_best_ends_one_way, has_best_ends_two_way, has_better_ends, score_of,
   total_score,
 }
-import ./onward { Onward }
 import ./preferences { Preferences }
 import ./proofs/shortest { needs }
 
@@ -79,12 +77,17 @@ fn settle<Node: Copy + Owned>(
   claim result == start or improves(result, start, scores, direction, prices)
   claim is_settled(nodes.size, links, result, scores, direction, prices)
 
-  condensed: Condensed? = if direction == :one_way { Condensed(nodes.size, links) } else { none }
-  var onward = condensed.map(graph => Onward(graph, start))
+  var survey: Survey? = if direction == :one_way {
+    Survey.new(links, start, nodes, price)
+  } else {
+    none
+  }
+
   var added = copy start, is_due = List.filled(start.size, true)
   loop {
     invariant added.size == is_due.size == start.size
       and is_repair(nodes.size, links, added, direction)
+    invariant is_up_to_date(survey, nodes.size, links, added, direction, prices_of(nodes, price))
     invariant added == start or improves(added, start, scores, direction, prices)
     decreases (
       total_price(added, direction, prices),
@@ -95,6 +98,7 @@ fn settle<Node: Copy + Owned>(
     before = copy added
     for at, flag in is_due {
       invariant added.size == start.size and is_repair(nodes.size, links, added, direction)
+      invariant is_up_to_date(survey, nodes.size, links, added, direction, prices_of(nodes, price))
       invariant improves(added, before, scores, direction, prices)
         or (added == before and every tried in 0..at {
           if is_due[tried] {
@@ -103,8 +107,16 @@ fn settle<Node: Copy + Owned>(
         })
 
       if not flag { continue }
-      better = if condensed is some(graph) and edit onward is some(next) {
-        cheaper_directed.improve(graph, edit next, added, at, preferences, nodes, price)
+      better = if edit survey is some(known) {
+        cheaper_directed.improve(
+          edit known,
+          proof_only(links),
+          added,
+          at,
+          preferences,
+          nodes,
+          price,
+        )
       } else {
         cheaper_undirected.improve(links, added, at, preferences, nodes, price)
       }
@@ -122,6 +134,22 @@ fn settle<Node: Copy + Owned>(
     }
 
     is_due = List.filled_by(start.size, at => is_quiet or added[at] != before[at])
+  }
+}
+
+// A one-way search has a survey of the repair so far, and a two-way one has none.
+spec fn is_up_to_date(
+  survey: Survey?,
+  node_count: Int,
+  links: [(Int, Int)],
+  added: [(Int, Int)],
+  direction: Direction,
+  prices: Prices,
+) -> Bool {
+  if survey is some(known) {
+    direction == :one_way and known.fits(node_count, links, added, prices)
+  } else {
+    direction == :two_way
   }
 }
 

@@ -3,7 +3,6 @@
 part proofs/cheaper_directed
 
 import bitset { BitSet }
-import ./additions { ask_price }
 import ./changes {
   Prices, handed_round, is_better_repair, is_repair, price_of, prices_of, resists_handing_round,
   resists_replacing, total_price,
@@ -14,15 +13,47 @@ import ./onward { Onward }
 import ./preferences { Preferences }
 import ./proofs/detours { only_detours_serve }
 import ./proofs/shortest { needs }
+import ./quotes { Quotes }
 import ./replacement { better_link, one_link_decides }
 
 // One price less another.
 type Saving = Int where -(1 << 32) < it < 1 << 32
 
-// The repair after a small change to the link at this index, if there's one that improves it.
+// What's kept from one change to the next, so that it isn't worked out again.
+pub type Survey { graph: Condensed, onward: Onward, quotes: Quotes }
+
+pub spec fn Survey.fits(
+  self,
+  node_count: Int,
+  links: [(Int, Int)],
+  added: [(Int, Int)],
+  prices: Prices,
+) -> Bool {
+  @graph.size() == node_count
+    and @graph.links == links
+    and @onward.links == links
+    and @onward.added == added
+    and @quotes.fit(added, prices)
+}
+
+internal fn Survey.new<Node: Copy + Owned>(
+  links: [(Int, Int)],
+  added: [(Int, Int)],
+  nodes: [Node],
+  price: fn(Node, Node) -> u32,
+) -> Survey {
+  proved require needs(nodes.size, links, added.size, :one_way) and are_within(nodes.size, added)
+  claim result.fits(nodes.size, links, added, prices_of(nodes, price))
+
+  graph = Condensed(nodes.size, links)
+  Survey { onward: Onward(graph, added), quotes: Quotes.new(added, nodes, price), graph }
+}
+
+// The repair after a small change to the link at this index, if there's one that improves it. The
+// survey is then of that repair.
 internal fn improve<Node: Copy + Owned>(
-  graph: Condensed,
-  edit onward: Onward,
+  edit survey: Survey,
+  links: ProofOnly<List<(Int, Int)>>,
   added: [(Int, Int)],
   at: Size,
   preferences: Preferences,
@@ -31,17 +62,68 @@ internal fn improve<Node: Copy + Owned>(
 ) -> List<(Int, Int)>? {
   spec prices = prices_of(nodes, price).closing(preferences.closed)
   spec scores = preferences.scores
-  proved require at < added.size and nodes.size == graph.size() and preferences.covers(nodes.size)
-  proved require needs(graph.size(), graph.links, added.size, :one_way)
-  proved require is_repair(graph.size(), graph.links, added, :one_way)
-  proved require onward.links == graph.links and onward.added == added
-  claim onward.links == graph.links and onward.added == (result else added)
+  proved require at < added.size and preferences.covers(nodes.size)
+  proved require survey.fits(nodes.size, links, added, prices_of(nodes, price))
+  proved require needs(nodes.size, links, added.size, :one_way)
+  proved require is_repair(nodes.size, links, added, :one_way)
   claim if result is some(better) {
     better.size == added.size
-      and is_better_repair(graph.size(), graph.links, better, added, scores, :one_way, prices)
+      and survey.fits(nodes.size, links, better, prices_of(nodes, price))
+      and is_better_repair(nodes.size, links, better, added, scores, :one_way, prices)
   } else {
-    resists_replacing(graph.size(), graph.links, added, at, scores, :one_way, prices)
-      and leads_nowhere(graph.size(), graph.links, added, at, prices)
+    survey.fits(nodes.size, links, added, prices_of(nodes, price))
+      and resists_replacing(nodes.size, links, added, at, scores, :one_way, prices)
+      and leads_nowhere(nodes.size, links, added, at, prices)
+  }
+
+  var changed = copy added
+  if replacement_for(survey.graph, added, at, preferences, nodes, price) is some(link) {
+    changed[at] = link
+    prove changed == added.with_item_at(at, link)
+    survey.onward.replace(survey.graph, changed, at)
+    survey.quotes.replace(proof_only(added), changed, at, nodes, price)
+    return changed
+  }
+
+  (second, third) =
+    try best_partners(survey.onward, survey.quotes, added, at, preferences.closed, nodes, price)
+  changed[second].1 = added[third].1
+  changed[third].1 = added[at].1
+  changed[at].1 = added[second].1
+  prove changed == handed_round(added, at, second, third)
+  proof savings_add_up(nodes.size, added, at, second, third, prices)
+  survey.onward.hand_round(at, second, third)
+  survey.quotes.hand_round(proof_only(added), at, second, third)
+  changed
+}
+
+// The best link to take the place of the one at this index, if any would improve the repair.
+fn replacement_for<Node: Copy + Owned>(
+  graph: Condensed,
+  added: [(Int, Int)],
+  at: Size,
+  preferences: Preferences,
+  nodes: [Node],
+  price: fn(Node, Node) -> u32,
+) -> (Int, Int)? {
+  spec prices = prices_of(nodes, price).closing(preferences.closed)
+  spec scores = preferences.scores
+  spec links = graph.links
+  proved require at < added.size and nodes.size == graph.size() and preferences.covers(nodes.size)
+  proved require needs(nodes.size, links, added.size, :one_way)
+  proved require is_repair(nodes.size, links, added, :one_way)
+  claim if result is some(link) {
+    is_better_repair(
+      nodes.size,
+      links,
+      added.with_item_at(at, link),
+      added,
+      scores,
+      :one_way,
+      prices,
+    )
+  } else {
+    resists_replacing(nodes.size, links, added, at, scores, :one_way, prices)
   }
 
   // Another link can do this one's work just if there's a detour by way of it.
@@ -49,35 +131,23 @@ internal fn improve<Node: Copy + Owned>(
   tails = flagged(graph.reached_from(added[at].0, rest))
   heads = flagged(graph.reaching(added[at].1, rest))
   prove rest == added.without(at)
-  proof only_detours_serve(graph.size(), graph.links, added, at)
+  proof only_detours_serve(nodes.size, links, added, at)
   link = better_link(tails, heads, added[at], [], preferences, :one_way, nodes, price) else {
-    prove every from in 0..graph.size() {
-      every to in 0..graph.size() {
-        not is_better_repair(
-          graph.size(),
-          graph.links,
-          added.with_item_at(at, (from, to)),
-          added,
-          scores,
-          :one_way,
-          prices,
-        )
+    prove every from in 0..nodes.size {
+      every to in 0..nodes.size {
+        spec changed = added.with_item_at(at, (from, to))
+        not is_better_repair(nodes.size, links, changed, added, scores, :one_way, prices)
       }
     } by {
       one_link_decides(added, at, (from, to), scores, :one_way, prices)
     }
 
-    return hand_round(edit onward, added, at, preferences.closed, nodes, price)
+    return none
   }
 
-  var changed = copy added
-  changed[at] = link
-
   // A better link makes a better repair.
-  prove changed == added.with_item_at(at, link)
   proof one_link_decides(added, at, link, scores, :one_way, prices)
-  onward.replace(graph, changed, at)
-  changed
+  link
 }
 
 // The nodes whose flags are set.
@@ -93,37 +163,35 @@ fn flagged(flags: [Bool]) -> List<Int> {
 }
 
 // Looks for a cheaper repair in which the link `first` gets the destination of a second link, that
-// gets the destination of a third, and that gets the first's. If the second and third are the same
-// link, the two trade.
+// gets the destination of a third, and that gets the first's. It returns the second and the third.
+// If they're the same link, the two trade.
 //
 // One of the links saves the most. Each has its turn to be first, so only that case is tried.
-fn hand_round<Node: Copy + Owned>(
-  edit onward: Onward,
+fn best_partners<Node: Copy + Owned>(
+  onward: Onward,
+  quotes: Quotes,
   added: [(Int, Int)],
   first: Size,
   closed: ProofOnly<List<Int>>,
   nodes: [Node],
   price: fn(Node, Node) -> u32,
-) -> List<(Int, Int)>? {
+) -> (Int, Int)? {
   spec prices = prices_of(nodes, price).closing(closed)
-  spec node_count = nodes.size
-  proved require first < added.size and onward.added == added
-  proved require is_repair(node_count, onward.links, added, :one_way)
-  claim onward.links == old onward.links and onward.added == (result else added)
-  claim if result is some(better) {
-    better.size == added.size
-      and is_repair(node_count, onward.links, better, :one_way)
-      and closed_ends(closed, better) == closed_ends(closed, added)
-      and total_price(better, :one_way, prices) < total_price(added, :one_way, prices)
+  spec links = onward.links
+  proved require first < added.size and is_repair(nodes.size, links, added, :one_way)
+  proved require onward.added == added and quotes.fit(added, prices_of(nodes, price))
+  claim if result is some((second, third)) {
+    not is_no_use(nodes.size, links, added, first, second, third, prices)
   } else {
-    leads_nowhere(node_count, onward.links, added, first, prices)
+    leads_nowhere(nodes.size, links, added, first, prices)
   }
 
-  now = added.map(link => ask_price(link, :one_way, nodes, price))
-  seconds =
-    best_first(added.map(link => saving(now[first], (added[first].0, link.1), nodes, price)))
+  now = List.filled_by(added.size, at => quotes.get(added, at, at, nodes, price))
+  seconds = best_first(
+    List.filled_by(added.size, at => saving(now[first], quotes, added, first, at, nodes, price))
+  )
   thirds = best_first(
-    List.filled_by(added.size, at => saving(now[at], (added[at].0, added[first].1), nodes, price))
+    List.filled_by(added.size, at => saving(now[at], quotes, added, at, first, nodes, price))
   )
   prove every at, cost in now { cost == price_of(added[at], :one_way, prices) }
   prove lists_savings(
@@ -140,32 +208,27 @@ fn hand_round<Node: Copy + Owned>(
   )
   var traps = List.filled(added.size, BitSet())
   for i, (second, most) in seconds {
+    invariant onward.are_traps(traps)
     invariant every (tried, _) in seconds[..i] {
       every third in 0..added.size {
-        is_no_use(node_count, onward.links, added, first, tried, third, prices)
+        is_no_use(nodes.size, links, added, first, tried, third, prices)
       }
     }
 
     if most <= 0 { break }
     for j, (third, last) in thirds {
+      invariant onward.are_traps(traps)
       invariant every (tried, _) in thirds[..j] {
-        is_no_use(node_count, onward.links, added, first, second, tried, prices)
+        is_no_use(nodes.size, links, added, first, second, tried, prices)
       }
 
       if most + most + last <= 0 { break }
       if last > most or third == first { continue }
-      middle = saving(now[second], (added[second].0, added[third].1), nodes, price) else continue
+      middle = saving(now[second], quotes, added, second, third, nodes, price) else continue
       if middle > most or most + middle + last <= 0 { continue }
-      if not onward.allows(first, second, third, edit traps, proof_only(node_count)) { continue }
-
-      var changed = copy added
-      changed[second].1 = added[third].1
-      changed[third].1 = added[first].1
-      changed[first].1 = added[second].1
-      prove changed == handed_round(added, first, second, third)
-      proof savings_add_up(node_count, added, first, second, third, prices)
-      onward.hand_round(first, second, third)
-      return changed
+      if onward.allows(first, second, third, edit traps, proof_only(nodes.size)) {
+        return (second, third)
+      }
     }
   }
 
@@ -197,20 +260,26 @@ fn best_first(savings: [Saving?]) -> List<(Int, Saving)> {
   found
 }
 
-// How much less than `now` this link would cost, or none if it's a self-loop.
+// How much less than `now` the link `from` would cost with the destination of `to`, or none if
+// that's a self-loop.
 fn saving<Node: Copy + Owned>(
   now: u32,
-  link: (Int, Int),
+  quotes: Quotes,
+  added: [(Int, Int)],
+  from: Int,
+  to: Int,
   nodes: [Node],
   price: fn(Node, Node) -> u32,
 ) -> Saving? {
   spec prices = prices_of(nodes, price)
-  proved require are_within(nodes.size, [link])
+  proved require are_within(nodes.size, added) and quotes.fit(added, prices)
+  proved require 0 <= from < added.size and 0 <= to < added.size
   claim if result is some(amount) {
-    link.0 != link.1 and amount == now - price_of(link, :one_way, prices)
+    added[from].0 != added[to].1 and amount == now - prices.get(added[from].0, added[to].1)
   } else {
-    link.0 == link.1
+    added[from].0 == added[to].1
   }
 
-  if link.0 == link.1 { none } else { Int(now) - ask_price(link, :one_way, nodes, price) }
+  if added[from].0 == added[to].1 { return none }
+  Int(now) - quotes.get(added, from, to, nodes, price)
 }

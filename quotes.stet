@@ -1,0 +1,131 @@
+// What each of a one-way repair's links would cost with each one's destination. Handing
+// destinations round looks at the same few prices again and again, and the user's function may be
+// slow.
+
+import ./additions { ask_price }
+import ./changes { Prices, handed_round, prices_of }
+import ./meaning { are_within }
+import ./onward { can_rotate }
+
+// The prices of this many links take 4 MB. Those of a longer repair are asked for each time.
+const most_kept = 1024
+
+// `rows[to][from]` is for the link `from` with the destination of `to`. There may be no rows.
+pub type Quotes { rows: List<List<u32>> }
+
+pub spec fn Quotes.fit(self, added: [(Int, Int)], prices: Prices) -> Bool {
+  (@rows.size == 0 or @rows.size == added.size) and every to, row in @rows {
+    row.size == added.size
+      and every from, quoted in row { quoted == quote_of(added[from].0, added[to].1, prices) }
+  }
+}
+
+pub spec fn quote_of(from: Int, to: Int, prices: Prices) -> Int {
+  if from == to { 0 } else { prices.get(from, to) }
+}
+
+internal fn Quotes.new<Node: Copy + Owned>(
+  added: [(Int, Int)],
+  nodes: [Node],
+  price: fn(Node, Node) -> u32,
+) -> Quotes {
+  proved require are_within(nodes.size, added)
+  claim result.fit(added, prices_of(nodes, price))
+
+  if added.size > most_kept { return Quotes { rows: [] } }
+  Quotes { rows: added.map(link => row_for(added, link.1, nodes, price)) }
+}
+
+internal fn Quotes.get<Node: Copy + Owned>(
+  self,
+  added: [(Int, Int)],
+  from: Int,
+  to: Int,
+  nodes: [Node],
+  price: fn(Node, Node) -> u32,
+) -> u32 {
+  proved require are_within(nodes.size, added) and @fit(added, prices_of(nodes, price))
+  proved require 0 <= from < added.size and 0 <= to < added.size and added[from].0 != added[to].1
+  claim result == prices_of(nodes, price).get(added[from].0, added[to].1)
+
+  if @rows.is_empty() { quote(added[from].0, added[to].1, nodes, price) } else { @rows[to][from] }
+}
+
+// `changed` differs from `added` only at this index.
+internal fn Quotes.replace<Node: Copy + Owned>(
+  edit self,
+  added: ProofOnly<List<(Int, Int)>>,
+  changed: [(Int, Int)],
+  at: Size,
+  nodes: [Node],
+  price: fn(Node, Node) -> u32,
+) {
+  spec prices = prices_of(nodes, price)
+  proved require are_within(nodes.size, changed) and @fit(added, prices)
+  proved require at < changed.size == added.size and changed == added.with_item_at(at, changed[at])
+  claim @fit(changed, prices)
+
+  if @rows.is_empty() { return }
+  for to, link in changed {
+    invariant @rows.size == changed.size and every j, row in @rows {
+      row.size == changed.size and every from, quoted in row {
+        quoted
+          == if from == at and j < to {
+            quote_of(changed[at].0, changed[j].1, prices)
+          } else {
+            (old @rows)[j][from]
+          }
+      }
+    }
+
+    @rows[to][at] = quote(changed[at].0, link.1, nodes, price)
+  }
+
+  @rows[at] = row_for(changed, changed[at].1, nodes, price)
+}
+
+internal fn Quotes.hand_round(
+  edit self,
+  added: ProofOnly<List<(Int, Int)>>,
+  first: Size,
+  second: Size,
+  third: Size,
+) {
+  proved require can_rotate(added.size, first, second, third)
+    and (@rows.size == 0 or @rows.size == added.size)
+  claim every prices: Prices {
+    if (old self).fit(added, prices) { @fit(handed_round(added, first, second, third), prices) }
+  }
+
+  if @rows.is_empty() { return }
+  @rows.swap(first, second)
+  @rows.swap(second, third)
+}
+
+fn row_for<Node: Copy + Owned>(
+  added: [(Int, Int)],
+  to: Int,
+  nodes: [Node],
+  price: fn(Node, Node) -> u32,
+) -> List<u32> {
+  proved require are_within(nodes.size, added) and 0 <= to < nodes.size
+  claim result.size == added.size
+  claim every from, quoted in result {
+    quoted == quote_of(added[from].0, to, prices_of(nodes, price))
+  }
+
+  added.map(link => quote(link.0, to, nodes, price))
+}
+
+// The user is never asked about a self-loop. Its place in a row holds 0, and is never read.
+fn quote<Node: Copy + Owned>(
+  from: Int,
+  to: Int,
+  nodes: [Node],
+  price: fn(Node, Node) -> u32,
+) -> u32 {
+  proved require 0 <= from < nodes.size and 0 <= to < nodes.size
+  claim result == quote_of(from, to, prices_of(nodes, price))
+
+  if from == to { 0 } else { ask_price((from, to), :one_way, nodes, price) }
+}
