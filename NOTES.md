@@ -4,7 +4,7 @@
 None.
 
 ## Rules that must always hold
-All but rule 7 hold for priced repairs too, whatever my prices.
+All but rules 7 and 18 hold for priced repairs too, whatever my prices.
 
 1. After I add the proposed one-way links, every node can reach every other.
 2. After I add the proposed two-way links, my network is connected, and stays so when any one link
@@ -34,7 +34,8 @@ All but rule 7 hold for priced repairs too, whatever my prices.
     first, nor any price when my graph is refused or already qualifies.
 17. Whatever my scores and prices, no other repair that's as short, and as free of parallel links,
     has fewer ends at closed nodes. So if any such repair keeps off them, mine does.
-18. If I close no node, I get the answer that I got before nodes could be closed.
+18. If I close no node, I get the unpriced answer that I got before nodes could be closed. A priced
+    repair may become another that keeps these rules, but only if speed needs it.
 19. The order of my closed list doesn't matter, and neither does a repeat. An entry that isn't a node
     is refused, even if my graph already qualifies.
 

@@ -167,6 +167,9 @@ fn flagged(flags: [Bool]) -> List<Int> {
 // If they're the same link, the two trade.
 //
 // One of the links saves the most. Each has its turn to be first, so only that case is tried.
+//
+// Taking the first change that's found can mean thousands of tiny savings, so this takes the best.
+// But that looks at many more prices, so it's only done where they're kept.
 fn best_partners<Node: Copy + Owned>(
   onward: Onward,
   quotes: Quotes,
@@ -206,33 +209,38 @@ fn best_partners<Node: Copy + Owned>(
     at => added[at].0 != added[first].1,
     at => saving_of(added, at, first, prices),
   )
-  var traps = List.filled(added.size, BitSet())
+  var traps = List.filled(added.size, BitSet()), best: (Int, Int)? = none, to_beat = 0
   for i, (second, most) in seconds {
     invariant onward.are_traps(traps)
-    invariant every (tried, _) in seconds[..i] {
+      and is_found_or_open(nodes.size, links, added, first, best, to_beat, prices)
+    invariant best is not none or every (tried, _) in seconds[..i] {
       every third in 0..added.size {
         is_no_use(nodes.size, links, added, first, tried, third, prices)
       }
     }
 
-    if most <= 0 { break }
+    if 3 * most <= to_beat { break }
+    spec was = best
     for j, (third, last) in thirds {
       invariant onward.are_traps(traps)
-      invariant every (tried, _) in thirds[..j] {
-        is_no_use(nodes.size, links, added, first, second, tried, prices)
-      }
+        and is_found_or_open(nodes.size, links, added, first, best, to_beat, prices)
+      invariant best is not none
+        or (was is none and every (tried, _) in thirds[..j] {
+          is_no_use(nodes.size, links, added, first, second, tried, prices)
+        })
 
-      if most + most + last <= 0 { break }
+      if most + most + last <= to_beat { break }
       if last > most or third == first { continue }
       middle = saving(now[second], quotes, added, second, third, nodes, price) else continue
-      if middle > most or most + middle + last <= 0 { continue }
-      if onward.allows(first, second, third, edit traps, proof_only(nodes.size)) {
-        return (second, third)
-      }
+      if middle > most or most + middle + last <= to_beat { continue }
+      if not onward.allows(first, second, third, edit traps, proof_only(nodes.size)) { continue }
+      if not quotes.are_kept() { return (second, third) }
+      best = (second, third)
+      to_beat = most + middle + last
     }
   }
 
-  none
+  best
 }
 
 // Each index that has a saving, and that saving. The greatest comes first.

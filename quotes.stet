@@ -36,6 +36,8 @@ internal fn Quotes.new<Node: Copy + Owned>(
   Quotes { rows: added.map(link => row_for(added, link.1, nodes, price)) }
 }
 
+internal fn Quotes.are_kept(self) -> Bool { not @rows.is_empty() }
+
 internal fn Quotes.get<Node: Copy + Owned>(
   self,
   added: [(Int, Int)],

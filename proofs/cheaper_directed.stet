@@ -61,6 +61,23 @@ spec fn is_no_use(
     or not all_reach_all(node_count, links + handed_round(added, first, second, third))
 }
 
+// Either a change has been found that's promising and works, or any saving would do.
+spec fn is_found_or_open(
+  node_count: Int,
+  links: [(Int, Int)],
+  added: [(Int, Int)],
+  first: Int,
+  best: (Int, Int)?,
+  to_beat: Int,
+  prices: Prices,
+) -> Bool {
+  if best is some((second, third)) {
+    not is_no_use(node_count, links, added, first, second, third, prices)
+  } else {
+    to_beat == 0
+  }
+}
+
 // No promising change that starts with this link works.
 pub spec fn leads_nowhere(
   node_count: Int,

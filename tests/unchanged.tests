@@ -5,8 +5,8 @@ import random
 import ./model { Link }
 import ./prices { random_table }
 
-// All four kinds of repair of a random graph, as text.
-fn answers(seed: Int) -> Text {
+// The priced one-way repair of a random graph, and its other three, as text.
+fn answers(seed: Int) -> (Text, Text) {
   var rng = random.new(seed)
   count = 1 + rng.below(14)
   links: List<Link> =
@@ -19,14 +19,22 @@ fn answers(seed: Int) -> Text {
   one_way_priced = fewestlinks.repair_directed_priced(count, links, (a, b) => prices[a][b], scores)
   two_way_priced =
     fewestlinks.repair_undirected_priced(count, links, (a, b) => prices[a][b], scores)
-  "{one_way} {two_way} {one_way_priced} {two_way_priced}"
+  ("{one_way_priced}", "{one_way} {two_way} {two_way_priced}")
 }
 
-test "with no node closed, the answers are those from before nodes could be closed" {
-  var checksum = 0
+fn checksum(answer: fn(Int) -> Text) -> Int {
+  var sum = 0
   for seed in 0..2000 {
-    for byte in answers(seed).bytes { checksum = (checksum * 257 + byte) % 1_000_000_007 }
+    for byte in answer(seed).bytes { sum = (sum * 257 + byte) % 1_000_000_007 }
   }
 
-  expect checksum == 841_224_296
+  sum
+}
+
+test "with no node closed, unpriced and two-way answers are those from before nodes could be closed" {
+  expect checksum(seed => answers(seed).1) == 33_297_539
+}
+
+test "with no node closed, priced one-way answers stay the same" {
+  expect checksum(seed => answers(seed).0) == 867_709_557
 }
