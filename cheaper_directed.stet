@@ -10,8 +10,10 @@ import ./changes {
 import ./condensed { Condensed }
 import ./meaning { all_reach_all, are_within, closed_ends, join_real_nodes, reaches, total_score }
 import ./onward { Onward }
+import ./pieces { Pieces }
 import ./preferences { Preferences }
 import ./proofs/detours { only_detours_serve }
+import ./proofs/routes
 import ./proofs/shortest { needs }
 import ./quotes { Quotes }
 import ./replacement { better_link, one_link_decides }
@@ -85,8 +87,7 @@ internal fn improve<Node: Copy + Owned>(
     return changed
   }
 
-  (second, third) =
-    try best_partners(survey.onward, survey.quotes, added, at, preferences.closed, nodes, price)
+  (second, third) = try best_partners(survey, added, at, preferences.closed, nodes, price)
   changed[second].1 = added[third].1
   changed[third].1 = added[at].1
   changed[at].1 = added[second].1
@@ -127,10 +128,9 @@ fn replacement_for<Node: Copy + Owned>(
   }
 
   // Another link can do this one's work just if there's a detour by way of it.
-  rest = added[..at] + added[at + 1..]
+  rest = all_but(added, at)
   tails = flagged(graph.reached_from(added[at].0, rest))
   heads = flagged(graph.reaching(added[at].1, rest))
-  prove rest == added.without(at)
   proof only_detours_serve(nodes.size, links, added, at)
   link = better_link(tails, heads, added[at], [], preferences, :one_way, nodes, price) else {
     prove every from in 0..nodes.size {
@@ -148,6 +148,13 @@ fn replacement_for<Node: Copy + Owned>(
   // A better link makes a better repair.
   proof one_link_decides(added, at, link, scores, :one_way, prices)
   link
+}
+
+fn all_but(added: [(Int, Int)], at: Size) -> List<(Int, Int)> {
+  proved require at < added.size
+  claim result == added.without(at)
+
+  added[..at] + added[at + 1..]
 }
 
 // The nodes whose flags are set.
@@ -171,8 +178,7 @@ fn flagged(flags: [Bool]) -> List<Int> {
 // Taking the first change that's found can mean thousands of tiny savings, so this takes the best.
 // But that looks at many more prices, so it's only done where they're kept.
 fn best_partners<Node: Copy + Owned>(
-  onward: Onward,
-  quotes: Quotes,
+  survey: Survey,
   added: [(Int, Int)],
   first: Size,
   closed: ProofOnly<List<Int>>,
@@ -180,15 +186,16 @@ fn best_partners<Node: Copy + Owned>(
   price: fn(Node, Node) -> u32,
 ) -> (Int, Int)? {
   spec prices = prices_of(nodes, price).closing(closed)
-  spec links = onward.links
-  proved require first < added.size and is_repair(nodes.size, links, added, :one_way)
-  proved require onward.added == added and quotes.fit(added, prices_of(nodes, price))
+  spec links = survey.graph.links
+  proved require first < added.size <= nodes.size and is_repair(nodes.size, links, added, :one_way)
+  proved require survey.fits(nodes.size, links, added, prices_of(nodes, price))
   claim if result is some((second, third)) {
     not is_no_use(nodes.size, links, added, first, second, third, prices)
   } else {
     leads_nowhere(nodes.size, links, added, first, prices)
   }
 
+  Survey { graph, onward, quotes } = survey
   now = List.filled_by(added.size, at => quotes.get(added, at, at, nodes, price))
   seconds = best_first(
     List.filled_by(added.size, at => saving(now[first], quotes, added, first, at, nodes, price))
@@ -209,10 +216,16 @@ fn best_partners<Node: Copy + Owned>(
     at => added[at].0 != added[first].1,
     at => saving_of(added, at, first, prices),
   )
+
+  // Once a change has failed, many more may, at up to a step for each pair of links. If the graph
+  // is small beside that, it's quicker to rule them out by its pieces without the first link.
+  is_small = graph.search_steps() <= added.size * added.size / 4
+  var pieces: Pieces? = none
   var traps = List.filled(added.size, BitSet()), best: (Int, Int)? = none, to_beat = 0
   for i, (second, most) in seconds {
     invariant onward.are_traps(traps)
       and is_found_or_open(nodes.size, links, added, first, best, to_beat, prices)
+    invariant are_pieces_without(pieces, nodes.size, links, added, first)
     invariant best is not none or every (tried, _) in seconds[..i] {
       every third in 0..added.size {
         is_no_use(nodes.size, links, added, first, tried, third, prices)
@@ -224,6 +237,7 @@ fn best_partners<Node: Copy + Owned>(
     for j, (third, last) in thirds {
       invariant onward.are_traps(traps)
         and is_found_or_open(nodes.size, links, added, first, best, to_beat, prices)
+      invariant are_pieces_without(pieces, nodes.size, links, added, first)
       invariant best is not none
         or (was is none and every (tried, _) in thirds[..j] {
           is_no_use(nodes.size, links, added, first, second, tried, prices)
@@ -231,9 +245,18 @@ fn best_partners<Node: Copy + Owned>(
 
       if most + most + last <= to_beat { break }
       if last > most or third == first { continue }
+      if pieces is some(known) and is_stranded(known, added[second], added[third]) {
+        proof stranded_fails(links, added, known, first, second, third)
+        continue
+      }
+
       middle = saving(now[second], quotes, added, second, third, nodes, price) else continue
       if middle > most or most + middle + last <= to_beat { continue }
-      if not onward.allows(first, second, third, edit traps, proof_only(nodes.size)) { continue }
+      if not onward.allows(first, second, third, edit traps, proof_only(nodes.size)) {
+        if is_small and pieces is none { pieces = graph.pieces_with(all_but(added, first)) }
+        continue
+      }
+
       if not quotes.are_kept() { return (second, third) }
       best = (second, third)
       to_beat = most + middle + last
@@ -290,4 +313,16 @@ fn saving<Node: Copy + Owned>(
 
   if added[from].0 == added[to].1 { return none }
   Int(now) - quotes.get(added, from, to, nodes, price)
+}
+
+// Whether the first link's new destination plainly couldn't reach the third link, which is the only
+// way back to its old one. Apart from the links that change, none leads to a higher piece. This
+// spares a search for most of the changes that would split a ring.
+fn is_stranded(pieces: Pieces, second: (Int, Int), third: (Int, Int)) -> Bool {
+  proved require are_within(pieces.labels.size, [second, third])
+  claim result == strands(pieces, second, third)
+
+  var highest = pieces.piece_of(second.1)
+  if pieces.piece_of(second.0) <= highest { highest = max(highest, pieces.piece_of(third.1)) }
+  pieces.piece_of(third.0) > highest
 }

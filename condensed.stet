@@ -11,14 +11,14 @@ import ./reach { reached }
 pub type Condensed {
   pub readonly links: ProofOnly<List<(Int, Int)>>,
   pieces: Pieces,
-  between: ProofOnly<List<(Int, Int)>>,  // The links between pieces, each just once.
+  between: List<(Int, Int)>,  // The links between pieces, each just once.
   forward: Graph,
   backward: Graph,
 }
   claim @pieces.fits(@links) and @pieces.condenses(@links, @between)
   claim @forward.node_count == @pieces.count and holds_links(@forward, @between)
   claim @backward.node_count == @pieces.count and holds_links(@backward, flipped(@between))
-  claim @pieces.labels.size <= 1 << 29
+  claim @pieces.labels.size + @between.size <= 1 << 29
 
 pub spec fn Condensed.size(self) -> Int { @pieces.labels.size }
 
@@ -30,7 +30,7 @@ internal fn Condensed.new(node_count: Size, links: [(Int, Int)]) -> Condensed {
   between = Set.of(pieces.condense(links)).keys()
   forward = graph_of(pieces.count, between)
   backward = graph_of(pieces.count, turn_round(between))
-  Condensed { links: proof_only(links), between: proof_only(between), pieces, forward, backward }
+  Condensed { links: proof_only(links), between, pieces, forward, backward }
 }
 
 // A flag for each node, which is set if `from` would reach it with these links added.
@@ -80,6 +80,28 @@ fn turn_round(links: [(Int, Int)]) -> List<(Int, Int)> {
 
   links.map(((from, to)) => (to, from))
 }
+
+// The pieces that the graph would have with these links added.
+internal fn Condensed.pieces_with(self, added: [(Int, Int)]) -> Pieces {
+  proved require are_within(@size(), added) and added.size <= @size()
+  claim result.labels.size == @size() and result.fits(@links + added)
+
+  between = @between + @pieces.condense(added)
+  larger = Pieces(@pieces.count, between)
+  merged = @pieces.merged(larger)
+  prove every a in 0..@size() {
+    every b in 0..@size() {
+      if merged.labels[a] == merged.labels[b] { reaches(@links + added, a, b) }
+    }
+  } by {
+    nodes_reach_as_pieces_do(@pieces, @links, added, between, a, b)
+  }
+
+  merged
+}
+
+// About how many steps `pieces_with` takes.
+internal fn Condensed.search_steps(self) -> Int { @pieces.labels.size + @between.size }
 
 proof fn nodes_reach_as_pieces_do(
   pieces: Pieces,

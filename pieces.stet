@@ -83,6 +83,15 @@ internal fn Pieces.condense(self, links: [(Int, Int)]) -> List<(Int, Int)> {
   between
 }
 
+// `larger` has these pieces as its nodes. This gives each of our nodes its label there.
+internal fn Pieces.merged(self, larger: Pieces) -> Pieces {
+  proved require larger.labels.size == @count
+  claim result.count == larger.count and result.labels.size == @labels.size
+  claim every node in 0..@labels.size { result.label(node) == larger.label(@label(node)) }
+
+  Pieces { count: larger.count, labels: @labels.map(label => larger.labels[label]) }
+}
+
 // The list has pieces, and none twice.
 pub spec fn Pieces.are_distinct(self, pieces: [Int]) -> Bool {
   pieces.all_distinct(piece => piece) and every piece in pieces { 0 <= piece < @count }
