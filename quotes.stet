@@ -5,18 +5,18 @@
 import ./additions { ask_price }
 import ./changes { Prices, handed_round, prices_of }
 import ./meaning { are_within }
-import ./onward { can_rotate }
+import ./onward { can_rotate, giver }
 
 // The prices of this many links take 4 MB. Those of a longer repair are asked for each time.
 const most_kept = 1024
 
-// `rows[to][from]` is for the link `from` with the destination of `to`. There may be no rows.
+// `rows[from][to]` is for the link `from` with the destination of `to`. There may be no rows.
 pub type Quotes { rows: List<List<u32>> }
 
 pub spec fn Quotes.fit(self, added: [(Int, Int)], prices: Prices) -> Bool {
-  (@rows.size == 0 or @rows.size == added.size) and every to, row in @rows {
+  (@rows.size == 0 or @rows.size == added.size) and every from, row in @rows {
     row.size == added.size
-      and every from, quoted in row { quoted == quote_of(added[from].0, added[to].1, prices) }
+      and every to, quoted in row { quoted == quote_of(added[from].0, added[to].1, prices) }
   }
 }
 
@@ -33,7 +33,7 @@ internal fn Quotes.new<Node: Copy + Owned>(
   claim result.fit(added, prices_of(nodes, price))
 
   if added.size > most_kept { return Quotes { rows: [] } }
-  Quotes { rows: added.map(link => row_for(added, link.1, nodes, price)) }
+  Quotes { rows: added.map(link => row_for(added, link.0, nodes, price)) }
 }
 
 internal fn Quotes.are_kept(self) -> Bool { not @rows.is_empty() }
@@ -50,7 +50,7 @@ internal fn Quotes.get<Node: Copy + Owned>(
   proved require 0 <= from < added.size and 0 <= to < added.size and added[from].0 != added[to].1
   claim result == prices_of(nodes, price).get(added[from].0, added[to].1)
 
-  if @rows.is_empty() { quote(added[from].0, added[to].1, nodes, price) } else { @rows[to][from] }
+  if @rows.is_empty() { quote(added[from].0, added[to].1, nodes, price) } else { @rows[from][to] }
 }
 
 // `changed` differs from `added` only at this index.
@@ -68,22 +68,22 @@ internal fn Quotes.replace<Node: Copy + Owned>(
   claim @fit(changed, prices)
 
   if @rows.is_empty() { return }
-  for to, link in changed {
-    invariant @rows.size == changed.size and every j, row in @rows {
-      row.size == changed.size and every from, quoted in row {
+  for from, link in changed {
+    invariant @rows.size == changed.size and every i, row in @rows {
+      row.size == changed.size and every to, quoted in row {
         quoted
-          == if from == at and j < to {
-            quote_of(changed[at].0, changed[j].1, prices)
+          == if to == at and i < from {
+            quote_of(changed[i].0, changed[at].1, prices)
           } else {
-            (old @rows)[j][from]
+            (old @rows)[i][to]
           }
       }
     }
 
-    @rows[to][at] = quote(changed[at].0, link.1, nodes, price)
+    @rows[from][at] = quote(link.0, changed[at].1, nodes, price)
   }
 
-  @rows[at] = row_for(changed, changed[at].1, nodes, price)
+  @rows[at] = row_for(changed, changed[at].0, nodes, price)
 }
 
 internal fn Quotes.hand_round(
@@ -94,29 +94,36 @@ internal fn Quotes.hand_round(
   third: Size,
 ) {
   proved require can_rotate(added.size, first, second, third)
-    and (@rows.size == 0 or @rows.size == added.size)
+  proved require every row in @rows { row.size == added.size }
   claim every prices: Prices {
     if (old self).fit(added, prices) { @fit(handed_round(added, first, second, third), prices) }
   }
 
-  if @rows.is_empty() { return }
-  @rows.swap(first, second)
-  @rows.swap(second, third)
+  for from in 0..@rows.size {
+    invariant @rows.size == old @rows.size and every i, row in @rows {
+      row.size == added.size and every to, quoted in row {
+        quoted == (old @rows)[i][if i < from { giver(to, first, second, third) } else { to }]
+      }
+    }
+
+    @rows[from].swap(first, second)
+    @rows[from].swap(second, third)
+  }
 }
 
 fn row_for<Node: Copy + Owned>(
   added: [(Int, Int)],
-  to: Int,
+  from: Int,
   nodes: [Node],
   price: fn(Node, Node) -> u32,
 ) -> List<u32> {
-  proved require are_within(nodes.size, added) and 0 <= to < nodes.size
+  proved require are_within(nodes.size, added) and 0 <= from < nodes.size
   claim result.size == added.size
-  claim every from, quoted in result {
-    quoted == quote_of(added[from].0, to, prices_of(nodes, price))
+  claim every to, quoted in result {
+    quoted == quote_of(from, added[to].1, prices_of(nodes, price))
   }
 
-  added.map(link => quote(link.0, to, nodes, price))
+  added.map(link => quote(from, link.1, nodes, price))
 }
 
 // The user is never asked about a self-loop. Its place in a row holds 0, and is never read.

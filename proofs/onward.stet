@@ -19,7 +19,7 @@ pub spec fn can_rotate(count: Int, first: Int, second: Int, third: Int) -> Bool 
 }
 
 // The link whose destination this one gets.
-spec fn giver(at: Int, first: Int, second: Int, third: Int) -> Int {
+pub spec fn giver(at: Int, first: Int, second: Int, third: Int) -> Int {
   if at == first { second } else if at == third { first } else if at == second { third } else { at }
 }
 
