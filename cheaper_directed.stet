@@ -9,14 +9,14 @@ import ./changes {
 }
 import ./condensed { Condensed }
 import ./meaning { all_reach_all, are_within, closed_ends, join_real_nodes, reaches, total_score }
-import ./onward { Onward }
+import ./onward { Onward, can_rotate }
 import ./pieces { Pieces }
 import ./preferences { Preferences }
 import ./proofs/detours { only_detours_serve }
 import ./proofs/routes
 import ./proofs/shortest { needs }
 import ./quotes { Quotes }
-import ./replacement { better_link, one_link_decides }
+import ./replacement { beats, better_link, one_link_decides }
 
 // One price less another.
 type Saving = Int where -(1 << 32) < it < 1 << 32
@@ -132,22 +132,14 @@ fn replacement_for<Node: Copy + Owned>(
   tails = flagged(graph.reached_from(added[at].0, rest))
   heads = flagged(graph.reaching(added[at].1, rest))
   proof only_detours_serve(nodes.size, links, added, at)
-  link = better_link(tails, heads, added[at], [], preferences, :one_way, nodes, price) else {
-    prove every from in 0..nodes.size {
-      every to in 0..nodes.size {
-        spec changed = added.with_item_at(at, (from, to))
-        not is_better_repair(nodes.size, links, changed, added, scores, :one_way, prices)
-      }
-    } by {
-      one_link_decides(added, at, (from, to), scores, :one_way, prices)
-    }
-
-    return none
+  found = better_link(tails, heads, added[at], [], preferences, :one_way, nodes, price)
+  proof if found is some(link) {
+    one_link_decides(added, at, link, scores, :one_way, prices)
+  } else {
+    no_detour_beats(nodes.size, links, added, at, tails, heads, scores, prices)
   }
 
-  // A better link makes a better repair.
-  proof one_link_decides(added, at, link, scores, :one_way, prices)
-  link
+  found
 }
 
 fn all_but(added: [(Int, Int)], at: Size) -> List<(Int, Int)> {
@@ -245,11 +237,7 @@ fn best_partners<Node: Copy + Owned>(
 
       if most + most + last <= to_beat { break }
       if last > most or third == first { continue }
-      if pieces is some(known) and is_stranded(known, added[second], added[third]) {
-        proof stranded_fails(links, added, known, first, second, third)
-        continue
-      }
-
+      if is_stranded(pieces, graph, added, first, second, third) { continue }
       middle = saving(now[second], quotes, added, second, third, nodes, price) else continue
       if middle > most or most + middle + last <= to_beat { continue }
       if not onward.allows(first, second, third, edit traps, proof_only(nodes.size)) {
@@ -318,11 +306,26 @@ fn saving<Node: Copy + Owned>(
 // Whether the first link's new destination plainly couldn't reach the third link, which is the only
 // way back to its old one. Apart from the links that change, none leads to a higher piece. This
 // spares a search for most of the changes that would split a ring.
-fn is_stranded(pieces: Pieces, second: (Int, Int), third: (Int, Int)) -> Bool {
-  proved require are_within(pieces.labels.size, [second, third])
-  claim result == strands(pieces, second, third)
+fn is_stranded(
+  found: Pieces?,
+  graph: Condensed,
+  added: [(Int, Int)],
+  first: Int,
+  second: Int,
+  third: Int,
+) -> Bool {
+  proved require can_rotate(added.size, first, second, third) and are_within(graph.size(), added)
+  proved require are_pieces_without(found, graph.size(), graph.links, added, first)
+  claim if result {
+    not all_reach_all(graph.size(), graph.links + handed_round(added, first, second, third))
+  }
 
-  var highest = pieces.piece_of(second.1)
-  if pieces.piece_of(second.0) <= highest { highest = max(highest, pieces.piece_of(third.1)) }
-  pieces.piece_of(third.0) > highest
+  pieces = found else return false
+  proof stranded_fails(graph.links, added, pieces, first, second, third)
+  var highest = pieces.piece_of(added[second].1)
+  if pieces.piece_of(added[second].0) <= highest {
+    highest = max(highest, pieces.piece_of(added[third].1))
+  }
+
+  pieces.piece_of(added[third].0) > highest
 }

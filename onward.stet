@@ -172,6 +172,7 @@ fn Onward.gets_back(
   }
 
   var seen = BitSet(), todo = BitSet()
+  spec var is_seen = @next.map(_ => false)
   todo.add(first)
   proof routes.reaches_itself(all, @added[first].0)
   while todo.first_from(0) is some(at) {
@@ -191,7 +192,8 @@ fn Onward.gets_back(
       }
     }
 
-    decreases range_list(0, @next.size).count(i => not seen.has(i))
+    invariant is_seen.size == @next.size and every i, flag in is_seen { flag == seen.has(i) }
+    decreases is_seen.count(flag => not flag)
 
     if todo.has(third) {
       proof leads_on(self, first, second, third, third)
@@ -200,6 +202,7 @@ fn Onward.gets_back(
 
     proof leads_on(self, first, second, third, at)
     seen.add(at)
+    spec is_seen = is_seen.with_item_at(at, true)
     todo.add_all(@next[if at == first { second } else if at == second { third } else { at }])
     todo.remove_all(seen)
   }

@@ -59,6 +59,15 @@ internal fn Preferences.is_closed(self, node: Int) -> Bool {
   not @closed_flags.is_empty() and @closed_flags[node]
 }
 
+internal fn Preferences.open_among(self, nodes: [Int]) -> List<Int> {
+  proved require every node in nodes { node >= 0 and @covers(node + 1) }
+  claim every node: Int {
+    result.has(node) == (nodes.has(node) and not @closed.has(node))
+  }
+
+  nodes.filter(node => not @is_closed(node))
+}
+
 fn Preferences.weight(self, node: Int) -> i128 {
   proved require node >= 0 and @covers(node + 1)
   claim result == score_of(@weights(), node)

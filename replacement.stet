@@ -36,7 +36,7 @@ internal fn better_link<Node: Copy + Owned>(
     }
   }
 
-  open_heads = heads.filter(node => not preferences.is_closed(node))
+  open_heads = preferences.open_among(heads)
   var best = link, lowest = ask_price(link, direction, nodes, price)
   for i, from in tails {
     // `best` only leaves `link` for one that beats it, and does so if there's any.
@@ -56,6 +56,11 @@ internal fn better_link<Node: Copy + Owned>(
       open_heads[..]
     } else {
       heads[..0]
+    }
+
+    prove every b in heads {
+      closed_ends(prices.closed, [(from, b)])
+        == Int(prices.closed.has(from)) + Int(prices.closed.has(b))
     }
 
     prove every b in allowed {

@@ -1,6 +1,43 @@
-// Why the search misses no way to hand destinations round.
+// Why the search misses no small change to a one-way repair.
 
 part of cheaper_directed
+
+proof fn no_detour_beats(
+  node_count: Int,
+  links: [(Int, Int)],
+  added: [(Int, Int)],
+  at: Int,
+  tails: [Int],
+  heads: [Int],
+  scores: [Int],
+  prices: Prices,
+) {
+  require 0 <= at < added.size, needs(node_count, links, added.size, :one_way)
+  require is_repair(node_count, links, added, :one_way)
+
+  spec rest = links + added.without(at)
+
+  require every node in 0..node_count {
+    tails.has(node) == reaches(rest, added[at].0, node)
+      and heads.has(node) == reaches(rest, node, added[at].1)
+  }
+
+  require every from in tails {
+    every to in heads { not beats((from, to), added[at], scores, :one_way, prices) }
+  }
+
+  claim resists_replacing(node_count, links, added, at, scores, :one_way, prices)
+
+  only_detours_serve(node_count, links, added, at)
+  prove every from in 0..node_count {
+    every to in 0..node_count {
+      spec changed = added.with_item_at(at, (from, to))
+      not is_better_repair(node_count, links, changed, added, scores, :one_way, prices)
+    }
+  } by {
+    one_link_decides(added, at, (from, to), scores, :one_way, prices)
+  }
+}
 
 // How much less the link at `at` would cost with another's destination.
 spec fn saving_of(added: [(Int, Int)], at: Int, other: Int, prices: Prices) -> Int {
@@ -72,7 +109,7 @@ spec fn is_found_or_open(
   prices: Prices,
 ) -> Bool {
   if best is some((second, third)) {
-    not is_no_use(node_count, links, added, first, second, third, prices)
+    to_beat > 0 and not is_no_use(node_count, links, added, first, second, third, prices)
   } else {
     to_beat == 0
   }

@@ -97,7 +97,15 @@ proof fn shut_trap_fails(
     link == (onward.added[at].0, onward.added[giver(at, first, second, third)].1)
   }
 
-  stays_among(onward.links, changed, trap, first, third)
+  prove every i, link in changed {
+    every j, other in changed {
+      if trap.has(i) and reaches(onward.links, link.1, other.0) { trap.has(j) }
+    }
+  } by {
+    prove onward.next[giver(i, first, second, third)].has(j)
+  }
+
+  stays_among(onward, changed, trap, first, third)
 }
 
 spec fn comes_after(links: [(Int, Int)], added: [(Int, Int)], set: BitSet, node: Int) -> Bool {
@@ -105,13 +113,9 @@ spec fn comes_after(links: [(Int, Int)], added: [(Int, Int)], set: BitSet, node:
 }
 
 // If none of a set of added links leads straight on to a link outside it, then no route does.
-proof fn stays_among(
-  links: [(Int, Int)],
-  added: [(Int, Int)],
-  set: BitSet,
-  inside: Int,
-  outside: Int,
-) {
+proof fn stays_among(onward: Onward, added: [(Int, Int)], set: BitSet, inside: Int, outside: Int) {
+  spec links = onward.links
+
   require 0 <= inside < added.size, 0 <= outside < added.size, set.has(inside), not set.has(outside)
   require every i, link in added {
     every j, other in added {
