@@ -154,6 +154,29 @@ may differ by direction, and a two-way price is only asked for with the earlier-
 You're never asked the price from a node to itself, nor any price if the graph is refused or already
 qualifies.
 
+**If a price wavers, the call may never end,** and nothing detects that. A measured delay would waver.
+So remember the first price that you find for each pair:
+
+```stet
+import local/fewestlinks
+
+// This stands for a measurement, which can differ each time.
+fn delay(_a: Int, _b: Int) -> u32 { u32(100 + Random.below(2)) }
+
+fn main() {
+  star = List.filled_by(19, at => (0, at + 1))
+
+  var remembered = Map<(Int, Int), u32>()
+  plan = fewestlinks.repair_undirected_priced(20, star, (a, b) => {
+    remembered.get_or_insert_by((a, b), () => delay(a, b))
+  })
+
+  Console.print("{plan.additions.size} links, {plan.total_price} ms in all")
+}
+```
+This prints `10 links, 1000 ms in all`, or another total up to 1010. The Map holds each pair that's
+asked about, which on a large graph can be millions.
+
 **What counts most.** The fewest links come first, then avoiding a parallel link, then keeping off
 closed nodes, then a low total price, and only then the scores. The repair never costs more than the
 unpriced one with the same nodes closed, and if all prices are equal it is that one. None of these

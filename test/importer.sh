@@ -34,3 +34,7 @@ add gate - well, 50 m
 example 2 > src/main.stet
 stet release
 test "$(out/main)" = "add thanks -> shop"
+
+example 4 > src/main.stet
+stet release
+out/main | grep -Ex '10 links, 10(0[0-9]|10) ms in all'

@@ -169,3 +169,15 @@ test "no small change improves the priced repair of four nodes, whichever are cl
     }
   }
 }
+
+test "a price that wavers can be used if each pair's first is remembered" (seed: Int) {
+  var rng = random.new(seed), remembered = Map<Link, u32>()
+  repair = repair_undirected_priced(20, List.filled_by(19, at => (0, at + 1)), (a, b) => {
+    remembered.get_or_insert_by((a, b), () => u32(100 + rng.below(2)))
+  })
+
+  expect repair.additions.size == 10 and 1000 <= repair.total_price <= 1010
+  for link in repair.additions {
+    expect link.price == remembered[(min(link.from, link.to), max(link.from, link.to))]
+  }
+}
