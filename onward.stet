@@ -33,10 +33,12 @@ fn links_after(graph: Condensed, added: [(Int, Int)], node: Int) -> BitSet {
   nothing_more: List<(Int, Int)> = []
   prove graph.links + nothing_more == graph.links
   is_reached = graph.reached_from(node, nothing_more)
+
+  // With its highest number first, the set takes no more memory than it needs.
   var found = BitSet()
-  for at, link in added {
+  for at, link in reverse added {
     invariant every other: Int {
-      found.has(other) == (0 <= other < at and is_reached[added[other].0])
+      found.has(other) == (at <= other < added.size and is_reached[added[other].0])
     }
 
     if is_reached[link.0] { found.add(at) }
