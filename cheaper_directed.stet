@@ -2,7 +2,6 @@
 
 part proofs/cheaper_directed
 
-import bitset { BitSet }
 import ./changes {
   Prices, handed_round, is_better_repair, is_repair, price_of, prices_of, resists_handing_round,
   resists_replacing, total_price,
@@ -213,7 +212,7 @@ fn best_partners<Node: Copy + Owned>(
   // is small beside that, it's quicker to rule them out by its pieces without the first link.
   is_small = graph.search_steps() <= added.size * added.size / 4
   var pieces: Pieces? = none
-  var traps = List.filled(added.size, BitSet()), best: (Int, Int)? = none, to_beat = 0
+  var traps = onward.no_traps(), best: (Int, Int)? = none, to_beat = 0
   for i, (second, most) in seconds {
     invariant onward.are_traps(traps)
       and is_found_or_open(nodes.size, links, added, first, best, to_beat, prices)

@@ -85,18 +85,30 @@ internal fn Onward.hand_round(edit self, first: Size, second: Size, third: Size)
   @added = proof_only(handed_round(@added, first, second, third))
 }
 
-// Whether the repair would still work if each of these links got the next one's destination.
-//
 // A link's trap is a set of links whose only way out is by that link. A change fails just if it
 // turns a link back into a trap, and gives that no other way out. Most of the changes that fail do
-// so for the same few reasons, so `traps` keeps the last that was found for each link. They start
-// empty.
+// so for the same few reasons, so this keeps what was learned from the last ones.
+pub type Traps {
+  by_link: List<BitSet>,
+  last_second: Int = -1,  // The second link of the last change that a search refused.
+  last_turn: Turn = 0,    // Which of that change's links was trapped.
+}
+
+type Turn = Int where 0 <= it < 3
+
+internal fn Onward.no_traps(self) -> Traps {
+  claim @are_traps(result)
+
+  Traps { by_link: List.filled(@next.size, BitSet()) }
+}
+
+// Whether the repair would still work if each of these links got the next one's destination.
 internal fn Onward.allows(
   self,
   first: Size,
   second: Size,
   third: Size,
-  edit traps: List<BitSet>,
+  edit traps: Traps,
   node_count: ProofOnly<Int>,
 ) -> Bool {
   proved require can_rotate(@added.size, first, second, third) and @are_traps(traps)
@@ -105,27 +117,37 @@ internal fn Onward.allows(
   claim result == all_reach_all(node_count, @links + handed_round(@added, first, second, third))
 
   // It's the same change, whichever link is named first.
-  is_trade = second == third
-  after_second = if is_trade { first } else { third }
+  spec all = @links + handed_round(@added, first, second, third)
+  turns = if second == third {
+    [(first, second, second), (second, first, first), (first, second, second)]
+  } else {
+    [(first, second, third), (second, third, first), (third, first, second)]
+  }
+
   proof turns_agree(@added, first, second, third)
-  if @falls_into(traps[first], first, second, third, node_count)
-      or @falls_into(traps[second], second, after_second, first, node_count)
-      or (not is_trade and @falls_into(traps[third], third, first, second, node_count)) {
-    return false
+  for (a, b, c) in turns {
+    if @falls_into(traps.by_link[a], a, b, c, node_count) { return false }
   }
 
-  works = @gets_back(first, second, third, edit traps, node_count)
-    and @gets_back(second, after_second, first, edit traps, node_count)
-    and (is_trade or @gets_back(third, first, second, edit traps, node_count))
-  proof if works {
-    all_routes_remain(
-      node_count,
-      @links + @added,
-      @links + handed_round(@added, first, second, third),
-    )
+  likeliest = if traps.last_second == second { traps.last_turn } else { 0 }
+  for tried in 0..3 {
+    invariant @are_traps(traps) and every earlier in 0..tried {
+      spec link = @added[turns[(likeliest + earlier) % 3].0]
+      reaches(all, link.0, link.1)
+    }
+
+    turn = (likeliest + tried) % 3
+    (a, b, c) = turns[turn]
+    if not @gets_back(a, b, c, edit traps, node_count) {
+      traps.last_second = second
+      traps.last_turn = turn
+      return false
+    }
   }
 
-  works
+  prove every (a, _, _) in turns { reaches(all, @added[a].0, @added[a].1) } by { cases likeliest }
+  proof all_routes_remain(node_count, @links + @added, all)
+  true
 }
 
 // Whether the change leaves no way out of this trap of the first link.
@@ -160,7 +182,7 @@ fn Onward.gets_back(
   first: Size,
   second: Size,
   third: Size,
-  edit traps: List<BitSet>,
+  edit traps: Traps,
   node_count: ProofOnly<Int>,
 ) -> Bool {
   proved require can_rotate(@added.size, first, second, third) and @are_traps(traps)
@@ -210,6 +232,6 @@ fn Onward.gets_back(
   }
 
   proof shut_trap_fails(self, node_count, seen, first, second, third)
-  traps[first] = seen
+  traps.by_link[first] = seen
   false
 }

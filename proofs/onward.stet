@@ -32,8 +32,8 @@ spec fn Onward.is_trap(self, trap: BitSet, exit: Int) -> Bool {
   }
 }
 
-pub spec fn Onward.are_traps(self, traps: [BitSet]) -> Bool {
-  traps.size == @next.size and every exit, trap in traps { @is_trap(trap, exit) }
+pub spec fn Onward.are_traps(self, traps: Traps) -> Bool {
+  traps.by_link.size == @next.size and every exit, trap in traps.by_link { @is_trap(trap, exit) }
 }
 
 proof fn turns_agree(added: [(Int, Int)], first: Int, second: Int, third: Int) {
