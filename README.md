@@ -192,17 +192,30 @@ less, or costs the same and scores higher:
   fewest links need it, or if no small change gets rid of it. So look at the prices that come back.
 
 **Time.** The search starts from the unpriced repair, and goes round its links until nothing changes.
-For n nodes and k new links, a round asks for up to about n² prices, or n² + k³ if the links are
-one-way. It also searches the graph once for each new link, and once more for each cheaper change
-that it tries. A site's loops are condensed first, so the links inside them are only searched once.
-The number of rounds depends on the prices, and has no useful bound. It was under 100 in our trials,
-and most of those rounds were short. Memory is linear.
+For n nodes and k new links, a round looks at up to about n² prices, or n² + k³ if the links are
+one-way. Closed nodes are passed over, except for an end that has to be at one, so one link among ten
+open pages of 100,000 takes about a tenth of a second. A round also searches the graph a few times for
+each new link. Each cheaper change that it tries may take another search: of the graph if the links are
+two-way, and of just the new links if they're one-way. The number of rounds depends on the prices, and
+has no useful bound.
 
-In test/priced.stet, a cable tree of 2,000 places that needs 220 links takes under half a second. A
-site of 3,000 pages with 300 orphans and 300 dead ends takes under 2 seconds, even with 60 links a
-page. Links that are on no loop cost more: with 250,000 of those, such a site took 8 seconds when
-priced by distance. A site of 15,000 pages that needed 4,500 links took 12 seconds, and a tree of
-20,000 places that needed 5,000 took 100 seconds.
+A site of 3,000 pages with 300 orphans and 300 dead ends nearly always takes under a second, by number
+or by name, as in test/archives.stet and test/priced.stet. **The slowest that we found at this size
+took about 5 seconds,** among 56 shapes at 40 prices. **Other prices can take longer.** Two sites were
+that slow. Both are 300 chains of ten pages, where a link costs 0 if it leads to a lower number, 6 if
+it leads up by less than ten, and 10 otherwise:
+- In one, the middle page of each of the last 150 chains links to the page 1,500 before it, and
+  `3000 - to` is added to each price.
+- In the other, the inner pages of the first 150 chains have 96,000 more links, each to a random later
+  one of them.
+
+In test/priced.stet, a cable tree of 2,000 places that needs 220 links takes up to about half a second.
+A site of 15,000 pages that needed about 4,500 links took 12 seconds, and a tree of 20,000 places that
+needed 5,000 took 100 seconds.
+
+**Memory** is linear in the graph. A one-way repair also takes about a bit for each pair of new links,
+which is 2.5 MB for 4,500 of them, and 1.25 GB for 100,000. If it has at most 1,024 links, it keeps
+the k² prices that it looks at most, in up to 4 MB. A longer one asks for them each time.
 
 ## What's proved
 These hold for every input to `repair_directed` and `repair_undirected`. Nothing is left to a check
@@ -257,16 +270,17 @@ The four `_priced` calls are proved for any prices, in the terms of changes.stet
 
 **Only tested.**
 - That a tie within a group goes to the first node that wouldn't double a link (tests/ties.tests).
-- That with no node closed, you get the very links that you got before nodes could be closed
-  (tests/unchanged.tests), and that the closed list's order and repeats don't change them.
+- That with no node closed, an unpriced or a two-way repair has the very links that it had before
+  nodes could be closed (tests/unchanged.tests), and that the closed list's order and repeats don't
+  change a repair.
 - That a two-way repair needs a closed node only in the two cases above.
 - The words of each `Problem`.
 - Which prices you're asked for, and that a `_named_priced` call picks the same links as the numbered
   one would.
 - Speed, on large graphs of eight shapes. A graph at the limit has only been run by hand, with two
   nodes and one-way self-loops.
-- The speed of priced repairs, on nine shapes at seven kinds of price, and at one with closed nodes.
-  Other prices may take longer.
+- The speed of priced repairs, on twelve shapes at eleven kinds of price, with some of those by name
+  or with closed nodes, and on the sites of test/archives.stet and test/few_open.stet.
 - That the examples above release in a project of their own (test/importer.sh), and so does a program
   that claims each promise (test/claims.sh, and slow/claims.sh for prices and closed nodes).
 
