@@ -80,7 +80,6 @@ internal fn improve<Node: Copy + Owned>(
   var changed = copy added
   if replacement_for(survey.graph, added, at, preferences, nodes, price) is some(link) {
     changed[at] = link
-    prove changed == added.with_item_at(at, link)
     survey.onward.replace(survey.graph, changed, at)
     survey.quotes.replace(proof_only(added), changed, at, nodes, price)
     return changed
@@ -132,6 +131,8 @@ fn replacement_for<Node: Copy + Owned>(
   heads = flagged(graph.reaching(added[at].1, rest))
   proof only_detours_serve(nodes.size, links, added, at)
   found = better_link(tails, heads, added[at], [], preferences, :one_way, nodes, price)
+
+  // A better link makes a better repair.
   proof if found is some(link) {
     one_link_decides(added, at, link, scores, :one_way, prices)
   } else {

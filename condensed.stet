@@ -41,7 +41,6 @@ internal fn Condensed.reached_from(self, from: Int, added: [(Int, Int)]) -> List
 
   extra = @pieces.condense(added)
   is_reached = reached(@forward, proof_only(@between), extra, @pieces.piece_of(from))
-  prove @pieces.condenses(@links + added, @between + extra)
   prove every to in 0..@size() {
     is_reached[@pieces.label(to)] == reaches(@links + added, from, to)
   } by {
@@ -62,8 +61,6 @@ internal fn Condensed.reaching(self, to: Int, added: [(Int, Int)]) -> List<Bool>
     reached(@backward, proof_only(flipped(@between)), turn_round(extra), @pieces.piece_of(to))
   spec all = @between + extra
   spec turned = flipped(@between) + flipped(extra)
-  prove @pieces.condenses(@links + added, all)
-  prove turned == flipped(all)
   prove every from in 0..@size() {
     is_reached[@pieces.label(from)] == reaches(@links + added, from, to)
   } by {

@@ -30,9 +30,7 @@ fn links_after(graph: Condensed, added: [(Int, Int)], node: Int) -> BitSet {
   proved require are_within(graph.size(), added) and 0 <= node < graph.size()
   claim are_next(graph.links, added, node, result)
 
-  nothing_more: List<(Int, Int)> = []
-  prove graph.links + nothing_more == graph.links
-  is_reached = graph.reached_from(node, nothing_more)
+  is_reached = graph.reached_from(node, [])
 
   // With its highest number first, the set takes no more memory than it needs.
   var found = BitSet()
@@ -54,11 +52,8 @@ internal fn Onward.replace(edit self, graph: Condensed, changed: [(Int, Int)], a
     and changed == @added.with_item_at(at, changed[at])
   claim @links == old @links and @added == changed
 
-  nothing_more: List<(Int, Int)> = []
-  prove graph.links + nothing_more == graph.links
-  leads_here = graph.reaching(changed[at].0, nothing_more)
+  leads_here = graph.reaching(changed[at].0, [])
   for i, link in changed {
-    invariant @next.size == changed.size
     invariant every j, set in @next {
       if j == at {
         true
@@ -145,7 +140,7 @@ internal fn Onward.allows(
     }
   }
 
-  prove every (a, _, _) in turns { reaches(all, @added[a].0, @added[a].1) } by { cases likeliest }
+  // Each changed link still leads to its old destination, so no route is lost.
   proof all_routes_remain(node_count, @links + @added, all)
   true
 }

@@ -5,7 +5,7 @@
 import ./additions { ask_price }
 import ./changes { Prices, handed_round, prices_of }
 import ./meaning { are_within }
-import ./onward { can_rotate, giver }
+import ./onward { can_rotate }
 
 // The prices of this many links take 4 MB. Those of a longer repair are asked for each time.
 const most_kept = 1024
@@ -68,20 +68,7 @@ internal fn Quotes.replace<Node: Copy + Owned>(
   claim @fit(changed, prices)
 
   if @rows.is_empty() { return }
-  for from, link in changed {
-    invariant @rows.size == changed.size and every i, row in @rows {
-      row.size == changed.size and every to, quoted in row {
-        quoted
-          == if to == at and i < from {
-            quote_of(changed[i].0, changed[at].1, prices)
-          } else {
-            (old @rows)[i][to]
-          }
-      }
-    }
-
-    @rows[from][at] = quote(link.0, changed[at].1, nodes, price)
-  }
+  for from, link in changed { @rows[from][at] = quote(link.0, changed[at].1, nodes, price) }
 
   @rows[at] = row_for(changed, changed[at].0, nodes, price)
 }
@@ -100,12 +87,6 @@ internal fn Quotes.hand_round(
   }
 
   for from in 0..@rows.size {
-    invariant @rows.size == old @rows.size and every i, row in @rows {
-      row.size == added.size and every to, quoted in row {
-        quoted == (old @rows)[i][if i < from { giver(to, first, second, third) } else { to }]
-      }
-    }
-
     @rows[from].swap(first, second)
     @rows[from].swap(second, third)
   }

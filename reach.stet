@@ -38,6 +38,7 @@ internal fn reached(
     mark(extra.successors(from), edit is_reached, edit todo)
   }
 
+  // No link leaves the nodes that were reached, so no route does.
   proof routes.stays_inside(links + added, node => is_reached.get(node) == true)
   is_reached
 }
@@ -59,21 +60,7 @@ fn mark(nodes: [u32], edit is_reached: List<Bool>, edit todo: List<Int>) {
   claim is_reached.count(flag => not flag) + todo.size
     == (old is_reached).count(flag => not flag) + old todo.size
 
-  for at, next in nodes {
-    invariant is_reached.size == old is_reached.size
-    invariant every node, flag in is_reached {
-      flag == ((old is_reached)[node] or any marked in nodes[..at] { marked == node })
-    }
-
-    invariant every node: Int {
-      todo.has(node)
-        == ((old todo).has(node)
-          or (0 <= node < is_reached.size and is_reached[node] and not (old is_reached)[node]))
-    }
-
-    invariant is_reached.count(flag => not flag) + todo.size
-      == (old is_reached).count(flag => not flag) + old todo.size
-
+  for next in nodes {
     if is_reached[next] { continue }
     is_reached[next] = true
     todo.push(next)

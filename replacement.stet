@@ -58,6 +58,7 @@ internal fn better_link<Node: Copy + Owned>(
       heads[..0]
     }
 
+    // Those are just the heads that give no more closed ends than `link` has.
     prove every b in heads {
       closed_ends(prices.closed, [(from, b)])
         == Int(prices.closed.has(from)) + Int(prices.closed.has(b))

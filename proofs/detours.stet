@@ -107,6 +107,8 @@ proof fn detour_serves(
   link = added[at]
   rest = links + added.without(at)
   after = links + added.with_item_at(at, other)
+
+  // The way round goes to the new link, and on from its end.
   routes_remain(rest, after, link.0, other.0)
   routes_remain(rest, after, other.1, link.1)
   routes.follow_link(after, link.0, other.0, other.1)

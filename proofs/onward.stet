@@ -19,7 +19,7 @@ pub spec fn can_rotate(count: Int, first: Int, second: Int, third: Int) -> Bool 
 }
 
 // The link whose destination this one gets.
-pub spec fn giver(at: Int, first: Int, second: Int, third: Int) -> Int {
+spec fn giver(at: Int, first: Int, second: Int, third: Int) -> Int {
   if at == first { second } else if at == third { first } else if at == second { third } else { at }
 }
 
@@ -93,18 +93,6 @@ proof fn shut_trap_fails(
   spec changed = handed_round(onward.added, first, second, third)
   claim not all_reach_all(node_count, onward.links + changed)
 
-  prove every at, link in changed {
-    link == (onward.added[at].0, onward.added[giver(at, first, second, third)].1)
-  }
-
-  prove every i, link in changed {
-    every j, other in changed {
-      if trap.has(i) and reaches(onward.links, link.1, other.0) { trap.has(j) }
-    }
-  } by {
-    prove onward.next[giver(i, first, second, third)].has(j)
-  }
-
   stays_among(onward, changed, trap, first, third)
 }
 
@@ -134,9 +122,6 @@ proof fn stays_among(onward: Onward, added: [(Int, Int)], set: BitSet, inside: I
   } by {
     routes.from_here(links, link.1)
   }
-
-  prove routes.is_closed(links, node => comes_after(links, added, set, node))
-  prove routes.is_closed(added, node => comes_after(links, added, set, node))
 
   routes.stays_inside(links + added, node => comes_after(links, added, set, node))
 }
