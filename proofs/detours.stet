@@ -89,7 +89,14 @@ proof fn new_route_uses(
   routes.from_here(rest, from)
   routes.from_here(rest, link.1)
   routes.some_link_leaves(all, node => reaches(rest, from, node), from, to)
-  routes.stays_inside(all, node => reaches(rest, from, node) or reaches(rest, link.1, node))
+  if not reaches(rest, link.1, to) {
+    routes.some_link_leaves(
+      all,
+      node => reaches(rest, from, node) or reaches(rest, link.1, node),
+      from,
+      to,
+    )
+  }
 }
 
 proof fn detour_serves(

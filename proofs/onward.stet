@@ -93,7 +93,7 @@ proof fn shut_trap_fails(
   spec changed = handed_round(onward.added, first, second, third)
   claim not all_reach_all(node_count, onward.links + changed)
 
-  stays_among(onward, changed, trap, first, third)
+  stays_among(onward.links, changed, trap, first, third)
 }
 
 spec fn comes_after(links: [(Int, Int)], added: [(Int, Int)], set: BitSet, node: Int) -> Bool {
@@ -101,8 +101,14 @@ spec fn comes_after(links: [(Int, Int)], added: [(Int, Int)], set: BitSet, node:
 }
 
 // If none of a set of added links leads straight on to a link outside it, then no route does.
-proof fn stays_among(onward: Onward, added: [(Int, Int)], set: BitSet, inside: Int, outside: Int) {
-  spec links = onward.links
+proof fn stays_among(
+  links: [(Int, Int)],
+  added: [(Int, Int)],
+  set: BitSet,
+  inside: Int,
+  outside: Int,
+) {
+  require added.size <= Size.max_items()
 
   require 0 <= inside < added.size, 0 <= outside < added.size, set.has(inside), not set.has(outside)
   require every i, link in added {
@@ -123,5 +129,9 @@ proof fn stays_among(onward: Onward, added: [(Int, Int)], set: BitSet, inside: I
     routes.from_here(links, link.1)
   }
 
-  routes.stays_inside(links + added, node => comes_after(links, added, set, node))
+  (from, to) = (added[inside].1, added[outside].0)
+  prove routes.is_closed(links + added, node => comes_after(links, added, set, node))
+  if reaches(links + added, from, to) {
+    routes.some_link_leaves(links + added, node => comes_after(links, added, set, node), from, to)
+  }
 }

@@ -90,5 +90,7 @@ pub proof fn run_backward(links: [(Int, Int)], turned: [(Int, Int)], from: Int, 
     join_routes(turned, b, a, from)
   }
 
-  stays_inside(links, node => reaches(turned, node, from))
+  if reaches(links, from, to) and not reaches(turned, to, from) {
+    some_link_leaves(links, node => reaches(turned, node, from), from, to)
+  }
 }
