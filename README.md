@@ -259,8 +259,8 @@ The four `_priced` calls are proved for any prices, in the terms of changes.stet
   a cache is only tested.
 - The `_named` calls are proved for names that are Texts or Ints (proved.stet). Other keys run the
   same code. Chars are tested, and test/user.stet proves the two-way call for a record.
-- All the proofs assume that memory doesn't run out, and rely on the claims of std and of the graph
-  library, which stores each node's links.
+- All the proofs assume that memory doesn't run out, and rely on the claims of std, of the graph
+  library, which stores each node's links, and of the library of bit sets.
 - `stet add` warns of calls of `panic`, guards and loops. They do no harm in a call that's proved above
   to end without a panic, and your program can say `must not panic` and `must terminate`.
 - Your own release doesn't repeat the proofs. To rely on one, for your type of key too, put the claim

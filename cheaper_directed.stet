@@ -23,6 +23,14 @@ type Saving = Int where -(1 << 32) < it < 1 << 32
 // What's kept from one change to the next, so that it isn't worked out again.
 pub type Survey { graph: Condensed, onward: Onward, quotes: Quotes }
 
+pub spec fn Survey.is_of(self, node_count: Int, links: [(Int, Int)], added: [(Int, Int)]) -> Bool {
+  @graph.size() == node_count
+    and @graph.links == links
+    and @onward.links == links
+    and @onward.added == added
+    and @quotes.cover(added.size)
+}
+
 pub spec fn Survey.fits(
   self,
   node_count: Int,
@@ -30,11 +38,7 @@ pub spec fn Survey.fits(
   added: [(Int, Int)],
   prices: Prices,
 ) -> Bool {
-  @graph.size() == node_count
-    and @graph.links == links
-    and @onward.links == links
-    and @onward.added == added
-    and @quotes.fit(added, prices)
+  @is_of(node_count, links, added) and @quotes.fit(added, prices)
 }
 
 internal fn Survey.new<Node: Copy + Owned>(
@@ -64,18 +68,19 @@ internal fn improve<Node: Copy + Owned>(
   spec prices = prices_of(nodes, price).closing(preferences.closed)
   spec scores = preferences.scores
   proved require at < added.size and preferences.covers(nodes.size)
-  proved require survey.fits(nodes.size, links, added, prices_of(nodes, price))
+  proved require survey.is_of(nodes.size, links, added)
   proved require needs(nodes.size, links, added.size, :one_way)
   proved require is_repair(nodes.size, links, added, :one_way)
-  claim if result is some(better) {
-    better.size == added.size
-      and survey.fits(nodes.size, links, better, prices_of(nodes, price))
-      and is_better_repair(nodes.size, links, better, added, scores, :one_way, prices)
-  } else {
-    survey.fits(nodes.size, links, added, prices_of(nodes, price))
-      and resists_replacing(nodes.size, links, added, at, scores, :one_way, prices)
-      and leads_nowhere(nodes.size, links, added, at, prices)
-  }
+  claim not (old survey).quotes.fit(added, prices_of(nodes, price))
+    or if result is some(better) {
+      better.size == added.size
+        and survey.fits(nodes.size, links, better, prices_of(nodes, price))
+        and is_better_repair(nodes.size, links, better, added, scores, :one_way, prices)
+    } else {
+      survey.fits(nodes.size, links, added, prices_of(nodes, price))
+        and resists_replacing(nodes.size, links, added, at, scores, :one_way, prices)
+        and leads_nowhere(nodes.size, links, added, at, prices)
+    }
 
   var changed = copy added
   if replacement_for(survey.graph, added, at, preferences, nodes, price) is some(link) {
@@ -180,12 +185,15 @@ fn best_partners<Node: Copy + Owned>(
   spec prices = prices_of(nodes, price).closing(closed)
   spec links = survey.graph.links
   proved require first < added.size <= nodes.size and is_repair(nodes.size, links, added, :one_way)
-  proved require survey.fits(nodes.size, links, added, prices_of(nodes, price))
-  claim if result is some((second, third)) {
-    not is_no_use(nodes.size, links, added, first, second, third, prices)
-  } else {
-    leads_nowhere(nodes.size, links, added, first, prices)
-  }
+  proved require survey.is_of(nodes.size, links, added)
+  spec is_quoted = survey.quotes.fit(added, prices_of(nodes, price))
+  claim if result is some((second, third)) { can_rotate(added.size, first, second, third) }
+  claim not is_quoted
+    or if result is some((second, third)) {
+      not is_no_use(nodes.size, links, added, first, second, third, prices)
+    } else {
+      leads_nowhere(nodes.size, links, added, first, prices)
+    }
 
   Survey { graph, onward, quotes } = survey
   now = List.filled_by(added.size, at => quotes.get(added, at, at, nodes, price))
@@ -195,19 +203,21 @@ fn best_partners<Node: Copy + Owned>(
   thirds = best_first(
     List.filled_by(added.size, at => saving(now[at], quotes, added, at, first, nodes, price))
   )
-  prove every at, cost in now { cost == price_of(added[at], :one_way, prices) }
-  prove lists_savings(
-    seconds,
-    added.size,
-    at => added[first].0 != added[at].1,
-    at => saving_of(added, first, at, prices),
-  )
-  prove lists_savings(
-    thirds,
-    added.size,
-    at => added[at].0 != added[first].1,
-    at => saving_of(added, at, first, prices),
-  )
+  prove not is_quoted or every at, cost in now { cost == price_of(added[at], :one_way, prices) }
+  prove not is_quoted
+    or lists_savings(
+      seconds,
+      added.size,
+      at => added[first].0 != added[at].1,
+      at => saving_of(added, first, at, prices),
+    )
+  prove not is_quoted
+    or lists_savings(
+      thirds,
+      added.size,
+      at => added[at].0 != added[first].1,
+      at => saving_of(added, at, first, prices),
+    )
 
   // Once a change has failed, many more may, at up to a step for each pair of links. If the graph
   // is small beside that, it's quicker to rule them out by its pieces without the first link.
@@ -216,9 +226,11 @@ fn best_partners<Node: Copy + Owned>(
   var traps = onward.no_traps(), best: (Int, Int)? = none, to_beat = 0
   for i, (second, most) in seconds {
     invariant onward.are_traps(traps)
-      and is_found_or_open(nodes.size, links, added, first, best, to_beat, prices)
+      and (best is not some((a, b)) or can_rotate(added.size, first, a, b))
+    invariant not is_quoted
+      or is_found_or_open(nodes.size, links, added, first, best, to_beat, prices)
     invariant are_pieces_without(pieces, nodes.size, links, added, first)
-    invariant best is not none or every (tried, _) in seconds[..i] {
+    invariant not is_quoted or best is not none or every (tried, _) in seconds[..i] {
       every third in 0..added.size {
         is_no_use(nodes.size, links, added, first, tried, third, prices)
       }
@@ -228,15 +240,18 @@ fn best_partners<Node: Copy + Owned>(
     spec was = best
     for j, (third, last) in thirds {
       invariant onward.are_traps(traps)
-        and is_found_or_open(nodes.size, links, added, first, best, to_beat, prices)
+        and (best is not some((a, b)) or can_rotate(added.size, first, a, b))
+      invariant not is_quoted
+        or is_found_or_open(nodes.size, links, added, first, best, to_beat, prices)
       invariant are_pieces_without(pieces, nodes.size, links, added, first)
-      invariant best is not none
+      invariant not is_quoted
+        or best is not none
         or (was is none and every (tried, _) in thirds[..j] {
           is_no_use(nodes.size, links, added, first, second, tried, prices)
         })
 
       if most + most + last <= to_beat { break }
-      if last > most or third == first { continue }
+      if last > most or second == first or third == first { continue }
       if is_stranded(pieces, graph, added, first, second, third) { continue }
       middle = saving(now[second], quotes, added, second, third, nodes, price) else continue
       if middle > most or most + middle + last <= to_beat { continue }
@@ -291,13 +306,14 @@ fn saving<Node: Copy + Owned>(
   price: fn(Node, Node) -> u32,
 ) -> Saving? {
   spec prices = prices_of(nodes, price)
-  proved require are_within(nodes.size, added) and quotes.fit(added, prices)
+  proved require are_within(nodes.size, added) and quotes.cover(added.size)
   proved require 0 <= from < added.size and 0 <= to < added.size
-  claim if result is some(amount) {
-    added[from].0 != added[to].1 and amount == now - prices.get(added[from].0, added[to].1)
-  } else {
-    added[from].0 == added[to].1
-  }
+  claim not quotes.fit(added, prices)
+    or if result is some(amount) {
+      added[from].0 != added[to].1 and amount == now - prices.get(added[from].0, added[to].1)
+    } else {
+      added[from].0 == added[to].1
+    }
 
   if added[from].0 == added[to].1 { return none }
   Int(now) - quotes.get(added, from, to, nodes, price)

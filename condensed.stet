@@ -1,23 +1,21 @@
 // A directed graph whose loops are condensed once, so that many repairs of it can be tried without
 // going through all of its links each time.
 
-import graph { Graph }
-import ./adjacency { graph_of, holds_links }
 import ./meaning { are_within, flipped, reaches }
 import ./pieces { Pieces, reaches_piece }
 import ./proofs/routes
-import ./reach { reached }
+import ./reach { Searchable }
 
 pub type Condensed {
   pub readonly links: ProofOnly<List<(Int, Int)>>,
   pieces: Pieces,
   between: List<(Int, Int)>,  // The links between pieces, each just once.
-  forward: Graph,
-  backward: Graph,
+  forward: Searchable,
+  backward: Searchable,
 }
   claim @pieces.fits(@links) and @pieces.condenses(@links, @between)
-  claim @forward.node_count == @pieces.count and holds_links(@forward, @between)
-  claim @backward.node_count == @pieces.count and holds_links(@backward, flipped(@between))
+  claim @forward.size() == @pieces.count and @forward.links == @between
+  claim @backward.size() == @pieces.count and @backward.links == flipped(@between)
   claim @pieces.labels.size + @between.size <= 1 << 29
 
 pub spec fn Condensed.size(self) -> Int { @pieces.labels.size }
@@ -28,8 +26,8 @@ internal fn Condensed.new(node_count: Size, links: [(Int, Int)]) -> Condensed {
 
   pieces = Pieces(node_count, links)
   between = Set.of(pieces.condense(links)).keys()
-  forward = graph_of(pieces.count, between)
-  backward = graph_of(pieces.count, turn_round(between))
+  forward = Searchable(pieces.count, between)
+  backward = Searchable(pieces.count, turn_round(between))
   Condensed { links: proof_only(links), between, pieces, forward, backward }
 }
 
@@ -40,7 +38,7 @@ internal fn Condensed.reached_from(self, from: Int, added: [(Int, Int)]) -> List
   claim every to, flag in result { flag == reaches(@links + added, from, to) }
 
   extra = @pieces.condense(added)
-  is_reached = reached(@forward, proof_only(@between), extra, @pieces.piece_of(from))
+  is_reached = @forward.reached(extra, @pieces.piece_of(from))
   prove every to in 0..@size() {
     is_reached[@pieces.label(to)] == reaches(@links + added, from, to)
   } by {
@@ -57,8 +55,7 @@ internal fn Condensed.reaching(self, to: Int, added: [(Int, Int)]) -> List<Bool>
   claim every from, flag in result { flag == reaches(@links + added, from, to) }
 
   extra = @pieces.condense(added)
-  is_reached =
-    reached(@backward, proof_only(flipped(@between)), turn_round(extra), @pieces.piece_of(to))
+  is_reached = @backward.reached(turn_round(extra), @pieces.piece_of(to))
   spec all = @between + extra
   spec turned = flipped(@between) + flipped(extra)
   prove every from in 0..@size() {

@@ -485,6 +485,10 @@ pub fn repair_directed_named_priced<Node: Key + Copy + Owned>(
 
   input = number_input(nodes, links, closed)
   unpriced = repair_directed(nodes.size, input.links, scores, input.closed)
+
+  // The groups hold only nodes, so they can be named. A user's release needs to be told that.
+  prove every group in unpriced.sources { are_nodes(nodes.size, group) }
+  prove every group in unpriced.sinks { are_nodes(nodes.size, group) }
   priced = cheaper.priced_additions(
     input.links, unpriced.additions, scores, input.closed, :one_way, nodes, price,
   )
@@ -538,6 +542,10 @@ pub fn repair_undirected_named_priced<Node: Key + Copy + Owned>(
 
   input = number_input(nodes, links, closed)
   unpriced = repair_undirected(nodes.size, input.links, scores, input.closed)
+
+  // The groups hold only nodes, so they can be named. A user's release needs to be told that.
+  prove every group in unpriced.leaves { are_nodes(nodes.size, group) }
+  prove every group in unpriced.isolated { are_nodes(nodes.size, group) }
   priced = cheaper.priced_additions(
     input.links, unpriced.additions, scores, input.closed, :two_way, nodes, price,
   )

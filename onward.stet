@@ -84,17 +84,21 @@ internal fn Onward.hand_round(edit self, first: Size, second: Size, third: Size)
 // turns a link back into a trap, and gives that no other way out. Most of the changes that fail do
 // so for the same few reasons, so this keeps what was learned from the last ones.
 pub type Traps {
+  links: ProofOnly<List<(Int, Int)>>,
+  added: ProofOnly<List<(Int, Int)>>,
   by_link: List<BitSet>,
   last_second: Int = -1,  // The second link of the last change that a search refused.
   last_turn: Turn = 0,    // Which of that change's links was trapped.
 }
+  claim @by_link.size == @added.size
+  claim every exit, trap in @by_link { is_trap(@links, @added, trap, exit) }
 
 type Turn = Int where 0 <= it < 3
 
 internal fn Onward.no_traps(self) -> Traps {
   claim @are_traps(result)
 
-  Traps { by_link: List.filled(@next.size, BitSet()) }
+  Traps { links: @links, added: @added, by_link: List.filled(@next.size, BitSet()) }
 }
 
 // Whether the repair would still work if each of these links got the next one's destination.
@@ -121,7 +125,7 @@ internal fn Onward.allows(
 
   proof turns_agree(@added, first, second, third)
   for (a, b, c) in turns {
-    if @falls_into(traps.by_link[a], a, b, c, node_count) { return false }
+    if @falls_into(traps, a, b, c, node_count) { return false }
   }
 
   likeliest = if traps.last_second == second { traps.last_turn } else { 0 }
@@ -145,21 +149,22 @@ internal fn Onward.allows(
   true
 }
 
-// Whether the change leaves no way out of this trap of the first link.
+// Whether the change leaves no way out of the first link's trap.
 fn Onward.falls_into(
   self,
-  trap: BitSet,
+  traps: Traps,
   first: Size,
   second: Size,
   third: Size,
   node_count: ProofOnly<Int>,
 ) -> Bool {
-  proved require can_rotate(@added.size, first, second, third) and @is_trap(trap, first)
+  proved require can_rotate(@added.size, first, second, third) and @are_traps(traps)
   proved require are_within(node_count, @added)
   claim if result {
     not all_reach_all(node_count, @links + handed_round(@added, first, second, third))
   }
 
+  trap = traps.by_link[first]
   is_shut = trap.has(first)
     and not trap.has(third)
     and trap.has_all(@next[if trap.has(second) { third } else { second }])

@@ -13,10 +13,16 @@ const most_kept = 1024
 // `rows[from][to]` is for the link `from` with the destination of `to`. There may be no rows.
 pub type Quotes { rows: List<List<u32>> }
 
+pub spec fn Quotes.cover(self, link_count: Int) -> Bool {
+  (@rows.size == 0 or @rows.size == link_count) and every row in @rows { row.size == link_count }
+}
+
+// Claims have this as a condition. It can't be a `proved require`, since the prices come from the
+// user's function. Each proof that a call doesn't panic would then have to assume that the test
+// returns.
 pub spec fn Quotes.fit(self, added: [(Int, Int)], prices: Prices) -> Bool {
-  (@rows.size == 0 or @rows.size == added.size) and every from, row in @rows {
-    row.size == added.size
-      and every to, quoted in row { quoted == quote_of(added[from].0, added[to].1, prices) }
+  @cover(added.size) and every from, row in @rows {
+    every to, quoted in row { quoted == quote_of(added[from].0, added[to].1, prices) }
   }
 }
 
@@ -46,9 +52,11 @@ internal fn Quotes.get<Node: Copy + Owned>(
   nodes: [Node],
   price: fn(Node, Node) -> u32,
 ) -> u32 {
-  proved require are_within(nodes.size, added) and @fit(added, prices_of(nodes, price))
+  proved require are_within(nodes.size, added) and @cover(added.size)
   proved require 0 <= from < added.size and 0 <= to < added.size and added[from].0 != added[to].1
-  claim result == prices_of(nodes, price).get(added[from].0, added[to].1)
+  claim if @fit(added, prices_of(nodes, price)) {
+    result == prices_of(nodes, price).get(added[from].0, added[to].1)
+  }
 
   if @rows.is_empty() { quote(added[from].0, added[to].1, nodes, price) } else { @rows[from][to] }
 }
@@ -63,9 +71,9 @@ internal fn Quotes.replace<Node: Copy + Owned>(
   price: fn(Node, Node) -> u32,
 ) {
   spec prices = prices_of(nodes, price)
-  proved require are_within(nodes.size, changed) and @fit(added, prices)
+  proved require are_within(nodes.size, changed) and @cover(added.size)
   proved require at < changed.size == added.size and changed == added.with_item_at(at, changed[at])
-  claim @fit(changed, prices)
+  claim if (old self).fit(added, prices) { @fit(changed, prices) }
 
   if @rows.is_empty() { return }
   for from, link in changed { @rows[from][at] = quote(link.0, changed[at].1, nodes, price) }
@@ -80,8 +88,7 @@ internal fn Quotes.hand_round(
   second: Size,
   third: Size,
 ) {
-  proved require can_rotate(added.size, first, second, third)
-  proved require every row in @rows { row.size == added.size }
+  proved require can_rotate(added.size, first, second, third) and @cover(added.size)
   claim every prices: Prices {
     if (old self).fit(added, prices) { @fit(handed_round(added, first, second, third), prices) }
   }

@@ -24,16 +24,18 @@ spec fn giver(at: Int, first: Int, second: Int, third: Int) -> Int {
 }
 
 // None of the set's links leads out of it, but for `exit`.
-spec fn Onward.is_trap(self, trap: BitSet, exit: Int) -> Bool {
-  every at, set in @next {
+spec fn is_trap(links: [(Int, Int)], added: [(Int, Int)], trap: BitSet, exit: Int) -> Bool {
+  every at: Int {
     every other: Int {
-      if at != exit and trap.has(at) and set.has(other) { trap.has(other) }
+      if 0 <= at < added.size and 0 <= other < added.size and at != exit and trap.has(at) {
+        trap.has(other) or not reaches(links, added[at].1, added[other].0)
+      }
     }
   }
 }
 
 pub spec fn Onward.are_traps(self, traps: Traps) -> Bool {
-  traps.by_link.size == @next.size and every exit, trap in traps.by_link { @is_trap(trap, exit) }
+  traps.links == @links and traps.added == @added
 }
 
 proof fn turns_agree(added: [(Int, Int)], first: Int, second: Int, third: Int) {
