@@ -63,6 +63,16 @@ test "the first closed name that isn't a node's is refused, even if the graph qu
   expect repair_directed_named(nodes, ring, [], closed) fails :unknown_closed_node(2)
 }
 
+test "names are compared exactly, and one may be empty" {
+  pages: List<Text> = ["home", "Home", "", "home "]
+  links: List<(Text, Text)> = [("home", "Home"), ("Home", ""), ("", "home ")]
+  expect repair_directed_named(pages, links).additions
+    == [NewLink<Text> { from: "home ", to: "home", is_parallel: false }]
+  expect repair_directed_named(pages, links, closed: ["", "HOME"]) fails :unknown_closed_node(1)
+  expect "{Problem.unknown_closed_node(1)}"
+    == "the entry at index 1 of the closed list isn't a node"
+}
+
 test "a graph with shuffled names gets the same repair as it does with numbers" (seed: Int) {
   var rng = random.new(seed)
   count = 1 + rng.below(12)

@@ -168,3 +168,23 @@ test "a node can be closed many times over" {
   repair = repair_by(prices, [(0, 1), (1, 0), (1, 2)], closed: List.filled(777, 0))
   expect added(repair) == [(2, 1)] and repair.total_price == 5
 }
+
+// The search keeps its prices for up to 1,024 new links, and works another way above that.
+test "each of a hub's 1,024 or 1,025 dead ends is linked to its one cheap orphan" {
+  count = each(1024, 1025)
+  node_count = 2 * count + 1
+  links =
+    List.filled_by(count, at => (at + 1, 0)) + List.filled_by(count, at => (0, count + 1 + at))
+  repair =
+    repair_directed_priced(node_count, links, (a, b) => if a + b == node_count { 1 } else { 5 })
+  expect added(repair) == List.filled_by(count, at => (count + 1 + at, count - at))
+  expect repair.total_price == count
+}
+
+test "self-loops and repeats don't change a priced repair, and nor does closing every node" {
+  links: List<Link> = [(0, 1), (1, 0), (1, 2), (1, 2), (2, 2), (3, 3)]
+  prices = table_of(4, 9, [((2, 0), 0), ((2, 3), 2), ((3, 1), 3)])
+  repair = repair_by(prices, links, closed: model.numbers(each(0, 4)))
+  expect repair.sources == [[0, 1], [3]] and repair.sinks == [[2], [3]]
+  expect added(repair) == [(2, 3), (3, 1)] and repair.total_price == 5
+}

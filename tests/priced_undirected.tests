@@ -181,3 +181,26 @@ test "a price that wavers can be used if each pair's first is remembered" (seed:
     expect link.price == remembered[(min(link.from, link.to), max(link.from, link.to))]
   }
 }
+
+test "an odd leaf's cable goes to the cheapest node, or to the best open one if that's closed" {
+  links: List<Link> = [(0, 1), (1, 2), (0, 3), (0, 4)]
+  prices = table_of(5, 9, [((0, 3), 0), ((1, 3), 2), ((2, 4), 3)])
+  open = repair_by(prices, links)
+  expect added(open) == [(1, 3), (2, 4)] and open.total_price == 5
+  one_closed = repair_by(prices, links, [-9, -9, -5, -3, -1], [1])
+  expect added(one_closed) == [(2, 4), (3, 4)] and one_closed.total_price == 12
+}
+
+test "two closed nodes with self-loops get a parallel link, which is flagged and priced" {
+  repair = repair_by(table_of(2, 7), [(0, 0), (0, 1), (1, 1)], closed: [0, 1])
+  expect repair.leaves == [[0], [1]]
+  expect added(repair) == [(0, 1)] and repair.total_price == 7
+  expect repair.additions[0].is_parallel
+}
+
+test "a closed node of a doubled cable is used before a cheap parallel link" {
+  repair = repair_by(table_of(3, 6, [((1, 2), 1)]), [(0, 1), (1, 0), (1, 2)], closed: [0])
+  expect repair.leaves == [[0, 1], [2]]
+  expect added(repair) == [(0, 2)] and repair.total_price == 6
+  expect not repair.additions[0].is_parallel
+}
