@@ -2,14 +2,14 @@
 
 import fewestlinks { repair_directed_priced, repair_undirected_priced }
 import random
+import ./graphs { random_links }
 import ./model { Link }
 import ./prices { random_table }
 
 test "no price is asked of a link that has more closed ends than the whole repair" (seed: Int) {
   var rng = random.new(seed)
   count = 2 + rng.below(14)
-  links: List<Link> =
-    List.filled_by(rng.below(3 * count), _ => (rng.below(count), rng.below(count)))
+  links = random_links(edit rng, count, 3 * count)
   closed = model.members(count, rng.below(1 << count))
   prices = random_table(edit rng, count)
   var asked = List<Link>()
@@ -37,8 +37,11 @@ test "no price is asked of a link that has more closed ends than the whole repai
 
 // Each section is a chain from an orphan to a dead end, and a few are joined in the middle. There
 // are only `count * count` links from a dead end to an orphan, however many ways there are to mix
-// them.
-test "a site's repair asks each price about once, whatever the prices" (seed: Int) {
+// them. The search asks about each of those once, and asks about a link's replacements again in
+// each round. Five times as many leaves room for that, but not for asking anew for each mix.
+test "a site's repair asks for at most five prices for each pair of dead end and orphan" (
+  seed: Int,
+) {
   var rng = random.new(seed)
   count = 12 + rng.below(8)
   var links = List<Link>()

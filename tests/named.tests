@@ -1,6 +1,8 @@
 import fewestlinks { NewLink, Problem, repair_directed_named, repair_undirected_named }
 import random
-import ./model { Link }
+import ./graphs { random_links }
+import ./model
+import ./naming { Naming }
 
 test "a site's dead ends are linked to its favorite page" {
   pages: List<Text> = ["shop", "home", "about", "thanks"]
@@ -76,45 +78,31 @@ test "names are compared exactly, and one may be empty" {
 test "a graph with shuffled names gets the same repair as it does with numbers" (seed: Int) {
   var rng = random.new(seed)
   count = 1 + rng.below(12)
-  links: List<Link> =
-    List.filled_by(rng.below(2 * count), _ => (rng.below(count), rng.below(count)))
+  links = random_links(edit rng, count, 2 * count)
   scores = List.filled_by(count, _ => rng.below(9))
-  var names = model.numbers(count).map(number => "node {number}")
-  rng.shuffle(edit names)
-  named_links = links.map(((from, to)) => (names[from], names[to]))
+  naming = Naming.random(edit rng, count)
+  (names, named_links) = (naming.names, naming.links(links))
 
   // The closed names are in another order, and each is there twice.
   closed = model.members(count, each(0, rng.below(1 << count)))
-  var closed_names = (closed + closed).map(node => names[node])
+  var closed_names = naming.nodes(closed + closed)
   rng.shuffle(edit closed_names)
 
   one_way = fewestlinks.repair_directed(count, links, scores, closed)
   expect repair_directed_named(names, named_links, scores, closed_names)
     == fewestlinks.DirectedRepair {
-      additions: links_by_name(names, one_way.additions),
-      sources: groups_by_name(names, one_way.sources),
-      sinks: groups_by_name(names, one_way.sinks),
+      additions: naming.additions(one_way.additions),
+      sources: naming.groups(one_way.sources),
+      sinks: naming.groups(one_way.sinks),
     }
 
   two_way = fewestlinks.repair_undirected(count, links, scores, closed)
   expect repair_undirected_named(names, named_links, scores, closed_names)
     == fewestlinks.UndirectedRepair {
-      additions: links_by_name(names, two_way.additions),
-      leaves: groups_by_name(names, two_way.leaves),
-      isolated: groups_by_name(names, two_way.isolated),
+      additions: naming.additions(two_way.additions),
+      leaves: naming.groups(two_way.leaves),
+      isolated: naming.groups(two_way.isolated),
     }
-}
-
-fn links_by_name(names: [Text], links: [NewLink<Int>]) -> List<NewLink<Text>> {
-  links.map(link => NewLink {
-    from: names[link.from],
-    to: names[link.to],
-    is_parallel: link.is_parallel,
-  })
-}
-
-fn groups_by_name(names: [Text], groups: [List<Int>]) -> List<List<Text>> {
-  groups.map(group => group.map(node => names[node]))
 }
 
 test "each problem says what's wrong" {

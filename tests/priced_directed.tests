@@ -88,15 +88,11 @@ test "scores at the ends of Int's range decide exactly between links of the same
 test "no one-way price is asked for if the graph qualifies or is refused" {
   ring: List<Link> = [(0, 1), (1, 2), (2, 0)]
   nothing = PricedDirectedRepair<Int> { additions: [], total_price: 0, sources: [], sinks: [] }
-  expect repair_directed_priced(3, ring, (_, _) => panic("asked")) == nothing
-  expect repair_directed_priced(each(0, 1), [], (_, _) => panic("asked")) == nothing
-  expect repair_directed_priced(2, ring, (_, _) => panic("asked")) fails :unknown_node(1)
-  expect repair_directed_priced(2, [], (_, _) => panic("asked"), [1]) fails :wrong_score_count
-  expect repair_directed_priced(
-    fewestlinks.max_size,
-    ring,
-    (_, _) => panic("asked"),
-  ) fails :too_large
+  expect repair_directed_priced(3, ring, never_asked) == nothing
+  expect repair_directed_priced(each(0, 1), [], never_asked) == nothing
+  expect repair_directed_priced(2, ring, never_asked) fails :unknown_node(1)
+  expect repair_directed_priced(2, [], never_asked, [1]) fails :wrong_score_count
+  expect repair_directed_priced(fewestlinks.max_size, ring, never_asked) fails :too_large
 }
 
 test "no small change improves the priced repair of any directed graph of up to four nodes" {

@@ -1,6 +1,8 @@
 import fewestlinks { PricedLink, repair_directed_named_priced, repair_undirected_named_priced }
 import random
-import ./model { Link }
+import ./graphs { random_links }
+import ./model
+import ./naming { Naming }
 import ./prices { never_asked, random_table }
 
 test "a one-way price is given the names, in the link's direction" {
@@ -44,16 +46,14 @@ test "a two-way price is asked for with the earlier-listed name first" {
 test "no price is asked for if a named graph qualifies or is refused" {
   nodes = ['a', 'b', 'c']
   ring: List<(Char, Char)> = [('a', 'b'), ('b', 'c'), ('c', 'a')]
-  repair = repair_undirected_named_priced(nodes, ring, (_, _) => panic("asked"))
+  repair = repair_undirected_named_priced(nodes, ring, never_asked)
   expect repair.additions.is_empty() and repair.total_price == 0
   expect repair_undirected_named_priced(
     nodes,
     ring + [('c', 'q')],
-    (_, _) => panic("asked"),
+    never_asked,
   ) fails :unknown_node(3)
-  expect repair_directed_named_priced([7, 8, 7], [], (_, _) => panic("asked")) fails :repeated_node(
-    2
-  )
+  expect repair_directed_named_priced([7, 8, 7], [], never_asked) fails :repeated_node(2)
 }
 
 test "no price is asked for if a closed name is refused" {
@@ -92,20 +92,18 @@ test "a price can be worked out by code that keeps what it finds" {
 test "a graph with shuffled names gets the same priced repair as it does with numbers" (seed: Int) {
   var rng = random.new(seed)
   count = 1 + rng.below(12)
-  links: List<Link> =
-    List.filled_by(rng.below(2 * count), _ => (rng.below(count), rng.below(count)))
+  links = random_links(edit rng, count, 2 * count)
   scores = List.filled_by(count, _ => rng.below(9))
   prices = random_table(edit rng, count)
-  var names = model.numbers(count).map(number => "node {number}")
-  rng.shuffle(edit names)
-  named_links = links.map(((from, to)) => (names[from], names[to]))
+  naming = Naming.random(edit rng, count)
+  (names, named_links) = (naming.names, naming.links(links))
   var by_name = Map<(Text, Text), u32>()
   for (from, to) in model.one_way_links(count) {
     by_name[(names[from], names[to])] = prices[from][to]
   }
 
   closed = model.members(count, each(0, rng.below(1 << count)))
-  closed_names = (closed.reversed() + closed).map(node => names[node])
+  closed_names = naming.nodes(closed.reversed() + closed)
   one_way = fewestlinks.repair_directed_priced(count, links, (a, b) => prices[a][b], scores, closed)
   expect repair_directed_named_priced(
     names,
@@ -115,10 +113,10 @@ test "a graph with shuffled names gets the same priced repair as it does with nu
     closed_names,
   )
     == fewestlinks.PricedDirectedRepair {
-      additions: links_by_name(names, one_way.additions),
+      additions: naming.priced_additions(one_way.additions),
       total_price: one_way.total_price,
-      sources: one_way.sources.map(group => group.map(node => names[node])),
-      sinks: one_way.sinks.map(group => group.map(node => names[node])),
+      sources: naming.groups(one_way.sources),
+      sinks: naming.groups(one_way.sinks),
     }
 
   two_way =
@@ -131,18 +129,9 @@ test "a graph with shuffled names gets the same priced repair as it does with nu
     closed_names,
   )
     == fewestlinks.PricedUndirectedRepair {
-      additions: links_by_name(names, two_way.additions),
+      additions: naming.priced_additions(two_way.additions),
       total_price: two_way.total_price,
-      leaves: two_way.leaves.map(group => group.map(node => names[node])),
-      isolated: two_way.isolated.map(group => group.map(node => names[node])),
+      leaves: naming.groups(two_way.leaves),
+      isolated: naming.groups(two_way.isolated),
     }
-}
-
-fn links_by_name(names: [Text], links: [PricedLink<Int>]) -> List<PricedLink<Text>> {
-  links.map(link => PricedLink {
-    from: names[link.from],
-    to: names[link.to],
-    is_parallel: link.is_parallel,
-    price: link.price,
-  })
 }

@@ -1,5 +1,6 @@
 import fewestlinks { PricedUndirectedRepair, repair_undirected, repair_undirected_priced }
 import random
+import ./graphs { random_network }
 import ./model { Link }
 import ./prices { never_asked, random_table, table_of }
 
@@ -80,12 +81,10 @@ test "two nodes get a parallel link at any price, and the total is exact" {
 test "no two-way price is asked for if the graph qualifies or is refused" {
   ring: List<Link> = [(0, 1), (1, 2), (2, 0)]
   nothing = PricedUndirectedRepair<Int> { additions: [], total_price: 0, leaves: [], isolated: [] }
-  expect repair_undirected_priced(3, ring, (_, _) => panic("asked")) == nothing
-  expect repair_undirected_priced(each(0, 1), [], (_, _) => panic("asked")) == nothing
-  expect repair_undirected_priced(3, ring + [(2, 3)], (_, _) => panic("asked")) fails :unknown_node(
-    3
-  )
-  expect repair_undirected_priced(2, [], (_, _) => panic("asked"), [1]) fails :wrong_score_count
+  expect repair_undirected_priced(3, ring, never_asked) == nothing
+  expect repair_undirected_priced(each(0, 1), [], never_asked) == nothing
+  expect repair_undirected_priced(3, ring + [(2, 3)], never_asked) fails :unknown_node(3)
+  expect repair_undirected_priced(2, [], never_asked, [1]) fails :wrong_score_count
 }
 
 test "no small change improves the priced repair of any undirected graph of up to five nodes" {
@@ -99,23 +98,11 @@ test "no small change improves the priced repair of any undirected graph of up t
   }
 }
 
-// A forest, in which a few more links make loops, doubles or self-loops.
-fn random_network(edit rng: random.Rng, node_count: Int) -> List<Link> {
-  var nodes = model.numbers(node_count), links = List<Link>()
-  rng.shuffle(edit nodes)
-  odds = 2 + rng.below(8)
-  for at in 1..node_count {
-    if rng.below(odds) > 0 { links.push((nodes[at], nodes[rng.below(at)])) }
-  }
-
-  for _ in 0..rng.below(4) { links.push((rng.below(node_count), rng.below(node_count))) }
-  links
-}
-
 test "no small change improves the priced repair of a random undirected graph" (seed: Int) {
   var rng = random.new(seed)
   node_count = 2 + rng.below(13)
-  links = random_network(edit rng, node_count)
+  tree_size = 2 + rng.below(8)
+  links = random_network(edit rng, node_count, tree_size)
   scores = List.filled_by(node_count, _ => rng.below(9) - 4)
   prices = random_table(edit rng, node_count)
   check_repair(prices, links, scores)
@@ -125,7 +112,8 @@ test "no small change improves the priced repair of a random undirected graph" (
 test "with equal two-way prices, the repair is the unpriced one" (seed: Int, price: u32) {
   var rng = random.new(seed)
   node_count = 1 + rng.below(30)
-  links = random_network(edit rng, node_count)
+  tree_size = 2 + rng.below(8)
+  links = random_network(edit rng, node_count, tree_size)
   scores = List.filled_by(each(0, node_count), _ => rng.below(4))
   closed = model.members(node_count, each(0, rng.below(1 << node_count)))
   priced = repair_by(table_of(node_count, price), links, scores, closed)

@@ -2,15 +2,16 @@
 
 import fewestlinks
 import random
-import ./model { Link }
+import ./graphs { random_links }
 import ./prices { random_table }
 
-// The priced one-way repair of a random graph, and its other three, as text.
-fn answers(seed: Int) -> (Text, Text) {
+// The four repairs of a random graph, as text.
+data Answers { priced_one_way: Text, unpriced_and_two_way: Text }
+
+fn answers(seed: Int) -> Answers {
   var rng = random.new(seed)
   count = 1 + rng.below(14)
-  links: List<Link> =
-    List.filled_by(rng.below(2 * count), _ => (rng.below(count), rng.below(count)))
+  links = random_links(edit rng, count, 2 * count)
   levels = [0, 1, -1, 2, Int.min_value(), Int.max_value()]
   scores = List.filled_by(if seed % 4 == 0 { 0 } else { count }, _ => levels[rng.below(6)])
   prices = random_table(edit rng, count)
@@ -19,7 +20,10 @@ fn answers(seed: Int) -> (Text, Text) {
   one_way_priced = fewestlinks.repair_directed_priced(count, links, (a, b) => prices[a][b], scores)
   two_way_priced =
     fewestlinks.repair_undirected_priced(count, links, (a, b) => prices[a][b], scores)
-  ("{one_way_priced}", "{one_way} {two_way} {two_way_priced}")
+  Answers {
+    priced_one_way: "{one_way_priced}",
+    unpriced_and_two_way: "{one_way} {two_way} {two_way_priced}",
+  }
 }
 
 fn checksum(answer: fn(Int) -> Text) -> Int {
@@ -32,9 +36,9 @@ fn checksum(answer: fn(Int) -> Text) -> Int {
 }
 
 test "with no node closed, unpriced and two-way answers are those from before nodes could be closed" {
-  expect checksum(seed => answers(seed).1) == 33_297_539
+  expect checksum(seed => answers(seed).unpriced_and_two_way) == 33_297_539
 }
 
 test "with no node closed, priced one-way answers stay the same" {
-  expect checksum(seed => answers(seed).0) == 867_709_557
+  expect checksum(seed => answers(seed).priced_one_way) == 867_709_557
 }

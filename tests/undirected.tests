@@ -1,5 +1,6 @@
 import fewestlinks { UndirectedRepair, repair_undirected }
 import random
+import ./graphs { random_network }
 import ./model { Link }
 
 // The proposed links, each from its lower node, in ascending order.
@@ -121,19 +122,6 @@ test "every forest of six nodes gets the best repair" {
     check_repair(6, links, scores)
     if links.size >= 4 { check_against_search(6, links, scores) }
   }
-}
-
-// A forest with shuffled nodes, in which a few more links make loops, doubles or self-loops.
-fn random_network(edit rng: random.Rng, node_count: Int) -> List<Link> {
-  var nodes = model.numbers(node_count), links = List<Link>()
-  rng.shuffle(edit nodes)
-  for at in 1..node_count {
-    if rng.below(6) > 0 { links.push((nodes[at], nodes[rng.below(at)])) }
-  }
-
-  for _ in 0..rng.below(4) { links.push((rng.below(node_count), rng.below(node_count))) }
-  rng.shuffle(edit links)
-  links
 }
 
 test "no other undirected repair is shorter or scores higher" (seed: Int) {
