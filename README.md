@@ -258,14 +258,14 @@ The four `_priced` calls are proved for any prices, in the terms of changes.stet
 - The priced proofs are for a price function that changes nothing and uses no ports. One that keeps
   a cache is only tested.
 - The `_named` calls are proved for names that are Texts or Ints (proved.stet). Other keys run the
-  same code. Chars are tested, and test/user.stet proves the two-way call for a record.
+  same code. Chars are tested, and test/claims_unpriced.stet proves the two-way call for a record.
 - All the proofs assume that memory doesn't run out, and rely on the claims of std, of the graph
   library, which stores each node's links, and of the library of bit sets.
 - `stet add` warns of calls of `panic`, guards and loops. They do no harm in a call that's proved above
   to end without a panic, and your program can say `must not panic` and `must terminate`.
 - Your own release doesn't repeat the proofs. To rely on one, for your type of key too, put the claim
   on your function that calls the package. Its terms are in `local/fewestlinks/meaning`, `/additions`,
-  `/names` and `/changes`, and test/user.stet, slow/user.stet and slow/closed.stet state the
+  `/names` and `/changes`, and test/claims_unpriced.stet, slow/claims_priced.stet and slow/claims_closed.stet state the
   promises that way. `stet prove deps` proves them all again.
 
 **Only tested.**

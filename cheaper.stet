@@ -13,7 +13,7 @@ import ./meaning {
   total_score,
 }
 import ./preferences { Preferences }
-import ./proofs/shortest { needs }
+import ./proofs/shortest { is_fewest }
 
 // Starts from the unpriced repair's links. `nodes` has the names that `price` is given.
 internal fn priced_additions<Node: Copy + Owned>(
@@ -25,7 +25,7 @@ internal fn priced_additions<Node: Copy + Owned>(
   nodes: [Node],
   price: fn(Node, Node) -> u32,
 ) -> List<PricedLink<Int>> {
-  proved require needs(nodes.size, links, unpriced.size, direction)
+  proved require is_fewest(nodes.size, links, unpriced.size, direction)
   proved require scores.size == 0 or scores.size == nodes.size
   proved require are_nodes(nodes.size, closed)
   proved require is_repair(nodes.size, links, pairs(unpriced), direction)
@@ -71,7 +71,8 @@ fn settle<Node: Copy + Owned>(
 ) -> List<(Int, Int)> {
   spec prices = prices_of(nodes, price).closing(preferences.closed)
   spec scores = preferences.scores
-  proved require needs(nodes.size, links, start.size, direction) and preferences.covers(nodes.size)
+  proved require is_fewest(nodes.size, links, start.size, direction)
+    and preferences.covers(nodes.size)
   proved require is_repair(nodes.size, links, start, direction)
   claim result.size == start.size and is_repair(nodes.size, links, result, direction)
   claim result == start or improves(result, start, scores, direction, prices)

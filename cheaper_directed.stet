@@ -13,7 +13,7 @@ import ./pieces { Pieces }
 import ./preferences { Preferences }
 import ./proofs/detours { only_detours_serve }
 import ./proofs/routes
-import ./proofs/shortest { needs }
+import ./proofs/shortest { is_fewest }
 import ./quotes { Quotes }
 import ./replacement { beats, better_link, one_link_decides }
 
@@ -47,7 +47,8 @@ internal fn Survey.new<Node: Copy + Owned>(
   nodes: [Node],
   price: fn(Node, Node) -> u32,
 ) -> Survey {
-  proved require needs(nodes.size, links, added.size, :one_way) and are_within(nodes.size, added)
+  proved require is_fewest(nodes.size, links, added.size, :one_way)
+    and are_within(nodes.size, added)
   claim result.fits(nodes.size, links, added, prices_of(nodes, price))
 
   graph = Condensed(nodes.size, links)
@@ -69,7 +70,7 @@ internal fn improve<Node: Copy + Owned>(
   spec scores = preferences.scores
   proved require at < added.size and preferences.covers(nodes.size)
   proved require survey.is_of(nodes.size, links, added)
-  proved require needs(nodes.size, links, added.size, :one_way)
+  proved require is_fewest(nodes.size, links, added.size, :one_way)
   proved require is_repair(nodes.size, links, added, :one_way)
   claim not (old survey).quotes.fit(added, prices_of(nodes, price))
     or if result is some(better) {
@@ -114,7 +115,7 @@ fn replacement_for<Node: Copy + Owned>(
   spec scores = preferences.scores
   spec links = graph.links
   proved require at < added.size and nodes.size == graph.size() and preferences.covers(nodes.size)
-  proved require needs(nodes.size, links, added.size, :one_way)
+  proved require is_fewest(nodes.size, links, added.size, :one_way)
   proved require is_repair(nodes.size, links, added, :one_way)
   claim if result is some(link) {
     is_better_repair(
@@ -132,8 +133,8 @@ fn replacement_for<Node: Copy + Owned>(
 
   // Another link can do this one's work just if there's a detour by way of it.
   rest = all_but(added, at)
-  tails = flagged(graph.reached_from(added[at].0, rest))
-  heads = flagged(graph.reaching(added[at].1, rest))
+  tails = reached_nodes(graph.reached_from(added[at].0, rest))
+  heads = reached_nodes(graph.reaching(added[at].1, rest))
   proof only_detours_serve(nodes.size, links, added, at)
   found = better_link(tails, heads, added[at], [], preferences, :one_way, nodes, price)
 
@@ -154,13 +155,14 @@ fn all_but(added: [(Int, Int)], at: Size) -> List<(Int, Int)> {
   added[..at] + added[at + 1..]
 }
 
-// The nodes whose flags are set.
-fn flagged(flags: [Bool]) -> List<Int> {
-  claim every node: Int { result.has(node) == (0 <= node < flags.size and flags[node]) }
+fn reached_nodes(is_reached: [Bool]) -> List<Int> {
+  claim every node: Int {
+    result.has(node) == (0 <= node < is_reached.size and is_reached[node])
+  }
 
   var found = List<Int>()
-  for node, flag in flags {
-    if flag { found.push(node) }
+  for node, is_found in is_reached {
+    if is_found { found.push(node) }
   }
 
   found

@@ -14,7 +14,7 @@ import ./meaning {
 import ./pieces { Pieces }
 import ./preferences { Preferences }
 import ./proofs/crossings { joins_same_pieces, one_piece_is_all, same_pieces_serve }
-import ./proofs/shortest { needs }
+import ./proofs/shortest { is_fewest }
 import ./replacement { beats, better_link, one_link_decides }
 
 // The repair after a small change to the link at this index, if there's one that improves it.
@@ -29,7 +29,7 @@ internal fn improve<Node: Copy + Owned>(
   spec prices = prices_of(nodes, price).closing(preferences.closed)
   spec scores = preferences.scores
   proved require at < added.size and preferences.covers(nodes.size)
-  proved require needs(nodes.size, links, added.size, :two_way)
+  proved require is_fewest(nodes.size, links, added.size, :two_way)
   proved require is_repair(nodes.size, links, added, :two_way)
   claim if result is some(better) {
     better.size == added.size
@@ -80,7 +80,7 @@ fn pair_differently<Node: Copy + Owned>(
   price: fn(Node, Node) -> u32,
 ) -> List<(Int, Int)>? {
   spec prices = prices_of(nodes, price).closing(closed)
-  proved require first < added.size and needs(nodes.size, links, added.size, :two_way)
+  proved require first < added.size and is_fewest(nodes.size, links, added.size, :two_way)
   proved require join_real_nodes(nodes.size, added)
   claim if result is some(better) {
     better.size == added.size

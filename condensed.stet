@@ -4,7 +4,7 @@
 import ./meaning { are_within, flipped, reaches }
 import ./pieces { Pieces, reaches_piece }
 import ./proofs/routes
-import ./reach { Searchable }
+import ./searchable { Searchable }
 
 pub type Condensed {
   pub readonly links: ProofOnly<List<(Int, Int)>>,

@@ -15,7 +15,7 @@ import ./proofs/limits {
   follows_scores, ideal_is_limit, is_limit, is_stand_in, pairs_score, shortfall_of, star_limit,
   star_needs_only_leaves, sum_of, two_pieces_limit,
 }
-import ./proofs/needs { none_is_shorter }
+import ./proofs/needed_ends { none_is_shorter }
 import ./tree { Tree, leaves_hang_by_one }
 
 pub data Plan {

@@ -12,7 +12,7 @@ proof fn no_detour_beats(
   scores: [Int],
   prices: Prices,
 ) {
-  require 0 <= at < added.size, needs(node_count, links, added.size, :one_way)
+  require 0 <= at < added.size, is_fewest(node_count, links, added.size, :one_way)
   require is_repair(node_count, links, added, :one_way)
 
   spec rest = links + added.without(at)

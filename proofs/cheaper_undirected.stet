@@ -52,7 +52,7 @@ proof fn replacements_are_exact(
   spec node_count = forest.size()
   spec pieces = forest.pieces
 
-  require 0 <= at < added.size, needs(node_count, links, added.size, :two_way)
+  require 0 <= at < added.size, is_fewest(node_count, links, added.size, :two_way)
   require is_repair(node_count, links, added, :two_way), forest.links == links + added.without(at)
   require every link in taken { forest.bridges.has(link) }
   require every (a, b) in forest.bridges {

@@ -2,7 +2,7 @@
 
 import ../meaning { all_reach_all, are_within, needs_one_way, reaches }
 import ./routes
-import ./shortest { needs }
+import ./shortest { is_fewest }
 
 // If there's a way from the start of each old link to its end, then no route is lost.
 pub proof fn routes_remain(before: [(Int, Int)], after: [(Int, Int)], from: Int, to: Int) {
@@ -31,7 +31,8 @@ pub proof fn only_detours_serve(
   at: Int,
 ) {
   require 0 <= at < added.size, are_within(node_count, added)
-  require all_reach_all(node_count, links + added), needs(node_count, links, added.size, :one_way)
+  require all_reach_all(node_count, links + added),
+    is_fewest(node_count, links, added.size, :one_way)
 
   spec rest = links + added.without(at)
   claim every node: Int {

@@ -11,7 +11,7 @@ import ../tree {
 import ./costs { best_ends_score, cost_of, ends_score_at_most, needs_add_up }
 import ./covers { is_star }
 import ./cuts { cut_of_one }
-import ./needs { any_repair_serves, labels_of, serves, serves_needed_ends }
+import ./needed_ends { any_repair_serves, labels_of, serves, serves_needed_ends }
 
 pub spec fn sum_of(scores: [Int], ends: [Int]) -> Int { ends.sum(end => score_of(scores, end)) }
 

@@ -4,7 +4,12 @@ import ../additions { Direction }
 import ../meaning { are_within, needs_one_way, needs_two_way }
 
 // The graph is valid, and takes `count` new links and no fewer.
-pub spec fn needs(node_count: Int, links: [(Int, Int)], count: Int, direction: Direction) -> Bool {
+pub spec fn is_fewest(
+  node_count: Int,
+  links: [(Int, Int)],
+  count: Int,
+  direction: Direction,
+) -> Bool {
   node_count + links.size <= 1 << 29
     and are_within(node_count, links)
     and count <= node_count

@@ -1,5 +1,5 @@
-// A program that relies on the promises of priced repairs, as test/user.stet does on the others.
-// slow/claims.sh releases it.
+// A program that relies on the promises of priced repairs, as test/claims_unpriced.stet does on the
+// others. slow/claims.sh releases it.
 
 must not panic
 must terminate
