@@ -10,7 +10,7 @@ import ./meaning {
 }
 import ./pieces { Pieces, labels_are_exact, members_are_pieces, reaches_piece }
 import ./preferences { Preferences, are_best }
-import ./proofs/costs { best_ends_score, cost_of, ends_score_at_most, needs_add_up }
+import ./proofs/costs { best_ends_weigh, cost_of, ends_weigh_at_most, needs_add_up }
 import ./proofs/routes
 import ./ring { Acyclic, are_needed, is_entered, is_left }
 

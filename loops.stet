@@ -19,7 +19,9 @@ internal fn Pieces.new(node_count: Size, links: [(Int, Int)]) -> Pieces {
   }
 
   for root in 0..node_count {
-    invariant search.links == links and search.places.size == node_count and search.open.is_empty()
+    invariant search.links == links
+      and search.places.size == node_count
+      and search.pending.is_empty()
     invariant every node in 0..root { search.places[node] != unseen }
 
     if search.places[root] != unseen { continue }
@@ -31,7 +33,7 @@ internal fn Pieces.new(node_count: Size, links: [(Int, Int)]) -> Pieces {
       if search.path.last() is some(node) and search.places[node] >= start {
         if search.links_left[node] > 0 { search.follow_link(node) } else { search.back_up() }
       } else {
-        search.close_last_run()
+        search.finish_last_run()
       }
     }
   }
@@ -40,31 +42,31 @@ internal fn Pieces.new(node_count: Size, links: [(Int, Int)]) -> Pieces {
 }
 
 const unseen = -1
-const closed = 1 << 30
+const finished = 1 << 30  // This is above any place, since a graph has at most `max_size` nodes.
 
-// A node is open from when it's entered until its piece is complete.
+// A node is pending from when it's entered until its piece is complete.
 type Search {
   graph: Graph,
   links: ProofOnly<List<(Int, Int)>>,
-  open: List<Size> = [],    // The open nodes, in the order that they were entered.
-  starts: List<Size> = [],  // Splits `open` into runs of nodes that are known to reach each other.
-  path: List<Size> = [],    // The open nodes that may have links left to follow.
-  places: List<i32>,        // Each node's place in `open`, or else `unseen` or `closed`.
-  links_left: List<Size>,   // How many of each node's links haven't been followed.
-  labels: List<u32>,        // Each closed node's piece.
-  count: Size = 0,          // How many pieces are complete.
+  pending: List<Size> = [],  // The pending nodes, in the order that they were entered.
+  starts: List<Size> = [],   // Splits `pending` into runs of nodes known to reach each other.
+  path: List<Size> = [],     // The pending nodes that may have links left to follow.
+  places: List<i32>,         // Each node's place in `pending`, or else `unseen` or `finished`.
+  links_left: List<Size>,    // How many of each node's links haven't been followed.
+  labels: List<u32>,         // Each finished node's piece.
+  count: Size = 0,           // How many pieces are complete.
 } where places.size == links_left.size == labels.size == graph.node_count
   claim holds_links(@graph, @links)
-  claim @count + @open.size + @places.count(place => place == unseen) <= @places.size
-  claim every at, node in @open { node < @places.size and @places[node] == at }
+  claim @count + @pending.size + @places.count(place => place == unseen) <= @places.size
+  claim every at, node in @pending { node < @places.size and @places[node] == at }
   claim every node, place in @places {
-    place == unseen or place == closed or (0 <= place < @open.size and @open[place] == node)
+    place == unseen or place == finished or (0 <= place < @pending.size and @pending[place] == node)
   }
-  claim @open.is_empty() == @starts.is_empty() and (@starts.is_empty() or @starts[0] == 0)
+  claim @pending.is_empty() == @starts.is_empty() and (@starts.is_empty() or @starts[0] == 0)
   claim every j, start in @starts {
-    start < @open.size and every i in 0..j { @starts[i] < start }
+    start < @pending.size and every i in 0..j { @starts[i] < start }
   }
-  claim every node in @path { node < @places.size and 0 <= @places[node] < @open.size }
+  claim every node in @path { node < @places.size and 0 <= @places[node] < @pending.size }
   claim every j, node in @path {
     every i in 0..j { @places[@path[i]] < @places[node] }
   }
@@ -77,21 +79,22 @@ type Search {
       }
   }
 
-  // An open node reaches its own run and the later ones.
-  claim every j, from in @open {
-    every i, to in @open {
+  // A pending node reaches its own run and the later ones.
+  claim every j, from in @pending {
+    every i, to in @pending {
       if not is_split(@starts, i, j) { reaches(@links, from, to) }
     }
   }
 
-  // No link that has been followed leads to an earlier run, or from a closed node to an open one.
+  // No link that has been followed leads to an earlier run, or from a finished node to a pending
+  // one.
   claim every from, left in @links_left {
     every at, to in @graph.successors(from) {
       if at < @graph.successors(from).size - left {
         to < @places.size
           and @places[to] != unseen
-          and if @places[from] == closed {
-            @places[to] == closed and @labels[to] <= @labels[from]
+          and if @places[from] == finished {
+            @places[to] == finished and @labels[to] <= @labels[from]
           } else {
             not is_split(@starts, @places[to], @places[from])
           }
@@ -100,14 +103,14 @@ type Search {
   }
 
   claim every node, label in @labels {
-    if @places[node] == closed { label < @count }
+    if @places[node] == finished { label < @count }
   }
   claim every piece in 0..@count {
-    any node, label in @labels { label == piece and @places[node] == closed }
+    any node, label in @labels { label == piece and @places[node] == finished }
   }
   claim every a in 0..@labels.size {
     every b in 0..@labels.size {
-      if @places[a] == closed and @places[b] == closed and @labels[a] == @labels[b] {
+      if @places[a] == finished and @places[b] == finished and @labels[a] == @labels[b] {
         reaches(@links, a, b)
       }
     }
@@ -120,22 +123,22 @@ spec fn is_split(starts: [Size], low: Int, high: Int) -> Bool {
 
 fn Search.enter(edit self, node: Size) {
   proved require node < @places.size and @places[node] == unseen
-  proved require every earlier in @open { reaches(@links, earlier, node) }
-  claim @places == (old @places).with_item_at(node, i32.wrap(old @open.size))
-  claim @starts == old @starts + [old @open.size] and @path == old @path + [node]
+  proved require every earlier in @pending { reaches(@links, earlier, node) }
+  claim @places == (old @places).with_item_at(node, i32.wrap(old @pending.size))
+  claim @starts == old @starts + [old @pending.size] and @path == old @path + [node]
   claim never panics
 
   proof routes.reaches_itself(@links, node)
-  @places[node] = i32(@open.size)
-  @starts.push(@open.size)
-  @open.push(node)
+  @places[node] = i32(@pending.size)
+  @starts.push(@pending.size)
+  @pending.push(node)
   @path.push(node)
 }
 
 // A link back to an earlier run makes a loop, so all the runs from that one on become one.
 fn Search.follow_link(edit self, from: Size) {
   proved require from < @places.size and @links_left[from] > 0 and @path.has(from)
-  proved require @starts.last() is some(start) and start <= @places[from] < @open.size
+  proved require @starts.last() is some(start) and start <= @places[from] < @pending.size
   claim @links_left.sum() < old @links_left.sum()
   claim every node, place in old @places { place == unseen or @places[node] == place }
   claim never panics
@@ -143,7 +146,7 @@ fn Search.follow_link(edit self, from: Size) {
 
   next = @graph.successors(from)
   to = Int(next[next.size - @links_left[from]])
-  prove every node in @open { reaches(@links, node, to) } by {
+  prove every node in @pending { reaches(@links, node, to) } by {
     routes.follow_link(@links, node, from, to)
   }
 
@@ -153,7 +156,7 @@ fn Search.follow_link(edit self, from: Size) {
 
 fn Search.merge_runs(edit self, to: Size) {
   proved require to < @places.size and @places[to] != unseen
-  proved require every node in @open { reaches(@links, node, to) }
+  proved require every node in @pending { reaches(@links, node, to) }
   claim every start in @starts { start <= @places[to] }
   claim never panics
   claim terminates
@@ -165,8 +168,8 @@ fn Search.merge_runs(edit self, to: Size) {
     _ = @starts.pop()
   }
 
-  prove every j, a in @open {
-    every i, b in @open {
+  prove every j, a in @pending {
+    every i, b in @pending {
       if not is_split(@starts, i, j) { reaches(@links, a, b) }
     }
   } by {
@@ -181,29 +184,29 @@ fn Search.back_up(edit self) {
   _ = @path.pop()
 }
 
-// No link leaves the last run but for a closed piece, so that run is a whole piece.
-fn Search.close_last_run(edit self) {
+// No link leaves the last run but for a finished piece, so that run is a whole piece.
+fn Search.finish_last_run(edit self) {
   proved require @starts.last() is some(start) and every node in @path { @places[node] < start }
   claim @starts.size < old @starts.size
   claim every node, place in old @places { place == unseen or @places[node] != unseen }
   claim never panics
 
   start = @starts.pop() else panic("there's a run")
-  for at in start..@open.size {
+  for at in start..@pending.size {
     invariant every node, place in old @places {
       if start <= place < at {
-        @places[node] == closed and @labels[node] == @count
+        @places[node] == finished and @labels[node] == @count
       } else {
         @places[node] == place and @labels[node] == (old @labels)[node]
       }
     }
 
-    prove @open[at] < @places.size and (old @places)[@open[at]] == at < closed
-    @places[@open[at]] = closed
-    @labels[@open[at]] = u32(@count)
+    prove @pending[at] < @places.size and (old @places)[@pending[at]] == at < finished
+    @places[@pending[at]] = finished
+    @labels[@pending[at]] = u32(@count)
   }
 
-  prove @labels[@open[start]] == @count and @places[@open[start]] == closed
-  @open.truncate(start)
+  prove @labels[@pending[start]] == @count and @places[@pending[start]] == finished
+  @pending.truncate(start)
   @count += 1
 }

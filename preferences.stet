@@ -1,6 +1,7 @@
 // How much the user would like each node to be an endpoint. A node's weight is its score, less a
-// penalty if it's closed. The plans and their lemmas take the weights as their scores, so they only
-// use a closed node where the fewest links leave no choice.
+// penalty if it's closed. The unpriced plans find the repair that weighs most, so they only use a
+// closed node where the fewest links leave no choice. Their claims give the weights to
+// meaning.stet's terms for scores, so `total_score(weights, links)` is a total weight.
 
 import ./meaning { are_nodes, closed_ends, score_of }
 import ./pieces { Pieces }
@@ -102,12 +103,12 @@ internal fn Preferences.best_where(self, node_count: Size, is_allowed: fn(Int) -
   found
 }
 
-// `best` has a node of each piece, and no node of that piece scores higher.
-pub spec fn are_best(scores: [Int], pieces: Pieces, best: [u32]) -> Bool {
+// `best` has a node of each piece, and no node of that piece weighs more.
+pub spec fn are_best(weights: [Int], pieces: Pieces, best: [u32]) -> Bool {
   best.size == pieces.count
     and (every piece, node in best { pieces.label(node) == piece })
     and every node, piece in pieces.labels {
-      score_of(scores, node) <= score_of(scores, best[piece])
+      score_of(weights, node) <= score_of(weights, best[piece])
     }
 }
 

@@ -12,7 +12,7 @@ import ./proofs/covers {
   linked_leaves_are_all,
 }
 import ./proofs/limits {
-  follows_scores, ideal_is_limit, is_limit, is_stand_in, pairs_score, shortfall_of, star_limit,
+  follows_weights, ideal_is_limit, is_limit, is_stand_in, pairs_weigh, shortfall_of, star_limit,
   star_needs_only_leaves, sum_of, two_pieces_limit,
 }
 import ./proofs/needed_ends { none_is_shorter }
@@ -57,7 +57,7 @@ internal fn plan(node_count: Size, links: [(Int, Int)], preferences: Preferences
 // Returns links that put each bridge and each join on a loop.
 fn cover_bridges(tree: Tree, favorite: Int, preferences: Preferences) -> List<(Int, Int)> {
   proved require preferences.covers(tree.forest.size())
-  proved require favorite == tree.root() and follows_scores(tree, preferences.weights())
+  proved require favorite == tree.root() and follows_weights(tree, preferences.weights())
   claim survives_any_loss(tree.forest.size(), tree.forest.links + (result + tree.joins))
   claim result.size == tree.leaves.size.ceil_div(2)
   claim is_limit(tree, preferences.weights(), total_score(preferences.weights(), result))
@@ -72,7 +72,7 @@ fn cover_bridges(tree: Tree, favorite: Int, preferences: Preferences) -> List<(I
     cover = pair_across(paired) + [odd.link]
     proof cover_survives(tree, odd.position, cover)
     proof cover_is_new(tree, odd.position, cover)
-    proof pairs_score(preferences.weights(), paired, cover[..cover.size - 1])
+    proof pairs_weigh(preferences.weights(), paired, cover[..cover.size - 1])
     return cover
   }
 
@@ -83,7 +83,7 @@ fn cover_bridges(tree: Tree, favorite: Int, preferences: Preferences) -> List<(I
   }
 
   proof ideal_is_limit(tree, preferences.weights())
-  proof if tree.leaves.size != 2 { pairs_score(preferences.weights(), tree.leaves, cover) }
+  proof if tree.leaves.size != 2 { pairs_weigh(preferences.weights(), tree.leaves, cover) }
 
   // With an even number of leaves, the pairs alone go around every bridge.
   proof cover_survives(tree, -1, cover)
@@ -95,7 +95,7 @@ fn cover_bridges(tree: Tree, favorite: Int, preferences: Preferences) -> List<(I
 fn link_two_leaves(tree: Tree, a: Int, b: Int, preferences: Preferences) -> (Int, Int) {
   spec pieces = tree.forest.pieces
   proved require preferences.covers(tree.forest.size())
-  proved require tree.leaves == [a, b] and follows_scores(tree, preferences.weights())
+  proved require tree.leaves == [a, b] and follows_weights(tree, preferences.weights())
   claim is_limit(tree, preferences.weights(), total_score(preferences.weights(), [result]))
   claim pieces.label(result.0) == pieces.label(a) and pieces.label(result.1) == pieces.label(b)
   claim tree.forest.size() == 2 or not has_either_way(tree.links(), result.0, result.1)
@@ -143,12 +143,12 @@ fn pair_across(leaves: [Int]) -> List<(Int, Int)> {
 // A leaf that goes without a partner, and its link.
 data OddLeaf { position: Int, link: (Int, Int) }
 
-// The total score of its link and the other leaves' pairs.
-spec fn OddLeaf.cover_score(self, tree: Tree, scores: [Int]) -> Int {
-  sum_of(scores, tree.leaves)
-    - score_of(scores, tree.leaves.get(@position) else -1)
-    + score_of(scores, @link.0)
-    + score_of(scores, @link.1)
+// The total weight of its link and the other leaves' pairs.
+spec fn OddLeaf.cover_weight(self, tree: Tree, weights: [Int]) -> Int {
+  sum_of(weights, tree.leaves)
+    - score_of(weights, tree.leaves.get(@position) else -1)
+    + score_of(weights, @link.0)
+    + score_of(weights, @link.1)
 }
 
 // The pairs cover every bridge but those on the odd leaf's own branch, which runs up to the nearest
@@ -156,9 +156,9 @@ spec fn OddLeaf.cover_score(self, tree: Tree, scores: [Int]) -> Int {
 fn choose_odd_leaf(tree: Tree, favorite: Int, preferences: Preferences) -> OddLeaf {
   proved require preferences.covers(tree.forest.size())
   proved require favorite == tree.root()
-  proved require tree.leaves.size % 2 == 1 and follows_scores(tree, preferences.weights())
+  proved require tree.leaves.size % 2 == 1 and follows_weights(tree, preferences.weights())
   claim is_new_odd_link(tree, result.position, result.link)
-  claim is_limit(tree, preferences.weights(), result.cover_score(tree, preferences.weights()))
+  claim is_limit(tree, preferences.weights(), result.cover_weight(tree, preferences.weights()))
 
   proof leaves_hang_by_one(tree)
   proof ideal_is_limit(tree, preferences.weights())
@@ -179,9 +179,9 @@ fn choose_odd_leaf(tree: Tree, favorite: Int, preferences: Preferences) -> OddLe
 fn choose_in_star(tree: Tree, favorite: Int, preferences: Preferences) -> OddLeaf {
   proved require preferences.covers(tree.forest.size())
   proved require favorite == tree.root() and is_star(tree)
-  proved require tree.leaves.size % 2 == 1 and follows_scores(tree, preferences.weights())
+  proved require tree.leaves.size % 2 == 1 and follows_weights(tree, preferences.weights())
   claim is_new_odd_link(tree, result.position, result.link)
-  claim is_limit(tree, preferences.weights(), result.cover_score(tree, preferences.weights()))
+  claim is_limit(tree, preferences.weights(), result.cover_weight(tree, preferences.weights()))
 
   proof leaves_hang_by_one(tree)
   proof star_needs_only_leaves(tree)
@@ -231,7 +231,7 @@ fn best_stand_in(tree: Tree, preferences: Preferences) -> Int? {
   found
 }
 
-// How far a node's score is below the best in its piece.
+// How far a node's weight is below the best in its piece.
 fn shortfall(tree: Tree, node: Int, preferences: Preferences) -> i128 {
   proved require 0 <= node < tree.forest.size() and preferences.covers(tree.forest.size())
   claim result == shortfall_of(tree, preferences.weights(), node)

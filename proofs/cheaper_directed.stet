@@ -178,8 +178,8 @@ proof fn stranded_fails(
     changed = handed_round(added, first, second, third)
 
     // No link leaves those pieces, old or new.
-    prove routes.is_closed(links, node => pieces.label(node) <= highest)
-    prove routes.is_closed(changed, node => pieces.label(node) <= highest)
+    prove routes.none_leaves(links, node => pieces.label(node) <= highest)
+    prove routes.none_leaves(changed, node => pieces.label(node) <= highest)
     routes.stays_inside(links + changed, node => pieces.label(node) <= highest)
   }
 }

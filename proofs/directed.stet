@@ -1,4 +1,4 @@
-// Why the directed plan is enough, and why no other is shorter or scores higher.
+// Why the directed plan is enough, and why no other is shorter or weighs more.
 
 part of directed
 
@@ -49,14 +49,14 @@ proof fn nodes_follow_pieces(
       reaches(all, from, node) == reaches_piece(pieces, all, from, pieces.label(node))
     }
 
-    prove routes.is_closed(new_between, piece => reaches_piece(pieces, all, from, piece))
+    prove routes.none_leaves(new_between, piece => reaches_piece(pieces, all, from, piece))
     routes.stays_inside(old_between + new_between, piece => reaches_piece(pieces, all, from, piece))
   }
 }
 
 // Any repair has a link out of each sink, and a link into each source.
 proof fn is_shortest_and_best(
-  scores: [Int],
+  weights: [Int],
   pieces: Pieces,
   links: [(Int, Int)],
   shape: Acyclic,
@@ -70,15 +70,15 @@ proof fn is_shortest_and_best(
   require shape.count == pieces.count > 1, pieces.condenses(links, shape.links)
   require shape.lists(sources, piece => not is_entered(shape.links, piece))
   require shape.lists(sinks, piece => not is_left(shape.links, piece))
-  require are_best(scores, pieces, best), 0 <= hub < best.size
-  require every node in best { score_of(scores, node) <= score_of(scores, best[hub]) }
+  require are_best(weights, pieces, best), 0 <= hub < best.size
+  require every node in best { score_of(weights, node) <= score_of(weights, best[hub]) }
   require added.size == between.size == max(sources.size, sinks.size),
     are_within(best.size, between)
   require are_needed(between.map(link => link.0), sinks, hub)
   require are_needed(between.map(link => link.1), sources, hub)
   require every at, (from, to) in between { added[at] == (Int(best[from]), Int(best[to])) }
   claim needs_one_way(pieces.labels.size, links, added.size)
-  claim scores_best_one_way(pieces.labels.size, links, scores, added)
+  claim scores_best_one_way(pieces.labels.size, links, weights, added)
 
   tails = between.map(link => link.0)
   heads = between.map(link => link.1)
@@ -86,7 +86,7 @@ proof fn is_shortest_and_best(
     if all_reach_all(pieces.labels.size, links + other) {
       other.size >= added.size
         and if other.size == added.size and are_within(pieces.labels.size, other) {
-          total_score(scores, other) <= total_score(scores, added)
+          total_score(weights, other) <= total_score(weights, added)
         }
     }
   } by {
@@ -103,8 +103,8 @@ proof fn is_shortest_and_best(
     pigeonhole(sinks, piece => piece, other_tails.map(end => pieces.label(end)))
     pigeonhole(sources, piece => piece, other_heads.map(end => pieces.label(end)))
     if other.size == added.size and are_within(pieces.labels.size, other) {
-      needed_ends_are_best(scores, pieces, best, hub, sinks, tails, other_tails)
-      needed_ends_are_best(scores, pieces, best, hub, sources, heads, other_heads)
+      needed_ends_are_best(weights, pieces, best, hub, sinks, tails, other_tails)
+      needed_ends_are_best(weights, pieces, best, hub, sources, heads, other_heads)
     }
   }
 }
@@ -135,7 +135,7 @@ proof fn needs_links(
 
 // Other ends have to serve the same pieces, and a spare one can't do better than the favorite.
 proof fn needed_ends_are_best(
-  scores: [Int],
+  weights: [Int],
   pieces: Pieces,
   best: [u32],
   hub: Int,
@@ -143,20 +143,21 @@ proof fn needed_ends_are_best(
   chosen: [Int],
   ends: [Int],
 ) {
-  require are_best(scores, pieces, best), are_needed(chosen, needed, hub), 0 <= hub < best.size
-  require every node in best { score_of(scores, node) <= score_of(scores, best[hub]) }
+  require are_best(weights, pieces, best), are_needed(chosen, needed, hub), 0 <= hub < best.size
+  require every node in best { score_of(weights, node) <= score_of(weights, best[hub]) }
   require every piece in chosen { 0 <= piece < best.size }
   require ends.size == chosen.size, every end in ends { 0 <= end < pieces.labels.size }
   require every piece in needed { has_end_in(pieces, ends, piece) }
 
-  claim ends.sum(end => score_of(scores, end)) <= chosen.sum(piece => score_of(scores, best[piece]))
+  claim ends.sum(end => score_of(weights, end))
+    <= chosen.sum(piece => score_of(weights, best[piece]))
 
-  top = score_of(scores, best[hub])
+  top = score_of(weights, best[hub])
   given = ends.map(end => pieces.label(end))
 
-  needs_add_up(chosen, given, piece => cost_of(scores, best, top, piece))
-  ends_score_at_most(scores, pieces, best, top, ends)
-  best_ends_score(scores, best, top, chosen)
+  needs_add_up(chosen, given, piece => cost_of(weights, best, top, piece))
+  ends_weigh_at_most(weights, pieces, best, top, ends)
+  best_ends_weigh(weights, best, top, chosen)
 }
 
 // An open node outweighs every closed one, both in its own piece and as the favorite.

@@ -1,4 +1,4 @@
-// The most that a shortest two-way repair can score. At best, each needed end is at its piece's
+// The most that a shortest two-way repair can weigh. At best, each needed end is at its piece's
 // best node, and a spare end is at the favorite. Two shapes of graph fall short of that.
 
 import ../meaning {
@@ -8,17 +8,17 @@ import ../preferences { are_best }
 import ../tree {
   Tree, ends_in, ends_of, has_needed_ends, leaves_hang_by_one, one_tree_has_no_joins,
 }
-import ./costs { best_ends_score, cost_of, ends_score_at_most, needs_add_up }
+import ./costs { best_ends_weigh, cost_of, ends_weigh_at_most, needs_add_up }
 import ./covers { is_star }
 import ./cuts { cut_of_one }
 import ./needed_ends { any_repair_serves, labels_of, serves, serves_needed_ends }
 
-pub spec fn sum_of(scores: [Int], ends: [Int]) -> Int { ends.sum(end => score_of(scores, end)) }
+pub spec fn sum_of(weights: [Int], ends: [Int]) -> Int { ends.sum(end => score_of(weights, end)) }
 
 // The tree's pieces are stood for by their best nodes, and its root is the favorite.
-pub spec fn follows_scores(tree: Tree, scores: [Int]) -> Bool {
-  are_best(scores, tree.forest.pieces, tree.best) and every node in 0..tree.forest.size() {
-    score_of(scores, node) <= score_of(scores, tree.root())
+pub spec fn follows_weights(tree: Tree, weights: [Int]) -> Bool {
+  are_best(weights, tree.forest.pieces, tree.best) and every node in 0..tree.forest.size() {
+    score_of(weights, node) <= score_of(weights, tree.root())
   }
 }
 
@@ -28,9 +28,9 @@ pub spec fn is_stand_in(tree: Tree, node: Int) -> Bool {
   0 <= piece < tree.best.size and tree.forest.bridge_counts[piece] <= 1 and node != tree.best[piece]
 }
 
-pub spec fn shortfall_of(tree: Tree, scores: [Int], node: Int) -> Int {
+pub spec fn shortfall_of(tree: Tree, weights: [Int], node: Int) -> Int {
   best = tree.best.get(tree.forest.pieces.label(node)) else return 0
-  score_of(scores, best) - score_of(scores, node)
+  score_of(weights, best) - score_of(weights, node)
 }
 
 spec fn is_rival(tree: Tree, other: [(Int, Int)]) -> Bool {
@@ -40,11 +40,11 @@ spec fn is_rival(tree: Tree, other: [(Int, Int)]) -> Bool {
     and (tree.forest.size() == 2 or are_all_new(tree.forest.links, other))
 }
 
-// No shortest repair that avoids parallel links beats the joins with a cover that scores `limit`.
-pub spec fn is_limit(tree: Tree, scores: [Int], limit: Int) -> Bool {
+// No shortest repair that avoids parallel links beats the joins with a cover that weighs `limit`.
+pub spec fn is_limit(tree: Tree, weights: [Int], limit: Int) -> Bool {
   every other: List<(Int, Int)> {
     if is_rival(tree, other) {
-      total_score(scores, other) <= total_score(scores, tree.joins) + limit
+      total_score(weights, other) <= total_score(weights, tree.joins) + limit
     }
   }
 }
@@ -53,48 +53,50 @@ spec fn are_nodes(tree: Tree, ends: [Int]) -> Bool {
   every end in ends { 0 <= end < tree.forest.size() }
 }
 
-proof fn spare_ends_score_at_most(tree: Tree, scores: [Int], ends: [Int], top: Int) {
-  require are_best(scores, tree.forest.pieces, tree.best), serves(tree, ends), are_nodes(tree, ends)
-  require every end in ends { score_of(scores, end) <= top }
-  require every end in tree.needed_ends() { score_of(scores, end) <= top }
-  claim sum_of(scores, ends)
-    <= sum_of(scores, tree.needed_ends()) + (ends.size - tree.needed_ends().size) * top
+proof fn spare_ends_weigh_at_most(tree: Tree, weights: [Int], ends: [Int], top: Int) {
+  require are_best(weights, tree.forest.pieces, tree.best),
+    serves(tree, ends),
+    are_nodes(tree, ends)
+  require every end in ends { score_of(weights, end) <= top }
+  require every end in tree.needed_ends() { score_of(weights, end) <= top }
+  claim sum_of(weights, ends)
+    <= sum_of(weights, tree.needed_ends()) + (ends.size - tree.needed_ends().size) * top
 
   pieces = tree.forest.pieces
   needed = labels_of(pieces, tree.needed_ends())
   has_needed_ends(tree)
   serves_needed_ends(tree, ends)
-  needs_add_up(needed, labels_of(pieces, ends), piece => cost_of(scores, tree.best, top, piece))
-  ends_score_at_most(scores, pieces, tree.best, top, ends)
-  best_ends_score(scores, tree.best, top, needed)
-  prove needed.sum(piece => score_of(scores, tree.best[piece]))
-    == sum_of(scores, tree.needed_ends())
+  needs_add_up(needed, labels_of(pieces, ends), piece => cost_of(weights, tree.best, top, piece))
+  ends_weigh_at_most(weights, pieces, tree.best, top, ends)
+  best_ends_weigh(weights, tree.best, top, needed)
+  prove needed.sum(piece => score_of(weights, tree.best[piece]))
+    == sum_of(weights, tree.needed_ends())
 }
 
-proof fn splits_up(scores: [Int], links: [(Int, Int)]) {
-  claim total_score(scores, links) == sum_of(scores, ends_of(links))
+proof fn splits_up(weights: [Int], links: [(Int, Int)]) {
+  claim total_score(weights, links) == sum_of(weights, ends_of(links))
 }
 
-pub proof fn pairs_score(scores: [Int], leaves: [Int], pairs: [(Int, Int)]) {
+pub proof fn pairs_weigh(weights: [Int], leaves: [Int], pairs: [(Int, Int)]) {
   require leaves.size == 2 * pairs.size
   require every at, link in pairs { link == (leaves[at], leaves[at + pairs.size]) }
-  claim total_score(scores, pairs) == sum_of(scores, leaves)
+  claim total_score(weights, pairs) == sum_of(weights, leaves)
 }
 
-pub proof fn ideal_is_limit(tree: Tree, scores: [Int]) {
-  require follows_scores(tree, scores)
+pub proof fn ideal_is_limit(tree: Tree, weights: [Int]) {
+  require follows_weights(tree, weights)
 
-  spec spare = if tree.leaves.size % 2 == 1 { score_of(scores, tree.root()) } else { 0 }
-  claim is_limit(tree, scores, sum_of(scores, tree.leaves) + spare)
+  spec spare = if tree.leaves.size % 2 == 1 { score_of(weights, tree.root()) } else { 0 }
+  claim is_limit(tree, weights, sum_of(weights, tree.leaves) + spare)
 
   prove every other: List<(Int, Int)> {
     if is_rival(tree, other) {
-      total_score(scores, other) <= sum_of(scores, tree.needed_ends()) + spare
+      total_score(weights, other) <= sum_of(weights, tree.needed_ends()) + spare
     }
   } by {
     any_repair_serves(tree, other)
     prove ends_of(other).size - tree.needed_ends().size == tree.leaves.size % 2
-    spare_ends_score_at_most(tree, scores, ends_of(other), score_of(scores, tree.root()))
+    spare_ends_weigh_at_most(tree, weights, ends_of(other), score_of(weights, tree.root()))
   }
 }
 
@@ -105,52 +107,52 @@ proof fn spare_end_can_go(tree: Tree, ends: [Int], at: Int) {
 }
 
 // With no end to spare, each is in a piece that needs it, and nothing makes up for its shortfall.
-proof fn no_end_is_spare(tree: Tree, scores: [Int], ends: [Int], at: Int) {
-  require follows_scores(tree, scores), serves(tree, ends), are_nodes(tree, ends)
+proof fn no_end_is_spare(tree: Tree, weights: [Int], ends: [Int], at: Int) {
+  require follows_weights(tree, weights), serves(tree, ends), are_nodes(tree, ends)
   require 0 <= at < ends.size == tree.needed_ends().size
   claim tree.forest.bridge_counts[tree.forest.pieces.label(ends[at])] <= 1
-  claim sum_of(scores, ends)
-    <= sum_of(scores, tree.needed_ends()) - shortfall_of(tree, scores, ends[at])
+  claim sum_of(weights, ends)
+    <= sum_of(weights, tree.needed_ends()) - shortfall_of(tree, weights, ends[at])
 
   piece = tree.forest.pieces.label(ends[at])
   if tree.forest.bridge_counts[piece] >= 2 { serves_needed_ends(tree, ends.without(at)) }
 
-  spare_ends_score_at_most(
+  spare_ends_weigh_at_most(
     tree,
-    scores,
+    weights,
     ends.with_item_at(at, Int(tree.best[piece])),
-    score_of(scores, tree.root()),
+    score_of(weights, tree.root()),
   )
 }
 
 // With just two pieces, a link between their best nodes is there already or would be added twice.
-pub proof fn two_pieces_limit(tree: Tree, scores: [Int], a: Int, b: Int, stand_in: Int) {
+pub proof fn two_pieces_limit(tree: Tree, weights: [Int], a: Int, b: Int, stand_in: Int) {
   spec pieces = tree.forest.pieces
-  spec loss = shortfall_of(tree, scores, stand_in)
+  spec loss = shortfall_of(tree, weights, stand_in)
 
-  require follows_scores(tree, scores), tree.leaves == [a, b], has_either_way(tree.links(), a, b)
+  require follows_weights(tree, weights), tree.leaves == [a, b], has_either_way(tree.links(), a, b)
   require every node in 0..tree.forest.size() {
     pieces.label(node) == pieces.label(a) or pieces.label(node) == pieces.label(b)
   }
 
   require is_stand_in(tree, stand_in)
   require every node in 0..tree.forest.size() {
-    if is_stand_in(tree, node) { loss <= shortfall_of(tree, scores, node) }
+    if is_stand_in(tree, node) { loss <= shortfall_of(tree, weights, node) }
   }
 
-  claim is_limit(tree, scores, sum_of(scores, tree.leaves) - loss)
+  claim is_limit(tree, weights, sum_of(weights, tree.leaves) - loss)
 
   leaves_hang_by_one(tree)
-  splits_up(scores, tree.joins)
+  splits_up(weights, tree.joins)
   prove tree.forest.size() != 2 by { prove stand_in != a and stand_in != b and a != b }
   prove every other: List<(Int, Int)> {
     if is_rival(tree, other) {
-      total_score(scores, other) <= sum_of(scores, tree.needed_ends()) - loss
+      total_score(weights, other) <= sum_of(weights, tree.needed_ends()) - loss
     }
   } by {
     any_repair_serves(tree, other)
     if ends_of(other).find_where(end => end != a and end != b) is some(at) {
-      no_end_is_spare(tree, scores, ends_of(other), at)
+      no_end_is_spare(tree, weights, ends_of(other), at)
     } else {
       best_pair_is_not_enough(tree, a, b, other)
     }
@@ -198,19 +200,19 @@ pub proof fn star_needs_only_leaves(tree: Tree) {
 }
 
 // A repair either leaves out the favorite, or links it to a node that's not its leaf's best.
-pub proof fn star_limit(tree: Tree, scores: [Int], loss: Int) {
-  spec top = score_of(scores, tree.root())
+pub proof fn star_limit(tree: Tree, weights: [Int], loss: Int) {
+  spec top = score_of(weights, tree.root())
 
-  require follows_scores(tree, scores), is_star(tree), tree.leaves.size % 2 == 1
+  require follows_weights(tree, weights), is_star(tree), tree.leaves.size % 2 == 1
   require every node in 0..tree.forest.size() {
-    node == tree.root() or loss <= top - score_of(scores, node)
+    node == tree.root() or loss <= top - score_of(weights, node)
   }
 
   require every node in 0..tree.forest.size() {
-    if is_stand_in(tree, node) { loss <= shortfall_of(tree, scores, node) }
+    if is_stand_in(tree, node) { loss <= shortfall_of(tree, weights, node) }
   }
 
-  claim is_limit(tree, scores, sum_of(scores, tree.leaves) + top - loss)
+  claim is_limit(tree, weights, sum_of(weights, tree.leaves) + top - loss)
 
   leaves_hang_by_one(tree)
   star_needs_only_leaves(tree)
@@ -222,12 +224,12 @@ pub proof fn star_limit(tree: Tree, scores: [Int], loss: Int) {
 
   prove every other: List<(Int, Int)> {
     if is_rival(tree, other) {
-      total_score(scores, other) <= sum_of(scores, tree.leaves) + top - loss
+      total_score(weights, other) <= sum_of(weights, tree.leaves) + top - loss
     }
   } by {
     ends = ends_of(other)
     any_repair_serves(tree, other)
-    splits_up(scores, other)
+    splits_up(weights, other)
     prove ends.size == tree.leaves.size + 1 and are_nodes(tree, ends)
     if ends.find_where(end => end == tree.root()) is some(at) {
       partner = if at < other.size { at + other.size - 1 } else { at - other.size }
@@ -235,12 +237,12 @@ pub proof fn star_limit(tree: Tree, scores: [Int], loss: Int) {
       link = other[if at < other.size { at } else { at - other.size }]
       prove link == (tree.root(), rest[partner]) or link == (rest[partner], tree.root())
       spare_end_can_go(tree, ends, at)
-      no_end_is_spare(tree, scores, rest, partner)
+      no_end_is_spare(tree, weights, rest, partner)
       prove not has_either_way(tree.forest.bridges, rest[partner], tree.root())
       prove is_stand_in(tree, rest[partner])
-      prove sum_of(scores, ends) == sum_of(scores, rest) + top
+      prove sum_of(weights, ends) == sum_of(weights, rest) + top
     } else {
-      spare_ends_score_at_most(tree, scores, ends, top - loss)
+      spare_ends_weigh_at_most(tree, weights, ends, top - loss)
     }
   }
 }

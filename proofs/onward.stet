@@ -126,13 +126,13 @@ proof fn stays_among(
   }
 
   prove every link in added {
-    routes.is_closed(links, node => reaches(links, link.1, node))
+    routes.none_leaves(links, node => reaches(links, link.1, node))
   } by {
     routes.from_here(links, link.1)
   }
 
   (from, to) = (added[inside].1, added[outside].0)
-  prove routes.is_closed(links + added, node => comes_after(links, added, set, node))
+  prove routes.none_leaves(links + added, node => comes_after(links, added, set, node))
   if reaches(links + added, from, to) {
     routes.some_link_leaves(links + added, node => comes_after(links, added, set, node), from, to)
   }

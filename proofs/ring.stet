@@ -19,7 +19,7 @@ proof fn visited_leads_to_sink(shape: Acyclic, is_visited: [Bool], piece: Int) {
 
 // A set that no link leaves has a sink, if it has anything.
 proof fn has_a_sink(shape: Acyclic, is_inside: fn(Int) -> Bool, piece: Int) {
-  require routes.is_closed(shape.links, is_inside), 0 <= piece < shape.count, is_inside(piece)
+  require routes.none_leaves(shape.links, is_inside), 0 <= piece < shape.count, is_inside(piece)
   decreases piece
   claim any sink in 0..shape.count { is_inside(sink) and not is_left(shape.links, sink) }
 
@@ -30,7 +30,7 @@ proof fn has_a_sink(shape: Acyclic, is_inside: fn(Int) -> Bool, piece: Int) {
 
 // If it has every source, it has every piece.
 proof fn sources_lead_everywhere(shape: Acyclic, is_inside: fn(Int) -> Bool, piece: Int) {
-  require routes.is_closed(shape.links, is_inside), 0 <= piece < shape.count
+  require routes.none_leaves(shape.links, is_inside), 0 <= piece < shape.count
   require every source in 0..shape.count { is_entered(shape.links, source) or is_inside(source) }
   decreases shape.count - piece
   claim is_inside(piece)
@@ -68,7 +68,7 @@ proof fn pairs_are_maximal(shape: Acyclic, pairs: [Pair], is_visited: [Bool]) {
   } by {
     prove every pair in pairs {
       reaches(shape.links, pair.source, pair.source)
-        and routes.is_closed(shape.links, other => reaches(shape.links, pair.source, other))
+        and routes.none_leaves(shape.links, other => reaches(shape.links, pair.source, other))
     } by {
       routes.from_here(shape.links, pair.source)
     }
@@ -101,7 +101,7 @@ proof fn ring_connects(shape: Acyclic, ring: [Pair], hub: Int, added: [(Int, Int
     every to in 0..shape.count { reaches(all, from, to) }
   } by {
     routes.from_here(all, from)
-    prove routes.is_closed(added, piece => reaches(all, from, piece))
+    prove routes.none_leaves(added, piece => reaches(all, from, piece))
     routes.stays_inside(shape.links, piece => reaches(all, from, piece))
     has_a_sink(shape, piece => reaches(all, from, piece), from)
     if ring.find_where(pair => reaches(all, from, pair.sink)) is some(entry) {

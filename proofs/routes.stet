@@ -50,7 +50,7 @@ pub proof fn join_routes(links: [(Int, Int)], from: Int, via: Int, to: Int) {
 }
 
 // No link leaves the set.
-pub spec fn is_closed(links: [(Int, Int)], is_inside: fn(Int) -> Bool) -> Bool {
+pub spec fn none_leaves(links: [(Int, Int)], is_inside: fn(Int) -> Bool) -> Bool {
   every (from, to) in links {
     if is_inside(from) { is_inside(to) }
   }
@@ -67,7 +67,7 @@ pub proof fn from_here(links: [(Int, Int)], start: Int) {
 }
 
 pub proof fn stays_inside(links: [(Int, Int)], is_inside: fn(Int) -> Bool) {
-  require is_closed(links, is_inside)
+  require none_leaves(links, is_inside)
   claim every from: Int {
     every to: Int {
       if is_inside(from) and reaches(links, from, to) { is_inside(to) }
