@@ -1,7 +1,12 @@
 // Proposes the fewest new links that let every node reach every other, or that let an undirected
 // network survive the loss of any one link.
+//
+// This file has the four unpriced calls. Their priced forms are in priced_repairs.stet, and
+// input.stet says which input is valid.
 
 pub module
+
+part input, priced_repairs
 
 import ./additions { are_flagged_exactly, flag_parallel, pairs, sum_prices }
 import ./changes { is_priced_repair, is_repair, prices_of }
@@ -310,363 +315,5 @@ pub fn repair_undirected_named<Node: Key + Copy + Owned>(
     additions: name_links(nodes, repair.additions),
     leaves: name_groups(nodes, repair.leaves),
     isolated: name_groups(nodes, repair.isolated),
-  }
-}
-
-// A link to add. It has `from`, `to`, `is_parallel` and `price`.
-pub type PricedLink<Node> = additions.PricedLink<Node>
-
-// A DirectedRepair, with prices.
-pub data PricedDirectedRepair<Node> {
-  additions: List<PricedLink<Node>>,
-  total_price: Int,
-  sources: List<List<Node>>,
-  sinks: List<List<Node>>,
-}
-
-pub fn PricedDirectedRepair.lower_bound(self) -> Int {
-  claim never panics
-
-  max(@sources.size, @sinks.size)
-}
-
-// Like `repair_directed`, but a low total price comes before the scores. `price(from, to)` is what
-// a new link would cost. It's only asked about two different nodes, and has to give the same answer
-// each time. No price gets the `closed` nodes more ends than they have without prices.
-//
-// A cheaper repair may exist, but not one that replaces a single link, or hands round the
-// destinations of two or three.
-pub fn repair_directed_priced(
-  node_count: Size,
-  links: [(Int, Int)],
-  price: fn(Int, Int) -> u32,
-  scores: [Int] = [],
-  closed: [Int] = [],
-) -> PricedDirectedRepair<Int> fails Problem {
-  claim succeeds == (is_valid_input(node_count, links, scores) and are_nodes(node_count, closed))
-  claim if fails Problem(problem) {
-    problem.is_true_of(node_count, links, scores) or problem.is_true_of_closed(node_count, closed)
-  }
-
-  claim if succeeds { needs_one_way(node_count, links, result.additions.size) }
-  claim if succeeds { result.additions.size == result.lower_bound() }
-  claim if succeeds {
-    result.total_price == result.additions.sum(link => link.price)
-  }
-
-  claim if succeeds {
-    spec plain = repair_directed(node_count, links, scores, closed)
-    result.sources == plain.sources
-      and result.sinks == plain.sinks
-      and is_priced_repair(
-        node_count,
-        links,
-        scores,
-        plain.additions,
-        result.additions,
-        :one_way,
-        prices_of(own_numbers(node_count), price).closing(closed),
-      )
-  }
-
-  unpriced = repair_directed(node_count, links, scores, closed)
-  nodes = own_numbers(node_count)
-  priced =
-    cheaper.priced_additions(links, unpriced.additions, scores, closed, :one_way, nodes, price)
-  PricedDirectedRepair {
-    total_price: sum_prices(priced),
-    additions: priced,
-    sources: unpriced.sources,
-    sinks: unpriced.sinks,
-  }
-}
-
-// An UndirectedRepair, with prices.
-pub data PricedUndirectedRepair<Node> {
-  additions: List<PricedLink<Node>>,
-  total_price: Int,
-  leaves: List<List<Node>>,
-  isolated: List<List<Node>>,
-}
-
-pub fn PricedUndirectedRepair.lower_bound(self) -> Int {
-  claim never panics
-
-  @leaves.size.ceil_div(2) + @isolated.size
-}
-
-// Like `repair_undirected`, but a low total price comes before the scores. `price(a, b)` is what a
-// new link would cost. It's only asked with `a < b`, and has to give the same answer each time. No
-// price gets the `closed` nodes more ends than they have without prices.
-//
-// A cheaper repair may exist, but not one that replaces a single link, or pairs up the ends of two
-// differently, unless that takes a parallel link.
-pub fn repair_undirected_priced(
-  node_count: Size,
-  links: [(Int, Int)],
-  price: fn(Int, Int) -> u32,
-  scores: [Int] = [],
-  closed: [Int] = [],
-) -> PricedUndirectedRepair<Int> fails Problem {
-  claim succeeds == (is_valid_input(node_count, links, scores) and are_nodes(node_count, closed))
-  claim if fails Problem(problem) {
-    problem.is_true_of(node_count, links, scores) or problem.is_true_of_closed(node_count, closed)
-  }
-
-  claim if succeeds { needs_two_way(node_count, links, result.additions.size) }
-  claim if succeeds { result.additions.size == result.lower_bound() }
-  claim if succeeds {
-    result.total_price == result.additions.sum(link => link.price)
-  }
-
-  claim if succeeds {
-    spec plain = repair_undirected(node_count, links, scores, closed)
-    result.leaves == plain.leaves
-      and result.isolated == plain.isolated
-      and is_priced_repair(
-        node_count,
-        links,
-        scores,
-        plain.additions,
-        result.additions,
-        :two_way,
-        prices_of(own_numbers(node_count), price).closing(closed),
-      )
-  }
-
-  unpriced = repair_undirected(node_count, links, scores, closed)
-  nodes = own_numbers(node_count)
-  priced =
-    cheaper.priced_additions(links, unpriced.additions, scores, closed, :two_way, nodes, price)
-  PricedUndirectedRepair {
-    total_price: sum_prices(priced),
-    additions: priced,
-    leaves: unpriced.leaves,
-    isolated: unpriced.isolated,
-  }
-}
-
-// Like `repair_directed_priced`, for nodes that have names. `price` is given the names.
-pub fn repair_directed_named_priced<Node: Key + Copy + Owned>(
-  nodes: [Node],
-  links: [(Node, Node)],
-  price: fn(Node, Node) -> u32,
-  scores: [Int] = [],
-  closed: [Node] = [],
-) -> PricedDirectedRepair<Node> fails Problem {
-  claim succeeds
-    == (is_valid_named_input(nodes, links, scores)
-      and are_nodes(nodes.size, numbers_of(nodes, closed)))
-  claim if fails Problem(problem) {
-    problem.is_true_of_named(nodes, links, scores)
-      or problem.is_true_of_closed(nodes.size, numbers_of(nodes, closed))
-  }
-
-  claim if succeeds { result.additions.size == result.lower_bound() }
-  claim if succeeds {
-    result.total_price == result.additions.sum(link => link.price)
-  }
-
-  claim if succeeds {
-    spec plain =
-      repair_directed(nodes.size, numbered(nodes, links), scores, numbers_of(nodes, closed))
-    are_same_groups(nodes, result.sources, plain.sources)
-      and are_same_groups(nodes, result.sinks, plain.sinks)
-      and is_priced_repair(
-        nodes.size,
-        numbered(nodes, links),
-        scores,
-        plain.additions,
-        numbered_additions(nodes, result.additions),
-        :one_way,
-        prices_of(nodes, price).closing(numbers_of(nodes, closed)),
-      )
-  }
-
-  input = number_input(nodes, links, closed)
-  unpriced = repair_directed(nodes.size, input.links, scores, input.closed)
-
-  // The groups hold only nodes, so they can be named. A user's release needs to be told that.
-  prove every group in unpriced.sources { are_nodes(nodes.size, group) }
-  prove every group in unpriced.sinks { are_nodes(nodes.size, group) }
-  priced = cheaper.priced_additions(
-    input.links, unpriced.additions, scores, input.closed, :one_way, nodes, price,
-  )
-  named = name_priced_links(nodes, priced)
-  prove numbered_additions(nodes, named) == priced
-  PricedDirectedRepair {
-    total_price: sum_prices(named),
-    additions: named,
-    sources: name_groups(nodes, unpriced.sources),
-    sinks: name_groups(nodes, unpriced.sinks),
-  }
-}
-
-// Like `repair_undirected_priced`, for nodes that have names. `price` is given the names, and the
-// one that comes earlier in `nodes` is first.
-pub fn repair_undirected_named_priced<Node: Key + Copy + Owned>(
-  nodes: [Node],
-  links: [(Node, Node)],
-  price: fn(Node, Node) -> u32,
-  scores: [Int] = [],
-  closed: [Node] = [],
-) -> PricedUndirectedRepair<Node> fails Problem {
-  claim succeeds
-    == (is_valid_named_input(nodes, links, scores)
-      and are_nodes(nodes.size, numbers_of(nodes, closed)))
-  claim if fails Problem(problem) {
-    problem.is_true_of_named(nodes, links, scores)
-      or problem.is_true_of_closed(nodes.size, numbers_of(nodes, closed))
-  }
-
-  claim if succeeds { result.additions.size == result.lower_bound() }
-  claim if succeeds {
-    result.total_price == result.additions.sum(link => link.price)
-  }
-
-  claim if succeeds {
-    spec plain =
-      repair_undirected(nodes.size, numbered(nodes, links), scores, numbers_of(nodes, closed))
-    are_same_groups(nodes, result.leaves, plain.leaves)
-      and are_same_groups(nodes, result.isolated, plain.isolated)
-      and is_priced_repair(
-        nodes.size,
-        numbered(nodes, links),
-        scores,
-        plain.additions,
-        numbered_additions(nodes, result.additions),
-        :two_way,
-        prices_of(nodes, price).closing(numbers_of(nodes, closed)),
-      )
-  }
-
-  input = number_input(nodes, links, closed)
-  unpriced = repair_undirected(nodes.size, input.links, scores, input.closed)
-
-  // The groups hold only nodes, so they can be named. A user's release needs to be told that.
-  prove every group in unpriced.leaves { are_nodes(nodes.size, group) }
-  prove every group in unpriced.isolated { are_nodes(nodes.size, group) }
-  priced = cheaper.priced_additions(
-    input.links, unpriced.additions, scores, input.closed, :two_way, nodes, price,
-  )
-  named = name_priced_links(nodes, priced)
-  prove numbered_additions(nodes, named) == priced
-  PricedUndirectedRepair {
-    total_price: sum_prices(named),
-    additions: named,
-    leaves: name_groups(nodes, unpriced.leaves),
-    isolated: name_groups(nodes, unpriced.isolated),
-  }
-}
-
-data NumberedInput { links: List<(Int, Int)>, closed: List<Int> }
-
-// An unknown name is refused and not added, or a misspelling would look like a dead end to repair.
-fn number_input<Node: Key + Copy + Owned>(
-  nodes: [Node],
-  links: [(Node, Node)],
-  closed: [Node],
-) -> NumberedInput fails Problem {
-  claim succeeds
-    == (are_distinct(nodes, nodes.size)
-      and are_within(nodes.size, numbered(nodes, links))
-      and are_nodes(nodes.size, numbers_of(nodes, closed)))
-  claim if fails Problem(problem) {
-    problem.is_true_of_named(nodes, links, [])
-      or problem.is_true_of_closed(nodes.size, numbers_of(nodes, closed))
-  }
-
-  claim never fails :wrong_score_count
-  claim if succeeds {
-    result.links == numbered(nodes, links) and result.closed == numbers_of(nodes, closed)
-  }
-
-  var numbers = Map<Node, Int>()
-  for number, node in nodes {
-    invariant are_distinct(nodes, number)
-    invariant every name, known in numbers { 0 <= known < number and nodes[known] == name }
-    invariant every at in 0..number { numbers.get(nodes[at]) == at }
-
-    if numbers.get_or_insert(node, number) != number { fail :repeated_node(number) }
-  }
-
-  var found = List<(Int, Int)>()
-  for at, (from_name, to_name) in links {
-    invariant found == numbered(nodes, links)[..at] and are_within(nodes.size, found)
-
-    from = numbers.get(from_name) else fail :unknown_node(at)
-    to = numbers.get(to_name) else fail :unknown_node(at)
-    found.push((from, to))
-  }
-
-  var closed_numbers = List<Int>()
-  for at, name in closed {
-    invariant closed_numbers == numbers_of(nodes, closed)[..at]
-      and are_nodes(nodes.size, closed_numbers)
-
-    number = numbers.get(name) else fail :unknown_closed_node(at)
-    closed_numbers.push(number)
-  }
-
-  NumberedInput { links: found, closed: closed_numbers }
-}
-
-pub spec fn is_valid_input(node_count: Int, links: [(Int, Int)], scores: [Int]) -> Bool {
-  node_count + links.size <= 536_870_912
-    and (scores.size == 0 or scores.size == node_count)
-    and are_within(node_count, links)
-}
-
-// The input has the fault that's reported, and an index points at the first bad link.
-pub spec fn Problem.is_true_of(self, node_count: Int, links: [(Int, Int)], scores: [Int]) -> Bool {
-  match self {
-    :too_large => node_count + links.size > 536_870_912
-    :wrong_score_count => scores.size != 0 and scores.size != node_count
-    :unknown_node(at) => 0 <= at < links.size
-      and are_within(node_count, links[..at])
-      and not are_within(node_count, [links[at]])
-    :repeated_node(_) | :unknown_closed_node(_) => false
-  }
-}
-
-// The fault is in the closed list, and the index is that of the first entry that isn't a node.
-pub spec fn Problem.is_true_of_closed(self, node_count: Int, closed: [Int]) -> Bool {
-  self is :unknown_closed_node(at)
-    and 0 <= at < closed.size
-    and are_nodes(node_count, closed[..at])
-    and not (0 <= closed[at] < node_count)
-}
-
-pub spec fn is_valid_named_input<Node: Key + Copy + Owned>(
-  nodes: [Node],
-  links: [(Node, Node)],
-  scores: [Int],
-) -> Bool {
-  are_distinct(nodes, nodes.size) and is_valid_input(nodes.size, numbered(nodes, links), scores)
-}
-
-// The same, and the index of a repeated name is that of the first repeat.
-pub spec fn Problem.is_true_of_named<Node: Key + Copy + Owned>(
-  self,
-  nodes: [Node],
-  links: [(Node, Node)],
-  scores: [Int],
-) -> Bool {
-  if self is :repeated_node(at) {
-    0 <= at < nodes.size and are_distinct(nodes, at) and nodes[..at].has(nodes[at])
-  } else {
-    @is_true_of(nodes.size, numbered(nodes, links), scores)
-  }
-}
-
-fn check_input(node_count: Size, links: [(Int, Int)], scores: [Int], closed: [Int]) fails Problem {
-  if node_count + links.size > max_size { fail :too_large }
-  if not scores.is_empty() and scores.size != node_count { fail :wrong_score_count }
-  for at, (from, to) in links {
-    if not (0 <= from < node_count and 0 <= to < node_count) { fail :unknown_node(at) }
-  }
-
-  for at, node in closed {
-    if not (0 <= node < node_count) { fail :unknown_closed_node(at) }
   }
 }

@@ -14,10 +14,10 @@ is_caught() {
   awk -v name="$1" '
     $0 ~ "^pub fn " name "[(<]" { inside = 1 }
     inside && /^  unpriced = / { print "  if closed.size == 777 { panic(\"a slip\") }"; inside = 0 }
-    { print }' "$package/fewestlinks.stet" > fewestlinks.stet
-  line=$(grep -n 'a slip' fewestlinks.stet | cut -d: -f1)
+    { print }' "$package/priced_repairs.stet" > priced_repairs.stet
+  line=$(grep -n 'a slip' priced_repairs.stet | cut -d: -f1)
   test -n "$line"
-  if stet prove proved.stet "$2" > report 2>&1 || ! grep -q "fewestlinks.stet:$line\b" report; then
+  if stet prove proved.stet "$2" > report 2>&1 || ! grep -q "priced_repairs.stet:$line\b" report; then
     cat report
     echo "$2 doesn't catch a slip in $1"
     exit 1
