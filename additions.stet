@@ -4,6 +4,7 @@ pub module
 
 import ./changes { price_of, prices_of }
 import ./meaning { are_within, join_real_nodes }
+import ./size_limit { max_size }
 
 pub data NewLink<Node> {
   from: Node,
@@ -119,7 +120,7 @@ internal fn with_prices<Node: Copy + Owned>(
 }
 
 internal fn sum_prices<Node: Copy + Owned>(additions: [PricedLink<Node>]) -> Int {
-  proved require additions.size <= 1 << 29
+  proved require additions.size <= max_size
   claim result == additions.sum(link => link.price)
 
   var total = 0

@@ -2,10 +2,11 @@
 
 import graph { Graph }
 import ./meaning { are_within }
+import ./size_limit { max_size }
 
 // The graph library can hold it. That's still so of a valid graph once it's repaired.
 pub spec fn is_graph(node_count: Int, links: [(Int, Int)]) -> Bool {
-  node_count <= 1 << 29 and links.size <= 1 << 29 and are_within(node_count, links)
+  node_count <= max_size and links.size <= max_size and are_within(node_count, links)
 }
 
 pub spec fn holds_links(graph: Graph, links: [(Int, Int)]) -> Bool {

@@ -5,6 +5,7 @@ import ./meaning { are_within, flipped, reaches }
 import ./pieces { Pieces, reaches_piece }
 import ./proofs/routes
 import ./searchable { Searchable }
+import ./size_limit { max_size }
 
 pub type Condensed {
   pub readonly links: ProofOnly<List<(Int, Int)>>,
@@ -16,12 +17,12 @@ pub type Condensed {
   claim @pieces.fits(@links) and @pieces.condenses(@links, @between)
   claim @forward.size() == @pieces.count and @forward.links == @between
   claim @backward.size() == @pieces.count and @backward.links == flipped(@between)
-  claim @pieces.labels.size + @between.size <= 1 << 29
+  claim @pieces.labels.size + @between.size <= max_size
 
 pub spec fn Condensed.size(self) -> Int { @pieces.labels.size }
 
 internal fn Condensed.new(node_count: Size, links: [(Int, Int)]) -> Condensed {
-  proved require are_within(node_count, links) and node_count + links.size <= 1 << 29
+  proved require are_within(node_count, links) and node_count + links.size <= max_size
   claim result.links == links and result.size() == node_count
 
   pieces = Pieces(node_count, links)

@@ -25,10 +25,11 @@ import ./preferences { Preferences }
 import ./proofs/weights {
   heaviest_is_best_one_way, heaviest_is_best_two_way, keeping_off_counts_none,
 }
+import ./size_limit
 import ./undirected
 
-// The graph library holds 2^30 edges. This leaves room for both directions of each link.
-pub const max_size = 1 << 29
+// A graph may have this many nodes and links together, which is 2^29.
+pub const max_size = size_limit.max_size
 
 // Why a graph was refused.
 pub type Problem =

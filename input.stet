@@ -2,8 +2,12 @@
 
 part of fewestlinks
 
+// The limit that README.md promises. The claims have this in place of the code's `max_size`, so
+// that a slip in that fails a proof.
+spec fn promised_size() -> Int { 536_870_912 }
+
 pub spec fn is_valid_input(node_count: Int, links: [(Int, Int)], scores: [Int]) -> Bool {
-  node_count + links.size <= 536_870_912
+  node_count + links.size <= promised_size()
     and (scores.size == 0 or scores.size == node_count)
     and are_within(node_count, links)
 }
@@ -11,7 +15,7 @@ pub spec fn is_valid_input(node_count: Int, links: [(Int, Int)], scores: [Int]) 
 // The input has the fault that's reported, and an index points at the first bad link.
 pub spec fn Problem.is_true_of(self, node_count: Int, links: [(Int, Int)], scores: [Int]) -> Bool {
   match self {
-    :too_large => node_count + links.size > 536_870_912
+    :too_large => node_count + links.size > promised_size()
     :wrong_score_count => scores.size != 0 and scores.size != node_count
     :unknown_node(at) => 0 <= at < links.size
       and are_within(node_count, links[..at])

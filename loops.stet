@@ -42,7 +42,7 @@ internal fn Pieces.new(node_count: Size, links: [(Int, Int)]) -> Pieces {
 }
 
 const unseen = -1
-const finished = 1 << 30  // This is above any place, since a graph has at most `max_size` nodes.
+const finished = 2 * max_size  // This is above any place in `pending`.
 
 // A node is pending from when it's entered until its piece is complete.
 type Search {

@@ -6,10 +6,11 @@ import graph { Graph }
 import ./adjacency { graph_of, holds_links, is_graph }
 import ./meaning { are_within, is_piece, lists_exactly, reach_each_other, reaches }
 import ./proofs/routes
+import ./size_limit { max_size }
 
 // The pieces are numbered from 0, and `labels` has each node's.
 pub type Pieces { pub readonly count: Size, pub readonly labels: List<u32> }
-  claim @count <= @labels.size <= 1 << 30
+  claim @count <= @labels.size <= max_size
   claim every label in @labels { label < @count }
   claim every piece in 0..@count {
     any label in @labels { label == piece }

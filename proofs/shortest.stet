@@ -2,6 +2,7 @@
 
 import ../additions { Direction }
 import ../meaning { are_within, needs_one_way, needs_two_way }
+import ../size_limit { max_size }
 
 // The graph is valid, and takes `count` new links and no fewer.
 pub spec fn is_fewest(
@@ -10,7 +11,7 @@ pub spec fn is_fewest(
   count: Int,
   direction: Direction,
 ) -> Bool {
-  node_count + links.size <= 1 << 29
+  node_count + links.size <= max_size
     and are_within(node_count, links)
     and count <= node_count
     and match direction {

@@ -5,6 +5,7 @@ import ../meaning {
   scores_best_one_way, scores_best_two_way, total_score,
 }
 import ../preferences { Preferences, closed_penalty }
+import ../size_limit { max_size }
 
 proof fn weights_add_up(preferences: Preferences, links: [(Int, Int)]) {
   decreases links.size
@@ -18,7 +19,7 @@ proof fn weights_add_up(preferences: Preferences, links: [(Int, Int)]) {
 }
 
 proof fn better_ends_weigh_more(preferences: Preferences, added: [(Int, Int)]) {
-  require added.size <= 1 << 29
+  require added.size <= max_size
   claim every other: List<(Int, Int)> {
     if other.size == added.size {
       has_better_ends(other, added, preferences.scores, preferences.closed)
@@ -36,7 +37,7 @@ pub proof fn heaviest_is_best_one_way(
   preferences: Preferences,
   added: [(Int, Int)],
 ) {
-  require added.size <= 1 << 29,
+  require added.size <= max_size,
     scores_best_one_way(node_count, links, preferences.weights(), added)
   claim has_best_ends_one_way(node_count, links, preferences.scores, preferences.closed, added)
   claim if preferences.closed.size == 0 {
@@ -53,7 +54,7 @@ pub proof fn heaviest_is_best_two_way(
   preferences: Preferences,
   added: [(Int, Int)],
 ) {
-  require added.size <= 1 << 29,
+  require added.size <= max_size,
     scores_best_two_way(node_count, links, preferences.weights(), added)
   claim has_best_ends_two_way(node_count, links, preferences.scores, preferences.closed, added)
   claim if preferences.closed.size == 0 {
