@@ -6,7 +6,7 @@
 
 pub module
 
-part input, priced_repairs
+part input, older_terms, priced_repairs
 
 import ./additions { are_flagged_exactly, flag_parallel, pairs, sum_prices }
 import ./changes { is_priced_repair, is_repair, prices_of }
@@ -83,10 +83,8 @@ pub fn repair_directed(
 ) -> DirectedRepair<Int> fails Problem {
   claim never panics
   claim terminates
-  claim succeeds == (is_valid_input(node_count, links, scores) and are_nodes(node_count, closed))
-  claim if fails Problem(problem) {
-    problem.is_true_of(node_count, links, scores) or problem.is_true_of_closed(node_count, closed)
-  }
+  claim succeeds == is_acceptable(node_count, links, scores, closed)
+  claim if fails Problem(problem) { problem.describes(node_count, links, scores, closed) }
 
   claim if succeeds { all_reach_all(node_count, links + pairs(result.additions)) }
   claim if succeeds { needs_one_way(node_count, links, result.additions.size) }
@@ -170,10 +168,8 @@ pub fn repair_undirected(
 ) -> UndirectedRepair<Int> fails Problem {
   claim never panics
   claim terminates
-  claim succeeds == (is_valid_input(node_count, links, scores) and are_nodes(node_count, closed))
-  claim if fails Problem(problem) {
-    problem.is_true_of(node_count, links, scores) or problem.is_true_of_closed(node_count, closed)
-  }
+  claim succeeds == is_acceptable(node_count, links, scores, closed)
+  claim if fails Problem(problem) { problem.describes(node_count, links, scores, closed) }
 
   claim if succeeds {
     survives_any_loss(node_count, links + pairs(result.additions))
@@ -241,13 +237,8 @@ pub fn repair_directed_named<Node: Key + Copy + Owned>(
 ) -> DirectedRepair<Node> fails Problem {
   claim never panics
   claim terminates
-  claim succeeds
-    == (is_valid_named_input(nodes, links, scores)
-      and are_nodes(nodes.size, numbers_of(nodes, closed)))
-  claim if fails Problem(problem) {
-    problem.is_true_of_named(nodes, links, scores)
-      or problem.is_true_of_closed(nodes.size, numbers_of(nodes, closed))
-  }
+  claim succeeds == is_acceptable_named(nodes, links, scores, closed)
+  claim if fails Problem(problem) { problem.describes_named(nodes, links, scores, closed) }
 
   claim if succeeds { result.additions.size == result.lower_bound() }
 
@@ -285,13 +276,8 @@ pub fn repair_undirected_named<Node: Key + Copy + Owned>(
 ) -> UndirectedRepair<Node> fails Problem {
   claim never panics
   claim terminates
-  claim succeeds
-    == (is_valid_named_input(nodes, links, scores)
-      and are_nodes(nodes.size, numbers_of(nodes, closed)))
-  claim if fails Problem(problem) {
-    problem.is_true_of_named(nodes, links, scores)
-      or problem.is_true_of_closed(nodes.size, numbers_of(nodes, closed))
-  }
+  claim succeeds == is_acceptable_named(nodes, links, scores, closed)
+  claim if fails Problem(problem) { problem.describes_named(nodes, links, scores, closed) }
 
   claim if succeeds { result.additions.size == result.lower_bound() }
 

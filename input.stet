@@ -6,51 +6,63 @@ part of fewestlinks
 // that a slip in that fails a proof.
 spec fn promised_size() -> Int { 536_870_912 }
 
-pub spec fn is_valid_input(node_count: Int, links: [(Int, Int)], scores: [Int]) -> Bool {
+// A call succeeds on just this input.
+pub spec fn is_acceptable(
+  node_count: Int,
+  links: [(Int, Int)],
+  scores: [Int],
+  closed: [Int],
+) -> Bool {
   node_count + links.size <= promised_size()
     and (scores.size == 0 or scores.size == node_count)
     and are_within(node_count, links)
+    and are_nodes(node_count, closed)
 }
 
-// The input has the fault that's reported, and an index points at the first bad link.
-pub spec fn Problem.is_true_of(self, node_count: Int, links: [(Int, Int)], scores: [Int]) -> Bool {
+pub spec fn is_acceptable_named<Node: Key + Copy + Owned>(
+  nodes: [Node],
+  links: [(Node, Node)],
+  scores: [Int],
+  closed: [Node],
+) -> Bool {
+  are_distinct(nodes, nodes.size)
+    and is_acceptable(nodes.size, numbered(nodes, links), scores, numbers_of(nodes, closed))
+}
+
+// The input has the fault that's reported, and an index points at the first bad link or closed
+// entry.
+pub spec fn Problem.describes(
+  self,
+  node_count: Int,
+  links: [(Int, Int)],
+  scores: [Int],
+  closed: [Int],
+) -> Bool {
   match self {
     :too_large => node_count + links.size > promised_size()
     :wrong_score_count => scores.size != 0 and scores.size != node_count
     :unknown_node(at) => 0 <= at < links.size
       and are_within(node_count, links[..at])
       and not are_within(node_count, [links[at]])
-    :repeated_node(_) | :unknown_closed_node(_) => false
+    :unknown_closed_node(at) => 0 <= at < closed.size
+      and are_nodes(node_count, closed[..at])
+      and not (0 <= closed[at] < node_count)
+    :repeated_node(_) => false
   }
 }
 
-// The fault is in the closed list, and the index is that of the first entry that isn't a node.
-pub spec fn Problem.is_true_of_closed(self, node_count: Int, closed: [Int]) -> Bool {
-  self is :unknown_closed_node(at)
-    and 0 <= at < closed.size
-    and are_nodes(node_count, closed[..at])
-    and not (0 <= closed[at] < node_count)
-}
-
-pub spec fn is_valid_named_input<Node: Key + Copy + Owned>(
-  nodes: [Node],
-  links: [(Node, Node)],
-  scores: [Int],
-) -> Bool {
-  are_distinct(nodes, nodes.size) and is_valid_input(nodes.size, numbered(nodes, links), scores)
-}
-
 // The same, and the index of a repeated name is that of the first repeat.
-pub spec fn Problem.is_true_of_named<Node: Key + Copy + Owned>(
+pub spec fn Problem.describes_named<Node: Key + Copy + Owned>(
   self,
   nodes: [Node],
   links: [(Node, Node)],
   scores: [Int],
+  closed: [Node],
 ) -> Bool {
   if self is :repeated_node(at) {
     0 <= at < nodes.size and are_distinct(nodes, at) and nodes[..at].has(nodes[at])
   } else {
-    @is_true_of(nodes.size, numbered(nodes, links), scores)
+    @describes(nodes.size, numbered(nodes, links), scores, numbers_of(nodes, closed))
   }
 }
 
@@ -78,10 +90,7 @@ fn number_input<Node: Key + Copy + Owned>(
     == (are_distinct(nodes, nodes.size)
       and are_within(nodes.size, numbered(nodes, links))
       and are_nodes(nodes.size, numbers_of(nodes, closed)))
-  claim if fails Problem(problem) {
-    problem.is_true_of_named(nodes, links, [])
-      or problem.is_true_of_closed(nodes.size, numbers_of(nodes, closed))
-  }
+  claim if fails Problem(problem) { problem.describes_named(nodes, links, [], closed) }
 
   claim never fails :wrong_score_count
   claim if succeeds {

@@ -32,10 +32,8 @@ pub fn repair_directed_priced(
   scores: [Int] = [],
   closed: [Int] = [],
 ) -> PricedDirectedRepair<Int> fails Problem {
-  claim succeeds == (is_valid_input(node_count, links, scores) and are_nodes(node_count, closed))
-  claim if fails Problem(problem) {
-    problem.is_true_of(node_count, links, scores) or problem.is_true_of_closed(node_count, closed)
-  }
+  claim succeeds == is_acceptable(node_count, links, scores, closed)
+  claim if fails Problem(problem) { problem.describes(node_count, links, scores, closed) }
 
   claim if succeeds { needs_one_way(node_count, links, result.additions.size) }
   claim if succeeds { result.additions.size == result.lower_bound() }
@@ -97,10 +95,8 @@ pub fn repair_undirected_priced(
   scores: [Int] = [],
   closed: [Int] = [],
 ) -> PricedUndirectedRepair<Int> fails Problem {
-  claim succeeds == (is_valid_input(node_count, links, scores) and are_nodes(node_count, closed))
-  claim if fails Problem(problem) {
-    problem.is_true_of(node_count, links, scores) or problem.is_true_of_closed(node_count, closed)
-  }
+  claim succeeds == is_acceptable(node_count, links, scores, closed)
+  claim if fails Problem(problem) { problem.describes(node_count, links, scores, closed) }
 
   claim if succeeds { needs_two_way(node_count, links, result.additions.size) }
   claim if succeeds { result.additions.size == result.lower_bound() }
@@ -143,13 +139,8 @@ pub fn repair_directed_named_priced<Node: Key + Copy + Owned>(
   scores: [Int] = [],
   closed: [Node] = [],
 ) -> PricedDirectedRepair<Node> fails Problem {
-  claim succeeds
-    == (is_valid_named_input(nodes, links, scores)
-      and are_nodes(nodes.size, numbers_of(nodes, closed)))
-  claim if fails Problem(problem) {
-    problem.is_true_of_named(nodes, links, scores)
-      or problem.is_true_of_closed(nodes.size, numbers_of(nodes, closed))
-  }
+  claim succeeds == is_acceptable_named(nodes, links, scores, closed)
+  claim if fails Problem(problem) { problem.describes_named(nodes, links, scores, closed) }
 
   claim if succeeds { result.additions.size == result.lower_bound() }
   claim if succeeds {
@@ -200,13 +191,8 @@ pub fn repair_undirected_named_priced<Node: Key + Copy + Owned>(
   scores: [Int] = [],
   closed: [Node] = [],
 ) -> PricedUndirectedRepair<Node> fails Problem {
-  claim succeeds
-    == (is_valid_named_input(nodes, links, scores)
-      and are_nodes(nodes.size, numbers_of(nodes, closed)))
-  claim if fails Problem(problem) {
-    problem.is_true_of_named(nodes, links, scores)
-      or problem.is_true_of_closed(nodes.size, numbers_of(nodes, closed))
-  }
+  claim succeeds == is_acceptable_named(nodes, links, scores, closed)
+  claim if fails Problem(problem) { problem.describes_named(nodes, links, scores, closed) }
 
   claim if succeeds { result.additions.size == result.lower_bound() }
   claim if succeeds {

@@ -1,4 +1,5 @@
 // A program that relies on the promises about closed nodes. slow/claims.sh releases it.
+// It states each refusal twice, so as to cover the terms of older_terms.stet too.
 
 must not panic
 must terminate
@@ -11,6 +12,12 @@ import fewestlinks/names { numbered, numbered_additions, numbers_of }
 
 fn one_way(count: Size, links: [(Int, Int)], closed: [Int]) -> DirectedRepair<Int> fails Problem {
   claim succeeds == (fewestlinks.is_valid_input(count, links, []) and are_nodes(count, closed))
+  claim succeeds == fewestlinks.is_acceptable(count, links, [], closed)
+  claim if fails Problem(problem) { problem.describes(count, links, [], closed) }
+  claim if fails Problem(problem) {
+    problem.is_true_of(count, links, []) or problem.is_true_of_closed(count, closed)
+  }
+
   claim if succeeds {
     has_best_ends_one_way(count, links, [], closed, pairs(result.additions))
   }
@@ -33,6 +40,16 @@ fn two_way_priced(
   links: [(Text, Text)],
   closed: [Text],
 ) -> PricedUndirectedRepair<Text> fails Problem {
+  claim succeeds
+    == (fewestlinks.is_valid_named_input(places, links, [])
+      and are_nodes(places.size, numbers_of(places, closed)))
+  claim succeeds == fewestlinks.is_acceptable_named(places, links, [], closed)
+  claim if fails Problem(problem) { problem.describes_named(places, links, [], closed) }
+  claim if fails Problem(problem) {
+    problem.is_true_of_named(places, links, [])
+      or problem.is_true_of_closed(places.size, numbers_of(places, closed))
+  }
+
   claim if succeeds {
     spec plain = fewestlinks.repair_undirected(
       places.size,
