@@ -15,7 +15,7 @@ import ./directed
 import ./meaning {
   all_reach_all, are_nodes, are_within, hangs_by, has_best_ends_one_way, has_best_ends_two_way,
   have_open_nodes, is_sink, is_source, join_real_nodes, keep_off, lists_exactly, needs_one_way,
-  needs_two_way, scores_best_one_way, scores_best_two_way, survives_any_loss,
+  needs_two_way, survives_any_loss,
 }
 import ./names {
   are_distinct, are_same_groups, are_same_links, name_groups, name_links, name_priced_links,
@@ -97,10 +97,6 @@ pub fn repair_directed(
   claim if succeeds and all_reach_all(node_count, links) { result.additions.is_empty() }
   claim if succeeds {
     has_best_ends_one_way(node_count, links, scores, closed, pairs(result.additions))
-  }
-
-  claim if succeeds and closed.is_empty() {
-    scores_best_one_way(node_count, links, scores, pairs(result.additions))
   }
 
   // A frozen page is never touched, unless a source or a sink has no other kind.
@@ -185,10 +181,6 @@ pub fn repair_undirected(
   claim if succeeds and survives_any_loss(node_count, links) { result.additions.is_empty() }
   claim if succeeds {
     has_best_ends_two_way(node_count, links, scores, closed, pairs(result.additions))
-  }
-
-  claim if succeeds and closed.is_empty() {
-    scores_best_two_way(node_count, links, scores, pairs(result.additions))
   }
 
   // A full switch never gets a cable if as few cables, none of them parallel, could do without it.

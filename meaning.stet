@@ -126,7 +126,9 @@ pub spec fn total_score(scores: [Int], links: [(Int, Int)]) -> Int {
   links.sum(link => score_of(scores, link.0)) + links.sum(link => score_of(scores, link.1))
 }
 
-// No list of as many one-way links lets every node reach every other, and scores higher.
+// No list of as many one-way links lets every node reach every other, and scores higher. This is
+// `has_best_ends_one_way` with no node closed. It stays for users' programs, and the plan claims it
+// of its weights.
 pub spec fn scores_best_one_way(
   node_count: Int,
   links: [(Int, Int)],
@@ -143,7 +145,8 @@ pub spec fn scores_best_one_way(
 }
 
 // No list of as many two-way links lets the network survive any one loss, and scores higher. Unless
-// there are just two nodes, the lists that have a parallel link don't count.
+// there are just two nodes, the lists that have a parallel link don't count. This is
+// `has_best_ends_two_way` with no node closed, and stays for the same reasons.
 pub spec fn scores_best_two_way(
   node_count: Int,
   links: [(Int, Int)],

@@ -40,12 +40,8 @@ pub proof fn heaviest_is_best_one_way(
   require added.size <= max_size,
     scores_best_one_way(node_count, links, preferences.weights(), added)
   claim has_best_ends_one_way(node_count, links, preferences.scores, preferences.closed, added)
-  claim if preferences.closed.size == 0 {
-    scores_best_one_way(node_count, links, preferences.scores, added)
-  }
 
   better_ends_weigh_more(preferences, added)
-  keeping_off_counts_none(preferences.closed)
 }
 
 pub proof fn heaviest_is_best_two_way(
@@ -57,12 +53,8 @@ pub proof fn heaviest_is_best_two_way(
   require added.size <= max_size,
     scores_best_two_way(node_count, links, preferences.weights(), added)
   claim has_best_ends_two_way(node_count, links, preferences.scores, preferences.closed, added)
-  claim if preferences.closed.size == 0 {
-    scores_best_two_way(node_count, links, preferences.scores, added)
-  }
 
   better_ends_weigh_more(preferences, added)
-  keeping_off_counts_none(preferences.closed)
 }
 
 pub proof fn keeping_off_counts_none(closed: [Int]) {
