@@ -8,7 +8,8 @@ import ./changes {
 }
 import ./condensed { Condensed }
 import ./meaning { all_reach_all, are_within, closed_ends, join_real_nodes, reaches, total_score }
-import ./onward { Onward, can_rotate }
+import ./handing_round { can_hand_round }
+import ./onward { Onward }
 import ./pieces { Pieces }
 import ./preferences { Preferences }
 import ./proofs/detours { only_detours_serve }
@@ -189,7 +190,7 @@ fn best_partners<Node: Copy + Owned>(
   proved require first < added.size <= nodes.size and is_repair(nodes.size, links, added, :one_way)
   proved require survey.is_of(nodes.size, links, added)
   spec is_quoted = survey.quotes.fit(added, prices_of(nodes, price))
-  claim if result is some((second, third)) { can_rotate(added.size, first, second, third) }
+  claim if result is some((second, third)) { can_hand_round(added.size, first, second, third) }
   claim not is_quoted
     or if result is some((second, third)) {
       not is_no_use(nodes.size, links, added, first, second, third, prices)
@@ -228,7 +229,7 @@ fn best_partners<Node: Copy + Owned>(
   var traps = onward.no_traps(), best: (Int, Int)? = none, to_beat = 0
   for i, (second, most) in seconds {
     invariant onward.are_traps(traps)
-      and (best is not some((a, b)) or can_rotate(added.size, first, a, b))
+      and (best is not some((a, b)) or can_hand_round(added.size, first, a, b))
     invariant not is_quoted
       or is_found_or_open(nodes.size, links, added, first, best, to_beat, prices)
     invariant are_pieces_without(pieces, nodes.size, links, added, first)
@@ -242,7 +243,7 @@ fn best_partners<Node: Copy + Owned>(
     spec was = best
     for j, (third, last) in thirds {
       invariant onward.are_traps(traps)
-        and (best is not some((a, b)) or can_rotate(added.size, first, a, b))
+        and (best is not some((a, b)) or can_hand_round(added.size, first, a, b))
       invariant not is_quoted
         or is_found_or_open(nodes.size, links, added, first, best, to_beat, prices)
       invariant are_pieces_without(pieces, nodes.size, links, added, first)
@@ -332,7 +333,8 @@ fn is_stranded(
   second: Int,
   third: Int,
 ) -> Bool {
-  proved require can_rotate(added.size, first, second, third) and are_within(graph.size(), added)
+  proved require can_hand_round(added.size, first, second, third)
+    and are_within(graph.size(), added)
   proved require are_pieces_without(found, graph.size(), graph.links, added, first)
   claim if result {
     not all_reach_all(graph.size(), graph.links + handed_round(added, first, second, third))

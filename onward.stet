@@ -6,6 +6,7 @@ part proofs/onward
 import bitset { BitSet }
 import ./changes { handed_round }
 import ./condensed { Condensed }
+import ./handing_round { can_hand_round, hand_round }
 import ./meaning { all_reach_all, are_within, reaches }
 import ./proofs/detours { all_routes_remain, routes_remain }
 import ./proofs/routes
@@ -72,11 +73,10 @@ internal fn Onward.replace(edit self, graph: Condensed, changed: [(Int, Int)], a
 }
 
 internal fn Onward.hand_round(edit self, first: Size, second: Size, third: Size) {
-  proved require can_rotate(@added.size, first, second, third)
+  proved require can_hand_round(@added.size, first, second, third)
   claim @links == old @links and @added == handed_round(old @added, first, second, third)
 
-  @next.swap(first, second)
-  @next.swap(second, third)
+  hand_round(edit @next, first, second, third)
   @added = proof_only(handed_round(@added, first, second, third))
 }
 
@@ -110,13 +110,17 @@ internal fn Onward.allows(
   edit traps: Traps,
   node_count: ProofOnly<Int>,
 ) -> Bool {
-  proved require can_rotate(@added.size, first, second, third) and @are_traps(traps)
+  proved require can_hand_round(@added.size, first, second, third) and @are_traps(traps)
   proved require are_within(node_count, @added) and all_reach_all(node_count, @links + @added)
   claim @are_traps(traps)
   claim result == all_reach_all(node_count, @links + handed_round(@added, first, second, third))
 
-  // It's the same change, whichever link is named first.
   spec all = @links + handed_round(@added, first, second, third)
+
+  // It's the same change whichever link is named first, and each link has a turn at that, in which
+  // it has to get back to its old destination. A trade has just two turns. It lists one twice,
+  // which changes no answer, so that both arrays have the same size and no list has to be
+  // allocated.
   turns = if second == third {
     [(first, second, second), (second, first, first), (first, second, second)]
   } else {
@@ -128,6 +132,7 @@ internal fn Onward.allows(
     if @falls_into(traps, a, b, c, node_count) { return false }
   }
 
+  // One failed turn is enough, so start with the one that failed last for this second link.
   likeliest = if traps.last_second == second { traps.last_turn } else { 0 }
   for tried in 0..3 {
     invariant @are_traps(traps) and every earlier in 0..tried {
@@ -158,7 +163,7 @@ fn Onward.falls_into(
   third: Size,
   node_count: ProofOnly<Int>,
 ) -> Bool {
-  proved require can_rotate(@added.size, first, second, third) and @are_traps(traps)
+  proved require can_hand_round(@added.size, first, second, third) and @are_traps(traps)
   proved require are_within(node_count, @added)
   claim if result {
     not all_reach_all(node_count, @links + handed_round(@added, first, second, third))
@@ -185,7 +190,7 @@ fn Onward.gets_back(
   edit traps: Traps,
   node_count: ProofOnly<Int>,
 ) -> Bool {
-  proved require can_rotate(@added.size, first, second, third) and @are_traps(traps)
+  proved require can_hand_round(@added.size, first, second, third) and @are_traps(traps)
   proved require are_within(node_count, @added)
   spec all = @links + handed_round(@added, first, second, third)
   claim @are_traps(traps)

@@ -5,7 +5,7 @@
 import ./additions { ask_price }
 import ./changes { Prices, handed_round, prices_of }
 import ./meaning { are_within }
-import ./onward { can_rotate }
+import ./handing_round { can_hand_round, hand_round }
 
 // The prices of this many links take 4 MB. Those of a longer repair are asked for each time.
 const most_kept = 1024
@@ -88,15 +88,12 @@ internal fn Quotes.hand_round(
   second: Size,
   third: Size,
 ) {
-  proved require can_rotate(added.size, first, second, third) and @cover(added.size)
+  proved require can_hand_round(added.size, first, second, third) and @cover(added.size)
   claim every prices: Prices {
     if (old self).fit(added, prices) { @fit(handed_round(added, first, second, third), prices) }
   }
 
-  for from in 0..@rows.size {
-    @rows[from].swap(first, second)
-    @rows[from].swap(second, third)
-  }
+  for from in 0..@rows.size { hand_round(edit @rows[from], first, second, third) }
 }
 
 fn row_for<Node: Copy + Owned>(

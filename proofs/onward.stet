@@ -9,15 +9,6 @@ spec fn are_next(links: [(Int, Int)], added: [(Int, Int)], node: Int, set: BitSe
   }
 }
 
-// They're the indexes of three links, or of two if the second and third are the same.
-pub spec fn can_rotate(count: Int, first: Int, second: Int, third: Int) -> Bool {
-  0 <= first < count
-    and 0 <= second < count
-    and 0 <= third < count
-    and second != first
-    and third != first
-}
-
 // The link whose destination this one gets.
 spec fn giver(at: Int, first: Int, second: Int, third: Int) -> Int {
   if at == first { second } else if at == third { first } else if at == second { third } else { at }
@@ -39,7 +30,7 @@ pub spec fn Onward.are_traps(self, traps: Traps) -> Bool {
 }
 
 proof fn turns_agree(added: [(Int, Int)], first: Int, second: Int, third: Int) {
-  require can_rotate(added.size, first, second, third)
+  require can_hand_round(added.size, first, second, third)
 
   spec changed = handed_round(added, first, second, third)
   claim if second == third {
@@ -52,7 +43,7 @@ proof fn turns_agree(added: [(Int, Int)], first: Int, second: Int, third: Int) {
 
 // A route that gets to a link goes on to its new destination, and to the links after that.
 proof fn leads_on(onward: Onward, first: Int, second: Int, third: Int, at: Int) {
-  require can_rotate(onward.added.size, first, second, third), 0 <= at < onward.added.size
+  require can_hand_round(onward.added.size, first, second, third), 0 <= at < onward.added.size
 
   spec all = onward.links + handed_round(onward.added, first, second, third)
   spec start = onward.added[first].0
@@ -82,7 +73,8 @@ proof fn shut_trap_fails(
   second: Int,
   third: Int,
 ) {
-  require can_rotate(onward.added.size, first, second, third), are_within(node_count, onward.added)
+  require can_hand_round(onward.added.size, first, second, third),
+    are_within(node_count, onward.added)
   require trap.has(first), not trap.has(third)
   require every at in 0..onward.next.size {
     every other: Int {
