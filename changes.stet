@@ -12,7 +12,8 @@ import ./meaning {
 }
 
 // What the user's function says for each two nodes, by their numbers. No saving is worth another
-// end at one of the `closed` nodes.
+// end at one of the `closed` nodes. That list stays here, and isn't an argument of each term as the
+// scores are, because users' programs call the terms this way. The code has it in Preferences.
 pub spec data Prices { rows: List<List<u32>>, closed: List<Int> = [] }
 
 pub spec fn prices_of<Node: Copy + Owned>(nodes: [Node], price: fn(Node, Node) -> u32) -> Prices {

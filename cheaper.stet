@@ -2,17 +2,17 @@
 
 import ./additions { Direction, NewLink, PricedLink, flag_parallel, pairs, with_prices }
 import ./changes {
-  Prices, improves, is_priced_repair, is_repair, is_settled, prices_of, resists_handing_round,
-  resists_pairing, resists_replacing, total_price,
+  Prices, is_priced_repair, is_repair, is_settled, prices_of, resists_handing_round,
+  resists_pairing, total_price,
 }
 import ./cheaper_directed { Survey, leads_nowhere, one_link_saves_most }
-import ./cheaper_undirected { unflagged_are_new }
+import ./cheaper_undirected { no_trade_is_better, no_trade_works, unflagged_are_new }
 import ./directed { shortest_wastes_nothing }
 import ./meaning {
-  are_nodes, closed_ends, has_best_ends_one_way, has_best_ends_two_way, has_better_ends, score_of,
-  total_score,
+  are_nodes, has_best_ends_one_way, has_best_ends_two_way, has_better_ends, score_of, total_score,
 }
 import ./preferences { Preferences }
+import ./proofs/progress { is_improvement, is_irreplaceable }
 import ./proofs/shortest { is_fewest }
 
 // Starts from the unpriced repair's links. `nodes` has the names that `price` is given.
@@ -45,7 +45,9 @@ internal fn priced_additions<Node: Copy + Owned>(
   )
 
   start = unpriced.map(link => (link.from, link.to))
-  added = settle(links, start, Preferences(nodes.size, scores, closed), direction, nodes, price)
+  preferences = Preferences(nodes.size, scores, closed)
+  added = settle(links, start, preferences, direction, nodes, price)
+  proof all_were_tried(nodes.size, links, added, preferences, direction, prices_of(nodes, price))
   prove not has_better_ends(added, start, scores, closed)
   flagged = flag_parallel(nodes.size, links, added, direction)
   proof if direction == :one_way {
@@ -69,14 +71,16 @@ fn settle<Node: Copy + Owned>(
   nodes: [Node],
   price: fn(Node, Node) -> u32,
 ) -> List<(Int, Int)> {
-  spec prices = prices_of(nodes, price).closing(preferences.closed)
-  spec scores = preferences.scores
+  spec prices = prices_of(nodes, price)
   proved require is_fewest(nodes.size, links, start.size, direction)
     and preferences.covers(nodes.size)
   proved require is_repair(nodes.size, links, start, direction)
   claim result.size == start.size and is_repair(nodes.size, links, result, direction)
-  claim result == start or improves(result, start, scores, direction, prices)
-  claim is_settled(nodes.size, links, result, scores, direction, prices)
+  claim result == start
+    or is_improvement(nodes.size, links, result, start, preferences, direction, prices)
+  claim every at in 0..result.size {
+    was_tried(nodes.size, links, result, at, preferences, direction, prices)
+  }
 
   var survey: Survey? = if direction == :one_way {
     Survey.new(links, start, nodes, price)
@@ -89,10 +93,11 @@ fn settle<Node: Copy + Owned>(
     invariant added.size == is_due.size == start.size
       and is_repair(nodes.size, links, added, direction)
     invariant is_up_to_date(survey, nodes.size, links, added, direction, prices_of(nodes, price))
-    invariant added == start or improves(added, start, scores, direction, prices)
+    invariant added == start
+      or is_improvement(nodes.size, links, added, start, preferences, direction, prices)
     decreases (
       total_price(added, direction, prices),
-      added.size * (1 << 64) - total_score(scores, added),
+      added.size * (1 << 64) - total_score(preferences.scores, added),
       if is_due.all(flag => flag) { 0 } else { 1 },
     )
 
@@ -100,10 +105,10 @@ fn settle<Node: Copy + Owned>(
     for at, flag in is_due {
       invariant added.size == start.size and is_repair(nodes.size, links, added, direction)
       invariant is_up_to_date(survey, nodes.size, links, added, direction, prices_of(nodes, price))
-      invariant improves(added, before, scores, direction, prices)
+      invariant is_improvement(nodes.size, links, added, before, preferences, direction, prices)
         or (added == before and every tried in 0..at {
           if is_due[tried] {
-            was_tried(nodes.size, links, before, tried, scores, direction, prices)
+            was_tried(nodes.size, links, before, tried, preferences, direction, prices)
           }
         })
 
@@ -126,13 +131,10 @@ fn settle<Node: Copy + Owned>(
     }
 
     // The search ends, since the price can't fall forever and nor can the score rise.
-    proof totals_are_bounded(added, scores, direction, prices)
-    proof totals_are_bounded(before, scores, direction, prices)
+    proof totals_are_bounded(added, preferences.scores, direction, prices)
+    proof totals_are_bounded(before, preferences.scores, direction, prices)
     is_quiet = added == before
-    if is_quiet and is_due.all(flag => flag) {
-      proof all_were_tried(nodes.size, links, added, scores, direction, prices)
-      return added
-    }
+    if is_quiet and is_due.all(flag => flag) { return added }
 
     is_due = List.filled_by(start.size, at => is_quiet or added[at] != before[at])
   }
@@ -174,36 +176,44 @@ spec fn was_tried(
   links: [(Int, Int)],
   added: [(Int, Int)],
   at: Int,
-  scores: [Int],
+  preferences: Preferences,
   direction: Direction,
   prices: Prices,
 ) -> Bool {
-  resists_replacing(node_count, links, added, at, scores, direction, prices) and match direction {
-    :one_way => leads_nowhere(node_count, links, added, at, prices)
-    :two_way => resists_pairing(node_count, links, added, at, scores, prices)
-  }
+  is_irreplaceable(node_count, links, added, at, preferences, direction, prices)
+    and match direction {
+      :one_way => leads_nowhere(node_count, links, added, at, prices)
+      :two_way => no_trade_works(node_count, links, added, at, prices)
+    }
 }
 
 proof fn all_were_tried(
   node_count: Int,
   links: [(Int, Int)],
   added: [(Int, Int)],
-  scores: [Int],
+  preferences: Preferences,
   direction: Direction,
   prices: Prices,
 ) {
   require is_repair(node_count, links, added, direction)
   require every at in 0..added.size {
-    was_tried(node_count, links, added, at, scores, direction, prices)
+    was_tried(node_count, links, added, at, preferences, direction, prices)
   }
 
-  claim is_settled(node_count, links, added, scores, direction, prices)
+  spec with_closed = prices.closing(preferences.closed)
+  claim is_settled(node_count, links, added, preferences.scores, direction, with_closed)
 
   if direction == :one_way {
     prove every at in 0..added.size {
-      resists_handing_round(node_count, links, added, at, scores, prices)
+      resists_handing_round(node_count, links, added, at, preferences.scores, with_closed)
     } by {
-      one_link_saves_most(node_count, links, added, at, scores, prices)
+      one_link_saves_most(node_count, links, added, at, preferences, prices)
+    }
+  } else {
+    prove every at in 0..added.size {
+      resists_pairing(node_count, links, added, at, preferences.scores, with_closed)
+    } by {
+      no_trade_is_better(node_count, links, added, at, preferences, prices)
     }
   }
 }

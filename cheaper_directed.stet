@@ -3,20 +3,21 @@
 part proofs/cheaper_directed
 
 import ./changes {
-  Prices, handed_round, is_better_repair, is_repair, price_of, prices_of, resists_handing_round,
-  resists_replacing, total_price,
+  Prices, handed_round, improves, is_repair, price_of, prices_of, resists_handing_round,
+  total_price,
 }
 import ./condensed { Condensed }
 import ./meaning { all_reach_all, are_within, closed_ends, join_real_nodes, reaches, total_score }
-import ./handing_round { can_hand_round }
+import ./handing_round { after_handing_round, can_hand_round }
 import ./onward { Onward }
 import ./pieces { Pieces }
 import ./preferences { Preferences }
 import ./proofs/detours { only_detours_serve }
 import ./proofs/routes
+import ./proofs/progress { is_improvement, is_irreplaceable }
 import ./proofs/shortest { is_fewest }
 import ./quotes { Quotes }
-import ./replacement { beats, better_link, one_link_decides }
+import ./replacement { after_replacing, beats, better_link, one_link_decides }
 
 // One price less another.
 type Saving = Int where -(1 << 32) < it < 1 << 32
@@ -67,37 +68,32 @@ internal fn improve<Node: Copy + Owned>(
   nodes: [Node],
   price: fn(Node, Node) -> u32,
 ) -> List<(Int, Int)>? {
-  spec prices = prices_of(nodes, price).closing(preferences.closed)
-  spec scores = preferences.scores
+  spec prices = prices_of(nodes, price)
   proved require at < added.size and preferences.covers(nodes.size)
   proved require survey.is_of(nodes.size, links, added)
   proved require is_fewest(nodes.size, links, added.size, :one_way)
   proved require is_repair(nodes.size, links, added, :one_way)
   claim not (old survey).quotes.fit(added, prices_of(nodes, price))
     or if result is some(better) {
-      better.size == added.size
-        and survey.fits(nodes.size, links, better, prices_of(nodes, price))
-        and is_better_repair(nodes.size, links, better, added, scores, :one_way, prices)
+      survey.fits(nodes.size, links, better, prices_of(nodes, price))
+        and is_improvement(nodes.size, links, better, added, preferences, :one_way, prices)
     } else {
       survey.fits(nodes.size, links, added, prices_of(nodes, price))
-        and resists_replacing(nodes.size, links, added, at, scores, :one_way, prices)
+        and is_irreplaceable(nodes.size, links, added, at, preferences, :one_way, prices)
         and leads_nowhere(nodes.size, links, added, at, prices)
     }
 
-  var changed = copy added
   if replacement_for(survey.graph, added, at, preferences, nodes, price) is some(link) {
-    changed[at] = link
+    changed = after_replacing(added, at, link)
     survey.onward.replace(survey.graph, changed, at)
     survey.quotes.replace(proof_only(added), changed, at, nodes, price)
     return changed
   }
 
-  (second, third) = try best_partners(survey, added, at, preferences.closed, nodes, price)
-  changed[second].1 = added[third].1
-  changed[third].1 = added[at].1
-  changed[at].1 = added[second].1
-  prove changed == handed_round(added, at, second, third)
+  (second, third) = try best_partners(survey, added, at, nodes, price)
+  changed = after_handing_round(added, at, second, third)
   proof savings_add_up(nodes.size, added, at, second, third, prices)
+  proof only_prices_change(added, at, second, third, preferences, prices)
   survey.onward.hand_round(at, second, third)
   survey.quotes.hand_round(proof_only(added), at, second, third)
   changed
@@ -112,24 +108,16 @@ fn replacement_for<Node: Copy + Owned>(
   nodes: [Node],
   price: fn(Node, Node) -> u32,
 ) -> (Int, Int)? {
-  spec prices = prices_of(nodes, price).closing(preferences.closed)
-  spec scores = preferences.scores
+  spec prices = prices_of(nodes, price)
   spec links = graph.links
   proved require at < added.size and nodes.size == graph.size() and preferences.covers(nodes.size)
   proved require is_fewest(nodes.size, links, added.size, :one_way)
   proved require is_repair(nodes.size, links, added, :one_way)
   claim if result is some(link) {
-    is_better_repair(
-      nodes.size,
-      links,
-      added.with_item_at(at, link),
-      added,
-      scores,
-      :one_way,
-      prices,
-    )
+    spec changed = added.with_item_at(at, link)
+    is_improvement(nodes.size, links, changed, added, preferences, :one_way, prices)
   } else {
-    resists_replacing(nodes.size, links, added, at, scores, :one_way, prices)
+    is_irreplaceable(nodes.size, links, added, at, preferences, :one_way, prices)
   }
 
   // Another link can do this one's work just if there's a detour by way of it.
@@ -141,9 +129,9 @@ fn replacement_for<Node: Copy + Owned>(
 
   // A better link makes a better repair.
   proof if found is some(link) {
-    one_link_decides(added, at, link, scores, :one_way, prices)
+    one_link_decides(added, at, link, preferences, :one_way, prices)
   } else {
-    no_detour_beats(nodes.size, links, added, at, tails, heads, scores, prices)
+    no_detour_beats(nodes.size, links, added, at, tails, heads, preferences, prices)
   }
 
   found
@@ -181,11 +169,10 @@ fn best_partners<Node: Copy + Owned>(
   survey: Survey,
   added: [(Int, Int)],
   first: Size,
-  closed: ProofOnly<List<Int>>,
   nodes: [Node],
   price: fn(Node, Node) -> u32,
 ) -> (Int, Int)? {
-  spec prices = prices_of(nodes, price).closing(closed)
+  spec prices = prices_of(nodes, price)
   spec links = survey.graph.links
   proved require first < added.size <= nodes.size and is_repair(nodes.size, links, added, :one_way)
   proved require survey.is_of(nodes.size, links, added)

@@ -4,8 +4,7 @@ part proofs/cheaper_undirected
 
 import ./additions { NewLink, are_flagged_exactly, ask_price, flag_parallel, pairs }
 import ./changes {
-  Prices, is_better_repair, is_repair, paired, price_of, prices_of, resists_pairing,
-  resists_replacing, total_price,
+  Prices, improves, is_repair, paired, price_of, prices_of, resists_pairing, total_price,
 }
 import ./forest { Forest, one_piece_survives }
 import ./meaning {
@@ -14,8 +13,9 @@ import ./meaning {
 import ./pieces { Pieces }
 import ./preferences { Preferences }
 import ./proofs/crossings { joins_same_pieces, one_piece_is_all, same_pieces_serve }
+import ./proofs/progress { is_improvement, is_irreplaceable }
 import ./proofs/shortest { is_fewest }
-import ./replacement { beats, better_link, one_link_decides }
+import ./replacement { after_replacing, beats, better_link, one_link_decides }
 
 // The repair after a small change to the link at this index, if there's one that improves it.
 internal fn improve<Node: Copy + Owned>(
@@ -26,17 +26,44 @@ internal fn improve<Node: Copy + Owned>(
   nodes: [Node],
   price: fn(Node, Node) -> u32,
 ) -> List<(Int, Int)>? {
-  spec prices = prices_of(nodes, price).closing(preferences.closed)
-  spec scores = preferences.scores
+  spec prices = prices_of(nodes, price)
   proved require at < added.size and preferences.covers(nodes.size)
   proved require is_fewest(nodes.size, links, added.size, :two_way)
   proved require is_repair(nodes.size, links, added, :two_way)
   claim if result is some(better) {
-    better.size == added.size
-      and is_better_repair(nodes.size, links, better, added, scores, :two_way, prices)
+    is_improvement(nodes.size, links, better, added, preferences, :two_way, prices)
   } else {
-    resists_replacing(nodes.size, links, added, at, scores, :two_way, prices)
-      and resists_pairing(nodes.size, links, added, at, scores, prices)
+    is_irreplaceable(nodes.size, links, added, at, preferences, :two_way, prices)
+      and no_trade_works(nodes.size, links, added, at, prices)
+  }
+
+  if replacement_for(links, added, at, preferences, nodes, price) is some(link) {
+    return after_replacing(added, at, link)
+  }
+
+  trade = try best_trade(links, added, at, nodes, price)
+  proof only_prices_change(added, at, trade.second, trade.is_crossed, preferences, prices)
+  after_trading(added, at, trade)
+}
+
+// The best link to take the place of the one at this index, if any would improve the repair.
+fn replacement_for<Node: Copy + Owned>(
+  links: [(Int, Int)],
+  added: [(Int, Int)],
+  at: Size,
+  preferences: Preferences,
+  nodes: [Node],
+  price: fn(Node, Node) -> u32,
+) -> (Int, Int)? {
+  spec prices = prices_of(nodes, price)
+  proved require at < added.size and preferences.covers(nodes.size)
+  proved require is_fewest(nodes.size, links, added.size, :two_way)
+  proved require is_repair(nodes.size, links, added, :two_way)
+  claim if result is some(link) {
+    spec changed = added.with_item_at(at, link)
+    is_improvement(nodes.size, links, changed, added, preferences, :two_way, prices)
+  } else {
+    is_irreplaceable(nodes.size, links, added, at, preferences, :two_way, prices)
   }
 
   // The lemmas speak of the repair without this link.
@@ -51,50 +78,37 @@ internal fn improve<Node: Copy + Owned>(
 
   proof replacements_are_exact(forest, links, added, at, taken)
   (tails, heads) = (forest.pieces.nodes_with(added[at].0), forest.pieces.nodes_with(added[at].1))
-  link = better_link(tails, heads, added[at], taken, preferences, :two_way, nodes, price) else {
-    proof no_link_beats(forest, links, added, at, taken, scores, prices)
-    better = pair_differently(links, added, at, preferences.closed, nodes, price)
-    proof if better is none {
-      no_trade_is_better(nodes.size, links, added, at, scores, prices)
-    }
-
-    return better
-  }
-
-  var changed = copy added
-  changed[at] = link
+  found = better_link(tails, heads, added[at], taken, preferences, :two_way, nodes, price)
 
   // A better link makes a better repair.
-  prove changed == added.with_item_at(at, link)
-  proof one_link_decides(added, at, link, scores, :two_way, prices)
-  changed
+  proof if found is some(link) {
+    one_link_decides(added, at, link, preferences, :two_way, prices)
+  } else {
+    no_link_beats(forest, links, added, at, taken, preferences, prices)
+  }
+
+  found
 }
 
-// Looks for a cheaper repair in which the link `first` trades an end with another.
-fn pair_differently<Node: Copy + Owned>(
+// Of the ways for the link `first` to trade an end with another and leave a repair, the one that
+// saves most, if any saves at all.
+fn best_trade<Node: Copy + Owned>(
   links: [(Int, Int)],
   added: [(Int, Int)],
   first: Size,
-  closed: ProofOnly<List<Int>>,
   nodes: [Node],
   price: fn(Node, Node) -> u32,
-) -> List<(Int, Int)>? {
-  spec prices = prices_of(nodes, price).closing(closed)
+) -> Trade? {
+  spec prices = prices_of(nodes, price)
   proved require first < added.size and is_fewest(nodes.size, links, added.size, :two_way)
   proved require join_real_nodes(nodes.size, added)
-  claim if result is some(better) {
-    better.size == added.size
-      and is_repair(nodes.size, links, better, :two_way)
-      and closed_ends(closed, better) == closed_ends(closed, added)
+  claim if result is some(trade) { trade.second < added.size and trade.second != first }
+  claim if result is some(trade) {
+    spec better = paired(added, first, trade.second, trade.is_crossed)
+    is_repair(nodes.size, links, better, :two_way)
       and total_price(better, :two_way, prices) < total_price(added, :two_way, prices)
   } else {
-    every second in 0..added.size {
-      every is_crossed: Bool {
-        if is_cheaper(added, first, second, is_crossed, prices) {
-          not is_repair(nodes.size, links, paired(added, first, second, is_crossed), :two_way)
-        }
-      }
-    }
+    no_trade_works(nodes.size, links, added, first, prices)
   }
 
   trades = cheaper_trades(added, first, nodes, price)
@@ -108,13 +122,10 @@ fn pair_differently<Node: Copy + Owned>(
       )
     }
 
-    var changed = copy added
-    (changed[first], changed[trade.second]) =
-      traded(added[first], added[trade.second], trade.is_crossed)
+    changed = after_trading(added, first, trade)
 
     // The trade lowers the total, so there are more than two nodes and no link may be parallel.
-    prove changed == paired(added, first, trade.second, trade.is_crossed)
-    proof only_two_prices_change(nodes.size, added, first, trade.second, trade.is_crossed, prices)
+    proof two_prices_decide(nodes.size, added, first, trade.second, trade.is_crossed, prices)
     prove nodes.size != 2
     flagged = flag_parallel(nodes.size, links, changed, :two_way)
     proof unflagged_are_new(links, flagged)
@@ -122,11 +133,21 @@ fn pair_differently<Node: Copy + Owned>(
 
     forest = Forest(nodes.size, links + changed)
     proof if forest.pieces.count <= 1 { one_piece_survives(forest) }
-    proof if survives_any_loss(nodes.size, links + changed) { one_piece_is_all(forest) }
-    if forest.pieces.count <= 1 { return changed }
+    proof if survives_any_loss(nodes.size, forest.links) { one_piece_is_all(forest) }
+    if forest.pieces.count <= 1 { return trade }
   }
 
   none
+}
+
+fn after_trading(added: [(Int, Int)], first: Size, trade: Trade) -> List<(Int, Int)> {
+  proved require first < added.size and trade.second < added.size
+  claim result == paired(added, first, trade.second, trade.is_crossed)
+
+  var changed = copy added
+  (changed[first], changed[trade.second]) =
+    traded(added[first], added[trade.second], trade.is_crossed)
+  changed
 }
 
 // A way to pair the ends of the first link with those of a second, and how much less it costs.

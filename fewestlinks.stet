@@ -19,7 +19,7 @@ import ./meaning {
 }
 import ./names {
   are_distinct, are_same_groups, are_same_links, name_groups, name_links, name_priced_links,
-  number_of, numbered, numbered_additions, numbers_of, own_numbers,
+  numbered, numbered_additions, numbers_of, own_numbers,
 }
 import ./preferences { Preferences }
 import ./proofs/weights {

@@ -9,7 +9,7 @@ proof fn no_detour_beats(
   at: Int,
   tails: [Int],
   heads: [Int],
-  scores: [Int],
+  preferences: Preferences,
   prices: Prices,
 ) {
   require 0 <= at < added.size, is_fewest(node_count, links, added.size, :one_way)
@@ -23,19 +23,21 @@ proof fn no_detour_beats(
   }
 
   require every from in tails {
-    every to in heads { not beats((from, to), added[at], scores, :one_way, prices) }
+    every to in heads {
+      not beats((from, to), added[at], preferences, :one_way, prices)
+    }
   }
 
-  claim resists_replacing(node_count, links, added, at, scores, :one_way, prices)
+  claim is_irreplaceable(node_count, links, added, at, preferences, :one_way, prices)
 
   only_detours_serve(node_count, links, added, at)
   prove every from in 0..node_count {
     every to in 0..node_count {
       spec changed = added.with_item_at(at, (from, to))
-      not is_better_repair(node_count, links, changed, added, scores, :one_way, prices)
+      not is_improvement(node_count, links, changed, added, preferences, :one_way, prices)
     }
   } by {
-    one_link_decides(added, at, (from, to), scores, :one_way, prices)
+    one_link_decides(added, at, (from, to), preferences, :one_way, prices)
   }
 }
 
@@ -184,7 +186,6 @@ proof fn stranded_fails(
   }
 }
 
-// Handing round keeps the same ends, so only the price changes.
 proof fn savings_add_up(
   node_count: Int,
   added: [(Int, Int)],
@@ -197,7 +198,6 @@ proof fn savings_add_up(
   require second != first, third != first, join_real_nodes(node_count, added)
 
   spec changed = handed_round(added, first, second, third)
-  claim closed_ends(prices.closed, changed) == closed_ends(prices.closed, added)
   claim join_real_nodes(node_count, changed)
     == (added[first].0 != added[second].1
       and added[second].0 != added[third].1
@@ -209,10 +209,23 @@ proof fn savings_add_up(
       - saving_of(added, third, first, prices)
 }
 
-proof fn scores_stay(added: [(Int, Int)], first: Int, second: Int, third: Int, scores: [Int]) {
-  require 0 <= first < added.size, 0 <= second < added.size, 0 <= third < added.size
-  require second != first, third != first
-  claim total_score(scores, handed_round(added, first, second, third)) == total_score(scores, added)
+// Handing round keeps the same ends, so it can only improve the price.
+proof fn only_prices_change(
+  added: [(Int, Int)],
+  first: Int,
+  second: Int,
+  third: Int,
+  preferences: Preferences,
+  prices: Prices,
+) {
+  require can_hand_round(added.size, first, second, third)
+
+  spec changed = handed_round(added, first, second, third)
+  claim improves(changed, added, preferences.scores, :one_way, prices.closing(preferences.closed))
+    == (total_price(changed, :one_way, prices) < total_price(added, :one_way, prices))
+
+  prove closed_ends(preferences.closed, changed) == closed_ends(preferences.closed, added)
+  prove total_score(preferences.scores, changed) == total_score(preferences.scores, added)
 }
 
 // Any change that's cheaper is promising when it starts with the link that saves most.
@@ -221,29 +234,25 @@ pub proof fn one_link_saves_most(
   links: [(Int, Int)],
   added: [(Int, Int)],
   first: Int,
-  scores: [Int],
+  preferences: Preferences,
   prices: Prices,
 ) {
   require 0 <= first < added.size, join_real_nodes(node_count, added)
   require every at in 0..added.size { leads_nowhere(node_count, links, added, at, prices) }
-  claim resists_handing_round(node_count, links, added, first, scores, prices)
+
+  spec with_closed = prices.closing(preferences.closed)
+  claim resists_handing_round(node_count, links, added, first, preferences.scores, with_closed)
 
   prove every second in 0..added.size {
     every third in 0..added.size {
       if second != first and third != first {
-        not is_better_repair(
-          node_count,
-          links,
-          handed_round(added, first, second, third),
-          added,
-          scores,
-          :one_way,
-          prices,
-        )
+        spec changed = handed_round(added, first, second, third)
+        not is_improvement(node_count, links, changed, added, preferences, :one_way, prices)
       }
     }
   } by {
-    scores_stay(added, first, second, third, scores)
+    savings_add_up(node_count, added, first, second, third, prices)
+    only_prices_change(added, first, second, third, preferences, prices)
     prove is_no_use(node_count, links, added, first, second, third, prices)
     if second == third {
       prove is_no_use(node_count, links, added, second, first, first, prices)

@@ -87,18 +87,31 @@ proof fn no_link_beats(
   added: [(Int, Int)],
   at: Int,
   taken: [(Int, Int)],
-  scores: [Int],
+  preferences: Preferences,
   prices: Prices,
 ) {
   require are_replacements(forest, links, added, at, taken)
   require every from in 0..forest.size() {
     every to in 0..forest.size() {
       not (can_replace(forest.pieces, taken, (from, to), added[at])
-        and beats((from, to), added[at], scores, :two_way, prices))
+        and beats((from, to), added[at], preferences, :two_way, prices))
     }
   }
 
-  claim resists_replacing(forest.size(), links, added, at, scores, :two_way, prices)
+  claim is_irreplaceable(forest.size(), links, added, at, preferences, :two_way, prices)
+
+  prove every from in 0..forest.size() {
+    every to in 0..forest.size() {
+      spec changed = added.with_item_at(at, (from, to))
+      not is_improvement(forest.size(), links, changed, added, preferences, :two_way, prices)
+    }
+  } by {
+    one_link_decides(added, at, (from, to), preferences, :two_way, prices)
+
+    // A link is as good either way round.
+    prove beats((from, to), added[at], preferences, :two_way, prices)
+      == beats((to, from), added[at], preferences, :two_way, prices)
+  }
 }
 
 // This pairing makes no self-loop, and its two links cost less than the old two.
@@ -135,7 +148,7 @@ spec fn lists_trades(
   }
 }
 
-proof fn only_two_prices_change(
+proof fn two_prices_decide(
   node_count: Int,
   added: [(Int, Int)],
   first: Int,
@@ -147,7 +160,6 @@ proof fn only_two_prices_change(
   require join_real_nodes(node_count, added)
 
   spec changed = paired(added, first, second, is_crossed)
-  claim closed_ends(prices.closed, changed) == closed_ends(prices.closed, added)
   claim is_cheaper(added, first, second, is_crossed, prices)
     == (join_real_nodes(node_count, changed)
       and total_price(changed, :two_way, prices) < total_price(added, :two_way, prices))
@@ -159,42 +171,65 @@ pub proof fn unflagged_are_new(links: [(Int, Int)], flagged: [NewLink<Int>]) {
 }
 
 // Pairing differently keeps the same ends, so it can only improve the price.
-proof fn no_trade_is_better(
+proof fn only_prices_change(
+  added: [(Int, Int)],
+  first: Int,
+  second: Int,
+  is_crossed: Bool,
+  preferences: Preferences,
+  prices: Prices,
+) {
+  require 0 <= first < added.size, 0 <= second < added.size, first != second
+
+  spec changed = paired(added, first, second, is_crossed)
+  claim improves(changed, added, preferences.scores, :two_way, prices.closing(preferences.closed))
+    == (total_price(changed, :two_way, prices) < total_price(added, :two_way, prices))
+
+  prove closed_ends(preferences.closed, changed) == closed_ends(preferences.closed, added)
+  prove total_score(preferences.scores, changed) == total_score(preferences.scores, added)
+}
+
+// No cheaper pairing of this link with another leaves a repair.
+pub spec fn no_trade_works(
   node_count: Int,
   links: [(Int, Int)],
   added: [(Int, Int)],
   first: Int,
-  scores: [Int],
   prices: Prices,
-) {
-  require 0 <= first < added.size, join_real_nodes(node_count, added)
-  require every second in 0..added.size {
+) -> Bool {
+  opaque
+  every second in 0..added.size {
     every is_crossed: Bool {
       if is_cheaper(added, first, second, is_crossed, prices) {
         not is_repair(node_count, links, paired(added, first, second, is_crossed), :two_way)
       }
     }
   }
+}
 
-  claim resists_pairing(node_count, links, added, first, scores, prices)
+pub proof fn no_trade_is_better(
+  node_count: Int,
+  links: [(Int, Int)],
+  added: [(Int, Int)],
+  first: Int,
+  preferences: Preferences,
+  prices: Prices,
+) {
+  require 0 <= first < added.size, join_real_nodes(node_count, added)
+  require no_trade_works(node_count, links, added, first, prices)
+
+  spec with_closed = prices.closing(preferences.closed)
+  claim resists_pairing(node_count, links, added, first, preferences.scores, with_closed)
 
   prove every second in 0..added.size {
     every is_crossed: Bool {
+      spec changed = paired(added, first, second, is_crossed)
       if second != first {
-        not is_better_repair(
-          node_count,
-          links,
-          paired(added, first, second, is_crossed),
-          added,
-          scores,
-          :two_way,
-          prices,
-        )
+        not is_improvement(node_count, links, changed, added, preferences, :two_way, prices)
       }
     }
   } by {
-    only_two_prices_change(node_count, added, first, second, is_crossed, prices)
-    prove total_score(scores, paired(added, first, second, is_crossed))
-      == total_score(scores, added)
+    two_prices_decide(node_count, added, first, second, is_crossed, prices)
+    only_prices_change(added, first, second, is_crossed, preferences, prices)
   }
 }
