@@ -14,6 +14,7 @@ import ./meaning {
 import ./preferences { Preferences }
 import ./proofs/progress { is_improvement, is_irreplaceable }
 import ./proofs/shortest { is_fewest }
+import ./quotes { costs_of }
 
 // Starts from the unpriced repair's links. `nodes` has the names that `price` is given.
 internal fn priced_additions<Node: Copy + Owned>(
@@ -182,7 +183,7 @@ spec fn was_tried(
 ) -> Bool {
   is_irreplaceable(node_count, links, added, at, preferences, direction, prices)
     and match direction {
-      :one_way => leads_nowhere(node_count, links, added, at, prices)
+      :one_way => leads_nowhere(node_count, links, added, at, costs_of(added, prices))
       :two_way => no_trade_works(node_count, links, added, at, prices)
     }
 }

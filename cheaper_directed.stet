@@ -16,7 +16,7 @@ import ./proofs/detours { only_detours_serve }
 import ./proofs/routes
 import ./proofs/progress { is_improvement, is_irreplaceable }
 import ./proofs/shortest { is_fewest }
-import ./quotes { Quotes }
+import ./quotes { Costs, Quotes, costs_of }
 import ./replacement { after_replacing, beats, better_link, one_link_decides }
 
 // One price less another.
@@ -73,14 +73,14 @@ internal fn improve<Node: Copy + Owned>(
   proved require survey.is_of(nodes.size, links, added)
   proved require is_fewest(nodes.size, links, added.size, :one_way)
   proved require is_repair(nodes.size, links, added, :one_way)
-  claim not (old survey).quotes.fit(added, prices_of(nodes, price))
+  claim not (old survey).quotes.fit(added, prices)
     or if result is some(better) {
-      survey.fits(nodes.size, links, better, prices_of(nodes, price))
+      survey.fits(nodes.size, links, better, prices)
         and is_improvement(nodes.size, links, better, added, preferences, :one_way, prices)
     } else {
-      survey.fits(nodes.size, links, added, prices_of(nodes, price))
+      survey.fits(nodes.size, links, added, prices)
         and is_irreplaceable(nodes.size, links, added, at, preferences, :one_way, prices)
-        and leads_nowhere(nodes.size, links, added, at, prices)
+        and leads_nowhere(nodes.size, links, added, at, costs_of(added, prices))
     }
 
   if replacement_for(survey.graph, added, at, preferences, nodes, price) is some(link) {
@@ -172,18 +172,16 @@ fn best_partners<Node: Copy + Owned>(
   nodes: [Node],
   price: fn(Node, Node) -> u32,
 ) -> (Int, Int)? {
-  spec prices = prices_of(nodes, price)
+  spec costs = survey.quotes.costs(added, prices_of(nodes, price))
   spec links = survey.graph.links
   proved require first < added.size <= nodes.size and is_repair(nodes.size, links, added, :one_way)
   proved require survey.is_of(nodes.size, links, added)
-  spec is_quoted = survey.quotes.fit(added, prices_of(nodes, price))
   claim if result is some((second, third)) { can_hand_round(added.size, first, second, third) }
-  claim not is_quoted
-    or if result is some((second, third)) {
-      not is_no_use(nodes.size, links, added, first, second, third, prices)
-    } else {
-      leads_nowhere(nodes.size, links, added, first, prices)
-    }
+  claim if result is some((second, third)) {
+    not is_no_use(nodes.size, links, added, first, second, third, costs)
+  } else {
+    leads_nowhere(nodes.size, links, added, first, costs)
+  }
 
   Survey { graph, onward, quotes } = survey
   now = List.filled_by(added.size, at => quotes.get(added, at, at, nodes, price))
@@ -193,21 +191,19 @@ fn best_partners<Node: Copy + Owned>(
   thirds = best_first(
     List.filled_by(added.size, at => saving(now[at], quotes, added, at, first, nodes, price))
   )
-  prove not is_quoted or every at, cost in now { cost == price_of(added[at], :one_way, prices) }
-  prove not is_quoted
-    or lists_savings(
-      seconds,
-      added.size,
-      at => added[first].0 != added[at].1,
-      at => saving_of(added, first, at, prices),
-    )
-  prove not is_quoted
-    or lists_savings(
-      thirds,
-      added.size,
-      at => added[at].0 != added[first].1,
-      at => saving_of(added, at, first, prices),
-    )
+  prove every at, cost in now { cost == costs.get(at, at) }
+  prove lists_savings(
+    seconds,
+    added.size,
+    at => added[first].0 != added[at].1,
+    at => saving_of(first, at, costs),
+  )
+  prove lists_savings(
+    thirds,
+    added.size,
+    at => added[at].0 != added[first].1,
+    at => saving_of(at, first, costs),
+  )
 
   // Once a change has failed, many more may, at up to a step for each pair of links. If the graph
   // is small beside that, it's quicker to rule them out by its pieces without the first link.
@@ -217,12 +213,11 @@ fn best_partners<Node: Copy + Owned>(
   for i, (second, most) in seconds {
     invariant onward.are_traps(traps)
       and (best is not some((a, b)) or can_hand_round(added.size, first, a, b))
-    invariant not is_quoted
-      or is_found_or_open(nodes.size, links, added, first, best, to_beat, prices)
+    invariant is_found_or_open(nodes.size, links, added, first, best, to_beat, costs)
     invariant are_pieces_without(pieces, nodes.size, links, added, first)
-    invariant not is_quoted or best is not none or every (tried, _) in seconds[..i] {
+    invariant best is not none or every (tried, _) in seconds[..i] {
       every third in 0..added.size {
-        is_no_use(nodes.size, links, added, first, tried, third, prices)
+        is_no_use(nodes.size, links, added, first, tried, third, costs)
       }
     }
 
@@ -231,13 +226,11 @@ fn best_partners<Node: Copy + Owned>(
     for j, (third, last) in thirds {
       invariant onward.are_traps(traps)
         and (best is not some((a, b)) or can_hand_round(added.size, first, a, b))
-      invariant not is_quoted
-        or is_found_or_open(nodes.size, links, added, first, best, to_beat, prices)
+      invariant is_found_or_open(nodes.size, links, added, first, best, to_beat, costs)
       invariant are_pieces_without(pieces, nodes.size, links, added, first)
-      invariant not is_quoted
-        or best is not none
+      invariant best is not none
         or (was is none and every (tried, _) in thirds[..j] {
-          is_no_use(nodes.size, links, added, first, second, tried, prices)
+          is_no_use(nodes.size, links, added, first, second, tried, costs)
         })
 
       if most + most + last <= to_beat { break }
@@ -295,15 +288,14 @@ fn saving<Node: Copy + Owned>(
   nodes: [Node],
   price: fn(Node, Node) -> u32,
 ) -> Saving? {
-  spec prices = prices_of(nodes, price)
+  spec costs = quotes.costs(added, prices_of(nodes, price))
   proved require are_within(nodes.size, added) and quotes.cover(added.size)
   proved require 0 <= from < added.size and 0 <= to < added.size
-  claim not quotes.fit(added, prices)
-    or if result is some(amount) {
-      added[from].0 != added[to].1 and amount == now - prices.get(added[from].0, added[to].1)
-    } else {
-      added[from].0 == added[to].1
-    }
+  claim if result is some(amount) {
+    added[from].0 != added[to].1 and amount == now - costs.get(from, to)
+  } else {
+    added[from].0 == added[to].1
+  }
 
   if added[from].0 == added[to].1 { return none }
   Int(now) - quotes.get(added, from, to, nodes, price)

@@ -26,6 +26,38 @@ pub spec fn Quotes.fit(self, added: [(Int, Int)], prices: Prices) -> Bool {
   }
 }
 
+// What each link costs with each one's destination, by the two links' indexes.
+pub spec data Costs { rows: List<List<Int>> }
+
+pub spec fn Costs.get(self, from: Int, to: Int) -> Int {
+  opaque
+
+  if 0 <= from < @rows.size and 0 <= to < @rows[from].size { @rows[from][to] } else { 0 }
+}
+
+pub spec fn costs_of(added: [(Int, Int)], prices: Prices) -> Costs {
+  opaque
+
+  claim every from in 0..added.size {
+    every to in 0..added.size {
+      result.get(from, to) == prices.get(added[from].0, added[to].1)
+    }
+  }
+
+  Costs { rows: added.map(from => added.map(to => prices.get(from.0, to.1))) }
+}
+
+// The costs that `get` gives, whether or not the quotes fit. Code that only reads quotes states its
+// claims in these, and so needs no condition.
+pub spec fn Quotes.costs(self, added: [(Int, Int)], prices: Prices) -> Costs {
+  opaque
+
+  claim if @fit(added, prices) { result == costs_of(added, prices) }
+
+  if @fit(added, prices) { return costs_of(added, prices) }
+  Costs { rows: @rows.map(row => row.map(quoted => Int(quoted))) }
+}
+
 pub spec fn quote_of(from: Int, to: Int, prices: Prices) -> Int {
   if from == to { 0 } else { prices.get(from, to) }
 }
@@ -54,9 +86,7 @@ internal fn Quotes.get<Node: Copy + Owned>(
 ) -> u32 {
   proved require are_within(nodes.size, added) and @cover(added.size)
   proved require 0 <= from < added.size and 0 <= to < added.size and added[from].0 != added[to].1
-  claim if @fit(added, prices_of(nodes, price)) {
-    result == prices_of(nodes, price).get(added[from].0, added[to].1)
-  }
+  claim result == @costs(added, prices_of(nodes, price)).get(from, to)
 
   if @rows.is_empty() { quote(added[from].0, added[to].1, nodes, price) } else { @rows[from][to] }
 }

@@ -42,10 +42,8 @@ proof fn no_detour_beats(
 }
 
 // How much less the link at `at` would cost with another's destination.
-spec fn saving_of(added: [(Int, Int)], at: Int, other: Int, prices: Prices) -> Int {
-  require 0 <= at < added.size, 0 <= other < added.size
-
-  price_of(added[at], :one_way, prices) - price_of((added[at].0, added[other].1), :one_way, prices)
+spec fn saving_of(at: Int, other: Int, costs: Costs) -> Int {
+  costs.get(at, at) - costs.get(at, other)
 }
 
 // The list has each possible index with its saving, and nothing else. The greatest comes first.
@@ -69,7 +67,7 @@ spec fn is_promising(
   first: Int,
   second: Int,
   third: Int,
-  prices: Prices,
+  costs: Costs,
 ) -> Bool {
   0 <= first < added.size
     and 0 <= second < added.size
@@ -79,11 +77,11 @@ spec fn is_promising(
     and added[first].0 != added[second].1
     and added[second].0 != added[third].1
     and added[third].0 != added[first].1
-    and saving_of(added, second, third, prices) <= saving_of(added, first, second, prices)
-    and saving_of(added, third, first, prices) <= saving_of(added, first, second, prices)
-    and saving_of(added, first, second, prices)
-        + saving_of(added, second, third, prices)
-        + saving_of(added, third, first, prices)
+    and saving_of(second, third, costs) <= saving_of(first, second, costs)
+    and saving_of(third, first, costs) <= saving_of(first, second, costs)
+    and saving_of(first, second, costs)
+        + saving_of(second, third, costs)
+        + saving_of(third, first, costs)
       > 0
 }
 
@@ -94,9 +92,9 @@ spec fn is_no_use(
   first: Int,
   second: Int,
   third: Int,
-  prices: Prices,
+  costs: Costs,
 ) -> Bool {
-  not is_promising(added, first, second, third, prices)
+  not is_promising(added, first, second, third, costs)
     or not all_reach_all(node_count, links + handed_round(added, first, second, third))
 }
 
@@ -108,10 +106,10 @@ spec fn is_found_or_open(
   first: Int,
   best: (Int, Int)?,
   to_beat: Int,
-  prices: Prices,
+  costs: Costs,
 ) -> Bool {
   if best is some((second, third)) {
-    to_beat > 0 and not is_no_use(node_count, links, added, first, second, third, prices)
+    to_beat > 0 and not is_no_use(node_count, links, added, first, second, third, costs)
   } else {
     to_beat == 0
   }
@@ -123,12 +121,12 @@ pub spec fn leads_nowhere(
   links: [(Int, Int)],
   added: [(Int, Int)],
   first: Int,
-  prices: Prices,
+  costs: Costs,
 ) -> Bool {
   opaque
   every second in 0..added.size {
     every third in 0..added.size {
-      is_no_use(node_count, links, added, first, second, third, prices)
+      is_no_use(node_count, links, added, first, second, third, costs)
     }
   }
 }
@@ -198,15 +196,16 @@ proof fn savings_add_up(
   require second != first, third != first, join_real_nodes(node_count, added)
 
   spec changed = handed_round(added, first, second, third)
+  spec costs = costs_of(added, prices)
   claim join_real_nodes(node_count, changed)
     == (added[first].0 != added[second].1
       and added[second].0 != added[third].1
       and added[third].0 != added[first].1)
   claim total_price(changed, :one_way, prices)
     == total_price(added, :one_way, prices)
-      - saving_of(added, first, second, prices)
-      - saving_of(added, second, third, prices)
-      - saving_of(added, third, first, prices)
+      - saving_of(first, second, costs)
+      - saving_of(second, third, costs)
+      - saving_of(third, first, costs)
 }
 
 // Handing round keeps the same ends, so it can only improve the price.
@@ -237,8 +236,10 @@ pub proof fn one_link_saves_most(
   preferences: Preferences,
   prices: Prices,
 ) {
+  spec costs = costs_of(added, prices)
+
   require 0 <= first < added.size, join_real_nodes(node_count, added)
-  require every at in 0..added.size { leads_nowhere(node_count, links, added, at, prices) }
+  require every at in 0..added.size { leads_nowhere(node_count, links, added, at, costs) }
 
   spec with_closed = prices.closing(preferences.closed)
   claim resists_handing_round(node_count, links, added, first, preferences.scores, with_closed)
@@ -253,12 +254,12 @@ pub proof fn one_link_saves_most(
   } by {
     savings_add_up(node_count, added, first, second, third, prices)
     only_prices_change(added, first, second, third, preferences, prices)
-    prove is_no_use(node_count, links, added, first, second, third, prices)
+    prove is_no_use(node_count, links, added, first, second, third, costs)
     if second == third {
-      prove is_no_use(node_count, links, added, second, first, first, prices)
+      prove is_no_use(node_count, links, added, second, first, first, costs)
     } else {
-      prove is_no_use(node_count, links, added, second, third, first, prices)
-      prove is_no_use(node_count, links, added, third, first, second, prices)
+      prove is_no_use(node_count, links, added, second, third, first, costs)
+      prove is_no_use(node_count, links, added, third, first, second, costs)
     }
   }
 }
