@@ -3,21 +3,19 @@
 part proofs/cheaper_directed
 
 import ./changes {
-  Prices, handed_round, improves, is_repair, price_of, prices_of, resists_handing_round,
-  total_price,
+  Prices, handed_round, improves, is_repair, prices_of, resists_handing_round, total_price,
 }
 import ./condensed { Condensed }
 import ./meaning { all_reach_all, are_within, closed_ends, join_real_nodes, reaches, total_score }
 import ./handing_round { after_handing_round, can_hand_round }
+import ./obstacles { Obstacles }
 import ./onward { Onward }
-import ./pieces { Pieces }
 import ./preferences { Preferences }
 import ./proofs/detours { only_detours_serve }
-import ./proofs/routes
 import ./proofs/progress { is_improvement, is_irreplaceable }
 import ./proofs/shortest { is_fewest }
 import ./quotes { Costs, Quotes, costs_of }
-import ./replacement { after_replacing, beats, better_link, one_link_decides }
+import ./replacement { after_replacing, all_but, beats, better_link, one_link_decides }
 
 // One price less another.
 type Saving = Int where -(1 << 32) < it < 1 << 32
@@ -137,13 +135,6 @@ fn replacement_for<Node: Copy + Owned>(
   found
 }
 
-fn all_but(added: [(Int, Int)], at: Size) -> List<(Int, Int)> {
-  proved require at < added.size
-  claim result == added.without(at)
-
-  added[..at] + added[at + 1..]
-}
-
 fn reached_nodes(is_reached: [Bool]) -> List<Int> {
   claim every node: Int {
     result.has(node) == (0 <= node < is_reached.size and is_reached[node])
@@ -205,16 +196,10 @@ fn best_partners<Node: Copy + Owned>(
     at => saving_of(at, first, costs),
   )
 
-  // Once a change has failed, many more may, at up to a step for each pair of links. If the graph
-  // is small beside that, it's quicker to rule them out by its pieces without the first link.
-  is_small = graph.search_steps() <= added.size * added.size / 4
-  var pieces: Pieces? = none
-  var traps = onward.no_traps(), best: (Int, Int)? = none, to_beat = 0
+  var obstacles = Obstacles(graph, onward, added, first), best: (Int, Int)? = none, to_beat = 0
   for i, (second, most) in seconds {
-    invariant onward.are_traps(traps)
-      and (best is not some((a, b)) or can_hand_round(added.size, first, a, b))
+    invariant best is not some((a, b)) or can_hand_round(added.size, first, a, b)
     invariant is_found_or_open(nodes.size, links, added, first, best, to_beat, costs)
-    invariant are_pieces_without(pieces, nodes.size, links, added, first)
     invariant best is not none or every (tried, _) in seconds[..i] {
       every third in 0..added.size {
         is_no_use(nodes.size, links, added, first, tried, third, costs)
@@ -224,10 +209,8 @@ fn best_partners<Node: Copy + Owned>(
     if 3 * most <= to_beat { break }
     spec was = best
     for j, (third, last) in thirds {
-      invariant onward.are_traps(traps)
-        and (best is not some((a, b)) or can_hand_round(added.size, first, a, b))
+      invariant best is not some((a, b)) or can_hand_round(added.size, first, a, b)
       invariant is_found_or_open(nodes.size, links, added, first, best, to_beat, costs)
-      invariant are_pieces_without(pieces, nodes.size, links, added, first)
       invariant best is not none
         or (was is none and every (tried, _) in thirds[..j] {
           is_no_use(nodes.size, links, added, first, second, tried, costs)
@@ -235,14 +218,10 @@ fn best_partners<Node: Copy + Owned>(
 
       if most + most + last <= to_beat { break }
       if last > most or second == first or third == first { continue }
-      if is_stranded(pieces, graph, added, first, second, third) { continue }
+      if obstacles.rule_out(second, third) { continue }
       middle = saving(now[second], quotes, added, second, third, nodes, price) else continue
       if middle > most or most + middle + last <= to_beat { continue }
-      if not onward.allows(first, second, third, edit traps, proof_only(nodes.size)) {
-        if is_small and pieces is none { pieces = graph.pieces_with(all_but(added, first)) }
-        continue
-      }
-
+      if not obstacles.allow(second, third) { continue }
       if not quotes.are_kept() { return (second, third) }
       best = (second, third)
       to_beat = most + middle + last
@@ -299,32 +278,4 @@ fn saving<Node: Copy + Owned>(
 
   if added[from].0 == added[to].1 { return none }
   Int(now) - quotes.get(added, from, to, nodes, price)
-}
-
-// Whether the first link's new destination plainly couldn't reach the third link, which is the only
-// way back to its old one. Apart from the links that change, none leads to a higher piece. This
-// spares a search for most of the changes that would split a ring.
-fn is_stranded(
-  found: Pieces?,
-  graph: Condensed,
-  added: [(Int, Int)],
-  first: Int,
-  second: Int,
-  third: Int,
-) -> Bool {
-  proved require can_hand_round(added.size, first, second, third)
-    and are_within(graph.size(), added)
-  proved require are_pieces_without(found, graph.size(), graph.links, added, first)
-  claim if result {
-    not all_reach_all(graph.size(), graph.links + handed_round(added, first, second, third))
-  }
-
-  pieces = found else return false
-  proof stranded_fails(graph.links, added, pieces, first, second, third)
-  var highest = pieces.piece_of(added[second].1)
-  if pieces.piece_of(added[second].0) <= highest {
-    highest = max(highest, pieces.piece_of(added[third].1))
-  }
-
-  pieces.piece_of(added[third].0) > highest
 }

@@ -100,6 +100,13 @@ internal fn better_link<Node: Copy + Owned>(
   if best == link { none } else { best }
 }
 
+internal fn all_but(added: [(Int, Int)], at: Size) -> List<(Int, Int)> {
+  proved require at < added.size
+  claim result == added.without(at)
+
+  added[..at] + added[at + 1..]
+}
+
 internal fn after_replacing(added: [(Int, Int)], at: Size, link: (Int, Int)) -> List<(Int, Int)> {
   proved require at < added.size
   claim result == added.with_item_at(at, link)
