@@ -5,12 +5,13 @@ import ./changes {
   Prices, is_priced_repair, is_repair, is_settled, prices_of, resists_handing_round,
   resists_pairing, total_price,
 }
-import ./cheaper_directed { Survey, leads_nowhere, one_link_saves_most }
+import ./cheaper_directed { Survey, one_link_saves_most }
 import ./cheaper_undirected { no_trade_is_better, no_trade_works, unflagged_are_new }
 import ./directed { shortest_wastes_nothing }
 import ./meaning {
   are_nodes, has_best_ends_one_way, has_best_ends_two_way, has_better_ends, score_of, total_score,
 }
+import ./partners { leads_nowhere }
 import ./preferences { Preferences }
 import ./proofs/progress { is_improvement, is_irreplaceable }
 import ./proofs/shortest { is_fewest }
