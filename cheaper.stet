@@ -1,5 +1,7 @@
 // Makes small changes to a shortest repair, until none of them improves it.
 
+part proofs/cheaper
+
 import ./additions { Direction, NewLink, PricedLink, flag_parallel, pairs, with_prices }
 import ./changes {
   Prices, is_priced_repair, is_repair, is_settled, prices_of, resists_handing_round,
@@ -84,17 +86,12 @@ fn settle<Node: Copy + Owned>(
     was_tried(nodes.size, links, result, at, preferences, direction, prices)
   }
 
-  var survey: Survey? = if direction == :one_way {
-    Survey.new(links, start, nodes, price)
-  } else {
-    none
-  }
-
+  var improver = Improver.new(links, start, direction, nodes, price)
   var added = copy start, is_due = List.filled(start.size, true)
   loop {
     invariant added.size == is_due.size == start.size
       and is_repair(nodes.size, links, added, direction)
-    invariant is_up_to_date(survey, nodes.size, links, added, direction, prices_of(nodes, price))
+    invariant improver.direction() == direction and improver.fits(nodes.size, links, added, prices)
     invariant added == start
       or is_improvement(nodes.size, links, added, start, preferences, direction, prices)
     decreases (
@@ -106,7 +103,8 @@ fn settle<Node: Copy + Owned>(
     before = copy added
     for at, flag in is_due {
       invariant added.size == start.size and is_repair(nodes.size, links, added, direction)
-      invariant is_up_to_date(survey, nodes.size, links, added, direction, prices_of(nodes, price))
+      invariant improver.direction() == direction
+        and improver.fits(nodes.size, links, added, prices)
       invariant is_improvement(nodes.size, links, added, before, preferences, direction, prices)
         or (added == before and every tried in 0..at {
           if is_due[tried] {
@@ -115,21 +113,7 @@ fn settle<Node: Copy + Owned>(
         })
 
       if not flag { continue }
-      better = if edit survey is some(known) {
-        cheaper_directed.improve(
-          edit known,
-          proof_only(links),
-          added,
-          at,
-          preferences,
-          nodes,
-          price,
-        )
-      } else {
-        cheaper_undirected.improve(links, added, at, preferences, nodes, price)
-      }
-
-      added = better else continue
+      added = improver.improve(links, added, at, preferences, nodes, price) else continue
     }
 
     // The search ends, since the price can't fall forever and nor can the score rise.
@@ -142,80 +126,62 @@ fn settle<Node: Copy + Owned>(
   }
 }
 
-// A one-way search has a survey of the repair so far, and a two-way one has none.
-spec fn is_up_to_date(
-  survey: Survey?,
+// Looks for the small changes that suit a repair's direction.
+type Improver = one_way(Survey) | two_way
+
+// All that it keeps is up to date.
+spec fn Improver.fits(
+  self,
   node_count: Int,
   links: [(Int, Int)],
   added: [(Int, Int)],
-  direction: Direction,
   prices: Prices,
 ) -> Bool {
-  if survey is some(known) {
-    direction == :one_way and known.fits(node_count, links, added, prices)
-  } else {
-    direction == :two_way
+  match self {
+    :one_way(survey) => survey.fits(node_count, links, added, prices)
+    :two_way => true
   }
 }
 
-proof fn totals_are_bounded(
-  added: [(Int, Int)],
-  scores: [Int],
-  direction: Direction,
-  prices: Prices,
-) {
-  require every score in scores { score < 1 << 63 }
-  claim total_price(added, direction, prices) >= 0
-    and total_score(scores, added) <= added.size * (1 << 64)
-
-  prove added.sum(link => score_of(scores, link.0)) <= added.size * (1 << 63)
-  prove added.sum(link => score_of(scores, link.1)) <= added.size * (1 << 63)
-}
-
-// No change that starts with the link at this index improves the repair.
-spec fn was_tried(
-  node_count: Int,
-  links: [(Int, Int)],
-  added: [(Int, Int)],
-  at: Int,
-  preferences: Preferences,
-  direction: Direction,
-  prices: Prices,
-) -> Bool {
-  is_irreplaceable(node_count, links, added, at, preferences, direction, prices)
-    and match direction {
-      :one_way => leads_nowhere(node_count, links, added, at, costs_of(added, prices))
-      :two_way => no_trade_works(node_count, links, added, at, prices)
-    }
-}
-
-proof fn all_were_tried(
-  node_count: Int,
-  links: [(Int, Int)],
-  added: [(Int, Int)],
-  preferences: Preferences,
-  direction: Direction,
-  prices: Prices,
-) {
-  require is_repair(node_count, links, added, direction)
-  require every at in 0..added.size {
-    was_tried(node_count, links, added, at, preferences, direction, prices)
+spec fn Improver.direction(self) -> Direction {
+  match self {
+    :one_way(_) => :one_way
+    :two_way => :two_way
   }
+}
 
-  spec with_closed = prices.closing(preferences.closed)
-  claim is_settled(node_count, links, added, preferences.scores, direction, with_closed)
+fn Improver.new<Node: Copy + Owned>(
+  links: [(Int, Int)],
+  added: [(Int, Int)],
+  direction: Direction,
+  nodes: [Node],
+  price: fn(Node, Node) -> u32,
+) -> Improver {
+  proved require is_fewest(nodes.size, links, added.size, direction)
+  proved require is_repair(nodes.size, links, added, direction)
+  claim result.direction() == direction
+  claim result.fits(nodes.size, links, added, prices_of(nodes, price))
 
-  if direction == :one_way {
-    prove every at in 0..added.size {
-      resists_handing_round(node_count, links, added, at, preferences.scores, with_closed)
-    } by {
-      one_link_saves_most(node_count, links, added, at, preferences, prices)
-    }
-  } else {
-    prove every at in 0..added.size {
-      resists_pairing(node_count, links, added, at, preferences.scores, with_closed)
-    } by {
-      no_trade_is_better(node_count, links, added, at, preferences, prices)
-    }
+  match direction {
+    :one_way => :one_way(Survey.new(links, added, nodes, price))
+    :two_way => :two_way
+  }
+}
+
+// The repair after a small change to the link at this index, if there's one that improves it. It's
+// inline so that `settle` proves what the two calls require, and gets their claims.
+inline fn Improver.improve<Node: Copy + Owned>(
+  edit self,
+  links: [(Int, Int)],
+  added: [(Int, Int)],
+  at: Size,
+  preferences: Preferences,
+  nodes: [Node],
+  price: fn(Node, Node) -> u32,
+) -> List<(Int, Int)>? {
+  match edit self {
+    :one_way(survey) =>
+      cheaper_directed.improve(edit survey, proof_only(links), added, at, preferences, nodes, price)
+    :two_way => cheaper_undirected.improve(links, added, at, preferences, nodes, price)
   }
 }
