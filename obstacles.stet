@@ -12,6 +12,7 @@ import ./pieces { Pieces }
 import ./proofs/routes
 import ./replacement { all_but }
 
+// Its methods are inline, since calls in the search's inner loop made some repairs a third slower.
 pub type Obstacles {
   pub readonly graph: read Condensed,
   pub readonly added: [(Int, Int)],
@@ -19,16 +20,24 @@ pub type Obstacles {
   onward: read Onward,
   traps: Traps,
   // Those of the repaired graph without the first link, once they're found.
-  pieces: Pieces? = none,
+
+  // The pieces of the repaired graph without the first link, once they're found. The code only
+  // needs the two that each new link joins.
+  pieces: ProofOnly<Pieces?> = proof_only(none),
+  between: List<(Int, Int)> = [],
 }
   claim @first < @added.size and are_within(@graph.size(), @added)
   claim all_reach_all(@graph.size(), @graph.links + @added)
   claim @onward.links == @graph.links and @onward.added == @added and @onward.are_traps(@traps)
   claim if @pieces is some(known) {
-    known.labels.size == @graph.size() and known.fits(@graph.links + @added.without(@first))
+    known.labels.size == @graph.size()
+      and known.fits(@graph.links + @added.without(@first))
+      and @between == @added.map(((from, to)) => (known.label(from), known.label(to)))
+  } else {
+    @between.is_empty()
   }
 
-internal fn Obstacles.new(
+internal inline fn Obstacles.new(
   graph: Condensed,
   onward: Onward,
   added: [(Int, Int)],
@@ -42,7 +51,7 @@ internal fn Obstacles.new(
 }
 
 // Whether the repair would still work after this change.
-internal fn Obstacles.allow(edit self, second: Size, third: Size) -> Bool {
+internal inline fn Obstacles.allow(edit self, second: Size, third: Size) -> Bool {
   proved require can_hand_round(@added.size, @first, second, third) and @added.size <= @graph.size()
   claim result
     == all_reach_all(@graph.size(), @graph.links + handed_round(@added, @first, second, third))
@@ -51,8 +60,10 @@ internal fn Obstacles.allow(edit self, second: Size, third: Size) -> Bool {
 
   // Once a change has failed, many more may, at up to a step for each pair of links. If the graph
   // is small beside that, it's quicker to find its pieces, and have `rule_out` use them.
-  if @pieces is none and @graph.search_steps() <= @added.size * @added.size / 4 {
-    @pieces = @graph.pieces_with(all_but(@added, @first))
+  if @between.is_empty() and @graph.search_steps() <= @added.size * @added.size / 4 {
+    pieces = @graph.pieces_with(all_but(@added, @first))
+    @between = @added.map(((from, to)) => (pieces.piece_of(from), pieces.piece_of(to)))
+    @pieces = proof_only(pieces)
   }
 
   false
@@ -61,18 +72,19 @@ internal fn Obstacles.allow(edit self, second: Size, third: Size) -> Bool {
 // A quick test, which catches most of the changes that would split a ring. The first link's new
 // destination has to reach the third link, which is the only way back to its old one. But apart
 // from the links that change, none leads to a higher piece.
-internal fn Obstacles.rule_out(self, second: Size, third: Size) -> Bool {
+internal inline fn Obstacles.rule_out(self, second: Size, third: Size) -> Bool {
   proved require can_hand_round(@added.size, @first, second, third)
   claim if result {
     not all_reach_all(@graph.size(), @graph.links + handed_round(@added, @first, second, third))
   }
 
-  pieces = @pieces else return false
-  proof stranded_fails(@graph.links, @added, pieces, @first, second, third)
-  var highest = pieces.piece_of(@added[second].1)
-  if pieces.piece_of(@added[second].0) <= highest {
-    highest = max(highest, pieces.piece_of(@added[third].1))
+  if @between.is_empty() { return false }
+  proof if @pieces is some(known) {
+    stranded_fails(@graph.links, @added, known, @first, second, third)
   }
 
-  pieces.piece_of(@added[third].0) > highest
+  (second_from, second_to) = @between[second]
+  (third_from, third_to) = @between[third]
+  highest = if second_from <= second_to { max(second_to, third_to) } else { second_to }
+  third_from > highest
 }

@@ -53,6 +53,7 @@ internal fn best_partners<Node: Copy + Owned>(
 
     // At best all three links save what the first does, and that only falls from here on.
     if 3 * first_saves <= to_beat { break }
+    second_cost = now[second]
     spec was = best
     for j, (third, third_saves) in thirds {
       invariant best is not some((a, b)) or can_hand_round(added.size, first, a, b)
@@ -66,7 +67,7 @@ internal fn best_partners<Node: Copy + Owned>(
       if 2 * first_saves + third_saves <= to_beat { break }
       if third_saves > first_saves or second == first or third == first { continue }
       if obstacles.rule_out(second, third) { continue }
-      second_saves = saving(now[second], quotes, added, second, third, nodes, price) else continue
+      second_saves = saving(second_cost, quotes, added, second, third, nodes, price) else continue
       total = first_saves + second_saves + third_saves
       if second_saves <= first_saves and total > to_beat and obstacles.allow(second, third) {
         best = (second, third)
