@@ -1,16 +1,25 @@
 # Fewest Links to Add
 
-A Stet package that proposes the fewest new links to repair a graph:
+This Stet package proposes the fewest new links that would repair a graph. It does two jobs:
 
-- **One-way links,** such as a site map with dead ends: afterward every node can reach every other.
-- **Two-way links,** such as a cable plan: afterward the network survives the loss of any one link.
+- If the links are **one-way**, as in a site map with dead ends, the repair lets every node reach every
+  other.
+- If they're **two-way**, as in a cable plan, it lets the network survive the loss of any one link.
 
 It uses the endpoints that you prefer, and returns the count that shows fewer links won't do. If you
 say what each link would cost, it looks for a cheap repair of that size. You can also close nodes to
 new links.
 
 ## Using it
-Add it to your project with `stet add PATH_TO_THIS_FOLDER local/fewestlinks`.
+Make a project, if you don't have one, and add the package to it:
+
+```sh
+stet new sitemap tool empty
+cd sitemap
+stet add PATH_TO_THIS_FOLDER local/fewestlinks
+```
+Put this program in src/main.stet. It repairs a site with two dead ends, and prefers to link to the
+pages that have the most visits.
 
 ```stet
 import local/fewestlinks
@@ -25,12 +34,15 @@ fn main() {
   for link in repair.additions { Console.print("add {link.from} -> {link.to}") }
 }
 ```
+Then `stet run` prints:
 ```
 links needed: 2
 add about -> home
 add thanks -> home
 ```
 demo/main.stet is a longer program, which repairs a cable plan too, and prices it by distance.
+
+Choose the call by how you identify your nodes, and by the kind of link:
 
 | Call | Nodes | Links |
 |-|-|-|
@@ -61,13 +73,6 @@ A graph that already qualifies has no such groups, and gets no additions.
 | Directed | `sources`, which no link enters, and `sinks`, which no link leaves. A group that's cut off is both | the larger of the two counts |
 | Undirected | `leaves`, which hang by one link, and `isolated` pieces, which have none | half the leaves, rounded up, plus the isolated pieces |
 
-The work is linear. In test/large.stet, a million numbered nodes with up to four million links take
-from 0.05 to about 2 seconds, and about the same with half of them closed.
-
-Memory is likely to run out before the limit of 2^29: 16 million nodes with no links take up to 3 GB,
-and as many links between two nodes take about 1 GB. A `_named` repair also holds a copy of a name
-for each link that ends there, so a long name with many links is better passed as `Frozen<Text>`.
-
 ## Closing a node
 Every call takes an optional `closed` list, for a page that's frozen or a switch with no port left.
 It has numbers, or names in a `_named` call. Its order doesn't matter, and neither does a repeat.
@@ -87,6 +92,7 @@ fn main() {
   }
 }
 ```
+This prints:
 ```
 add thanks -> shop
 ```
@@ -141,6 +147,7 @@ fn main() {
   Console.print("{plan.total_price} m in all")
 }
 ```
+This prints:
 ```
 add mill - barn, 50 m
 add gate - well, 50 m
@@ -186,41 +193,50 @@ less, or costs the same and scores higher:
 - Pairing up the four ends of two new two-way links differently.
 - Handing round the destinations of two or three new one-way links.
 
-**Limits.**
+Prices have two limits:
 - **A cheaper repair may exist,** which it would take a larger change to reach.
 - **A very high price discourages a link, but doesn't forbid it.** You still get that link if the
   fewest links need it, or if no small change gets rid of it. So look at the prices that come back.
 
-**Time.** The search starts from the unpriced repair, and goes round its links until nothing changes.
-For n nodes and k new links, a round looks at up to about n² prices, or n² + k³ if the links are
-one-way. Closed nodes are passed over, except for an end that has to be at one, so one link among ten
-open pages of 100,000 takes about a tenth of a second. A round also searches the graph a few times for
-each new link. Each cheaper change that it tries may take another search: of the graph if the links are
-two-way, and of just the new links if they're one-way. The number of rounds depends on the prices, and
-has no useful bound.
+## Time and memory
+**Without prices, the work is linear.** A million numbered nodes with up to four million links take at
+most about 2 seconds, with or without closed nodes.
 
-A site of 3,000 pages with 300 orphans and 300 dead ends nearly always takes under a second, by number
-or by name, as in test/archives.stet and test/priced.stet. **The slowest that we found at this size
-took about 5 seconds,** among 56 shapes at 40 prices. **Other prices can take longer.** Two sites were
-that slow. Both are 300 chains of ten pages, where a link costs 0 if it leads to a lower number, 6 if
-it leads up by less than ten, and 10 otherwise:
-- In one, the middle page of each of the last 150 chains links to the page 1,500 before it, and
+A graph may have 2^29 nodes and links together, but memory is likely to run out first. Sixteen million
+nodes with no links take up to 3 GB, and as many links between two nodes take about 1 GB. A `_named`
+repair also holds a copy of a name for each link that ends there, so a long name with many links is
+better passed as `Frozen<Text>`.
+
+**With prices, the time depends on the prices, and has no useful bound.** The search starts from the
+unpriced repair, and goes round its links until nothing changes. For n nodes and k new links, each
+round looks at up to about n² prices, or n² + k³ if the links are one-way. It also searches the graph a
+few times for each new link, and may search again for each cheaper change that it tries. Closing nodes
+saves time, since the search passes over them.
+
+A cable tree of 2,000 places that needs 220 links takes up to about half a second, and a site of 3,000
+pages that needs 300 nearly always takes under a second. A graph that needs thousands of links can
+take minutes.
+
+**The slowest repair that we've found at 3,000 pages takes about 5 seconds,** and other prices can take
+longer. That site is 300 chains of ten pages. A link costs 0 if it leads to a lower number, 6 if it
+leads up by less than ten, and 10 otherwise. It's that slow in either of two forms:
+- The middle page of each of the last 150 chains also links to the page 1,500 before it, and
   `3000 - to` is added to each price.
-- In the other, the inner pages of the first 150 chains have 96,000 more links, each to a random later
-  one of them.
+- The inner pages of the first 150 chains have 96,000 more links, each to a random later one of them.
 
-In test/priced.stet, a cable tree of 2,000 places that needs 220 links takes up to about half a second.
-A site of 15,000 pages that needed about 4,500 links took 12 seconds, and a tree of 20,000 places that
-needed 5,000 took 100 seconds.
+**A priced one-way repair can be much slower above 1,024 new links.** Up to that number, the search
+keeps the prices that it looks at most, and takes the best change for each link. Above it, the search
+asks for each price again, and takes the first change that saves anything. For example, with the lower
+of the two page numbers as the price, 1,024 chains of ten pages took 7 seconds, and 1,025 chains hadn't
+finished after a minute.
 
-**Memory** is linear in the graph. A one-way repair also takes about a bit for each pair of new links,
-which is 2.5 MB for 4,500 of them, and 1.25 GB for 100,000. If it has at most 1,024 links, it keeps
-the k² prices that it looks at most, in up to 4 MB. A longer one asks for them each time.
+A priced repair's memory is linear in the graph, except that a one-way repair also takes about a bit
+for each pair of new links. That's 2.5 MB for 4,500 links, and 1.25 GB for 100,000. The prices that it
+keeps take up to 4 MB.
 
 ## What's proved
-These hold for every input to `repair_directed` and `repair_undirected`. Nothing is left to a check
-at run time. The claims are in fewestlinks.stet. Their terms are defined there and in meaning.stet,
-additions.stet and names.stet, and the lemmas are in proofs/.
+These rules are proved for every input to `repair_directed` and `repair_undirected`, and none is left
+to a check at run time:
 
 - **Every valid graph gets a repair.** Each call ends, and none panics.
 - **It's enough.** With the additions, every node reaches every other. If the links are two-way,
@@ -242,7 +258,7 @@ additions.stet and names.stet, and the lemmas are in proofs/.
 The `_named` calls are proved to give that same repair, with each number replaced by its name. They
 too end without a panic, and refuse only invalid input, by a `Problem` that's true of it.
 
-The four `_priced` calls are proved for any prices, in the terms of changes.stet:
+The four `_priced` calls are proved to keep these rules, whatever the prices:
 - **The repair works, and is the shortest.** It has the unpriced repair's groups and count. Its flags
   are exact, and only a two-way network of two nodes gets a parallel link.
 - **The same inputs are refused** as without prices, by a `Problem` that's true of them.
@@ -254,7 +270,10 @@ The four `_priced` calls are proved for any prices, in the terms of changes.stet
 - **Whatever nodes you close, each call ends without a panic,** if your price function always does,
   and never wavers (proved.stet). slow/slips.sh checks that a panic planted in any of the four is caught.
 
-**Where the proofs stop.**
+The claims are in fewestlinks.stet and priced_repairs.stet. Their terms are defined in input.stet,
+meaning.stet, additions.stet, names.stet and changes.stet, and the lemmas are in proofs/.
+
+### Where the proofs stop
 - The priced proofs are for a price function that changes nothing and uses no ports. One that keeps
   a cache is only tested.
 - The `_named` calls are proved for names that are Texts or Ints (proved.stet). Other keys run the
@@ -264,25 +283,25 @@ The four `_priced` calls are proved for any prices, in the terms of changes.stet
 - `stet add` warns of calls of `panic`, guards and loops. They do no harm in a call that's proved above
   to end without a panic, and your program can say `must not panic` and `must terminate`.
 - Your own release doesn't repeat the proofs. To rely on one, for your type of key too, put the claim
-  on your function that calls the package. Its terms are in `local/fewestlinks/meaning`, `/additions`,
-  `/names` and `/changes`, and test/claims_unpriced.stet, slow/claims_priced.stet and slow/claims_closed.stet state the
-  promises that way. `stet prove deps` proves them all again.
+  on your function that calls the package. Its terms are in `local/fewestlinks` and in its `/meaning`,
+  `/additions`, `/names` and `/changes`. The programs test/claims_unpriced.stet, slow/claims_priced.stet
+  and slow/claims_closed.stet state the promises that way. `stet prove deps` proves them all again.
 
-**Only tested.**
-- That a tie within a group goes to the first node that wouldn't double a link (tests/ties.tests).
-- That with no node closed, an unpriced or a two-way repair has the very links that it had before
-  nodes could be closed (tests/unchanged.tests), and that the closed list's order and repeats don't
-  change a repair.
-- That a two-way repair needs a closed node only in the two cases above.
-- The words of each `Problem`.
-- Which prices you're asked for, and that a `_named_priced` call picks the same links as the numbered
-  one would.
-- Speed, on large graphs of eight shapes. A graph at the limit has only been run by hand, with two
-  nodes and one-way self-loops.
-- The speed of priced repairs, on twelve shapes at eleven kinds of price, with some of those by name
-  or with closed nodes, and on the sites of test/archives.stet and test/few_open.stet.
-- That the examples above release in a project of their own (test/importer.sh), and so does a program
-  that claims each promise (test/claims.sh, and slow/claims.sh for prices and closed nodes).
+## What's only tested
+Tests check each of these, but no proof does:
+- In an unpriced repair, a tie within a group goes to the first node that wouldn't double a link.
+- You get the same links from one version to the next. The test pins the repairs of 2,000 random
+  graphs, with no node closed.
+- The order of the closed list doesn't change a repair, and neither does a repeat.
+- A two-way repair uses a closed node only in the two cases that "Closing a node" gives.
+- Each `Problem` is printed in the right words.
+- You're never asked for a price that "With prices" rules out.
+- A `_named_priced` call picks the same links as the numbered one would.
+- Repairs are fast. Unpriced ones are timed on large graphs of eight shapes. Priced ones are timed on
+  twelve shapes at twelve kinds of price, and on some more sites, by number, by name and with closed
+  nodes. A graph at the size limit has only been run by hand, with two nodes and one-way self-loops.
+- The examples on this page release in a project of their own, and print what's shown. The programs
+  that claim each promise release too.
 
 The tests also compare repairs with a slow model that shares nothing with the claims: on every simple
 graph of up to four nodes (five if undirected), and on larger random ones. On graphs of up to 16
