@@ -17,7 +17,7 @@ import ./partners { leads_nowhere }
 import ./preferences { Preferences }
 import ./proofs/progress { is_improvement, is_irreplaceable }
 import ./proofs/shortest { is_fewest }
-import ./quotes { costs_of }
+import ./quotes { quote_table }
 
 // Starts from the unpriced repair's links. `nodes` has the names that `price` is given.
 internal fn priced_additions<Node: Copy + Owned>(

@@ -14,7 +14,7 @@ import ./preferences { Preferences }
 import ./proofs/detours { only_detours_serve }
 import ./proofs/progress { is_improvement, is_irreplaceable }
 import ./proofs/shortest { is_fewest }
-import ./quotes { Quotes, costs_of }
+import ./quotes { Quotes, quote_table }
 import ./replacement { after_replacing, all_but, beats, better_link, one_link_decides }
 
 // What's kept from one change to the next, so that it isn't worked out again.
@@ -75,7 +75,7 @@ internal fn improve<Node: Copy + Owned>(
     } else {
       survey.fits(nodes.size, links, added, prices)
         and is_irreplaceable(nodes.size, links, added, at, preferences, :one_way, prices)
-        and leads_nowhere(nodes.size, links, added, at, costs_of(added, prices))
+        and leads_nowhere(nodes.size, links, added, at, quote_table(added, prices))
     }
 
   if replacement_for(survey.graph, added, at, preferences, nodes, price) is some(link) {

@@ -19,7 +19,6 @@ pub type Obstacles {
   pub readonly first: Size,
   onward: read Onward,
   traps: Traps,
-  // Those of the repaired graph without the first link, once they're found.
 
   // The pieces of the repaired graph without the first link, once they're found. The code only
   // needs the two that each new link joins.

@@ -8,7 +8,7 @@ import ./handing_round { can_hand_round }
 import ./meaning { all_reach_all, are_within, join_real_nodes }
 import ./obstacles { Obstacles }
 import ./onward { Onward }
-import ./quotes { Costs, Quotes }
+import ./quotes { QuoteTable, Quotes }
 
 // One price less another.
 type Saving = Int where -(1 << 32) < it < 1 << 32
@@ -28,26 +28,26 @@ internal fn best_partners<Node: Copy + Owned>(
   nodes: [Node],
   price: fn(Node, Node) -> u32,
 ) -> (Int, Int)? {
-  spec costs = quotes.costs(added, prices_of(nodes, price))
+  spec quoted = quotes.as_table(added, prices_of(nodes, price))
   spec links = graph.links
   proved require first < added.size <= nodes.size == graph.size() and quotes.cover(added.size)
   proved require join_real_nodes(nodes.size, added) and all_reach_all(nodes.size, links + added)
   proved require onward.links == links and onward.added == added
   claim if result is some((second, third)) { can_hand_round(added.size, first, second, third) }
   claim if result is some((second, third)) {
-    not is_no_use(nodes.size, links, added, first, second, third, costs)
+    not is_no_use(nodes.size, links, added, first, second, third, quoted)
   } else {
-    leads_nowhere(nodes.size, links, added, first, costs)
+    leads_nowhere(nodes.size, links, added, first, quoted)
   }
 
   Candidates { now, seconds, thirds } = rank_candidates(quotes, added, first, nodes, price)
   var obstacles = Obstacles(graph, onward, added, first), best: (Int, Int)? = none, to_beat = 0
   for i, (second, first_saves) in seconds {
     invariant best is not some((a, b)) or can_hand_round(added.size, first, a, b)
-    invariant is_sound_so_far(nodes.size, links, added, first, best, to_beat, costs)
+    invariant is_sound_so_far(nodes.size, links, added, first, best, to_beat, quoted)
     invariant best is not none or every (tried, _) in seconds[..i] {
       every third in 0..added.size {
-        is_no_use(nodes.size, links, added, first, tried, third, costs)
+        is_no_use(nodes.size, links, added, first, tried, third, quoted)
       }
     }
 
@@ -57,10 +57,10 @@ internal fn best_partners<Node: Copy + Owned>(
     spec was = best
     for j, (third, third_saves) in thirds {
       invariant best is not some((a, b)) or can_hand_round(added.size, first, a, b)
-      invariant is_sound_so_far(nodes.size, links, added, first, best, to_beat, costs)
+      invariant is_sound_so_far(nodes.size, links, added, first, best, to_beat, quoted)
       invariant best is not none
         or (was is none and every (tried, _) in thirds[..j] {
-          is_no_use(nodes.size, links, added, first, second, tried, costs)
+          is_no_use(nodes.size, links, added, first, second, tried, quoted)
         })
 
       // At best the second link saves what the first does, and the third's saving only falls.
@@ -100,23 +100,23 @@ fn rank_candidates<Node: Copy + Owned>(
   nodes: [Node],
   price: fn(Node, Node) -> u32,
 ) -> Candidates {
-  spec costs = quotes.costs(added, prices_of(nodes, price))
+  spec quoted = quotes.as_table(added, prices_of(nodes, price))
   proved require first < added.size and join_real_nodes(nodes.size, added)
   proved require quotes.cover(added.size)
   claim result.now.size == added.size
   claim is_ranked(result.seconds, added.size) and is_ranked(result.thirds, added.size)
-  claim every at, cost in result.now { cost == costs.get(at, at) }
+  claim every at, cost in result.now { cost == quoted.get(at, at) }
   claim lists_savings(
     result.seconds,
     added.size,
     at => added[first].0 != added[at].1,
-    at => saving_of(first, at, costs),
+    at => saving_of(first, at, quoted),
   )
   claim lists_savings(
     result.thirds,
     added.size,
     at => added[at].0 != added[first].1,
-    at => saving_of(at, first, costs),
+    at => saving_of(at, first, quoted),
   )
 
   now = List.filled_by(added.size, at => quotes.get(added, at, at, nodes, price))
@@ -165,11 +165,11 @@ fn saving<Node: Copy + Owned>(
   nodes: [Node],
   price: fn(Node, Node) -> u32,
 ) -> Saving? {
-  spec costs = quotes.costs(added, prices_of(nodes, price))
+  spec quoted = quotes.as_table(added, prices_of(nodes, price))
   proved require are_within(nodes.size, added) and quotes.cover(added.size)
   proved require 0 <= from < added.size and 0 <= to < added.size
   claim if result is some(amount) {
-    added[from].0 != added[to].1 and amount == now - costs.get(from, to)
+    added[from].0 != added[to].1 and amount == now - quoted.get(from, to)
   } else {
     added[from].0 == added[to].1
   }

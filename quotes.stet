@@ -27,15 +27,15 @@ pub spec fn Quotes.fit(self, added: [(Int, Int)], prices: Prices) -> Bool {
 }
 
 // What each link costs with each one's destination, by the two links' indexes.
-pub spec data Costs { rows: List<List<Int>> }
+pub spec data QuoteTable { rows: List<List<Int>> }
 
-pub spec fn Costs.get(self, from: Int, to: Int) -> Int {
+pub spec fn QuoteTable.get(self, from: Int, to: Int) -> Int {
   opaque
 
   if 0 <= from < @rows.size and 0 <= to < @rows[from].size { @rows[from][to] } else { 0 }
 }
 
-pub spec fn costs_of(added: [(Int, Int)], prices: Prices) -> Costs {
+pub spec fn quote_table(added: [(Int, Int)], prices: Prices) -> QuoteTable {
   opaque
 
   claim every from in 0..added.size {
@@ -44,18 +44,18 @@ pub spec fn costs_of(added: [(Int, Int)], prices: Prices) -> Costs {
     }
   }
 
-  Costs { rows: added.map(from => added.map(to => prices.get(from.0, to.1))) }
+  QuoteTable { rows: added.map(from => added.map(to => prices.get(from.0, to.1))) }
 }
 
-// The costs that `get` gives, whether or not the quotes fit. Code that only reads quotes states its
+// All that `get` gives, whether or not the quotes fit. Code that only reads quotes states its
 // claims in these, and so needs no condition.
-pub spec fn Quotes.costs(self, added: [(Int, Int)], prices: Prices) -> Costs {
+pub spec fn Quotes.as_table(self, added: [(Int, Int)], prices: Prices) -> QuoteTable {
   opaque
 
-  claim if @fit(added, prices) { result == costs_of(added, prices) }
+  claim if @fit(added, prices) { result == quote_table(added, prices) }
 
-  if @fit(added, prices) { return costs_of(added, prices) }
-  Costs { rows: @rows.map(row => row.map(quoted => Int(quoted))) }
+  if @fit(added, prices) { return quote_table(added, prices) }
+  QuoteTable { rows: @rows.map(row => row.map(quoted => Int(quoted))) }
 }
 
 pub spec fn quote_of(from: Int, to: Int, prices: Prices) -> Int {
@@ -86,7 +86,7 @@ internal fn Quotes.get<Node: Copy + Owned>(
 ) -> u32 {
   proved require are_within(nodes.size, added) and @cover(added.size)
   proved require 0 <= from < added.size and 0 <= to < added.size and added[from].0 != added[to].1
-  claim result == @costs(added, prices_of(nodes, price)).get(from, to)
+  claim result == @as_table(added, prices_of(nodes, price)).get(from, to)
 
   if @rows.is_empty() { quote(added[from].0, added[to].1, nodes, price) } else { @rows[from][to] }
 }

@@ -28,7 +28,7 @@ spec fn was_tried(
 ) -> Bool {
   is_irreplaceable(node_count, links, added, at, preferences, direction, prices)
     and match direction {
-      :one_way => leads_nowhere(node_count, links, added, at, costs_of(added, prices))
+      :one_way => leads_nowhere(node_count, links, added, at, quote_table(added, prices))
       :two_way => no_trade_works(node_count, links, added, at, prices)
     }
 }

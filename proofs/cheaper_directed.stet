@@ -53,16 +53,16 @@ proof fn savings_add_up(
   require second != first, third != first, join_real_nodes(node_count, added)
 
   spec changed = handed_round(added, first, second, third)
-  spec costs = costs_of(added, prices)
+  spec quoted = quote_table(added, prices)
   claim join_real_nodes(node_count, changed)
     == (added[first].0 != added[second].1
       and added[second].0 != added[third].1
       and added[third].0 != added[first].1)
   claim total_price(changed, :one_way, prices)
     == total_price(added, :one_way, prices)
-      - saving_of(first, second, costs)
-      - saving_of(second, third, costs)
-      - saving_of(third, first, costs)
+      - saving_of(first, second, quoted)
+      - saving_of(second, third, quoted)
+      - saving_of(third, first, quoted)
 }
 
 // Handing round keeps the same ends, so it can only improve the price.
@@ -93,10 +93,10 @@ pub proof fn one_link_saves_most(
   preferences: Preferences,
   prices: Prices,
 ) {
-  spec costs = costs_of(added, prices)
+  spec quoted = quote_table(added, prices)
 
   require 0 <= first < added.size, join_real_nodes(node_count, added)
-  require every at in 0..added.size { leads_nowhere(node_count, links, added, at, costs) }
+  require every at in 0..added.size { leads_nowhere(node_count, links, added, at, quoted) }
 
   spec with_closed = prices.closing(preferences.closed)
   claim resists_handing_round(node_count, links, added, first, preferences.scores, with_closed)
@@ -111,12 +111,12 @@ pub proof fn one_link_saves_most(
   } by {
     savings_add_up(node_count, added, first, second, third, prices)
     only_prices_change(added, first, second, third, preferences, prices)
-    prove is_no_use(node_count, links, added, first, second, third, costs)
+    prove is_no_use(node_count, links, added, first, second, third, quoted)
     if second == third {
-      prove is_no_use(node_count, links, added, second, first, first, costs)
+      prove is_no_use(node_count, links, added, second, first, first, quoted)
     } else {
-      prove is_no_use(node_count, links, added, second, third, first, costs)
-      prove is_no_use(node_count, links, added, third, first, second, costs)
+      prove is_no_use(node_count, links, added, second, third, first, quoted)
+      prove is_no_use(node_count, links, added, third, first, second, quoted)
     }
   }
 }

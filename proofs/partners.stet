@@ -3,8 +3,8 @@
 part of partners
 
 // How much less the link at `at` would cost with another's destination.
-pub spec fn saving_of(at: Int, other: Int, costs: Costs) -> Int {
-  costs.get(at, at) - costs.get(at, other)
+pub spec fn saving_of(at: Int, other: Int, quoted: QuoteTable) -> Int {
+  quoted.get(at, at) - quoted.get(at, other)
 }
 
 // The list has indexes below `count`, and the greatest saving comes first.
@@ -35,7 +35,7 @@ spec fn is_promising(
   first: Int,
   second: Int,
   third: Int,
-  costs: Costs,
+  quoted: QuoteTable,
 ) -> Bool {
   0 <= first < added.size
     and 0 <= second < added.size
@@ -45,11 +45,11 @@ spec fn is_promising(
     and added[first].0 != added[second].1
     and added[second].0 != added[third].1
     and added[third].0 != added[first].1
-    and saving_of(second, third, costs) <= saving_of(first, second, costs)
-    and saving_of(third, first, costs) <= saving_of(first, second, costs)
-    and saving_of(first, second, costs)
-        + saving_of(second, third, costs)
-        + saving_of(third, first, costs)
+    and saving_of(second, third, quoted) <= saving_of(first, second, quoted)
+    and saving_of(third, first, quoted) <= saving_of(first, second, quoted)
+    and saving_of(first, second, quoted)
+        + saving_of(second, third, quoted)
+        + saving_of(third, first, quoted)
       > 0
 }
 
@@ -60,9 +60,9 @@ pub spec fn is_no_use(
   first: Int,
   second: Int,
   third: Int,
-  costs: Costs,
+  quoted: QuoteTable,
 ) -> Bool {
-  not is_promising(added, first, second, third, costs)
+  not is_promising(added, first, second, third, quoted)
     or not all_reach_all(node_count, links + handed_round(added, first, second, third))
 }
 
@@ -74,10 +74,10 @@ spec fn is_sound_so_far(
   first: Int,
   best: (Int, Int)?,
   to_beat: Int,
-  costs: Costs,
+  quoted: QuoteTable,
 ) -> Bool {
   if best is some((second, third)) {
-    to_beat > 0 and not is_no_use(node_count, links, added, first, second, third, costs)
+    to_beat > 0 and not is_no_use(node_count, links, added, first, second, third, quoted)
   } else {
     to_beat == 0
   }
@@ -89,12 +89,12 @@ pub spec fn leads_nowhere(
   links: [(Int, Int)],
   added: [(Int, Int)],
   first: Int,
-  costs: Costs,
+  quoted: QuoteTable,
 ) -> Bool {
   opaque
   every second in 0..added.size {
     every third in 0..added.size {
-      is_no_use(node_count, links, added, first, second, third, costs)
+      is_no_use(node_count, links, added, first, second, third, quoted)
     }
   }
 }
