@@ -11,13 +11,15 @@ data WrongLink { wanted: Link, found: PricedLink<Int> }
 
 fn time_rings(call: Call, open: [Int], wanted: Link) {
   rings = List.filled_by(page_count, at => (at, at - at % ring_size + (at + 1) % ring_size))
+  links = rings + [(0, ring_size)]
+  closed = List.filled_by(page_count, page => page).filter(page => not open.has(page))
   trial = Trial {
     shape: "two rings",
     call,
     node_count: page_count,
-    links: rings + [(0, ring_size)],
+    links,
     pricing: :numbers_apart,
-    closed: List.filled_by(page_count, page => page).filter(page => not open.has(page)),
+    closed,
     links_needed: 1,
     time_limit: 2s,
   }
@@ -33,8 +35,9 @@ fn time_rings(call: Call, open: [Int], wanted: Link) {
 fn main() {
   first: List<Int> = [1, 2, 3, 4, 5]
   second = first.map(page => ring_size + page)
+  both = first + second
   for call in Call.all {
-    time_rings(call, first + second, (50_001, 5))
+    time_rings(call, both, (50_001, 5))
     time_rings(call, first, (50_000, 5))
     time_rings(call, second, (50_001, 49_999))
   }

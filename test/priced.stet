@@ -75,11 +75,12 @@ fn time_sites(pricing: Pricing, call: Call, closed: [Int], edit rng: random.Rng)
 
 fn time_cables(pricing: Pricing, closed: [Int], edit rng: random.Rng) {
   for cables in Cables.all {
+    links = cable_links(cables, edit rng)
     trial = Trial {
       shape: cables.name,
       call: :two_way,
       node_count: place_count,
-      links: cable_links(cables, edit rng),
+      links,
       pricing,
       closed,
       links_needed: leaf_count / 2,

@@ -20,9 +20,9 @@ pub data Trial {
   shape: Text,
   call: Call,
   node_count: Int,
-  links: List<Link>,
+  links: [Link],
   pricing: Pricing,
-  closed: List<Int> = [],
+  closed: [Int],
   links_needed: Int,
   time_limit: Duration,
 }
