@@ -91,6 +91,8 @@ fn settle<Node: Copy + Owned>(
   loop {
     invariant added.size == is_due.size == start.size
       and is_repair(nodes.size, links, added, direction)
+
+    // The improver keeps up with each change.
     invariant improver.direction() == direction and improver.fits(nodes.size, links, added, prices)
     invariant added == start
       or is_improvement(nodes.size, links, added, start, preferences, direction, prices)
@@ -102,6 +104,7 @@ fn settle<Node: Copy + Owned>(
 
     before = copy added
     for at, flag in is_due {
+      // Each change leaves a shortest repair.
       invariant added.size == start.size and is_repair(nodes.size, links, added, direction)
       invariant improver.direction() == direction
         and improver.fits(nodes.size, links, added, prices)

@@ -43,7 +43,6 @@ internal fn best_partners<Node: Copy + Owned>(
   Candidates { now, seconds, thirds } = rank_candidates(quotes, added, first, nodes, price)
   var obstacles = Obstacles(graph, onward, added, first), best: (Int, Int)? = none, to_beat = 0
   for i, (second, first_saves) in seconds {
-    invariant best is not some((a, b)) or can_hand_round(added.size, first, a, b)
     invariant is_sound_so_far(nodes.size, links, added, first, best, to_beat, quoted)
     invariant best is not none or every (tried, _) in seconds[..i] {
       every third in 0..added.size {
@@ -56,7 +55,6 @@ internal fn best_partners<Node: Copy + Owned>(
     second_cost = now[second]
     spec was = best
     for j, (third, third_saves) in thirds {
-      invariant best is not some((a, b)) or can_hand_round(added.size, first, a, b)
       invariant is_sound_so_far(nodes.size, links, added, first, best, to_beat, quoted)
       invariant best is not none
         or (was is none and every (tried, _) in thirds[..j] {

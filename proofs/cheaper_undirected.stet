@@ -184,9 +184,6 @@ proof fn only_prices_change(
   spec changed = paired(added, first, second, is_crossed)
   claim improves(changed, added, preferences.scores, :two_way, prices.closing(preferences.closed))
     == (total_price(changed, :two_way, prices) < total_price(added, :two_way, prices))
-
-  prove closed_ends(preferences.closed, changed) == closed_ends(preferences.closed, added)
-  prove total_score(preferences.scores, changed) == total_score(preferences.scores, added)
 }
 
 // No cheaper pairing of this link with another leaves a repair.

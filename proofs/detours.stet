@@ -121,5 +121,7 @@ proof fn detour_serves(
   routes_remain(rest, after, other.1, link.1)
   routes.follow_link(after, link.0, other.0, other.1)
   routes.join_routes(after, link.0, other.1, link.1)
+
+  // The old link's ends are still joined, so no route is lost.
   all_routes_remain(node_count, links + added, after)
 }

@@ -124,6 +124,8 @@ proof fn stays_among(
   }
 
   (from, to) = (added[inside].1, added[outside].0)
+
+  // No link leaves the nodes that come after the set.
   prove routes.none_leaves(links + added, node => comes_after(links, added, set, node))
   if reaches(links + added, from, to) {
     routes.some_link_leaves(links + added, node => comes_after(links, added, set, node), from, to)
