@@ -290,8 +290,7 @@ meaning.stet, additions.stet, names.stet and changes.stet, and the lemmas are in
 ## What's only tested
 Tests check each of these, but no proof does:
 - In an unpriced repair, a tie within a group goes to the first node that wouldn't double a link.
-- You get the same links from one version to the next. The test pins the repairs of 2,000 random
-  graphs, with no node closed.
+- With no node closed, each of 2,000 random graphs still gets the very links that were recorded for it.
 - The order of the closed list doesn't change a repair, and neither does a repeat.
 - A two-way repair uses a closed node only in the two cases that "Closing a node" gives.
 - Each `Problem` is printed in the right words.
